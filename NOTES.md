@@ -1,0 +1,39 @@
+# Notes
+
+## Open questions
+The brief doesn't settle these. Each says what the app does until the owner decides.
+
+1. **If fish die during a week that's loaded, does the feed that they would have eaten carry over?** No. The brief says that a new count changes only weeks not yet loaded, so a loaded week keeps its ration and its leftover as well as its sacks. The cage may then hold a little more feed than the app thinks.
+2. **How old is a fish?** Its age is counted from the stocking date, since a farmer enters nothing else. So the table assumes that every cage is stocked with fingerlings of one size.
+3. **When does the boat go?** Every Monday, with the feed for Monday to Sunday, by East Africa Time.
+4. **What does a sack weigh?** The same for every pellet size. It's 25 kg until the depot changes it.
+5. **When does an order end?** With the boat for the last week of the feed table, unless the farmer chooses another last boat. Older fish stay on the table's last row.
+
+## Rules that always hold
+### Who may see and do what
+- **A visitor** can join as a farmer, or sign in, and sees nothing else.
+- **A farmer** reads the feed table, and orders for, sees and changes their own cages. Farmers can't see each other's cages, or tell that they exist.
+- **Depot staff** see every cage and the weekly totals. Only they change the feed table, and only they mark sacks loaded. They can't change a farmer's order or fish count. They can keep cages of their own, as a farmer does.
+- **An admin** is staff, and also gives out roles.
+
+### Sacks
+- Each week gets the fewest whole sacks that cover its ration, after leftovers of the same pellet size.
+- Leftovers of one pellet size never count toward another.
+- A new fish count changes only weeks that aren't loaded yet. So does a new feed table.
+- No cage is loaded twice for one week, and what's marked loaded is what the staff saw on their screen.
+- A cage has one order at a time.
+- A cage never has fewer than no fish, or more than were ordered for.
+
+## Other rules
+- The ration is worked out day by day, so a week in which the fish move up a size gets sacks of both sizes.
+- An order starts with the boat of its stocking week. If that has gone, it starts with the next one, and the fish are fed for their real age. An order placed on a Monday makes that day's boat.
+- A stocking date can be up to 26 weeks ahead. It can be in the past as long as the feed table still covers the fish.
+- A cage is known by its name, whatever the capitals. The name can be used again for an order that starts after the earlier one's last boat.
+- Staff can mark the next boat's sacks loaded, and a boat that has gone until its week is over. A cage's weeks are marked in order, since each one's leftovers decide the next.
+- A week that staff mark as missed, or that ends without being loaded, gets no sacks. The fish are taken to have eaten the leftovers, and the missing feed isn't sent later.
+- Staff can undo the latest mark on a cage until that week is over. The week is then worked out afresh.
+- A week that's over never changes.
+- A loss is taken off the count. A recount replaces the count, and is how a mistaken loss is put right.
+- An order can be corrected or canceled until its first sacks are loaded. After that, the farmer ends it by choosing its last boat, which can be up to 60 weeks after stocking.
+- A new depot starts with a typical tilapia table, which staff should check.
+- A farmer can have 200 orders running, and an order takes 2,000 reports of its count.
