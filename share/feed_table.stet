@@ -25,11 +25,19 @@ pub Stage is Json
 pub FeedTable is Json
 
 pub fn is_youngest_first(stages: [Stage]) -> Bool {
-  every i in 1..stages.size { stages[i - 1].until_week < stages[i].until_week }
+  every i in 0..stages.size {
+    every j in 0..i { stages[j].until_week < stages[i].until_week }
+  }
 }
 
 // Fish that have outgrown the table stay on its last row.
 pub fn FeedTable.stage_at(self, age_in_days: Int) -> Stage {
+  claim every i in 0..@stages.size {
+    has_begun = i == 0 or age_in_days >= @stages[i - 1].until_week * 7
+    has_ended = i < @stages.size - 1 and age_in_days >= @stages[i].until_week * 7
+    if has_begun and not has_ended { result == @stages[i] }
+  }
+
   @stages.first_where(stage => age_in_days < stage.until_week * 7) else @stages[@stages.size - 1]
 }
 

@@ -1,0 +1,52 @@
+// What one cage gets in one week. Weights are in whole milligrams, so nothing is ever rounded.
+import json { Json }
+import ./feed_table { Pellet, SackKg }
+import ./weeks { Week }
+
+pub const mg_per_kg = 1_000_000
+
+// One pellet size's part in a week. `carried_mg` is what should remain from earlier weeks.
+pub data Portion {
+  key pellet: Pellet,
+  ration_mg: Size,
+  carried_mg: Size,
+  sacks: Size,
+  sack_kg: SackKg,
+}
+
+// Who at the depot marked a week, by name, and when.
+pub data Mark { by: Text, at: Moment }
+
+// A week has `passed` if nobody marked it in time, which is usual when it needs no sacks.
+pub type Status = planned | loaded(Mark) | missed(Mark) | passed
+
+pub data Delivery { key week: Week, fish: Size, portions: List<Portion>, status: Status }
+  where every portion in portions {
+    if status.gets_sacks() { portion.has_fewest_sacks() } else { portion.sacks == 0 }
+  }
+
+// Whoever may see a cage may see all of these.
+pub Portion is Json
+pub Mark is Json
+pub Status is Json
+pub Delivery is Json
+
+pub fn Status.gets_sacks(self) -> Bool { self is :planned | :loaded(_) }
+
+// The sacks and the leftovers cover the ration, and wouldn't with one sack fewer.
+pub fn Portion.has_fewest_sacks(self) -> Bool {
+  spare_mg = @carried_mg + @sacks * @sack_kg * mg_per_kg - @ration_mg
+  spare_mg >= 0 and (@sacks == 0 or spare_mg < @sack_kg * mg_per_kg)
+}
+
+// What should remain on Sunday night.
+pub fn Portion.left_mg(self) -> Int {
+  max(0, @carried_mg + @sacks * @sack_kg * mg_per_kg - @ration_mg)
+}
+
+pub fn Delivery.sacks(self) -> Int { @portions.sum(portion => portion.sacks) }
+
+// Whether the leftovers alone won't feed the fish.
+pub fn Delivery.needs_sacks(self) -> Bool {
+  @portions.any(portion => portion.carried_mg < portion.ration_mg)
+}

@@ -1,0 +1,135 @@
+// Works out one week's sacks from the fish, the feed table and the weeks before it.
+import time { Date }
+import ../share/delivery { Delivery, mg_per_kg, Portion, Status }
+import ../share/feed_table { FeedTable, Pellet, SackKg }
+import ../share/weeks { Week }
+
+pub type FishCount = Int where 0 <= it <= 1_000_000, "Enter a number of fish, up to 1,000,000."
+
+// The fish in a cage.
+pub data Shoal { stocked_on: Date, fish: FishCount }
+
+pub fn plan_week(
+  earlier: [Delivery],
+  shoal: Shoal,
+  feed: FeedTable,
+  week: Week,
+  status: Status,
+) -> Delivery {
+  claim result.week == week and result.status == status
+  claim is_planned_right(result, earlier, shoal, feed)
+
+  age = weeks.age_on_boat_day(shoal.stocked_on, week)
+  portions = pellets_in_week(feed, age).map(pellet => {
+    ration_mg = shoal.fish * weekly_ration_mg(feed, age, pellet)
+    carried_mg = leftover_mg(earlier, pellet)
+    sacks = if status.gets_sacks() { sacks_for(ration_mg - carried_mg, feed.sack_kg) } else { 0 }
+    Portion { pellet, ration_mg, carried_mg, sacks, sack_kg: feed.sack_kg }
+  })
+
+  Delivery { week, fish: shoal.fish, portions, status }
+}
+
+fn sacks_for(needed_mg: Int, sack_kg: SackKg) -> Size {
+  if needed_mg <= 0 { 0 } else { needed_mg.ceil_div(sack_kg * mg_per_kg) }
+}
+
+// `age` is the fish's age on the Monday, in days.
+fn pellets_in_week(feed: FeedTable, age: Int) -> List<Pellet> {
+  claim every i in 0..result.size {
+    every j in 0..i { result[i] != result[j] }
+  }
+
+  claim every day in max(age, 0)..age + 7 { result.has(feed.stage_at(day).pellet) }
+
+  var pellets = List<Pellet>()
+  for day in max(age, 0)..age + 7 {
+    pellet = feed.stage_at(day).pellet
+    if not pellets.has(pellet) { pellets.push(pellet) }
+  }
+
+  pellets
+}
+
+// How much of this pellet one fish eats in the week.
+fn weekly_ration_mg(feed: FeedTable, age: Int, pellet: Pellet) -> Size {
+  claim result == eaten_in_week(feed, age, pellet)
+
+  var total_mg = 0
+  for weekday in 0..7 {
+    if age + weekday < 0 { continue }
+    stage = feed.stage_at(age + weekday)
+    if stage.pellet == pellet { total_mg += stage.grams.units * 10 }
+  }
+
+  total_mg
+}
+
+// A week that got no sacks eats into the leftovers, but leaves no debt for the next.
+fn leftover_mg(earlier: [Delivery], pellet: Pellet) -> Size {
+  claim result == in_store(earlier, pellet)
+
+  var left_mg = 0
+  for at, delivery in earlier {
+    invariant left_mg == in_store(earlier[..at], pellet)
+
+    if delivery.portions.first_where(it => it.pellet == pellet) is some(portion) {
+      left_mg = max(0, left_mg + portion.sacks * portion.sack_kg * mg_per_kg - portion.ration_mg)
+    }
+  }
+
+  left_mg
+}
+
+// ## What the claims mean
+
+// Each pellet size that the fish eat that week is listed once, with their ration of it and what
+// remains of that size. If the week gets sacks, they're the fewest that cover the difference.
+pub spec fn is_planned_right(
+  delivery: Delivery,
+  earlier: [Delivery],
+  shoal: Shoal,
+  feed: FeedTable,
+) -> Bool {
+  age = weeks.age_on_boat_day(shoal.stocked_on, delivery.week)
+  portions = delivery.portions
+  delivery.fish == shoal.fish
+    and (every i in 0..portions.size {
+      every j in 0..i { portions[i].pellet != portions[j].pellet }
+    })
+    and (every day in max(age, 0)..age + 7 {
+      any portion in portions { portion.pellet == feed.stage_at(day).pellet }
+    })
+    and (every portion in portions {
+      portion.ration_mg == shoal.fish * eaten_in_week(feed, age, portion.pellet)
+        and portion.carried_mg == in_store(earlier, portion.pellet)
+        and portion.sack_kg == feed.sack_kg
+        and (if delivery.status is :planned | :loaded(_) {
+          covers(portion, portion.sacks)
+            and (portion.sacks == 0 or not covers(portion, portion.sacks - 1))
+        } else {
+          portion.sacks == 0
+        })
+    })
+}
+
+spec fn covers(portion: Portion, sacks: Int) -> Bool {
+  portion.carried_mg + sacks * portion.sack_kg * 1_000_000 >= portion.ration_mg
+}
+
+spec fn eaten_in_week(feed: FeedTable, age: Int, pellet: Pellet) -> Int {
+  range_list(0, 7).sum(weekday => {
+    stage = feed.stage_at(age + weekday)
+    if age + weekday >= 0 and stage.pellet == pellet { stage.grams.units * 10 } else { 0 }
+  })
+}
+
+// What a farmer has of one size, after taking each week's sacks and feeding its ration.
+spec fn in_store(deliveries: [Delivery], pellet: Pellet) -> Int {
+  claim result >= 0
+
+  latest = deliveries.last() else return 0
+  before = in_store(deliveries[..deliveries.size - 1], pellet)
+  portion = latest.portions.first_where(it => it.pellet == pellet) else return before
+  max(0, before + portion.sacks * portion.sack_kg * 1_000_000 - portion.ration_mg)
+}
