@@ -11,6 +11,11 @@ pub fn week_of(day: Date) -> Week { (day.day_number() + 3).floor_div(7) }
 
 pub fn boat_day(week: Week) -> Date { Date.from_day_number(week * 7 - 3) }
 
+// The week in which the fish reach this age.
+pub fn week_of_age(stocked_on: Date, age_in_days: Int) -> Week {
+  (stocked_on.day_number() + age_in_days + 3).floor_div(7)
+}
+
 // On a Monday, that's the same day's boat.
 pub fn next_boat(day: Date) -> Week { (day.day_number() + 3).ceil_div(7) }
 

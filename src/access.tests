@@ -3,6 +3,7 @@ import server/scenarios { anonymous }
 import server/two_worlds
 import ./account { joined, signed_in }
 import ./main { play }
+import ./orders { order_for }
 import ./people { invited }
 
 // This fails if a user can see or change what's another's, or use what's only for staff. It finds
@@ -31,6 +32,19 @@ test "only staff can tell what a member's email address is" with scenarios {
   })
 }
 
+test "a farmer can't tell that another has a cage" with scenarios {
+  set_time_limit(5m)
+  two_worlds.run(play, worlds => {
+    (ann, bo) = (joined("ann"), joined("bo"))
+    _ = worlds.secretly(
+      owner: ann,
+      outsiders: [copy bo, anonymous()],
+      () => ann.post_call(Server.orders.place(order_for("North"))),
+    )
+    _ = bo.send(Server.orders.place(order_for("North")))
+  })
+}
+
 // List what a lower role may use after `except`, so that a route that's added later is refused too.
 const only_for_admins = """
   /_calls/people/* except /_calls/people/list /_calls/people/invite /_calls/people/withdraw
@@ -44,6 +58,8 @@ fn set_up_users(name: Str) -> Customer {
   expect signed_out.post("/_calls/sign_out", "").status() == 204
   ((clerk, _), (leaver, leaver_id)) =
     (invited("clerk-{name}", :staff), invited("left-{name}", :staff))
+  _ = user.send(Server.orders.place(order_for("{name} cage")))
+  _ = leaver.send(Server.orders.place(order_for("left-{name} cage")))
   Customer {
     people: [user],
     staff: [copy admin, copy clerk],  // They may see every user's data.

@@ -1,19 +1,34 @@
 // What the server saves, and the rules that it follows. Rows are held in memory, and each change is
 // synced to a log on disk before the reply is sent.
 import server/members
+import server/private_rows { Private }
 import server/saved_state
 import server/store
 import ../share/feed_table { FeedTable }
+import ../share/weeks { Week }
+import ./cage { Cage }
 import ./roles { Role }
 
 // A form shows the message that follows each `where`.
 pub type UserName = Text
   where not it.is_blank() and it.char_count() <= 100, "Enter a name of up to 100 characters."
 
+pub data CageIndexes { owner: store.Index<Text>, last_week: store.Index<Week> }
+
+pub CageIndexes is store.Indexes<Text, Private<Cage>> {
+  fn add_keys(edit self, _id: Text, stored: Private<Cage>) {
+    @owner.add(stored.owner)
+    @last_week.add(stored.read_for_index(@last_week).last_week)
+  }
+}
+
 pub type State {
   // By user id. Show these to others, and not email addresses.
   pub names: store.Table<Text, UserName> = store.Table(),
   pub feed: FeedTable = feed_table.typical(),
+
+  // By id. Each is its farmer's, and access.stet says who may look inside.
+  pub cages: store.Table<Text, Private<Cage>, store.InMemory, CageIndexes> = store.Table(),
 }
 
 pub State is store.Tables
@@ -39,7 +54,7 @@ pub State is saved_state.Stored {
   // This runs after every change, whichever mutation, job or sign-up made it. If a rule is broken,
   // nothing is saved.
   fn rules(before: State, after: State, edit tx: saved_state.Tx) {
-    State { names, feed } = after
+    State { names, feed, cages } = after
     is_staff = tx.role >= Role.staff.rank()
 
     only_own_name = names.all_changes(before.names, (member_id, _, _) => member_id == tx.user_id)
@@ -47,5 +62,38 @@ pub State is saved_state.Stored {
 
     kept_feed = tx.keeps_rule("only staff change the feed table", feed == before.feed or is_staff)
     proved require kept_feed
+
+    only_own_orders = cages.all_changes(before.cages, (_, was, now) => match (was, now) {
+      (some(old_row), some(new_row)) => new_row.owner == old_row.owner
+        and (old_row.owner == tx.user_id or (is_staff and has_same_order(old_row, new_row)))
+      (some(row), none) | (none, some(row)) => row.owner == tx.user_id
+      (none, none) => true
+    })
+
+    kept_orders = tx.keeps_rule("only its farmer changes a cage's order or count", only_own_orders)
+    proved require kept_orders
+
+    one_order_each = cages.all_changes(before.cages, (id, _, now) => {
+      row = now else return true
+      others = cages.all_with_key(it => it.owner, row.owner).to_list()
+      others.all(
+        ((other_id, other)) => other_id == id or not inside(row).clashes_with(inside(other))
+      )
+    })
+
+    tx.guard_rule("a cage has one order at a time", one_order_each)
   }
+}
+
+// This is only for the rules. The claim in main.stet keeps any route from calling it.
+fn inside(stored: Private<Cage>) -> Cage {
+  stored.read(private_rows.read_as(stored.owner)) else panic("its owner can read it")
+}
+
+fn has_same_order(was: Private<Cage>, now: Private<Cage>) -> Bool {
+  (a, b) = (inside(was), inside(now))
+  a.order == b.order
+    and a.fish == b.fish
+    and a.first_week == b.first_week
+    and a.last_week == b.last_week
 }

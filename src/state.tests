@@ -1,9 +1,19 @@
 // These tests break each rule in `State.rules` on purpose. The mutations never do, so nothing else
 // would notice if a rule were weakened or removed.
 
-// Returns whether the rules let `user_id` make this edit.
+import ../share/order { Order }
+import ./planner { day }
+
+fn cage_called(name: Str) -> Cage {
+  order = Order { name, beach: "", stocked_on: day("2027-03-01"), fish: 5_000 }
+  Cage(order, feed_table.typical(), order.stocked_on) catch _ { panic("that's a good order") }
+}
+
+// Returns whether the rules let `user_id` make this edit, starting from a State in which Ann has
+// one cage.
 fn is_allowed(user_id: Str, role: Int = 0, make_edit: fn(edit State)) -> Bool {
-  before = State {}
+  var before = State {}
+  before.cages.insert("1", Private("ann", cage_called("North")))
   var after = copy before, tx = saved_state.fake_tx(user_id, Moment.epoch(), role)
   make_edit(edit after)
   saved_state.run_rules(before, after, edit tx)
@@ -19,4 +29,31 @@ test "only staff can set someone else's name" {
 test "only staff change the feed table" {
   expect not is_allowed("ann", current => { current.feed.sack_kg = 20 })
   expect is_allowed("sam", Role.staff.rank(), current => { current.feed.sack_kg = 20 })
+}
+
+test "only its farmer changes a cage's order or count" {
+  (north, staff) = (cage_called("North"), Role.staff.rank())
+  changed = each(
+    Cage { ..north, fish: 10 },
+    Cage { ..north, last_week: north.last_week + 1 },
+    cage_called("South"),
+  )
+  expect is_allowed("ann", current => current.cages.put("1", Private("ann", changed)))
+  expect not is_allowed(
+    "bo",
+    each(0, staff),
+    current => current.cages.put("1", Private("ann", changed)),
+  )
+  expect not is_allowed("bo", staff, current => current.cages.remove("1"))
+  expect not is_allowed("bo", staff, current => current.cages.put("1", Private("bo", north)))
+  expect not is_allowed("ann", current => current.cages.put("2", Private("bo", north)))
+}
+
+test "a cage has one order at a time" {
+  north = cage_called(" NORTH")
+  after_harvest = Cage { ..north, first_week: north.last_week + 1, last_week: north.last_week + 9 }
+  too_soon = Cage { ..after_harvest, first_week: north.last_week }
+  expect not is_allowed("ann", current => current.cages.put("2", Private("ann", too_soon)))
+  expect is_allowed("ann", current => current.cages.put("2", Private("ann", after_harvest)))
+  expect is_allowed("bo", current => current.cages.put("2", Private("bo", north)))
 }

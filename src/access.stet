@@ -1,0 +1,34 @@
+// Who may see and change which cages. Queries and mutations get their cages from these functions,
+// and don't test the user themselves.
+import calls
+import server/backend { User }
+import server/private_rows { Private }
+import ./cage { Cage }
+import ./roles { Role }
+import ./state { State }
+
+pub data Found { id: Text, farmer_id: Text, cage: Cage }
+
+pub fn read_for(user: User, stored: Private<Cage>) -> Cage? {
+  // A farmer can read their own cages, and nobody else's.
+  claim (result is not none) == (stored.owner == user.id or user.role >= Role.staff.rank())
+
+  reader_id = if user.role >= Role.staff.rank() { stored.owner } else { user.id }
+  stored.read(private_rows.read_as(reader_id))
+}
+
+pub fn may_change(user: User, found: Found) -> Bool { found.farmer_id == user.id }
+
+// Another farmer's cage is refused in the same words as one that doesn't exist.
+const no_such_cage = "We can't find that cage. Its order may have been canceled."
+
+pub fn cage_to_read(db: State, user: User, id: Str) -> Found {
+  stored = db.cages.get(id) else fail calls.not_found(no_such_cage)
+  cage = read_for(user, stored) else fail calls.not_found(no_such_cage)
+  Found { id, farmer_id: stored.owner, cage }
+}
+
+// Oldest first.
+pub fn own_cages(db: State, user: User) -> List<Found> {
+  db.cages.all_with_key(it => it.owner, user.id).keys().map(id => cage_to_read(db, user, id))
+}

@@ -1,0 +1,82 @@
+// A cage's order, and its weeks. Only the weeks that are settled are saved. The rest are worked out
+// from those whenever they're needed, so they always follow the latest count and feed table.
+import calls
+import time { Date }
+import unicode
+import ../share/delivery { Delivery, Status }
+import ../share/feed_table { FeedTable }
+import ../share/order { Order }
+import ../share/weeks { Week }
+import ./planner { FishCount, Shoal }
+
+// `settled` has the first weeks of the order, up to the latest that's been marked or has passed.
+pub data Cage {
+  order: Order,
+  fish: FishCount,
+  first_week: Week,
+  last_week: Week,
+  settled: List<Delivery> = [],
+}
+  where fish <= order.fish
+    and first_week <= last_week
+    and first_week + settled.size <= last_week + 1
+    and (every i, delivery in settled {
+      delivery.week == first_week + i and delivery.status is not :planned
+    })
+
+const max_days_ahead = 26 * 7
+
+pub fn Cage.new(order: Order, feed: FeedTable, today: Date) -> Cage {
+  claim if succeeds { result.order == order and result.settled.is_empty() }
+
+  if time.days_between(today, order.stocked_on) > max_days_ahead {
+    fail calls.invalid("Order when stocking is less than six months away.", field: "stocked_on")
+  }
+
+  first_week = max(weeks.week_of(order.stocked_on), weeks.next_boat(today))
+  last_week = weeks.week_of_age(order.stocked_on, feed.weeks() * 7 - 1)
+  if last_week < first_week {
+    fail calls.invalid(
+      "Those fish will have outgrown the feed table by the next boat. Check the date.",
+      field: "stocked_on",
+    )
+  }
+
+  Cage { order, fish: order.fish, first_week, last_week }
+}
+
+pub fn Cage.shoal(self) -> Shoal { Shoal { stocked_on: @order.stocked_on, fish: @fish } }
+
+// The first week that isn't settled.
+pub fn Cage.open_week(self) -> Week { @first_week + @settled.size }
+
+pub fn Cage.loaded(self) -> List<Delivery> { @settled.filter(it => it.status is :loaded(_)) }
+
+// Every week of the order.
+pub fn Cage.plan(self, feed: FeedTable, this_week: Week) -> List<Delivery> {
+  claim result.size == @last_week - @first_week + 1
+  claim every i, delivery in result {
+    delivery.week == @first_week + i
+      and if i < @settled.size {
+        delivery == @settled[i]
+      } else {
+        planner.is_planned_right(delivery, result[..i], @shoal(), feed)
+          and delivery.status == if delivery.week < this_week { :passed } else { :planned }
+      }
+  }
+
+  var plan = copy @settled
+  for week in @open_week()..=@last_week {
+    status: Status = if week < this_week { :passed } else { :planned }
+    plan.push(planner.plan_week(plan, @shoal(), feed, week, status))
+  }
+
+  plan
+}
+
+// Whether these orders would feed a cage of one name in the same week.
+pub fn Cage.clashes_with(self, other: Cage) -> Bool {
+  @first_week <= other.last_week
+    and other.first_week <= @last_week
+    and unicode.name_key(@order.name) == unicode.name_key(other.order.name)
+}

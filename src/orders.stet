@@ -1,0 +1,45 @@
+// Placing an order for a cage.
+import calls
+import time { Date }
+import unicode
+import server/backend { Now, Tx, User }
+import server/private_rows { Private }
+import ../share/order { Order }
+import ../share/weeks
+import ./access
+import ./cage { Cage }
+import ./state { State }
+
+const max_running_orders = 200
+
+// Returns the new cage's id.
+// allow(mass-assignment): an Order has only what the farmer enters.
+export mutation place(user: User, edit db: State, edit tx: Tx, now: Now, order: Order) -> Text {
+  today = weeks.today(now)
+  cage = Cage(trimmed(order), db.feed, today)
+  id = tx.new_id()
+  check_fits_in(db, user, id, cage, today)
+  db.cages.insert(id, Private(user.id, cage))
+  id
+}
+
+// The depot filters by beach, so a stray space mustn't make a new one.
+fn trimmed(order: Order) -> Order {
+  if unicode.trim(order.name).is_blank() { fail calls.invalid("Name the cage.", field: "name") }
+  Order { ..order, name: unicode.trim(order.name), beach: unicode.trim(order.beach) }
+}
+
+// Refuses a cage that the farmer's other orders leave no room for.
+fn check_fits_in(db: State, user: User, id: Str, cage: Cage, today: Date) {
+  others = access.own_cages(db, user).filter(other => other.id != id)
+  if others.first_where(other => other.cage.clashes_with(cage)) is some(other) {
+    fail calls.invalid(
+      "You already have an order for {other.cage.order.name} in some of those weeks.",
+      field: "name",
+    )
+  }
+
+  if others.count(other => other.cage.last_week >= weeks.week_of(today)) >= max_running_orders {
+    fail calls.invalid("You have {max_running_orders} orders running, which is the most allowed.")
+  }
+}
