@@ -29,6 +29,9 @@ fieldset[name=code] { display: contents }
 .account-link { display: flex; gap: .5rem; align-items: center; margin-inline-start: auto; color: inherit; text-decoration: none }
 .short-form { max-width: 32rem }
 .hint { display: block; margin-top: .25rem; color: var(--muted-foreground) }
-.pellet { display: inline-flex; gap: .3rem; align-items: center; white-space: nowrap }
-.pellet-dot { display: inline-grid; place-items: center; width: 18px; flex: none }
-.pellet-dot > span { aspect-ratio: 1; border-radius: 50% }
+.pellet { white-space: nowrap }
+.pellet-dot { display: inline-grid; place-items: center; width: 18px; margin-inline-end: .3rem; vertical-align: middle; translate: 0 -.06em }
+.pellet-dot > span { aspect-ratio: 1; border-radius: 50%; print-color-adjust: exact }
+.sack-list { display: inline-flex; flex-wrap: wrap; gap: 0 .9rem }
+.sack-list > span { white-space: nowrap }
+.badge.quiet { background: none; box-shadow: none; border-color: transparent; color: var(--muted-foreground) }

@@ -26,10 +26,10 @@ fn rows_of(table: FeedTable) -> List<StageRow> {
 view FeedScreen() at "/" in Shell {
   live current = await Server.feed.current()
   live columns = [
-    data_table.column("age", "Weeks since stocking", has_data: false),
+    tables.drawn("age", "Weeks since stocking"),
     data_table.column("pellet", "Pellet", sortable: false),
     data_table.column("grams", "Per fish, per day", sortable: false),
-    data_table.column("weekly", "Per 1,000 fish, per week", numeric: true, has_data: false),
+    tables.figure("weekly", "Per 1,000 fish, per week"),
   ]
   live table =
     data_table.table(rows_of(@current), row => "{row.until_week}", @columns, tables.one_page)

@@ -1,0 +1,87 @@
+// One cage: its fish, its next sacks, and every week of its order.
+import locale
+import ../../share/delivery { Delivery }
+import ../../share/totals
+import ../../share/weeks
+import ../../src/cages { CageView }
+import ./deliveries { Badge, SackList }
+import ./layout { Shell }
+import ./plan_table { PlanTable }
+import ./sack_chart { SackChart }
+import ./words
+
+view CageScreen(id: Text) at "/cages/{id}" in Shell {
+  live cage = await Server.cages.one(id)
+
+  <title>{@cage.order.name}</title>
+  <header>
+    <hgroup>
+      <h1>{@cage.order.name}</h1>
+      <p>{subtitle(@cage)}</p>
+    </hgroup>
+  </header>
+  <Figures cage={@cage}/>
+  <section>
+    <h2>"Sacks on each boat"</h2>
+    <SackChart bars={sack_chart.bars_of(@cage.plan)} next_boat={weeks.next_boat(@cage.today)}/>
+  </section>
+  <section>
+    <hgroup>
+      <h2>"Week by week"</h2>
+      <p>
+        "Each week gets the fewest whole sacks that cover its ration, after what should remain in opened sacks of the same pellet."
+      </p>
+    </hgroup>
+    <PlanTable plan={@cage.plan} today={@cage.today}/>
+  </section>
+}
+
+fn subtitle(cage: CageView) -> Text {
+  farmer = if cage.may_change { "" } else { cage.farmer }
+  parts: List<Text> = [
+    farmer,
+    cage.order.beach,
+    "Stocking date {locale.date(cage.order.stocked_on)}",
+  ]
+  parts.filter(part => not part.is_empty()).join(" · ")
+}
+
+// The first week whose boat hasn't gone.
+pub fn next_delivery(cage: CageView) -> Delivery? {
+  cage.plan.first_where(delivery => delivery.week >= weeks.next_boat(cage.today))
+}
+
+view Figures(cage: CageView) {
+  live whole_order = totals.by_pellet(cage.plan)
+
+  <dl class="stats">
+    <div>
+      if next_delivery(cage) is some(next) {
+        <dt>"Next boat, {words.short_boat_day(next.week)}"</dt>
+        <dd>
+          if next.sacks() == 0 { "0 sacks" } else { <SackList sacks={totals.by_pellet([next])}/> }
+        </dd>
+        <dd><Badge standing={deliveries.standing(next, cage.today)}/></dd>
+      } else {
+        <dt>"Next boat"</dt>
+        <dd>"None"</dd>
+        <dd>"The last boat has gone"</dd>
+      }
+    </div>
+    <div>
+      <dt>"Fish"</dt>
+      <dd>{cage.fish.with_commas()}</dd>
+      <dd>"{cage.fish * 100 / cage.order.fish}% of {cage.order.fish.with_commas()}"</dd>
+    </div>
+    <div>
+      <dt>"Age"</dt>
+      <dd>{words.age(cage.order.stocked_on, cage.today)}</dd>
+      <dd>"Last boat {locale.date(weeks.boat_day(cage.plan[cage.plan.size - 1].week))}"</dd>
+    </div>
+    <div>
+      <dt>"Whole order"</dt>
+      <dd>{words.sacks(@whole_order.sum(total => total.sacks))}</dd>
+      <dd>"{@whole_order.sum(total => total.loaded).with_commas()} loaded so far"</dd>
+    </div>
+  </dl>
+}

@@ -1,0 +1,26 @@
+// How amounts and dates are written.
+import locale
+import time { Date }
+import ../../share/weeks { Week }
+
+pub fn sacks(count: Int) -> Text { count.with_noun("sack", "sacks") }
+
+pub fn weight(mg: Int) -> Text {
+  if 0 < mg < 100_000 { return "{mg.ceil_div(1_000)} g" }
+  "{locale.number(F64(mg) / 1_000_000.0, decimals: 1)} kg"
+}
+
+// As in "8 Mar".
+pub fn short_boat_day(week: Week) -> Text { locale.date(weeks.boat_day(week), :month_and_day) }
+
+// As in "Monday 8 March".
+pub fn boat_day(week: Week) -> Text {
+  day = weeks.boat_day(week)
+  "Monday {day.day} {locale.date(day, :month)}"
+}
+
+// The week is counted as the feed table counts it.
+pub fn age(stocked_on: Date, today: Date) -> Text {
+  days = time.days_between(stocked_on, today)
+  if days < 0 { "Not stocked" } else { "Week {days / 7 + 1}" }
+}

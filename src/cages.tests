@@ -1,0 +1,69 @@
+import test_tabs { BrowserTab, css }
+import server/scenarios { wait }
+import ./account { joined }
+import ./main { play }
+import ./orders { order_for }
+
+with scenarios, test_tabs
+
+// A row of the screen's table, counting from 1.
+pub fn table_row(tab: BrowserTab, number: Int) -> Text {
+  tab.texts(css("tbody tr:nth-child({number}) td")).join(" | ")
+}
+
+pub fn figures(tab: BrowserTab) -> List<Text> { tab.texts(css(".stats dd")) }
+
+test "a cage's screen shows each week's sum, and draws its sacks" {
+  play(() => {
+    ann = joined("ann")
+    id = ann.send(Server.orders.place(order_for("North", "2027-03-04")))
+    tab = ann.open_tab("/cages/{id}")
+    expect tab.count(css("tbody tr")) == 29
+    expect table_row(tab, 1)
+      == "1 Mar | 1 | 1 mm | Not loaded yet | 5,000 | 6.0 kg | 0.0 kg | 19.0 kg"
+    expect table_row(tab, 2)
+      == "8 Mar | 0 | 1 mm | No sacks needed | 5,000 | 10.5 kg | 19.0 kg | 8.5 kg"
+    expect table_row(tab, 5)
+      == "29 Mar | 0 1 | 1 mm 2 mm | Planned | 5,000 | 9.0 kg 20.0 kg | 21.0 kg 0.0 kg | 12.0 kg 5.0 kg"
+
+    // They eat 63, 175, 728, 1,162 and 832 kg of the five sizes, so 3 + 7 + 30 + 47 + 34 sacks.
+    expect figures(tab) == [
+      "1 × 1 mm", "Not loaded yet", "5,000", "100% of 5,000", "Not stocked",
+      "Last boat 13 Sept 2027", "121 sacks", "0 loaded so far",
+    ]
+
+    expect tab.texts(css(".bars .count"))[..6] == ["1", "0", "1", "1", "1", "2"]
+    expect tab.attribute(css(".bars li:nth-child(17)"), "title")
+      == "21 Jun: 2 sacks of 3 mm, 4 sacks of 4 mm"
+    expect tab.texts(css(".chart .pellet")) == ["1 mm", "2 mm", "3 mm", "4 mm", "4.5 mm"]
+
+    // The tallest bar has 8 sacks, and takes 88% of the height.
+    expect (tab.attribute(css(".bars li:nth-child(6) .part"), "style") else "").contains("22%")
+  })
+}
+
+test "a week that isn't loaded is late, and then missed" {
+  play(() => {
+    ann = joined("ann")
+    id = ann.send(Server.orders.place(order_for("North")))
+    wait(24h * 6)
+    tab = ann.open_tab("/cages/{id}")
+    expect table_row(tab, 1) == "1 Mar | 1 | 1 mm | Late | 5,000 | 10.5 kg | 0.0 kg | 14.5 kg"
+    expect figures(tab)[..2] == ["0 sacks", "No sacks needed"] and figures(tab)[4] == "Week 1"
+    tab.close()
+
+    wait(24h)
+    monday = ann.open_tab("/cages/{id}")
+    expect table_row(monday, 1) == "1 Mar | 0 | 1 mm | Missed | 5,000 | 10.5 kg | 0.0 kg | 0.0 kg"
+    expect figures(monday)[..2] == ["1 × 1 mm", "Not loaded yet"] and figures(monday)[4] == "Week 2"
+  })
+}
+
+test "a link to another farmer's cage shows nothing of it" {
+  play(() => {
+    id = joined("ann").send(Server.orders.place(order_for("North")))
+    tab = joined("bo").open_tab("/cages/{id}")
+    expect tab.is_visible("We can't find that cage. Its order may have been canceled.")
+    expect not tab.received_text().contains("North")
+  })
+}
