@@ -2,10 +2,12 @@
 import time { Date }
 import server/backend { Now, User }
 import ../share/delivery { Delivery }
+import ../share/feed_table { FeedTable, Pellet }
 import ../share/order { Order }
 import ../share/weeks
 import ./access { Found }
 import ./account
+import ./cage { Cage }
 import ./state { State }
 
 // `plan` has every week of the order, so it's never empty. `today` is the depot's.
@@ -16,8 +18,12 @@ pub data CageView {
   fish: Int,
   plan: List<Delivery>,
   today: Date,
+  todays_meal: Meal?,
   may_change: Bool,
 }
+
+// What the feed table gives the whole cage in one day.
+pub data Meal { pellet: Pellet, mg: Int }
 
 export query one(user: User, db: State, now: Now, id: Text) -> CageView {
   shown(db, user, access.cage_to_read(db, user, id), weeks.today(now))
@@ -35,6 +41,14 @@ fn shown(db: State, user: User, found: Found, today: Date) -> CageView {
     fish: found.cage.fish,
     plan: found.cage.plan(db.feed, weeks.week_of(today)),
     today,
+    todays_meal: meal_on(today, found.cage, db.feed),
     may_change: access.may_change(user, found),
   }
+}
+
+fn meal_on(day: Date, cage: Cage, feed: FeedTable) -> Meal? {
+  age = time.days_between(cage.order.stocked_on, day)
+  if age < 0 or weeks.week_of(day) > cage.last_week { return none }
+  stage = feed.stage_at(age)
+  Meal { pellet: stage.pellet, mg: cage.fish * stage.grams.units * 10 }
 }

@@ -67,3 +67,35 @@ test "a link to another farmer's cage shows nothing of it" {
     expect not tab.received_text().contains("North")
   })
 }
+
+test "a farmer's first screen adds up their next boat, and lists only their cages" {
+  play(() => {
+    ann = joined("ann")
+    _ = joined("bo").send(Server.orders.place(order_for("Not hers", "2027-01-04")))
+    _ = ann.send(Server.orders.place(order_for("Cage 10", "2027-01-04", fish: 2_000)))
+    _ = ann.send(Server.orders.place(order_for("Cage 2", "2026-12-10", beach: "Dunga")))
+    _ = ann.send(Server.orders.place(order_for("Cage 3", "2027-03-10")))
+    tab = ann.open_tab("/")
+
+    // Cage 10 eats 30.8 kg. Cage 2 has three days at 11 kg, and four at 15.
+    expect tab.texts(css(".next-boat .sack-list > span")) == ["6 × 3 mm"]
+    expect tab.texts(css(".cage h2")) == ["Cage 2", "Cage 3", "Cage 10"]
+    expect tab.texts(css(".cage dd")).chunks(3).map(cells => cells.join(" | ")) == [
+      "5,000 | 11.0 kg of 3 mm | 4 × 3 mm Not loaded yet",
+      "5,000 | Nothing | 1 × 1 mm Planned",
+      "2,000 | 4.4 kg of 3 mm | 2 × 3 mm Not loaded yet",
+    ]
+    expect tab.is_visible("Week 12 · Dunga") and tab.is_visible("Boat on 8 Mar")
+  })
+}
+
+test "an order whose last week is over is listed apart" {
+  play(() => {
+    ann = joined("ann")
+    _ = ann.send(Server.orders.place(order_for("Old", "2026-08-18")))
+    wait(24h * 7)
+    tab = ann.open_tab("/")
+    expect tab.count(css(".cage")) == 0
+    expect tab.texts(css(".finished li")) == ["Old Stocked 18 Aug 2026 0 sacks"]
+  })
+}

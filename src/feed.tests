@@ -7,6 +7,7 @@ test "a farmer joins, and reads the table that a new depot starts with" with sce
   play(() => {
     tab = open_tab("/")
     join_by_form(tab, "ann")
+    tab.click("Feed table")
     cells = tab.texts(css("tbody td"))
     expect cells.size == 9 * 4
     expect cells[..4] == ["Weeks 1–2", "1 mm", "0.30 g", "2.1 kg"]

@@ -4,7 +4,8 @@ import time { Date }
 import unicode
 import server/backend { Now, Tx, User }
 import server/private_rows { Private }
-import ../share/order { Order }
+import ../share/delivery { Delivery }
+import ../share/order { Order, SomeFish }
 import ../share/weeks
 import ./access
 import ./cage { Cage }
@@ -22,6 +23,22 @@ export mutation place(user: User, edit db: State, edit tx: Tx, now: Now, order: 
   db.cages.insert(id, Private(user.id, cage))
   id
 }
+
+// The weeks that such an order would have. Nothing is saved.
+export query preview(
+  _user: User,
+  db: State,
+  now: Now,
+  stocked_on: Date,
+  fish: SomeFish,
+) -> Preview {
+  today = weeks.today(now)
+  order = Order { name: "Preview", beach: "", stocked_on, fish }
+  cage = Cage(order, db.feed, today) catch refusal { return :refused(refusal.message) }
+  :plan(cage.plan(db.feed, weeks.week_of(today)))
+}
+
+pub type Preview = plan(List<Delivery>) | refused(Text)
 
 // The depot filters by beach, so a stray space mustn't make a new one.
 fn trimmed(order: Order) -> Order {

@@ -1,5 +1,6 @@
 // A scene starts on Monday, 1 March 2027, at noon on the lake.
 import tasks
+import test_tabs { css }
 import server/scenarios { TestClient, anonymous, kill, start, wait }
 import ./account { joined, signed_in }
 import ./main { play }
@@ -92,5 +93,70 @@ test "a cage lasts through a restart, and only its farmer and the depot can see 
     expect bo.send(Server.cages.mine()).is_empty()
     expect bo.send(Server.cages.one(id)) fails e and e.kind is :not_found
     expect anonymous().send(Server.cages.one(id)) fails e and e.kind is :signed_out
+  })
+}
+
+// ## Through the page
+
+test "a farmer sees what an order comes to before placing it" with test_tabs {
+  play(() => {
+    tab = joined("ann").open_tab("/")
+    tab.click("Order feed for a cage")
+    expect tab.value("Stocking date") == "2027-03-01"
+    tab.type("Cage name", "North")
+    tab.type("Fish in the cage", "5000")
+
+    // They eat 63, 175, 728, 1,162 and 728 kg of the five sizes.
+    expect tab.texts(css(".preview p")) == [
+      "117 sacks over 28 weeks",
+      "The first boat goes on Monday 1 March, and the last on Monday 6 September.",
+    ]
+    expect tab.texts(css(".preview .sack-list > span"))
+      == ["3 × 1 mm", "7 × 2 mm", "30 × 3 mm", "47 × 4 mm", "30 × 4.5 mm"]
+    tab.click("Place the order")
+    expect tab.address().starts_with("/cages/") and tab.is_visible("117 sacks")
+  })
+}
+
+test "mistakes in an order are explained, and what was typed stays" with test_tabs {
+  play(() => {
+    tab = joined("ann").open_tab("/order")
+    tab.type("Cage name", "North")
+    tab.type("Fish in the cage", "0")
+    tab.click("Place the order")
+    expect tab.is_visible("Enter a whole number of fish, from 1 to 1,000,000.")
+    tab.type("Fish in the cage", "5000")
+    tab.type("Stocking date", "2026-03-01")
+    expect tab.has_text(css(".preview"), "outgrown the feed table")
+    tab.click("Place the order")
+    expect tab.has_text(css("form"), "outgrown the feed table")
+      and tab.value("Cage name") == "North"
+  })
+}
+
+test "a farmer is warned of the days that no boat can cover" with test_tabs {
+  play(() => {
+    ann = joined("ann")
+    wait(24h)
+    tab = ann.open_tab("/order")
+    tab.type("Fish in the cage", "5000")
+    expect tab.is_visible(
+      "This week's boat has gone, so you'll need feed of your own until Monday 8 March."
+    )
+    tab.type("Stocking date", "2027-03-08")
+    expect tab.count(css(".preview .alert")) == 0
+  })
+}
+
+test "an order is placed once, whatever the network does" with test_tabs {
+  play(() => {
+    ann = joined("ann")
+    tab = ann.open_tab("/order")
+    tab.type("Cage name", "North")
+    tab.type("Fish in the cage", "5000")
+    tab.set_network(each(:lost_request(1), :lost_reply(1), :repeat(5s)))
+    tab.click("Place the order")
+    wait(45s)
+    expect ann.send(Server.cages.mine()).size == 1 and tab.address().starts_with("/cages/")
   })
 }

@@ -6,6 +6,8 @@ import ./layout { Layout }
 import ./account_screen
 import ./cage_screen
 import ./feed_screen
+import ./my_cages_screen
+import ./order_screen
 import ./people_screen
 import ./reset_screens
 import ./welcome { Welcome }

@@ -38,12 +38,7 @@ view CageScreen(id: Text) at "/cages/{id}" in Shell {
 
 fn subtitle(cage: CageView) -> Text {
   farmer = if cage.may_change { "" } else { cage.farmer }
-  parts: List<Text> = [
-    farmer,
-    cage.order.beach,
-    "Stocking date {locale.date(cage.order.stocked_on)}",
-  ]
-  parts.filter(part => not part.is_empty()).join(" · ")
+  words.dotted([farmer, cage.order.beach, "Stocking date {locale.date(cage.order.stocked_on)}"])
 }
 
 // The first week whose boat hasn't gone.

@@ -23,7 +23,7 @@ fn rows_of(table: FeedTable) -> List<StageRow> {
   rows
 }
 
-view FeedScreen() at "/" in Shell {
+view FeedScreen() at "/feed" in Shell {
   live current = await Server.feed.current()
   live columns = [
     tables.drawn("age", "Weeks since stocking"),

@@ -34,7 +34,8 @@ pub view Shell(children: view()) in Layout {
     <header>
       <a class="brand" href="/"><Icon name={icons.fish}/>"Feed That Follows the Fish"</a>
       <nav>
-        <a href="/" aria-current={current("")}><Icon name={icons.wheat}/>"Feed table"</a>
+        <a href="/" aria-current={current("")}><Icon name={icons.fish}/>"My cages"</a>
+        <a href="/feed" aria-current={current("feed")}><Icon name={icons.wheat}/>"Feed table"</a>
         if @is_staff {
           <a href="/people" aria-current={current("people")}><Icon name={icons.users}/>"People"</a>
         }

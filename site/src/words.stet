@@ -24,3 +24,6 @@ pub fn age(stocked_on: Date, today: Date) -> Text {
   days = time.days_between(stocked_on, today)
   if days < 0 { "Not stocked" } else { "Week {days / 7 + 1}" }
 }
+
+// Joins those that aren't empty, for a line under a heading.
+pub fn dotted(parts: [Text]) -> Text { parts.filter(part => not part.is_empty()).join(" · ") }

@@ -1,0 +1,15 @@
+.next-boat { display: flex; gap: 1.25rem; align-items: center; padding: 1.25rem 1.5rem; border-radius: var(--radius); background: color-mix(in srgb, var(--primary) 10%, var(--background)) }
+.next-boat > :global(svg) { width: 2.5rem; height: 2.5rem; flex: none; color: var(--primary-text) }
+.next-boat strong, .next-boat :global(.sack-list) { font-size: 1.5rem }
+
+.cages { display: grid; grid-template-columns: repeat(auto-fill, minmax(min(21rem, 100%), 1fr)); gap: 1rem; padding: 0; list-style: none }
+.cage { margin: 0; align-content: start }
+.cage h2 { font-size: 1.25rem; overflow-wrap: anywhere }
+.cage h2 a { color: inherit; text-decoration: none }
+.cage dl { display: grid; grid-template-columns: auto 1fr; gap: .5rem 1rem; align-items: baseline; margin: 0 }
+.cage dt { color: var(--muted-foreground) }
+.cage dd { margin: 0; text-align: end }
+
+.growth { display: flex; gap: 2px }
+.growth span { flex: 1; height: .6rem; border-radius: 2px }
+.growth .ahead { opacity: .25 }

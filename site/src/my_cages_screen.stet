@@ -1,0 +1,120 @@
+// A farmer's first screen: what the next boat brings them, and a card for each cage.
+import icons { Icon }
+import locale
+import ../../share/totals
+import ../../share/weeks { Week }
+import ../../src/cages { CageView }
+import ./cage_screen { next_delivery }
+import ./deliveries { Badge, SackList }
+import ./layout { Shell }
+import ./pellets { PelletSize }
+import ./words
+
+view MyCagesScreen() at "/" in Shell {
+  live mine = await Server.cages.mine()
+  live running = by_name(@mine.filter(cage => not is_over(cage)))
+  live finished = @mine.filter(is_over).reversed()
+
+  <title>"My cages"</title>
+  <header>
+    <h1>"My cages"</h1>
+    <a class="button primary" href="/order"><Icon name={icons.plus}/>"Order feed for a cage"</a>
+  </header>
+  if @running.first() is some(first) {
+    <NextBoat running={@running} week={weeks.next_boat(first.today)}/>
+    <ul class="cages">
+      for cage in @running { <CageCard cage={cage}/> }
+    </ul>
+  } else {
+    <div class="empty">
+      <Icon name={icons.fish}/>
+      "You have no orders running. Order once for a cage, and its sacks will come each Monday until harvest."
+    </div>
+  }
+  if not @finished.is_empty() { <FinishedOrders finished={@finished}/> }
+}
+
+fn is_over(cage: CageView) -> Bool { cage.plan.all(it => it.week < weeks.week_of(cage.today)) }
+
+fn by_name(take list: List<CageView>) -> List<CageView> {
+  var sorted = list
+  locale.sort_by(edit sorted, cage => cage.order.name)
+  sorted
+}
+
+view NextBoat(running: List<CageView>, week: Week) {
+  live sacks = totals.by_pellet(running.flat_map(cage => cage.plan.filter(it => it.week == week)))
+
+  <div class="next-boat">
+    <Icon name={icons.ship}/>
+    <div>
+      <p>"For you on the boat of {words.boat_day(week)}"</p>
+      if @sacks.is_empty() {
+        <strong>"No sacks needed"</strong>
+      } else {
+        <SackList sacks={@sacks}/>
+      }
+    </div>
+  </div>
+}
+
+view CageCard(cage: CageView) {
+  <li class="cage card stack">
+    <hgroup>
+      <h2><a href="/cages/{cage.id}">{cage.order.name}</a></h2>
+      <p>{words.dotted([words.age(cage.order.stocked_on, cage.today), cage.order.beach])}</p>
+    </hgroup>
+    <Growth cage={cage}/>
+    <dl>
+      <dt>"Fish"</dt>
+      <dd>{cage.fish.with_commas()}</dd>
+      <dt>"Feed today"</dt>
+      <dd>
+        if cage.todays_meal is some(meal) {
+          "{words.weight(meal.mg)} of "
+          <PelletSize pellet={meal.pellet}/>
+        } else {
+          "Nothing"
+        }
+      </dd>
+      if next_delivery(cage) is some(next) {
+        <dt>"Boat on {words.short_boat_day(next.week)}"</dt>
+        <dd>
+          <SackList sacks={totals.by_pellet([next])}/>
+          " "
+          <Badge standing={deliveries.standing(next, cage.today)}/>
+        </dd>
+      }
+    </dl>
+  </li>
+}
+
+// A mark for each week, in its pellet's color. Those that are still to come are faint.
+view Growth(cage: CageView) {
+  <div class="growth" aria-hidden="true">
+    for delivery in cage.plan {
+      portion = delivery.portions.last() else continue
+      <span
+        class.ahead={delivery.week > weeks.week_of(cage.today)}
+        style.background-color={pellets.color(portion.pellet.units)}
+      ></span>
+    }
+  </div>
+}
+
+view FinishedOrders(finished: List<CageView>) {
+  <section class="finished">
+    <h2>"Finished orders"</h2>
+    <ul class="list">
+      for cage in finished {
+        <li>
+          <div>
+            <a href="/cages/{cage.id}">{cage.order.name}</a>
+            <small>"Stocked {locale.date(cage.order.stocked_on)}"</small>
+          </div>
+          {words.sacks(cage.plan.sum(delivery => delivery.sacks()))}
+        </li>
+      }
+    </ul>
+  </section>
+}

@@ -1,0 +1,98 @@
+// The form for a new order, beside what it would come to.
+import editing { Draft }
+import icons { Icon }
+import router
+import time { Date }
+import ../../share/delivery { Delivery }
+import ../../share/order { Order, SomeFish }
+import ../../share/totals
+import ../../share/weeks
+import ../../src/feed
+import ../../src/orders
+import ./deliveries { SackList }
+import ./layout { Field, Shell }
+import ./sack_chart { SackChart }
+import ./words
+
+view OrderScreen() at "/order" in Shell {
+  live today = await Server.feed.today()
+  var draft = Draft<Order>.blank().preset((edit new) => new.stocked_on.set(@today))
+
+  <title>"Order feed for a cage"</title>
+  <hgroup>
+    <h1>"Order feed for a cage"</h1>
+    <p>"One order feeds the cage until harvest."</p>
+  </hgroup>
+  <div class="order">
+    <form
+      class="card"
+      edits={edit @draft}
+      key={1}
+      on.submit={
+        id = await Server.orders.place(form)
+        form.reset()
+        router.push("/cages/{id}")
+      }
+    >
+      <OrderFields order={edit @draft}/>
+      <button class="primary">"Place the order"</button>
+    </form>
+    <div class="preview stack">
+      if @draft.stocked_on.value() is some(stocked_on) and @draft.fish.value() is some(fish) {
+        <Preview stocked_on={stocked_on} fish={fish} today={@today}/>
+      } else {
+        <div class="empty">
+          <Icon name={icons.chart_column_increasing}/>
+          "Enter the stocking date and the fish count to see each week's sacks."
+        </div>
+      }
+    </div>
+  </div>
+}
+
+view OrderFields(edit order: Draft<Order>) {
+  <Field label="Cage name" value={edit @order.name} required autocomplete="off"/>
+  <Field
+    label="Beach"
+    hint="Where the boat lands your sacks. It's optional."
+    value={edit @order.beach}
+  />
+  <Field label="Stocking date" type="date" value={edit @order.stocked_on} required/>
+  <Field
+    label="Fish in the cage"
+    hint="If it's already stocked, enter how many there are now."
+    inputmode="numeric"
+    value={edit @order.fish}
+    required
+  />
+}
+
+view Preview(stocked_on: Date, fish: SomeFish, today: Date) {
+  live preview = Server.orders.preview(stocked_on, fish)
+
+  match @preview {
+    some(:plan(plan)) => <Outlook plan={plan} stocked_on={stocked_on} today={today}/>
+    some(:refused(reason)) => <div class="alert warning">{reason}</div>
+    none => <div class="empty" aria-busy="true">"Working it out…"</div>
+  }
+}
+
+view Outlook(plan: List<Delivery>, stocked_on: Date, today: Date) {
+  first = plan.first() else return
+  last = plan.last() else return
+  sacks = plan.sum(delivery => delivery.sacks())
+
+  <div>
+    <p class="headline">"{words.sacks(sacks)} over {plan.size.with_noun("week", "weeks")}"</p>
+    <p class="muted">
+      "The first boat goes on {words.boat_day(first.week)}, and the last on {words.boat_day(last.week)}."
+    </p>
+  </div>
+  if max(stocked_on, today) < weeks.boat_day(first.week) {
+    <div class="alert warning">
+      "This week's boat has gone, so you'll need feed of your own until {words.boat_day(first.week)}."
+    </div>
+  }
+  <SackChart bars={sack_chart.bars_of(plan)} next_boat={weeks.next_boat(today)}/>
+  <SackList sacks={totals.by_pellet(plan)}/>
+}
