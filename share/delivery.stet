@@ -1,5 +1,6 @@
 // What one cage gets in one week. Weights are in whole milligrams, so nothing is ever rounded.
 import json { Json }
+import time { Date }
 import ./feed_table { Pellet, SackKg }
 import ./weeks { Week }
 
@@ -49,4 +50,9 @@ pub fn Delivery.sacks(self) -> Int { @portions.sum(portion => portion.sacks) }
 // Whether the leftovers alone won't feed the fish.
 pub fn Delivery.needs_sacks(self) -> Bool {
   @portions.any(portion => portion.carried_mg < portion.ration_mg)
+}
+
+// Whether its boat has gone, and nobody has said if the sacks were on it.
+pub fn Delivery.is_late(self, today: Date) -> Bool {
+  @status is :planned and @needs_sacks() and @week < weeks.next_boat(today)
 }

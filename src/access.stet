@@ -1,8 +1,9 @@
 // Who may see and change which cages. Queries and mutations get their cages from these functions,
 // and don't test the user themselves.
 import calls
-import server/backend { User }
+import server/backend { Staff, User }
 import server/private_rows { Private }
+import ../share/weeks { Week }
 import ./cage { Cage }
 import ./roles { Role }
 import ./state { State }
@@ -31,4 +32,21 @@ pub fn cage_to_read(db: State, user: User, id: Str) -> Found {
 // Oldest first.
 pub fn own_cages(db: State, user: User) -> List<Found> {
   db.cages.all_with_key(it => it.owner, user.id).keys().map(id => cage_to_read(db, user, id))
+}
+
+// ## For the depot
+
+// The server only supplies a Staff for someone of that rank.
+pub fn read_for_depot(_staff: Staff, stored: Private<Cage>) -> Cage {
+  stored.read(private_rows.read_as(stored.owner)) else panic("its owner can read it")
+}
+
+pub fn cage_to_load(db: State, staff: Staff, id: Str) -> Found {
+  stored = db.cages.get(id) else fail calls.not_found(no_such_cage)
+  Found { id, farmer_id: stored.owner, cage: read_for_depot(staff, stored) }
+}
+
+// Every cage whose last boat is in this week or later.
+pub fn cages_fed_from(db: State, staff: Staff, week: Week) -> List<Found> {
+  db.cages.all_by(it => it.last_week).from(week).keys().map(id => cage_to_load(db, staff, id))
 }

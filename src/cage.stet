@@ -50,6 +50,11 @@ pub fn Cage.shoal(self) -> Shoal { Shoal { stocked_on: @order.stocked_on, fish: 
 // The first week that isn't settled.
 pub fn Cage.open_week(self) -> Week { @first_week + @settled.size }
 
+// Where the week is in the plan, or none if it's outside the order.
+pub fn Cage.place_of(self, week: Week) -> Size? {
+  if @first_week <= week <= @last_week { week - @first_week } else { none }
+}
+
 pub fn Cage.loaded(self) -> List<Delivery> { @settled.filter(it => it.status is :loaded(_)) }
 
 // Every week of the order.

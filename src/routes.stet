@@ -3,6 +3,7 @@ import server/backend
 import server/http
 import ./account
 import ./account_mail
+import ./boats
 import ./cages
 import ./feed
 import ./orders
@@ -20,6 +21,7 @@ pub fn config() -> http.Config {
 // A file's add_routes serves its queries and mutations.
 pub fn add(edit router: backend.Router) {
   account.add_routes(edit router)
+  boats.add_routes(edit router)
   cages.add_routes(edit router)
   feed.add_routes(edit router)
   orders.add_routes(edit router)

@@ -4,6 +4,7 @@ import server/members
 import server/private_rows { Private }
 import server/saved_state
 import server/store
+import ../share/delivery { Delivery }
 import ../share/feed_table { FeedTable }
 import ../share/weeks { Week }
 import ./cage { Cage }
@@ -73,6 +74,14 @@ pub State is saved_state.Stored {
     kept_orders = tx.keeps_rule("only its farmer changes a cage's order or count", only_own_orders)
     proved require kept_orders
 
+    // A change to a count, an order or the feed table is never a change to what's been loaded.
+    loaded_weeks_stay = cages.all_changes(before.cages, (_, was, now) => {
+      loaded_weeks(was) == loaded_weeks(now)
+        or (is_staff and feed == before.feed and is_one_mark(was, now))
+    })
+
+    tx.guard_rule("loaded weeks change only when staff mark one or undo it", loaded_weeks_stay)
+
     one_order_each = cages.all_changes(before.cages, (id, _, now) => {
       row = now else return true
       others = cages.all_with_key(it => it.owner, row.owner).to_list()
@@ -96,4 +105,16 @@ fn has_same_order(was: Private<Cage>, now: Private<Cage>) -> Bool {
     and a.fish == b.fish
     and a.first_week == b.first_week
     and a.last_week == b.last_week
+}
+
+fn loaded_weeks(stored: Private<Cage>?) -> List<Delivery> {
+  if stored is some(row) { inside(row).loaded() } else { [] }
+}
+
+// Whether one week was added to the end of those that are loaded, or taken off it.
+fn is_one_mark(was: Private<Cage>?, now: Private<Cage>?) -> Bool {
+  (some(old_row), some(new_row)) = (was, now) else return false
+  (a, b) = (loaded_weeks(was), loaded_weeks(now))
+  shared = min(a.size, b.size)
+  has_same_order(old_row, new_row) and (a.size - b.size).abs() == 1 and a[..shared] == b[..shared]
 }

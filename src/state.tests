@@ -1,19 +1,30 @@
 // These tests break each rule in `State.rules` on purpose. The mutations never do, so nothing else
 // would notice if a rule were weakened or removed.
 
+import ../share/delivery { Mark }
 import ../share/order { Order }
+import ./loading
 import ./planner { day }
 
 fn cage_called(name: Str) -> Cage {
-  order = Order { name, beach: "", stocked_on: day("2027-03-01"), fish: 5_000 }
+  order = Order { name, beach: "", stocked_on: day("2027-03-01"), fish: 50_000 }
   Cage(order, feed_table.typical(), order.stocked_on) catch _ { panic("that's a good order") }
 }
 
+fn loaded_once(cage: Cage) -> Cage {
+  mark = Mark { by: "Sam", at: Moment.epoch() }
+  week = cage.open_week()
+  loading.mark(cage, feed_table.typical(), weeks.boat_day(week), week, :loaded, mark) catch _ {
+    panic("every week of these cages needs sacks")
+  }
+}
+
 // Returns whether the rules let `user_id` make this edit, starting from a State in which Ann has
-// one cage.
+// a cage that's had nothing, and one that's been loaded once.
 fn is_allowed(user_id: Str, role: Int = 0, make_edit: fn(edit State)) -> Bool {
   var before = State {}
   before.cages.insert("1", Private("ann", cage_called("North")))
+  before.cages.insert("loaded", Private("ann", loaded_once(cage_called("East"))))
   var after = copy before, tx = saved_state.fake_tx(user_id, Moment.epoch(), role)
   make_edit(edit after)
   saved_state.run_rules(before, after, edit tx)
@@ -56,4 +67,26 @@ test "a cage has one order at a time" {
   expect not is_allowed("ann", current => current.cages.put("2", Private("ann", too_soon)))
   expect is_allowed("ann", current => current.cages.put("2", Private("ann", after_harvest)))
   expect is_allowed("bo", current => current.cages.put("2", Private("bo", north)))
+}
+
+fn may_save(user_id: Str, role: Int, cage: Cage) -> Bool {
+  is_allowed(user_id, role, current => current.cages.put("loaded", Private("ann", cage)))
+}
+
+test "loaded weeks change only when staff mark one or undo it" {
+  (east, staff) = (cage_called("East"), Role.staff.rank())
+  once = loaded_once(east)
+  expect may_save("ann", 0, Cage { ..once, fish: 10 })
+  for marked_or_undone in [loaded_once(once), copy east] {
+    expect may_save("sam", staff, marked_or_undone) and not may_save("ann", 0, marked_or_undone)
+    expect not may_save("ann", staff, Cage { ..marked_or_undone, fish: 10 })
+    expect not is_allowed("sam", staff, current => {
+      current.cages.put("loaded", Private("ann", marked_or_undone))
+      current.feed.sack_kg = 20
+    })
+  }
+
+  rewritten = Cage { ..loaded_once(Cage { ..east, fish: 10 }), fish: east.fish }
+  expect not may_save("sam", staff, each(copy rewritten, loaded_once(rewritten)))
+  expect not is_allowed("ann", each(0, staff), current => current.cages.remove("loaded"))
 }

@@ -19,7 +19,7 @@ pub fn standing(delivery: Delivery, today: Date) -> Standing {
   match delivery.status {
     :loaded(_) => :loaded
     :missed(_) | :passed => :missed
-    :planned if delivery.week < weeks.next_boat(today) => :late
+    :planned if delivery.is_late(today) => :late
     :planned if delivery.week == weeks.next_boat(today) => :to_load
     :planned => :planned
   }

@@ -1,0 +1,109 @@
+// What each Monday's boat carries, for the depot's staff.
+import calls { Seen }
+import time { Date }
+import server/backend { Now, Staff }
+import server/private_rows { Private }
+import ../share/delivery { Delivery, Mark, Status }
+import ../share/totals { Total }
+import ../share/weeks { Week }
+import ./access { Found }
+import ./account
+import ./loading
+import ./state { State }
+
+pub type Outcome = loading.Outcome
+
+// One cage's sacks for one boat. Staff send it back to mark it, and are stopped if it has changed.
+pub data Consignment { cage_id: Text, week: Week, status: Status, sacks: List<Total> }
+
+pub data Line {
+  consignment: Consignment,
+  delivery: Delivery,
+  farmer: Text,
+  cage: Text,
+  beach: Text,
+  may_load: Bool,
+  may_miss: Bool,
+  may_undo: Bool,
+}
+
+// `lines` leaves out the cages whose leftovers are enough, and `with_enough` counts them.
+// `late_before` counts the cages that are still unmarked on the boat before this one.
+pub data Boat {
+  week: Week,
+  today: Date,
+  lines: List<Line> = [],
+  with_enough: Int = 0,
+  late_before: Int = 0,
+}
+
+// The boat for the week that `day` is in, or else the next to go.
+export query boat(staff: Staff, db: State, now: Now, day: Date?) -> Boat {
+  today = weeks.today(now)
+  week = day.map(weeks.week_of) else weeks.next_boat(today)
+  if not (2000 <= (day else today).year < 3000) { fail calls.not_found("There's no such boat.") }
+
+  var result = Boat { week, today }
+  for found in access.cages_fed_from(db, staff, week - 1) {
+    if found.cage.first_week > week { continue }
+    plan = found.cage.plan(db.feed, weeks.week_of(today))
+    if plan.any(it => it.week == week - 1 and it.is_late(today)) { result.late_before += 1 }
+    at = found.cage.place_of(week) else continue
+    if plan[at].needs_sacks() {
+      result.lines.push(line(db, found, plan, at, today))
+    } else {
+      result.with_enough += 1
+    }
+  }
+
+  result
+}
+
+fn line(db: State, found: Found, plan: [Delivery], at: Size, today: Date) -> Line {
+  Line {
+    consignment: consignment(found.id, plan[at]),
+    delivery: plan[at],
+    farmer: account.name_of(db, found.farmer_id),
+    cage: found.cage.order.name,
+    beach: found.cage.order.beach,
+    may_load: loading.mark_refusal(plan, at, :loaded, today) is none,
+    may_miss: loading.mark_refusal(plan, at, :missed, today) is none,
+    may_undo: loading.undo_refusal(found.cage, plan[at].week, today) is none,
+  }
+}
+
+fn consignment(cage_id: Str, delivery: Delivery) -> Consignment {
+  sacks = totals.by_pellet([delivery])
+  Consignment { cage_id, week: delivery.week, status: delivery.status, sacks }
+}
+
+export mutation mark(
+  staff: Staff,
+  edit db: State,
+  now: Now,
+  seen: Seen<Consignment>,
+  outcome: Outcome,
+) {
+  found = access.cage_to_load(db, staff, seen.value.cage_id)
+  today = weeks.today(now)
+  signed = Mark { by: account.name_of(db, staff.id), at: now }
+  cage = loading.mark(found.cage, db.feed, today, seen.value.week, outcome, signed)
+  check_as_seen(db, found, seen, today)
+  db.cages.put(found.id, Private(found.farmer_id, cage))
+}
+
+export mutation undo(staff: Staff, edit db: State, now: Now, seen: Seen<Consignment>) {
+  found = access.cage_to_load(db, staff, seen.value.cage_id)
+  today = weeks.today(now)
+  cage = loading.undo(found.cage, seen.value.week, today)
+  check_as_seen(db, found, seen, today)
+  db.cages.put(found.id, Private(found.farmer_id, cage))
+}
+
+fn check_as_seen(db: State, found: Found, seen: Seen<Consignment>, today: Date) {
+  at = found.cage.place_of(seen.value.week) else panic("the week has just been found")
+  seen.check_unchanged(
+    consignment(found.id, found.cage.plan(db.feed, weeks.week_of(today))[at]),
+    message: "That cage's sacks have changed since you saw them. Check them, and try again.",
+  )
+}

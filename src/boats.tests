@@ -1,0 +1,129 @@
+import tasks
+import server/scenarios { TestClient, kill, start, wait }
+import ./account { joined, signed_in }
+import ./main { play }
+import ./orders { order_for, sacks_of }
+import ./people { invited }
+import ./planner { day }
+
+with scenarios
+
+pub fn line_of(staff: TestClient, id: Str, date: Str) -> Line {
+  lines = staff.send(Server.boats.boat(day(date))).lines
+  copy (lines.first_where(it => it.consignment.cage_id == id) else panic("not on that boat"))
+}
+
+// What the depot's screen shows for a cage on one boat.
+pub fn seen_on(staff: TestClient, id: Str, date: Str) -> Seen<Consignment> {
+  Seen.of(line_of(staff, id, date).consignment)
+}
+
+pub fn load(staff: TestClient, id: Str, date: Str) {
+  staff.send(Server.boats.mark(seen_on(staff, id, date), :loaded))
+}
+
+// Its first weeks eat 42, 42, 84 and 84 kg, and so get 2, 2, 3 and 4 sacks.
+pub fn big_cage(farmer: TestClient) -> Text {
+  farmer.send(Server.orders.place(order_for("North", fish: 20_000)))
+}
+
+test "of two staff who load a cage at once, the second is told who did" {
+  play(() => {
+    id = big_cage(joined("ann"))
+    clerks = [invited("sam", :staff).0, invited("sue", :staff).0]
+    seen = seen_on(clerks[0], id, "2027-03-01")
+    replies = tasks.map_index(2, i => clerks[i].post_call(Server.boats.mark(seen, :loaded)))
+    expect replies.count(reply => reply.status() == 200) == 1
+    expect replies.count(reply => reply.contains("has already marked those sacks loaded")) == 1
+  })
+}
+
+test "a farmer can't see the boat, or mark or unmark even their own sacks" {
+  play(() => {
+    (ann, sam) = (joined("ann"), signed_in("admin"))
+    id = big_cage(ann)
+    expect ann.send(Server.boats.boat(none)) fails e and e.kind is :forbidden
+    expect ann.send(Server.boats.mark(seen_on(sam, id, "2027-03-01"), :loaded)) fails e
+      and e.kind is :forbidden
+    load(sam, id, "2027-03-01")
+    expect ann.send(Server.boats.undo(seen_on(sam, id, "2027-03-01"))) fails e
+      and e.kind is :forbidden
+  })
+}
+
+test "weeks are loaded in order, no earlier than the next boat, and not once they're over" {
+  play(() => {
+    (id, sam) = (big_cage(joined("ann")), signed_in("admin"))
+    expect load(sam, id, "2027-03-08") fails e and e.message.contains("too early")
+    wait(24h)
+    expect load(sam, id, "2027-03-08") fails e
+      and e.message.contains("First mark this cage's last boat")
+    expect sam.send(Server.boats.mark(seen_on(sam, id, "2027-03-08"), :missed)) fails e
+      and e.message.contains("hasn't gone yet")
+    left_open = seen_on(sam, id, "2027-03-01")
+    wait(24h * 6)
+    expect sam.send(Server.boats.mark(left_open, :loaded)) fails e
+      and e.message == "That week is closed."
+    load(sam, id, "2027-03-08")
+    expect sacks_of(sam, id, 4) == [0, 2, 4, 3]
+  })
+}
+
+test "a missed boat leaves no leftovers, and the next can then be loaded" {
+  play(() => {
+    (id, sam) = (big_cage(joined("ann")), signed_in("admin"))
+    wait(24h)
+    sam.send(Server.boats.mark(seen_on(sam, id, "2027-03-01"), :missed))
+    expect sacks_of(sam, id, 4) == [0, 2, 4, 3]
+    load(sam, id, "2027-03-08")
+  })
+}
+
+test "a week that needs no sacks doesn't hold up the next" {
+  play(() => {
+    (id, sam) = (joined("ann").send(Server.orders.place(order_for("North"))), signed_in("admin"))
+    load(sam, id, "2027-03-01")
+    wait(24h * 8)
+    load(sam, id, "2027-03-15")
+    expect sacks_of(sam, id, 4) == [1, 0, 1, 1]
+  })
+}
+
+test "only the latest mark can be undone, until its week is over" {
+  play(() => {
+    (id, sam) = (big_cage(joined("ann")), signed_in("admin"))
+    load(sam, id, "2027-03-01")
+    wait(24h)
+    load(sam, id, "2027-03-08")
+    (first, second) = (seen_on(sam, id, "2027-03-01"), seen_on(sam, id, "2027-03-08"))
+    expect sam.send(Server.boats.undo(first)) fails e and e.message.contains("First undo")
+    sam.send(Server.boats.undo(second))
+    expect sam.send(Server.boats.undo(second)) fails e and e.message.contains("isn't marked")
+    wait(24h * 6)
+    expect sam.send(Server.boats.undo(first)) fails e and e.message.contains("is over")
+  })
+}
+
+test "a screen that's behind can't undo a mark that was made since" {
+  play(() => {
+    (id, sam) = (big_cage(joined("ann")), signed_in("admin"))
+    load(sam, id, "2027-03-01")
+    behind = seen_on(sam, id, "2027-03-01")
+    sam.send(Server.boats.undo(behind))
+    load(invited("sue", :staff).0, id, "2027-03-01")
+    expect sam.send(Server.boats.undo(behind)) fails e and e.message.contains("changed since")
+  })
+}
+
+test "a mark that's sent again after a restart is kept, and isn't refused" {
+  play(() => {
+    (id, sam) = (big_cage(joined("ann")), signed_in("admin"))
+    marking = Server.boats.mark(seen_on(sam, id, "2027-03-01"), :loaded)
+    same_call = sam.with_header("idempotency-key", "k1")
+    same_call.send(marking)
+    kill()
+    start([])
+    same_call.send(marking)
+    expect line_of(sam, id, "2027-03-01").delivery.status is :loaded(_)
+  })
+}

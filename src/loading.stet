@@ -1,0 +1,82 @@
+// Marking a cage's week loaded or missed, and undoing that.
+import calls
+import time { Date }
+import ../share/delivery { Delivery, Mark, Portion }
+import ../share/feed_table { FeedTable }
+import ../share/weeks { Week }
+import ./cage { Cage }
+
+pub type Outcome = loaded | missed
+
+// Returns why the week at this place in a plan can't be marked today, or none if it can.
+pub fn mark_refusal(plan: [Delivery], at: Size, outcome: Outcome, today: Date) -> Text? {
+  require at < plan.size
+
+  delivery = plan[at]
+  match delivery.status {
+    :loaded(mark) => "{mark.by} has already marked those sacks loaded."
+    :missed(mark) => "{mark.by} has already marked that boat as missed."
+    :passed => "That week is closed."
+    :planned if not delivery.needs_sacks() => "That cage no longer needs sacks that week."
+    :planned if delivery.week > weeks.next_boat(today) => "It's too early to load that boat."
+    :planned if outcome is :missed and delivery.week > weeks.week_of(today) =>
+      "That boat hasn't gone yet."
+    :planned if plan[..at].any(it => it.status is :planned and it.needs_sacks()) =>
+      "First mark this cage's last boat as loaded or missed, since its leftovers depend on that."
+    :planned => none
+  }
+}
+
+pub fn mark(
+  cage: Cage,
+  feed: FeedTable,
+  today: Date,
+  week: Week,
+  outcome: Outcome,
+  mark: Mark,
+) -> Cage {
+  // Only an open week can be marked, so none is loaded twice.
+  claim if succeeds { week >= cage.open_week() and result.open_week() == week + 1 }
+  claim if succeeds { identical(result, Cage { ..cage, settled: result.settled }) }
+  claim if succeeds { result.settled[..cage.settled.size] == cage.settled }
+
+  plan = cage.plan(feed, weeks.week_of(today))
+  at = cage.place_of(week) else fail calls.invalid("That cage's order no longer has that boat.")
+  if mark_refusal(plan, at, outcome, today) is some(reason) { fail calls.invalid(reason) }
+
+  // An earlier week that needed no sacks is closed too, since this one counts on its leftovers.
+  var settled = plan[..at].map(it => if it.status is :planned {
+    Delivery { ..it, status: :passed }
+  } else {
+    it
+  })
+
+  settled.push(marked(plan[at], outcome, mark))
+  Cage { ..cage, settled }
+}
+
+fn marked(planned: Delivery, outcome: Outcome, mark: Mark) -> Delivery {
+  if outcome is :loaded { return Delivery { ..planned, status: :loaded(mark) } }
+  portions = planned.portions.map(portion => Portion { ..portion, sacks: 0 })
+  Delivery { ..planned, portions, status: :missed(mark) }
+}
+
+// Returns why this week's mark can't be undone today, or none if it can.
+pub fn undo_refusal(cage: Cage, week: Week, today: Date) -> Str? {
+  if not cage.settled.any(it => it.week == week and it.status is :loaded(_) | :missed(_)) {
+    "That week isn't marked."
+  } else if week < weeks.week_of(today) {
+    "That week is over, so it can't be changed."
+  } else if week + 1 < cage.open_week() {
+    "First undo this cage's next boat, which counts on these leftovers."
+  } else {
+    none
+  }
+}
+
+pub fn undo(cage: Cage, week: Week, today: Date) -> Cage {
+  claim if succeeds { result.open_week() == week and week >= weeks.week_of(today) }
+
+  if undo_refusal(cage, week, today) is some(reason) { fail calls.invalid(reason) }
+  Cage { ..cage, settled: cage.settled[..cage.settled.size - 1] }
+}
