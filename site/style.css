@@ -35,3 +35,5 @@ fieldset[name=code] { display: contents }
 .sack-list { display: inline-flex; flex-wrap: wrap; gap: 0 .9rem }
 .sack-list > span { white-space: nowrap }
 .badge.quiet { background: none; box-shadow: none; border-color: transparent; color: var(--muted-foreground) }
+.mark-buttons { display: flex; gap: .5rem; justify-content: end; align-items: center }
+@media print { .screen-only { display: none } }

@@ -16,6 +16,7 @@ pub type Outcome = loading.Outcome
 // One cage's sacks for one boat. Staff send it back to mark it, and are stopped if it has changed.
 pub data Consignment { cage_id: Text, week: Week, status: Status, sacks: List<Total> }
 
+// A line `is_held_up` if it can't be marked until the cage's last boat has been.
 pub data Line {
   consignment: Consignment,
   delivery: Delivery,
@@ -25,6 +26,7 @@ pub data Line {
   may_load: Bool,
   may_miss: Bool,
   may_undo: Bool,
+  is_held_up: Bool,
 }
 
 // `lines` leaves out the cages whose leftovers are enough, and `with_enough` counts them.
@@ -69,6 +71,7 @@ fn line(db: State, found: Found, plan: [Delivery], at: Size, today: Date) -> Lin
     may_load: loading.mark_refusal(plan, at, :loaded, today) is none,
     may_miss: loading.mark_refusal(plan, at, :missed, today) is none,
     may_undo: loading.undo_refusal(found.cage, plan[at].week, today) is none,
+    is_held_up: plan[at].week == weeks.next_boat(today) and plan[..at].any(it => it.is_late(today)),
   }
 }
 

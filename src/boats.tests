@@ -1,6 +1,8 @@
 import tasks
-import server/scenarios { TestClient, kill, start, wait }
+import test_tabs { css }
+import server/scenarios { TestClient, becomes_true, kill, start, wait }
 import ./account { joined, signed_in }
+import ./cages { figures, table_row }
 import ./main { play }
 import ./orders { order_for, sacks_of }
 import ./people { invited }
@@ -125,5 +127,77 @@ test "a mark that's sent again after a restart is kept, and isn't refused" {
     start([])
     same_call.send(marking)
     expect line_of(sam, id, "2027-03-01").delivery.status is :loaded(_)
+  })
+}
+
+// ## Through the page
+
+// On 1 March, Ann's cages get 2 sacks of 1 mm and 4 of 3 mm. Bo's gets 1 of 2 mm and 2 of 3 mm.
+fn order_three_cages() -> TestClient {
+  (ann, bo) = (joined("ann"), joined("bo"))
+  _ = ann.send(Server.orders.place(order_for("North", fish: 20_000, beach: "Dunga")))
+  _ = ann.send(Server.orders.place(order_for("South", "2027-01-04", beach: "Usenge")))
+  _ = bo.send(Server.orders.place(order_for("Reef", "2027-01-07", beach: "Dunga")))
+  _ = bo.send(Server.orders.place(order_for("Later", "2027-03-15", fish: 100)))
+  ann
+}
+
+test "staff see a boat's totals by size, which follow what they mark" with test_tabs {
+  play(() => {
+    farmers_tab = order_three_cages().open_tab("/")
+    tab = invited("sam", :staff).0.open_tab("/")
+    expect tab.is_visible("Boat of Monday 1 March")
+      and tab.is_visible("Goes today · 0 of 3 cages loaded")
+    expect tab.texts(css(".stats dt")) == ["All sizes · 225 kg", "1 mm", "2 mm", "3 mm"]
+    expect figures(tab) == [
+      "9 sacks", "9 to load", "2 sacks", "2 to load", "1 sack", "1 to load", "6 sacks", "6 to load",
+    ]
+    expect tab.texts(css("tbody a")) == ["North", "Reef", "South"]
+
+    tab.click("Mark loaded: bo's Reef")
+    expect table_row(tab, 2) == "Reef | bo | Dunga | 1 × 2 mm 2 × 3 mm | Loaded sam | Undo"
+    tab.click("Missed: ann's North")
+    expect table_row(tab, 1) == "North | ann | Dunga |  | Missed sam | Undo"
+    expect figures(tab) == ["7 sacks", "4 to load", "1 sack", "All loaded", "6 sacks", "4 to load"]
+    expect tab.is_visible("Goes today · 1 of 3 cages loaded")
+
+    tab.click("Undo: ann's North")
+    tab.click("Mark loaded: ann's North")
+    expect becomes_true(
+      15s,
+      () => farmers_tab.texts(css(".cage .badge")) == ["Loaded", "Not loaded yet"],
+    )
+  })
+}
+
+test "a later boat can be read but not marked, and leaves out a cage that has enough"
+    with test_tabs {
+  play(() => {
+    _ = order_three_cages()
+    tab = signed_in("admin").open_tab("/boats?day=2027-03-18")
+    expect tab.is_visible("Boat of Monday 15 March") and tab.count(css("tbody tr")) == 4
+    expect tab.count(css("tbody button")) == 0
+    tab.click("Later boat")
+    expect tab.count(css("tbody tr")) == 3
+      and tab.is_visible("Not listed: 1 cage with enough left over.")
+    tab.visit("/boats?day=2027-02-01")
+    expect tab.is_visible("No cage needs sacks from this boat.")
+    tab.visit("/boats?day={each("0000-01-01", "9999-12-31")}")
+    expect tab.is_visible("There's no such boat.")
+  })
+}
+
+test "staff are pointed to a boat that went with a cage unmarked" with test_tabs {
+  play(() => {
+    _ = big_cage(joined("ann"))
+    wait(24h)
+    tab = signed_in("admin").open_tab("/")
+    expect tab.is_visible("Boat of Monday 8 March") and tab.is_visible("Mark its last boat first")
+    expect tab.has_text(css(".alert"), "still has 1 cage to mark")
+    tab.click("Open that boat")
+    tab.click("Mark loaded: ann's North")
+    tab.click("Next to go")
+    tab.click("Mark loaded: ann's North")
+    expect tab.is_visible("The next boat · 1 of 1 cage loaded") and tab.count(css(".alert")) == 0
   })
 }

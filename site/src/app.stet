@@ -4,6 +4,7 @@ import calls { CallError }
 import site
 import ./layout { Layout }
 import ./account_screen
+import ./boat_screen
 import ./cage_screen
 import ./feed_screen
 import ./my_cages_screen

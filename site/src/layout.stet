@@ -34,7 +34,11 @@ pub view Shell(children: view()) in Layout {
     <header>
       <a class="brand" href="/"><Icon name={icons.fish}/>"Feed That Follows the Fish"</a>
       <nav>
-        <a href="/" aria-current={current("")}><Icon name={icons.fish}/>"My cages"</a>
+        if @is_staff {
+          <a href="/boats" aria-current={current("boats")}><Icon name={icons.ship}/>"Boats"</a>
+        } else {
+          <a href="/" aria-current={current("")}><Icon name={icons.fish}/>"My cages"</a>
+        }
         <a href="/feed" aria-current={current("feed")}><Icon name={icons.wheat}/>"Feed table"</a>
         if @is_staff {
           <a href="/people" aria-current={current("people")}><Icon name={icons.users}/>"People"</a>

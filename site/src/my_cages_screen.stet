@@ -1,8 +1,10 @@
 // A farmer's first screen: what the next boat brings them, and a card for each cage.
 import icons { Icon }
 import locale
+import router
 import ../../share/totals
 import ../../share/weeks { Week }
+import ../../src/account
 import ../../src/cages { CageView }
 import ./cage_screen { next_delivery }
 import ./deliveries { Badge, SackList }
@@ -10,10 +12,23 @@ import ./layout { Shell }
 import ./pellets { PelletSize }
 import ./words
 
-view MyCagesScreen() at "/" in Shell {
+view HomeScreen() at "/" in Shell {
+  live is_staff = await Server.account.is_staff()
   live mine = await Server.cages.mine()
-  live running = by_name(@mine.filter(cage => not is_over(cage)))
-  live finished = @mine.filter(is_over).reversed()
+
+  // The depot's day starts with the boat.
+  task go_to_boat {
+    restart on @is_staff
+
+    if @is_staff { router.replace("/boats") }
+  }
+
+  if not @is_staff { <MyCages mine={@mine}/> }
+}
+
+view MyCages(mine: List<CageView>) {
+  live running = by_name(mine.filter(cage => not is_over(cage)))
+  live finished = mine.filter(is_over).reversed()
 
   <title>"My cages"</title>
   <header>

@@ -1,0 +1,95 @@
+// The cages on one boat, with the buttons that mark them.
+import calls
+import fields
+import icons { Icon }
+import time { Date }
+import extra/data_table { DataTable }
+import ../../src/boats { Boat, Line }
+import ./deliveries { Badge, SackList }
+import ./tables
+
+// What the table sorts, searches and filters by.
+data LineRow { id: Text, cage: Text, farmer: Text, beach: Text, sacks: Int, status: Text }
+
+LineRow is fields.Fields
+
+fn LineRow.new(line: Line, today: Date) -> LineRow {
+  LineRow {
+    id: line.consignment.cage_id,
+    cage: line.cage,
+    farmer: line.farmer,
+    beach: line.beach,
+    sacks: line.delivery.sacks(),
+    status: deliveries.standing(line.delivery, today).label,
+  }
+}
+
+pub view LoadingList(boat: Boat) {
+  // A boat's list is printed, so it's kept on one page.
+  var query = data_table.Query { page_size: 1_000 }
+
+  live lines = Map.of(boat.lines, line => (line.consignment.cage_id, line))
+  live columns = [
+    data_table.column("cage", "Cage"),
+    data_table.column("farmer", "Farmer"),
+    data_table.column("beach", "Beach", filter: true),
+    data_table.column("sacks", "Sacks", searchable: false),
+    data_table.column("status", "Status", filter: true, searchable: false),
+    data_table.actions_column("Mark", width: 240),
+  ]
+  live table = data_table.table(
+    boat.lines.map(line => LineRow(line, boat.today)),
+    row => row.id,
+    @columns,
+    @query,
+    default_sort: "beach,farmer,cage",
+    on.query: @query = value,
+  )
+
+  <DataTable table={@table} label="Cages on this boat" empty="No cage needs sacks from this boat.">
+    view cell(row, field) {
+      line = @lines.get(row.id) else return
+      match field {
+        "cage" => <a href="/cages/{row.id}">{row.cage}</a>
+        "sacks" => <SackList sacks={line.consignment.sacks}/>
+        "status" => <LineStatus line={line} today={boat.today}/>
+        "actions" => <MarkButtons line={line} key={(row.id, boat.week)}/>
+        else => "{@table.cell_text(row, field)}"
+      }
+    }
+  </DataTable>
+}
+
+view LineStatus(line: Line, today: Date) {
+  <Badge standing={deliveries.standing(line.delivery, today)}/>
+  if line.delivery.status is :loaded(mark) | :missed(mark) { <small class="muted">" {mark.by}"</small> }
+}
+
+view MarkButtons(line: Line) {
+  live decision = calls.deciding_on(line.consignment)
+  live name = "{line.farmer}'s {line.cage}"
+
+  <div class="mark-buttons screen-only">
+    if line.may_miss {
+      <button
+        class="ghost"
+        aria-label="Missed: {@name}"
+        on.click={await Server.boats.mark(@decision.seen, :missed)}
+      >
+        "Missed"
+      </button>
+    }
+    if line.may_load {
+      <button aria-label="Mark loaded: {@name}" on.click={await Server.boats.mark(@decision.seen, :loaded)}>
+        <Icon name={icons.check}/>
+        "Mark loaded"
+      </button>
+    }
+    if line.may_undo {
+      <button class="ghost" aria-label="Undo: {@name}" on.click={await Server.boats.undo(@decision.seen)}>
+        "Undo"
+      </button>
+    }
+    if line.is_held_up { <small class="muted">"Mark its last boat first"</small> }
+  </div>
+}
