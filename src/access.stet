@@ -29,6 +29,12 @@ pub fn cage_to_read(db: State, user: User, id: Str) -> Found {
   Found { id, farmer_id: stored.owner, cage }
 }
 
+pub fn cage_to_change(db: State, user: User, id: Str) -> Cage {
+  found = cage_to_read(db, user, id)
+  if not may_change(user, found) { fail calls.forbidden("Only its farmer can change a cage.") }
+  found.cage
+}
+
 // Oldest first.
 pub fn own_cages(db: State, user: User) -> List<Found> {
   db.cages.all_with_key(it => it.owner, user.id).keys().map(id => cage_to_read(db, user, id))

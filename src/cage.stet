@@ -1,6 +1,7 @@
 // A cage's order, and its weeks. Only the weeks that are settled are saved. The rest are worked out
 // from those whenever they're needed, so they always follow the latest count and feed table.
 import calls
+import json { Json }
 import time { Date }
 import unicode
 import ../share/delivery { Delivery, Status }
@@ -9,6 +10,15 @@ import ../share/order { Order }
 import ../share/weeks { Week }
 import ./planner { FishCount, Shoal }
 
+pub type ReportKind = loss | recount
+
+// A change of the count, from `was` to `fish`.
+pub data Report { on: Date, kind: ReportKind, was: FishCount, fish: FishCount }
+
+// Whoever may see a cage may see its reports.
+pub ReportKind is Json
+pub Report is Json
+
 // `settled` has the first weeks of the order, up to the latest that's been marked or has passed.
 pub data Cage {
   order: Order,
@@ -16,6 +26,7 @@ pub data Cage {
   first_week: Week,
   last_week: Week,
   settled: List<Delivery> = [],
+  reports: List<Report> = [],
 }
   where fish <= order.fish
     and first_week <= last_week
@@ -25,6 +36,7 @@ pub data Cage {
     })
 
 const max_days_ahead = 26 * 7
+const max_reports = 2_000
 
 pub fn Cage.new(order: Order, feed: FeedTable, today: Date) -> Cage {
   claim if succeeds { result.order == order and result.settled.is_empty() }
@@ -77,6 +89,51 @@ pub fn Cage.plan(self, feed: FeedTable, this_week: Week) -> List<Delivery> {
   }
 
   plan
+}
+
+pub fn Cage.is_over(self, today: Date) -> Bool { @last_week < weeks.week_of(today) }
+
+pub fn Cage.check_running(self, today: Date) {
+  if @is_over(today) {
+    fail calls.invalid("This order has finished, so it can't be changed.")
+  }
+}
+
+// Saves the weeks that are over as they stand. This comes before any change to what a plan is made
+// from, which would otherwise rewrite what the fish have already eaten.
+pub fn Cage.with_past_settled(self, feed: FeedTable, this_week: Week) -> Cage {
+  claim identical(result, Cage { ..self, settled: result.settled })
+  claim result.open_week() == max(@open_week(), min(this_week, @last_week + 1))
+  claim result.settled[..@settled.size] == @settled and result.loaded() == @loaded()
+
+  var settled = copy @settled
+  for week in @open_week()..min(this_week, @last_week + 1) {
+    settled.push(planner.plan_week(settled, @shoal(), feed, week, :passed))
+  }
+
+  Cage { ..self, settled }
+}
+
+pub fn Cage.with_report(self, report: Report, feed: FeedTable) -> Cage {
+  require report.fish <= @order.fish
+
+  // A new count leaves every loaded week as it was, and every week that's still open follows it.
+  claim if succeeds {
+    result.fish == report.fish
+      and result.settled[..@settled.size] == @settled
+      and result.loaded() == @loaded()
+      and result.open_week() == max(@open_week(), weeks.week_of(report.on))
+  }
+
+  @check_running(report.on)
+  if @reports.size >= max_reports {
+    fail calls.invalid("This order can't take any more reports. End it, and place a new one.")
+  }
+
+  var cage = @with_past_settled(feed, weeks.week_of(report.on))
+  cage.fish = report.fish
+  cage.reports.push(report)
+  cage
 }
 
 // Whether these orders would feed a cage of one name in the same week.

@@ -7,7 +7,7 @@ import ../share/order { Order }
 import ../share/weeks
 import ./access { Found }
 import ./account
-import ./cage { Cage }
+import ./cage { Cage, Report }
 import ./state { State }
 
 // `plan` has every week of the order, so it's never empty. `today` is the depot's.
@@ -17,7 +17,9 @@ pub data CageView {
   order: Order,
   fish: Int,
   plan: List<Delivery>,
+  reports: List<Report>,
   today: Date,
+  is_over: Bool,
   todays_meal: Meal?,
   may_change: Bool,
 }
@@ -40,7 +42,9 @@ fn shown(db: State, user: User, found: Found, today: Date) -> CageView {
     order: found.cage.order,
     fish: found.cage.fish,
     plan: found.cage.plan(db.feed, weeks.week_of(today)),
+    reports: found.cage.reports,
     today,
+    is_over: found.cage.is_over(today),
     todays_meal: meal_on(today, found.cage, db.feed),
     may_change: access.may_change(user, found),
   }
@@ -48,7 +52,7 @@ fn shown(db: State, user: User, found: Found, today: Date) -> CageView {
 
 fn meal_on(day: Date, cage: Cage, feed: FeedTable) -> Meal? {
   age = time.days_between(cage.order.stocked_on, day)
-  if age < 0 or weeks.week_of(day) > cage.last_week { return none }
+  if age < 0 or cage.is_over(day) { return none }
   stage = feed.stage_at(age)
   Meal { pellet: stage.pellet, mg: cage.fish * stage.grams.units * 10 }
 }

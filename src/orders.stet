@@ -56,7 +56,7 @@ fn check_fits_in(db: State, user: User, id: Str, cage: Cage, today: Date) {
     )
   }
 
-  if others.count(other => other.cage.last_week >= weeks.week_of(today)) >= max_running_orders {
+  if others.count(other => not other.cage.is_over(today)) >= max_running_orders {
     fail calls.invalid("You have {max_running_orders} orders running, which is the most allowed.")
   }
 }

@@ -5,6 +5,7 @@ import ./account
 import ./account_mail
 import ./boats
 import ./cages
+import ./counts
 import ./feed
 import ./orders
 import ./people
@@ -23,6 +24,7 @@ pub fn add(edit router: backend.Router) {
   account.add_routes(edit router)
   boats.add_routes(edit router)
   cages.add_routes(edit router)
+  counts.add_routes(edit router)
   feed.add_routes(edit router)
   orders.add_routes(edit router)
   people.add_routes(edit router)

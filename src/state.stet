@@ -103,6 +103,7 @@ fn has_same_order(was: Private<Cage>, now: Private<Cage>) -> Bool {
   (a, b) = (inside(was), inside(now))
   a.order == b.order
     and a.fish == b.fish
+    and a.reports == b.reports
     and a.first_week == b.first_week
     and a.last_week == b.last_week
 }

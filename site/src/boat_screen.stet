@@ -32,7 +32,9 @@ view BoatScreen(day: Date? = none) at "/boats" in Shell {
   if not @sacks.is_empty() { <Totals sacks={@sacks}/> }
   <LoadingList boat={@boat}/>
   if @boat.with_enough > 0 {
-    <p class="muted">"Not listed: {@boat.with_enough.with_noun("cage", "cages")} with enough left over."</p>
+    <p class="muted">
+      "Not listed: {@boat.with_enough.with_noun("cage", "cages")} with enough left over."
+    </p>
   }
 }
 
@@ -40,21 +42,38 @@ fn subtitle(boat: Boat) -> Text {
   ahead = boat.week - weeks.next_boat(boat.today)
   loaded = boat.lines.count(line => line.delivery.status is :loaded(_))
   progress = "{loaded} of {boat.lines.size.with_noun("cage", "cages")} loaded"
-  if ahead > 0 { return "A later boat · Its sacks will change as farmers report losses" }
+  if ahead > 0 {
+    return "A later boat · Its sacks will change as farmers report losses"
+  }
+
   if ahead < 0 { return "Gone · {progress}" }
-  if weeks.boat_day(boat.week) == boat.today { "Goes today · {progress}" } else { "The next boat · {progress}" }
+  if weeks.boat_day(boat.week) == boat.today {
+    "Goes today · {progress}"
+  } else {
+    "The next boat · {progress}"
+  }
 }
 
 view WeekButtons(boat: Boat) {
   <div class="row screen-only">
-    <a class="button icon" aria-label="Earlier boat" href="/boats?day={weeks.boat_day(boat.week - 1)}">
+    <a
+      class="button icon"
+      aria-label="Earlier boat"
+      href="/boats?day={weeks.boat_day(boat.week - 1)}"
+    >
       <Icon name={icons.chevron_left}/>
     </a>
     <a class="button" href="/boats">"Next to go"</a>
-    <a class="button icon" aria-label="Later boat" href="/boats?day={weeks.boat_day(boat.week + 1)}">
+    <a
+      class="button icon"
+      aria-label="Later boat"
+      href="/boats?day={weeks.boat_day(boat.week + 1)}"
+    >
       <Icon name={icons.chevron_right}/>
     </a>
-    <button class="ghost wide-only" on.click={Window.print()}><Icon name={icons.printer}/>"Print"</button>
+    <button class="ghost wide-only" on.click={Window.print()}>
+      <Icon name={icons.printer}/>"Print"
+    </button>
   </div>
 }
 
@@ -62,12 +81,20 @@ view Totals(sacks: List<Total>) {
   <dl class="stats totals">
     <div>
       <dt>"All sizes · {sacks.sum(it => it.kg).with_commas()} kg"</dt>
-      <Progress sacks={sacks.sum(it => it.sacks)} loaded={sacks.sum(it => it.loaded)} color="var(--primary)"/>
+      <Progress
+        sacks={sacks.sum(it => it.sacks)}
+        loaded={sacks.sum(it => it.loaded)}
+        color="var(--primary)"
+      />
     </div>
     for total in sacks {
       <div>
         <dt><PelletSize pellet={total.pellet}/></dt>
-        <Progress sacks={total.sacks} loaded={total.loaded} color={pellets.color(total.pellet.units)}/>
+        <Progress
+          sacks={total.sacks}
+          loaded={total.loaded}
+          color={pellets.color(total.pellet.units)}
+        />
       </div>
     }
   </dl>

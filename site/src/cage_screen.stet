@@ -4,6 +4,7 @@ import ../../share/delivery { Delivery }
 import ../../share/totals
 import ../../share/weeks
 import ../../src/cages { CageView }
+import ./count_dialog { ReportButton }
 import ./deliveries { Badge, SackList }
 import ./layout { Shell }
 import ./plan_table { PlanTable }
@@ -19,6 +20,7 @@ view CageScreen(id: Text) at "/cages/{id}" in Shell {
       <h1>{@cage.order.name}</h1>
       <p>{subtitle(@cage)}</p>
     </hgroup>
+    <ReportButton cage={@cage} class="primary"/>
   </header>
   <Figures cage={@cage}/>
   <section>
@@ -34,6 +36,7 @@ view CageScreen(id: Text) at "/cages/{id}" in Shell {
     </hgroup>
     <PlanTable plan={@cage.plan} today={@cage.today}/>
   </section>
+  if not @cage.reports.is_empty() { <Reports cage={@cage}/> }
 }
 
 fn subtitle(cage: CageView) -> Text {
@@ -79,4 +82,24 @@ view Figures(cage: CageView) {
       <dd>"{@whole_order.sum(total => total.loaded).with_commas()} loaded so far"</dd>
     </div>
   </dl>
+}
+
+view Reports(cage: CageView) {
+  <section class="reports">
+    <h2>"Losses and recounts"</h2>
+    <ul class="list">
+      for i, report in cage.reports.reversed() key i {
+        <li>
+          <div>
+            match report.kind {
+              :loss => "Lost {(report.was - report.fish).with_commas()}"
+              :recount => "Recounted, from {report.was.with_commas()}"
+            }
+            <small>{locale.date(report.on)}</small>
+          </div>
+          "{report.fish.with_commas()} fish"
+        </li>
+      }
+    </ul>
+  </section>
 }

@@ -67,3 +67,10 @@ pub view Field(label: Str, hint: Str = "", ...input) {
     if not hint.is_empty() { <small class="hint">{hint}</small> }
   </div>
 }
+
+pub view FormButtons(accept: Str, on.cancel) {
+  <footer>
+    <button type="button" on.click={on.cancel()}>"Cancel"</button>
+    <button class="primary">{accept}</button>
+  </footer>
+}

@@ -6,7 +6,6 @@ import time { Date }
 import extra/data_table { DataTable }
 import ../../src/boats { Boat, Line }
 import ./deliveries { Badge, SackList }
-import ./tables
 
 // What the table sorts, searches and filters by.
 data LineRow { id: Text, cage: Text, farmer: Text, beach: Text, sacks: Int, status: Text }
@@ -62,7 +61,9 @@ pub view LoadingList(boat: Boat) {
 
 view LineStatus(line: Line, today: Date) {
   <Badge standing={deliveries.standing(line.delivery, today)}/>
-  if line.delivery.status is :loaded(mark) | :missed(mark) { <small class="muted">" {mark.by}"</small> }
+  if line.delivery.status is :loaded(mark) | :missed(mark) {
+    <small class="muted">" {mark.by}"</small>
+  }
 }
 
 view MarkButtons(line: Line) {
@@ -80,13 +81,20 @@ view MarkButtons(line: Line) {
       </button>
     }
     if line.may_load {
-      <button aria-label="Mark loaded: {@name}" on.click={await Server.boats.mark(@decision.seen, :loaded)}>
+      <button
+        aria-label="Mark loaded: {@name}"
+        on.click={await Server.boats.mark(@decision.seen, :loaded)}
+      >
         <Icon name={icons.check}/>
         "Mark loaded"
       </button>
     }
     if line.may_undo {
-      <button class="ghost" aria-label="Undo: {@name}" on.click={await Server.boats.undo(@decision.seen)}>
+      <button
+        class="ghost"
+        aria-label="Undo: {@name}"
+        on.click={await Server.boats.undo(@decision.seen)}
+      >
         "Undo"
       </button>
     }

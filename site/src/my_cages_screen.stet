@@ -7,6 +7,7 @@ import ../../share/weeks { Week }
 import ../../src/account
 import ../../src/cages { CageView }
 import ./cage_screen { next_delivery }
+import ./count_dialog { ReportButton }
 import ./deliveries { Badge, SackList }
 import ./layout { Shell }
 import ./pellets { PelletSize }
@@ -27,8 +28,8 @@ view HomeScreen() at "/" in Shell {
 }
 
 view MyCages(mine: List<CageView>) {
-  live running = by_name(mine.filter(cage => not is_over(cage)))
-  live finished = mine.filter(is_over).reversed()
+  live running = by_name(mine.filter(cage => not cage.is_over))
+  live finished = mine.filter(cage => cage.is_over).reversed()
 
   <title>"My cages"</title>
   <header>
@@ -48,8 +49,6 @@ view MyCages(mine: List<CageView>) {
   }
   if not @finished.is_empty() { <FinishedOrders finished={@finished}/> }
 }
-
-fn is_over(cage: CageView) -> Bool { cage.plan.all(it => it.week < weeks.week_of(cage.today)) }
 
 fn by_name(take list: List<CageView>) -> List<CageView> {
   var sorted = list
@@ -101,6 +100,12 @@ view CageCard(cage: CageView) {
         </dd>
       }
     </dl>
+    <div class="row">
+      <ReportButton cage={cage}/>
+      <a class="end" href="/cages/{cage.id}" aria-label="All weeks of {cage.order.name}">
+        "All weeks"
+      </a>
+    </div>
   </li>
 }
 

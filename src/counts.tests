@@ -1,0 +1,156 @@
+import tasks
+import test_tabs { css }
+import server/scenarios { becomes_true, wait }
+import ./account { joined, signed_in }
+import ./boats { big_cage, load, seen_on }
+import ./cages { figures, table_row }
+import ./main { play }
+import ./orders { order_for, sacks_of }
+
+with scenarios
+
+test "a new count changes the weeks that aren't loaded, and no others" {
+  play(() => {
+    (ann, sam) = (joined("ann"), signed_in("admin"))
+    id = big_cage(ann)
+    load(sam, id, "2027-03-01")
+    loaded = copy ann.send(Server.cages.one(id)).plan[0]
+    ann.send(Server.counts.report_loss(id, 10_000))
+
+    // 8 kg are left from the loaded week, and half the fish eat 21, 42 and 42 kg.
+    expect sacks_of(ann, id, 4) == [2, 1, 2, 1]
+    expect ann.send(Server.cages.one(id)).plan[0] == loaded
+
+    // Undoing the mark opens the week to the new count.
+    sam.send(Server.boats.undo(seen_on(sam, id, "2027-03-01")))
+    expect sacks_of(ann, id, 4) == [1, 1, 2, 2]
+  })
+}
+
+test "a loss doesn't put back feed that was eaten in a week with no sacks" {
+  play(() => {
+    ann = joined("ann")
+    id = ann.send(Server.orders.place(order_for("North")))
+    load(signed_in("admin"), id, "2027-03-01")
+    wait(24h * 14)
+    ann.send(Server.counts.report_loss(id, 4_000))
+
+    // 4 kg are left, and 1,000 fish need 4.2. If week 2 were redone, 12.4 kg would seem to be left.
+    expect sacks_of(ann, id, 3) == [1, 0, 1]
+  })
+}
+
+test "staff who saw the sacks before a loss are stopped, unless the sacks are the same" {
+  play(() => {
+    (ann, sam) = (joined("ann"), signed_in("admin"))
+    id = big_cage(ann)
+    two_sacks = seen_on(sam, id, "2027-03-01")
+    ann.send(Server.counts.report_loss(id, 10_000))
+    expect sam.send(Server.boats.mark(two_sacks, :loaded)) fails e
+      and e.message.contains("changed since")
+    one_sack = seen_on(sam, id, "2027-03-01")
+    ann.send(Server.counts.report_loss(id, 5))
+    sam.send(Server.boats.mark(one_sack, :loaded))
+  })
+}
+
+test "when a loss and a load race, the week is loaded as the staff saw it or not at all" {
+  play(() => {
+    simulate(only: [], () => {
+      (ann, sam) = (joined("ann"), signed_in("admin"))
+      id = big_cage(ann)
+      seen = seen_on(sam, id, "2027-03-01")
+      replies = tasks.map_index(2, i => {
+        if i == 0 {
+          sam.post_call(Server.boats.mark(seen, :loaded))
+        } else {
+          ann.post_call(Server.counts.report_loss(id, 10_000))
+        }
+      })
+
+      expect replies[1].status() == 200
+      expect sacks_of(ann, id, 4)
+        == if replies[0].status() == 200 { [2, 1, 2, 1] } else { [1, 1, 2, 2] }
+    })
+  })
+}
+
+test "losses that arrive at once are all counted, until the fish run out" {
+  play(() => {
+    ann = joined("ann")
+    id = big_cage(ann)
+    replies = tasks.map_index(4, _ => ann.post_call(Server.counts.report_loss(id, 6_000)))
+    expect replies.count(reply => reply.contains("The cage has only 2,000 fish.")) == 1
+    ann.send(Server.counts.report_loss(id, 2_000))
+    expect sacks_of(ann, id, 28).sum() == 0
+  })
+}
+
+test "a loss is counted once, even if the server crashes or its disk fails" {
+  play(() => {
+    ann = joined("ann")
+    id = big_cage(ann)
+    same_call = ann.with_header("idempotency-key", "first-loss")
+    _ = simulate(() => same_call.post_call(Server.counts.report_loss(id, 300)))
+    same_call.send(Server.counts.report_loss(id, 300))
+    expect ann.send(Server.cages.one(id)).fish == 19_700
+  })
+}
+
+test "a recount can't wipe out a loss that it didn't see, or go over the order" {
+  play(() => {
+    ann = joined("ann")
+    id = big_cage(ann)
+    ann.send(Server.counts.report_loss(id, 500))
+    expect ann.send(Server.counts.recount(id, Seen.of(20_000), 19_900)) fails e
+      and e.message.contains("count has changed")
+    expect ann.send(Server.counts.recount(id, Seen.of(19_500), 20_001)) fails e
+      and e.message.contains("more than the 20,000")
+    ann.send(Server.counts.recount(id, Seen.of(19_500), 20_000))
+  })
+}
+
+test "only its farmer reports on a cage, and only until its order is over" {
+  play(() => {
+    ann = joined("ann")
+    id = ann.send(Server.orders.place(order_for("Old", "2026-08-18")))
+    report = each(Server.counts.report_loss(id, 1), Server.counts.recount(id, Seen.of(5_000), 1))
+    expect joined("bo").send(report) fails e and e.kind is :not_found
+    expect signed_in("admin").send(report) fails e and e.kind is :forbidden
+    wait(24h * 7)
+    expect ann.send(report) fails e and e.message.contains("has finished")
+  })
+}
+
+// ## Through the page
+
+test "a farmer reports too many losses, puts that right, and sees the plan follow" with test_tabs {
+  play(() => {
+    (ann, sam) = (joined("ann"), signed_in("admin"))
+    id = big_cage(ann)
+    load(sam, id, "2027-03-01")
+    (tab, depot) = (ann.open_tab("/"), sam.open_tab("/boats?day=2027-03-08"))
+    tab.click("Report losses in North")
+    tab.type("Fish lost since your last report", "50000")
+    tab.click("Take them off")
+    expect tab.is_visible("The cage has only 20,000 fish.")
+    tab.type("Fish lost since your last report", "15000")
+    tab.click("Take them off")
+    expect tab.texts(css(".cage dd"))[..2] == ["5,000", "1.5 kg of 1 mm"]
+
+    tab.click("All weeks of North")
+    tab.click("Report losses in North")
+    tab.click("Recount")
+    tab.type("Fish in the cage now", "10000")
+    tab.click("Save the count")
+    expect figures(tab)[2..4] == ["10,000", "50% of 20,000"]
+      and figures(tab)[7] == "2 loaded so far"
+    expect table_row(tab, 1) == "1 Mar | 2 | 1 mm | Loaded | 20,000 | 42.0 kg | 0.0 kg | 8.0 kg"
+    expect table_row(tab, 2) == "8 Mar | 1 | 1 mm | Planned | 10,000 | 21.0 kg | 8.0 kg | 12.0 kg"
+    expect tab.texts(css(".reports li"))
+      == ["Recounted, from 5,000 1 Mar 2027 10,000 fish", "Lost 15,000 1 Mar 2027 5,000 fish"]
+    expect becomes_true(15s, () => figures(depot)[0] == "1 sack")
+    depot.click("North")
+    expect not depot.is_visible("Report losses")
+  })
+}
