@@ -35,5 +35,6 @@ The brief doesn't settle these. Each says what the app does until the owner deci
 - A week that's over never changes.
 - A loss is taken off the count. A recount replaces the count, and is how a mistaken loss is put right.
 - An order can be corrected or canceled until its first sacks are loaded. After that, the farmer ends it by choosing its last boat, which can be up to 60 weeks after stocking.
+- A longer or shorter feed table doesn't move the last boat of an order that's already placed.
 - A new depot starts with a typical tilapia table, which staff should check.
 - A farmer can have 200 orders running, and an order takes 2,000 reports of its count.

@@ -47,12 +47,12 @@ pub fn read_for_depot(_staff: Staff, stored: Private<Cage>) -> Cage {
   stored.read(private_rows.read_as(stored.owner)) else panic("its owner can read it")
 }
 
-pub fn cage_to_load(db: State, staff: Staff, id: Str) -> Found {
+pub fn cage_for_depot(db: State, staff: Staff, id: Str) -> Found {
   stored = db.cages.get(id) else fail calls.not_found(no_such_cage)
   Found { id, farmer_id: stored.owner, cage: read_for_depot(staff, stored) }
 }
 
 // Every cage whose last boat is in this week or later.
 pub fn cages_fed_from(db: State, staff: Staff, week: Week) -> List<Found> {
-  db.cages.all_by(it => it.last_week).from(week).keys().map(id => cage_to_load(db, staff, id))
+  db.cages.all_by(it => it.last_week).from(week).keys().map(id => cage_for_depot(db, staff, id))
 }

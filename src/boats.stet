@@ -87,7 +87,7 @@ export mutation mark(
   seen: Seen<Consignment>,
   outcome: Outcome,
 ) {
-  found = access.cage_to_load(db, staff, seen.value.cage_id)
+  found = access.cage_for_depot(db, staff, seen.value.cage_id)
   today = weeks.today(now)
   signed = Mark { by: account.name_of(db, staff.id), at: now }
   cage = loading.mark(found.cage, db.feed, today, seen.value.week, outcome, signed)
@@ -96,7 +96,7 @@ export mutation mark(
 }
 
 export mutation undo(staff: Staff, edit db: State, now: Now, seen: Seen<Consignment>) {
-  found = access.cage_to_load(db, staff, seen.value.cage_id)
+  found = access.cage_for_depot(db, staff, seen.value.cage_id)
   today = weeks.today(now)
   cage = loading.undo(found.cage, seen.value.week, today)
   check_as_seen(db, found, seen, today)

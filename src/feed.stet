@@ -1,11 +1,52 @@
-// The depot's feed table, which everyone who is signed in may read.
+// The depot's feed table, which everyone who is signed in may read, and staff may change.
+import calls { Edit }
 import time { Date }
-import server/backend { Now, User }
-import ../share/feed_table { FeedTable }
+import server/backend { Now, Staff, User }
+import server/private_rows { Private }
+import ../share/feed_table { FeedTable, SackKg, Stage }
 import ../share/weeks
+import ./access
 import ./state { State }
 
 export query current(_user: User, db: State) -> FeedTable { db.feed }
 
 // A phone's own clock or time zone may be wrong.
 export query today(_user: User, now: Now) -> Date { weeks.today(now) }
+
+// The table as staff type it, with its rows in any order.
+pub data TableForm { stages: List<Stage>, sack_kg: SackKg }
+
+fn TableForm.new(feed: FeedTable) -> TableForm {
+  TableForm { stages: feed.stages, sack_kg: feed.sack_kg }
+}
+
+export query to_edit(_staff: Staff, db: State) -> TableForm { TableForm(db.feed) }
+
+// allow(mass-assignment): staff set all of a Stage.
+export mutation save(staff: Staff, edit db: State, now: Now, change: Edit<TableForm>) -> TableForm {
+  feed = checked(change.over(TableForm(db.feed)))
+
+  // The weeks that are over were fed by the old table.
+  this_week = weeks.week_of(weeks.today(now))
+  for id in db.cages.all_by(it => it.open_week).before(this_week).keys() {
+    found = access.cage_for_depot(db, staff, id)
+    db.cages.put(id, Private(found.farmer_id, found.cage.with_past_settled(db.feed, this_week)))
+  }
+
+  db.feed = feed
+  TableForm(db.feed)
+}
+
+fn checked(typed: TableForm) -> FeedTable {
+  stages = typed.stages.sorted_by(stage => stage.until_week)
+  if stages.is_empty() { fail calls.invalid("The table needs at least one row.") }
+  if not feed_table.is_youngest_first(stages) {
+    fail calls.invalid("Two rows end in the same week. Change one, or remove it.")
+  }
+
+  if Set.of(stages.map(stage => stage.id)).size < stages.size {
+    fail calls.invalid("Two rows have the same id. Reload the page, and try again.")
+  }
+
+  FeedTable { stages, sack_kg: typed.sack_kg }
+}

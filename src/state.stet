@@ -14,12 +14,15 @@ import ./roles { Role }
 pub type UserName = Text
   where not it.is_blank() and it.char_count() <= 100, "Enter a name of up to 100 characters."
 
-pub data CageIndexes { owner: store.Index<Text>, last_week: store.Index<Week> }
+// `open_week` leaves out the cages whose weeks are all settled.
+pub data CageIndexes { owner: store.Index<Text>, last_week: store.Index<Week>, open_week: store.Index<Week> }
 
 pub CageIndexes is store.Indexes<Text, Private<Cage>> {
   fn add_keys(edit self, _id: Text, stored: Private<Cage>) {
+    cage = stored.read_for_index(@last_week)
     @owner.add(stored.owner)
-    @last_week.add(stored.read_for_index(@last_week).last_week)
+    @last_week.add(cage.last_week)
+    if cage.open_week() <= cage.last_week { @open_week.add(cage.open_week()) }
   }
 }
 

@@ -3,6 +3,7 @@ import fields
 import locale
 import extra/data_table
 import ../../share/feed_table { DailyRation, FeedTable, Pellet }
+import ../../src/account
 import ../../src/feed
 import ./layout { Shell }
 import ./pellets { PelletSize }
@@ -25,6 +26,7 @@ fn rows_of(table: FeedTable) -> List<StageRow> {
 
 view FeedScreen() at "/feed" in Shell {
   live current = await Server.feed.current()
+  live is_staff = await Server.account.is_staff()
   live columns = [
     tables.drawn("age", "Weeks since stocking"),
     data_table.column("pellet", "Pellet", sortable: false),
@@ -42,6 +44,7 @@ view FeedScreen() at "/feed" in Shell {
         "A sack holds {@current.sack_kg} kg. Fish that are kept past week {@current.weeks()} stay on the last row."
       </p>
     </hgroup>
+    if @is_staff { <a class="button primary" href="/feed/edit">"Change the table"</a> }
   </header>
   <data_table.Table table={@table} label="Feed table" cards={false}>
     view cell(row, field) {
