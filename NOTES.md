@@ -32,9 +32,10 @@ The brief doesn't settle these. Each says what the app does until the owner deci
 - Staff can mark the next boat's sacks loaded, and a boat that has gone until its week is over. A cage's weeks are marked in order, since each one's leftovers decide the next.
 - A week that staff mark as missed, or that ends without being loaded, gets no sacks. The fish are taken to have eaten the leftovers, and the missing feed isn't sent later.
 - Staff can undo the latest mark on a cage until that week is over. The week is then worked out afresh.
-- A week that's over never changes.
+- A week that's over never changes, unless an order that has had no sacks is canceled or started afresh.
 - A loss is taken off the count. A recount replaces the count, and is how a mistaken loss is put right.
-- An order can be corrected or canceled until its first sacks are loaded. After that, the farmer ends it by choosing its last boat, which can be up to 60 weeks after stocking.
+- Until its first sacks are loaded, an order can be canceled, or given a new stocking date or count, which starts it afresh.
+- While an order runs, its farmer can change the cage's name, its beach and its last boat. That can be up to 60 weeks after stocking, and no earlier than a week that's marked or over. Once its last week is over, an order can't be reopened.
 - A longer or shorter feed table doesn't move the last boat of an order that's already placed.
 - A new depot starts with a typical tilapia table, which staff should check.
 - A farmer can have 200 orders running, and an order takes 2,000 reports of its count.

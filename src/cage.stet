@@ -136,6 +136,49 @@ pub fn Cage.with_report(self, report: Report, feed: FeedTable) -> Cage {
   cage
 }
 
+pub fn Cage.has_begun(self) -> Bool { not @loaded().is_empty() }
+
+// A new name or beach changes nothing else. A new date or count starts the order afresh.
+pub fn Cage.with_order(self, order: Order, feed: FeedTable, today: Date) -> Cage {
+  claim if succeeds { result.order == order and result.loaded() == @loaded() }
+
+  @check_running(today)
+  if order.stocked_on == @order.stocked_on and order.fish == @order.fish {
+    return Cage { ..self, order }
+  }
+
+  if @has_begun() {
+    fail calls.invalid("Sacks have been loaded, so the date and the first count can't be changed.")
+  }
+
+  Cage(order, feed, today)
+}
+
+// The last boat can't come before a week that's settled or over.
+pub fn Cage.earliest_end(self, today: Date) -> Week {
+  max(@first_week, max(@open_week(), weeks.week_of(today)) - 1)
+}
+
+pub fn Cage.latest_end(self) -> Week {
+  weeks.week_of_age(@order.stocked_on, feed_table.max_weeks * 7 - 1)
+}
+
+pub fn Cage.with_last_week(self, last_week: Week, today: Date) -> Cage {
+  claim if succeeds { identical(result, Cage { ..self, last_week }) }
+
+  @check_running(today)
+  if last_week < @earliest_end(today) {
+    earliest = weeks.boat_day(@earliest_end(today))
+    fail calls.invalid("The last boat can't be earlier than the one on {earliest}.")
+  }
+
+  if last_week > @latest_end() {
+    fail calls.invalid("An order ends within {feed_table.max_weeks} weeks of stocking.")
+  }
+
+  Cage { ..self, last_week }
+}
+
 // Whether these orders would feed a cage of one name in the same week.
 pub fn Cage.clashes_with(self, other: Cage) -> Bool {
   @first_week <= other.last_week

@@ -1,12 +1,12 @@
-// Placing an order for a cage.
-import calls
+// Placing an order for a cage, and changing it afterward.
+import calls { Edit, Seen }
 import time { Date }
 import unicode
 import server/backend { Now, Tx, User }
 import server/private_rows { Private }
 import ../share/delivery { Delivery }
 import ../share/order { Order, SomeFish }
-import ../share/weeks
+import ../share/weeks { Week }
 import ./access
 import ./cage { Cage }
 import ./state { State }
@@ -40,6 +40,72 @@ export query preview(
 
 pub type Preview = plan(List<Delivery>) | refused(Text)
 
+// An order, and what its farmer may still do to it. It `has_begun` once any sacks are loaded.
+pub data Changeable {
+  id: Text,
+  order: Order,
+  has_begun: Bool,
+  last_week: Week,
+  earliest_end: Week,
+  latest_end: Week,
+}
+
+export query to_change(user: User, db: State, now: Now, id: Text) -> Changeable {
+  cage = access.cage_to_change(db, user, id)
+  today = weeks.today(now)
+  cage.check_running(today)
+  Changeable {
+    id,
+    order: cage.order,
+    has_begun: cage.has_begun(),
+    last_week: cage.last_week,
+    earliest_end: cage.earliest_end(today),
+    latest_end: cage.latest_end(),
+  }
+}
+
+// allow(mass-assignment): an Order has only what the farmer enters.
+export mutation correct(
+  user: User,
+  edit db: State,
+  now: Now,
+  id: Text,
+  change: Edit<Order>,
+) -> Order {
+  saved = access.cage_to_change(db, user, id)
+  today = weeks.today(now)
+  cage = saved.with_order(trimmed(change.over(saved.order)), db.feed, today)
+  check_fits_in(db, user, id, cage, today)
+  db.cages.put(id, Private(user.id, cage))
+  cage.order
+}
+
+export mutation set_last_boat(
+  user: User,
+  edit db: State,
+  now: Now,
+  id: Text,
+  change: Edit<Week>,
+) -> Week {
+  saved = access.cage_to_change(db, user, id)
+  today = weeks.today(now)
+  cage = saved.with_last_week(change.over(saved.last_week), today)
+  check_fits_in(db, user, id, cage, today)
+  db.cages.put(id, Private(user.id, cage))
+  cage.last_week
+}
+
+// allow(mass-assignment): `seen` is only compared.
+export mutation cancel(user: User, edit db: State, id: Text, seen: Seen<Order>) {
+  cage = access.cage_to_change(db, user, id)
+  if cage.has_begun() {
+    fail calls.invalid("Sacks have been loaded for this order. To stop it, choose its last boat.")
+  }
+
+  seen.check_unchanged(cage.order)
+  db.cages.remove(id)
+}
+
 // The depot filters by beach, so a stray space mustn't make a new one.
 fn trimmed(order: Order) -> Order {
   if unicode.trim(order.name).is_blank() { fail calls.invalid("Name the cage.", field: "name") }
@@ -51,8 +117,7 @@ fn check_fits_in(db: State, user: User, id: Str, cage: Cage, today: Date) {
   others = access.own_cages(db, user).filter(other => other.id != id)
   if others.first_where(other => other.cage.clashes_with(cage)) is some(other) {
     fail calls.invalid(
-      "You already have an order for {other.cage.order.name} in some of those weeks.",
-      field: "name",
+      "You already have an order for {other.cage.order.name} in some of those weeks."
     )
   }
 

@@ -3,6 +3,7 @@ import tasks
 import test_tabs { css }
 import server/scenarios { TestClient, anonymous, kill, start, wait }
 import ./account { joined, signed_in }
+import ./boats { big_cage, load, seen_on }
 import ./main { play }
 import ./planner { day }
 import ./cages
@@ -96,6 +97,87 @@ test "a cage lasts through a restart, and only its farmer and the depot can see 
   })
 }
 
+fn correct_to(farmer: TestClient, id: Str, order: Order) {
+  _ = farmer.send(
+    Server.orders.correct(id, Edit.of(farmer.send(Server.cages.one(id)).order, order))
+  )
+}
+
+fn end_with(farmer: TestClient, id: Str, date: Str) {
+  plan = farmer.send(Server.cages.one(id)).plan
+  change = Edit.of(plan[plan.size - 1].week, weeks.week_of(day(date)))
+  _ = farmer.send(Server.orders.set_last_boat(id, change))
+}
+
+test "once sacks are loaded, an order can be renamed or ended, but not redone or canceled" {
+  play(() => {
+    (ann, sam) = (joined("ann"), signed_in("admin"))
+    id = big_cage(ann)
+    load(sam, id, "2027-03-01")
+    wait(24h)
+    load(sam, id, "2027-03-08")
+    as_placed = order_for("North", fish: 20_000)
+    expect ann.send(Server.orders.cancel(id, Seen.of(as_placed))) fails e
+      and e.message.contains("choose its last boat")
+    expect correct_to(
+      ann,
+      id,
+      each(order_for("North"), order_for("North", "2027-03-02", fish: 20_000)),
+    ) fails e and e.message.contains("can't be changed")
+    expect end_with(ann, id, "2027-03-01") fails e and e.message.contains("2027-03-08")
+    correct_to(ann, id, Order { ..as_placed, name: "Reef" })
+    end_with(ann, id, "2027-03-08")
+    expect ann.send(Server.cages.one(id)).plan.map(it => it.sacks()) == [2, 2]
+  })
+}
+
+test "a late harvest stays on the table's last row, and can't run into the next order" {
+  play(() => {
+    ann = joined("ann")
+    id = ann.send(Server.orders.place(order_for("North", "2026-08-18")))
+    next = ann.send(Server.orders.place(order_for("North", "2027-03-22")))
+    expect end_with(ann, id, "2027-03-22") fails e and e.message.contains("already have an order")
+    expect correct_to(ann, next, order_for("North")) fails e
+      and e.message.contains("already have an order")
+    expect end_with(ann, next, "2028-05-15") fails e and e.message.contains("60 weeks")
+    end_with(ann, id, "2027-03-15")
+
+    // They eat 182 kg a week.
+    expect sacks_of(ann, id, 3) == [8, 7, 7]
+    wait(24h * 21)
+    expect end_with(ann, id, "2027-03-08") fails e and e.message.contains("has finished")
+  })
+}
+
+test "staff can't load an order that was canceled or cut short after they saw it" {
+  play(() => {
+    (ann, sam) = (joined("ann"), signed_in("admin"))
+    id = big_cage(ann)
+    wait(24h * 7)
+    marking = Server.boats.mark(seen_on(sam, id, "2027-03-08"), :loaded)
+    end_with(ann, id, "2027-03-01")
+    expect sam.send(marking) fails e and e.message.contains("no longer has that boat")
+    ann.send(Server.orders.cancel(id, Seen.of(order_for("North", fish: 20_000))))
+    expect sam.send(marking) fails e and e.message.contains("may have been canceled")
+  })
+}
+
+test "nobody but its farmer changes or cancels an order" {
+  play(() => {
+    id = joined("ann").send(Server.orders.place(order_for("North")))
+    (order, week) = (order_for("North"), weeks.week_of(day("2027-09-06")))
+    for (other, status) in [(joined("bo"), 404), (signed_in("admin"), 403)] {
+      replies = [
+        other.post_call(Server.orders.to_change(id)),
+        other.post_call(Server.orders.correct(id, Edit.of(order, order_for("Mine")))),
+        other.post_call(Server.orders.set_last_boat(id, Edit.of(week, week - 1))),
+        other.post_call(Server.orders.cancel(id, Seen.of(order))),
+      ]
+      expect replies.all(reply => reply.status() == status)
+    }
+  })
+}
+
 // ## Through the page
 
 test "a farmer sees what an order comes to before placing it" with test_tabs {
@@ -158,5 +240,39 @@ test "an order is placed once, whatever the network does" with test_tabs {
     tab.click("Place the order")
     wait(45s)
     expect ann.send(Server.cages.mine()).size == 1 and tab.address().starts_with("/cages/")
+  })
+}
+
+test "a farmer corrects an order, moves its last boat, and cancels it" with test_tabs {
+  play(() => {
+    ann = joined("ann")
+    tab = ann.open_tab("/cages/{big_cage(ann)}")
+    tab.click("Change the order")
+    tab.type("Fish in the cage", "5000")
+    tab.click("Save the details")
+    expect tab.is_visible("117 sacks")
+
+    tab.click("Change the order")
+    tab.type("Last boat", "5 April 2027")
+    tab.click("Save the last boat")
+    expect tab.is_visible("6 sacks") and tab.is_visible("Last boat 5 Apr 2027")
+
+    tab.click("Change the order")
+    tab.click("Cancel the order")
+    tab.click("Yes, cancel it")
+    expect tab.address() == "/" and tab.count(css(".cage")) == 0
+  })
+}
+
+test "the page offers no new date, count or canceling once sacks are loaded" with test_tabs {
+  play(() => {
+    ann = joined("ann")
+    id = big_cage(ann)
+    load(signed_in("admin"), id, "2027-03-01")
+    tab = ann.open_tab("/cages/{id}/change")
+    expect tab.is_disabled("Stocking date") and not tab.is_visible("Cancel the order")
+    tab.type("Beach", " Dunga ")
+    tab.click("Save the details")
+    expect tab.is_visible("Dunga · Stocking date 1 Mar 2027")
   })
 }

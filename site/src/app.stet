@@ -6,6 +6,7 @@ import ./layout { Layout }
 import ./account_screen
 import ./boat_screen
 import ./cage_screen
+import ./change_order_screen
 import ./feed_editor
 import ./feed_screen
 import ./my_cages_screen

@@ -20,7 +20,12 @@ view CageScreen(id: Text) at "/cages/{id}" in Shell {
       <h1>{@cage.order.name}</h1>
       <p>{subtitle(@cage)}</p>
     </hgroup>
-    <ReportButton cage={@cage} class="primary"/>
+    if @cage.may_change and not @cage.is_over {
+      <div class="row">
+        <a class="button" href="/cages/{id}/change">"Change the order"</a>
+        <ReportButton cage={@cage} class="primary"/>
+      </div>
+    }
   </header>
   <Figures cage={@cage}/>
   <section>

@@ -12,16 +12,13 @@ table Way | label: Str {
   recount | "Recount"
 }
 
-// Draws nothing if the viewer can't report on this cage.
 pub view ReportButton(cage: CageView, ...button) {
   var is_open = false
 
-  if cage.may_change and not cage.is_over {
-    <button aria-label="Report losses in {cage.order.name}" on.click={@is_open = true} ...>
-      "Report losses"
-    </button>
-    if @is_open { <CountDialog cage={cage} on.close={@is_open = false}/> }
-  }
+  <button aria-label="Report losses in {cage.order.name}" on.click={@is_open = true} ...>
+    "Report losses"
+  </button>
+  if @is_open { <CountDialog cage={cage} on.close={@is_open = false}/> }
 }
 
 view CountDialog(cage: CageView, on.close) {

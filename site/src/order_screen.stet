@@ -50,19 +50,20 @@ view OrderScreen() at "/order" in Shell {
   </div>
 }
 
-view OrderFields(edit order: Draft<Order>) {
+pub view OrderFields(edit order: Draft<Order>, has_begun: Bool = false) {
   <Field label="Cage name" value={edit @order.name} required autocomplete="off"/>
   <Field
     label="Beach"
     hint="Where the boat lands your sacks. It's optional."
     value={edit @order.beach}
   />
-  <Field label="Stocking date" type="date" value={edit @order.stocked_on} required/>
+  <Field label="Stocking date" type="date" value={edit @order.stocked_on} required disabled={has_begun}/>
   <Field
     label="Fish in the cage"
-    hint="If it's already stocked, enter how many there are now."
+    hint={if has_begun { "" } else { "If it's already stocked, enter how many there are now." }}
     inputmode="numeric"
     value={edit @order.fish}
+    disabled={has_begun}
     required
   />
 }

@@ -1,0 +1,108 @@
+// Where a farmer corrects an order, chooses its last boat, or cancels it.
+import calls
+import editing { Draft }
+import locale
+import router
+import widgets/dialog
+import widgets/toasts
+import ../../share/weeks
+import ../../src/orders { Changeable }
+import ./layout { FormButtons, Shell }
+import ./order_screen { OrderFields }
+
+view ChangeOrderScreen(id: Text) at "/cages/{id}/change" in Shell {
+  live saved = await Server.orders.to_change(id)
+
+  <title>"Change the order for {@saved.order.name}"</title>
+  <h1>"Change the order for {@saved.order.name}"</h1>
+  <div class="columns">
+    <DetailsForm saved={@saved}/>
+    <div class="stack">
+      <LastBoatForm saved={@saved}/>
+      if not @saved.has_begun { <Canceling saved={@saved}/> }
+    </div>
+  </div>
+}
+
+fn show_cage(id: Str) { router.push("/cages/{id}") }
+
+view DetailsForm(saved: Changeable) {
+  var draft = Draft.of(saved.order)
+
+  <form
+    class="card"
+    edits={edit @draft}
+    key={saved.id}
+    on.submit={
+      await Server.orders.correct(saved.id, form)
+      show_cage(saved.id)
+    }
+  >
+    <hgroup>
+      <h2>"Details"</h2>
+      <p>
+        if saved.has_begun {
+          "Sacks have been loaded, so the date and the first count are fixed. To change today's count, report losses."
+        } else {
+          "A new date or count starts the order afresh, without the losses that you've reported."
+        }
+      </p>
+    </hgroup>
+    <OrderFields order={edit @draft} has_begun={saved.has_begun}/>
+    <FormButtons accept="Save the details" on.cancel={show_cage(saved.id)}/>
+  </form>
+}
+
+view LastBoatForm(saved: Changeable) {
+  var draft = Draft.of(saved.last_week)
+
+  <form
+    class="card"
+    edits={edit @draft}
+    key={saved.id}
+    on.submit={
+      await Server.orders.set_last_boat(saved.id, form)
+      show_cage(saved.id)
+    }
+  >
+    <hgroup>
+      <h2>"Harvest"</h2>
+      <p>"Harvesting earlier or later? No sacks are sent after the last boat."</p>
+    </hgroup>
+    <label>
+      "Last boat"
+      <select value={edit @draft}>
+        for week in saved.earliest_end..=saved.latest_end {
+          <option value={week}>{locale.date(weeks.boat_day(week), :long)}</option>
+        }
+      </select>
+    </label>
+    <FormButtons accept="Save the last boat" on.cancel={show_cage(saved.id)}/>
+  </form>
+}
+
+view Canceling(saved: Changeable) {
+  live decision = calls.deciding_on(saved.order)
+
+  <div class="card stack">
+    <hgroup>
+      <h2>"Don't need it after all?"</h2>
+      <p>"Nothing has been loaded yet, so you can still cancel."</p>
+    </hgroup>
+    <div>
+      <button
+        class="danger"
+        on.click={
+          question: Text = "Cancel the order for {saved.order.name}?"
+          if await dialog.confirm(question, accept: "Yes, cancel it", decline: "Keep it", is_destructive: true) {
+            await Server.orders.cancel(saved.id, @decision.seen)
+            toasts.show("The order is canceled.")
+            router.replace("/")
+          }
+        }
+      >
+        "Cancel the order"
+      </button>
+    </div>
+  </div>
+}
