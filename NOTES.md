@@ -38,4 +38,5 @@ The brief doesn't settle these. Each says what the app does until the owner deci
 - While an order runs, its farmer can change the cage's name, its beach and its last boat. That can be up to 60 weeks after stocking, and no earlier than a week that's marked or over. Once its last week is over, an order can't be reopened.
 - A longer or shorter feed table doesn't move the last boat of an order that's already placed.
 - A new depot starts with a typical tilapia table, which staff should check.
+- The depot's list of cages leaves out orders that finished over a year ago. They're still on their boats' lists.
 - A farmer can have 200 orders running, and an order takes 2,000 reports of its count.

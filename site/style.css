@@ -37,3 +37,4 @@ fieldset[name=code] { display: contents }
 .badge.quiet { background: none; box-shadow: none; border-color: transparent; color: var(--muted-foreground) }
 .mark-buttons { display: flex; gap: .5rem; justify-content: end; align-items: center }
 @media print { .screen-only { display: none } }
+.stats.compact { grid-template-columns: repeat(auto-fit, minmax(9.5rem, 1fr)) }

@@ -65,7 +65,10 @@ fn set_up_users(name: Str) -> Customer {
   Customer {
     people: [user],
     staff: [copy admin, copy clerk],  // They may see every user's data.
-    staff_only: ["/_calls/people/*", "/_calls/boats/*", "/_calls/feed/to_edit", "/_calls/feed/save"],
+    staff_only: [
+      "/_calls/people/*", "/_calls/boats/*", "/_calls/depot/*", "/_calls/feed/to_edit",
+      "/_calls/feed/save",
+    ],
     refused: [(signed_out, "/_calls/account/my_name"), (clerk, only_for_admins)],
     leavers: [(leaver, admin.new_call(Server.people.set_disabled(leaver_id, true)))],
   }

@@ -6,6 +6,7 @@ import ./account_mail
 import ./boats
 import ./cages
 import ./counts
+import ./depot
 import ./feed
 import ./orders
 import ./people
@@ -25,6 +26,7 @@ pub fn add(edit router: backend.Router) {
   boats.add_routes(edit router)
   cages.add_routes(edit router)
   counts.add_routes(edit router)
+  depot.add_routes(edit router)
   feed.add_routes(edit router)
   orders.add_routes(edit router)
   people.add_routes(edit router)

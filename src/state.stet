@@ -15,7 +15,11 @@ pub type UserName = Text
   where not it.is_blank() and it.char_count() <= 100, "Enter a name of up to 100 characters."
 
 // `open_week` leaves out the cages whose weeks are all settled.
-pub data CageIndexes { owner: store.Index<Text>, last_week: store.Index<Week>, open_week: store.Index<Week> }
+pub data CageIndexes {
+  owner: store.Index<Text>,
+  last_week: store.Index<Week>,
+  open_week: store.Index<Week>,
+}
 
 pub CageIndexes is store.Indexes<Text, Private<Cage>> {
   fn add_keys(edit self, _id: Text, stored: Private<Cage>) {

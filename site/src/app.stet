@@ -4,11 +4,13 @@ import calls { CallError }
 import site
 import ./layout { Layout }
 import ./account_screen
+import ./all_cages_screen
 import ./boat_screen
 import ./cage_screen
 import ./change_order_screen
 import ./feed_editor
 import ./feed_screen
+import ./forecast_screen
 import ./my_cages_screen
 import ./order_screen
 import ./people_screen

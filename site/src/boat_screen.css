@@ -1,3 +1,2 @@
-.totals { grid-template-columns: repeat(auto-fit, minmax(9.5rem, 1fr)) }
 .meter { height: .4rem; margin-block: .25rem; overflow: hidden; border-radius: 1rem; background: var(--muted) }
 .meter > div { height: 100%; transition: width .3s }

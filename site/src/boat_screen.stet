@@ -78,7 +78,7 @@ view WeekButtons(boat: Boat) {
 }
 
 view Totals(sacks: List<Total>) {
-  <dl class="stats totals">
+  <dl class="stats compact">
     <div>
       <dt>"All sizes · {sacks.sum(it => it.kg).with_commas()} kg"</dt>
       <Progress

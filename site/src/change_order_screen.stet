@@ -94,7 +94,12 @@ view Canceling(saved: Changeable) {
         class="danger"
         on.click={
           question: Text = "Cancel the order for {saved.order.name}?"
-          if await dialog.confirm(question, accept: "Yes, cancel it", decline: "Keep it", is_destructive: true) {
+          if await dialog.confirm(
+            question,
+            accept: "Yes, cancel it",
+            decline: "Keep it",
+            is_destructive: true,
+          ) {
             await Server.orders.cancel(saved.id, @decision.seen)
             toasts.show("The order is canceled.")
             router.replace("/")

@@ -33,7 +33,11 @@ view FeedEditor() at "/feed/edit" in Shell {
         <span>"Grams per fish, per day"</span>
       </div>
       for i, stage in @draft.stages {
-        <StageFields stage={edit @draft.stages[i]} row={i + 1} on.remove={_ = @draft.stages.remove(i)}/>
+        <StageFields
+          stage={edit @draft.stages[i]}
+          row={i + 1}
+          on.remove={_ = @draft.stages.remove(i)}
+        />
       }
     </div>
     <div class="row">
@@ -50,9 +54,25 @@ view FeedEditor() at "/feed/edit" in Shell {
 
 view StageFields(edit stage: Draft<Stage>, row: Int, on.remove) {
   <div class="stage">
-    <div><input aria-label="Row {row}: up to week" inputmode="numeric" value={edit @stage.until_week} required/></div>
-    <div><input aria-label="Row {row}: pellet, mm" inputmode="decimal" value={edit @stage.pellet} required/></div>
-    <div><input aria-label="Row {row}: grams" inputmode="decimal" value={edit @stage.grams} required/></div>
+    <div>
+      <input
+        aria-label="Row {row}: up to week"
+        inputmode="numeric"
+        value={edit @stage.until_week}
+        required
+      />
+    </div>
+    <div>
+      <input
+        aria-label="Row {row}: pellet, mm"
+        inputmode="decimal"
+        value={edit @stage.pellet}
+        required
+      />
+    </div>
+    <div>
+      <input aria-label="Row {row}: grams" inputmode="decimal" value={edit @stage.grams} required/>
+    </div>
     <button type="button" class="ghost icon" aria-label="Remove row {row}" on.click={on.remove()}>
       <Icon name={icons.x}/>
     </button>

@@ -44,7 +44,9 @@ view FeedScreen() at "/feed" in Shell {
         "A sack holds {@current.sack_kg} kg. Fish that are kept past week {@current.weeks()} stay on the last row."
       </p>
     </hgroup>
-    if @is_staff { <a class="button primary" href="/feed/edit">"Change the table"</a> }
+    if @is_staff {
+      <a class="button primary" href="/feed/edit">"Change the table"</a>
+    }
   </header>
   <data_table.Table table={@table} label="Feed table" cards={false}>
     view cell(row, field) {

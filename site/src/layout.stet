@@ -36,6 +36,10 @@ pub view Shell(children: view()) in Layout {
       <nav>
         if @is_staff {
           <a href="/boats" aria-current={current("boats")}><Icon name={icons.ship}/>"Boats"</a>
+          <a href="/totals" aria-current={current("totals")}>
+            <Icon name={icons.chart_column_stacked}/>"Weekly totals"
+          </a>
+          <a href="/cages" aria-current={current("cages")}><Icon name={icons.fish}/>"Cages"</a>
         } else {
           <a href="/" aria-current={current("")}><Icon name={icons.fish}/>"My cages"</a>
         }

@@ -57,7 +57,13 @@ pub view OrderFields(edit order: Draft<Order>, has_begun: Bool = false) {
     hint="Where the boat lands your sacks. It's optional."
     value={edit @order.beach}
   />
-  <Field label="Stocking date" type="date" value={edit @order.stocked_on} required disabled={has_begun}/>
+  <Field
+    label="Stocking date"
+    type="date"
+    value={edit @order.stocked_on}
+    required
+    disabled={has_begun}
+  />
   <Field
     label="Fish in the cage"
     hint={if has_begun { "" } else { "If it's already stocked, enter how many there are now." }}

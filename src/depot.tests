@@ -1,0 +1,62 @@
+import test_tabs { css }
+import server/scenarios { wait }
+import ./account { joined, signed_in }
+import ./boats { load }
+import ./cages { figures, table_row }
+import ./main { play }
+import ./orders { order_for }
+import ./counts
+
+with scenarios, test_tabs
+
+test "the weekly totals add up every farmer's sacks, by size" {
+  play(() => {
+    (ann, bo, sam) = (joined("ann"), joined("bo"), signed_in("admin"))
+
+    // North gets 1, 0, 1, 1 sacks of 1 mm, then 2, 1, 2, 2 of 2 mm, and 4, 3, 3, 3 of 3 mm.
+    north = ann.send(Server.orders.place(order_for("North")))
+
+    // South gets 4, 3, 3, 3, 4, 4, 4, 5 sacks of 3 mm, and then 6, 5, 5, 6 of 4 mm.
+    _ = bo.send(Server.orders.place(order_for("South", "2027-01-04")))
+    load(sam, north, "2027-03-01")
+    tab = sam.open_tab("/")
+    tab.click("Weekly totals")
+    expect tab.texts(css("thead th"))
+      == ["Boat", "1 mm", "2 mm", "3 mm", "4 mm", "All sacks", "Weight", "Cages"]
+    expect table_row(tab, 1) == "1 Mar | 1 | – | 4 | – | 5 | 125 kg | 2"
+    expect table_row(tab, 2) == "8 Mar | – | – | 3 | – | 3 | 75 kg | 1"
+    expect table_row(tab, 12) == "17 May | – | – | 3 | 6 | 9 | 225 kg | 2"
+    expect tab.texts(css(".bars .count"))
+      == ["5", "3", "4", "4", "6", "5", "6", "7", "10", "8", "8", "9"]
+    expect figures(tab).chunks(2).map(pair => copy pair[0])
+      == ["2 sacks", "7 sacks", "43 sacks", "22 sacks"]
+    tab.click("8 Mar")
+    expect tab.is_visible("Boat of Monday 8 March") and figures(tab)[0] == "3 sacks"
+  })
+}
+
+test "staff find any farmer's cage, and only growing fish are counted" {
+  play(() => {
+    (ann, bo) = (joined("ann"), joined("bo"))
+    _ = bo.send(Server.orders.place(order_for("Old", "2026-08-18")))
+    _ = bo.send(Server.orders.place(order_for("New", "2027-03-09")))
+    north = ann.send(Server.orders.place(order_for("North", beach: "Dunga")))
+    ann.send(Server.counts.report_loss(north, 250))
+    wait(24h * 7)
+    tab = signed_in("admin").open_tab("/cages")
+    expect tab.is_visible("4,750 fish are growing in 1 cage.")
+    expect table_row(tab, 1) == "North | ann | Dunga | 1 Mar 2027 | 6 Sept 2027 | 4,750 | Growing"
+    expect tab.texts(css("tbody td:last-child")) == ["Growing", "Not stocked", "Finished"]
+    tab.click("North")
+    expect tab.is_visible("ann · Dunga · Stocking date 1 Mar 2027")
+  })
+}
+
+test "the depot's screens say so when they're empty, and are closed to farmers" {
+  play(() => {
+    (address, words) =
+      each(("/totals", "No sacks are ordered"), ("/cages", "No farmer has ordered"))
+    expect signed_in("admin").open_tab(address).has_text(css("main"), words)
+    expect joined("ann").open_tab(address).is_visible("Go to the first screen")
+  })
+}
