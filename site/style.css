@@ -6,6 +6,13 @@
 /* The app is read on phones, outdoors, so its text is on the large side. */
 :root { --font-size: 15px; --radius: 10px }
 
+/* The top bar, and a phone's bottom bar, are deep water. */
+.shell > header.dark, .shell > header.dark > nav { background: #07485a }
+.shell > header nav a { color: #c6dde3 }
+.shell > header nav a:hover, .shell > header nav a[aria-current] { color: white; background: #ffffff1f }
+.shell > header nav a[aria-current] svg { color: #f2c961 }
+@media print { .shell > header.dark { display: none } }
+
 /* Signing in */
 .sign-in { width: 100%; max-width: 24rem; margin-inline: auto }
 .signed-out { visibility: hidden }
@@ -32,9 +39,17 @@ fieldset[name=code] { display: contents }
 .pellet { white-space: nowrap }
 .pellet-dot { display: inline-grid; place-items: center; width: 18px; margin-inline-end: .3rem; vertical-align: middle; translate: 0 -.06em }
 .pellet-dot > span { aspect-ratio: 1; border-radius: 50%; print-color-adjust: exact }
-.sack-list { display: inline-flex; flex-wrap: wrap; gap: 0 .9rem }
+.sack-list { display: inline-flex; flex-wrap: wrap; gap: 0 1.5em }
 .sack-list > span { white-space: nowrap }
 .badge.quiet { background: none; box-shadow: none; border-color: transparent; color: var(--muted-foreground) }
-.mark-buttons { display: flex; gap: .5rem; justify-content: end; align-items: center }
-@media print { .screen-only { display: none } }
-.stats.compact { grid-template-columns: repeat(auto-fit, minmax(9.5rem, 1fr)) }
+.stats.compact { grid-template-columns: repeat(auto-fit, minmax(clamp(6.3rem, 13vw, 9.5rem), 1fr)); column-gap: clamp(.75rem, 2vw, 2rem) }
+.stats.compact dt + dd { font-size: clamp(1.15rem, 2.4vw, 1.9rem) }
+.stages-table th, .stages-table th * { white-space: normal }
+.steps { display: grid; gap: .75rem; padding-inline-start: 1.25rem; list-style: decimal }
+
+/* The loading list. Its rows keep their height when they're marked, so none moves under a finger. */
+.mark-buttons { display: flex; gap: .5rem; justify-content: end; align-items: center; min-height: 2.5rem }
+.loading-list .sack-list { display: grid }
+@media print {
+  .screen-only, .loading-list tr > :last-child { display: none !important }
+}

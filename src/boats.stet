@@ -16,7 +16,7 @@ pub type Outcome = loading.Outcome
 // One cage's sacks for one boat. Staff send it back to mark it, and are stopped if it has changed.
 pub data Consignment { cage_id: Text, week: Week, status: Status, sacks: List<Total> }
 
-// A line `is_held_up` if it can't be marked until the cage's last boat has been.
+// A line `is_held_up` if it can't be marked until the cage's previous boat has been.
 pub data Line {
   consignment: Consignment,
   delivery: Delivery,

@@ -59,7 +59,7 @@ test "weeks are loaded in order, no earlier than the next boat, and not once the
     expect load(sam, id, "2027-03-08") fails e and e.message.contains("too early")
     wait(24h)
     expect load(sam, id, "2027-03-08") fails e
-      and e.message.contains("First mark this cage's last boat")
+      and e.message.contains("First mark this cage's previous boat")
     expect sam.send(Server.boats.mark(seen_on(sam, id, "2027-03-08"), :missed)) fails e
       and e.message.contains("hasn't gone yet")
     left_open = seen_on(sam, id, "2027-03-01")
@@ -148,20 +148,23 @@ test "staff see a boat's totals by size, which follow what they mark" with test_
     tab = invited("sam", :staff).0.open_tab("/")
     expect tab.is_visible("Boat of Monday 1 March")
       and tab.is_visible("Goes today · 0 of 3 cages loaded")
-    expect tab.texts(css(".stats dt")) == ["All sizes · 225 kg", "1 mm", "2 mm", "3 mm"]
+    expect tab.texts(css(".stats dt")) == ["225 kg in all", "1 mm", "2 mm", "3 mm"]
     expect figures(tab) == [
       "9 sacks", "9 to load", "2 sacks", "2 to load", "1 sack", "1 to load", "6 sacks", "6 to load",
     ]
     expect tab.texts(css("tbody a")) == ["North", "Reef", "South"]
 
     tab.click("Mark loaded: bo's Reef")
-    expect table_row(tab, 2) == "Reef | bo | Dunga | 1 × 2 mm 2 × 3 mm | Loaded sam | Undo"
+    expect table_row(tab, 2)
+      == "Reef | bo | Dunga | 1 sack of 2 mm 2 sacks of 3 mm | Loaded sam | Undo"
     tab.click("Missed: ann's North")
     expect table_row(tab, 1) == "North | ann | Dunga |  | Missed sam | Undo"
     expect figures(tab) == ["7 sacks", "4 to load", "1 sack", "All loaded", "6 sacks", "4 to load"]
     expect tab.is_visible("Goes today · 1 of 3 cages loaded")
 
+    expect becomes_true(15s, () => farmers_tab.is_visible("This week's sacks missed the boat."))
     tab.click("Undo: ann's North")
+    tab.click("Yes, undo it")
     tab.click("Mark loaded: ann's North")
     expect becomes_true(
       15s,
@@ -192,7 +195,8 @@ test "staff are pointed to a boat that went with a cage unmarked" with test_tabs
     _ = big_cage(joined("ann"))
     wait(24h)
     tab = signed_in("admin").open_tab("/")
-    expect tab.is_visible("Boat of Monday 8 March") and tab.is_visible("Mark its last boat first")
+    expect tab.is_visible("Boat of Monday 8 March")
+      and tab.is_visible("Mark its previous boat first")
     expect tab.has_text(css(".alert"), "still has 1 cage to mark")
     tab.click("Open that boat")
     tab.click("Mark loaded: ann's North")

@@ -28,7 +28,7 @@ test "a cage's screen shows each week's sum, and draws its sacks" {
 
     // They eat 63, 175, 728, 1,162 and 832 kg of the five sizes, so 3 + 7 + 30 + 47 + 34 sacks.
     expect figures(tab) == [
-      "1 × 1 mm", "Not loaded yet", "5,000", "100% of 5,000", "Not stocked",
+      "1 sack", "1 mm Not loaded yet", "5,000", "100% of 5,000", "Not stocked",
       "Last boat 13 Sept 2027", "121 sacks", "0 loaded so far",
     ]
 
@@ -50,12 +50,15 @@ test "a week that isn't loaded is late, and then missed" {
     tab = ann.open_tab("/cages/{id}")
     expect table_row(tab, 1) == "1 Mar | 1 | 1 mm | Late | 5,000 | 10.5 kg | 0.0 kg | 14.5 kg"
     expect figures(tab)[..2] == ["0 sacks", "No sacks needed"] and figures(tab)[4] == "Week 1"
+    tab.click("My cages")
+    expect tab.is_visible("This week's sacks aren't marked loaded. Ask the depot.")
     tab.close()
 
     wait(24h)
     monday = ann.open_tab("/cages/{id}")
     expect table_row(monday, 1) == "1 Mar | 0 | 1 mm | Missed | 5,000 | 10.5 kg | 0.0 kg | 0.0 kg"
-    expect figures(monday)[..2] == ["1 × 1 mm", "Not loaded yet"] and figures(monday)[4] == "Week 2"
+    expect figures(monday)[..2] == ["1 sack", "1 mm Not loaded yet"]
+      and figures(monday)[4] == "Week 2"
   })
 }
 
@@ -78,12 +81,12 @@ test "a farmer's first screen adds up their next boat, and lists only their cage
     tab = ann.open_tab("/")
 
     // Cage 10 eats 30.8 kg. Cage 2 has three days at 11 kg, and four at 15.
-    expect tab.texts(css(".next-boat .sack-list > span")) == ["6 × 3 mm"]
+    expect tab.texts(css(".next-boat .sack-list > span")) == ["6 sacks of 3 mm"]
     expect tab.texts(css(".cage h2")) == ["Cage 2", "Cage 3", "Cage 10"]
     expect tab.texts(css(".cage dd")).chunks(3).map(cells => cells.join(" | ")) == [
-      "5,000 | 11.0 kg of 3 mm | 4 × 3 mm Not loaded yet",
-      "5,000 | Nothing | 1 × 1 mm Planned",
-      "2,000 | 4.4 kg of 3 mm | 2 × 3 mm Not loaded yet",
+      "5,000 | 11.0 kg of 3 mm | 4 sacks of 3 mm Not loaded yet",
+      "5,000 | Nothing | 1 sack of 1 mm Planned",
+      "2,000 | 4.4 kg of 3 mm | 2 sacks of 3 mm Not loaded yet",
     ]
     expect tab.is_visible("Week 12 · Dunga") and tab.is_visible("Boat on 8 Mar")
   })

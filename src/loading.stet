@@ -21,8 +21,7 @@ pub fn mark_refusal(plan: [Delivery], at: Size, outcome: Outcome, today: Date) -
     :planned if delivery.week > weeks.next_boat(today) => "It's too early to load that boat."
     :planned if outcome is :missed and delivery.week > weeks.week_of(today) =>
       "That boat hasn't gone yet."
-    :planned if plan[..at].any(it => it.status is :planned and it.needs_sacks()) =>
-      "First mark this cage's last boat as loaded or missed, since its leftovers depend on that."
+    :planned if plan[..at].any(it => it.status is :planned and it.needs_sacks()) => "First mark this cage's previous boat as loaded or missed, since its leftovers depend on that."
     :planned => none
   }
 }

@@ -189,12 +189,14 @@ test "a farmer sees what an order comes to before placing it" with test_tabs {
     tab.type("Fish in the cage", "5000")
 
     // They eat 63, 175, 728, 1,162 and 728 kg of the five sizes.
-    expect tab.texts(css(".preview p")) == [
+    expect tab.texts(css(".preview hgroup > *")) == [
       "117 sacks over 28 weeks",
       "The first boat goes on Monday 1 March, and the last on Monday 6 September.",
     ]
-    expect tab.texts(css(".preview .sack-list > span"))
-      == ["3 × 1 mm", "7 × 2 mm", "30 × 3 mm", "47 × 4 mm", "30 × 4.5 mm"]
+    expect tab.texts(css(".preview .sack-list > span")) == [
+      "3 sacks of 1 mm", "7 sacks of 2 mm", "30 sacks of 3 mm", "47 sacks of 4 mm",
+      "30 sacks of 4.5 mm",
+    ]
     tab.click("Place the order")
     expect tab.address().starts_with("/cages/") and tab.is_visible("117 sacks")
   })

@@ -13,10 +13,10 @@ view BoatScreen(day: Date? = none) at "/boats" in Shell {
   live boat = await Server.boats.boat(day)
   live sacks = totals.by_pellet(@boat.lines.map(line => line.delivery))
 
-  <title>"Boat of {words.boat_day(@boat.week)}"</title>
+  <title>{title(@boat)}</title>
   <header>
     <hgroup>
-      <h1>"Boat of {words.boat_day(@boat.week)}"</h1>
+      <h1>{title(@boat)}</h1>
       <p>{subtitle(@boat)}</p>
     </hgroup>
     <WeekButtons boat={@boat}/>
@@ -30,12 +30,17 @@ view BoatScreen(day: Date? = none) at "/boats" in Shell {
     </div>
   }
   if not @sacks.is_empty() { <Totals sacks={@sacks}/> }
-  <LoadingList boat={@boat}/>
+  <section class="stack"><h2>"Loading list"</h2><LoadingList boat={@boat}/></section>
   if @boat.with_enough > 0 {
     <p class="muted">
       "Not listed: {@boat.with_enough.with_noun("cage", "cages")} with enough left over."
     </p>
   }
+}
+
+fn title(boat: Boat) -> Text {
+  year = weeks.boat_day(boat.week).year
+  "Boat of {words.boat_day(boat.week)}{if year == boat.today.year { "" } else { " {year}" }}"
 }
 
 fn subtitle(boat: Boat) -> Text {
@@ -80,7 +85,7 @@ view WeekButtons(boat: Boat) {
 view Totals(sacks: List<Total>) {
   <dl class="stats compact">
     <div>
-      <dt>"All sizes · {sacks.sum(it => it.kg).with_commas()} kg"</dt>
+      <dt>"{sacks.sum(it => it.kg).with_commas()} kg in all"</dt>
       <Progress
         sacks={sacks.sum(it => it.sacks)}
         loaded={sacks.sum(it => it.loaded)}

@@ -5,8 +5,9 @@ import ../../share/totals
 import ../../share/weeks
 import ../../src/cages { CageView }
 import ./count_dialog { ReportButton }
-import ./deliveries { Badge, SackList }
+import ./deliveries { Badge }
 import ./layout { Shell }
+import ./pellets { PelletSize }
 import ./plan_table { PlanTable }
 import ./sack_chart { SackChart }
 import ./words
@@ -61,10 +62,11 @@ view Figures(cage: CageView) {
     <div>
       if next_delivery(cage) is some(next) {
         <dt>"Next boat, {words.short_boat_day(next.week)}"</dt>
-        <dd>
-          if next.sacks() == 0 { "0 sacks" } else { <SackList sacks={totals.by_pellet([next])}/> }
+        <dd>{words.sacks(next.sacks())}</dd>
+        <dd class="row">
+          for total in totals.by_pellet([next]) { <PelletSize pellet={total.pellet}/> }
+          <Badge standing={deliveries.standing(next, cage.today)}/>
         </dd>
-        <dd><Badge standing={deliveries.standing(next, cage.today)}/></dd>
       } else {
         <dt>"Next boat"</dt>
         <dd>"None"</dd>

@@ -4,6 +4,7 @@ import ../../share/delivery { Delivery }
 import ../../share/totals { Total }
 import ../../share/weeks
 import ./pellets { PelletSize }
+import ./words
 
 pub table Standing | label: Str        | tone: Literal {
   late             | "Late"            | "warning"
@@ -29,11 +30,11 @@ pub view Badge(standing: Standing) {
   <span class="badge {standing.tone}">{standing.label}</span>
 }
 
-// As in "2 × 3 mm", for each size.
+// As in "2 sacks of 3 mm", for each size.
 pub view SackList(sacks: [Total]) {
   <span class="sack-list">
     for total in sacks {
-      <span><b>"{total.sacks.with_commas()} × "</b><PelletSize pellet={total.pellet}/></span>
+      <span><b>{words.sacks(total.sacks)}</b>" of "<PelletSize pellet={total.pellet}/></span>
     }
   </span>
 }

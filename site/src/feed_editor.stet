@@ -12,10 +12,14 @@ view FeedEditor() at "/feed/edit" in Shell {
   var draft = Draft.of(@saved)
 
   <title>"Change the feed table"</title>
-  <hgroup>
-    <h1>"Change the feed table"</h1>
-    <p>"Every cage's weeks will follow the new table, apart from those that are loaded or over."</p>
-  </hgroup>
+  <header>
+    <hgroup>
+      <h1>"Change the feed table"</h1>
+      <p>
+        "Every cage's weeks will follow the new table, apart from those that are loaded or over."
+      </p>
+    </hgroup>
+  </header>
   <form
     class="card editor"
     edits={edit @draft}

@@ -27,14 +27,6 @@ fn rows_of(table: FeedTable) -> List<StageRow> {
 view FeedScreen() at "/feed" in Shell {
   live current = await Server.feed.current()
   live is_staff = await Server.account.is_staff()
-  live columns = [
-    tables.drawn("age", "Weeks since stocking"),
-    data_table.column("pellet", "Pellet", sortable: false),
-    data_table.column("grams", "Per fish, per day", sortable: false),
-    tables.figure("weekly", "Per 1,000 fish, per week"),
-  ]
-  live table =
-    data_table.table(rows_of(@current), row => "{row.until_week}", @columns, tables.one_page)
 
   <title>"Feed table"</title>
   <header>
@@ -48,7 +40,34 @@ view FeedScreen() at "/feed" in Shell {
       <a class="button primary" href="/feed/edit">"Change the table"</a>
     }
   </header>
-  <data_table.Table table={@table} label="Feed table" cards={false}>
+  <div class="columns">
+    <section class="wide"><h2>"Pellet and ration by age"</h2><Stages current={@current}/></section>
+    <section><h2>"How your sacks are worked out"</h2><Explanation/></section>
+  </div>
+}
+
+view Explanation() {
+  <ol class="steps">
+    <li>"Each day's ration is your fish count times the grams for their age."</li>
+    <li>
+      "Monday's boat brings the feed for Monday to Sunday. If the fish move up a size that week, it brings both."
+    </li>
+    <li>"We take off what should remain in your opened sacks of the same size."</li>
+    <li>"You get the fewest whole sacks that cover the rest."</li>
+  </ol>
+}
+
+view Stages(current: FeedTable) {
+  live columns = [
+    tables.drawn("age", "Since stocking"),
+    tables.drawn("pellet", "Pellet"),
+    tables.figure("grams", "Daily, per fish"),
+    tables.figure("weekly", "Weekly, per 1,000"),
+  ]
+  live table =
+    data_table.table(rows_of(current), row => "{row.until_week}", @columns, tables.one_page)
+
+  <data_table.Table table={@table} label="Feed table" class="stages-table" cards={false}>
     view cell(row, field) {
       match field {
         "age" if row.from_week == row.until_week => "Week {row.from_week}"

@@ -16,10 +16,12 @@ view ForecastScreen() at "/totals" in Shell {
   live sizes = sack_chart.sizes_in(@bars)
 
   <title>"Weekly totals"</title>
-  <hgroup>
-    <h1>"Weekly totals"</h1>
-    <p>"Sacks for {@forecast.boats.size} weeks, at today's fish counts."</p>
-  </hgroup>
+  <header>
+    <hgroup>
+      <h1>"Weekly totals"</h1>
+      <p>"Sacks for {@forecast.boats.size} weeks, at today's fish counts."</p>
+    </hgroup>
+  </header>
   if @sizes.is_empty() {
     <div class="empty">
       "No sacks are ordered for these weeks. They'll show here as farmers order."
@@ -30,8 +32,11 @@ view ForecastScreen() at "/totals" in Shell {
         <StillToLoad boats={@forecast.boats} pellet={pellet}/>
       }
     </dl>
-    <SackChart bars={@bars} next_boat={@forecast.next_boat}/>
-    <TotalsTable boats={@forecast.boats} sizes={@sizes}/>
+    <section>
+      <h2>"Sacks on each boat"</h2>
+      <SackChart bars={@bars} next_boat={@forecast.next_boat}/>
+      <TotalsTable boats={@forecast.boats} sizes={@sizes}/>
+    </section>
   }
 }
 

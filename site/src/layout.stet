@@ -31,7 +31,7 @@ pub view Shell(children: view()) in Layout {
   task live { await Server.follow_changes() }
 
   <div class="shell">
-    <header>
+    <header class="dark">
       <a class="brand" href="/"><Icon name={icons.fish}/>"Feed That Follows the Fish"</a>
       <nav>
         if @is_staff {

@@ -2,13 +2,16 @@
 import calls
 import fields
 import icons { Icon }
+import locale
 import time { Date }
-import extra/data_table { DataTable }
+import extra/data_table
+import widgets/dialog
 import ../../src/boats { Boat, Line }
 import ./deliveries { Badge, SackList }
+import ./tables
 
 // What the table sorts, searches and filters by.
-data LineRow { id: Text, cage: Text, farmer: Text, beach: Text, sacks: Int, status: Text }
+data LineRow { id: Text, cage: Text, farmer: Text, beach: Text, status: Text }
 
 LineRow is fields.Fields
 
@@ -18,9 +21,15 @@ fn LineRow.new(line: Line, today: Date) -> LineRow {
     cage: line.cage,
     farmer: line.farmer,
     beach: line.beach,
-    sacks: line.delivery.sacks(),
     status: deliveries.standing(line.delivery, today).label,
   }
+}
+
+// Whatever the table is sorted by, a farmer's cages are then in order.
+fn rows_of(boat: Boat) -> List<LineRow> {
+  var rows = boat.lines.map(line => LineRow(line, boat.today))
+  locale.sort_by(edit rows, row => "{row.farmer} {row.cage}")
+  rows
 }
 
 pub view LoadingList(boat: Boat) {
@@ -32,20 +41,26 @@ pub view LoadingList(boat: Boat) {
     data_table.column("cage", "Cage"),
     data_table.column("farmer", "Farmer"),
     data_table.column("beach", "Beach", filter: true),
-    data_table.column("sacks", "Sacks", searchable: false),
+    tables.drawn("sacks", "Sacks"),
     data_table.column("status", "Status", filter: true, searchable: false),
     data_table.actions_column("Mark", width: 240),
   ]
   live table = data_table.table(
-    boat.lines.map(line => LineRow(line, boat.today)),
+    rows_of(boat),
     row => row.id,
     @columns,
     @query,
-    default_sort: "beach,farmer,cage",
+    default_sort: "beach",
     on.query: @query = value,
   )
 
-  <DataTable table={@table} label="Cages on this boat" empty="No cage needs sacks from this boat.">
+  <data_table.Toolbar table={@table} class="screen-only"/>
+  <data_table.Table
+    table={@table}
+    label="Cages on this boat"
+    class="loading-list"
+    empty="No cage needs sacks from this boat."
+  >
     view cell(row, field) {
       line = @lines.get(row.id) else return
       match field {
@@ -56,19 +71,30 @@ pub view LoadingList(boat: Boat) {
         else => "{@table.cell_text(row, field)}"
       }
     }
-  </DataTable>
+  </data_table.Table>
+  if @table.page_count > 1 { <data_table.Footer table={@table}/> }
 }
 
 view LineStatus(line: Line, today: Date) {
   <Badge standing={deliveries.standing(line.delivery, today)}/>
   if line.delivery.status is :loaded(mark) | :missed(mark) {
-    <small class="muted">" {mark.by}"</small>
+    <span class="muted">" {mark.by}"</span>
   }
 }
 
 view MarkButtons(line: Line) {
   live decision = calls.deciding_on(line.consignment)
   live name = "{line.farmer}'s {line.cage}"
+
+  // Undo takes the place of Mark loaded, so without the question a double tap would do both.
+  action undo() {
+    skip if running
+
+    detail = "The week will be open again, and worked out from the latest fish count."
+    if await dialog.confirm("Undo the mark on {@name}?", detail: detail, accept: "Yes, undo it") {
+      await Server.boats.undo(@decision.seen)
+    }
+  }
 
   <div class="mark-buttons screen-only">
     if line.may_miss {
@@ -90,14 +116,8 @@ view MarkButtons(line: Line) {
       </button>
     }
     if line.may_undo {
-      <button
-        class="ghost"
-        aria-label="Undo: {@name}"
-        on.click={await Server.boats.undo(@decision.seen)}
-      >
-        "Undo"
-      </button>
+      <button class="ghost" aria-label="Undo: {@name}" on.click={undo()}>"Undo"</button>
     }
-    if line.is_held_up { <small class="muted">"Mark its last boat first"</small> }
+    if line.is_held_up { <small class="muted">"Mark its previous boat first"</small> }
   </div>
 }

@@ -62,7 +62,7 @@ view NextBoat(running: List<CageView>, week: Week) {
   <div class="next-boat">
     <Icon name={icons.ship}/>
     <div>
-      <p>"For you on the boat of {words.boat_day(week)}"</p>
+      <p>"Your sacks for {words.boat_day(week)}"</p>
       if @sacks.is_empty() {
         <strong>"No sacks needed"</strong>
       } else {
@@ -93,20 +93,31 @@ view CageCard(cage: CageView) {
       </dd>
       if next_delivery(cage) is some(next) {
         <dt>"Boat on {words.short_boat_day(next.week)}"</dt>
-        <dd>
+        <dd class="next">
           <SackList sacks={totals.by_pellet([next])}/>
-          " "
           <Badge standing={deliveries.standing(next, cage.today)}/>
         </dd>
       }
     </dl>
-    <div class="row">
+    <Shortfall cage={cage}/>
+    <div class="row actions">
       <ReportButton cage={cage}/>
       <a class="end" href="/cages/{cage.id}" aria-label="All weeks of {cage.order.name}">
         "All weeks"
       </a>
     </div>
   </li>
+}
+
+// The rest of the card is about the next boat, so this says if this week's sacks didn't go.
+view Shortfall(cage: CageView) {
+  current = cage.plan.first_where(it => it.week == weeks.week_of(cage.today)) else return
+
+  match deliveries.standing(current, cage.today) {
+    :late => <p class="alert warning">"This week's sacks aren't marked loaded. Ask the depot."</p>
+    :missed => <p class="alert danger">"This week's sacks missed the boat."</p>
+    else => {}
+  }
 }
 
 // A mark for each week, in its pellet's color. Those that are still to come are faint.

@@ -19,10 +19,12 @@ view OrderScreen() at "/order" in Shell {
   var draft = Draft<Order>.blank().preset((edit new) => new.stocked_on.set(@today))
 
   <title>"Order feed for a cage"</title>
-  <hgroup>
-    <h1>"Order feed for a cage"</h1>
-    <p>"One order feeds the cage until harvest."</p>
-  </hgroup>
+  <header>
+    <hgroup>
+      <h1>"Order feed for a cage"</h1>
+      <p>"One order feeds the cage until harvest."</p>
+    </hgroup>
+  </header>
   <div class="order">
     <form
       class="card"
@@ -89,17 +91,17 @@ view Outlook(plan: List<Delivery>, stocked_on: Date, today: Date) {
   last = plan.last() else return
   sacks = plan.sum(delivery => delivery.sacks())
 
-  <div>
-    <p class="headline">"{words.sacks(sacks)} over {plan.size.with_noun("week", "weeks")}"</p>
-    <p class="muted">
+  <hgroup>
+    <h2>"{words.sacks(sacks)} over {plan.size.with_noun("week", "weeks")}"</h2>
+    <p>
       "The first boat goes on {words.boat_day(first.week)}, and the last on {words.boat_day(last.week)}."
     </p>
-  </div>
+  </hgroup>
   if max(stocked_on, today) < weeks.boat_day(first.week) {
     <div class="alert warning">
       "This week's boat has gone, so you'll need feed of your own until {words.boat_day(first.week)}."
     </div>
   }
   <SackChart bars={sack_chart.bars_of(plan)} next_boat={weeks.next_boat(today)}/>
-  <SackList sacks={totals.by_pellet(plan)}/>
+  <div class="whole-order"><SackList sacks={totals.by_pellet(plan)}/></div>
 }

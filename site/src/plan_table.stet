@@ -48,9 +48,9 @@ view PortionLine(portion: Portion, field: Str) {
     match field {
       "pellet" => <PelletSize pellet={portion.pellet}/>
       "ration" => "{words.weight(portion.ration_mg)}"
-      "carried" => "{words.weight(portion.carried_mg)}"
+      "carried" => "{words.leftover(portion.carried_mg)}"
       "sacks" => <b>{portion.sacks.with_commas()}</b>
-      else => "{words.weight(portion.left_mg())}"
+      else => "{words.leftover(portion.left_mg())}"
     }
   </div>
 }

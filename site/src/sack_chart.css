@@ -1,4 +1,4 @@
-.chart { display: grid; gap: .5rem; margin: 0 }
+.chart { display: grid; gap: .5rem; margin: .5rem 0 1rem }
 .bars { display: flex; margin: 0; padding: 0; list-style: none; font-size: .75rem; text-align: center }
 .bars li { flex: 1; min-width: 0; max-width: 6rem; margin: 0; padding-top: .25rem; border-radius: 6px }
 .bars li.next { background: color-mix(in srgb, var(--primary) 12%, transparent) }

@@ -54,7 +54,7 @@ pub view SackChart(bars: List<Bar>, next_boat: Week) {
           </div>
           <span class="day">"{day.day}"</span>
           <span class="month">
-            if day.day <= 7 or (bar.week == bars[0].week and day.day <= 21) {
+            if day.day <= 7 or (bar.week == bars[0].week and (day.day <= 21 or bars.size <= 16)) {
               {locale.date(day, :short_month)}
             }
           </span>

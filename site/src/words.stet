@@ -10,6 +10,9 @@ pub fn weight(mg: Int) -> Text {
   "{locale.number(F64(mg) / 1_000_000.0, decimals: 1)} kg"
 }
 
+// It's rounded down, so that an opened sack never reads as a full one.
+pub fn leftover(mg: Int) -> Text { weight(mg - mg % 100_000) }
+
 // As in "8 Mar".
 pub fn short_boat_day(week: Week) -> Text { locale.date(weeks.boat_day(week), :month_and_day) }
 
