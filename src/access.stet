@@ -3,6 +3,7 @@
 import calls
 import server/backend { Staff, User }
 import server/private_rows { Private }
+import ../share/delivery { Delivery }
 import ../share/weeks { Week }
 import ./cage { Cage }
 import ./roles { Role }
@@ -55,4 +56,9 @@ pub fn cage_for_depot(db: State, staff: Staff, id: Str) -> Found {
 // Every cage whose last boat is in this week or later.
 pub fn cages_fed_from(db: State, staff: Staff, week: Week) -> List<Found> {
   db.cages.all_by(it => it.last_week).from(week).keys().map(id => cage_for_depot(db, staff, id))
+}
+
+// Whether the depot's lists leave this week out. Sacks that were loaded before the hold still count.
+pub fn is_held_back(db: State, found: Found, delivery: Delivery) -> Bool {
+  delivery.status is :planned and db.on_hold.has(found.farmer_id)
 }

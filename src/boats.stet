@@ -49,8 +49,10 @@ export query boat(staff: Staff, db: State, now: Now, day: Date?) -> Boat {
   for found in access.cages_fed_from(db, staff, week - 1) {
     if found.cage.first_week > week { continue }
     plan = found.cage.plan(db.feed, weeks.week_of(today))
-    if plan.any(it => it.week == week - 1 and it.is_late(today)) { result.late_before += 1 }
+    is_late = plan.any(it => it.week == week - 1 and it.is_late(today))
+    if is_late and not db.on_hold.has(found.farmer_id) { result.late_before += 1 }
     at = found.cage.place_of(week) else continue
+    if access.is_held_back(db, found, plan[at]) { continue }
     if plan[at].needs_sacks() {
       result.lines.push(line(db, found, plan, at, today))
     } else {
@@ -88,6 +90,10 @@ export mutation mark(
   outcome: Outcome,
 ) {
   found = access.cage_for_depot(db, staff, seen.value.cage_id)
+  if db.on_hold.has(found.farmer_id) {
+    fail calls.invalid("That farmer's account is disabled, so their orders are on hold.")
+  }
+
   today = weeks.today(now)
   signed = Mark { by: account.name_of(db, staff.id), at: now }
   cage = loading.mark(found.cage, db.feed, today, seen.value.week, outcome, signed)

@@ -20,6 +20,7 @@ pub data CageView {
   reports: List<Report>,
   today: Date,
   is_over: Bool,
+  is_on_hold: Bool,
   todays_meal: Meal?,
   may_change: Bool,
 }
@@ -45,6 +46,7 @@ fn shown(db: State, user: User, found: Found, today: Date) -> CageView {
     reports: found.cage.reports,
     today,
     is_over: found.cage.is_over(today),
+    is_on_hold: db.on_hold.has(found.farmer_id),
     todays_meal: meal_on(today, found.cage, db.feed),
     may_change: access.may_change(user, found),
   }

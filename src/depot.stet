@@ -21,6 +21,7 @@ export query forecast(staff: Staff, db: State, now: Now) -> Forecast {
   var by_week = List.filled(weeks_ahead, List<Delivery>())
   for found in access.cages_fed_from(db, staff, this_week) {
     for delivery in found.cage.plan(db.feed, this_week) {
+      if access.is_held_back(db, found, delivery) { continue }
       ahead = delivery.week - this_week
       if 0 <= ahead < weeks_ahead and delivery.sacks() > 0 { by_week[ahead].push(delivery) }
     }
@@ -35,7 +36,7 @@ export query forecast(staff: Staff, db: State, now: Now) -> Forecast {
   Forecast { next_boat: weeks.next_boat(today), boats }
 }
 
-pub type Progress = not_stocked | growing | finished
+pub type Progress = not_stocked | growing | on_hold | finished
 
 pub data ListedCage {
   id: Text,
@@ -60,6 +61,8 @@ fn listed(db: State, found: Found, today: Date) -> ListedCage {
   cage = found.cage
   progress: Progress = if cage.is_over(today) {
     :finished
+  } else if db.on_hold.has(found.farmer_id) {
+    :on_hold
   } else if today < cage.order.stocked_on {
     :not_stocked
   } else {

@@ -1,10 +1,11 @@
 import test_tabs { css }
 import server/scenarios { wait }
 import ./account { joined, signed_in }
-import ./boats { load }
+import ./boats { big_cage, load, seen_on }
 import ./cages { figures, table_row }
 import ./main { play }
 import ./orders { order_for }
+import ./people { invited }
 import ./counts
 
 with scenarios, test_tabs
@@ -58,5 +59,29 @@ test "the depot's screens say so when they're empty, and are closed to farmers" 
       each(("/totals", "No sacks are ordered"), ("/cages", "No farmer has ordered"))
     expect signed_in("admin").open_tab(address).has_text(css("main"), words)
     expect joined("ann").open_tab(address).is_visible("Go to the first screen")
+  })
+}
+
+test "a disabled farmer's sacks leave the boats, apart from those already loaded" {
+  play(() => {
+    ((ann, ann_id), sam) = (invited("ann"), signed_in("admin"))
+    id = big_cage(ann)
+    load(sam, id, "2027-03-01")
+    wait(24h)
+    marking = Server.boats.mark(seen_on(sam, id, "2027-03-08"), :loaded)
+    sam.send(Server.people.set_disabled(ann_id, true))
+    expect sam.send(marking) fails e and e.message.contains("on hold")
+
+    tab = sam.open_tab("/boats")
+    expect tab.is_visible("No cage needs sacks from this boat.")
+    tab.click("Weekly totals")
+    expect tab.texts(css(".bars .count"))[..3] == ["2", "0", "0"]
+    tab.click("Cages")
+    expect table_row(tab, 1).ends_with("On hold")
+    tab.click("North")
+    expect tab.has_text(css(".alert"), "disabled")
+
+    sam.send(Server.people.set_disabled(ann_id, false))
+    sam.send(marking)
   })
 }

@@ -35,6 +35,9 @@ pub type State {
   pub names: store.Table<Text, UserName> = store.Table(),
   pub feed: FeedTable = feed_table.typical(),
 
+  // The ids of the farmers whose accounts are disabled, with when. Their orders are on hold.
+  pub on_hold: store.Table<Text, Moment> = store.Table(),
+
   // By id. Each is its farmer's, and access.stet says who may look inside.
   pub cages: store.Table<Text, Private<Cage>, store.InMemory, CageIndexes> = store.Table(),
 }
@@ -62,7 +65,7 @@ pub State is saved_state.Stored {
   // This runs after every change, whichever mutation, job or sign-up made it. If a rule is broken,
   // nothing is saved.
   fn rules(before: State, after: State, edit tx: saved_state.Tx) {
-    State { names, feed, cages } = after
+    State { names, feed, on_hold, cages } = after
     is_staff = tx.role >= Role.staff.rank()
 
     only_own_name = names.all_changes(before.names, (member_id, _, _) => member_id == tx.user_id)
@@ -70,6 +73,10 @@ pub State is saved_state.Stored {
 
     kept_feed = tx.keeps_rule("only staff change the feed table", feed == before.feed or is_staff)
     proved require kept_feed
+
+    same_holds = on_hold.all_changes(before.on_hold, (_, _, _) => false)
+    kept_holds = tx.keeps_rule("only staff put a farmer's orders on hold", same_holds or is_staff)
+    proved require kept_holds
 
     only_own_orders = cages.all_changes(before.cages, (_, was, now) => match (was, now) {
       (some(old_row), some(new_row)) => new_row.owner == old_row.owner

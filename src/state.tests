@@ -42,6 +42,11 @@ test "only staff change the feed table" {
   expect is_allowed("sam", Role.staff.rank(), current => { current.feed.sack_kg = 20 })
 }
 
+test "only staff put a farmer's orders on hold" {
+  expect not is_allowed("bo", current => current.on_hold.put("ann", Moment.epoch()))
+  expect is_allowed("sam", Role.staff.rank(), current => current.on_hold.put("ann", Moment.epoch()))
+}
+
 test "only its farmer changes a cage's order or count" {
   (north, staff) = (cage_called("North"), Role.staff.rank())
   changed = each(

@@ -17,7 +17,8 @@ view AllCagesScreen() at "/cages" in Shell {
     data_table.column("progress", "Stage", options: [
       FilterOption { value: "not_stocked", label: "Not stocked" },
       FilterOption { value: "growing", label: "Growing" },
-      FilterOption { value: "finished", label: "Finished" },
+      FilterOption { value: "on_hold", label: "On hold" },
+        FilterOption { value: "finished", label: "Finished" },
     ]),
   ]
   live table = data_table.table(@everything, cage => cage.id, @columns, default_sort: "farmer,name")

@@ -28,6 +28,9 @@ view CageScreen(id: Text) at "/cages/{id}" in Shell {
       </div>
     }
   </header>
+  if @cage.is_on_hold {
+    <p class="alert warning">"This farmer's account is disabled, so no more of these sacks will be loaded."</p>
+  }
   <Figures cage={@cage}/>
   <section>
     <h2>"Sacks on each boat"</h2>
