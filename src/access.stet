@@ -58,7 +58,8 @@ pub fn cages_fed_from(db: State, staff: Staff, week: Week) -> List<Found> {
   db.cages.all_by(it => it.last_week).from(week).keys().map(id => cage_for_depot(db, staff, id))
 }
 
-// Whether the depot's lists leave this week out. Sacks that were loaded before the hold still count.
+// Whether the depot's lists leave this week out. Sacks that were loaded before the hold still
+// count.
 pub fn is_held_back(db: State, found: Found, delivery: Delivery) -> Bool {
   delivery.status is :planned and db.on_hold.has(found.farmer_id)
 }

@@ -4,7 +4,7 @@ import time { Date }
 import server/backend { Now, Staff, User }
 import server/private_rows { Private }
 import ../share/feed_table { FeedTable, SackKg, Stage }
-import ../share/weeks
+import ../share/weeks { Week }
 import ./access
 import ./state { State }
 
@@ -26,15 +26,24 @@ export query to_edit(_staff: Staff, db: State) -> TableForm { TableForm(db.feed)
 export mutation save(staff: Staff, edit db: State, now: Now, change: Edit<TableForm>) -> TableForm {
   feed = checked(change.over(TableForm(db.feed)))
 
-  // The weeks that are over were fed by the old table.
-  this_week = weeks.week_of(weeks.today(now))
-  for id in db.cages.all_by(it => it.open_week).before(this_week).keys() {
-    found = access.cage_for_depot(db, staff, id)
-    db.cages.put(id, Private(found.farmer_id, found.cage.with_past_settled(db.feed, this_week)))
-  }
-
+  settle_past_weeks(edit db, staff, weeks.week_of(weeks.today(now)))
   db.feed = feed
   TableForm(db.feed)
+}
+
+// The weeks that are over were fed by the old table, so they're saved before it's replaced.
+fn settle_past_weeks(edit db: State, staff: Staff, this_week: Week) {
+  for id in db.cages.all().keys() {
+    invariant every any_id: Text {
+      state.has_same_order_and_loads((old db).cages.row(any_id), db.cages.row(any_id))
+    }
+
+    found = access.cage_for_depot(db, staff, id)
+    cage = found.cage.with_past_settled(db.feed, this_week)
+    if cage.open_week() > found.cage.open_week() {
+      db.cages.put(id, Private(found.farmer_id, cage))
+    }
+  }
 }
 
 fn checked(typed: TableForm) -> FeedTable {

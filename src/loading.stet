@@ -39,6 +39,17 @@ pub fn mark(
   claim if succeeds { identical(result, Cage { ..cage, settled: result.settled }) }
   claim if succeeds { result.settled[..cage.settled.size] == cage.settled }
 
+  // What's recorded as loaded is the week as it was planned.
+  claim if succeeds {
+    spec planned = cage.plan(feed, weeks.week_of(today))[week - cage.first_week]
+    spec saved = result.settled[week - cage.first_week]
+    if outcome is :loaded {
+      saved.portions == planned.portions and result.loaded() == cage.loaded() + [saved]
+    } else {
+      result.loaded() == cage.loaded()
+    }
+  }
+
   plan = cage.plan(feed, weeks.week_of(today))
   at = cage.place_of(week) else fail calls.invalid("That cage's order no longer has that boat.")
   if mark_refusal(plan, at, outcome, today) is some(reason) { fail calls.invalid(reason) }

@@ -19,6 +19,15 @@ pub fn plan_week(
   claim result.week == week and result.status == status
   claim is_planned_right(result, earlier, shoal, feed)
 
+  // Nobody is sent feed for an empty cage, or a sack that they won't open that week.
+  claim if shoal.fish == 0 {
+    every portion in result.portions { portion.sacks == 0 }
+  }
+
+  claim every portion in result.portions {
+    portion.sacks == 0 or portion.left_mg() < feed.sack_kg * mg_per_kg
+  }
+
   age = weeks.age_on_boat_day(shoal.stocked_on, week)
   portions = pellets_in_week(feed, age).map(pellet => {
     ration_mg = shoal.fish * weekly_ration_mg(feed, age, pellet)

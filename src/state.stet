@@ -14,19 +14,12 @@ import ./roles { Role }
 pub type UserName = Text
   where not it.is_blank() and it.char_count() <= 100, "Enter a name of up to 100 characters."
 
-// `open_week` leaves out the cages whose weeks are all settled.
-pub data CageIndexes {
-  owner: store.Index<Text>,
-  last_week: store.Index<Week>,
-  open_week: store.Index<Week>,
-}
+pub data CageIndexes { owner: store.Index<Text>, last_week: store.Index<Week> }
 
 pub CageIndexes is store.Indexes<Text, Private<Cage>> {
   fn add_keys(edit self, _id: Text, stored: Private<Cage>) {
-    cage = stored.read_for_index(@last_week)
     @owner.add(stored.owner)
-    @last_week.add(cage.last_week)
-    if cage.open_week() <= cage.last_week { @open_week.add(cage.open_week()) }
+    @last_week.add(stored.read_for_index(@last_week).last_week)
   }
 }
 
@@ -94,7 +87,9 @@ pub State is saved_state.Stored {
         or (is_staff and feed == before.feed and is_one_mark(was, now))
     })
 
-    tx.guard_rule("loaded weeks change only when staff mark one or undo it", loaded_weeks_stay)
+    kept_loaded =
+      tx.keeps_rule("loaded weeks change only when staff mark one or undo it", loaded_weeks_stay)
+    proved require kept_loaded
 
     one_order_each = cages.all_changes(before.cages, (id, _, now) => {
       row = now else return true
@@ -132,4 +127,13 @@ fn is_one_mark(was: Private<Cage>?, now: Private<Cage>?) -> Bool {
   (a, b) = (loaded_weeks(was), loaded_weeks(now))
   shared = min(a.size, b.size)
   has_same_order(old_row, new_row) and (a.size - b.size).abs() == 1 and a[..shared] == b[..shared]
+}
+
+// A row that changes in no other way than this passes every rule about whose it is and what's
+// loaded.
+pub spec fn has_same_order_and_loads(was: Private<Cage>?, now: Private<Cage>?) -> Bool {
+  (some(old_row), some(new_row)) = (was, now) else return was is none and now is none
+  old_row.owner == new_row.owner
+    and has_same_order(old_row, new_row)
+    and loaded_weeks(was) == loaded_weeks(now)
 }

@@ -18,7 +18,7 @@ view AllCagesScreen() at "/cages" in Shell {
       FilterOption { value: "not_stocked", label: "Not stocked" },
       FilterOption { value: "growing", label: "Growing" },
       FilterOption { value: "on_hold", label: "On hold" },
-        FilterOption { value: "finished", label: "Finished" },
+      FilterOption { value: "finished", label: "Finished" },
     ]),
   ]
   live table = data_table.table(@everything, cage => cage.id, @columns, default_sort: "farmer,name")

@@ -29,7 +29,9 @@ view CageScreen(id: Text) at "/cages/{id}" in Shell {
     }
   </header>
   if @cage.is_on_hold {
-    <p class="alert warning">"This farmer's account is disabled, so no more of these sacks will be loaded."</p>
+    <p class="alert warning">
+      "This farmer's account is disabled, so no more of these sacks will be loaded."
+    </p>
   }
   <Figures cage={@cage}/>
   <section>

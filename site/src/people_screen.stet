@@ -12,7 +12,9 @@ view PeopleScreen() at "/people" in Shell {
   <header>
     <hgroup>
       <h1>"People"</h1>
-      <p>"Disabling a farmer signs them out, and takes their sacks off the boats until they're enabled."</p>
+      <p>
+        "Disabling a farmer signs them out, and takes their sacks off the boats until they're enabled."
+      </p>
     </hgroup>
   </header>
   <ul class="list">
