@@ -1,0 +1,95 @@
+#!/usr/bin/env python3
+"""Runs the built server with 1,000 cages of the largest size, and checks the depot's totals."""
+import datetime
+import http.cookiejar
+import json
+import os
+import re
+import subprocess
+import tempfile
+import time
+import urllib.request
+
+URL = os.environ["URL"]
+PASSWORD = "a-password"
+FARMERS, CAGES_EACH, FISH = 5, 200, 1_000_000
+
+
+class Person:
+    def __init__(self):
+        cookies = urllib.request.HTTPCookieProcessor(http.cookiejar.CookieJar())
+        self.opener = urllib.request.build_opener(cookies, urllib.request.ProxyHandler({}))
+
+    def call(self, export, **arguments):
+        headers = {"content-type": "application/json", "origin": URL}
+        request = urllib.request.Request(f"{URL}/_calls/{export}", json.dumps(arguments).encode(), headers)
+        with self.opener.open(request, timeout=60) as reply:
+            return json.loads(reply.read() or "null")
+
+
+def wait_for(log, pattern, count=1):
+    """Returns the `count`th match in the server's log, which is also where its mail goes."""
+    for _ in range(600):
+        with open(log) as file:
+            found = re.findall(pattern, file.read(), re.MULTILINE)
+        if len(found) >= count:
+            return found[count - 1]
+        time.sleep(0.1)
+    raise TimeoutError(f"the server never logged {pattern}")
+
+
+def join(log, number):
+    farmer = Person()
+    details = {"name": f"Farmer {number}", "email": f"f{number}@example.com", "password": PASSWORD}
+    farmer.call("account/join", code=None, **details)
+    farmer.call("account/join", code=wait_for(log, r"mail: +(\w{4}-\w{4}-\w{4})$", number), **details)
+    return farmer
+
+
+def timed(staff, export, **arguments):
+    start = time.monotonic()
+    result = staff.call(export, **arguments)
+    print(f"{export}: {(time.monotonic() - start) * 1000:.0f} ms")
+    return result
+
+
+def check(log):
+    wait_for(log, "^ready")
+
+    # A Monday that's over a week away, so that the date can change while this runs.
+    today = datetime.date.today()
+    monday = (today + datetime.timedelta(days=14 - today.weekday())).isoformat()
+    for number in range(1, FARMERS + 1):
+        farmer = join(log, number)
+        for cage in range(CAGES_EACH):
+            order = {"name": f"Cage {cage}", "beach": "Dunga", "stocked_on": monday, "fish": FISH}
+            farmer.call("orders/place", order=order)
+
+    staff = Person()
+    staff.call("account/sign_in", email="admin@example.com", password=PASSWORD)
+    cages = FARMERS * CAGES_EACH
+    assert len(timed(staff, "boats/boat", day=monday)["lines"]) == cages
+    assert len(timed(staff, "depot/all_cages")) == cages
+
+    # In its first week, a cage eats 7 days of 0.3 g for each fish, which is 84 sacks.
+    first_boat = next(boat for boat in timed(staff, "depot/forecast")["boats"] if boat["cages"])
+    assert [total["sacks"] for total in first_boat["sacks"]] == [84 * cages], first_boat
+
+
+with tempfile.TemporaryDirectory() as folder:
+    log = f"{folder}/log"
+    settings = {
+        "DATA": f"{folder}/data",
+        "SMTP": "log",
+        "ADMIN_EMAIL": "admin@example.com",
+        "ADMIN_PASSWORD": PASSWORD,
+    }
+    with open(log, "w") as file:
+        server = subprocess.Popen(
+            [os.environ["PROGRAM"]], env=os.environ | settings, stdout=file, stderr=file
+        )
+    try:
+        check(log)
+    finally:
+        server.terminate()
+        server.wait()
