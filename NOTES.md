@@ -33,6 +33,7 @@ The brief doesn't settle these. Each says what the app does until the owner deci
 - A week that staff mark as missed, or that ends without being loaded, gets no sacks. The fish are taken to have eaten the leftovers, and the missing feed isn't sent later.
 - Staff can undo the latest mark on a cage until that week is over. The week is then worked out afresh.
 - A week that's over never changes, unless an order that has had no sacks is canceled or started afresh.
+- A cage's "Feed today" follows the latest count and feed table, even in a week that's loaded.
 - A loss is taken off the count. A recount replaces the count, and is how a mistaken loss is put right.
 - Until its first sacks are loaded, an order can be canceled, or given a new stocking date or count, which starts it afresh.
 - While an order runs, its farmer can change the cage's name, its beach and its last boat. That can be up to 60 weeks after stocking, and no earlier than a week that's marked or over. Once its last week is over, an order can't be reopened.

@@ -205,3 +205,23 @@ test "staff are pointed to a boat that went with a cage unmarked" with test_tabs
     expect tab.is_visible("The next boat · 1 of 1 cage loaded") and tab.count(css(".alert")) == 0
   })
 }
+
+test "a cage that's unmarked on its very last boat is pointed out too" {
+  play(() => {
+    _ = joined("ann").send(Server.orders.place(order_for("Old", "2026-08-18")))
+    wait(24h)
+    expect signed_in("admin").send(Server.boats.boat(none)).late_before == 1
+  })
+}
+
+test "each size's bar fills as its sacks are loaded" with test_tabs {
+  play(() => {
+    _ = order_three_cages()
+    tab = signed_in("admin").open_tab("/boats")
+    tab.click("Mark loaded: bo's Reef")
+    for place, width in ["33%", "0%", "100%", "33%"] {
+      style = tab.attribute(css(".stats > :nth-child({place + 1}) .meter > div"), "style") else ""
+      expect style.contains("width: {width}")
+    }
+  })
+}

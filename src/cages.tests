@@ -1,6 +1,7 @@
 import test_tabs { BrowserTab, css }
 import server/scenarios { wait }
-import ./account { joined }
+import ./account { joined, signed_in }
+import ./boats { load }
 import ./main { play }
 import ./orders { order_for }
 
@@ -100,5 +101,31 @@ test "an order whose last week is over is listed apart" {
     tab = ann.open_tab("/")
     expect tab.count(css(".cage")) == 0
     expect tab.texts(css(".finished li")) == ["Old Stocked 18 Aug 2026 0 sacks"]
+  })
+}
+
+test "two weeks in, the screens mark the right week, and count only the next boat" {
+  play(() => {
+    (ann, sam) = (joined("ann"), signed_in("admin"))
+
+    // They eat 24.99 kg a week at first, so 10 g are left. In week 3, they eat twice as much.
+    id = ann.send(Server.orders.place(order_for("North", fish: 11_900)))
+    load(sam, id, "2027-03-01")
+    wait(24h * 8)
+    load(sam, id, "2027-03-08")
+    tab = ann.open_tab("/")
+    expect tab.texts(css(".next-boat .sack-list > span")) == ["2 sacks of 1 mm"]
+    expect tab.count(css(".growth span")) == 28 and tab.count(css(".growth .ahead")) == 26
+    tab.click("North")
+    expect tab.texts(css(".bars .next .day")) == ["15"]
+    expect tab.texts(css(".bars .gone .day")) == ["1", "8"]
+  })
+}
+
+test "an opened sack never reads as a full one" {
+  play(() => {
+    ann = joined("ann")
+    tab = ann.open_tab("/cages/{ann.send(Server.orders.place(order_for("Tiny", fish: 10)))}")
+    expect table_row(tab, 1).ends_with("| 21 g | 0.0 kg | 24.9 kg")
   })
 }

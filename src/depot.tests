@@ -85,3 +85,13 @@ test "a disabled farmer's sacks leave the boats, apart from those already loaded
     sam.send(marking)
   })
 }
+
+test "an order leaves the depot's list a year after its last boat" {
+  play(() => {
+    _ = joined("ann").send(Server.orders.place(order_for("Old", "2026-08-18")))
+    wait(24h * 7 * 52)
+    expect signed_in("admin").send(Server.depot.all_cages()).size == 1
+    wait(24h * 7)
+    expect signed_in("admin").send(Server.depot.all_cages()).is_empty()
+  })
+}
