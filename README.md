@@ -13,7 +13,7 @@ A new depot has a typical tilapia feed table, so check it before farmers order. 
 
 ## What's proved, and what's only tested
 `stet prove --thorough` proves these:
-- Every week of a cage's plan that's still to be loaded gets the fewest whole sacks that cover its ration, after leftovers of the same pellet size. Its ration is the latest count times each day's row of the feed table. Turning dates into weeks and ages is only tested.
+- Every week of a cage's plan that's still to be loaded gets the fewest whole sacks that cover its ration, after leftovers of the same pellet size. Its ration is the latest count times each day's row of the feed table. Turning dates into weeks and ages, and taking a loss off the count, are only tested.
 - No week is planned with sacks for an empty cage, or with a sack that wouldn't be opened that week.
 - No mutation changes a loaded week, except that staff can mark one more, or undo the latest. So a new count or a new feed table never does.
 - Marking a week loaded records its planned sacks, and a week that's already marked can't be marked again. That staff are stopped if the sacks have changed since they saw them is only tested.

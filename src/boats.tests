@@ -157,7 +157,7 @@ test "staff see a boat's totals by size, which follow what they mark" with test_
     tab.click("Mark loaded: bo's Reef")
     expect table_row(tab, 2)
       == "Reef | bo | Dunga | 1 sack of 2 mm 2 sacks of 3 mm | Loaded sam | Undo"
-    tab.click("Missed: ann's North")
+    tab.click("Mark missed: ann's North")
     expect table_row(tab, 1) == "North | ann | Dunga |  | Missed sam | Undo"
     expect figures(tab) == ["7 sacks", "4 to load", "1 sack", "All loaded", "6 sacks", "4 to load"]
     expect tab.is_visible("Goes today · 1 of 3 cages loaded")

@@ -67,7 +67,12 @@ pub fn Cage.place_of(self, week: Week) -> Size? {
   if @first_week <= week <= @last_week { week - @first_week } else { none }
 }
 
-pub fn Cage.loaded(self) -> List<Delivery> { @settled.filter(it => it.status is :loaded(_)) }
+pub fn Cage.loaded(self) -> List<Delivery> {
+  // The store's rules protect the weeks that this returns, so it mustn't miss one.
+  claim every delivery in @settled { result.has(delivery) == (delivery.status is :loaded(_)) }
+
+  @settled.filter(it => it.status is :loaded(_))
+}
 
 // Every week of the order.
 pub fn Cage.plan(self, feed: FeedTable, this_week: Week) -> List<Delivery> {

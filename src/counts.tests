@@ -138,6 +138,11 @@ test "a farmer reports too many losses, puts that right, and sees the plan follo
     tab.click("Take them off")
     expect tab.texts(css(".cage dd"))[..2] == ["5,000", "1.5 kg of 1 mm"]
 
+    // The saved number mustn't come back into the field, where it could be sent again.
+    tab.click("Report losses in North")
+    expect tab.value("Fish lost since your last report") == ""
+    tab.click("Cancel")
+
     tab.click("All weeks of North")
     tab.click("Report losses in North")
     tab.click("Recount")

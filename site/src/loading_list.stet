@@ -43,7 +43,7 @@ pub view LoadingList(boat: Boat) {
     data_table.column("beach", "Beach", filter: true),
     tables.drawn("sacks", "Sacks"),
     data_table.column("status", "Status", filter: true, searchable: false),
-    data_table.actions_column("Mark", width: 240),
+    data_table.actions_column("Mark", width: 272),
   ]
   live table = data_table.table(
     rows_of(boat),
@@ -100,10 +100,10 @@ view MarkButtons(line: Line) {
     if line.may_miss {
       <button
         class="ghost"
-        aria-label="Missed: {@name}"
+        aria-label="Mark missed: {@name}"
         on.click={await Server.boats.mark(@decision.seen, :missed)}
       >
-        "Missed"
+        "Mark missed"
       </button>
     }
     if line.may_load {
