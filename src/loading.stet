@@ -87,6 +87,16 @@ pub fn undo_refusal(cage: Cage, week: Week, today: Date) -> Str? {
 pub fn undo(cage: Cage, week: Week, today: Date) -> Cage {
   claim if succeeds { result.open_week() == week and week >= weeks.week_of(today) }
 
+  // No other week is unloaded.
+  claim if succeeds {
+    spec undone = cage.settled[week - cage.first_week]
+    if undone.status is :loaded(_) {
+      cage.loaded() == result.loaded() + [undone]
+    } else {
+      cage.loaded() == result.loaded()
+    }
+  }
+
   if undo_refusal(cage, week, today) is some(reason) { fail calls.invalid(reason) }
   Cage { ..cage, settled: cage.settled[..cage.settled.size - 1] }
 }
