@@ -21,6 +21,7 @@ The brief doesn't settle these. Each says what the app does until the owner deci
 - Leftovers of one pellet size never count toward another.
 - A new fish count changes only weeks that aren't loaded yet. So does a new feed table.
 - No cage is loaded twice for one week, and what's marked loaded is what the staff saw on their screen.
+- Marking a week and undoing that leaves the cage as it was.
 - A cage has one order at a time.
 - A cage never has fewer than no fish, or more than were ordered for.
 
@@ -31,7 +32,8 @@ The brief doesn't settle these. Each says what the app does until the owner deci
 - A cage is known by its name, whatever the capitals. The name can be used again for an order that starts after the earlier one's last boat.
 - Staff can mark the next boat's sacks loaded, and a boat that has gone until its week is over. A cage's weeks are marked in order, since each one's leftovers decide the next.
 - A week that staff mark as missed, or that ends without being loaded, gets no sacks. The fish are taken to have eaten the leftovers, and the missing feed isn't sent later.
-- Staff can undo the latest mark on a cage until that week is over. The week is then worked out afresh.
+- Marking the next boat also closes the week before it, if that needed no sacks, since the boat counts on its leftovers. A new count or feed table then leaves that week alone too.
+- Staff can undo the latest mark on a cage until that week is over. The week is then worked out afresh, and so is one that the mark closed, unless that's over by then.
 - A week that's over never changes, unless an order that has had no sacks is canceled or started afresh.
 - A cage's "Feed today" follows the latest count and feed table, even in a week that's loaded.
 - A loss is taken off the count. A recount replaces the count, and is how a mistaken loss is put right.

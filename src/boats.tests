@@ -7,6 +7,7 @@ import ./main { play }
 import ./orders { order_for, sacks_of }
 import ./people { invited }
 import ./planner { day }
+import ./counts
 
 with scenarios
 
@@ -88,6 +89,42 @@ test "a week that needs no sacks doesn't hold up the next" {
     wait(24h * 8)
     load(sam, id, "2027-03-15")
     expect sacks_of(sam, id, 4) == [1, 0, 1, 1]
+  })
+}
+
+test "undoing a mark reopens the week before it, which was closed for its leftovers" {
+  play(() => {
+    (ann, sam) = (joined("ann"), signed_in("admin"))
+    id = ann.send(Server.orders.place(order_for("North", fish: 10_000)))
+    ann.send(Server.counts.report_loss(id, 5_000))
+    load(sam, id, "2027-03-01")
+    wait(24h * 8)
+    unmarked = ann.send(Server.cages.one(id))
+    load(sam, id, "2027-03-15")
+    sam.send(Server.boats.undo(seen_on(sam, id, "2027-03-15")))
+    after_undo = ann.send(Server.cages.one(id))
+
+    // 14.5 kg are left from the first week, and 10,000 fish eat 21 and then 42 kg.
+    ann.send(Server.counts.recount(id, Seen.of(5_000), 10_000))
+    expect sacks_of(ann, id, 3) == [1, 1, 1]
+    expect ann.send(Server.cages.one(id)).plan[..3].map(it => it.fish) == [5_000, 10_000, 10_000]
+    expect after_undo == unmarked
+  })
+}
+
+test "undoing a mark doesn't reopen the week before it once that's over" {
+  play(() => {
+    (ann, sam) = (joined("ann"), signed_in("admin"))
+    id = ann.send(Server.orders.place(order_for("North", fish: 10_000)))
+    ann.send(Server.counts.report_loss(id, 5_000))
+    load(sam, id, "2027-03-01")
+    wait(24h * 8)
+    load(sam, id, "2027-03-15")
+    ann.send(Server.counts.recount(id, Seen.of(5_000), 10_000))
+    wait(24h * 6)
+    sam.send(Server.boats.undo(seen_on(sam, id, "2027-03-15")))
+    expect sacks_of(ann, id, 3) == [1, 0, 2]
+    expect ann.send(Server.cages.one(id)).plan[..3].map(it => it.fish) == [5_000, 5_000, 10_000]
   })
 }
 

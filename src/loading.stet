@@ -85,7 +85,19 @@ pub fn undo_refusal(cage: Cage, week: Week, today: Date) -> Str? {
 }
 
 pub fn undo(cage: Cage, week: Week, today: Date) -> Cage {
-  claim if succeeds { result.open_week() == week and week >= weeks.week_of(today) }
+  // The week is open again, and no week that's over is.
+  claim if succeeds { weeks.week_of(today) <= result.open_week() <= week }
+  claim if succeeds {
+    identical(result, Cage { ..cage, settled: cage.settled[..result.settled.size] })
+  }
+
+  // What's still settled ends with a week that's marked or over, and no other mark is lost.
+  claim if succeeds { is_open_where_unmarked(result, today) }
+  claim if succeeds {
+    every reopened in cage.settled[result.settled.size..] {
+      reopened.week == week or reopened.status is :passed
+    }
+  }
 
   // No other week is unloaded.
   claim if succeeds {
@@ -98,5 +110,22 @@ pub fn undo(cage: Cage, week: Week, today: Date) -> Cage {
   }
 
   if undo_refusal(cage, week, today) is some(reason) { fail calls.invalid(reason) }
-  Cage { ..cage, settled: cage.settled[..cage.settled.size - 1] }
+
+  // `mark` closed any week just before this that needed no sacks. That reopens too, unless it's
+  // over.
+  var kept = cage.settled.size - 1
+  while kept > 0 and is_closed_early(cage.settled[kept - 1], today) { kept -= 1 }
+  Cage { ..cage, settled: cage.settled[..kept] }
+}
+
+fn is_closed_early(delivery: Delivery, today: Date) -> Bool {
+  delivery.status is :passed and delivery.week >= weeks.week_of(today)
+}
+
+// ## What the claims mean
+
+// The latest week that's settled is marked or over, so none is closed without a reason.
+pub spec fn is_open_where_unmarked(cage: Cage, today: Date) -> Bool {
+  latest = cage.settled.last() else return true
+  latest.status is :loaded(_) | :missed(_) or latest.week < weeks.week_of(today)
 }
