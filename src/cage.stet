@@ -57,7 +57,12 @@ pub fn Cage.new(order: Order, feed: FeedTable, today: Date) -> Cage {
   Cage { order, fish: order.fish, first_week, last_week }
 }
 
-pub fn Cage.shoal(self) -> Shoal { Shoal { stocked_on: @order.stocked_on, fish: @fish } }
+pub fn Cage.shoal(self) -> Shoal {
+  // The plan's claims use this too. It has the latest count, and not the one that was ordered for.
+  claim result.stocked_on == @order.stocked_on and result.fish == @fish
+
+  Shoal { stocked_on: @order.stocked_on, fish: @fish }
+}
 
 // The first week that isn't settled.
 pub fn Cage.open_week(self) -> Week { @first_week + @settled.size }

@@ -100,7 +100,7 @@ pub spec fn is_planned_right(
   shoal: Shoal,
   feed: FeedTable,
 ) -> Bool {
-  age = weeks.age_on_boat_day(shoal.stocked_on, delivery.week)
+  age = weeks.monday_of(delivery.week) - shoal.stocked_on.day_number()
   portions = delivery.portions
   delivery.fish == shoal.fish
     and (every i in 0..portions.size {
