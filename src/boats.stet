@@ -4,10 +4,12 @@ import time { Date }
 import server/backend { Now, Staff }
 import server/private_rows { Private }
 import ../share/delivery { Delivery, Mark, Status }
+import ../share/feed_table { FeedTable }
 import ../share/totals { Total }
 import ../share/weeks { Week }
 import ./access { Found }
 import ./account
+import ./cage { Cage }
 import ./loading
 import ./state { State }
 
@@ -89,6 +91,24 @@ export mutation mark(
   seen: Seen<Consignment>,
   outcome: Outcome,
 ) {
+  spec id = seen.value.cage_id
+  spec day = weeks.today(now)
+  claim succeeds
+    == ((old db).cage(id) is some(was)
+      and not (old db).is_on_hold(id)
+      and loading.may_mark(was, old db.feed, day, seen.value.week, outcome)
+      and is_as_seen(was, old db.feed, day, seen.value))
+
+  claim if succeeds {
+    spec signature = Mark { by: account.name_of(old db, staff.id), at: now }
+    (old db).cage(id) is some(was)
+      and db.has_replaced(
+        old db,
+        id,
+        loading.mark(was, old db.feed, day, seen.value.week, outcome, signature),
+      )
+  }
+
   found = access.cage_for_depot(db, staff, seen.value.cage_id)
   if db.on_hold.has(found.farmer_id) {
     fail calls.invalid("That farmer's account is disabled, so their orders are on hold.")
@@ -102,6 +122,17 @@ export mutation mark(
 }
 
 export mutation undo(staff: Staff, edit db: State, now: Now, seen: Seen<Consignment>) {
+  spec id = seen.value.cage_id
+  spec day = weeks.today(now)
+  claim succeeds
+    == ((old db).cage(id) is some(was)
+      and loading.may_undo(was, seen.value.week, day)
+      and is_as_seen(was, old db.feed, day, seen.value))
+  claim if succeeds {
+    (old db).cage(id) is some(was)
+      and db.has_replaced(old db, id, loading.undo(was, seen.value.week, day))
+  }
+
   found = access.cage_for_depot(db, staff, seen.value.cage_id)
   today = weeks.today(now)
   cage = loading.undo(found.cage, seen.value.week, today)
@@ -115,4 +146,12 @@ fn check_as_seen(db: State, found: Found, seen: Seen<Consignment>, today: Date) 
     consignment(found.id, found.cage.plan(db.feed, weeks.week_of(today))[at]),
     message: "That cage's sacks have changed since you saw them. Check them, and try again.",
   )
+}
+
+// ## What the claims mean
+
+spec fn is_as_seen(cage: Cage, feed: FeedTable, today: Date, seen: Consignment) -> Bool {
+  delivery =
+    cage.plan(feed, weeks.week_of(today)).get(seen.week - cage.first_week) else return false
+  seen.status == delivery.status and seen.sacks == totals.by_pellet([delivery])
 }

@@ -39,7 +39,16 @@ const max_days_ahead = 26 * 7
 const max_reports = 2_000
 
 pub fn Cage.new(order: Order, feed: FeedTable, today: Date) -> Cage {
+  claim succeeds == may_order(order, feed, today)
   claim if succeeds { result.order == order and result.settled.is_empty() }
+
+  // It runs from the first boat that it can make, to the one for the feed table's last day.
+  claim if succeeds {
+    spec stocked = order.stocked_on.day_number()
+    0 <= weeks.monday_of(result.first_week) - max(stocked - 6, today.day_number()) < 7
+      and 0 <= last_day_fed(order, feed) - weeks.monday_of(result.last_week) < 7
+      and result.fish == order.fish
+  }
 
   if time.days_between(today, order.stocked_on) > max_days_ahead {
     fail calls.invalid("Order when stocking is less than six months away.", field: "stocked_on")
@@ -127,6 +136,8 @@ pub fn Cage.with_past_settled(self, feed: FeedTable, this_week: Week) -> Cage {
 pub fn Cage.with_report(self, report: Report, feed: FeedTable) -> Cage {
   require report.fish <= @order.fish
 
+  claim succeeds == @takes_reports(report.on)
+
   // A new count leaves every loaded week as it was, and every week that's still open follows it.
   claim if succeeds {
     result.fish == report.fish
@@ -150,6 +161,10 @@ pub fn Cage.has_begun(self) -> Bool { not @loaded().is_empty() }
 
 // A new name or beach changes nothing else. A new date or count starts the order afresh.
 pub fn Cage.with_order(self, order: Order, feed: FeedTable, today: Date) -> Cage {
+  spec is_renamed = order.stocked_on == @order.stocked_on and order.fish == @order.fish
+  spec may_start_afresh =
+    (every it in @settled { it.status is not :loaded(_) }) and may_order(order, feed, today)
+  claim succeeds == (@is_running(today) and (is_renamed or may_start_afresh))
   claim if succeeds { result.order == order and result.loaded() == @loaded() }
 
   @check_running(today)
@@ -174,6 +189,12 @@ pub fn Cage.latest_end(self) -> Week {
 }
 
 pub fn Cage.with_last_week(self, last_week: Week, today: Date) -> Cage {
+  // No week that's settled or over is cut off, and the last boat goes within 60 weeks of stocking.
+  claim succeeds
+    == (@is_running(today)
+      and last_week >= @first_week + max(@settled.size - 1, 0)
+      and today.day_number() <= weeks.monday_of(last_week + 1) + 6
+      and weeks.monday_of(last_week) < @order.stocked_on.day_number() + 60 * 7)
   claim if succeeds { identical(result, Cage { ..self, last_week }) }
 
   @check_running(today)
@@ -194,4 +215,25 @@ pub fn Cage.clashes_with(self, other: Cage) -> Bool {
   @first_week <= other.last_week
     and other.first_week <= @last_week
     and unicode.name_key(@order.name) == unicode.name_key(other.order.name)
+}
+
+// ## What the claims mean
+
+// Stocking is at most 26 weeks away, and a boat goes before the fish outgrow the feed table.
+spec fn may_order(order: Order, feed: FeedTable, today: Date) -> Bool {
+  order.stocked_on.day_number() <= today.day_number() + 26 * 7
+    and weeks.monday_of(weeks.next_boat(today)) <= last_day_fed(order, feed)
+}
+
+spec fn last_day_fed(order: Order, feed: FeedTable) -> Int {
+  order.stocked_on.day_number() + feed.stages[feed.stages.size - 1].until_week * 7 - 1
+}
+
+// The Sunday after its last boat hasn't gone.
+spec fn Cage.is_running(self, today: Date) -> Bool {
+  today.day_number() <= weeks.monday_of(@last_week) + 6
+}
+
+pub spec fn Cage.takes_reports(self, today: Date) -> Bool {
+  @is_running(today) and @reports.size < 2_000
 }

@@ -1,11 +1,12 @@
 // A farmer's reports of how many fish a cage has.
 import calls { Seen }
+import time { Date }
 import server/backend { Now, User }
 import server/private_rows { Private }
 import ../share/order { SomeFish }
 import ../share/weeks
 import ./access
-import ./cage { Report }
+import ./cage { Cage, Report }
 import ./planner
 import ./state { State }
 
@@ -13,6 +14,17 @@ pub type FishCount = planner.FishCount
 
 // A loss is taken off whatever the count is by then, so two that cross are both counted.
 export mutation report_loss(user: User, edit db: State, now: Now, id: Text, lost: SomeFish) {
+  spec day = weeks.today(now)
+  claim succeeds == (open_to_reports(old db, user, id, day) is some(was) and lost <= was.fish)
+  claim if succeeds {
+    (old db).cage(id) is some(was) and has_saved(db, old db, id, Report {
+      on: day,
+      kind: :loss,
+      was: was.fish,
+      fish: was.fish - lost,
+    })
+  }
+
   cage = access.cage_to_change(db, user, id)
   if lost > cage.fish {
     fail calls.invalid("The cage has only {cage.fish.with_commas()} fish.", field: "lost")
@@ -31,6 +43,15 @@ export mutation recount(
   seen: Seen<Int>,
   fish: FishCount,
 ) {
+  spec day = weeks.today(now)
+  claim succeeds
+    == (open_to_reports(old db, user, id, day) is some(was)
+      and seen.value == was.fish
+      and fish <= was.order.fish)
+  claim if succeeds {
+    has_saved(db, old db, id, Report { on: day, kind: :recount, was: seen.value, fish })
+  }
+
   cage = access.cage_to_change(db, user, id)
   seen.check_unchanged(
     cage.fish,
@@ -45,4 +66,18 @@ export mutation recount(
 
   report = Report { on: weeks.today(now), kind: :recount, was: cage.fish, fish }
   db.cages.put(id, Private(user.id, cage.with_report(report, db.feed)))
+}
+
+// ## What the claims mean
+
+// The cage, if it's this user's and can take a report today.
+spec fn open_to_reports(db: State, user: User, id: Str, today: Date) -> Cage? {
+  cage = try db.cage(id)
+  if db.is_farmer_of(user.id, id) and cage.takes_reports(today) { cage } else { none }
+}
+
+spec fn has_saved(db: State, before: State, id: Str, report: Report) -> Bool {
+  before.cage(id) is some(was)
+    and was.with_report(report, before.feed) returns reported
+    and db.has_replaced(before, id, reported)
 }

@@ -34,6 +34,8 @@ pub fn mark(
   outcome: Outcome,
   mark: Mark,
 ) -> Cage {
+  claim succeeds == may_mark(cage, feed, today, week, outcome)
+
   // Only an open week can be marked, so none is loaded twice.
   claim if succeeds { week >= cage.open_week() and result.open_week() == week + 1 }
   claim if succeeds { identical(result, Cage { ..cage, settled: result.settled }) }
@@ -85,6 +87,8 @@ pub fn undo_refusal(cage: Cage, week: Week, today: Date) -> Str? {
 }
 
 pub fn undo(cage: Cage, week: Week, today: Date) -> Cage {
+  claim succeeds == may_undo(cage, week, today)
+
   // The week is open again, and no week that's over is.
   claim if succeeds { weeks.week_of(today) <= result.open_week() <= week }
   claim if succeeds {
@@ -123,6 +127,36 @@ fn is_closed_early(delivery: Delivery, today: Date) -> Bool {
 }
 
 // ## What the claims mean
+
+// The week is the cage's first that still has sacks to load. It can be marked loaded from the
+// Tuesday before its boat, and missed from the boat's own day, until its Sunday.
+pub spec fn may_mark(
+  cage: Cage,
+  feed: FeedTable,
+  today: Date,
+  week: Week,
+  outcome: Outcome,
+) -> Bool {
+  plan = cage.plan(feed, weeks.week_of(today))
+  at = week - cage.first_week
+  days_since_boat = today.day_number() - weeks.monday_of(week)
+  (if outcome is :loaded { -6 } else { 0 }) <= days_since_boat <= 6
+    and 0 <= at < plan.size
+    and has_sacks_to_load(plan[at])
+    and every earlier in plan[..at] { not has_sacks_to_load(earlier) }
+}
+
+spec fn has_sacks_to_load(delivery: Delivery) -> Bool {
+  delivery.status is :planned and any portion in delivery.portions { portion.sacks > 0 }
+}
+
+// The week is the cage's latest that's settled, it's marked, and its Sunday hasn't gone.
+pub spec fn may_undo(cage: Cage, week: Week, today: Date) -> Bool {
+  latest = cage.settled.last() else return false
+  latest.week == week
+    and latest.status is :loaded(_) | :missed(_)
+    and today.day_number() <= weeks.monday_of(week) + 6
+}
 
 // The latest week that's settled is marked or over, so none is closed without a reason.
 pub spec fn is_open_where_unmarked(cage: Cage, today: Date) -> Bool {

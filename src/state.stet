@@ -108,6 +108,24 @@ fn inside(stored: Private<Cage>) -> Cage {
   stored.read(private_rows.read_as(stored.owner)) else panic("its owner can read it")
 }
 
+// How a claim looks inside a saved cage.
+pub spec fn State.cage(self, id: Str) -> Cage? { inside(try @cages.row(id)) }
+
+pub spec fn State.is_farmer_of(self, user_id: Str, id: Str) -> Bool {
+  @cages.row(id) is some(stored) and stored.owner == user_id
+}
+
+pub spec fn State.is_on_hold(self, id: Str) -> Bool {
+  @cages.row(id) is some(stored) and @on_hold.row(stored.owner) is not none
+}
+
+// This cage has been saved in place of the one that had its id, for the same farmer.
+pub spec fn State.has_replaced(self, before: State, id: Str, cage: Cage) -> Bool {
+  @cages.differs_only_at(before.cages, id)
+    and @cage(id) == cage
+    and @cages.row(id)?.owner == before.cages.row(id)?.owner
+}
+
 fn has_same_order(was: Private<Cage>, now: Private<Cage>) -> Bool {
   (a, b) = (inside(was), inside(now))
   a.order == b.order
