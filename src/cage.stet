@@ -101,13 +101,31 @@ pub fn Cage.plan(self, feed: FeedTable, this_week: Week) -> List<Delivery> {
       }
   }
 
-  var plan = copy @settled
-  for week in @open_week()..=@last_week {
-    status: Status = if week < this_week { :passed } else { :planned }
-    plan.push(planner.plan_week(plan, @shoal(), feed, week, status))
+  // The store's rules protect the weeks that `past` returns, so it mustn't miss one.
+  claim result[..@weeks_over(this_week)] == @past(feed, this_week)
+  claim every i, delivery in result { (delivery.week < this_week) == (i < @weeks_over(this_week)) }
+  claim result[..max(@settled.size, @weeks_over(this_week))]
+    == @with_past_settled(feed, this_week).settled
+
+  cage = @with_past_settled(feed, this_week)
+  open_week = cage.open_week()
+  plan =
+    planner.extended(cage.settled, @shoal(), feed, open_week, @last_week + 1 - open_week, :planned)
+  prove every i in 0..cage.settled.size {
+    plan[i] == cage.settled[i] and plan[..i] == cage.settled[..i]
   }
 
   plan
+}
+
+// How many of its weeks are over.
+fn Cage.weeks_over(self, this_week: Week) -> Size {
+  max(0, min(this_week, @last_week + 1) - @first_week)
+}
+
+// The weeks of the plan that are over, whether or not they've been saved.
+pub fn Cage.past(self, feed: FeedTable, this_week: Week) -> List<Delivery> {
+  @with_past_settled(feed, this_week).settled[..@weeks_over(this_week)]
 }
 
 pub fn Cage.is_over(self, today: Date) -> Bool { @last_week < weeks.week_of(today) }
@@ -124,12 +142,13 @@ pub fn Cage.with_past_settled(self, feed: FeedTable, this_week: Week) -> Cage {
   claim identical(result, Cage { ..self, settled: result.settled })
   claim result.open_week() == max(@open_week(), min(this_week, @last_week + 1))
   claim result.settled[..@settled.size] == @settled and result.loaded() == @loaded()
-
-  var settled = copy @settled
-  for week in @open_week()..min(this_week, @last_week + 1) {
-    settled.push(planner.plan_week(settled, @shoal(), feed, week, :passed))
+  claim every i in @settled.size..result.settled.size {
+    result.settled[i].status is :passed
+      and planner.is_planned_right(result.settled[i], result.settled[..i], @shoal(), feed)
   }
 
+  count = max(0, @weeks_over(this_week) - @settled.size)
+  settled = planner.extended(@settled, @shoal(), feed, @open_week(), count, :passed)
   Cage { ..self, settled }
 }
 
@@ -137,6 +156,11 @@ pub fn Cage.with_report(self, report: Report, feed: FeedTable) -> Cage {
   require report.fish <= @order.fish
 
   claim succeeds == @takes_reports(report.on)
+
+  claim if succeeds {
+    spec settled = @with_past_settled(feed, weeks.week_of(report.on)).settled
+    identical(result, Cage { ..self, settled, fish: report.fish, reports: result.reports })
+  }
 
   // A new count leaves every loaded week as it was, and every week that's still open follows it.
   claim if succeeds {
@@ -236,4 +260,24 @@ spec fn Cage.is_running(self, today: Date) -> Bool {
 
 pub spec fn Cage.takes_reports(self, today: Date) -> Bool {
   @is_running(today) and @reports.size < 2_000
+}
+
+// ## Lemmas
+
+// Once a week is over, it reads the same on every later day.
+pub proof fn time_keeps_the_past(cage: Cage, feed: FeedTable, this_week: Week, later_week: Week) {
+  require this_week <= later_week
+  require cage.past(feed, this_week) returns _ and cage.past(feed, later_week) returns _
+  claim cage.past(feed, later_week)[..cage.weeks_over(this_week)] == cage.past(feed, this_week)
+
+  spec then = cage.with_past_settled(feed, this_week).settled
+  spec later = cage.with_past_settled(feed, later_week).settled
+  planner.plans_agree(then, later, cage.settled.size, then.size, cage.shoal(), feed)
+}
+
+// Saving the weeks that are over changes nothing that anyone sees.
+pub proof fn settling_keeps_the_plan(cage: Cage, feed: FeedTable, this_week: Week) {
+  require cage.plan(feed, this_week) returns _
+  require cage.with_past_settled(feed, this_week).plan(feed, this_week) returns _
+  claim cage.with_past_settled(feed, this_week).plan(feed, this_week) == cage.plan(feed, this_week)
 }

@@ -41,6 +41,25 @@ pub fn mark(
   claim if succeeds { identical(result, Cage { ..cage, settled: result.settled }) }
   claim if succeeds { result.settled[..cage.settled.size] == cage.settled }
 
+  // The weeks before it keep their figures, even one that's closed for it.
+  claim if succeeds {
+    spec before = cage.plan(feed, weeks.week_of(today))
+    every i in 0..week - cage.first_week {
+      if before[i].status is :planned {
+        result.settled[i].status is :passed
+          and result.settled[i].portions == before[i].portions
+          and result.settled[i].fish == before[i].fish
+      } else {
+        result.settled[i] == before[i]
+      }
+    }
+  }
+
+  claim if succeeds {
+    result.settled[week - cage.first_week].status
+      == if outcome is :loaded { :loaded(mark) } else { :missed(mark) }
+  }
+
   // What's recorded as loaded is the week as it was planned.
   claim if succeeds {
     spec planned = cage.plan(feed, weeks.week_of(today))[week - cage.first_week]
@@ -62,6 +81,12 @@ pub fn mark(
   } else {
     it
   })
+
+  // That loads no week.
+  spec closed = settled[cage.settled.size..]
+  prove settled == cage.settled + closed
+  prove closed.filter(it => it.status is :loaded(_)) == []
+  prove settled.filter(it => it.status is :loaded(_)) == cage.loaded()
 
   settled.push(marked(plan[at], outcome, mark))
   Cage { ..cage, settled }
@@ -124,6 +149,27 @@ pub fn undo(cage: Cage, week: Week, today: Date) -> Cage {
 
 fn is_closed_early(delivery: Delivery, today: Date) -> Bool {
   delivery.status is :passed and delivery.week >= weeks.week_of(today)
+}
+
+// A mark can be undone at once, and every week is then as it was, and as open to a new count. All
+// that's left of it is that the weeks that are over have been saved.
+pub proof fn undo_reverses_mark(
+  cage: Cage,
+  feed: FeedTable,
+  today: Date,
+  week: Week,
+  outcome: Outcome,
+  signed: Mark,
+) {
+  require is_open_where_unmarked(cage, today)
+  require mark(cage, feed, today, week, outcome, signed) returns _
+  require cage.plan(feed, weeks.week_of(today)) returns _
+  claim if mark(cage, feed, today, week, outcome, signed) returns after_mark {
+    may_undo(after_mark, week, today)
+      and if undo(after_mark, week, today) returns after_undo {
+        after_undo == cage.with_past_settled(feed, weeks.week_of(today))
+      }
+  }
 }
 
 // ## What the claims mean

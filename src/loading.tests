@@ -83,3 +83,27 @@ test "marked and past weeks never change, and each week starts with what the las
     }
   }
 }
+
+// Small shoals often have a week that needs no sacks, which marking the next one closes.
+test "after any season, a mark that's undone makes no difference to a later count" (
+  steps: List<Step>,
+  percent: Percent,
+) {
+  (feed, today) = (feed_table.typical(), day("2027-03-01"))
+  order = Order { name: "North", beach: "", stocked_on: today, fish: 5_000 }
+  var season = Season { cage: Cage(order, feed, today), feed, today }
+  for step in [Step.load(:this_weeks), :wait(8)] + steps {
+    season.apply(step) catch _ { continue }
+    for which in Which.all {
+      for marking in [Step.load(which), :miss(which)] {
+        var undone = copy season, untouched = copy season
+        undone.apply(marking) catch _ { continue }
+        undone.apply(:take_back(which))
+        expect undone.plan() == untouched.plan()
+        undone.apply(:count(percent))
+        untouched.apply(:count(percent))
+        expect undone.cage == untouched.cage
+      }
+    }
+  }
+}

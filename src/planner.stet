@@ -39,6 +39,32 @@ pub fn plan_week(
   Delivery { week, fish: shoal.fish, portions, status }
 }
 
+// Adds `count` weeks to a plan, of which the first is `first_week`.
+pub fn extended(
+  earlier: [Delivery],
+  shoal: Shoal,
+  feed: FeedTable,
+  first_week: Week,
+  count: Size,
+  status: Status,
+) -> List<Delivery> {
+  claim result.size == earlier.size + count and result[..earlier.size] == earlier
+  claim every at in earlier.size..result.size {
+    result[at].week == first_week + at - earlier.size
+      and result[at].status == status
+      and is_planned_right(result[at], result[..at], shoal, feed)
+  }
+
+  claim is_worked_out(result, earlier.size, shoal, feed)
+
+  var plan: List<Delivery> = earlier
+  for week in first_week..first_week + count {
+    plan.push(plan_week(plan, shoal, feed, week, status))
+  }
+
+  plan
+}
+
 fn sacks_for(needed_mg: Int, sack_kg: SackKg) -> Size {
   if needed_mg <= 0 { 0 } else { needed_mg.ceil_div(sack_kg * mg_per_kg) }
 }
@@ -102,7 +128,8 @@ pub spec fn is_planned_right(
 ) -> Bool {
   age = weeks.monday_of(delivery.week) - shoal.stocked_on.day_number()
   portions = delivery.portions
-  delivery.fish == shoal.fish
+  Int.min_value() <= age <= Int.max_value() - 7
+    and delivery.fish == shoal.fish
     and (every i in 0..portions.size {
       every j in 0..i { portions[i].pellet != portions[j].pellet }
     })
@@ -141,4 +168,29 @@ spec fn in_store(deliveries: [Delivery], pellet: Pellet) -> Int {
   before = in_store(deliveries[..deliveries.size - 1], pellet)
   portion = latest.portions.first_where(it => it.pellet == pellet) else return before
   max(0, before + portion.sacks * portion.sack_kg * 1_000_000 - portion.ration_mg)
+}
+
+// Each of these weeks, from the one at `start` on, is what `plan_week` makes of those before it.
+pub spec fn is_worked_out(plan: [Delivery], start: Int, shoal: Shoal, feed: FeedTable) -> Bool {
+  every at in max(start, 0)..plan.size {
+    plan_week(plan[..at], shoal, feed, plan[at].week, plan[at].status) returns _
+      and plan[at] == plan_week(plan[..at], shoal, feed, plan[at].week, plan[at].status)
+  }
+}
+
+// Two plans that begin alike go on alike, for as long as their weeks have the same statuses.
+pub proof fn plans_agree(
+  a: [Delivery],
+  b: [Delivery],
+  start: Int,
+  end: Int,
+  shoal: Shoal,
+  feed: FeedTable,
+) {
+  require 0 <= start <= end <= min(a.size, b.size) and a[..start] == b[..start]
+  require is_worked_out(a, start, shoal, feed) and is_worked_out(b, start, shoal, feed)
+  require every at in start..end { a[at].week == b[at].week and a[at].status == b[at].status }
+  claim a[..end] == b[..end]
+
+  if end > start { plans_agree(a, b, start, end - 1, shoal, feed) }
 }
