@@ -147,9 +147,25 @@ pub fn Cage.with_past_settled(self, feed: FeedTable, this_week: Week) -> Cage {
       and planner.is_planned_right(result.settled[i], result.settled[..i], @shoal(), feed)
   }
 
+  // So neither the cage's name nor a last boat that's still to come makes any difference to them.
+  claim result.settled == planner.extended(
+    @settled,
+    @shoal(),
+    feed,
+    @open_week(),
+    max(0, @weeks_over(this_week) - @settled.size),
+    :passed,
+  )
+
   count = max(0, @weeks_over(this_week) - @settled.size)
   settled = planner.extended(@settled, @shoal(), feed, @open_week(), count, :passed)
   Cage { ..self, settled }
+}
+
+// The latest week that's settled is marked or over, so none is closed without a reason.
+pub fn Cage.is_open_where_unmarked(self, this_week: Week) -> Bool {
+  latest = @settled.last() else return true
+  latest.status is :loaded(_) | :missed(_) or latest.week < this_week
 }
 
 pub fn Cage.with_report(self, report: Report, feed: FeedTable) -> Cage {
@@ -190,6 +206,13 @@ pub fn Cage.with_order(self, order: Order, feed: FeedTable, today: Date) -> Cage
     (every it in @settled { it.status is not :loaded(_) }) and may_order(order, feed, today)
   claim succeeds == (@is_running(today) and (is_renamed or may_start_afresh))
   claim if succeeds { result.order == order and result.loaded() == @loaded() }
+  claim if succeeds {
+    if is_renamed {
+      identical(result, Cage { ..self, order })
+    } else {
+      result.settled.is_empty() and result.first_week >= weeks.week_of(today)
+    }
+  }
 
   @check_running(today)
   if order.stocked_on == @order.stocked_on and order.fish == @order.fish {

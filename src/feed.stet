@@ -33,9 +33,21 @@ export mutation save(staff: Staff, edit db: State, now: Now, change: Edit<TableF
 
 // The weeks that are over were fed by the old table, so they're saved before it's replaced.
 fn settle_past_weeks(edit db: State, staff: Staff, this_week: Week) {
-  for id in db.cages.all().keys() {
+  ids = db.cages.all().keys()
+  for done, id in ids {
     invariant every any_id: Text {
       state.has_same_order_and_loads((old db).cages.row(any_id), db.cages.row(any_id))
+    }
+
+    invariant every i in 0..ids.size {
+      (old db).cage(ids[i]) is some(was)
+        and db.cage(ids[i]) is some(cage)
+        and if i < done {
+          was.with_past_settled(db.feed, this_week) returns _
+            and cage == was.with_past_settled(db.feed, this_week)
+        } else {
+          cage == was
+        }
     }
 
     found = access.cage_for_depot(db, staff, id)

@@ -121,7 +121,7 @@ pub fn undo(cage: Cage, week: Week, today: Date) -> Cage {
   }
 
   // What's still settled ends with a week that's marked or over, and no other mark is lost.
-  claim if succeeds { is_open_where_unmarked(result, today) }
+  claim if succeeds { result.is_open_where_unmarked(weeks.week_of(today)) }
   claim if succeeds {
     every reopened in cage.settled[result.settled.size..] {
       reopened.week == week or reopened.status is :passed
@@ -161,7 +161,7 @@ pub proof fn undo_reverses_mark(
   outcome: Outcome,
   signed: Mark,
 ) {
-  require is_open_where_unmarked(cage, today)
+  require cage.is_open_where_unmarked(weeks.week_of(today))
   require mark(cage, feed, today, week, outcome, signed) returns _
   require cage.plan(feed, weeks.week_of(today)) returns _
   claim if mark(cage, feed, today, week, outcome, signed) returns after_mark {
@@ -202,10 +202,4 @@ pub spec fn may_undo(cage: Cage, week: Week, today: Date) -> Bool {
   latest.week == week
     and latest.status is :loaded(_) | :missed(_)
     and today.day_number() <= weeks.monday_of(week) + 6
-}
-
-// The latest week that's settled is marked or over, so none is closed without a reason.
-pub spec fn is_open_where_unmarked(cage: Cage, today: Date) -> Bool {
-  latest = cage.settled.last() else return true
-  latest.status is :loaded(_) | :missed(_) or latest.week < weeks.week_of(today)
 }

@@ -72,6 +72,12 @@ export mutation correct(
   id: Text,
   change: Edit<Order>,
 ) -> Order {
+  claim if succeeds {
+    (old db).is_farmer_of(user.id, id)
+      and (old db).cage(id) is some(was)
+      and db.has_replaced(old db, id, was.with_order(result, old db.feed, weeks.today(now)))
+  }
+
   saved = access.cage_to_change(db, user, id)
   today = weeks.today(now)
   cage = saved.with_order(trimmed(change.over(saved.order)), db.feed, today)
@@ -87,6 +93,12 @@ export mutation set_last_boat(
   id: Text,
   change: Edit<Week>,
 ) -> Week {
+  claim if succeeds {
+    (old db).is_farmer_of(user.id, id)
+      and (old db).cage(id) is some(was)
+      and db.has_replaced(old db, id, was.with_last_week(result, weeks.today(now)))
+  }
+
   saved = access.cage_to_change(db, user, id)
   today = weeks.today(now)
   cage = saved.with_last_week(change.over(saved.last_week), today)

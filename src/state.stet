@@ -91,6 +91,32 @@ pub State is saved_state.Stored {
       tx.keeps_rule("loaded weeks change only when staff mark one or undo it", loaded_weeks_stay)
     proved require kept_loaded
 
+    this_week = weeks.week_of(weeks.today(tx.now))
+    past_stays = cages.all_changes(before.cages, (_, was, now) => {
+      past_weeks(was, before.feed, this_week) == past_weeks(now, feed, this_week)
+        or is_withdrawn(was, now, this_week)
+    })
+
+    kept_past = tx.keeps_rule("a week that's over never changes", past_stays)
+    proved require kept_past
+
+    // A week that isn't saved follows the feed table, even in a cage that this change didn't edit.
+    table_spares_past = feed == before.feed or cages.all().values().all(row => {
+      inside(row).past(before.feed, this_week) == inside(row).past(feed, this_week)
+    })
+
+    kept_table = tx.keeps_rule("a new feed table changes no week that's over", table_spares_past)
+    proved require kept_table
+
+    // Otherwise a new count would pass that week by. An older release could leave one closed, and
+    // such a cage can still be changed.
+    open_weeks_stay = cages.all_changes(before.cages, (_, was, now) => {
+      is_open_where_unmarked(now, this_week) or not is_open_where_unmarked(was, this_week)
+    })
+
+    kept_open = tx.keeps_rule("only a mark closes a week that isn't over", open_weeks_stay)
+    proved require kept_open
+
     one_order_each = cages.all_changes(before.cages, (id, _, now) => {
       row = now else return true
       others = cages.all_with_key(it => it.owner, row.owner).to_list()
@@ -137,6 +163,25 @@ fn has_same_order(was: Private<Cage>, now: Private<Cage>) -> Bool {
 
 fn loaded_weeks(stored: Private<Cage>?) -> List<Delivery> {
   if stored is some(row) { inside(row).loaded() } else { [] }
+}
+
+fn past_weeks(stored: Private<Cage>?, feed: FeedTable, this_week: Week) -> List<Delivery> {
+  if stored is some(row) { inside(row).past(feed, this_week) } else { [] }
+}
+
+fn is_open_where_unmarked(stored: Private<Cage>?, this_week: Week) -> Bool {
+  row = stored else return true
+  inside(row).is_open_where_unmarked(this_week)
+}
+
+// Whether an order that had no sacks was canceled, or started afresh with another date or count.
+fn is_withdrawn(was: Private<Cage>?, now: Private<Cage>?, this_week: Week) -> Bool {
+  old_row = was else return false
+  if not loaded_weeks(was).is_empty() { return false }
+  new_row = now else return true
+  (a, b) = (inside(old_row), inside(new_row))
+  (a.order.stocked_on != b.order.stocked_on or a.order.fish != b.order.fish)
+    and b.first_week >= this_week
 }
 
 // Whether one week was added to the end of those that are loaded, or taken off it.

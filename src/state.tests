@@ -22,13 +22,17 @@ fn loaded_once(cage: Cage) -> Cage {
 // Returns whether the rules let `user_id` make this edit, starting from a State in which Ann has
 // a cage that's had nothing, and one that's been loaded once.
 fn is_allowed(user_id: Str, role: Int = 0, make_edit: fn(edit State)) -> Bool {
+  broken_rule(user_id, role, Moment.epoch(), make_edit) is none
+}
+
+fn broken_rule(user_id: Str, role: Int, now: Moment, make_edit: fn(edit State)) -> Text? {
   var before = State {}
   before.cages.insert("1", Private("ann", cage_called("North")))
   before.cages.insert("loaded", Private("ann", loaded_once(cage_called("East"))))
-  var after = copy before, tx = saved_state.fake_tx(user_id, Moment.epoch(), role)
+  var after = copy before, tx = saved_state.fake_tx(user_id, now, role)
   make_edit(edit after)
   saved_state.run_rules(before, after, edit tx)
-  tx.broken_rule is none  // It's an Error, whose text() is the rule's message, or else its name.
+  tx.broken_rule.map(rule => Text(rule.text()))  // That's the rule's message, or else its name.
 }
 
 test "only staff can set someone else's name" {
@@ -94,4 +98,80 @@ test "loaded weeks change only when staff mark one or undo it" {
   rewritten = Cage { ..loaded_once(Cage { ..east, fish: 10 }), fish: east.fish }
   expect not may_save("sam", staff, each(copy rewritten, loaded_once(rewritten)))
   expect not is_allowed("ann", each(0, staff), current => current.cages.remove("loaded"))
+}
+
+// ## Two weeks on
+
+// The weeks of 1 and 8 March are over, and only East's first is saved.
+fn third_monday() -> Moment { day("2027-03-15").start_of_day() }
+
+fn settled(cage: Cage) -> Cage {
+  cage.with_past_settled(feed_table.typical(), weeks.week_of(day("2027-03-15")))
+}
+
+fn rule_against(id: Str, cage: Cage, now: Moment = third_monday()) -> Text? {
+  broken_rule("ann", 0, now, current => current.cages.put(id, Private("ann", cage)))
+}
+
+const past_rule = "a week that's over never changes"
+
+test "a new count has to come with the weeks that are over saved" {
+  (id, cage) = each(("1", cage_called("North")), ("loaded", loaded_once(cage_called("East"))))
+  expect rule_against(id, Cage { ..cage, fish: 10 }) == past_rule
+  expect rule_against(id, settled(Cage { ..cage, fish: 10 })) == past_rule
+  expect rule_against(id, Cage { ..settled(cage), fish: 10 }) is none
+}
+
+test "a week is over from midnight on the lake" {
+  (fewer, midnight) =
+    (Cage { ..cage_called("North"), fish: 10 }, day("2027-03-07").start_of_day() + 21h)
+  expect rule_against("1", fewer, now: midnight - 1ms) is none
+  expect rule_against("1", fewer, now: midnight) == past_rule
+}
+
+test "a week that's over isn't cut off, added, loaded or unloaded" {
+  (north, east) = (cage_called("North"), cage_called("East"))
+  expect rule_against("1", Cage { ..north, last_week: north.first_week + 1 }) is none
+  expect rule_against("1", Cage { ..north, last_week: north.first_week }) == past_rule
+  expect rule_against("2", cage_called("South")) == past_rule
+
+  late = each(loaded_once(loaded_once(east)), copy east)
+  expect broken_rule(
+    "sam",
+    Role.staff.rank(),
+    third_monday(),
+    current => current.cages.put("loaded", Private("ann", late)),
+  ) == past_rule
+}
+
+test "an order loses its past only by being canceled, or started afresh with a new date or count" {
+  north = cage_called("North")
+  afresh = Cage { ..north, first_week: north.first_week + 2 }
+  fewer = Order { ..north.order, fish: 10 }
+  expect broken_rule("ann", 0, third_monday(), current => current.cages.remove("1")) is none
+  expect rule_against("1", Cage { ..afresh, order: fewer, fish: 10 }) is none
+  expect rule_against("1", afresh) == past_rule
+  expect rule_against("1", Cage { ..north, order: fewer, fish: 10 }) == past_rule
+}
+
+test "a new feed table has to come with every cage's past saved" {
+  saved: List<Text> = each([], ["1"], ["loaded"], ["1", "loaded"])
+  broken = broken_rule("sam", Role.staff.rank(), third_monday(), current => {
+    for id in saved {
+      cage = inside(current.cages.get(id) else panic("it's there"))
+      current.cages.put(id, Private("ann", settled(cage)))
+    }
+
+    current.feed.sack_kg = 20
+  })
+
+  expect (broken else "none")
+    == if saved.size < 2 { "a new feed table changes no week that's over" } else { "none" }
+}
+
+test "only a mark closes a week that isn't over" {
+  closed = settled(cage_called("North"))
+  expect rule_against("1", closed) is none
+  expect rule_against("1", closed, now: third_monday() - 24h)
+    == "only a mark closes a week that isn't over"
 }
