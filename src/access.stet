@@ -38,6 +38,14 @@ pub fn cage_to_change(db: State, user: User, id: Str) -> Cage {
 
 // Oldest first.
 pub fn own_cages(db: State, user: User) -> List<Found> {
+  claim succeeds and has_no_repeats(result)
+  claim succeeds and every found in result { is_saved(db, found) and found.farmer_id == user.id }
+  claim succeeds and every id: Text {
+    if db.is_farmer_of(user.id, id) {
+      any found in result { found.id == id }
+    }
+  }
+
   db.cages.all_with_key(it => it.owner, user.id).keys().map(id => cage_to_read(db, user, id))
 }
 
@@ -55,11 +63,42 @@ pub fn cage_for_depot(db: State, staff: Staff, id: Str) -> Found {
 
 // Every cage whose last boat is in this week or later.
 pub fn cages_fed_from(db: State, staff: Staff, week: Week) -> List<Found> {
-  db.cages.all_by(it => it.last_week).from(week).keys().map(id => cage_for_depot(db, staff, id))
+  claim succeeds and has_no_repeats(result)
+  claim succeeds and every found in result { is_saved(db, found) and found.cage.last_week >= week }
+  claim succeeds and every id: Text {
+    if db.cage(id) is some(cage) and cage.last_week >= week {
+      any found in result { found.id == id }
+    }
+  }
+
+  // The index has each cage once, but the store's claims don't say so, and a Set's do.
+  ids = Set.of(ids_fed_from(db, week)).into_list()
+  ids.map(id => cage_for_depot(db, staff, id))
+}
+
+fn ids_fed_from(db: State, week: Week) -> List<Text> {
+  claim every id in result { db.cage(id) is some(cage) and cage.last_week >= week }
+  claim every id: Text {
+    if db.cage(id) is some(cage) and cage.last_week >= week { result.has(id) }
+  }
+
+  db.cages.all_by(it => it.last_week).from(week).keys()
 }
 
 // Whether the depot's lists leave this week out. Sacks that were loaded before the hold still
 // count.
 pub fn is_held_back(db: State, found: Found, delivery: Delivery) -> Bool {
   delivery.status is :planned and db.on_hold.has(found.farmer_id)
+}
+
+// ## What the claims mean
+
+pub spec fn is_saved(db: State, found: Found) -> Bool {
+  db.cage(found.id) == found.cage and db.is_farmer_of(found.farmer_id, found.id)
+}
+
+pub spec fn has_no_repeats(cages: [Found]) -> Bool {
+  every i in 0..cages.size {
+    every j in 0..i { cages[i].id != cages[j].id }
+  }
 }

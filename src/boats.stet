@@ -10,6 +10,7 @@ import ../share/weeks { Week }
 import ./access { Found }
 import ./account
 import ./cage { Cage }
+import ./cargo
 import ./loading
 import ./state { State }
 
@@ -43,12 +44,35 @@ pub data Boat {
 
 // The boat for the week that `day` is in, or else the next to go.
 export query boat(staff: Staff, db: State, now: Now, day: Date?) -> Boat {
+  claim succeeds == (2000 <= (day else weeks.today(now)).year < 3000)
+  claim if succeeds {
+    result.today == weeks.today(now)
+      and result.week
+        == if day is some(asked) { weeks.week_of(asked) } else { weeks.next_boat(result.today) }
+  }
+
+  claim if succeeds {
+    is_loading_list(result.lines, db, weeks.week_of(result.today), result.week)
+  }
+
   today = weeks.today(now)
   week = day.map(weeks.week_of) else weeks.next_boat(today)
   if not (2000 <= (day else today).year < 3000) { fail calls.not_found("There's no such boat.") }
 
   var result = Boat { week, today }
-  for found in access.cages_fed_from(db, staff, week - 1) {
+  cages = access.cages_fed_from(db, staff, week - 1)
+  for done, found in cages {
+    invariant result.week == week and result.today == today
+    invariant every it in result.lines { is_due(it, db, weeks.week_of(today), week) }
+    invariant result.lines.all_distinct(it => it.consignment.cage_id)
+    invariant every it in result.lines {
+      any i in 0..done { cages[i].id == it.consignment.cage_id }
+    }
+
+    invariant every i in 0..done {
+      is_listed_if_due(result.lines, db, cages[i].id, weeks.week_of(today), week)
+    }
+
     if found.cage.first_week > week { continue }
     plan = found.cage.plan(db.feed, weeks.week_of(today))
     is_late = plan.any(it => it.week == week - 1 and it.is_late(today))
@@ -66,6 +90,8 @@ export query boat(staff: Staff, db: State, now: Now, day: Date?) -> Boat {
 }
 
 fn line(db: State, found: Found, plan: [Delivery], at: Size, today: Date) -> Line {
+  claim result.delivery == plan[at] and result.consignment == consignment(found.id, plan[at])
+
   Line {
     consignment: consignment(found.id, plan[at]),
     delivery: plan[at],
@@ -149,6 +175,28 @@ fn check_as_seen(db: State, found: Found, seen: Seen<Consignment>, today: Date) 
 }
 
 // ## What the claims mean
+
+// Every cage that has sacks on the boat is listed, none is listed twice, and each line is right.
+pub spec fn is_loading_list(lines: [Line], db: State, this_week: Week, week: Week) -> Bool {
+  (every id: Text { is_listed_if_due(lines, db, id, this_week, week) })
+    and lines.all_distinct(it => it.consignment.cage_id)
+    and every it in lines { is_due(it, db, this_week, week) }
+}
+
+spec fn is_listed_if_due(lines: [Line], db: State, id: Str, this_week: Week, week: Week) -> Bool {
+  delivery = cargo.due(db, id, this_week, week) else return true
+  (every portion in delivery.portions { portion.sacks == 0 })
+    or any it in lines { it.consignment.cage_id == id }
+}
+
+// The line shows the cage's own week, and the sacks that the staff are told to load are that
+// week's.
+spec fn is_due(it: Line, db: State, this_week: Week, week: Week) -> Bool {
+  cargo.due(db, it.consignment.cage_id, this_week, week) == it.delivery
+    and it.consignment.week == week
+    and it.consignment.status == it.delivery.status
+    and it.consignment.sacks == totals.by_pellet([it.delivery])
+}
 
 spec fn is_as_seen(cage: Cage, feed: FeedTable, today: Date, seen: Consignment) -> Bool {
   delivery =

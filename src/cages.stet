@@ -8,6 +8,7 @@ import ../share/weeks
 import ./access { Found }
 import ./account
 import ./cage { Cage, Report }
+import ./roles { Role }
 import ./state { State }
 
 // `plan` has every week of the order, so it's never empty. `today` is the depot's.
@@ -29,10 +30,25 @@ pub data CageView {
 pub data Meal { pellet: Pellet, mg: Int }
 
 export query one(user: User, db: State, now: Now, id: Text) -> CageView {
+  claim succeeds
+    == (db.is_farmer_of(user.id, id)
+      or (db.cage(id) is not none and user.role >= Role.staff.rank()))
+  claim if succeeds {
+    result.id == id and shows_its_cage(result, db, weeks.today(now))
+  }
+
   shown(db, user, access.cage_to_read(db, user, id), weeks.today(now))
 }
 
 export query mine(user: User, db: State, now: Now) -> List<CageView> {
+  // It has each of the user's own cages once, and nobody else's, even if the user is staff.
+  claim succeeds and result.all_distinct(it => it.id)
+  claim succeeds and every id: Text {
+    db.is_farmer_of(user.id, id) == any it in result { it.id == id }
+  }
+
+  claim succeeds and every it in result { shows_its_cage(it, db, weeks.today(now)) }
+
   access.own_cages(db, user).map(found => shown(db, user, found, weeks.today(now)))
 }
 
@@ -57,4 +73,15 @@ fn meal_on(day: Date, cage: Cage, feed: FeedTable) -> Meal? {
   if age < 0 or cage.is_over(day) { return none }
   stage = feed.stage_at(age)
   Meal { pellet: stage.pellet, mg: cage.fish * stage.grams.units * 10 }
+}
+
+// ## What the claims mean
+
+spec fn shows_its_cage(sent: CageView, db: State, today: Date) -> Bool {
+  cage = db.cage(sent.id) else return false
+  sent.plan == cage.plan(db.feed, weeks.week_of(today))
+    and sent.order == cage.order
+    and sent.fish == cage.fish
+    and sent.reports == cage.reports
+    and sent.is_on_hold == db.is_on_hold(sent.id)
 }
