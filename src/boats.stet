@@ -198,6 +198,27 @@ spec fn is_due(it: Line, db: State, this_week: Week, week: Week) -> Bool {
     and it.consignment.sacks == totals.by_pellet([it.delivery])
 }
 
+// The page adds up a boat's lines like this, and so gets what `depot.forecast` gives for that week.
+pub proof fn list_adds_up(lines: [Line], db: State, this_week: Week, week: Week) {
+  require is_loading_list(lines, db, this_week, week)
+
+  spec deliveries = lines.map(it => it.delivery)
+
+  require totals.by_pellet(deliveries) returns _
+
+  claim cargo.are_totals_due(totals.by_pellet(deliveries), db, this_week, week)
+
+  spec ids = lines.map(it => it.consignment.cage_id)
+  prove every figure: cargo.Figure {
+    deliveries.sum(it => cargo.figure_of(it, figure))
+      == cargo.total_due(db, this_week, week, figure)
+  } by {
+    cargo.others_add_nothing(ids, db, this_week, week, figure)
+  }
+
+  cargo.whole_cargo_gives_totals(deliveries, db, this_week, week)
+}
+
 spec fn is_as_seen(cage: Cage, feed: FeedTable, today: Date, seen: Consignment) -> Bool {
   delivery =
     cage.plan(feed, weeks.week_of(today)).get(seen.week - cage.first_week) else return false

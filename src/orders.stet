@@ -16,6 +16,17 @@ const max_running_orders = 200
 // Returns the new cage's id.
 // allow(mass-assignment): an Order has only what the farmer enters.
 export mutation place(user: User, edit db: State, edit tx: Tx, now: Now, order: Order) -> Text {
+  claim if succeeds {
+    db.cages.differs_only_at(old db.cages, result)
+      and (old db).cage(result) is none
+      and db.is_farmer_of(user.id, result)
+      and db.cage(result) is some(placed)
+      and placed.order.stocked_on == order.stocked_on
+      and placed.fish == order.fish
+      and placed.settled.is_empty()
+      and placed.first_week >= weeks.week_of(weeks.today(now))
+  }
+
   today = weeks.today(now)
   cage = Cage(trimmed(order), db.feed, today)
   id = tx.new_id()
