@@ -19,7 +19,7 @@ test "a farmer joins, and reads the table that a new depot starts with" with sce
   })
 }
 
-fn change_table(staff: TestClient, change: fn(edit TableForm)) {
+pub fn change_table(staff: TestClient, change: fn(edit TableForm)) {
   saved = staff.send(Server.feed.to_edit())
   var typed = copy saved
   change(edit typed)

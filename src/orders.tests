@@ -103,7 +103,7 @@ fn correct_to(farmer: TestClient, id: Str, order: Order) {
   )
 }
 
-fn end_with(farmer: TestClient, id: Str, date: Str) {
+pub fn end_with(farmer: TestClient, id: Str, date: Str) {
   plan = farmer.send(Server.cages.one(id)).plan
   change = Edit.of(plan[plan.size - 1].week, weeks.week_of(day(date)))
   _ = farmer.send(Server.orders.set_last_boat(id, change))
