@@ -1,10 +1,17 @@
+import calls { Edit, Seen }
 import server/access_test { Customer }
-import server/scenarios { anonymous }
+import server/scenarios { TestClient, anonymous, wait }
 import server/two_worlds
+import ../share/order { Order }
 import ./account { joined, signed_in }
+import ./boats { load, seen_on }
+import ./feed { change_table }
 import ./main { play }
 import ./orders { order_for }
 import ./people { invited }
+import ./planner { day }
+import ./depot
+import ./counts
 
 // This fails if a user can see or change what's another's, or use what's only for staff. It finds
 // each export by itself.
@@ -45,6 +52,67 @@ test "a farmer can't tell that another has a cage" with scenarios {
     )
     _ = bo.send(Server.orders.place(order_for("North")))
   })
+}
+
+// Ann and Cy each have a cage that's been through a lot, and Cy's is then put on hold. Bo tries
+// their cages, and then does all that a farmer can with one of the same name.
+test "a farmer can't tell that others' cages have had losses, loads or a hold" with scenarios {
+  set_time_limit(10m)
+
+  // sign_in is left out, since it would be tried with Cy's own password, and so rightly say that
+  // she's disabled.
+  two_worlds.run(
+    play,
+    worlds => {
+      (ann, bo, (cy, cy_id), sam) = (joined("ann"), joined("bo"), invited("cy"), signed_in("admin"))
+      listing = worlds.secretly(owner: sam, outsiders: [copy bo, anonymous()], () => {
+        run_cages([copy ann, copy cy], sam)
+        sam.send(Server.people.set_disabled(cy_id, true))
+        sam.post_call(Server.depot.all_cages())
+      })
+
+      change_table(sam, typed => { typed.sack_kg = 20 })
+      _ = bo.post_call(Server.account.sign_in("cy@example.com", "a-wrong-one"))
+      for at in 0..2 { try_to_use(bo, listing.text_at("{at}.id")) }
+      his = bo.send(Server.orders.place(short_order()))
+      load(sam, his, "2027-03-15")
+      try_to_use(bo, his)
+    },
+    except: ["POST /_calls/account/sign_in"],
+  )
+}
+
+// Gives each farmer a cage that has had a loss, a recount, a load, a missed boat and an undo.
+fn run_cages(farmers: [TestClient], staff: TestClient) {
+  ids = farmers.map(farmer => farmer.send(Server.orders.place(short_order())))
+  for at, id in ids {
+    farmers[at].send(Server.counts.report_loss(id, 300))
+    load(staff, id, "2027-03-01")
+  }
+
+  wait(24h * 8)
+  for at, id in ids {
+    farmers[at].send(Server.counts.recount(id, Seen.of(19_700), 19_000))
+    staff.send(Server.boats.mark(seen_on(staff, id, "2027-03-08"), :missed))
+    load(staff, id, "2027-03-15")
+    staff.send(Server.boats.undo(seen_on(staff, id, "2027-03-15")))
+  }
+}
+
+// Its last boat is on 22 March. A longer plan would make the replies too large to compare.
+fn short_order() -> Order { order_for("North", "2026-09-14", fish: 20_000) }
+
+// Each of these has the arguments that would work on a cage like Ann's. Only the replies matter.
+fn try_to_use(farmer: TestClient, id: Str) {
+  (order, last_week) = (short_order(), weeks.week_of(day("2027-03-22")))
+  _ = [
+    farmer.post_call(Server.orders.preview(order.stocked_on, order.fish)),
+    farmer.post_call(Server.counts.recount(id, Seen.of(19_000), 18_000)),
+    farmer.post_call(Server.counts.report_loss(id, 19_001)),
+    farmer.post_call(Server.orders.cancel(id, Seen.of(order))),
+    farmer.post_call(Server.orders.set_last_boat(id, Edit.of(last_week, last_week - 1))),
+    farmer.post_call(Server.orders.correct(id, Edit.of(order, Order { ..order, beach: "Dunga" }))),
+  ]
 }
 
 // List what a lower role may use after `except`, so that a route that's added later is refused too.
