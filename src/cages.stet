@@ -49,6 +49,9 @@ export query mine(user: User, db: State, now: Now) -> List<CageView> {
 
   claim succeeds and every it in result { shows_its_cage(it, db, weeks.today(now)) }
 
+  // So what privacy.stet proves of `one` is true of these too.
+  claim succeeds and every it in result { it == one(user, db, now, it.id) }
+
   access.own_cages(db, user).map(found => shown(db, user, found, weeks.today(now)))
 }
 
