@@ -75,6 +75,12 @@ def check(log):
     first_boat = next(boat for boat in timed(staff, "depot/forecast")["boats"] if boat["cages"])
     assert [total["sacks"] for total in first_boat["sacks"]] == [84 * cages], first_boat
 
+    # A new feed table makes the store's rules look at every cage. Sacks of 50 kg halve the count.
+    table = staff.call("feed/to_edit")
+    timed(staff, "feed/save", change={"was": table, "now": table | {"sack_kg": 50}})
+    first_boat = next(boat for boat in staff.call("depot/forecast")["boats"] if boat["cages"])
+    assert [total["sacks"] for total in first_boat["sacks"]] == [42 * cages], first_boat
+
 
 with tempfile.TemporaryDirectory() as folder:
     log = f"{folder}/log"
