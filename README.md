@@ -12,17 +12,37 @@ Open http://127.0.0.1:8081, and sign in with those to be the depot. To be a farm
 A new depot has a typical tilapia feed table, so check it before farmers order. Admins give out roles on the People screen, and can demote or disable each other. Anyone can join as a farmer, unless share/joining.stet says otherwise.
 
 ## What's proved, and what's only tested
-`stet prove --thorough` proves these:
-- Every week of a cage's plan that's still to be loaded gets the fewest whole sacks that cover its ration, after leftovers of the same pellet size. Its ration is the latest count times each day's row of the feed table. Turning dates into weeks and ages, and taking a loss off the count, are only tested.
+`stet prove --thorough` proves what follows. The proofs are about calls that return, so they don't rule out a panic, and they take the store's word for how its tables work.
+
+**Sacks**
+- Every week of a cage's plan that's still to be loaded gets the fewest whole sacks that cover its ration, after leftovers of the same pellet size. Its ration is the latest count times each day's row of the feed table, for the fish's age in days since stocking. Weeks run from Monday to Sunday, by East Africa Time.
 - No week is planned with sacks for an empty cage, or with a sack that wouldn't be opened that week.
+
+**What stays as it was.** The store also checks these on every save. They're about changes, so they say nothing of what an older release saved.
 - No mutation changes a loaded week, except that staff can mark one more, or undo the latest. So a new count or a new feed table never does.
-- Marking a week loaded records its planned sacks, and a week that's already marked can't be marked again. That staff are stopped if the sacks have changed since they saw them is only tested.
+- No mutation changes a week that's over, unless an order that has had no sacks is canceled or started afresh. Nor does the passing of time, as long as the server's clock isn't set back.
+- No mutation leaves a week closed before it's over, unless that week or a later one is marked.
 - Only its farmer changes a cage's order or count, and only staff change the feed table or put orders on hold.
-- The function that opens a saved cage for a user does so just for its farmer and for staff. The compiler checks that the only other ways in are one that takes a member of staff, and the store's rules. That no reply gives a cage away is only tested, by comparing what a farmer is sent with and without another's cage.
 
-That a cage has one order at a time is checked on every save.
+**Marks and counts**
+- A week is marked just when it's the cage's first with sacks still to load, it's the right day for that boat, the order isn't on hold, and the sacks are those that the staff saw. What's saved as loaded is those sacks, and no week is marked twice.
+- A mark is undone just when it's the cage's latest, its week isn't over, and it's the one that the staff saw.
+- Marking a week and undoing it the same day, with nothing in between, leaves the cage as it was, apart from saving the weeks that are over. That leaves out a cage in which an older release's undo left this week closed, until the week is over.
+- A loss or a recount is taken just when it's from the farmer of a running order that has had under 2,000 reports, and leaves from no fish to the number ordered for. A recount also has to name the count that it replaces. The count then changes as reported, and no other cage changes.
+- The functions that make an order, correct it and move its last boat accept just the dates and counts that NOTES.md allows. The rest of what those mutations test, such as the name, a stale form and the limit of 200 orders, is only tested. So is that a good feed table or cancellation is accepted.
 
-The rest is only tested, by `stet test --thorough --scripts`: the totals, which boats can be marked when, that past weeks stay as they were, and everything on the page. The tests compare the sacks with a farmer who feeds day by day, and try races, stale screens, lost replies and crashes.
+**Lists and totals**
+- A boat's list has every cage with sacks on that boat just once, and each line has the same week of the same plan as its farmer is shown. A hold leaves out the sacks that aren't loaded.
+- For each pellet size, a week's total of sacks, loaded sacks and kilograms is the sum over every cage's plan, and adding up that boat's list gives the same.
+- The counts of cages on those screens, the names and buttons on a line, the depot's list of cages, and that disabling an account is what puts it on hold, are only tested.
+
+**Privacy**
+- A cage is shown just to its farmer and to staff, and a farmer's list has all their own cages and no others. The compiler checks that the only other ways into a saved cage are one that takes a member of staff, and the store's rules.
+- Another farmer's cage or hold makes no difference to the reply or the refusal when a farmer opens a cage, previews an order, reports a loss, recounts or cancels. For placing or changing an order, the order of their list, and every other call, that's only tested. The tests compare what a farmer is sent with and without other cages, both new ones and ones that have had losses, loads and a hold. Nothing checks how long a reply takes.
+
+That a cage has one order at a time isn't proved, but is checked on every save.
+
+The rest is only tested, by `stet test --thorough --scripts`. That includes accounts, "Feed today", and everything on the page. The tests compare the sacks with a farmer who feeds day by day, play seasons of any steps through the real server, and try races, stale screens, lost replies and crashes.
 
 ## Finding your way
 | Where | What |
@@ -31,6 +51,7 @@ The rest is only tested, by `stet test --thorough --scripts`: the totals, which 
 | src/planner, cage, loading | The sums and the decisions, as plain functions with their claims |
 | src/state, access | What's saved and the rules for changing it, and who may see it |
 | src/orders, counts, cages, boats, depot, feed | What the page calls |
+| src/cargo, privacy | Only for proofs: what each boat should carry, and that no farmer learns of another's cage |
 | site/src/ | The screens, starting from app.stet |
 
 The page uses Stet's look, data tables, dialogs, tabs, toasts, avatars and icons. The chart is drawn by hand, since there's no part for one. The feed table is edited in an ordinary form and not in data_table's grid, because its rows are added, removed and saved together.

@@ -176,6 +176,7 @@ pub fn Cage.with_report(self, report: Report, feed: FeedTable) -> Cage {
   claim if succeeds {
     spec settled = @with_past_settled(feed, weeks.week_of(report.on)).settled
     identical(result, Cage { ..self, settled, fish: report.fish, reports: result.reports })
+      and result.reports == @reports + [report]
   }
 
   // A new count leaves every loaded week as it was, and every week that's still open follows it.
