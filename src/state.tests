@@ -1,6 +1,7 @@
 // These tests break each rule in `State.rules` on purpose. The mutations never do, so nothing else
 // would notice if a rule were weakened or removed.
 
+import tasks
 import ../share/delivery { Mark }
 import ../share/order { Order }
 import ./loading
@@ -174,4 +175,35 @@ test "only a mark closes a week that isn't over" {
   expect rule_against("1", closed) is none
   expect rule_against("1", closed, now: third_monday() - 24h)
     == "only a mark closes a week that isn't over"
+}
+
+// ## A farmer with a long history
+
+// A farmer can have 200 orders running, and so 10,000 in a year if each has only one boat.
+fn year_of_orders() -> State {
+  var db = State {}
+  for number in 0..10_000 {
+    cage = cage_called("Cage {number}")
+    week = cage.first_week + number / 200
+    db.cages.insert("{number}", Private("ann", Cage { ..cage, first_week: week, last_week: week }))
+  }
+
+  db
+}
+
+test "a new feed table is checked within the server's time limit, after a year of orders" {
+  set_time_limit(2m)
+  (before, today) = (year_of_orders(), day("2028-03-06"))
+  var after = copy before
+  for id in before.cages.all().keys() {
+    cage = inside(before.cages.get(id) else panic("it's there"))
+    after.cages.put(id, Private("ann", cage.with_past_settled(before.feed, weeks.week_of(today))))
+  }
+
+  after.feed.sack_kg = 20
+  expect tasks.isolated(limits: tasks.Limits { cpu: :total(10s) }, () => {
+    var tx = saved_state.fake_tx("sam", today.start_of_day(), Role.staff.rank())
+    saved_state.run_rules(before, after, edit tx)
+    tx.broken_rule is none
+  })
 }
