@@ -1,10 +1,14 @@
 // These tests break each rule in `State.rules` on purpose. The mutations never do, so nothing else
 // would notice if a rule were weakened or removed.
 
+import calls { Edit, Seen }
 import tasks
+import server/backend
 import ../share/delivery { Mark }
 import ../share/order { Order }
+import ./counts
 import ./loading
+import ./orders
 import ./planner { day }
 
 fn cage_called(name: Str) -> Cage {
@@ -203,6 +207,48 @@ test "a new feed table is checked within the server's time limit, after a year o
   after.feed.sack_kg = 20
   expect tasks.isolated(limits: tasks.Limits { cpu: :total(10s) }, () => {
     var tx = saved_state.fake_tx("sam", today.start_of_day(), Role.staff.rank())
+    saved_state.run_rules(before, after, edit tx)
+    tx.broken_rule is none
+  })
+}
+
+type Change = reorder | rename | move_last_boat | report_loss | settle_all | recount_all
+
+// Ann's latest order is "9999", which has only that day's boat.
+fn make_change(edit db: State, edit tx: saved_state.Tx, change: Change) {
+  (ann, now, today) = (backend.fake_user("ann"), tx.now, weeks.today(tx.now))
+  latest = inside(db.cages.get("9999") else panic("it's there"))
+  match change {
+    :reorder => {
+      orders.cancel(ann, edit db, "9999", Seen.of(latest.order))
+      _ = orders.place(ann, edit db, edit tx, now, Order { ..latest.order, stocked_on: today })
+    }
+    :rename => {
+      renamed = Order { ..latest.order, name: "Reef" }
+      _ = orders.correct(ann, edit db, now, "9999", Edit.of(latest.order, renamed))
+    }
+    :move_last_boat => {
+      later = Edit.of(latest.last_week, latest.last_week + 1)
+      _ = orders.set_last_boat(ann, edit db, now, "9999", later)
+    }
+    :report_loss => counts.report_loss(ann, edit db, now, "9999", 1)
+    :settle_all | :recount_all => for id in db.cages.all().keys() {
+      saved = inside(db.cages.get(id) else panic("it's there"))
+      var cage = saved.with_past_settled(db.feed, weeks.week_of(today))
+      if change is :recount_all { cage.fish -= 1 }
+      db.cages.put(id, Private("ann", cage))
+    }
+  }
+}
+
+// Everyone's saves wait for a change, so it may read a farmer's orders a few times, but not once
+// for each of them. A test counts CPU time in steps, so it's the same on any machine.
+test "a change to one of 10,000 orders, or to them all, is made and checked in two seconds" {
+  set_time_limit(2m)
+  (before, change) = (year_of_orders(), each(Change.all))
+  expect tasks.isolated(limits: tasks.Limits { cpu: :total(2s) }, () => {
+    var after = copy before, tx = saved_state.fake_tx("ann", day("2028-02-07").start_of_day())
+    make_change(edit after, edit tx, change)
     saved_state.run_rules(before, after, edit tx)
     tx.broken_rule is none
   })
