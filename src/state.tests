@@ -83,6 +83,28 @@ test "a cage has one order at a time" {
   expect is_allowed("bo", current => current.cages.put("2", Private("bo", north)))
 }
 
+test "an order isn't renamed or moved into another's weeks" {
+  (north, week) = (cage_called("North"), cage_called("North").last_week)
+  (from, to) = each(
+    (cage_called("South"), copy north),
+    (
+      Cage { ..north, first_week: week + 1, last_week: week + 9 },
+      Cage { ..north, first_week: week, last_week: week + 9 },
+    ),
+    (
+      Cage { ..north, first_week: week - 40, last_week: week - 30 },
+      Cage { ..north, first_week: week - 40, last_week: week - 27 },
+    ),
+  )
+  var before = State {}
+  before.cages.insert("1", Private("ann", north))
+  before.cages.insert("2", Private("ann", from))
+  var after = copy before, tx = saved_state.fake_tx("ann", Moment.epoch())
+  after.cages.put("2", Private("ann", to))
+  saved_state.run_rules(before, after, edit tx)
+  expect tx.broken_rule?.text() == "a cage has one order at a time"
+}
+
 fn may_save(user_id: Str, role: Int, cage: Cage) -> Bool {
   is_allowed(user_id, role, current => current.cages.put("loaded", Private("ann", cage)))
 }
