@@ -40,6 +40,20 @@ test "a loss doesn't put back feed that was eaten in a week with no sacks" {
   })
 }
 
+test "a loss on Sunday doesn't put back the feed that was eaten since Monday" {
+  play(() => {
+    ann = joined("ann")
+    id = ann.send(Server.orders.place(order_for("North")))
+    load(signed_in("admin"), id, "2027-03-01")
+    wait(24h * 13)
+    ann.send(Server.counts.report_loss(id, 3_000))
+
+    // Of 14.5 kg, they've eaten 9 in six days, and eat 0.6 today. Next week they need 8.4.
+    expect ann.send(Server.cages.one(id)).plan[2].portions[0].carried_mg == 4_900_000
+    expect sacks_of(ann, id, 3) == [1, 0, 1]
+  })
+}
+
 test "staff who saw the sacks before a loss are stopped, unless the sacks are the same" {
   play(() => {
     (ann, sam) = (joined("ann"), signed_in("admin"))

@@ -46,6 +46,22 @@ test "a new table changes neither a loaded week nor one that's over" with scenar
   })
 }
 
+test "a new table on Sunday doesn't put back the feed that was eaten since Monday" with scenarios {
+  play(() => {
+    (ann, sam) = (joined("ann"), signed_in("admin"))
+    id = ann.send(Server.orders.place(order_for("North")))
+    load(sam, id, "2027-03-01")
+    wait(24h * 13)
+    change_table(sam, typed => {
+      for edit stage in typed.stages { stage.grams = 0.20 }
+    })
+
+    // Of 14.5 kg, they've eaten 9 in six days, and eat 1 today. Next week they need 7.
+    expect ann.send(Server.cages.one(id)).plan[2].portions[0].carried_mg == 4_500_000
+    expect sacks_of(ann, id, 3) == [1, 0, 1]
+  })
+}
+
 test "staff can't mark sacks of a weight that they didn't see" with scenarios {
   play(() => {
     (id, sam) = (big_cage(joined("ann")), signed_in("admin"))
