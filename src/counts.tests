@@ -1,9 +1,11 @@
 import tasks
 import test_tabs { css }
-import server/scenarios { becomes_true, wait }
+import server/scenarios { TestClient, becomes_true, wait }
+import ../share/feed_table { Pellet, DailyRation }
 import ./account { joined, signed_in }
 import ./boats { big_cage, load, seen_on }
 import ./cages { figures, table_row }
+import ./feed { change_table }
 import ./main { play }
 import ./orders { order_for, sacks_of }
 
@@ -133,6 +135,81 @@ test "only its farmer reports on a cage, and only until its order is over" {
     expect signed_in("admin").send(report) fails e and e.kind is :forbidden
     wait(24h * 7)
     expect ann.send(report) fails e and e.message.contains("has finished")
+  })
+}
+
+// ## Against a farmer's shed
+
+type Days = Int where 0 <= it <= 3
+type Percent = Int where 0 <= it <= 100
+type Few = Int where 1 <= it <= 3
+
+// A new table has one pellet size, and a ration in tenths of a gram.
+type Change = lose(Percent) | recount(Percent) | new_table(size: Few, tenths: Few)
+type Changes = List<(Days, Change)> where it.size <= 7
+
+// `shed` is the milligrams of each pellet size. It's overdrawn until the week's sacks are marked.
+type Farm { farmer: TestClient, staff: TestClient, id: Text, shed: Map<Int, Int> = Map() }
+
+fn Farm.apply(self, change: Change) {
+  cage = @farmer.send(Server.cages.one(@id))
+  match change {
+    :lose(percent) => if cage.fish > 0 {
+      @farmer.send(Server.counts.report_loss(@id, max(1, cage.fish * percent / 100)))
+    }
+    :recount(percent) =>
+      @farmer.send(Server.counts.recount(@id, Seen.of(cage.fish), cage.order.fish * percent / 100))
+    :new_table(size, tenths) => change_table(@staff, typed => {
+      for edit stage in typed.stages {
+        stage.pellet = Pellet.units(size * 10)
+        stage.grams = DailyRation.units(tenths * 10)
+      }
+    })
+  }
+}
+
+// The farmer feeds what "Feed today" says. A marked week no longer follows the count, so the staff
+// leave their marking until Sunday night.
+fn Farm.end_day(edit self) {
+  cage = @farmer.send(Server.cages.one(@id))
+  meal = cage.todays_meal else panic("the order is running")
+  @shed.get_or_insert(meal.pellet.units, 0) -= meal.mg
+  at = weeks.week_of(cage.today) - cage.plan[0].week
+  is_sunday = time.days_between(weeks.boat_day(cage.plan[at].week), cage.today) == 6
+  if is_sunday {
+    if cage.plan[at].sacks() > 0 { load(@staff, @id, "{cage.today}") }
+    for portion in cage.plan[at].portions {
+      @shed.get_or_insert(portion.pellet.units, 0) += portion.sacks * portion.sack_kg * 1_000_000
+    }
+
+    for _, edit left_mg in @shed {
+      // Only a cage that has been emptied gets no sacks for its last days.
+      expect left_mg >= 0 or cage.fish == 0
+      left_mg = max(0, left_mg)
+    }
+
+    for portion in cage.plan[at + 1].portions {
+      expect portion.carried_mg == (@shed.get(portion.pellet.units) else 0)
+    }
+  }
+
+  wait(24h)
+}
+
+test "whatever changes on whatever day, what's carried over is what's in the shed" (
+  changes: Changes,
+) {
+  set_time_limit(3m)
+  play(() => {
+    farmer = joined("ann")
+    id = farmer.send(Server.orders.place(order_for("North")))
+    var farm = Farm { farmer, staff: signed_in("admin"), id }
+    for (days, change) in changes {
+      for _ in 0..days { farm.end_day() }
+      farm.apply(change)
+    }
+
+    for _ in 0..7 { farm.end_day() }
   })
 }
 
