@@ -20,6 +20,7 @@ The brief doesn't settle these. Each says what the app does until the owner deci
 - Each week gets the fewest whole sacks that cover its ration, after leftovers of the same pellet size.
 - Leftovers of one pellet size never count toward another.
 - A new fish count changes only weeks that aren't loaded yet. So does a new feed table.
+- Neither puts back feed that's been eaten. Each applies from the day that it's entered, and the earlier days of that week keep what "Feed today" gave them.
 - No cage is loaded twice for one week, and what's marked loaded is what the staff saw on their screen.
 - Marking a week and undoing that leaves the cage as it was.
 - A cage has one order at a time.
@@ -27,13 +28,14 @@ The brief doesn't settle these. Each says what the app does until the owner deci
 
 ## Other rules
 - The ration is worked out day by day, so a week in which the fish move up a size gets sacks of both sizes.
+- A cage with no fish gets no sacks, even for the days of that week before they died.
 - An order starts with the boat of its stocking week. If that has gone, it starts with the next one, and the fish are fed for their real age. An order placed on a Monday makes that day's boat.
 - A stocking date can be up to 26 weeks ahead. It can be in the past as long as the feed table still covers the fish.
 - A cage is known by its name, whatever the capitals. The name can be used again for an order that starts after the earlier one's last boat.
 - Staff can mark the next boat's sacks loaded, and a boat that has gone until its week is over. A cage's weeks are marked in order, since each one's leftovers decide the next.
 - A week that staff mark as missed, or that ends without being loaded, gets no sacks. The fish are taken to have eaten the leftovers, and the missing feed isn't sent later.
 - Marking the next boat also closes the week before it, if that needed no sacks, since the boat counts on its leftovers. A new count or feed table then leaves that week alone too.
-- Staff can undo the latest mark on a cage until that week is over. The week is then worked out afresh, and so is one that the mark closed, unless that's over by then.
+- Staff can undo the latest mark on a cage until that week is over. The week then follows the counts and feed tables since, and so does one that the mark closed, unless that's over by then.
 - A week that's over never changes, unless an order that has had no sacks is canceled or started afresh.
 - A cage's "Feed today" follows the latest count and feed table, even in a week that's loaded.
 - A loss is taken off the count. A recount replaces the count, and is how a mistaken loss is put right.

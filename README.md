@@ -15,7 +15,7 @@ A new depot has a typical tilapia feed table, so check it before farmers order. 
 `stet prove --thorough` proves what follows. The proofs are about calls that return, so they don't rule out a panic, and they take the store's word for how its tables work.
 
 **Sacks**
-- Every week of a cage's plan that's still to be loaded gets the fewest whole sacks that cover its ration, after leftovers of the same pellet size. Its ration is the latest count times each day's row of the feed table, for the fish's age in days since stocking. Weeks run from Monday to Sunday, by East Africa Time.
+- Every week of a cage's plan that's still to be loaded gets the fewest whole sacks that cover its ration, after leftovers of the same pellet size. Its ration is the latest count times each day's row of the feed table, for the fish's age in days since stocking, apart from days that were saved as already eaten. An empty cage's ration stops at its leftovers. Weeks run from Monday to Sunday, by East Africa Time.
 - No week is planned with sacks for an empty cage, or with a sack that wouldn't be opened that week.
 
 **What stays as it was.** The store also checks these on every save. They're about changes, so they say nothing of what an older release saved.
@@ -42,7 +42,7 @@ A new depot has a typical tilapia feed table, so check it before farmers order. 
 
 That a cage has one order at a time isn't proved, but is checked on every save.
 
-The rest is only tested, by `stet test --thorough --scripts`. That includes accounts, "Feed today", and everything on the page. The tests compare the sacks with a farmer who feeds day by day, play seasons of any steps through the real server, and try races, stale screens, lost replies and crashes.
+The rest is only tested, by `stet test --thorough --scripts`. That includes accounts, "Feed today", and everything on the page. The tests compare the sacks and the leftovers with a farmer who feeds day by day, play seasons of any steps through the real server, and try races, stale screens, lost replies and crashes.
 
 ## Finding your way
 | Where | What |

@@ -8,7 +8,7 @@ import ../share/delivery { Delivery, Status }
 import ../share/feed_table { FeedTable }
 import ../share/order { Order }
 import ../share/weeks { Week }
-import ./planner { FishCount, Shoal }
+import ./planner { Feeding, FishCount, Shoal }
 
 pub type ReportKind = loss | recount
 
@@ -20,6 +20,7 @@ pub ReportKind is Json
 pub Report is Json
 
 // `settled` has the first weeks of the order, up to the latest that's been marked or has passed.
+// `eaten` has the days before the latest count or feed table, in the week in which that came.
 pub data Cage {
   order: Order,
   fish: FishCount,
@@ -27,6 +28,7 @@ pub data Cage {
   last_week: Week,
   settled: List<Delivery> = [],
   reports: List<Report> = [],
+  eaten: List<Feeding> = [],
 }
   where fish <= order.fish
     and first_week <= last_week
@@ -40,7 +42,9 @@ const max_reports = 2_000
 
 pub fn Cage.new(order: Order, feed: FeedTable, today: Date) -> Cage {
   claim succeeds == may_order(order, feed, today)
-  claim if succeeds { result.order == order and result.settled.is_empty() }
+  claim if succeeds {
+    result.order == order and result.settled.is_empty() and result.eaten.is_empty()
+  }
 
   // It runs from the first boat that it can make, to the one for the feed table's last day.
   claim if succeeds {
@@ -68,9 +72,9 @@ pub fn Cage.new(order: Order, feed: FeedTable, today: Date) -> Cage {
 
 pub fn Cage.shoal(self) -> Shoal {
   // The plan's claims use this too. It has the latest count, and not the one that was ordered for.
-  claim result.stocked_on == @order.stocked_on and result.fish == @fish
+  claim result.stocked_on == @order.stocked_on and result.fish == @fish and result.eaten == @eaten
 
-  Shoal { stocked_on: @order.stocked_on, fish: @fish }
+  Shoal { stocked_on: @order.stocked_on, fish: @fish, eaten: @eaten }
 }
 
 // The first week that isn't settled.
@@ -136,8 +140,7 @@ pub fn Cage.check_running(self, today: Date) {
   }
 }
 
-// Saves the weeks that are over as they stand. This comes before any change to what a plan is made
-// from, which would otherwise rewrite what the fish have already eaten.
+// Saves the weeks that are over as they stand.
 pub fn Cage.with_past_settled(self, feed: FeedTable, this_week: Week) -> Cage {
   claim identical(result, Cage { ..self, settled: result.settled })
   claim result.open_week() == max(@open_week(), min(this_week, @last_week + 1))
@@ -162,6 +165,30 @@ pub fn Cage.with_past_settled(self, feed: FeedTable, this_week: Week) -> Cage {
   Cage { ..self, settled }
 }
 
+// What the fish were fed on each day of this week before today, if the order has this week.
+pub fn Cage.eaten_this_week(self, feed: FeedTable, today: Date) -> List<Feeding> {
+  this_week = weeks.week_of(today)
+  if @place_of(this_week) is none { return [] }
+  first_age = max(0, weeks.age_on_boat_day(@order.stocked_on, this_week))
+  days = max(0, time.days_between(@order.stocked_on, today) - first_age)
+  shoal = @shoal()
+  List.filled_by(days, day => shoal.feeding(feed, first_age + day))
+}
+
+// This comes before a new count or feed table, which would otherwise put back feed that's been
+// eaten.
+pub fn Cage.with_eaten_saved(self, feed: FeedTable, today: Date) -> Cage {
+  claim identical(result, Cage { ..self, settled: result.settled, eaten: result.eaten })
+  claim result.settled == @with_past_settled(feed, weeks.week_of(today)).settled
+  claim result.eaten == @eaten_this_week(feed, today)
+
+  // No table can now change the weeks that are over.
+  claim result.loaded() == @loaded()
+  claim result.settled.size >= result.weeks_over(weeks.week_of(today))
+
+  Cage { ..@with_past_settled(feed, weeks.week_of(today)), eaten: @eaten_this_week(feed, today) }
+}
+
 // The latest week that's settled is marked or over, so none is closed without a reason.
 pub fn Cage.is_open_where_unmarked(self, this_week: Week) -> Bool {
   latest = @settled.last() else return true
@@ -175,7 +202,8 @@ pub fn Cage.with_report(self, report: Report, feed: FeedTable) -> Cage {
 
   claim if succeeds {
     spec settled = @with_past_settled(feed, weeks.week_of(report.on)).settled
-    identical(result, Cage { ..self, settled, fish: report.fish, reports: result.reports })
+    spec eaten = @eaten_this_week(feed, report.on)
+    identical(result, Cage { ..self, settled, eaten, fish: report.fish, reports: result.reports })
       and result.reports == @reports + [report]
   }
 
@@ -192,7 +220,7 @@ pub fn Cage.with_report(self, report: Report, feed: FeedTable) -> Cage {
     fail calls.invalid("This order can't take any more reports. End it, and place a new one.")
   }
 
-  var cage = @with_past_settled(feed, weeks.week_of(report.on))
+  var cage = @with_eaten_saved(feed, report.on)
   cage.fish = report.fish
   cage.reports.push(report)
   cage

@@ -56,6 +56,24 @@ test "a loss on Sunday doesn't put back the feed that was eaten since Monday" {
   })
 }
 
+test "a cage that's emptied in midweek gets no sacks, and its leftovers stay eaten" {
+  play(() => {
+    (ann, sam) = (joined("ann"), signed_in("admin"))
+    id = big_cage(ann)
+    load(sam, id, "2027-03-01")
+    wait(24h * 10)
+    ann.send(Server.counts.report_loss(id, 20_000))
+
+    // They had 8 kg, and wanted 18 from Monday to Wednesday.
+    expect sacks_of(ann, id, 3) == [2, 0, 0]
+    expect ann.send(Server.cages.one(id)).plan[2].portions[0].carried_mg == 0
+
+    // If that was a slip, putting it right the same day leaves the plan as it was.
+    ann.send(Server.counts.recount(id, Seen.of(0), 20_000))
+    expect sacks_of(ann, id, 4) == [2, 2, 3, 4]
+  })
+}
+
 test "staff who saw the sacks before a loss are stopped, unless the sacks are the same" {
   play(() => {
     (ann, sam) = (joined("ann"), signed_in("admin"))

@@ -4,7 +4,7 @@ import time { Date }
 import server/backend { Now, Staff, User }
 import server/private_rows { Private }
 import ../share/feed_table { FeedTable, SackKg, Stage }
-import ../share/weeks { Week }
+import ../share/weeks
 import ./access
 import ./state { State }
 
@@ -26,13 +26,25 @@ export query to_edit(_staff: Staff, db: State) -> TableForm { TableForm(db.feed)
 export mutation save(staff: Staff, edit db: State, now: Now, change: Edit<TableForm>) -> TableForm {
   feed = checked(change.over(TableForm(db.feed)))
 
-  settle_past_weeks(edit db, staff, weeks.week_of(weeks.today(now)))
+  save_what_was_eaten(edit db, staff, weeks.today(now))
   db.feed = feed
   TableForm(db.feed)
 }
 
-// The weeks that are over were fed by the old table, so they're saved before it's replaced.
-fn settle_past_weeks(edit db: State, staff: Staff, this_week: Week) {
+// The days that are gone were fed by the old table, so they're saved before it's replaced.
+fn save_what_was_eaten(edit db: State, staff: Staff, today: Date) {
+  claim identical(db, State { ..old db, cages: db.cages })
+  claim every id: Text {
+    state.has_same_order_and_loads((old db).cages.row(id), db.cages.row(id))
+  }
+
+  claim every id: Text {
+    if (old db).cage(id) is some(was) {
+      was.with_eaten_saved(db.feed, today) returns _
+        and db.cage(id) == was.with_eaten_saved(db.feed, today)
+    }
+  }
+
   ids = db.cages.all().keys()
   for done, id in ids {
     invariant every any_id: Text {
@@ -43,18 +55,16 @@ fn settle_past_weeks(edit db: State, staff: Staff, this_week: Week) {
       (old db).cage(ids[i]) is some(was)
         and db.cage(ids[i]) is some(cage)
         and if i < done {
-          was.with_past_settled(db.feed, this_week) returns _
-            and cage == was.with_past_settled(db.feed, this_week)
+          was.with_eaten_saved(db.feed, today) returns _
+            and cage == was.with_eaten_saved(db.feed, today)
         } else {
           cage == was
         }
     }
 
     found = access.cage_for_depot(db, staff, id)
-    cage = found.cage.with_past_settled(db.feed, this_week)
-    if cage.open_week() > found.cage.open_week() {
-      db.cages.put(id, Private(found.farmer_id, cage))
-    }
+    cage = found.cage.with_eaten_saved(db.feed, today)
+    if cage != found.cage { db.cages.put(id, Private(found.farmer_id, cage)) }
   }
 }
 

@@ -46,7 +46,7 @@ fn Season.apply(edit self, step: Step) {
       @cage = @cage.with_report(Report { on: @today, kind: :recount, was: @cage.fish, fish }, @feed)
     }
     :resize_sacks(sack_kg) => {
-      @cage = @cage.with_past_settled(@feed, weeks.week_of(@today))
+      @cage = @cage.with_eaten_saved(@feed, @today)
       @feed.sack_kg = sack_kg
     }
     :load(which) | :miss(which) => {

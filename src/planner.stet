@@ -6,8 +6,25 @@ import ../share/weeks { Week }
 
 pub type FishCount = Int where 0 <= it <= 1_000_000, "Enter a number of fish, up to 1,000,000."
 
-// The fish in a cage.
-pub data Shoal { stocked_on: Date, fish: FishCount }
+// What a whole cage is fed on one day. `age` is the fish's, in days since stocking.
+pub data Feeding { age: Int, pellet: Pellet, mg: Size }
+
+// The fish in a cage. `eaten` has the days that were fed before the latest count or feed table.
+pub data Shoal { stocked_on: Date, fish: FishCount, eaten: List<Feeding> = [] }
+
+pub fn Shoal.feeding(self, feed: FeedTable, age: Int) -> Feeding {
+  claim result.age == age
+  claim if every it in @eaten { it.age != age } {
+    result.pellet == feed.stage_at(age).pellet
+      and result.mg * 100 == @fish * feed.stage_at(age).grams.units * 1_000
+  } else {
+    @eaten.has(result)
+  }
+
+  if @eaten.first_where(it => it.age == age) is some(eaten) { return eaten }
+  stage = feed.stage_at(age)
+  Feeding { age, pellet: stage.pellet, mg: @fish * stage.grams.units * 10 }
+}
 
 pub fn plan_week(
   earlier: [Delivery],
@@ -29,9 +46,12 @@ pub fn plan_week(
   }
 
   age = weeks.age_on_boat_day(shoal.stocked_on, week)
-  portions = pellets_in_week(feed, age).map(pellet => {
-    ration_mg = shoal.fish * weekly_ration_mg(feed, age, pellet)
+  portions = pellets_in_week(shoal, feed, age).map(pellet => {
     carried_mg = leftover_mg(earlier, pellet)
+    wanted_mg = weekly_ration_mg(shoal, feed, age, pellet)
+
+    // A cage that was emptied in midweek has eaten its leftovers, but is owed nothing more.
+    ration_mg = if shoal.fish == 0 { min(wanted_mg, carried_mg) } else { wanted_mg }
     sacks = if status.gets_sacks() { sacks_for(ration_mg - carried_mg, feed.sack_kg) } else { 0 }
     Portion { pellet, ration_mg, carried_mg, sacks, sack_kg: feed.sack_kg }
   })
@@ -70,31 +90,31 @@ fn sacks_for(needed_mg: Int, sack_kg: SackKg) -> Size {
 }
 
 // `age` is the fish's age on the Monday, in days.
-fn pellets_in_week(feed: FeedTable, age: Int) -> List<Pellet> {
+fn pellets_in_week(shoal: Shoal, feed: FeedTable, age: Int) -> List<Pellet> {
   claim every i in 0..result.size {
     every j in 0..i { result[i] != result[j] }
   }
 
-  claim every day in max(age, 0)..age + 7 { result.has(feed.stage_at(day).pellet) }
+  claim every day in max(age, 0)..age + 7 { result.has(shoal.feeding(feed, day).pellet) }
 
   var pellets = List<Pellet>()
   for day in max(age, 0)..age + 7 {
-    pellet = feed.stage_at(day).pellet
+    pellet = shoal.feeding(feed, day).pellet
     if not pellets.has(pellet) { pellets.push(pellet) }
   }
 
   pellets
 }
 
-// How much of this pellet one fish eats in the week.
-fn weekly_ration_mg(feed: FeedTable, age: Int, pellet: Pellet) -> Size {
-  claim result == eaten_in_week(feed, age, pellet)
+// How much of this pellet the fish eat in the week.
+fn weekly_ration_mg(shoal: Shoal, feed: FeedTable, age: Int, pellet: Pellet) -> Size {
+  claim result == eaten_in_week(shoal, feed, age, pellet)
 
   var total_mg = 0
   for weekday in 0..7 {
     if age + weekday < 0 { continue }
-    stage = feed.stage_at(age + weekday)
-    if stage.pellet == pellet { total_mg += stage.grams.units * 10 }
+    feeding = shoal.feeding(feed, age + weekday)
+    if feeding.pellet == pellet { total_mg += feeding.mg }
   }
 
   total_mg
@@ -134,10 +154,12 @@ pub spec fn is_planned_right(
       every j in 0..i { portions[i].pellet != portions[j].pellet }
     })
     and (every day in max(age, 0)..age + 7 {
-      any portion in portions { portion.pellet == feed.stage_at(day).pellet }
+      any portion in portions { portion.pellet == shoal.feeding(feed, day).pellet }
     })
     and (every portion in portions {
-      portion.ration_mg == shoal.fish * eaten_in_week(feed, age, portion.pellet)
+      wanted_mg = eaten_in_week(shoal, feed, age, portion.pellet)
+      portion.ration_mg
+          == (if shoal.fish > 0 { wanted_mg } else { min(wanted_mg, portion.carried_mg) })
         and portion.carried_mg == in_store(earlier, portion.pellet)
         and portion.sack_kg == feed.sack_kg
         and (if delivery.status is :planned | :loaded(_) {
@@ -153,10 +175,10 @@ spec fn covers(portion: Portion, sacks: Int) -> Bool {
   portion.carried_mg + sacks * portion.sack_kg * 1_000_000 >= portion.ration_mg
 }
 
-spec fn eaten_in_week(feed: FeedTable, age: Int, pellet: Pellet) -> Int {
+spec fn eaten_in_week(shoal: Shoal, feed: FeedTable, age: Int, pellet: Pellet) -> Int {
   range_list(0, 7).sum(weekday => {
-    stage = feed.stage_at(age + weekday)
-    if age + weekday >= 0 and stage.pellet == pellet { stage.grams.units * 10 } else { 0 }
+    feeding = shoal.feeding(feed, age + weekday)
+    if age + weekday >= 0 and feeding.pellet == pellet { feeding.mg } else { 0 }
   })
 }
 

@@ -16,7 +16,7 @@ view FeedEditor() at "/feed/edit" in Shell {
     <hgroup>
       <h1>"Change the feed table"</h1>
       <p>
-        "Every cage's weeks will follow the new table, apart from those that are loaded or over."
+        "Every cage will follow the new table from today, apart from its weeks that are loaded."
       </p>
     </hgroup>
   </header>
