@@ -21,6 +21,7 @@ A new depot has a typical tilapia feed table, so check it before farmers order. 
 **What stays as it was.** The store also checks these on every save. They're about changes, so they say nothing of what an older release saved.
 - No mutation changes a loaded week, except that staff can mark one more, or undo the latest. So a new count or a new feed table never does.
 - No mutation changes a week that's over, unless an order that has had no sacks is canceled or started afresh. Nor does the passing of time, as long as the server's clock isn't set back.
+- No mutation changes what was fed on this week's earlier days, while the order still has this week. Nor does one save today or a later day as eaten.
 - No mutation leaves a week closed before it's over, unless that week or a later one is marked.
 - Only its farmer changes a cage's order or count, and only staff change the feed table or put orders on hold.
 

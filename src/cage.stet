@@ -167,6 +167,11 @@ pub fn Cage.with_past_settled(self, feed: FeedTable, this_week: Week) -> Cage {
 
 // What the fish were fed on each day of this week before today, if the order has this week.
 pub fn Cage.eaten_this_week(self, feed: FeedTable, today: Date) -> List<Feeding> {
+  // The store's rules protect the days that this returns, so it mustn't miss one.
+  claim @are_days_gone(result, today)
+  claim every it in result { it == @shoal().feeding(feed, it.age) }
+  claim if @are_days_gone(@eaten, today) { result == @eaten }
+
   this_week = weeks.week_of(today)
   if @place_of(this_week) is none { return [] }
   first_age = max(0, weeks.age_on_boat_day(@order.stocked_on, this_week))
@@ -180,7 +185,7 @@ pub fn Cage.eaten_this_week(self, feed: FeedTable, today: Date) -> List<Feeding>
 pub fn Cage.with_eaten_saved(self, feed: FeedTable, today: Date) -> Cage {
   claim identical(result, Cage { ..self, settled: result.settled, eaten: result.eaten })
   claim result.settled == @with_past_settled(feed, weeks.week_of(today)).settled
-  claim result.eaten == @eaten_this_week(feed, today)
+  claim result.eaten == @eaten_this_week(feed, today) and result.are_days_gone(result.eaten, today)
 
   // No table can now change the weeks that are over.
   claim result.loaded() == @loaded()
@@ -239,7 +244,9 @@ pub fn Cage.with_order(self, order: Order, feed: FeedTable, today: Date) -> Cage
     if is_renamed {
       identical(result, Cage { ..self, order })
     } else {
-      result.settled.is_empty() and result.first_week >= weeks.week_of(today)
+      result.settled.is_empty()
+        and result.eaten.is_empty()
+        and result.first_week >= weeks.next_boat(today)
     }
   }
 
@@ -308,6 +315,15 @@ spec fn last_day_fed(order: Order, feed: FeedTable) -> Int {
 // The Sunday after its last boat hasn't gone.
 spec fn Cage.is_running(self, today: Date) -> Bool {
   today.day_number() <= weeks.monday_of(@last_week) + 6
+}
+
+// There's one of these for each day from this Monday, or from stocking if that's later, to
+// yesterday. There are none if the order doesn't have this week.
+pub spec fn Cage.are_days_gone(self, days: [Feeding], today: Date) -> Bool {
+  (this_week, stocked) = (weeks.week_of(today), @order.stocked_on.day_number())
+  first_day = max(weeks.monday_of(this_week), stocked)
+  count = if @first_week <= this_week <= @last_week { today.day_number() - first_day } else { 0 }
+  days.size == max(0, count) and every i, it in days { stocked + it.age == first_day + i }
 }
 
 pub spec fn Cage.takes_reports(self, today: Date) -> Bool {

@@ -45,6 +45,8 @@ fn save_what_was_eaten(edit db: State, staff: Staff, today: Date) {
     }
   }
 
+  claim db.has_saved_days_gone(today)
+
   ids = db.cages.all().keys()
   for done, id in ids {
     invariant every any_id: Text {

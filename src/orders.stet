@@ -24,7 +24,8 @@ export mutation place(user: User, edit db: State, edit tx: Tx, now: Now, order: 
       and placed.order.stocked_on == order.stocked_on
       and placed.fish == order.fish
       and placed.settled.is_empty()
-      and placed.first_week >= weeks.week_of(weeks.today(now))
+      and placed.eaten.is_empty()
+      and placed.first_week >= weeks.next_boat(weeks.today(now))
   }
 
   today = weeks.today(now)

@@ -1,5 +1,6 @@
 // What the server saves, and the rules that it follows. Rows are held in memory, and each change is
 // synced to a log on disk before the reply is sent.
+import time { Date }
 import server/members
 import server/private_rows { Private }
 import server/saved_state
@@ -8,6 +9,7 @@ import ../share/delivery { Delivery }
 import ../share/feed_table { FeedTable }
 import ../share/weeks { Week }
 import ./cage { Cage }
+import ./planner { Feeding }
 import ./roles { Role }
 
 // A form shows the message that follows each `where`.
@@ -91,7 +93,8 @@ pub State is saved_state.Stored {
       tx.keeps_rule("loaded weeks change only when staff mark one or undo it", loaded_weeks_stay)
     proved require kept_loaded
 
-    this_week = weeks.week_of(weeks.today(tx.now))
+    today = weeks.today(tx.now)
+    this_week = weeks.week_of(today)
     past_stays = cages.all_changes(before.cages, (_, was, now) => {
       past_weeks(was, before.feed, this_week) == past_weeks(now, feed, this_week)
         or is_withdrawn(was, now, this_week)
@@ -107,6 +110,27 @@ pub State is saved_state.Stored {
 
     kept_table = tx.keeps_rule("a new feed table changes no week that's over", table_spares_past)
     proved require kept_table
+
+    // An order that has just been ended, or started afresh, no longer has this week's earlier days.
+    eaten_stays = cages.all_changes(before.cages, (_, was, now) => {
+      eaten = eaten_this_week(now, feed, today)
+      eaten.is_empty() or eaten == eaten_this_week(was, before.feed, today)
+    })
+
+    kept_eaten = tx.keeps_rule("what was eaten earlier this week never changes", eaten_stays)
+    proved require kept_eaten
+
+    table_spares_eaten = feed == before.feed or after.has_eaten_the_same_by(before.feed, today)
+    kept_days = tx.keeps_rule("a new feed table changes no day that's gone", table_spares_eaten)
+    proved require kept_days
+
+    // Otherwise a new count would pass that day by.
+    days_stay_open = cages.all_changes(before.cages, (_, was, now) => {
+      has_eaten_only_before(now, today) or not has_eaten_only_before(was, today)
+    })
+
+    kept_ahead = tx.keeps_rule("a day is only saved as eaten once it's gone", days_stay_open)
+    proved require kept_ahead
 
     // Otherwise a new count would pass that week by. An older release could leave one closed, and
     // such a cage can still be changed.
@@ -174,6 +198,33 @@ fn loaded_weeks(stored: Private<Cage>?) -> List<Delivery> {
 
 fn past_weeks(stored: Private<Cage>?, feed: FeedTable, this_week: Week) -> List<Delivery> {
   if stored is some(row) { inside(row).past(feed, this_week) } else { [] }
+}
+
+fn eaten_this_week(stored: Private<Cage>?, feed: FeedTable, today: Date) -> List<Feeding> {
+  if stored is some(row) { inside(row).eaten_this_week(feed, today) } else { [] }
+}
+
+// Whether every cage has eaten the same this week by the other table as by this State's.
+fn State.has_eaten_the_same_by(self, other: FeedTable, today: Date) -> Bool {
+  claim if @has_saved_days_gone(today) { result }
+
+  for row in @cages.all().values() {
+    cage = inside(row)
+    if cage.eaten_this_week(other, today) != cage.eaten_this_week(@feed, today) { return false }
+  }
+
+  true
+}
+
+pub spec fn State.has_saved_days_gone(self, today: Date) -> Bool {
+  every id: Text {
+    if @cage(id) is some(cage) { cage.are_days_gone(cage.eaten, today) }
+  }
+}
+
+fn has_eaten_only_before(stored: Private<Cage>?, today: Date) -> Bool {
+  cage = inside(stored else return true)
+  cage.eaten.all(it => it.age < time.days_between(cage.order.stocked_on, today))
 }
 
 fn is_open_where_unmarked(stored: Private<Cage>?, this_week: Week) -> Bool {

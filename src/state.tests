@@ -150,8 +150,8 @@ test "a new count has to come with the weeks that are over saved" {
 }
 
 test "a week is over from midnight on the lake" {
-  (fewer, midnight) =
-    (Cage { ..cage_called("North"), fish: 10 }, day("2027-03-07").start_of_day() + 21h)
+  fewer = Cage { ..fed_until("2027-03-07", cage_called("North")), fish: 10 }
+  midnight = day("2027-03-07").start_of_day() + 21h
   expect rule_against("1", fewer, now: midnight - 1ms) is none
   expect rule_against("1", fewer, now: midnight) == past_rule
 }
@@ -201,6 +201,41 @@ test "only a mark closes a week that isn't over" {
   expect rule_against("1", closed) is none
   expect rule_against("1", closed, now: third_monday() - 24h)
     == "only a mark closes a week that isn't over"
+}
+
+// ## On the Thursday of the first week
+
+fn thursday() -> Moment { day("2027-03-04").start_of_day() }
+
+fn fed_until(date: Str, cage: Cage) -> Cage {
+  cage.with_eaten_saved(feed_table.typical(), day(date))
+}
+
+test "a new count has to come with this week's earlier days saved, and no later one" {
+  (north, days_rule) = (cage_called("North"), "what was eaten earlier this week never changes")
+  expect rule_against("1", Cage { ..north, fish: 10 }, now: thursday()) == days_rule
+  for (date, broken) in [
+    ("2027-03-03", some(days_rule)),
+    ("2027-03-04", none),
+    ("2027-03-05", some("a day is only saved as eaten once it's gone")),
+  ] {
+    expect rule_against("1", Cage { ..fed_until(date, north), fish: 10 }, now: thursday()) == broken
+  }
+}
+
+test "a new feed table has to come with every cage's earlier days saved" {
+  saved: List<Text> = each([], ["1"], ["loaded"], ["1", "loaded"])
+  broken = broken_rule("sam", Role.staff.rank(), thursday(), current => {
+    for id in saved {
+      cage = inside(current.cages.get(id) else panic("it's there"))
+      current.cages.put(id, Private("ann", fed_until("2027-03-04", cage)))
+    }
+
+    current.feed.stages[0].grams = 0.10
+  })
+
+  expect (broken else "none")
+    == if saved.size < 2 { "a new feed table changes no day that's gone" } else { "none" }
 }
 
 // ## A farmer with a long history
