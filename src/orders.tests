@@ -149,6 +149,20 @@ test "a late harvest stays on the table's last row, and can't run into the next 
   })
 }
 
+test "correcting the first count keeps the last boat that the farmer chose" {
+  play(() => {
+    ann = joined("ann")
+    id = big_cage(ann)
+    end_with(ann, id, "2027-04-05")
+    correct_to(ann, id, order_for("North", fish: 19_000))
+    expect ann.send(Server.cages.one(id)).plan.size == 6
+
+    // So it doesn't run into the cage's next order.
+    _ = ann.send(Server.orders.place(order_for("North", "2027-04-19")))
+    correct_to(ann, id, order_for("North", fish: 18_000))
+  })
+}
+
 test "staff can't load an order that was canceled or cut short after they saw it" {
   play(() => {
     (ann, sam) = (joined("ann"), signed_in("admin"))
