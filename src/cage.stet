@@ -250,6 +250,10 @@ pub fn Cage.with_order(self, order: Order, feed: FeedTable, today: Date) -> Cage
     }
   }
 
+  // A correction does what the farmer asked, and no more. Only a new date moves the last boat.
+  claim if succeeds and not is_renamed { result.fish == order.fish }
+  claim if succeeds and order.stocked_on == @order.stocked_on { result.last_week == @last_week }
+
   @check_running(today)
   if order.stocked_on == @order.stocked_on and order.fish == @order.fish {
     return Cage { ..self, order }
