@@ -39,7 +39,7 @@ The brief doesn't settle these. Each says what the app does until the owner deci
 - A week that's over never changes, unless an order that has had no sacks is canceled or started afresh.
 - A cage's "Feed today" follows the latest count and feed table, even in a week that's loaded.
 - A loss is taken off the count. A recount replaces the count, and is how a mistaken loss is put right.
-- Until its first sacks are loaded, an order can be canceled, or given a new stocking date or count, which starts it afresh.
+- Until its first sacks are loaded, an order can be canceled, or given a new stocking date or count, which starts it afresh from the next boat. A new date resets its last boat. A new count keeps it, and so is refused once that boat has gone.
 - While an order runs, its farmer can change the cage's name, its beach and its last boat. That can be up to 60 weeks after stocking, and no earlier than a week that's marked or over. Once its last week is over, an order can't be reopened.
 - Anyone can join and order. When staff disable an account, its orders are on hold: sacks that aren't loaded leave the boats and the totals, and those weeks are missed, until it's enabled again.
 - A longer or shorter feed table doesn't move the last boat of an order that's already placed.

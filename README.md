@@ -30,7 +30,7 @@ A new depot has a typical tilapia feed table, so check it before farmers order. 
 - A mark is undone just when it's the cage's latest, its week isn't over, and it's the one that the staff saw.
 - Marking a week and undoing it the same day, with nothing in between, leaves the cage as it was, apart from saving the weeks that are over. That leaves out a cage in which an older release's undo left this week closed, until the week is over.
 - A loss or a recount is taken just when it's from the farmer of a running order that has had under 2,000 reports, and leaves from no fish to the number ordered for. A recount also has to name the count that it replaces. The count then changes as reported, and no other cage changes.
-- The functions that make an order, correct it and move its last boat accept just the dates and counts that NOTES.md allows. The rest of what those mutations test, such as the name, a stale form and the limit of 200 orders, is only tested. So is that a good feed table or cancellation is accepted.
+- The functions that make an order, correct it and move its last boat accept just the dates and counts that NOTES.md allows, and a correction only moves the last boat if it has a new stocking date. The rest of what those mutations test, such as the name, a stale form and the limit of 200 orders, is only tested. So is that a good feed table or cancellation is accepted.
 
 **Lists and totals**
 - A boat's list has every cage with sacks on that boat just once, and each line has the same week of the same plan as its farmer is shown. A hold leaves out the sacks that aren't loaded.

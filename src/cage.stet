@@ -236,8 +236,10 @@ pub fn Cage.has_begun(self) -> Bool { not @loaded().is_empty() }
 // A new name or beach changes nothing else. A new date or count starts the order afresh.
 pub fn Cage.with_order(self, order: Order, feed: FeedTable, today: Date) -> Cage {
   spec is_renamed = order.stocked_on == @order.stocked_on and order.fish == @order.fish
-  spec may_start_afresh =
-    (every it in @settled { it.status is not :loaded(_) }) and may_order(order, feed, today)
+  spec has_boat_left = max(today.day_number(), order.stocked_on.day_number() - 6) <= weeks.monday_of(@last_week)
+  spec may_start_afresh = (every it in @settled { it.status is not :loaded(_) })
+    and may_order(order, feed, today)
+    and (order.stocked_on != @order.stocked_on or has_boat_left)
   claim succeeds == (@is_running(today) and (is_renamed or may_start_afresh))
   claim if succeeds { result.order == order and result.loaded() == @loaded() }
   claim if succeeds {
@@ -263,7 +265,13 @@ pub fn Cage.with_order(self, order: Order, feed: FeedTable, today: Date) -> Cage
     fail calls.invalid("Sacks have been loaded, so the date and the first count can't be changed.")
   }
 
-  Cage(order, feed, today)
+  afresh = Cage(order, feed, today)
+  if order.stocked_on != @order.stocked_on { return afresh }
+  if @last_week < afresh.first_week {
+    fail calls.invalid("This order's last boat has gone. Choose a later one first.")
+  }
+
+  Cage { ..afresh, last_week: @last_week }
 }
 
 // The last boat can't come before a week that's settled or over.

@@ -163,6 +163,19 @@ test "correcting the first count keeps the last boat that the farmer chose" {
   })
 }
 
+test "once the last boat has gone, the first count isn't corrected, and a new date resets it" {
+  play(() => {
+    ann = joined("ann")
+    id = big_cage(ann)
+    end_with(ann, id, "2027-03-01")
+    wait(24h)
+    expect correct_to(ann, id, order_for("North")) fails e
+      and e.message.contains("last boat has gone")
+    correct_to(ann, id, order_for("North", "2027-03-08"))
+    expect ann.send(Server.cages.one(id)).plan.size == 28
+  })
+}
+
 test "staff can't load an order that was canceled or cut short after they saw it" {
   play(() => {
     (ann, sam) = (joined("ann"), signed_in("admin"))
