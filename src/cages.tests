@@ -1,7 +1,7 @@
 import test_tabs { BrowserTab, css }
 import server/scenarios { wait }
 import ./account { joined, signed_in }
-import ./boats { load }
+import ./boats { big_cage, load, seen_on }
 import ./main { play }
 import ./orders { order_for }
 
@@ -90,6 +90,14 @@ test "a farmer's first screen adds up their next boat, and lists only their cage
       "2,000 | 4.4 kg of 3 mm | 2 sacks of 3 mm Not loaded yet",
     ]
     expect tab.is_visible("Week 12 · Dunga") and tab.is_visible("Boat on 8 Mar")
+  })
+}
+
+test "a farmer whose sacks missed today's boat isn't told that none were needed" {
+  play(() => {
+    (ann, sam) = (joined("ann"), signed_in("admin"))
+    sam.send(Server.boats.mark(seen_on(sam, big_cage(ann), "2027-03-01"), :missed))
+    expect ann.open_tab("/").texts(css(".next-boat strong")) == ["They missed the boat"]
   })
 }
 
