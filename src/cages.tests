@@ -4,6 +4,7 @@ import ./account { joined, signed_in }
 import ./boats { big_cage, load, seen_on }
 import ./main { play }
 import ./orders { order_for }
+import ./counts
 
 with scenarios, test_tabs
 
@@ -98,6 +99,29 @@ test "a farmer whose sacks missed today's boat isn't told that none were needed"
     (ann, sam) = (joined("ann"), signed_in("admin"))
     sam.send(Server.boats.mark(seen_on(sam, big_cage(ann), "2027-03-01"), :missed))
     expect ann.open_tab("/").texts(css(".next-boat strong")) == ["They missed the boat"]
+  })
+}
+
+type Fate = unmarked | loaded | missed | emptied | not_stocked
+
+test "a farmer is told that no sacks are needed just when none of their cages needs any" {
+  set_time_limit(3m)
+  play(() => {
+    fates = [each(Fate.all), each(Fate.missed, :emptied)]
+    (ann, sam) = (joined("ann"), signed_in("admin"))
+    for number, fate in fates {
+      stocked_on = if fate is :not_stocked { "2027-03-08" } else { "2027-03-01" }
+      id = ann.send(Server.orders.place(order_for("Cage {number}", stocked_on)))
+      match fate {
+        :loaded => load(sam, id, "2027-03-01")
+        :missed => sam.send(Server.boats.mark(seen_on(sam, id, "2027-03-01"), :missed))
+        :emptied => ann.send(Server.counts.report_loss(id, 5_000))
+        :unmarked | :not_stocked => {}
+      }
+    }
+
+    expect ann.open_tab("/").has_text(css(".next-boat"), "No sacks needed")
+      == fates.all(fate => fate is :emptied | :not_stocked)
   })
 }
 
