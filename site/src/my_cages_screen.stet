@@ -57,16 +57,19 @@ fn by_name(take list: List<CageView>) -> List<CageView> {
 }
 
 view NextBoat(running: List<CageView>, week: Week) {
-  live sacks = totals.by_pellet(running.flat_map(cage => cage.plan.filter(it => it.week == week)))
+  live due = running.flat_map(cage => cage.plan.filter(it => it.week == week))
+  live sacks = totals.by_pellet(@due)
 
   <div class="next-boat">
     <Icon name={icons.ship}/>
     <div>
       <p>"Your sacks for {words.boat_day(week)}"</p>
-      if @sacks.is_empty() {
-        <strong>"No sacks needed"</strong>
-      } else {
+      if not @sacks.is_empty() {
         <SackList sacks={@sacks}/>
+      } else if @due.any(delivery => delivery.needs_sacks()) {
+        <strong>"They missed the boat"</strong>
+      } else {
+        <strong>"No sacks needed"</strong>
       }
     </div>
   </div>
