@@ -8,6 +8,12 @@ The brief doesn't settle these. Each says what the app does until the owner deci
 3. **When does the boat go?** Every Monday, with the feed for Monday to Sunday, by East Africa Time.
 4. **What does a sack weigh?** The same for every pellet size. It's 25 kg until the depot changes it.
 5. **When does an order end?** With the boat for the last week of the feed table, unless the farmer chooses another last boat. Older fish stay on the table's last row.
+6. **If a count or the table goes up in a week that's loaded, is the shortfall made up?** No. That week keeps its figures, and so does a week with no sacks once the next boat is marked. The fish then eat leftovers that later weeks count on, and can run short, unless staff undo the mark. The alternative is to add what was missing to the first boat that isn't loaded.
+7. **Can a recount go above the number ordered for?** No. Once sacks are loaded, a farmer who entered too few has to end the order and place another. The alternative is to accept any count.
+8. **Do leftovers carry over to a cage's next order?** No. Each order starts with nothing, so its first boat may bring a sack more of a size than is needed.
+9. **Should a new beach or name apply to sacks that are already loaded?** It does. Every boat's list, even a past one, shows the cage's present name and beach, and staff can mark sacks loaded though those changed after they looked. The alternative is to save both with each mark, and refuse a mark if they've changed.
+10. **Should correcting the first count keep a boat that has gone but isn't marked?** It doesn't. The order restarts from the next boat, so sacks that did go can no longer be marked or carried over. The alternative is to refuse the correction until staff have marked that boat.
+11. **Should a new farmer need the depot's approval?** No. Anyone who joins can add 200 orders of a million fish each to the boats and totals, until staff disable them. Finished orders are kept for good, and nothing limits how often an account calls.
 
 ## Rules that always hold
 ### Who may see and do what

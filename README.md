@@ -43,7 +43,7 @@ A new depot has a typical tilapia feed table, so check it before farmers order. 
 
 That a cage has one order at a time isn't proved, but is checked on every save.
 
-The rest is only tested, by `stet test --thorough --scripts`. That includes accounts, "Feed today", and everything on the page. The tests compare the sacks and the leftovers with a farmer who feeds day by day, play seasons of any steps through the real server, and try races, stale screens, lost replies and crashes.
+The rest is only tested, by `stet test --thorough --scripts`. That includes accounts, "Feed today", and everything on the page. The tests compare the sacks and the leftovers with a farmer who feeds day by day, play seasons of any steps through the real server, and try races, stale screens, lost replies and crashes. They also limit the work of a change when one farmer has 10,000 orders.
 
 ## Finding your way
 | Where | What |

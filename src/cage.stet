@@ -236,7 +236,8 @@ pub fn Cage.has_begun(self) -> Bool { not @loaded().is_empty() }
 // A new name or beach changes nothing else. A new date or count starts the order afresh.
 pub fn Cage.with_order(self, order: Order, feed: FeedTable, today: Date) -> Cage {
   spec is_renamed = order.stocked_on == @order.stocked_on and order.fish == @order.fish
-  spec has_boat_left = max(today.day_number(), order.stocked_on.day_number() - 6) <= weeks.monday_of(@last_week)
+  spec has_boat_left =
+    max(today.day_number(), order.stocked_on.day_number() - 6) <= weeks.monday_of(@last_week)
   spec may_start_afresh = (every it in @settled { it.status is not :loaded(_) })
     and may_order(order, feed, today)
     and (order.stocked_on != @order.stocked_on or has_boat_left)

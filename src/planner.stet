@@ -14,6 +14,8 @@ pub data Shoal { stocked_on: Date, fish: FishCount, eaten: List<Feeding> = [] }
 
 pub fn Shoal.feeding(self, feed: FeedTable, age: Int) -> Feeding {
   claim result.age == age
+
+  // The table's units are hundredths of a gram, and a gram is 1,000 mg.
   claim if every it in @eaten { it.age != age } {
     result.pellet == feed.stage_at(age).pellet
       and result.mg * 100 == @fish * feed.stage_at(age).grams.units * 1_000
