@@ -4,16 +4,8 @@
 The brief doesn't settle these. Each says what the app does until the owner decides.
 
 1. **If fish die during a week that's loaded, does the feed that they would have eaten carry over?** No. The brief says that a new count changes only weeks not yet loaded, so a loaded week keeps its ration and its leftover as well as its sacks. The cage may then hold a little more feed than the app thinks.
-2. **How old is a fish?** Its age is counted from the stocking date, since a farmer enters nothing else. So the table assumes that every cage is stocked with fingerlings of one size.
-3. **When does the boat go?** Every Monday, with the feed for Monday to Sunday, by East Africa Time.
-4. **What does a sack weigh?** The same for every pellet size. It's 25 kg until the depot changes it.
-5. **When does an order end?** With the boat for the last week of the feed table, unless the farmer chooses another last boat. Older fish stay on the table's last row.
-6. **If a count or the table goes up in a week that's loaded, is the shortfall made up?** No. That week keeps its figures, and so does a week with no sacks once the next boat is marked. The fish then eat leftovers that later weeks count on, and can run short, unless staff undo the mark. The alternative is to add what was missing to the first boat that isn't loaded.
-7. **Can a recount go above the number ordered for?** No. Once sacks are loaded, a farmer who entered too few has to end the order and place another. The alternative is to accept any count.
-8. **Do leftovers carry over to a cage's next order?** No. Each order starts with nothing, so its first boat may bring a sack more of a size than is needed.
-9. **Should a new beach or name apply to sacks that are already loaded?** It does. Every boat's list, even a past one, shows the cage's present name and beach, and staff can mark sacks loaded though those changed after they looked. The alternative is to save both with each mark, and refuse a mark if they've changed.
-10. **Should correcting the first count keep a boat that has gone but isn't marked?** It doesn't. The order restarts from the next boat, so sacks that did go can no longer be marked or carried over. The alternative is to refuse the correction until staff have marked that boat.
-11. **Should a new farmer need the depot's approval?** No. Anyone who joins can add 200 orders of a million fish each to the boats and totals, until staff disable them. Finished orders are kept for good, and nothing limits how often an account calls.
+2. **If a count or the table goes up in a week that's loaded, is the shortfall made up?** No. That week keeps its figures, and so does a week with no sacks once the next boat is marked. The fish then eat leftovers that later weeks count on, and can run short, unless staff undo the mark. The alternative is to add what was missing to the first boat that isn't loaded.
+3. **Should correcting the first count keep a boat that has gone but isn't marked?** It doesn't. The order restarts from the next boat, so sacks that did go can no longer be marked or carried over. The alternative is to refuse the correction until staff have marked that boat.
 
 ## Rules that always hold
 ### Who may see and do what
@@ -33,6 +25,11 @@ The brief doesn't settle these. Each says what the app does until the owner deci
 - A cage never has fewer than no fish, or more than were ordered for.
 
 ## Other rules
+- A fish's age is counted from the stocking date, so the table assumes that every cage is stocked with fingerlings of one size.
+- The boat goes every Monday, with the feed for Monday to Sunday, by East Africa Time.
+- A sack weighs the same for every pellet size. It's 25 kg until the depot changes it.
+- An order ends with the boat for the last week of the feed table, unless the farmer chooses another last boat. Older fish stay on the table's last row.
+- Each order starts with no leftovers, even if the cage's last order had some.
 - The ration is worked out day by day, so a week in which the fish move up a size gets sacks of both sizes.
 - A cage with no fish gets no sacks, even for the days of that week before they died.
 - An order starts with the boat of its stocking week. If that has gone, it starts with the next one, and the fish are fed for their real age. An order placed on a Monday makes that day's boat.
@@ -44,11 +41,12 @@ The brief doesn't settle these. Each says what the app does until the owner deci
 - Staff can undo the latest mark on a cage until that week is over. The week then follows the counts and feed tables since, and so does one that the mark closed, unless that's over by then.
 - A week that's over never changes, unless an order that has had no sacks is canceled or started afresh.
 - A cage's "Feed today" follows the latest count and feed table, even in a week that's loaded.
-- A loss is taken off the count. A recount replaces the count, and is how a mistaken loss is put right.
+- A loss is taken off the count. A recount replaces the count, and is how a mistaken loss is put right. It can't go above the number ordered for, so once sacks are loaded, a farmer who entered too few has to end the order and place another.
 - Until its first sacks are loaded, an order can be canceled, or given a new stocking date or count, which starts it afresh from the next boat. A new date resets its last boat. A new count keeps it, and so is refused once that boat has gone.
 - While an order runs, its farmer can change the cage's name, its beach and its last boat. That can be up to 60 weeks after stocking, and no earlier than a week that's marked or over. Once its last week is over, an order can't be reopened.
-- Anyone can join and order. When staff disable an account, its orders are on hold: sacks that aren't loaded leave the boats and the totals, and those weeks are missed, until it's enabled again.
+- Every boat's list, even a past one, shows the cage's present name and beach. Staff can mark sacks loaded though those changed after they looked.
+- Anyone can join and order, with no approval and no limit on how often they call. When staff disable an account, its orders are on hold: sacks that aren't loaded leave the boats and the totals, and those weeks are missed, until it's enabled again.
 - A longer or shorter feed table doesn't move the last boat of an order that's already placed.
 - A new depot starts with a typical tilapia table, which staff should check.
-- The depot's list of cages leaves out orders that finished over a year ago. They're still on their boats' lists.
+- The depot's list of cages leaves out orders that finished over a year ago. They're kept for good, and are still on their boats' lists.
 - A farmer can have 200 orders running, and an order takes 2,000 reports of its count.
