@@ -127,6 +127,42 @@ test "loaded weeks change only when staff mark one or undo it" {
   expect not is_allowed("ann", each(0, staff), current => current.cages.remove("loaded"))
 }
 
+// ## A missed boat
+
+fn first_monday() -> Moment { day("2027-03-01").start_of_day() }
+
+fn missed_once(cage: Cage) -> Cage {
+  (week, mark) = (cage.open_week(), Mark { by: "Sam", at: Moment.epoch() })
+  loading.mark(cage, feed_table.typical(), weeks.boat_day(week), week, :missed, mark)
+}
+
+// The rule that Ann, with this role, would break by replacing her cage or removing it.
+fn rule_against_change(was: Cage?, cage: Cage?, now: Moment, role: Role = :farmer) -> Text? {
+  var before = State {}
+  if was is some(saved) { before.cages.insert("1", Private("ann", saved)) }
+  var after = copy before, tx = saved_state.fake_tx("ann", now, role.rank())
+  if cage is some(changed) {
+    after.cages.put("1", Private("ann", changed))
+  } else {
+    after.cages.remove("1")
+  }
+
+  saved_state.run_rules(before, after, edit tx)
+  tx.broken_rule.map(rule => Text(rule.text()))
+}
+
+const missed_rule = "only staff mark a boat missed, or undo that"
+
+test "a farmer can't mark a boat missed or undo that, but can still cancel" {
+  north = cage_called("North")
+  missed = missed_once(north)
+  undone = loading.undo(missed, north.first_week, day("2027-03-01"))
+  (was, now) = each((copy north, copy missed), (copy missed, copy undone))
+  expect rule_against_change(was, now, first_monday()) == missed_rule
+  expect rule_against_change(was, now, first_monday(), role: :staff) is none
+  expect rule_against_change(missed, none, first_monday()) is none
+}
+
 // ## Two weeks on
 
 // The weeks of 1 and 8 March are over, and only East's first is saved.
