@@ -163,6 +163,42 @@ test "a farmer can't mark a boat missed or undo that, but can still cancel" {
   expect rule_against_change(missed, none, first_monday()) is none
 }
 
+type Marking = unmarked | loaded | missed | missed_by_ann | closed | missed_then_loaded
+
+fn marked_as(cage: Cage, marking: Marking) -> Cage {
+  var missed = missed_once(cage)
+  match marking {
+    :unmarked => return cage
+    :loaded => return loaded_once(cage)
+    :missed_then_loaded => return loaded_once(missed)
+    :missed => {}
+    :missed_by_ann => missed.settled[0].status = :missed(Mark { by: "Ann", at: Moment.epoch() })
+    :closed => missed.settled[0].status = :passed
+  }
+
+  missed
+}
+
+test "a farmer changes no mark, except by withdrawing an order that has had no sacks" {
+  (north, from, to) = (cage_called("North"), each(Marking.all), each(Marking.all))
+  (was, has_sacks) = (marked_as(north, from), from is :loaded | :missed_then_loaded)
+  expect (rule_against_change(was, marked_as(north, to), first_monday()) is none) == (from == to)
+  expect (rule_against_change(was, none, first_monday()) is none) == (not has_sacks)
+  expect (rule_against_change(none, was, first_monday()) is none) == (from is :unmarked)
+
+  fewer = Order { ..north.order, fish: 40_000 }
+  afresh = marked_as(Cage(fewer, feed_table.typical(), fewer.stocked_on), to)
+  expect (rule_against_change(was, afresh, first_monday()) is none)
+    == (to is :unmarked and not has_sacks)
+}
+
+test "an order that starts afresh doesn't get back the boat that it missed" {
+  order = Order { ..cage_called("North").order, stocked_on: day("2027-03-04") }
+  north = Cage(order, feed_table.typical(), day("2027-03-01"))
+  same_boat = Cage { ..north, order: Order { ..order, fish: 40_000 }, fish: 40_000 }
+  expect rule_against_change(missed_once(north), same_boat, first_monday() + 24h) == missed_rule
+}
+
 // ## Two weeks on
 
 // The weeks of 1 and 8 March are over, and only East's first is saved.
