@@ -11,7 +11,7 @@ The brief doesn't settle these. Each says what the app does until the owner deci
 ### Who may see and do what
 - **A visitor** can join as a farmer, or sign in, and sees nothing else.
 - **A farmer** reads the feed table, and orders for, sees and changes their own cages. Farmers can't see each other's cages, or tell that they exist.
-- **Depot staff** see every cage and the weekly totals. Only they change the feed table, and only they mark sacks loaded. They can't change a farmer's order or fish count. They can keep cages of their own, as a farmer does.
+- **Depot staff** see every cage and the weekly totals. Only they change the feed table, and only they make or undo a mark, whether loaded or missed. They can't change a farmer's order or fish count. They can keep cages of their own, as a farmer does.
 - **An admin** is staff, and also gives out roles.
 
 ### Sacks
@@ -42,7 +42,7 @@ The brief doesn't settle these. Each says what the app does until the owner deci
 - A week that's over never changes, unless an order that has had no sacks is canceled or started afresh.
 - A cage's "Feed today" follows the latest count and feed table, even in a week that's loaded.
 - A loss is taken off the count. A recount replaces the count, and is how a mistaken loss is put right. It can't go above the number ordered for, so once sacks are loaded, a farmer who entered too few has to end the order and place another.
-- Until its first sacks are loaded, an order can be canceled, or given a new stocking date or count, which starts it afresh from the next boat. A new date resets its last boat. A new count keeps it, and so is refused once that boat has gone.
+- Until its first sacks are loaded, an order can be canceled, or given a new stocking date or count, which starts it afresh from the next boat. Either drops its missed marks. A new date resets its last boat. A new count keeps it, and so is refused once that boat has gone.
 - While an order runs, its farmer can change the cage's name, its beach and its last boat. That can be up to 60 weeks after stocking, and no earlier than a week that's marked or over. Once its last week is over, an order can't be reopened.
 - Every boat's list, even a past one, shows the cage's present name and beach. Staff can mark sacks loaded though those changed after they looked.
 - Anyone can join and order, with no approval and no limit on how often they call. When staff disable an account, its orders are on hold: sacks that aren't loaded leave the boats and the totals, and those weeks are missed, until it's enabled again.

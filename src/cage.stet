@@ -92,6 +92,13 @@ pub fn Cage.loaded(self) -> List<Delivery> {
   @settled.filter(it => it.status is :loaded(_))
 }
 
+pub fn Cage.missed(self) -> List<Delivery> {
+  // The store's rules protect these too.
+  claim every delivery in @settled { result.has(delivery) == (delivery.status is :missed(_)) }
+
+  @settled.filter(it => it.status is :missed(_))
+}
+
 // Every week of the order.
 pub fn Cage.plan(self, feed: FeedTable, this_week: Week) -> List<Delivery> {
   claim result.size == @last_week - @first_week + 1
@@ -144,7 +151,8 @@ pub fn Cage.check_running(self, today: Date) {
 pub fn Cage.with_past_settled(self, feed: FeedTable, this_week: Week) -> Cage {
   claim identical(result, Cage { ..self, settled: result.settled })
   claim result.open_week() == max(@open_week(), min(this_week, @last_week + 1))
-  claim result.settled[..@settled.size] == @settled and result.loaded() == @loaded()
+  claim result.settled[..@settled.size] == @settled
+  claim result.loaded() == @loaded() and result.missed() == @missed()
   claim every i in @settled.size..result.settled.size {
     result.settled[i].status is :passed
       and planner.is_planned_right(result.settled[i], result.settled[..i], @shoal(), feed)
@@ -188,7 +196,7 @@ pub fn Cage.with_eaten_saved(self, feed: FeedTable, today: Date) -> Cage {
   claim result.eaten == @eaten_this_week(feed, today) and result.are_days_gone(result.eaten, today)
 
   // No table can now change the weeks that are over.
-  claim result.loaded() == @loaded()
+  claim result.loaded() == @loaded() and result.missed() == @missed()
   claim result.settled.size >= result.weeks_over(weeks.week_of(today))
 
   Cage { ..@with_past_settled(feed, weeks.week_of(today)), eaten: @eaten_this_week(feed, today) }
@@ -217,6 +225,7 @@ pub fn Cage.with_report(self, report: Report, feed: FeedTable) -> Cage {
     result.fish == report.fish
       and result.settled[..@settled.size] == @settled
       and result.loaded() == @loaded()
+      and result.missed() == @missed()
       and result.open_week() == max(@open_week(), weeks.week_of(report.on))
   }
 

@@ -94,10 +94,17 @@ pub State is saved_state.Stored {
     proved require kept_loaded
 
     today = weeks.today(tx.now)
+    missed_weeks_stay = cages.all_changes(before.cages, (_, was, now) => {
+      is_staff or missed_weeks(was) == missed_weeks(now) or is_withdrawn(was, now, today)
+    })
+
+    kept_missed = tx.keeps_rule("only staff mark a boat missed, or undo that", missed_weeks_stay)
+    proved require kept_missed
+
     this_week = weeks.week_of(today)
     past_stays = cages.all_changes(before.cages, (_, was, now) => {
       past_weeks(was, before.feed, this_week) == past_weeks(now, feed, this_week)
-        or is_withdrawn(was, now, this_week)
+        or is_withdrawn(was, now, today)
     })
 
     kept_past = tx.keeps_rule("a week that's over never changes", past_stays)
@@ -140,6 +147,13 @@ pub State is saved_state.Stored {
 
     kept_open = tx.keeps_rule("only a mark closes a week that isn't over", open_weeks_stay)
     proved require kept_open
+
+    settled_weeks_stay = cages.all_changes(before.cages, (_, was, now) => {
+      begin_alike(settled_weeks(was), settled_weeks(now))
+    })
+
+    kept_settled = tx.keeps_rule("a marked or closed week keeps its figures", settled_weeks_stay)
+    proved require kept_settled
 
     // A new feed table edits many cages at once, so this only looks at an order that has changed.
     one_order_each = cages.all_changes(before.cages, (id, was, now) => {
@@ -192,8 +206,22 @@ fn has_same_name_and_weeks(was: Private<Cage>, now: Private<Cage>) -> Bool {
   a.order.name == b.order.name and a.first_week == b.first_week and a.last_week == b.last_week
 }
 
+// Whether one of these is the start of the other.
+fn begin_alike<T: Equal>(a: [T], b: [T]) -> Bool {
+  shared = min(a.size, b.size)
+  a[..shared] == b[..shared]
+}
+
+fn settled_weeks(stored: Private<Cage>?) -> List<Delivery> {
+  if stored is some(row) { inside(row).settled } else { [] }
+}
+
 fn loaded_weeks(stored: Private<Cage>?) -> List<Delivery> {
   if stored is some(row) { inside(row).loaded() } else { [] }
+}
+
+fn missed_weeks(stored: Private<Cage>?) -> List<Delivery> {
+  if stored is some(row) { inside(row).missed() } else { [] }
 }
 
 fn past_weeks(stored: Private<Cage>?, feed: FeedTable, this_week: Week) -> List<Delivery> {
@@ -233,21 +261,21 @@ fn is_open_where_unmarked(stored: Private<Cage>?, this_week: Week) -> Bool {
 }
 
 // Whether an order that had no sacks was canceled, or started afresh with another date or count.
-fn is_withdrawn(was: Private<Cage>?, now: Private<Cage>?, this_week: Week) -> Bool {
+fn is_withdrawn(was: Private<Cage>?, now: Private<Cage>?, today: Date) -> Bool {
   old_row = was else return false
   if not loaded_weeks(was).is_empty() { return false }
   new_row = now else return true
   (a, b) = (inside(old_row), inside(new_row))
   (a.order.stocked_on != b.order.stocked_on or a.order.fish != b.order.fish)
-    and b.first_week >= this_week
+    and b.first_week >= weeks.next_boat(today)
+    and b.settled.is_empty()
 }
 
 // Whether one week was added to the end of those that are loaded, or taken off it.
 fn is_one_mark(was: Private<Cage>?, now: Private<Cage>?) -> Bool {
   (some(old_row), some(new_row)) = (was, now) else return false
   (a, b) = (loaded_weeks(was), loaded_weeks(now))
-  shared = min(a.size, b.size)
-  has_same_order(old_row, new_row) and (a.size - b.size).abs() == 1 and a[..shared] == b[..shared]
+  has_same_order(old_row, new_row) and (a.size - b.size).abs() == 1 and begin_alike(a, b)
 }
 
 // A row that changes in no other way than this passes every rule about whose it is and what's

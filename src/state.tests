@@ -182,7 +182,10 @@ fn marked_as(cage: Cage, marking: Marking) -> Cage {
 test "a farmer changes no mark, except by withdrawing an order that has had no sacks" {
   (north, from, to) = (cage_called("North"), each(Marking.all), each(Marking.all))
   (was, has_sacks) = (marked_as(north, from), from is :loaded | :missed_then_loaded)
-  expect (rule_against_change(was, marked_as(north, to), first_monday()) is none) == (from == to)
+
+  // A week that an older release left closed has no mark, so reopening it undoes none.
+  is_same = from == to or (from is :closed and to is :unmarked)
+  expect (rule_against_change(was, marked_as(north, to), first_monday()) is none) == is_same
   expect (rule_against_change(was, none, first_monday()) is none) == (not has_sacks)
   expect (rule_against_change(none, was, first_monday()) is none) == (from is :unmarked)
 
