@@ -71,6 +71,20 @@ test "of several orders for one cage that arrive at once, one is taken" {
   })
 }
 
+test "a cage isn't ordered for again under a name that only differs in what can't be seen" {
+  play(() => {
+    ann = joined("ann")
+    _ = ann.send(Server.orders.place(order_for("North 1")))
+    for name in ["North  1", "North\u{a0}1", "North 1\u{200b}"] {
+      expect ann.send(Server.orders.place(order_for(name))) fails e
+        and e.message.contains("already have an order for North 1")
+    }
+
+    _ = ann.send(Server.orders.place(order_for("North 11")))
+    _ = joined("bo").send(Server.orders.place(order_for("North 1")))
+  })
+}
+
 test "a farmer can have 200 orders running" {
   play(() => {
     ann = joined("ann")
