@@ -34,7 +34,8 @@ The brief doesn't settle these. Each says what the app does until the owner deci
 - A cage with no fish gets no sacks, even for the days of that week before they died.
 - An order starts with the boat of its stocking week. If that has gone, it starts with the next one, and the fish are fed for their real age. An order placed on a Monday makes that day's boat.
 - A stocking date can be up to 26 weeks ahead. It can be in the past as long as the feed table still covers the fish.
-- A cage is known by its name, whatever the capitals. The name can be used again for an order that starts after the earlier one's last boat.
+- A cage is known by its name, whatever the capitals. Invisible characters are ignored, and any run of spaces of any kind counts as one space. The name can be used again for an order that starts after the earlier one's last boat.
+- Saved orders whose names clash still take reports, marks, a new beach and an earlier last boat. Neither gets a later last boat while they clash.
 - Staff can mark the next boat's sacks loaded, and a boat that has gone until its week is over. A cage's weeks are marked in order, since each one's leftovers decide the next.
 - A week that staff mark as missed, or that ends without being loaded, gets no sacks. The fish are taken to have eaten the leftovers, and the missing feed isn't sent later.
 - Marking the next boat also closes the week before it, if that needed no sacks, since the boat counts on its leftovers. A new count or feed table then leaves that week alone too.

@@ -41,7 +41,7 @@ A new depot has a typical tilapia feed table, so check it before farmers order. 
 - A cage is shown just to its farmer and to staff, and a farmer's list has all their own cages and no others. The compiler checks that the only other ways into a saved cage are one that takes a member of staff, and the store's rules.
 - Another farmer's cage or hold makes no difference to the reply or the refusal when a farmer opens a cage, previews an order, reports a loss, recounts or cancels. For placing or changing an order, the order of their list, and every other call, that's only tested. The tests compare what a farmer is sent with and without other cages, both new ones and ones that have had losses, loads and a hold. Nothing checks how long a reply takes.
 
-That a cage has one order at a time isn't proved, but is checked on every save.
+That a cage has one order at a time isn't proved, but is checked on every save that adds an order, renames one or gives it more weeks. Names are compared without their capitals, their invisible characters, or the kind and number of their spaces. Letters that only look alike, such as a Latin and a Cyrillic "o", still make different names.
 
 The rest is only tested, by `stet test --thorough --scripts`. That includes accounts, "Feed today", and everything on the page. The tests compare the sacks and the leftovers with a farmer who feeds day by day, play seasons of any steps through the real server, and try races, stale screens, lost replies and crashes. They also limit the work of a change when one farmer has 10,000 orders.
 

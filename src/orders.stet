@@ -93,7 +93,7 @@ export mutation correct(
   saved = access.cage_to_change(db, user, id)
   today = weeks.today(now)
   cage = saved.with_order(trimmed(change.over(saved.order)), db.feed, today)
-  check_fits_in(db, user, id, cage, today)
+  if not cage.stays_within(saved) { check_fits_in(db, user, id, cage, today) }
   db.cages.put(id, Private(user.id, cage))
   cage.order
 }
@@ -114,7 +114,7 @@ export mutation set_last_boat(
   saved = access.cage_to_change(db, user, id)
   today = weeks.today(now)
   cage = saved.with_last_week(change.over(saved.last_week), today)
-  check_fits_in(db, user, id, cage, today)
+  if not cage.stays_within(saved) { check_fits_in(db, user, id, cage, today) }
   db.cages.put(id, Private(user.id, cage))
   cage.last_week
 }

@@ -158,7 +158,7 @@ pub State is saved_state.Stored {
     // A new feed table edits many cages at once, so this only looks at an order that has changed.
     one_order_each = cages.all_changes(before.cages, (id, was, now) => {
       row = now else return true
-      if was is some(old_row) and has_same_name_and_weeks(old_row, row) { return true }
+      if was is some(old_row) and inside(row).stays_within(inside(old_row)) { return true }
       others = cages.all_with_key(it => it.owner, row.owner).to_list()
       others.all(
         ((other_id, other)) => other_id == id or not inside(row).clashes_with(inside(other))
@@ -199,11 +199,6 @@ fn has_same_order(was: Private<Cage>, now: Private<Cage>) -> Bool {
     and a.reports == b.reports
     and a.first_week == b.first_week
     and a.last_week == b.last_week
-}
-
-fn has_same_name_and_weeks(was: Private<Cage>, now: Private<Cage>) -> Bool {
-  (a, b) = (inside(was), inside(now))
-  a.order.name == b.order.name and a.first_week == b.first_week and a.last_week == b.last_week
 }
 
 // Whether one of these is the start of the other.

@@ -105,6 +105,42 @@ test "an order isn't renamed or moved into another's weeks" {
   expect tx.broken_rule?.text() == "a cage has one order at a time"
 }
 
+test "saved orders that clash take reports and marks, and can be ended or renamed" {
+  (north, twin) = (cage_called("North 1"), cage_called("North  1"))
+  (ann, now, last_week) = (backend.fake_user("ann"), first_monday(), twin.last_week)
+  var db = State {}
+  db.cages.insert("1", Private("ann", north))
+  db.cages.insert("2", Private("ann", twin))
+
+  save(edit db, "sam", :staff, it => it.cages.put("2", Private("ann", loaded_once(twin))))
+  save(edit db, "ann", :farmer, it => counts.report_loss(ann, edit it, now, "2", 10))
+  moved = Order { ..twin.order, beach: "Dunga" }
+  save(edit db, "ann", :farmer, it => {
+    _ = orders.correct(ann, edit it, now, "2", Edit.of(twin.order, moved))
+    _ = orders.set_last_boat(ann, edit it, now, "2", Edit.of(last_week, last_week - 1))
+  })
+
+  expect orders.set_last_boat(
+    ann,
+    edit db,
+    now,
+    "2",
+    Edit.of(last_week - 1, last_week),
+  ) fails calls.CallError(e) and e.message.contains("already have an order")
+  save(edit db, "ann", :farmer, it => {
+    _ = orders.correct(ann, edit it, now, "2", Edit.of(moved, Order { ..moved, name: "North 2" }))
+  })
+}
+
+// Makes a change on the first Monday, which has to pass the rules.
+fn save<E>(edit db: State, user_id: Str, role: Role, change: fn(edit State) fails E) {
+  before = copy db
+  var tx = saved_state.fake_tx(user_id, first_monday(), role.rank())
+  change(edit db)
+  saved_state.run_rules(before, db, edit tx)
+  expect tx.broken_rule is none
+}
+
 fn may_save(user_id: Str, role: Int, cage: Cage) -> Bool {
   is_allowed(user_id, role, current => current.cages.put("loaded", Private("ann", cage)))
 }
