@@ -3,7 +3,7 @@ import tasks
 import test_tabs { css }
 import server/scenarios { TestClient, anonymous, kill, start, wait }
 import ./account { joined, signed_in }
-import ./boats { big_cage, load, seen_on }
+import ./boats { big_cage, line_of, load, seen_on }
 import ./main { play }
 import ./planner { day }
 import ./cages
@@ -18,6 +18,9 @@ pub fn order_for(
 ) -> Order {
   Order { name, beach, stocked_on: day(stocked_on), fish }
 }
+
+// They eat 90 kg of 4 mm a day until 21 March, so the boat of 1 March has 26 sacks for them.
+pub fn grown_order(name: Str = "North") -> Order { order_for(name, "2026-10-05", fish: 20_000) }
 
 // The sacks in each of a cage's first weeks.
 pub fn sacks_of(viewer: TestClient, id: Str, count: Int) -> List<Int> {
@@ -187,6 +190,36 @@ test "once the last boat has gone, the first count isn't corrected, and a new da
       and e.message.contains("last boat has gone")
     correct_to(ann, id, order_for("North", "2027-03-08"))
     expect ann.send(Server.cages.one(id)).plan.size == 28
+  })
+}
+
+const mark_it_first = "the depot has to mark that boat first"
+
+test "an order isn't canceled or started afresh until the boat that has gone is marked" {
+  play(() => {
+    (ann, sam, order) = (joined("ann"), signed_in("admin"), grown_order())
+    id = ann.send(Server.orders.place(order))
+    wait(24h)
+    expect ann.send(Server.orders.cancel(id, Seen.of(order))) fails e
+      and e.message.contains(mark_it_first)
+    expect correct_to(ann, id, Order { ..order, fish: 20_500 }) fails e
+      and e.message.contains(mark_it_first)
+    correct_to(ann, id, Order { ..order, beach: "Dunga" })
+    expect line_of(sam, id, "2027-03-01").delivery.sacks() == 26
+
+    sam.send(Server.boats.mark(seen_on(sam, id, "2027-03-01"), :missed))
+    correct_to(ann, id, Order { ..order, fish: 20_500 })
+  })
+}
+
+test "an order doesn't end before a boat that has gone unmarked" {
+  play(() => {
+    ann = joined("ann")
+    id = ann.send(Server.orders.place(grown_order()))
+    load(signed_in("admin"), id, "2027-03-01")
+    wait(24h * 8)
+    expect end_with(ann, id, "2027-03-01") fails e and e.message.contains(mark_it_first)
+    end_with(ann, id, "2027-03-08")
   })
 }
 
