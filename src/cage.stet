@@ -242,6 +242,20 @@ pub fn Cage.with_report(self, report: Report, feed: FeedTable) -> Cage {
 
 pub fn Cage.has_begun(self) -> Bool { not @loaded().is_empty() }
 
+// Whether this week's boat has gone, and nobody has said if the cage's sacks were on it.
+pub fn Cage.awaits_mark(self, feed: FeedTable, today: Date) -> Bool {
+  // It's from Tuesday to Sunday, and the week has sacks and no mark.
+  claim result == any it in @plan(feed, weeks.week_of(today)) {
+    1 <= today.day_number() - weeks.monday_of(it.week) <= 6
+      and it.status is not :loaded(_) | :missed(_)
+      and any portion in it.portions { portion.sacks > 0 }
+  }
+
+  claim if result { @open_week() <= weeks.week_of(today) <= @last_week }
+
+  @plan(feed, weeks.week_of(today)).any(it => it.is_late(today))
+}
+
 // A new name or beach changes nothing else. A new date or count starts the order afresh.
 pub fn Cage.with_order(self, order: Order, feed: FeedTable, today: Date) -> Cage {
   spec is_renamed = order.stocked_on == @order.stocked_on and order.fish == @order.fish

@@ -155,6 +155,15 @@ pub State is saved_state.Stored {
     kept_settled = tx.keeps_rule("a marked or closed week keeps its figures", settled_weeks_stay)
     proved require kept_settled
 
+    gone_boats_stay = cages.all_changes(before.cages, (_, was, now) => {
+      old_row = was else return true
+      (now is some(row) and inside(row).place_of(this_week) is not none)
+        or not inside(old_row).awaits_mark(before.feed, today)
+    })
+
+    kept_gone = tx.keeps_rule("an order keeps a boat that has gone unmarked", gone_boats_stay)
+    proved require kept_gone
+
     // A new feed table edits many cages at once, so this only looks at an order that has changed.
     one_order_each = cages.all_changes(before.cages, (id, was, now) => {
       row = now else return true

@@ -322,6 +322,18 @@ fn fed_until(date: Str, cage: Cage) -> Cage {
   cage.with_eaten_saved(feed_table.typical(), day(date))
 }
 
+test "an order keeps a boat that has gone unmarked, from Tuesday to Sunday" {
+  (north, days) = (cage_called("North"), each(7..=13))
+  order = Order { ..north.order, fish: 10 }
+  dropped: Cage? = each(
+    none,
+    Cage { ..north, last_week: north.first_week },
+    Cage { ..north, order, fish: 10, first_week: north.first_week + 2 },
+  )
+  expect (rule_against_change(north, dropped, first_monday() + 24h * days) else "none")
+    == if days == 7 { "none" } else { "an order keeps a boat that has gone unmarked" }
+}
+
 test "a new count has to come with this week's earlier days saved, and no later one" {
   (north, days_rule) = (cage_called("North"), "what was eaten earlier this week never changes")
   expect rule_against("1", Cage { ..north, fish: 10 }, now: thursday()) == days_rule
