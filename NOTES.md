@@ -5,7 +5,7 @@ The brief doesn't settle these. Each says what the app does until the owner deci
 
 1. **If fish die during a week that's loaded, does the feed that they would have eaten carry over?** No. The brief says that a new count changes only weeks not yet loaded, so a loaded week keeps its ration and its leftover as well as its sacks. The cage may then hold a little more feed than the app thinks.
 2. **If a count or the table goes up in a week that's loaded, is the shortfall made up?** No. That week keeps its figures, and so does a week with no sacks once the next boat is marked. The fish then eat leftovers that later weeks count on, and can run short, unless staff undo the mark. The alternative is to add what was missing to the first boat that isn't loaded.
-3. **Should correcting the first count keep a boat that has gone but isn't marked?** It doesn't. The order restarts from the next boat, so sacks that did go can no longer be marked or carried over. The alternative is to refuse the correction until staff have marked that boat.
+3. **Should a count still change the sacks of a boat that has gone unmarked?** It does, since that week is open. So staff may be shown fewer sacks than went, and a farmer who reports every fish lost takes them off the list, and can then cancel. The alternative is to fix a week's sacks when its boat goes.
 
 ## Rules that always hold
 ### Who may see and do what
@@ -20,6 +20,7 @@ The brief doesn't settle these. Each says what the app does until the owner deci
 - A new fish count changes only weeks that aren't loaded yet. So does a new feed table.
 - Neither puts back feed that's been eaten. Each applies from the day that it's entered, and the earlier days of that week keep what "Feed today" gave them.
 - No cage is loaded twice for one week, and what's marked loaded is what the staff saw on their screen.
+- From Tuesday to Sunday, while the week has sacks and no mark, its order isn't canceled, started afresh or ended before it. The farmer is told that the depot has to mark that boat first.
 - Marking a week and undoing that leaves the cage as it was.
 - A cage has one order at a time.
 - A cage never has fewer than no fish, or more than were ordered for.

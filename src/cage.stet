@@ -256,6 +256,13 @@ pub fn Cage.awaits_mark(self, feed: FeedTable, today: Date) -> Bool {
   @plan(feed, weeks.week_of(today)).any(it => it.is_late(today))
 }
 
+// This comes before a change that would take this week out of the order.
+pub fn Cage.check_no_mark_awaited(self, feed: FeedTable, today: Date) {
+  if @awaits_mark(feed, today) {
+    fail calls.invalid("This week's boat has gone, so the depot has to mark that boat first.")
+  }
+}
+
 // A new name or beach changes nothing else. A new date or count starts the order afresh.
 pub fn Cage.with_order(self, order: Order, feed: FeedTable, today: Date) -> Cage {
   spec is_renamed = order.stocked_on == @order.stocked_on and order.fish == @order.fish
@@ -264,6 +271,7 @@ pub fn Cage.with_order(self, order: Order, feed: FeedTable, today: Date) -> Cage
   spec may_start_afresh = (every it in @settled { it.status is not :loaded(_) })
     and may_order(order, feed, today)
     and (order.stocked_on != @order.stocked_on or has_boat_left)
+    and not @awaits_mark(feed, today)
   claim succeeds == (@is_running(today) and (is_renamed or may_start_afresh))
   claim if succeeds { result.order == order and result.loaded() == @loaded() }
   claim if succeeds {
@@ -290,12 +298,13 @@ pub fn Cage.with_order(self, order: Order, feed: FeedTable, today: Date) -> Cage
   }
 
   afresh = Cage(order, feed, today)
-  if order.stocked_on != @order.stocked_on { return afresh }
-  if @last_week < afresh.first_week {
+  last_week = if order.stocked_on == @order.stocked_on { @last_week } else { afresh.last_week }
+  if last_week < afresh.first_week {
     fail calls.invalid("This order's last boat has gone. Choose a later one first.")
   }
 
-  Cage { ..afresh, last_week: @last_week }
+  @check_no_mark_awaited(feed, today)
+  Cage { ..afresh, last_week }
 }
 
 // The last boat can't come before a week that's settled or over.
@@ -307,13 +316,14 @@ pub fn Cage.latest_end(self) -> Week {
   weeks.week_of_age(@order.stocked_on, feed_table.max_weeks * 7 - 1)
 }
 
-pub fn Cage.with_last_week(self, last_week: Week, today: Date) -> Cage {
+pub fn Cage.with_last_week(self, last_week: Week, feed: FeedTable, today: Date) -> Cage {
   // No week that's settled or over is cut off, and the last boat goes within 60 weeks of stocking.
   claim succeeds
     == (@is_running(today)
       and last_week >= @first_week + max(@settled.size - 1, 0)
       and today.day_number() <= weeks.monday_of(last_week + 1) + 6
-      and weeks.monday_of(last_week) < @order.stocked_on.day_number() + 60 * 7)
+      and weeks.monday_of(last_week) < @order.stocked_on.day_number() + 60 * 7
+      and (last_week >= weeks.week_of(today) or not @awaits_mark(feed, today)))
   claim if succeeds { identical(result, Cage { ..self, last_week }) }
 
   @check_running(today)
@@ -326,6 +336,7 @@ pub fn Cage.with_last_week(self, last_week: Week, today: Date) -> Cage {
     fail calls.invalid("An order ends within {feed_table.max_weeks} weeks of stocking.")
   }
 
+  if last_week < weeks.week_of(today) { @check_no_mark_awaited(feed, today) }
   Cage { ..self, last_week }
 }
 

@@ -52,11 +52,13 @@ export query preview(
 
 pub type Preview = plan(List<Delivery>) | refused(Text)
 
-// An order, and what its farmer may still do to it. It `has_begun` once any sacks are loaded.
+// An order, and what its farmer may still do to it. It `has_begun` once any sacks are loaded, and
+// `awaits_mark` while this week's boat has gone unmarked.
 pub data Changeable {
   id: Text,
   order: Order,
   has_begun: Bool,
+  awaits_mark: Bool,
   last_week: Week,
   earliest_end: Week,
   latest_end: Week,
@@ -70,6 +72,7 @@ export query to_change(user: User, db: State, now: Now, id: Text) -> Changeable 
     id,
     order: cage.order,
     has_begun: cage.has_begun(),
+    awaits_mark: cage.awaits_mark(db.feed, today),
     last_week: cage.last_week,
     earliest_end: cage.earliest_end(today),
     latest_end: cage.latest_end(),
@@ -108,24 +111,25 @@ export mutation set_last_boat(
   claim if succeeds {
     (old db).is_farmer_of(user.id, id)
       and (old db).cage(id) is some(was)
-      and db.has_replaced(old db, id, was.with_last_week(result, weeks.today(now)))
+      and db.has_replaced(old db, id, was.with_last_week(result, old db.feed, weeks.today(now)))
   }
 
   saved = access.cage_to_change(db, user, id)
   today = weeks.today(now)
-  cage = saved.with_last_week(change.over(saved.last_week), today)
+  cage = saved.with_last_week(change.over(saved.last_week), db.feed, today)
   if not cage.stays_within(saved) { check_fits_in(db, user, id, cage, today) }
   db.cages.put(id, Private(user.id, cage))
   cage.last_week
 }
 
 // allow(mass-assignment): `seen` is only compared.
-export mutation cancel(user: User, edit db: State, id: Text, seen: Seen<Order>) {
+export mutation cancel(user: User, edit db: State, now: Now, id: Text, seen: Seen<Order>) {
   cage = access.cage_to_change(db, user, id)
   if cage.has_begun() {
     fail calls.invalid("Sacks have been loaded for this order. To stop it, choose its last boat.")
   }
 
+  cage.check_no_mark_awaited(db.feed, weeks.today(now))
   seen.check_unchanged(cage.order)
   db.cages.remove(id)
 }

@@ -7,6 +7,7 @@ import ./boats { big_cage, line_of, load, seen_on }
 import ./main { play }
 import ./planner { day }
 import ./cages
+import ./counts
 
 with scenarios
 
@@ -188,6 +189,10 @@ test "once the last boat has gone, the first count isn't corrected, and a new da
     wait(24h)
     expect correct_to(ann, id, order_for("North")) fails e
       and e.message.contains("last boat has gone")
+    expect correct_to(ann, id, order_for("North", "2027-03-08")) fails e
+      and e.message.contains(mark_it_first)
+    sam = signed_in("admin")
+    sam.send(Server.boats.mark(seen_on(sam, id, "2027-03-01"), :missed))
     correct_to(ann, id, order_for("North", "2027-03-08"))
     expect ann.send(Server.cages.one(id)).plan.size == 28
   })
@@ -220,6 +225,30 @@ test "an order doesn't end before a boat that has gone unmarked" {
     wait(24h * 8)
     expect end_with(ann, id, "2027-03-01") fails e and e.message.contains(mark_it_first)
     end_with(ann, id, "2027-03-08")
+  })
+}
+
+test "a boat that has gone holds up no other change, and none once its week is over" {
+  play(() => {
+    ann = joined("ann")
+    id = ann.send(Server.orders.place(grown_order()))
+    wait(24h * 6)
+    correct_to(ann, id, grown_order("Reef"))
+    end_with(ann, id, "2027-05-03")
+    ann.send(Server.counts.report_loss(id, 100))
+    ann.send(Server.counts.recount(id, Seen.of(19_900), 19_950))
+    wait(24h)
+    ann.send(Server.orders.cancel(id, Seen.of(grown_order("Reef"))))
+  })
+}
+
+test "an order can end before a boat that had no sacks for it" {
+  play(() => {
+    ann = joined("ann")
+    id = ann.send(Server.orders.place(order_for("North")))
+    load(signed_in("admin"), id, "2027-03-01")
+    wait(24h * 8)
+    end_with(ann, id, "2027-03-01")
   })
 }
 
@@ -350,5 +379,19 @@ test "the page offers no new date, count or canceling once sacks are loaded" wit
     tab.type("Beach", " Dunga ")
     tab.click("Save the details")
     expect tab.is_visible("Dunga · Stocking date 1 Mar 2027")
+  })
+}
+
+test "the page says that a boat that has gone has to be marked first" with test_tabs {
+  play(() => {
+    ann = joined("ann")
+    id = big_cage(ann)
+    wait(24h)
+    tab = ann.open_tab("/cages/{id}/change")
+    expect tab.has_text(css(".alert"), "stays on your order until the depot marks it")
+    expect tab.is_visible("You can cancel if the depot marks this week's boat as missed.")
+    tab.click("Cancel the order")
+    tab.click("Yes, cancel it")
+    expect tab.screen().contains(mark_it_first) and ann.send(Server.cages.mine()).size == 1
   })
 }

@@ -75,8 +75,8 @@ pub fn others_change_no_reply(
       outcome(() => counts.recount(user, edit b, now, id, seen, fish)),
     )
     :cancel(id, seen) => is_same(
-      outcome(() => orders.cancel(user, edit a, id, seen)),
-      outcome(() => orders.cancel(user, edit b, id, seen)),
+      outcome(() => orders.cancel(user, edit a, now, id, seen)),
+      outcome(() => orders.cancel(user, edit b, now, id, seen)),
     )
   }
 }

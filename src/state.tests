@@ -400,7 +400,7 @@ fn make_change(edit db: State, edit tx: saved_state.Tx, change: Change) {
   latest = inside(db.cages.get("9999") else panic("it's there"))
   match change {
     :reorder => {
-      orders.cancel(ann, edit db, "9999", Seen.of(latest.order))
+      orders.cancel(ann, edit db, now, "9999", Seen.of(latest.order))
       _ = orders.place(ann, edit db, edit tx, now, Order { ..latest.order, stocked_on: today })
     }
     :rename => {

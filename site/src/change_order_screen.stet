@@ -15,6 +15,11 @@ view ChangeOrderScreen(id: Text) at "/cages/{id}/change" in Shell {
 
   <title>"Change the order for {@saved.order.name}"</title>
   <h1>"Change the order for {@saved.order.name}"</h1>
+  if @saved.awaits_mark {
+    <p class="alert warning">
+      "This week's boat has gone, and stays on your order until the depot marks it."
+    </p>
+  }
   <div class="columns">
     <DetailsForm saved={@saved}/>
     <div class="stack">
@@ -87,7 +92,13 @@ view Canceling(saved: Changeable) {
   <div class="card stack">
     <hgroup>
       <h2>"Don't need it after all?"</h2>
-      <p>"Nothing has been loaded yet, so you can still cancel."</p>
+      <p>
+        if saved.awaits_mark {
+          "You can cancel if the depot marks this week's boat as missed."
+        } else {
+          "Nothing has been loaded yet, so you can still cancel."
+        }
+      </p>
     </hgroup>
     <div>
       <button
