@@ -14,7 +14,7 @@ fn plan_weeks(shoal: Shoal, feed: FeedTable, count: Int, skipped: [Int] = []) ->
 }
 
 // Each portion, as "pellet: ration - leftovers -> sacks", in grams.
-fn summary(delivery: Delivery) -> List<Text> {
+pub fn summary(delivery: Delivery) -> List<Text> {
   delivery.portions.map(it => {
     "{it.pellet}: {it.ration_mg / 1000} - {it.carried_mg / 1000} -> {it.sacks}"
   })

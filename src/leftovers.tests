@@ -1,0 +1,106 @@
+// What's carried over after a new count or feed table, in a week that's already marked or closed.
+import calls { Seen }
+import server/scenarios { TestClient, kill, start, wait }
+import ../share/order { Order }
+import ./account { joined, signed_in }
+import ./boats { line_of, load, seen_on }
+import ./cages { Meal }
+import ./feed { change_table }
+import ./main { play }
+import ./orders { grown_order, order_for }
+import ./planner { day, summary }
+import ./counts
+import ./depot
+
+with scenarios
+
+// Each portion of the cage's first weeks, as "pellet: ration - leftovers -> sacks", in grams.
+fn weeks_of(viewer: TestClient, id: Str, count: Int) -> List<Text> {
+  viewer.send(Server.cages.one(id)).plan[..count].flat_map(summary)
+}
+
+// Ann orders and reports any loss, the boat of 1 March is loaded, and it's then Tuesday.
+fn loaded_yesterday(order: Order, lost: Int = 0) -> (TestClient, TestClient, Text) {
+  (ann, sam) = (joined("ann"), signed_in("admin"))
+  id = ann.send(Server.orders.place(order))
+  if lost > 0 { ann.send(Server.counts.report_loss(id, lost)) }
+  load(sam, id, "2027-03-01")
+  wait(24h)
+  (ann, sam, id)
+}
+
+test "feed that lost fish didn't eat is carried over, and the loaded week stays as it was" {
+  play(() => {
+    (ann, sam, id) = loaded_yesterday(grown_order())
+    ann.send(Server.counts.report_loss(id, 15_000))
+    expected: List<Text> = [
+      "4.0: 630000 - 0 -> 26",
+      "4.0: 157500 - 425000 -> 0",
+      "4.0: 157500 - 267500 -> 0",
+      "4.5: 182000 - 0 -> 8",
+    ]
+    expect weeks_of(ann, id, 4) == expected
+    expect sam.send(Server.depot.forecast()).boats[..4].map(it => it.sacks.sum(size => size.sacks))
+      == [26, 0, 0, 8]
+    for date in ["2027-03-08", "2027-03-15"] {
+      expect sam.send(Server.boats.boat(day(date))).lines.is_empty()
+    }
+
+    expect line_of(sam, id, "2027-03-22").delivery.sacks() == 8
+    kill()
+    start([])
+    expect weeks_of(ann, id, 4) == expected
+    wait(24h * 14)
+    expect weeks_of(ann, id, 4) == expected
+  })
+}
+
+test "the next boat doesn't count on feed that recounted fish have eaten" {
+  play(() => {
+    (ann, _, id) = loaded_yesterday(order_for("North", "2027-01-18", fish: 2_800), lost: 1_400)
+    ann.send(Server.counts.recount(id, Seen.of(1_400), 2_800))
+    expect weeks_of(ann, id, 2) == ["2.0: 14700 - 0 -> 1", "2.0: 29400 - 0 -> 2"]
+  })
+}
+
+test "a recount goes through a closed week and a loaded one" {
+  play(() => {
+    (ann, sam, id) = loaded_yesterday(order_for("North", fish: 10_000), lost: 5_000)
+    wait(24h * 7)
+    load(sam, id, "2027-03-15")
+    ann.send(Server.counts.recount(id, Seen.of(5_000), 10_000))
+    expect weeks_of(ann, id, 4) == [
+      "1.0: 10500 - 0 -> 1",
+      "1.0: 10500 - 14500 -> 0",
+      "1.0: 21000 - 4000 -> 1",
+      "1.0: 42000 - 0 -> 2",
+    ]
+  })
+}
+
+test "a loss goes through two loaded weeks, and the second follows it once it's undone" {
+  play(() => {
+    (ann, sam, id) = loaded_yesterday(grown_order())
+    load(sam, id, "2027-03-08")
+    ann.send(Server.counts.report_loss(id, 5_000))
+    expect weeks_of(ann, id, 3)[1..] == ["4.0: 630000 - 20000 -> 25", "4.0: 472500 - 307500 -> 7"]
+    sam.send(Server.boats.undo(seen_on(sam, id, "2027-03-08")))
+    expect weeks_of(ann, id, 3)[1..] == ["4.0: 472500 - 155000 -> 13", "4.0: 472500 - 7500 -> 19"]
+  })
+}
+
+test "a new table changes the weight that a loaded week feeds, and not its size" {
+  play(() => {
+    (ann, sam, id) = loaded_yesterday(order_for("North", "2026-11-09", fish: 20_000))
+    change_table(sam, typed => { typed.stages[5].until_week = 18 })
+    expect ann.send(Server.cages.one(id)).todays_meal == Meal { pellet: 4.0, mg: 60_000_000 }
+    expect weeks_of(ann, id, 3)
+      == ["4.0: 532000 - 0 -> 22", "3.0: 420000 - 0 -> 17", "4.0: 532000 - 114000 -> 17"]
+
+    // An undo on Thursday frees the sizes from that day.
+    wait(24h * 2)
+    sam.send(Server.boats.undo(seen_on(sam, id, "2027-03-01")))
+    expect ann.send(Server.cages.one(id)).todays_meal == Meal { pellet: 3.0, mg: 60_000_000 }
+    expect weeks_of(ann, id, 1) == ["4.0: 196000 - 0 -> 8", "3.0: 240000 - 0 -> 10"]
+  })
+}
