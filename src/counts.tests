@@ -1,10 +1,11 @@
 import tasks
 import test_tabs { css }
 import server/scenarios { TestClient, becomes_true, wait }
-import ../share/feed_table { Pellet, DailyRation }
+import ../share/feed_table { DailyRation, FeedTable, Pellet }
+import ../share/weeks { Week }
 import ./account { joined, signed_in }
-import ./boats { big_cage, load, seen_on }
-import ./cages { figures, table_row }
+import ./boats { Outcome, big_cage, load, seen_on }
+import ./cages { CageView, figures, table_row }
 import ./feed { change_table }
 import ./main { play }
 import ./orders { order_for, sacks_of }
@@ -162,14 +163,29 @@ type Days = Int where 0 <= it <= 3
 type Percent = Int where 0 <= it <= 100
 type Few = Int where 1 <= it <= 3
 
+type Which = this_weeks | next_weeks
+
 // A new table has one pellet size, and a ration in tenths of a gram.
-type Change = lose(Percent) | recount(Percent) | new_table(size: Few, tenths: Few)
-type Changes = List<(Days, Change)> where it.size <= 7
+type Change =
+  | lose(Percent)
+  | recount(Percent)
+  | new_table(size: Few, tenths: Few)
+  | mark(Which, Outcome)
+  | undo(Which)
+
+type Changes = List<(Days, Change)> where it.size <= 10
 
 // `shed` is the milligrams of each pellet size. It's overdrawn until the week's sacks are marked.
-type Farm { farmer: TestClient, staff: TestClient, id: Text, shed: Map<Int, Int> = Map() }
+// `tables` has the feed table as it was when each week was marked or closed.
+type Farm {
+  farmer: TestClient,
+  staff: TestClient,
+  id: Text,
+  shed: Map<Int, Int> = Map(),
+  tables: Map<Week, FeedTable> = Map(),
+}
 
-fn Farm.apply(self, change: Change) {
+fn Farm.apply(edit self, change: Change) {
   cage = @farmer.send(Server.cages.one(@id))
   match change {
     :lose(percent) => if cage.fish > 0 {
@@ -183,31 +199,63 @@ fn Farm.apply(self, change: Change) {
         stage.grams = DailyRation.units(tenths * 10)
       }
     })
+    :mark(which, _) | :undo(which) => {
+      boat_day = weeks.boat_day(weeks.week_of(cage.today) + Int(which))
+      for line in @staff.send(Server.boats.boat(boat_day)).lines {
+        seen = Seen.of(line.consignment)
+        match change {
+          :mark(_, :loaded) if line.may_load => @staff.send(Server.boats.mark(seen, :loaded))
+          :mark(_, :missed) if line.may_miss => @staff.send(Server.boats.mark(seen, :missed))
+          :undo(_) if line.may_undo => @staff.send(Server.boats.undo(seen))
+          else => {}
+        }
+      }
+    }
+  }
+
+  feed = @farmer.send(Server.feed.current())
+  for delivery in @farmer.send(Server.cages.one(@id)).plan {
+    if delivery.status is :planned {
+      _ = @tables.swap_remove(delivery.week)
+    } else if not @tables.has(delivery.week) {
+      @tables[delivery.week] = feed
+    }
   }
 }
 
-// The farmer feeds what "Feed today" says. A marked week no longer follows the count, so the staff
-// leave their marking until Sunday night.
+// The farmer feeds what "Feed today" says.
+fn Farm.feed_fish(edit self, cage: CageView) {
+  meal = cage.todays_meal else panic("the order is running")
+  age = time.days_between(cage.order.stocked_on, cage.today)
+  feed = @farmer.send(Server.feed.current())
+  expect meal.mg == cage.fish * feed.stage_at(age).grams.units * 10
+  expect meal.pellet == (@tables.get(weeks.week_of(cage.today)) else feed).stage_at(age).pellet
+  @shed.get_or_insert(meal.pellet.units, 0) -= meal.mg
+}
+
+// On Sunday night, the staff load this week's sacks if they haven't marked them yet.
 fn Farm.end_day(edit self) {
   cage = @farmer.send(Server.cages.one(@id))
-  meal = cage.todays_meal else panic("the order is running")
-  @shed.get_or_insert(meal.pellet.units, 0) -= meal.mg
+  @feed_fish(cage)
   at = weeks.week_of(cage.today) - cage.plan[0].week
   is_sunday = time.days_between(weeks.boat_day(cage.plan[at].week), cage.today) == 6
   if is_sunday {
-    if cage.plan[at].sacks() > 0 { load(@staff, @id, "{cage.today}") }
+    is_open = cage.plan[at].status is :planned
+    if is_open and cage.plan[at].sacks() > 0 { load(@staff, @id, "{cage.today}") }
     for portion in cage.plan[at].portions {
       @shed.get_or_insert(portion.pellet.units, 0) += portion.sacks * portion.sack_kg * 1_000_000
     }
 
     for _, edit left_mg in @shed {
-      // Only a cage that has been emptied gets no sacks for its last days.
-      expect left_mg >= 0 or cage.fish == 0
+      // In an open week, only a cage that has been emptied gets no sacks for its last days.
+      expect left_mg >= 0 or cage.fish == 0 or not is_open
       left_mg = max(0, left_mg)
     }
 
-    for portion in cage.plan[at + 1].portions {
-      expect portion.carried_mg == (@shed.get(portion.pellet.units) else 0)
+    if cage.plan[at + 1].status is :planned {
+      for portion in cage.plan[at + 1].portions {
+        expect portion.carried_mg == (@shed.get(portion.pellet.units) else 0)
+      }
     }
   }
 
@@ -227,7 +275,7 @@ test "whatever changes on whatever day, what's carried over is what's in the she
       farm.apply(change)
     }
 
-    for _ in 0..7 { farm.end_day() }
+    for _ in 0..14 { farm.end_day() }
   })
 }
 
