@@ -3,9 +3,7 @@
 ## Open questions
 The brief doesn't settle these. Each says what the app does until the owner decides.
 
-1. **If fish die during a week that's loaded, does the feed that they would have eaten carry over?** No. The brief says that a new count changes only weeks not yet loaded, so a loaded week keeps its ration and its leftover as well as its sacks. The cage may then hold a little more feed than the app thinks.
-2. **If a count or the table goes up in a week that's loaded, is the shortfall made up?** No. That week keeps its figures, and so does a week with no sacks once the next boat is marked. The fish then eat leftovers that later weeks count on, and can run short, unless staff undo the mark. The alternative is to add what was missing to the first boat that isn't loaded.
-3. **Should a count still change the sacks of a boat that has gone unmarked?** It does, since that week is open. So staff may be shown fewer sacks than went, and a farmer who reports every fish lost takes them off the list, and can then cancel. The alternative is to fix a week's sacks when its boat goes.
+1. **Should a count still change the sacks of a boat that has gone unmarked?** It does, since that week is open. So staff may be shown fewer sacks than went, and a farmer who reports every fish lost takes them off the list, and can then cancel. The alternative is to fix a week's sacks when its boat goes.
 
 ## Rules that always hold
 ### Who may see and do what
@@ -15,10 +13,13 @@ The brief doesn't settle these. Each says what the app does until the owner deci
 - **An admin** is staff, and also gives out roles.
 
 ### Sacks
-- Each week gets the fewest whole sacks that cover its ration, after leftovers of the same pellet size.
+- A week that's still open gets the fewest whole sacks that cover its ration, after what a farmer who follows "Feed today" really has left of that pellet size.
+- What's left is the sacks loaded, less what "Feed today" gave on each earlier day, through loaded, missed and closed weeks alike. Days still to come use the latest count and feed table.
+- Leftovers never go below nothing, so feed that the fish went without isn't sent later.
 - Leftovers of one pellet size never count toward another.
-- A new fish count changes only weeks that aren't loaded yet. So does a new feed table.
+- No fish count or feed table changes the sacks or the figures of a week that's marked, closed or over.
 - Neither puts back feed that's been eaten. Each applies from the day that it's entered, and the earlier days of that week keep what "Feed today" gave them.
+- Each day of a marked or closed week keeps its pellet size. An undo frees the sizes again, from that day.
 - No cage is loaded twice for one week, and what's marked loaded is what the staff saw on their screen.
 - From Tuesday to Sunday, while the week has sacks and no mark, its order isn't canceled, started afresh or ended before it. The farmer is told that the depot has to mark that boat first.
 - Marking a week and undoing that leaves the cage as it was.
@@ -39,10 +40,10 @@ The brief doesn't settle these. Each says what the app does until the owner deci
 - Saved orders whose names clash still take reports, marks, a new beach and an earlier last boat. Neither gets a later last boat while they clash.
 - Staff can mark the next boat's sacks loaded, and a boat that has gone until its week is over. A cage's weeks are marked in order, since each one's leftovers decide the next.
 - A week that staff mark as missed, or that ends without being loaded, gets no sacks. The fish are taken to have eaten the leftovers, and the missing feed isn't sent later.
-- Marking the next boat also closes the week before it, if that needed no sacks, since the boat counts on its leftovers. A new count or feed table then leaves that week alone too.
+- Marking the next boat also closes the week before it, if that needed no sacks, since the boat counts on its leftovers. A new count or feed table then leaves that week's figures alone too.
 - Staff can undo the latest mark on a cage until that week is over. The week then follows the counts and feed tables since, and so does one that the mark closed, unless that's over by then.
 - A week that's over never changes, unless an order that has had no sacks is canceled or started afresh.
-- A cage's "Feed today" follows the latest count and feed table, even in a week that's loaded.
+- The weight in a cage's "Feed today" follows the latest count and feed table, even in a week that's loaded.
 - A loss is taken off the count. A recount replaces the count, and is how a mistaken loss is put right. It can't go above the number ordered for, so once sacks are loaded, a farmer who entered too few has to end the order and place another.
 - Until its first sacks are loaded, an order can be canceled, or given a new stocking date or count, which starts it afresh from the next boat. Either drops its missed marks. A new date resets its last boat. A new count keeps it, and so is refused once that boat has gone.
 - While an order runs, its farmer can change the cage's name, its beach and its last boat. That can be up to 60 weeks after stocking, and no earlier than a week that's marked or over. Once its last week is over, an order can't be reopened.

@@ -156,12 +156,12 @@ export mutation undo(staff: Staff, edit db: State, now: Now, seen: Seen<Consignm
       and is_as_seen(was, old db.feed, day, seen.value))
   claim if succeeds {
     (old db).cage(id) is some(was)
-      and db.has_replaced(old db, id, loading.undo(was, seen.value.week, day))
+      and db.has_replaced(old db, id, loading.undo(was, old db.feed, seen.value.week, day))
   }
 
   found = access.cage_for_depot(db, staff, seen.value.cage_id)
   today = weeks.today(now)
-  cage = loading.undo(found.cage, seen.value.week, today)
+  cage = loading.undo(found.cage, db.feed, seen.value.week, today)
   check_as_seen(db, found, seen, today)
   db.cages.put(found.id, Private(found.farmer_id, cage))
 }

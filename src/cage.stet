@@ -8,7 +8,7 @@ import ../share/delivery { Delivery, Status }
 import ../share/feed_table { FeedTable }
 import ../share/order { Order }
 import ../share/weeks { Week }
-import ./planner { Feeding, FishCount, Shoal }
+import ./planner { Feeding, FishCount, Shed, Shoal, Sizes }
 
 pub type ReportKind = loss | recount
 
@@ -20,7 +20,10 @@ pub ReportKind is Json
 pub Report is Json
 
 // `settled` has the first weeks of the order, up to the latest that's been marked or has passed.
-// `eaten` has the days before the latest count or feed table, in the week in which that came.
+//
+// The last three fields are saved with each new count or feed table. `shed` is what was left when
+// that week began, `eaten` has its earlier days, and `sizes` has the days still to come in weeks that
+// were marked or closed. Only an older release saves a cage with no shed.
 pub data Cage {
   order: Order,
   fish: FishCount,
@@ -29,6 +32,8 @@ pub data Cage {
   settled: List<Delivery> = [],
   reports: List<Report> = [],
   eaten: List<Feeding> = [],
+  sizes: Sizes = Sizes {},
+  shed: Shed? = none,
 }
   where fish <= order.fish
     and first_week <= last_week
@@ -36,6 +41,8 @@ pub data Cage {
     and (every i, delivery in settled {
       delivery.week == first_week + i and delivery.status is not :planned
     })
+    and (sizes.pellets.is_empty()
+      or sizes.end_before(weeks.age_on_boat_day(order.stocked_on, first_week + settled.size)))
 
 const max_days_ahead = 26 * 7
 const max_reports = 2_000
@@ -43,7 +50,7 @@ const max_reports = 2_000
 pub fn Cage.new(order: Order, feed: FeedTable, today: Date) -> Cage {
   claim succeeds == may_order(order, feed, today)
   claim if succeeds {
-    result.order == order and result.settled.is_empty() and result.eaten.is_empty()
+    result.order == order and result.settled.is_empty() and result.eaten.is_empty() and result.shed == Shed {}
   }
 
   // It runs from the first boat that it can make, to the one for the feed table's last day.
@@ -67,14 +74,15 @@ pub fn Cage.new(order: Order, feed: FeedTable, today: Date) -> Cage {
     )
   }
 
-  Cage { order, fish: order.fish, first_week, last_week }
+  Cage { order, fish: order.fish, first_week, last_week, shed: Shed {} }
 }
 
 pub fn Cage.shoal(self) -> Shoal {
   // The plan's claims use this too. It has the latest count, and not the one that was ordered for.
   claim result.stocked_on == @order.stocked_on and result.fish == @fish and result.eaten == @eaten
+  claim result.sizes == @sizes and result.shed == @shed
 
-  Shoal { stocked_on: @order.stocked_on, fish: @fish, eaten: @eaten }
+  Shoal { stocked_on: @order.stocked_on, fish: @fish, eaten: @eaten, sizes: @sizes, shed: @shed }
 }
 
 // The first week that isn't settled.
@@ -188,10 +196,27 @@ pub fn Cage.eaten_this_week(self, feed: FeedTable, today: Date) -> List<Feeding>
   List.filled_by(days, day => shoal.feeding(feed, first_age + day))
 }
 
+// What the farmer had left when this week began.
+pub fn Cage.shed_on_monday(self, feed: FeedTable, this_week: Week) -> Shed {
+  planner.shed_after(@past(feed, this_week), @shoal(), feed)
+}
+
+// The pellet size of each day, from today on, of the weeks that are marked or closed.
+pub fn Cage.sizes_to_come(self, feed: FeedTable, today: Date) -> Sizes {
+  stocked_on = @order.stocked_on
+  from_age = max(time.days_between(stocked_on, today), weeks.age_on_boat_day(stocked_on, @first_week))
+  days = weeks.age_on_boat_day(stocked_on, @open_week()) - from_age
+  if days <= 0 { return Sizes {} }
+  shoal = @shoal()
+  Sizes { from_age, pellets: List.filled_by(days, day => shoal.feeding(feed, from_age + day).pellet) }
+}
+
 // This comes before a new count or feed table, which would otherwise put back feed that's been
-// eaten.
+// eaten, or call for a size that the farmer wasn't sent.
 pub fn Cage.with_eaten_saved(self, feed: FeedTable, today: Date) -> Cage {
-  claim identical(result, Cage { ..self, settled: result.settled, eaten: result.eaten })
+  claim identical(result, Cage { ..self, settled: result.settled, eaten: result.eaten, sizes: result.sizes, shed: result.shed })
+  claim result.shed == @shed_on_monday(feed, weeks.week_of(today))
+  claim result.sizes == @sizes_to_come(feed, today)
   claim result.settled == @with_past_settled(feed, weeks.week_of(today)).settled
   claim result.eaten == @eaten_this_week(feed, today) and result.are_days_gone(result.eaten, today)
 
@@ -199,7 +224,21 @@ pub fn Cage.with_eaten_saved(self, feed: FeedTable, today: Date) -> Cage {
   claim result.loaded() == @loaded() and result.missed() == @missed()
   claim result.settled.size >= result.weeks_over(weeks.week_of(today))
 
-  Cage { ..@with_past_settled(feed, weeks.week_of(today)), eaten: @eaten_this_week(feed, today) }
+  cage = @with_past_settled(feed, weeks.week_of(today))
+  Cage {
+    ..cage,
+    eaten: @eaten_this_week(feed, today),
+    sizes: @sizes_to_come(feed, today),
+    shed: cage.shed_on_monday(feed, weeks.week_of(today)),
+  }
+}
+
+// Opens all but the first `kept` weeks again. Their sizes follow the feed table from today.
+pub fn Cage.reopened(self, kept: Size, feed: FeedTable, today: Date) -> Cage {
+  open_age = weeks.age_on_boat_day(@order.stocked_on, @first_week + kept)
+  if @sizes.end_before(open_age) { return Cage { ..self, settled: @settled[..kept] } }
+  saved = @with_eaten_saved(feed, today)
+  Cage { ..saved, settled: @settled[..kept], sizes: saved.sizes.before(open_age) }
 }
 
 // The latest week that's settled is marked or over, so none is closed without a reason.
@@ -214,9 +253,9 @@ pub fn Cage.with_report(self, report: Report, feed: FeedTable) -> Cage {
   claim succeeds == @takes_reports(report.on)
 
   claim if succeeds {
-    spec settled = @with_past_settled(feed, weeks.week_of(report.on)).settled
-    spec eaten = @eaten_this_week(feed, report.on)
-    identical(result, Cage { ..self, settled, eaten, fish: report.fish, reports: result.reports })
+    spec saved = @with_eaten_saved(feed, report.on)
+    @with_eaten_saved(feed, report.on) returns _
+      and identical(result, Cage { ..saved, fish: report.fish, reports: result.reports })
       and result.reports == @reports + [report]
   }
 
@@ -253,7 +292,8 @@ pub fn Cage.awaits_mark(self, feed: FeedTable, today: Date) -> Bool {
 
   claim if result { @open_week() <= weeks.week_of(today) <= @last_week }
 
-  @plan(feed, weeks.week_of(today)).any(it => it.is_late(today))
+  this_week = weeks.week_of(today)
+  @open_week() <= this_week <= @last_week and @plan(feed, this_week).any(it => it.is_late(today))
 }
 
 // This comes before a change that would take this week out of the order.
@@ -280,6 +320,7 @@ pub fn Cage.with_order(self, order: Order, feed: FeedTable, today: Date) -> Cage
     } else {
       result.settled.is_empty()
         and result.eaten.is_empty()
+        and result.shed == Shed {}
         and result.first_week >= weeks.next_boat(today)
     }
   }

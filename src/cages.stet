@@ -26,7 +26,7 @@ pub data CageView {
   may_change: Bool,
 }
 
-// What the feed table gives the whole cage in one day.
+// What the whole cage is fed in one day.
 pub data Meal { pellet: Pellet, mg: Int }
 
 export query one(user: User, db: State, now: Now, id: Text) -> CageView {
@@ -74,8 +74,8 @@ fn shown(db: State, user: User, found: Found, today: Date) -> CageView {
 fn meal_on(day: Date, cage: Cage, feed: FeedTable) -> Meal? {
   age = time.days_between(cage.order.stocked_on, day)
   if age < 0 or cage.is_over(day) { return none }
-  stage = feed.stage_at(age)
-  Meal { pellet: stage.pellet, mg: cage.fish * stage.grams.units * 10 }
+  feeding = cage.shoal().feeding(feed, age)
+  Meal { pellet: feeding.pellet, mg: feeding.mg }
 }
 
 // ## What the claims mean

@@ -20,8 +20,8 @@ test "a new count changes the weeks that aren't loaded, and no others" {
     loaded = copy ann.send(Server.cages.one(id)).plan[0]
     ann.send(Server.counts.report_loss(id, 10_000))
 
-    // 8 kg are left from the loaded week, and half the fish eat 21, 42 and 42 kg.
-    expect sacks_of(ann, id, 4) == [2, 1, 2, 1]
+    // Half the fish eat 21, 21, 42 and 42 kg, so 29 kg are left from the loaded week.
+    expect sacks_of(ann, id, 4) == [2, 0, 2, 2]
     expect ann.send(Server.cages.one(id)).plan[0] == loaded
 
     // Undoing the mark opens the week to the new count.
@@ -105,7 +105,7 @@ test "when a loss and a load race, the week is loaded as the staff saw it or not
 
       expect replies[1].status() == 200
       expect sacks_of(ann, id, 4)
-        == if replies[0].status() == 200 { [2, 1, 2, 1] } else { [1, 1, 2, 2] }
+        == if replies[0].status() == 200 { [2, 0, 2, 2] } else { [1, 1, 2, 2] }
     })
   })
 }
@@ -257,6 +257,10 @@ fn Farm.end_day(edit self) {
         expect portion.carried_mg == (@shed.get(portion.pellet.units) else 0)
       }
     }
+
+    // A session lasts 30 days.
+    @farmer = signed_in("ann")
+    @staff = signed_in("admin")
   }
 
   wait(24h)
@@ -286,7 +290,7 @@ test "a farmer reports too many losses, puts that right, and sees the plan follo
     (ann, sam) = (joined("ann"), signed_in("admin"))
     id = big_cage(ann)
     load(sam, id, "2027-03-01")
-    (tab, depot) = (ann.open_tab("/"), sam.open_tab("/boats?day=2027-03-08"))
+    (tab, depot) = (ann.open_tab("/"), sam.open_tab("/boats?day=2027-03-15"))
     tab.click("Report losses in North")
     tab.type("Fish lost since your last report", "50000")
     tab.click("Take them off")
@@ -308,10 +312,11 @@ test "a farmer reports too many losses, puts that right, and sees the plan follo
     expect figures(tab)[2..4] == ["10,000", "50% of 20,000"]
       and figures(tab)[7] == "2 loaded so far"
     expect table_row(tab, 1) == "1 Mar | 2 | 1 mm | Loaded | 20,000 | 42.0 kg | 0.0 kg | 8.0 kg"
-    expect table_row(tab, 2) == "8 Mar | 1 | 1 mm | Planned | 10,000 | 21.0 kg | 8.0 kg | 12.0 kg"
+    expect table_row(tab, 2)
+      == "8 Mar | 0 | 1 mm | No sacks needed | 10,000 | 21.0 kg | 29.0 kg | 8.0 kg"
     expect tab.texts(css(".reports li"))
       == ["Recounted, from 5,000 1 Mar 2027 10,000 fish", "Lost 15,000 1 Mar 2027 5,000 fish"]
-    expect becomes_true(15s, () => figures(depot)[0] == "1 sack")
+    expect becomes_true(15s, () => figures(depot).first() == "2 sacks")
     depot.click("North")
     expect not depot.is_visible("Report losses")
   })

@@ -111,13 +111,22 @@ pub fn undo_refusal(cage: Cage, week: Week, today: Date) -> Str? {
   }
 }
 
-pub fn undo(cage: Cage, week: Week, today: Date) -> Cage {
+pub fn undo(cage: Cage, feed: FeedTable, week: Week, today: Date) -> Cage {
   claim succeeds == may_undo(cage, week, today)
 
   // The week is open again, and no week that's over is.
   claim if succeeds { weeks.week_of(today) <= result.open_week() <= week }
   claim if succeeds {
-    identical(result, Cage { ..cage, settled: cage.settled[..result.settled.size] })
+    spec kept = result.settled.size
+    identical(result, Cage {
+      ..cage,
+      settled: cage.settled[..kept],
+      eaten: result.eaten,
+      sizes: result.sizes,
+      shed: result.shed,
+    })
+      and cage.reopened(kept, feed, today) returns _
+      and identical(result, cage.reopened(kept, feed, today))
   }
 
   // What's still settled ends with a week that's marked or over, and no other mark is lost.
@@ -144,7 +153,7 @@ pub fn undo(cage: Cage, week: Week, today: Date) -> Cage {
   // over.
   var kept = cage.settled.size - 1
   while kept > 0 and is_closed_early(cage.settled[kept - 1], today) { kept -= 1 }
-  Cage { ..cage, settled: cage.settled[..kept] }
+  cage.reopened(kept, feed, today)
 }
 
 fn is_closed_early(delivery: Delivery, today: Date) -> Bool {
@@ -166,7 +175,7 @@ pub proof fn undo_reverses_mark(
   require cage.plan(feed, weeks.week_of(today)) returns _
   claim if mark(cage, feed, today, week, outcome, signed) returns after_mark {
     may_undo(after_mark, week, today)
-      and if undo(after_mark, week, today) returns after_undo {
+      and if undo(after_mark, feed, week, today) returns after_undo {
         after_undo == cage.with_past_settled(feed, weeks.week_of(today))
       }
   }

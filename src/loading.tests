@@ -1,10 +1,11 @@
 // A season of whatever a farmer and the depot might do, in any order.
-import ../share/feed_table { SackKg }
+import ../share/feed_table { DailyRation, Pellet, SackKg }
 import ../share/order { Order }
 import ./cage { Report }
 import ./planner { day }
 
 type Days = Int where 1 <= it <= 9
+type Few = Int where 1 <= it <= 3
 type Percent = Int where 0 <= it <= 100
 
 // It says which boat a step is for.
@@ -14,12 +15,30 @@ type Step =
   | wait(Days)
   | count(Percent)
   | resize_sacks(SackKg)
+  | new_rows(shift: Few, grams: Few)
   | load(Which)
   | miss(Which)
   | take_back(Which)
 
 // `fixed` is a clerk's own record of each week that's been marked or is over, as it was then.
-type Season { cage: Cage, feed: FeedTable, today: Date, fixed: Map<Week, Delivery> = Map() }
+// `tables` has the feed table as it was when each week was marked or closed, and `fed` has each
+// day's pellet size and milligrams, by its number.
+type Season {
+  cage: Cage,
+  feed: FeedTable,
+  today: Date,
+  fixed: Map<Week, Delivery> = Map(),
+  tables: Map<Week, FeedTable> = Map(),
+  fed: Map<Int, (Int, Int)> = Map(),
+}
+
+// What the farmer was told to feed on that day, or will be if nothing changes.
+fn Season.meal(self, day_number: Int) -> (Int, Int) {
+  if @fed.get(day_number) is some(meal) { return meal }
+  age = day_number - @cage.order.stocked_on.day_number()
+  table = @tables.get(weeks.week_of(Date.from_day_number(day_number))) else @feed
+  (table.stage_at(age).pellet.units, @cage.fish * @feed.stage_at(age).grams.units * 10)
+}
 
 fn Season.plan(self) -> List<Delivery> { @cage.plan(@feed, weeks.week_of(@today)) }
 
@@ -37,6 +56,7 @@ fn Season.apply(edit self, step: Step) {
   signed = Mark { by: "Sam", at: @today.start_of_day() }
   match step {
     :wait(days) => {
+      for number in @today.day_number()..@today.day_number() + days { @fed[number] = @meal(number) }
       @today = @today.plus_days(days) else panic("a season is short")
       this_week = weeks.week_of(@today)
       @record(week => week < this_week)
@@ -49,20 +69,56 @@ fn Season.apply(edit self, step: Step) {
       @cage = @cage.with_eaten_saved(@feed, @today)
       @feed.sack_kg = sack_kg
     }
+    :new_rows(shift, grams) => {
+      @cage = @cage.with_eaten_saved(@feed, @today)
+      for edit stage in @feed.stages {
+        stage.pellet = Pellet.units(10 + (stage.id + shift) % 3 * 10)
+        stage.grams = DailyRation.units(grams * 25 + stage.id)
+      }
+    }
     :load(which) | :miss(which) => {
       marked_week = @week(which)
       outcome: Outcome = if step is :load(_) { :loaded } else { :missed }
       @cage = mark(@cage, @feed, @today, marked_week, outcome, signed)
       @record(week => week == marked_week)
+      for week in @week(:this_weeks)..=marked_week { _ = @tables.get_or_insert(week, @feed) }
     }
     :take_back(which) => {
-      @cage = undo(@cage, @week(which), @today)
+      @cage = undo(@cage, @feed, @week(which), @today)
       _ = @fixed.swap_remove(@week(which))
+      open_week = @cage.open_week()
+      @tables.retain((week, _) => week < open_week)
     }
   }
 }
 
-test "marked and past weeks never change, and each week starts with what the last one left" (
+// Goes through the whole order a day at a time, as its farmer would.
+fn Season.check(self) {
+  var left_mg = Map<Int, Int>()
+  for delivery in @plan() {
+    if @fixed.get(delivery.week) is some(recorded) { expect delivery == recorded }
+    meals =
+      List.filled_by(7, weekday => @meal(weeks.boat_day(delivery.week).day_number() + weekday))
+    for portion in delivery.portions {
+      edit stock = left_mg.get_or_insert(portion.pellet.units, 0)
+      if delivery.status is :planned {
+        wanted_mg = meals.filter(it => it.0 == portion.pellet.units).sum(it => it.1)
+        expect delivery.fish == @cage.fish and portion.carried_mg == stock
+        expect portion.ration_mg == if @cage.fish > 0 { wanted_mg } else { min(wanted_mg, stock) }
+      }
+
+      stock += portion.sacks * portion.sack_kg * 1_000_000
+    }
+
+    for (size, mg) in meals {
+      expect delivery.portions.any(it => it.pellet.units == size)
+      edit stock = left_mg.get_or_insert(size, 0)
+      stock = max(0, stock - mg)
+    }
+  }
+}
+
+test "marked and past weeks never change, and each open week starts with what's really left" (
   steps: List<Step>,
 ) {
   (feed, today) = (feed_table.typical(), day("2027-03-01"))
@@ -71,16 +127,7 @@ test "marked and past weeks never change, and each week starts with what the las
   for step in steps {
     before = copy season.cage
     season.apply(step) catch _ { expect season.cage == before }
-
-    var left_mg = Map<Int, Int>()
-    for delivery in season.plan() {
-      if season.fixed.get(delivery.week) is some(recorded) { expect delivery == recorded }
-      if delivery.status is :planned { expect delivery.fish == season.cage.fish }
-      for portion in delivery.portions {
-        expect portion.carried_mg == (left_mg.get(portion.pellet.units) else 0)
-        left_mg[portion.pellet.units] = portion.left_mg()
-      }
-    }
+    season.check()
   }
 }
 

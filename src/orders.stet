@@ -9,6 +9,7 @@ import ../share/order { Order, SomeFish }
 import ../share/weeks { Week }
 import ./access
 import ./cage { Cage }
+import ./planner { Shed }
 import ./state { State }
 
 const max_running_orders = 200
@@ -25,6 +26,7 @@ export mutation place(user: User, edit db: State, edit tx: Tx, now: Now, order: 
       and placed.fish == order.fish
       and placed.settled.is_empty()
       and placed.eaten.is_empty()
+      and placed.shed == Shed {}
       and placed.first_week >= weeks.next_boat(weeks.today(now))
   }
 

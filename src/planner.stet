@@ -9,15 +9,44 @@ pub type FishCount = Int where 0 <= it <= 1_000_000, "Enter a number of fish, up
 // What a whole cage is fed on one day. `age` is the fish's, in days since stocking.
 pub data Feeding { age: Int, pellet: Pellet, mg: Size }
 
-// The fish in a cage. `eaten` has the days that were fed before the latest count or feed table.
-pub data Shoal { stocked_on: Date, fish: FishCount, eaten: List<Feeding> = [] }
+// The pellet sizes of some days in a row.
+pub data Sizes { from_age: Int = 0, pellets: List<Pellet> = [] }
 
-pub fn Shoal.feeding(self, feed: FeedTable, age: Int) -> Feeding {
+pub fn Sizes.at(self, age: Int) -> Pellet? { @pellets.get(age - @from_age) }
+
+pub fn Sizes.end_before(self, age: Int) -> Bool {
+  @pellets.is_empty() or @from_age + @pellets.size <= age
+}
+
+pub fn Sizes.before(self, age: Int) -> Sizes {
+  Sizes { ..self, pellets: @pellets.first_items(max(0, age - @from_age)) }
+}
+
+pub data Stock { pellet: Pellet, mg: Size }
+
+// What a farmer has left after the first `weeks` weeks of an order.
+pub data Shed { weeks: Size = 0, stocks: List<Stock> = [] }
+
+fn Shed.mg_of(self, pellet: Pellet) -> Size {
+  @stocks.first_where(it => it.pellet == pellet)?.mg else 0
+}
+
+// The fish in a cage. Cage says what the last three fields are.
+pub data Shoal {
+  stocked_on: Date,
+  fish: FishCount,
+  eaten: List<Feeding> = [],
+  sizes: Sizes = Sizes {},
+  shed: Shed? = Shed {},
+}
+
+// This is what "Feed today" gives.
+pub inline fn Shoal.feeding(self, feed: FeedTable, age: Int) -> Feeding {
   claim result.age == age
 
   // The table's units are hundredths of a gram, and a gram is 1,000 mg.
   claim if every it in @eaten { it.age != age } {
-    result.pellet == feed.stage_at(age).pellet
+    result.pellet == (@sizes.at(age) else feed.stage_at(age).pellet)
       and result.mg * 100 == @fish * feed.stage_at(age).grams.units * 1_000
   } else {
     @eaten.has(result)
@@ -25,18 +54,22 @@ pub fn Shoal.feeding(self, feed: FeedTable, age: Int) -> Feeding {
 
   if @eaten.first_where(it => it.age == age) is some(eaten) { return eaten }
   stage = feed.stage_at(age)
-  Feeding { age, pellet: stage.pellet, mg: @fish * stage.grams.units * 10 }
+  Feeding { age, pellet: @sizes.at(age) else stage.pellet, mg: @fish * stage.grams.units * 10 }
 }
 
+// A week `follows_on` if the one before it has just been planned, for the same fish and table.
 pub fn plan_week(
   earlier: [Delivery],
   shoal: Shoal,
   feed: FeedTable,
   week: Week,
   status: Status,
+  follows_on: Bool = false,
 ) -> Delivery {
   claim result.week == week and result.status == status
-  claim is_planned_right(result, earlier, shoal, feed)
+  claim if not follows_on or ends_planned_right(earlier, shoal, feed) {
+    is_planned_right(result, earlier, shoal, feed)
+  }
 
   // Nobody is sent feed for an empty cage, or a sack that they won't open that week.
   claim if shoal.fish == 0 {
@@ -49,7 +82,7 @@ pub fn plan_week(
 
   age = weeks.age_on_boat_day(shoal.stocked_on, week)
   portions = pellets_in_week(shoal, feed, age).map(pellet => {
-    carried_mg = leftover_mg(earlier, pellet)
+    carried_mg = carried_over_mg(earlier, shoal, feed, pellet, follows_on)
     wanted_mg = weekly_ration_mg(shoal, feed, age, pellet)
 
     // A cage that was emptied in midweek has eaten its leftovers, but is owed nothing more.
@@ -81,7 +114,7 @@ pub fn extended(
 
   var plan: List<Delivery> = earlier
   for week in first_week..first_week + count {
-    plan.push(plan_week(plan, shoal, feed, week, status))
+    plan.push(plan_week(plan, shoal, feed, week, status, follows_on: week > first_week))
   }
 
   plan
@@ -122,20 +155,60 @@ fn weekly_ration_mg(shoal: Shoal, feed: FeedTable, age: Int, pellet: Pellet) -> 
   total_mg
 }
 
-// A week that got no sacks eats into the leftovers, but leaves no debt for the next.
-fn leftover_mg(earlier: [Delivery], pellet: Pellet) -> Size {
-  claim result == in_store(earlier, pellet)
+// A week that has just been planned already says what it leaves, which saves going through every
+// day since the shed again.
+fn carried_over_mg(
+  earlier: [Delivery],
+  shoal: Shoal,
+  feed: FeedTable,
+  pellet: Pellet,
+  follows_on: Bool,
+) -> Size {
+  claim if not follows_on or ends_planned_right(earlier, shoal, feed) {
+    result == in_store(earlier, shoal, feed, pellet)
+  }
 
-  var left_mg = 0
-  for at, delivery in earlier {
-    invariant left_mg == in_store(earlier[..at], pellet)
+  if follows_on and earlier.size > (shoal.shed?.weeks else 0) {
+    portions = earlier[earlier.size - 1].portions
+    if portions.first_where(it => it.pellet == pellet) is some(portion) { return portion.left_mg() }
+  }
 
-    if delivery.portions.first_where(it => it.pellet == pellet) is some(portion) {
-      left_mg = max(0, left_mg + portion.sacks * portion.sack_kg * mg_per_kg - portion.ration_mg)
-    }
+  leftover_mg(earlier, shoal, feed, pellet)
+}
+
+// A week that runs short uses up the leftovers, but leaves no debt for the next.
+fn leftover_mg(earlier: [Delivery], shoal: Shoal, feed: FeedTable, pellet: Pellet) -> Size {
+  claim result == in_store(earlier, shoal, feed, pellet)
+
+  var left_mg: Int = if shoal.shed is some(shed) { shed.mg_of(pellet) } else { 0 }
+  for at in min(shoal.shed?.weeks else 0, earlier.size)..earlier.size {
+    invariant left_mg == in_store(earlier[..at], shoal, feed, pellet)
+
+    portion = earlier[at].portions.first_where(it => it.pellet == pellet) else continue
+    loaded_mg = portion.sacks * portion.sack_kg * mg_per_kg
+    left_mg = max(0, left_mg + loaded_mg - fed_mg(earlier[at], portion, shoal, feed))
   }
 
   left_mg
+}
+
+// A marked or closed week goes on showing its ration, though a later count or feed table changes
+// what's fed. With no shed there's no record of that, so it counts as fed what it shows.
+fn fed_mg(delivery: Delivery, portion: Portion, shoal: Shoal, feed: FeedTable) -> Size {
+  claim result == fed_in(delivery, portion, shoal, feed)
+
+  if shoal.shed is none { return portion.ration_mg }
+  age = weeks.age_on_boat_day(shoal.stocked_on, delivery.week)
+  weekly_ration_mg(shoal, feed, age, portion.pellet)
+}
+
+pub fn shed_after(past: [Delivery], shoal: Shoal, feed: FeedTable) -> Shed {
+  claim result.weeks == past.size
+
+  if shoal.shed is some(saved) and saved.weeks == past.size { return saved }
+  pellets = Set.of(past.flat_map(it => it.portions.map(portion => portion.pellet))).into_list()
+  stocks = pellets.map(pellet => Stock { pellet, mg: leftover_mg(past, shoal, feed, pellet) })
+  Shed { weeks: past.size, stocks }
 }
 
 // ## What the claims mean
@@ -162,7 +235,7 @@ pub spec fn is_planned_right(
       wanted_mg = eaten_in_week(shoal, feed, age, portion.pellet)
       portion.ration_mg
           == (if shoal.fish > 0 { wanted_mg } else { min(wanted_mg, portion.carried_mg) })
-        and portion.carried_mg == in_store(earlier, portion.pellet)
+        and portion.carried_mg == in_store(earlier, shoal, feed, portion.pellet)
         and portion.sack_kg == feed.sack_kg
         and (if delivery.status is :planned | :loaded(_) {
           covers(portion, portion.sacks)
@@ -171,6 +244,10 @@ pub spec fn is_planned_right(
           portion.sacks == 0
         })
     })
+}
+
+spec fn ends_planned_right(plan: [Delivery], shoal: Shoal, feed: FeedTable) -> Bool {
+  plan.last() is some(latest) and is_planned_right(latest, plan[..plan.size - 1], shoal, feed)
 }
 
 spec fn covers(portion: Portion, sacks: Int) -> Bool {
@@ -184,21 +261,49 @@ spec fn eaten_in_week(shoal: Shoal, feed: FeedTable, age: Int, pellet: Pellet) -
   })
 }
 
-// What a farmer has of one size, after taking each week's sacks and feeding its ration.
-spec fn in_store(deliveries: [Delivery], pellet: Pellet) -> Int {
+// What a farmer has of one size. They start with their shed, and in each week since, take its sacks
+// and feed what they're told to until it runs out.
+spec fn in_store(deliveries: [Delivery], shoal: Shoal, feed: FeedTable, pellet: Pellet) -> Int {
   claim result >= 0
 
+  if shoal.shed is some(shed) and deliveries.size <= shed.weeks { return shed.mg_of(pellet) }
   latest = deliveries.last() else return 0
-  before = in_store(deliveries[..deliveries.size - 1], pellet)
+  before = in_store(deliveries[..deliveries.size - 1], shoal, feed, pellet)
   portion = latest.portions.first_where(it => it.pellet == pellet) else return before
-  max(0, before + portion.sacks * portion.sack_kg * 1_000_000 - portion.ration_mg)
+  max(
+    0,
+    before + portion.sacks * portion.sack_kg * 1_000_000 - fed_in(latest, portion, shoal, feed),
+  )
+}
+
+spec fn fed_in(delivery: Delivery, portion: Portion, shoal: Shoal, feed: FeedTable) -> Int {
+  age = weeks.monday_of(delivery.week) - shoal.stocked_on.day_number()
+  if shoal.shed is none {
+    portion.ration_mg
+  } else {
+    eaten_in_week(shoal, feed, age, portion.pellet)
+  }
 }
 
 // Each of these weeks, from the one at `start` on, is what `plan_week` makes of those before it.
 pub spec fn is_worked_out(plan: [Delivery], start: Int, shoal: Shoal, feed: FeedTable) -> Bool {
   every at in max(start, 0)..plan.size {
-    plan_week(plan[..at], shoal, feed, plan[at].week, plan[at].status) returns _
-      and plan[at] == plan_week(plan[..at], shoal, feed, plan[at].week, plan[at].status)
+    plan_week(
+      plan[..at],
+      shoal,
+      feed,
+      plan[at].week,
+      plan[at].status,
+      follows_on: at > start,
+    ) returns _
+      and plan[at] == plan_week(
+        plan[..at],
+        shoal,
+        feed,
+        plan[at].week,
+        plan[at].status,
+        follows_on: at > start,
+      )
   }
 }
 

@@ -192,7 +192,7 @@ const missed_rule = "only staff mark a boat missed, or undo that"
 test "a farmer can't mark a boat missed or undo that, but can still cancel" {
   north = cage_called("North")
   missed = missed_once(north)
-  undone = loading.undo(missed, north.first_week, day("2027-03-01"))
+  undone = loading.undo(missed, feed_table.typical(), north.first_week, day("2027-03-01"))
   (was, now) = each((copy north, copy missed), (copy missed, copy undone))
   expect rule_against_change(was, now, first_monday()) == missed_rule
   expect rule_against_change(was, now, first_monday(), role: :staff) is none
