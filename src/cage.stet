@@ -138,7 +138,7 @@ pub fn Cage.plan(self, feed: FeedTable, this_week: Week) -> List<Delivery> {
 }
 
 // How many of its weeks are over.
-fn Cage.weeks_over(self, this_week: Week) -> Size {
+pub fn Cage.weeks_over(self, this_week: Week) -> Size {
   max(0, min(this_week, @last_week + 1) - @first_week)
 }
 
@@ -198,11 +198,18 @@ pub fn Cage.eaten_this_week(self, feed: FeedTable, today: Date) -> List<Feeding>
 
 // What the farmer had left when this week began.
 pub fn Cage.shed_on_monday(self, feed: FeedTable, this_week: Week) -> Shed {
+  claim result.weeks == @weeks_over(this_week)
+
+  if @shed is some(shed) and shed.weeks == @weeks_over(this_week) { return shed }
   planner.shed_after(@past(feed, this_week), @shoal(), feed)
 }
 
 // The pellet size of each day, from today on, of the weeks that are marked or closed.
 pub fn Cage.sizes_to_come(self, feed: FeedTable, today: Date) -> Sizes {
+  // The store's rules protect the days that this returns, so it mustn't miss one.
+  claim @are_days_to_come(result, today)
+  claim every i, pellet in result.pellets { pellet == @shoal().feeding(feed, result.from_age + i).pellet }
+
   stocked_on = @order.stocked_on
   from_age = max(time.days_between(stocked_on, today), weeks.age_on_boat_day(stocked_on, @first_week))
   days = weeks.age_on_boat_day(stocked_on, @open_week()) - from_age
@@ -216,7 +223,7 @@ pub fn Cage.sizes_to_come(self, feed: FeedTable, today: Date) -> Sizes {
 pub fn Cage.with_eaten_saved(self, feed: FeedTable, today: Date) -> Cage {
   claim identical(result, Cage { ..self, settled: result.settled, eaten: result.eaten, sizes: result.sizes, shed: result.shed })
   claim result.shed == @shed_on_monday(feed, weeks.week_of(today))
-  claim result.sizes == @sizes_to_come(feed, today)
+  claim result.sizes == @sizes_to_come(feed, today) and result.has_stock_saved(today)
   claim result.settled == @with_past_settled(feed, weeks.week_of(today)).settled
   claim result.eaten == @eaten_this_week(feed, today) and result.are_days_gone(result.eaten, today)
 
@@ -429,6 +436,19 @@ pub spec fn Cage.are_days_gone(self, days: [Feeding], today: Date) -> Bool {
   first_day = max(weeks.monday_of(this_week), stocked)
   count = if @first_week <= this_week <= @last_week { today.day_number() - first_day } else { 0 }
   days.size == max(0, count) and every i, it in days { stocked + it.age == first_day + i }
+}
+
+// There's one of these for each day from today, or from the first boat if that's later, to the last
+// Sunday that's settled.
+spec fn Cage.are_days_to_come(self, sizes: Sizes, today: Date) -> Bool {
+  first_day = max(today.day_number(), weeks.monday_of(@first_week))
+  count = weeks.monday_of(@first_week + @settled.size) - first_day
+  if count <= 0 { return sizes == Sizes {} }
+  sizes.pellets.size == count and @order.stocked_on.day_number() + sizes.from_age == first_day
+}
+
+pub spec fn Cage.has_stock_saved(self, today: Date) -> Bool {
+  @shed?.weeks == @weeks_over(weeks.week_of(today)) and @are_days_to_come(@sizes, today)
 }
 
 pub spec fn Cage.takes_reports(self, today: Date) -> Bool {

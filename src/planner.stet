@@ -205,7 +205,6 @@ fn fed_mg(delivery: Delivery, portion: Portion, shoal: Shoal, feed: FeedTable) -
 pub fn shed_after(past: [Delivery], shoal: Shoal, feed: FeedTable) -> Shed {
   claim result.weeks == past.size
 
-  if shoal.shed is some(saved) and saved.weeks == past.size { return saved }
   pellets = Set.of(past.flat_map(it => it.portions.map(portion => portion.pellet))).into_list()
   stocks = pellets.map(pellet => Stock { pellet, mg: leftover_mg(past, shoal, feed, pellet) })
   Shed { weeks: past.size, stocks }

@@ -6,10 +6,10 @@ import server/private_rows { Private }
 import server/saved_state
 import server/store
 import ../share/delivery { Delivery }
-import ../share/feed_table { FeedTable }
+import ../share/feed_table { FeedTable, Pellet }
 import ../share/weeks { Week }
 import ./cage { Cage }
-import ./planner { Feeding }
+import ./planner { Feeding, Shed }
 import ./roles { Role }
 
 // A form shows the message that follows each `where`.
@@ -155,6 +155,34 @@ pub State is saved_state.Stored {
     kept_settled = tx.keeps_rule("a marked or closed week keeps its figures", settled_weeks_stay)
     proved require kept_settled
 
+    sheds_stay = cages.all_changes(before.cages, (_, was, now) => {
+      shed_on_monday(was, before.feed, this_week) == shed_on_monday(now, feed, this_week)
+        or is_withdrawn(was, now, today)
+    })
+
+    kept_sheds = tx.keeps_rule("what was left when this week began never changes", sheds_stay)
+    proved require kept_sheds
+
+    // Otherwise the leftovers would pass some days by.
+    sheds_stay_behind = cages.all_changes(before.cages, (_, was, now) => {
+      has_shed_by(now, this_week) or not has_shed_by(was, this_week)
+    })
+
+    kept_behind = tx.keeps_rule("a cage has a shed, from a Monday that has come", sheds_stay_behind)
+    proved require kept_behind
+
+    sizes_stay = cages.all_changes(before.cages, (_, was, now) => {
+      begin_alike(sizes_to_come(was, before.feed, today), sizes_to_come(now, feed, today))
+    })
+
+    kept_sizes = tx.keeps_rule("a marked or closed day keeps its pellet size", sizes_stay)
+    proved require kept_sizes
+
+    table_spares_stock = feed == before.feed or after.has_the_same_stock_by(before.feed, today)
+    kept_stock =
+      tx.keeps_rule("a new feed table changes no leftovers or marked sizes", table_spares_stock)
+    proved require kept_stock
+
     gone_boats_stay = cages.all_changes(before.cages, (_, was, now) => {
       old_row = was else return true
       (now is some(row) and inside(row).place_of(this_week) is not none)
@@ -250,8 +278,41 @@ fn State.has_eaten_the_same_by(self, other: FeedTable, today: Date) -> Bool {
 
 pub spec fn State.has_saved_days_gone(self, today: Date) -> Bool {
   every id: Text {
-    if @cage(id) is some(cage) { cage.are_days_gone(cage.eaten, today) }
+    if @cage(id) is some(cage) {
+      cage.are_days_gone(cage.eaten, today) and cage.has_stock_saved(today)
+    }
   }
+}
+
+fn shed_on_monday(stored: Private<Cage>?, feed: FeedTable, this_week: Week) -> Shed {
+  if stored is some(row) { inside(row).shed_on_monday(feed, this_week) } else { Shed {} }
+}
+
+fn has_shed_by(stored: Private<Cage>?, this_week: Week) -> Bool {
+  cage = inside(stored else return true)
+  cage.shed is some(shed) and shed.weeks <= cage.weeks_over(this_week)
+}
+
+fn sizes_to_come(stored: Private<Cage>?, feed: FeedTable, today: Date) -> List<Pellet> {
+  if stored is some(row) { inside(row).sizes_to_come(feed, today).pellets } else { [] }
+}
+
+// Whether every cage began this week with the same leftovers, and has the same sizes to come, by
+// the other table as by this State's.
+fn State.has_the_same_stock_by(self, other: FeedTable, today: Date) -> Bool {
+  claim if @has_saved_days_gone(today) { result }
+
+  this_week = weeks.week_of(today)
+  for row in @cages.all().values() {
+    cage = inside(row)
+    if cage.shed_on_monday(other, this_week) != cage.shed_on_monday(@feed, this_week) {
+      return false
+    }
+
+    if cage.sizes_to_come(other, today) != cage.sizes_to_come(@feed, today) { return false }
+  }
+
+  true
 }
 
 fn has_eaten_only_before(stored: Private<Cage>?, today: Date) -> Bool {

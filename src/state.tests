@@ -257,7 +257,18 @@ test "a new count has to come with the weeks that are over saved" {
   (id, cage) = each(("1", cage_called("North")), ("loaded", loaded_once(cage_called("East"))))
   expect rule_against(id, Cage { ..cage, fish: 10 }) == past_rule
   expect rule_against(id, settled(Cage { ..cage, fish: 10 })) == past_rule
-  expect rule_against(id, Cage { ..settled(cage), fish: 10 }) is none
+  expect rule_against(id, Cage { ..fed_until("2027-03-15", cage), fish: 10 }) is none
+}
+
+test "a new count has to come with Monday's leftovers saved, as they were" {
+  (east, shed_rule) =
+    (loaded_once(cage_called("East")), "what was left when this week began never changes")
+  expect rule_against("loaded", Cage { ..settled(east), fish: 10 }) == shed_rule
+  saved = fed_until("2027-03-15", east)
+  shed = Shed { weeks: 2, stocks: [planner.Stock { pellet: 1.0, mg: 1 }] }
+  expect rule_against("loaded", Cage { ..saved, shed }) == shed_rule
+  expect rule_against("loaded", Cage { ..saved, shed: none })
+    == "a cage has a shed, from a Monday that has come"
 }
 
 test "a week is over from midnight on the lake" {
@@ -361,6 +372,21 @@ test "a new feed table has to come with every cage's earlier days saved" {
     == if saved.size < 2 { "a new feed table changes no day that's gone" } else { "none" }
 }
 
+test "a loaded week's days keep their sizes, whether the cage changes or the table does" {
+  var east = fed_until("2027-03-01", loaded_once(cage_called("East")))
+  is_saved = each(false, true)
+  broken = broken_rule("sam", Role.staff.rank(), first_monday(), current => {
+    if is_saved { current.cages.put("loaded", Private("ann", east)) }
+    current.feed.stages[0].pellet = 2.0
+  })
+
+  expect (broken else "none")
+    == if is_saved { "none" } else { "a new feed table changes no leftovers or marked sizes" }
+  east.sizes.pellets[6] = 2.0
+  expect rule_against("loaded", east, now: thursday())
+    == "a marked or closed day keeps its pellet size"
+}
+
 // ## A farmer with a long history
 
 // A farmer can have 200 orders running, and so 10,000 in a year if each has only one boat.
@@ -381,7 +407,7 @@ test "a new feed table is checked within the server's time limit, after a year o
   var after = copy before
   for id in before.cages.all().keys() {
     cage = inside(before.cages.get(id) else panic("it's there"))
-    after.cages.put(id, Private("ann", cage.with_past_settled(before.feed, weeks.week_of(today))))
+    after.cages.put(id, Private("ann", cage.with_eaten_saved(before.feed, today)))
   }
 
   after.feed.sack_kg = 20
@@ -414,7 +440,7 @@ fn make_change(edit db: State, edit tx: saved_state.Tx, change: Change) {
     :report_loss => counts.report_loss(ann, edit db, now, "9999", 1)
     :settle_all | :recount_all => for id in db.cages.all().keys() {
       saved = inside(db.cages.get(id) else panic("it's there"))
-      var cage = saved.with_past_settled(db.feed, weeks.week_of(today))
+      var cage = saved.with_eaten_saved(db.feed, today)
       if change is :recount_all { cage.fish -= 1 }
       db.cages.put(id, Private("ann", cage))
     }
