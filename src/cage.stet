@@ -8,7 +8,7 @@ import ../share/delivery { Delivery, Status }
 import ../share/feed_table { FeedTable }
 import ../share/order { Order }
 import ../share/weeks { Week }
-import ./planner { Feeding, FishCount, Shed, Shoal, Sizes }
+import ./planner { Feeding, FishCount, Shed, Shoal, Shortage, Sizes }
 
 pub type ReportKind = loss | recount
 
@@ -246,6 +246,17 @@ pub fn Cage.reopened(self, kept: Size, feed: FeedTable, today: Date) -> Cage {
   if @sizes.end_before(open_age) { return Cage { ..self, settled: @settled[..kept] } }
   saved = @with_eaten_saved(feed, today)
   Cage { ..saved, settled: @settled[..kept], sizes: saved.sizes.before(open_age) }
+}
+
+// What the loaded and closed weeks that aren't over will be short of.
+pub fn Cage.shortages(self, feed: FeedTable, this_week: Week) -> List<Shortage> {
+  var found = List<Shortage>()
+  for at, delivery in @settled {
+    if delivery.week < this_week or delivery.status is :missed(_) { continue }
+    found.append(planner.shortages_in(delivery, @settled[..at], @shoal(), feed))
+  }
+
+  found
 }
 
 // The latest week that's settled is marked or over, so none is closed without a reason.

@@ -8,6 +8,7 @@ import ../share/weeks
 import ./access { Found }
 import ./account
 import ./cage { Cage, Report }
+import ./planner { Shortage }
 import ./roles { Role }
 import ./state { State }
 
@@ -23,6 +24,7 @@ pub data CageView {
   is_over: Bool,
   is_on_hold: Bool,
   todays_meal: Meal?,
+  shortages: List<Shortage>,
   may_change: Bool,
 }
 
@@ -67,6 +69,7 @@ fn shown(db: State, user: User, found: Found, today: Date) -> CageView {
     is_over: found.cage.is_over(today),
     is_on_hold: db.on_hold.has(found.farmer_id),
     todays_meal: meal_on(today, found.cage, db.feed),
+    shortages: found.cage.shortages(db.feed, weeks.week_of(today)),
     may_change: access.may_change(user, found),
   }
 }

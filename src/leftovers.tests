@@ -1,5 +1,6 @@
 // What's carried over after a new count or feed table, in a week that's already marked or closed.
 import calls { Seen }
+import test_tabs { css }
 import server/scenarios { TestClient, kill, start, wait }
 import ../share/order { Order }
 import ./account { joined, signed_in }
@@ -17,6 +18,16 @@ with scenarios
 // Each portion of the cage's first weeks, as "pellet: ration - leftovers -> sacks", in grams.
 fn weeks_of(viewer: TestClient, id: Str, count: Int) -> List<Text> {
   viewer.send(Server.cages.one(id)).plan[..count].flat_map(summary)
+}
+
+// The farmer's card and the cage's page have to say the same.
+fn shortages_shown(farmer: TestClient, id: Str) -> List<Text> {
+  tab = farmer.open_tab("/")
+  on_card = tab.texts(css(".cage .alert"))
+  tab.visit("/cages/{id}")
+  expect tab.texts(css(".alert.danger")) == on_card
+  tab.close()
+  on_card
 }
 
 // Ann orders and reports any loss, the boat of 1 March is loaded, and it's then Tuesday.
@@ -55,15 +66,16 @@ test "feed that lost fish didn't eat is carried over, and the loaded week stays 
   })
 }
 
-test "the next boat doesn't count on feed that recounted fish have eaten" {
+test "the next boat doesn't count on feed that recounted fish have eaten" with test_tabs {
   play(() => {
     (ann, _, id) = loaded_yesterday(order_for("North", "2027-01-18", fish: 2_800), lost: 1_400)
     ann.send(Server.counts.recount(id, Seen.of(1_400), 2_800))
     expect weeks_of(ann, id, 2) == ["2.0: 14700 - 0 -> 1", "2.0: 29400 - 0 -> 2"]
+    expect shortages_shown(ann, id) == ["The week of 1 March is 2.3 kg of 2 mm short."]
   })
 }
 
-test "a recount goes through a closed week and a loaded one" {
+test "a recount goes through a closed week and a loaded one" with test_tabs {
   play(() => {
     (ann, sam, id) = loaded_yesterday(order_for("North", fish: 10_000), lost: 5_000)
     wait(24h * 7)
@@ -75,6 +87,14 @@ test "a recount goes through a closed week and a loaded one" {
       "1.0: 21000 - 4000 -> 1",
       "1.0: 42000 - 0 -> 2",
     ]
+
+    warnings: List<Text> = [
+      "The week of 8 March is 5.0 kg of 1 mm short.",
+      "The week of 15 March is 17.0 kg of 1 mm short.",
+    ]
+    expect shortages_shown(ann, id) == warnings
+    wait(24h * 6)
+    expect shortages_shown(ann, id) == warnings[1..]
   })
 }
 
@@ -94,6 +114,7 @@ test "a new table changes the weight that a loaded week feeds, and not its size"
     (ann, sam, id) = loaded_yesterday(order_for("North", "2026-11-09", fish: 20_000))
     change_table(sam, typed => { typed.stages[5].until_week = 18 })
     expect ann.send(Server.cages.one(id)).todays_meal == Meal { pellet: 4.0, mg: 60_000_000 }
+    expect ann.send(Server.cages.one(id)).shortages.is_empty()
     expect weeks_of(ann, id, 3)
       == ["4.0: 532000 - 0 -> 22", "3.0: 420000 - 0 -> 17", "4.0: 532000 - 114000 -> 17"]
 

@@ -94,7 +94,7 @@ fn Season.apply(edit self, step: Step) {
 
 // Goes through the whole order a day at a time, as its farmer would.
 fn Season.check(self) {
-  var left_mg = Map<Int, Int>()
+  var left_mg = Map<Int, Int>(), short_mg = Map<(Week, Int), Int>()
   for delivery in @plan() {
     if @fixed.get(delivery.week) is some(recorded) { expect delivery == recorded }
     meals =
@@ -113,9 +113,18 @@ fn Season.check(self) {
     for (size, mg) in meals {
       expect delivery.portions.any(it => it.pellet.units == size)
       edit stock = left_mg.get_or_insert(size, 0)
+      if mg > stock
+          and delivery.week >= @week(:this_weeks)
+          and delivery.status is :loaded(_) | :passed {
+        short_mg.get_or_insert((delivery.week, size), 0) += mg - stock
+      }
+
       stock = max(0, stock - mg)
     }
   }
+
+  shortages = @cage.shortages(@feed, @week(:this_weeks))
+  expect Map.of(shortages, it => ((it.week, it.pellet.units), Int(it.mg))) == short_mg
 }
 
 test "marked and past weeks never change, and each open week starts with what's really left" (

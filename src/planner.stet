@@ -202,6 +202,17 @@ fn fed_mg(delivery: Delivery, portion: Portion, shoal: Shoal, feed: FeedTable) -
   weekly_ration_mg(shoal, feed, age, portion.pellet)
 }
 
+// How much more of a size is fed in a week than the farmer has.
+pub data Shortage { week: Week, pellet: Pellet, mg: Size }
+
+pub fn shortages_in(delivery: Delivery, earlier: [Delivery], shoal: Shoal, feed: FeedTable) -> List<Shortage> {
+  delivery.portions.filter_map(portion => {
+    has_mg = leftover_mg(earlier, shoal, feed, portion.pellet) + portion.sacks * portion.sack_kg * mg_per_kg
+    mg = fed_mg(delivery, portion, shoal, feed) - has_mg
+    if mg > 0 { Shortage { week: delivery.week, pellet: portion.pellet, mg } } else { none }
+  })
+}
+
 pub fn shed_after(past: [Delivery], shoal: Shoal, feed: FeedTable) -> Shed {
   claim result.weeks == past.size
 

@@ -33,6 +33,7 @@ view CageScreen(id: Text) at "/cages/{id}" in Shell {
       "This farmer's account is disabled, so no more of these sacks will be loaded."
     </p>
   }
+  <Shortages cage={@cage}/>
   <Figures cage={@cage}/>
   <section>
     <h2>"Sacks on each boat"</h2>
@@ -58,6 +59,13 @@ fn subtitle(cage: CageView) -> Text {
 // The first week whose boat hasn't gone.
 pub fn next_delivery(cage: CageView) -> Delivery? {
   cage.plan.first_where(delivery => delivery.week >= weeks.next_boat(cage.today))
+}
+
+pub view Shortages(cage: CageView) {
+  for i, short in cage.shortages key i {
+    amount = "{words.weight(short.mg)} of {pellets.size_text(short.pellet)}"
+    <p class="alert danger">"The week of {words.week(short.week)} is {amount} short."</p>
+  }
 }
 
 view Figures(cage: CageView) {

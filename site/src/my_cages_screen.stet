@@ -6,7 +6,7 @@ import ../../share/totals
 import ../../share/weeks { Week }
 import ../../src/account
 import ../../src/cages { CageView }
-import ./cage_screen { next_delivery }
+import ./cage_screen { next_delivery, Shortages }
 import ./count_dialog { ReportButton }
 import ./deliveries { Badge, SackList }
 import ./layout { Shell }
@@ -103,6 +103,7 @@ view CageCard(cage: CageView) {
       }
     </dl>
     <Shortfall cage={cage}/>
+    <Shortages cage={cage}/>
     <div class="row actions">
       <ReportButton cage={cage}/>
       <a class="end" href="/cages/{cage.id}" aria-label="All weeks of {cage.order.name}">

@@ -16,11 +16,14 @@ pub fn leftover(mg: Int) -> Text { weight(mg - mg % 100_000) }
 // As in "8 Mar".
 pub fn short_boat_day(week: Week) -> Text { locale.date(weeks.boat_day(week), :month_and_day) }
 
-// As in "Monday 8 March".
-pub fn boat_day(week: Week) -> Text {
-  day = weeks.boat_day(week)
-  "Monday {day.day} {locale.date(day, :month)}"
+// As in "8 March".
+pub fn week(number: Week) -> Text {
+  day = weeks.boat_day(number)
+  "{day.day} {locale.date(day, :month)}"
 }
+
+// As in "Monday 8 March".
+pub fn boat_day(number: Week) -> Text { "Monday {week(number)}" }
 
 // The week is counted as the feed table counts it.
 pub fn age(stocked_on: Date, today: Date) -> Text {
