@@ -44,6 +44,8 @@ The brief doesn't settle these. Each says what the app does until the owner deci
 - Staff can undo the latest mark on a cage until that week is over. The week then follows the counts and feed tables since, and so does one that the mark closed, unless that's over by then.
 - A week that's over never changes, unless an order that has had no sacks is canceled or started afresh.
 - The weight in a cage's "Feed today" follows the latest count and feed table, even in a week that's loaded.
+- If a loaded or closed week that isn't over will run short, the farmer's card and the cage's page say which week, and by how much of which size. That counts the whole week, including days that are gone.
+- Where a week's "Carried over" differs from the "Left on Sunday" of the last week with that size, the cage's page says why.
 - A loss is taken off the count. A recount replaces the count, and is how a mistaken loss is put right. It can't go above the number ordered for, so once sacks are loaded, a farmer who entered too few has to end the order and place another.
 - Until its first sacks are loaded, an order can be canceled, or given a new stocking date or count, which starts it afresh from the next boat. Either drops its missed marks. A new date resets its last boat. A new count keeps it, and so is refused once that boat has gone.
 - While an order runs, its farmer can change the cage's name, its beach and its last boat. That can be up to 60 weeks after stocking, and no earlier than a week that's marked or over. Once its last week is over, an order can't be reopened.

@@ -5,7 +5,7 @@ import server/scenarios { TestClient, kill, start, wait }
 import ../share/order { Order }
 import ./account { joined, signed_in }
 import ./boats { line_of, load, seen_on }
-import ./cages { Meal }
+import ./cages { Meal, table_row }
 import ./feed { change_table }
 import ./main { play }
 import ./orders { grown_order, order_for }
@@ -109,7 +109,7 @@ test "a loss goes through two loaded weeks, and the second follows it once it's 
   })
 }
 
-test "a new table changes the weight that a loaded week feeds, and not its size" {
+test "a new table changes the weight that a loaded week feeds, and not its size" with test_tabs {
   play(() => {
     (ann, sam, id) = loaded_yesterday(order_for("North", "2026-11-09", fish: 20_000))
     change_table(sam, typed => { typed.stages[5].until_week = 18 })
@@ -118,10 +118,36 @@ test "a new table changes the weight that a loaded week feeds, and not its size"
     expect weeks_of(ann, id, 3)
       == ["4.0: 532000 - 0 -> 22", "3.0: 420000 - 0 -> 17", "4.0: 532000 - 114000 -> 17"]
 
+    tab = ann.open_tab("/")
+    expect tab.texts(css(".cage dd"))[1] == "60.0 kg of 4 mm"
+    tab.click("North")
+    expect tab.texts(css(".carry-over li"))
+      == ["15 March carries over 114.0 kg of 4 mm, where 1 March shows 18.0 kg left."]
+    tab.close()
+
     // An undo on Thursday frees the sizes from that day.
     wait(24h * 2)
     sam.send(Server.boats.undo(seen_on(sam, id, "2027-03-01")))
     expect ann.send(Server.cages.one(id)).todays_meal == Meal { pellet: 3.0, mg: 60_000_000 }
     expect weeks_of(ann, id, 1) == ["4.0: 196000 - 0 -> 8", "3.0: 240000 - 0 -> 10"]
+  })
+}
+
+test "the cage's page says why a week doesn't carry over what the last one left" with test_tabs {
+  play(() => {
+    (ann, _, id) = loaded_yesterday(grown_order())
+    tab = ann.open_tab("/cages/{id}")
+    expect tab.count(css(".carry-over")) == 0
+    ann.send(Server.counts.report_loss(id, 15_000))
+    tab.reload()
+    expect table_row(tab, 1) == "1 Mar | 26 | 4 mm | Loaded | 20,000 | 630.0 kg | 0.0 kg | 20.0 kg"
+    expect table_row(tab, 2)
+      == "8 Mar | 0 | 4 mm | No sacks needed | 5,000 | 157.5 kg | 425.0 kg | 267.5 kg"
+    expect tab.has_text(
+      css(".carry-over"),
+      "A new count or feed table came after a week was marked",
+    )
+    expect tab.texts(css(".carry-over li"))
+      == ["8 March carries over 425.0 kg of 4 mm, where 1 March shows 20.0 kg left."]
   })
 }

@@ -8,7 +8,7 @@ import ./count_dialog { ReportButton }
 import ./deliveries { Badge }
 import ./layout { Shell }
 import ./pellets { PelletSize }
-import ./plan_table { PlanTable }
+import ./plan_table { CarryOverNote, PlanTable }
 import ./sack_chart { SackChart }
 import ./words
 
@@ -46,6 +46,7 @@ view CageScreen(id: Text) at "/cages/{id}" in Shell {
         "Each week gets the fewest whole sacks that cover its ration, after what should remain in opened sacks of the same pellet."
       </p>
     </hgroup>
+    <CarryOverNote plan={@cage.plan}/>
     <PlanTable plan={@cage.plan} today={@cage.today}/>
   </section>
   if not @cage.reports.is_empty() { <Reports cage={@cage}/> }
@@ -63,8 +64,11 @@ pub fn next_delivery(cage: CageView) -> Delivery? {
 
 pub view Shortages(cage: CageView) {
   for i, short in cage.shortages key i {
-    amount = "{words.weight(short.mg)} of {pellets.size_text(short.pellet)}"
-    <p class="alert danger">"The week of {words.week(short.week)} is {amount} short."</p>
+    <p class="alert danger">
+      "The week of {words.week(short.week)} is {words.weight(short.mg)} of "
+      <PelletSize pellet={short.pellet}/>
+      " short."
+    </p>
   }
 }
 

@@ -3,6 +3,7 @@ import fields
 import time { Date }
 import extra/data_table
 import ../../share/delivery { Delivery, Portion }
+import ../../share/weeks { Week }
 import ./deliveries { Badge }
 import ./pellets { PelletSize }
 import ./tables
@@ -53,4 +54,40 @@ view PortionLine(portion: Portion, field: Str) {
       else => "{words.leftover(portion.left_mg())}"
     }
   </div>
+}
+
+// Says why a week doesn't carry over what the one before it shows as left.
+pub view CarryOverNote(plan: List<Delivery>) {
+  live lines = differences(plan)
+
+  if @lines.is_empty() { return }
+  <div class="card stack carry-over">
+    <p>
+      "A new count or feed table came after a week was marked or closed. Such a week keeps its figures, but what's carried over from it follows “Feed today”, so it differs from “Left on Sunday”."
+    </p>
+
+    // A farmer who reports losses every week has a line for each.
+    <details open={@lines.size <= 3}>
+      <summary>"Where they differ"</summary>
+      <ul>for line in @lines { <li>{line}</li> }</ul>
+    </details>
+  </div>
+}
+
+// A size can skip some weeks, so each is compared with the latest week that had it.
+fn differences(plan: [Delivery]) -> List<Text> {
+  var lines = List<Text>(), latest = Map<Int, (Week, Text)>()
+  for delivery in plan {
+    for portion in delivery.portions {
+      carried = words.leftover(portion.carried_mg)
+      if latest.get(portion.pellet.units) is some((week, left)) and left != carried {
+        amount = "{carried} of {pellets.size_text(portion.pellet)}"
+        lines.push("{words.week(delivery.week)} carries over {amount}, where {words.week(week)} shows {left} left.")
+      }
+
+      latest[portion.pellet.units] = (delivery.week, words.leftover(portion.left_mg()))
+    }
+  }
+
+  lines
 }
