@@ -52,6 +52,7 @@ The brief doesn't settle these. Each says what the app does until the owner deci
 - Every boat's list, even a past one, shows the cage's present name and beach. Staff can mark sacks loaded though those changed after they looked.
 - Anyone can join and order, with no approval and no limit on how often they call. When staff disable an account, its orders are on hold: sacks that aren't loaded leave the boats and the totals, and those weeks are missed, until it's enabled again.
 - A longer or shorter feed table doesn't move the last boat of an order that's already placed.
+- In a cage that an older release saved, days with no record count as fed what their week shows. The record begins with the week of its latest count or feed table, if that saved any earlier days, and otherwise on the day of the upgrade. Weeks that were over by the upgrade keep their figures.
 - A new depot starts with a typical tilapia table, which staff should check.
 - The depot's list of cages leaves out orders that finished over a year ago. They're kept for good, and are still on their boats' lists.
 - A farmer can have 200 orders running, and an order takes 2,000 reports of its count.

@@ -23,9 +23,13 @@ claim never uses private_rows.read_as except [
   access.read_for,
   access.read_for_depot,
   state.State.rules,
+  state.upgrade_cages,
 ]
 
 fn main() {
+  // No request sees a cage as an older release saved it.
+  claim before http.serve { state.upgrade_cages returned _ }
+
   system.private_file_modes()  // so that this machine's other users can't read what it saves
   host = settings.host("HOST") else "127.0.0.1"
   port = settings.port("PORT") else 8080
@@ -34,6 +38,7 @@ fn main() {
   with saved_state.Store = database.open(state.store_options) {
     // After a deploy, a returning visitor then downloads only what has changed in the scripts.
     earlier_pages.remember(edit page, database.upload_folder().path)
+    state.upgrade_cages()
     people.add_first_admin()
 
     // Up to four cores serve requests. They share what's provided above, and each has its own

@@ -3,6 +3,7 @@
 import time { Date }
 import server/members
 import server/private_rows { Private }
+import server/rules
 import server/saved_state
 import server/store
 import ../share/delivery { Delivery }
@@ -11,6 +12,7 @@ import ../share/weeks { Week }
 import ./cage { Cage }
 import ./planner { Feeding, Shed }
 import ./roles { Role }
+import ./upgrade
 
 // A form shows the message that follows each `where`.
 pub type UserName = Text
@@ -73,6 +75,12 @@ pub State is saved_state.Stored {
     kept_holds = tx.keeps_rule("only staff put a farmer's orders on hold", same_holds or is_staff)
     proved require kept_holds
 
+    // A start's upgrade is made for nobody. It may save just what `upgrade.with_shed` gives.
+    today = weeks.today(tx.now)
+    is_upgrade = feed == before.feed
+      and cages.all_changes(before.cages, (_, was, now) => is_upgraded(was, now, feed, today))
+    if is_upgrade { return }
+
     only_own_orders = cages.all_changes(before.cages, (_, was, now) => match (was, now) {
       (some(old_row), some(new_row)) => new_row.owner == old_row.owner
         and (old_row.owner == tx.user_id or (is_staff and has_same_order(old_row, new_row)))
@@ -93,7 +101,6 @@ pub State is saved_state.Stored {
       tx.keeps_rule("loaded weeks change only when staff mark one or undo it", loaded_weeks_stay)
     proved require kept_loaded
 
-    today = weeks.today(tx.now)
     missed_weeks_stay = cages.all_changes(before.cages, (_, was, now) => {
       is_staff or missed_weeks(was) == missed_weeks(now) or is_withdrawn(was, now, today)
     })
@@ -206,7 +213,34 @@ pub State is saved_state.Stored {
   }
 }
 
-// This is only for the rules. The claim in main.stet keeps any route from calling it.
+// This runs at each start. A change can only write so much, so it takes the cages in batches.
+pub fn upgrade_cages() {
+  ids = database.state().cages.all().keys()
+  for batch in ids.chunks(200) {
+    database.change(rules.no_caller(), (db, tx) => db.upgrade(batch, weeks.today(tx.now)))
+  }
+}
+
+fn State.upgrade(edit self, ids: [Text], today: Date) {
+  for id in ids {
+    row = @cages.get(id) else continue
+    cage = inside(row)
+    if cage.shed is none {
+      @cages.put(id, Private(row.owner, upgrade.with_shed(cage, @feed, today)))
+    }
+  }
+}
+
+fn is_upgraded(was: Private<Cage>?, now: Private<Cage>?, feed: FeedTable, today: Date) -> Bool {
+  (some(old_row), some(new_row)) = (was, now) else return false
+  older = inside(old_row)
+  older.shed is none
+    and new_row.owner == old_row.owner
+    and inside(new_row) == upgrade.with_shed(older, feed, today)
+}
+
+// This is only for the rules and the upgrade. The claim in main.stet keeps any route from calling
+// it.
 fn inside(stored: Private<Cage>) -> Cage {
   stored.read(private_rows.read_as(stored.owner)) else panic("its owner can read it")
 }

@@ -387,6 +387,31 @@ test "a loaded week's days keep their sizes, whether the cage changes or the tab
     == "a marked or closed day keeps its pellet size"
 }
 
+test "a start gives an older release's cages their sheds, and may change nothing else" {
+  var before = State {}
+  before.cages.insert("1", Private("ann", cage_called("North")))
+  before.cages.insert("2", Private("ann", Cage {
+    ..loaded_once(cage_called("East")),
+    fish: 10,
+    shed: none,
+  }))
+
+  var after = copy before, tx = saved_state.fake_tx("", thursday())
+  after.upgrade(["1", "2"], day("2027-03-04"))
+  upgraded = inside(after.cages.get("2") else panic("it's there"))
+  expect upgraded.shed == Shed {} and after.cages.get("1").map(inside) == cage_called("North")
+
+  more: (Text, Private<Cage>)? = each(
+    none,
+    ("1", Private("ann", missed_once(cage_called("North")))),
+    ("2", Private("ann", Cage { ..upgraded, fish: 9 })),
+    ("2", Private("bo", upgraded)),
+  )
+  if more is some((id, row)) { after.cages.put(id, row) }
+  saved_state.run_rules(before, after, edit tx)
+  expect (tx.broken_rule is none) == (more is none)
+}
+
 // ## A farmer with a long history
 
 // A farmer can have 200 orders running, and so 10,000 in a year if each has only one boat.
