@@ -2,7 +2,6 @@
 import calls { Seen }
 import time { Date }
 import server/backend { Now, Staff }
-import server/private_rows { Private }
 import ../share/delivery { Delivery, Mark, Status }
 import ../share/feed_table { FeedTable }
 import ../share/totals { Total }
@@ -144,7 +143,7 @@ export mutation mark(
   signed = Mark { by: account.name_of(db, staff.id), at: now }
   cage = loading.mark(found.cage, db.feed, today, seen.value.week, outcome, signed)
   check_as_seen(db, found, seen, today)
-  db.cages.put(found.id, Private(found.farmer_id, cage))
+  db.put_cage(found.id, found.farmer_id, cage)
 }
 
 export mutation undo(staff: Staff, edit db: State, now: Now, seen: Seen<Consignment>) {
@@ -163,7 +162,7 @@ export mutation undo(staff: Staff, edit db: State, now: Now, seen: Seen<Consignm
   today = weeks.today(now)
   cage = loading.undo(found.cage, db.feed, seen.value.week, today)
   check_as_seen(db, found, seen, today)
-  db.cages.put(found.id, Private(found.farmer_id, cage))
+  db.put_cage(found.id, found.farmer_id, cage)
 }
 
 fn check_as_seen(db: State, found: Found, seen: Seen<Consignment>, today: Date) {

@@ -22,8 +22,8 @@ pub Report is Json
 // `settled` has the first weeks of the order, up to the latest that's been marked or has passed.
 //
 // The last three fields are saved with each new count or feed table. `shed` is what was left when
-// that week began, `eaten` has its earlier days, and `sizes` has the days still to come in weeks that
-// were marked or closed. Only an older release saves a cage with no shed.
+// that week began, `eaten` has its earlier days, and `sizes` has the days still to come in weeks
+// that were marked or closed. Only an older release saves a cage with no shed.
 pub data Cage {
   order: Order,
   fish: FishCount,
@@ -42,7 +42,8 @@ pub data Cage {
       delivery.week == first_week + i and delivery.status is not :planned
     })
     and (sizes.pellets.is_empty()
-      or sizes.end_before(weeks.age_on_boat_day(order.stocked_on, first_week + settled.size)))
+      or order.stocked_on.day_number() + sizes.from_age + sizes.pellets.size
+        <= (first_week + settled.size) * 7 - 3)
 
 const max_days_ahead = 26 * 7
 const max_reports = 2_000
@@ -50,7 +51,10 @@ const max_reports = 2_000
 pub fn Cage.new(order: Order, feed: FeedTable, today: Date) -> Cage {
   claim succeeds == may_order(order, feed, today)
   claim if succeeds {
-    result.order == order and result.settled.is_empty() and result.eaten.is_empty() and result.shed == Shed {}
+    result.order == order
+      and result.settled.is_empty()
+      and result.eaten.is_empty()
+      and result.shed == Shed {}
   }
 
   // It runs from the first boat that it can make, to the one for the feed table's last day.
@@ -208,20 +212,34 @@ pub fn Cage.shed_on_monday(self, feed: FeedTable, this_week: Week) -> Shed {
 pub fn Cage.sizes_to_come(self, feed: FeedTable, today: Date) -> Sizes {
   // The store's rules protect the days that this returns, so it mustn't miss one.
   claim @are_days_to_come(result, today)
-  claim every i, pellet in result.pellets { pellet == @shoal().feeding(feed, result.from_age + i).pellet }
+  claim if @are_days_gone(@eaten, today) and @are_days_to_come(@sizes, today) { result == @sizes }
+  claim every i, pellet in result.pellets {
+    pellet == @shoal().feeding(feed, result.from_age + i).pellet
+  }
 
   stocked_on = @order.stocked_on
-  from_age = max(time.days_between(stocked_on, today), weeks.age_on_boat_day(stocked_on, @first_week))
+  from_age =
+    max(time.days_between(stocked_on, today), weeks.age_on_boat_day(stocked_on, @first_week))
   days = weeks.age_on_boat_day(stocked_on, @open_week()) - from_age
   if days <= 0 { return Sizes {} }
   shoal = @shoal()
-  Sizes { from_age, pellets: List.filled_by(days, day => shoal.feeding(feed, from_age + day).pellet) }
+  Sizes {
+    from_age,
+    pellets: List.filled_by(days, day => shoal.feeding(feed, from_age + day).pellet),
+  }
 }
 
 // This comes before a new count or feed table, which would otherwise put back feed that's been
 // eaten, or call for a size that the farmer wasn't sent.
 pub fn Cage.with_eaten_saved(self, feed: FeedTable, today: Date) -> Cage {
-  claim identical(result, Cage { ..self, settled: result.settled, eaten: result.eaten, sizes: result.sizes, shed: result.shed })
+  claim identical(result, Cage {
+    ..self,
+    settled: result.settled,
+    eaten: result.eaten,
+    sizes: result.sizes,
+    shed: result.shed,
+  })
+
   claim result.shed == @shed_on_monday(feed, weeks.week_of(today))
   claim result.sizes == @sizes_to_come(feed, today) and result.has_stock_saved(today)
   claim result.settled == @with_past_settled(feed, weeks.week_of(today)).settled

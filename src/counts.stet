@@ -2,7 +2,6 @@
 import calls { Seen }
 import time { Date }
 import server/backend { Now, User }
-import server/private_rows { Private }
 import ../share/order { SomeFish }
 import ../share/weeks
 import ./access
@@ -31,7 +30,7 @@ export mutation report_loss(user: User, edit db: State, now: Now, id: Text, lost
   }
 
   report = Report { on: weeks.today(now), kind: :loss, was: cage.fish, fish: cage.fish - lost }
-  db.cages.put(id, Private(user.id, cage.with_report(report, db.feed)))
+  db.put_cage(id, user.id, cage.with_report(report, db.feed))
 }
 
 // `seen` is the count that the farmer meant to replace, so a recount can't wipe out a later loss.
@@ -65,7 +64,7 @@ export mutation recount(
   }
 
   report = Report { on: weeks.today(now), kind: :recount, was: cage.fish, fish }
-  db.cages.put(id, Private(user.id, cage.with_report(report, db.feed)))
+  db.put_cage(id, user.id, cage.with_report(report, db.feed))
 }
 
 // ## What the claims mean

@@ -2,7 +2,6 @@
 import calls { Edit }
 import time { Date }
 import server/backend { Now, Staff, User }
-import server/private_rows { Private }
 import ../share/feed_table { FeedTable, SackKg, Stage }
 import ../share/weeks
 import ./access
@@ -41,7 +40,8 @@ fn save_what_was_eaten(edit db: State, staff: Staff, today: Date) {
   claim every id: Text {
     if (old db).cage(id) is some(was) {
       was.with_eaten_saved(db.feed, today) returns _
-        and db.cage(id) == was.with_eaten_saved(db.feed, today)
+        and db.cage(id) is some(cage)
+        and identical(cage, was.with_eaten_saved(db.feed, today))
     }
   }
 
@@ -58,15 +58,15 @@ fn save_what_was_eaten(edit db: State, staff: Staff, today: Date) {
         and db.cage(ids[i]) is some(cage)
         and if i < done {
           was.with_eaten_saved(db.feed, today) returns _
-            and cage == was.with_eaten_saved(db.feed, today)
+            and identical(cage, was.with_eaten_saved(db.feed, today))
         } else {
-          cage == was
+          identical(cage, was)
         }
     }
 
     found = access.cage_for_depot(db, staff, id)
     cage = found.cage.with_eaten_saved(db.feed, today)
-    if cage != found.cage { db.cages.put(id, Private(found.farmer_id, cage)) }
+    if cage != found.cage { db.put_cage(id, found.farmer_id, cage) }
   }
 }
 

@@ -99,7 +99,7 @@ export mutation correct(
   today = weeks.today(now)
   cage = saved.with_order(trimmed(change.over(saved.order)), db.feed, today)
   if not cage.stays_within(saved) { check_fits_in(db, user, id, cage, today) }
-  db.cages.put(id, Private(user.id, cage))
+  db.put_cage(id, user.id, cage)
   cage.order
 }
 
@@ -120,7 +120,7 @@ export mutation set_last_boat(
   today = weeks.today(now)
   cage = saved.with_last_week(change.over(saved.last_week), db.feed, today)
   if not cage.stays_within(saved) { check_fits_in(db, user, id, cage, today) }
-  db.cages.put(id, Private(user.id, cage))
+  db.put_cage(id, user.id, cage)
   cage.last_week
 }
 

@@ -12,7 +12,7 @@ pub data Feeding { age: Int, pellet: Pellet, mg: Size }
 // The pellet sizes of some days in a row.
 pub data Sizes { from_age: Int = 0, pellets: List<Pellet> = [] }
 
-pub fn Sizes.at(self, age: Int) -> Pellet? { @pellets.get(age - @from_age) }
+pub fn Sizes.at(self, age: Int) -> Pellet? { @pellets.get(try age.checked_sub(@from_age)) }
 
 pub fn Sizes.end_before(self, age: Int) -> Bool {
   @pellets.is_empty() or @from_age + @pellets.size <= age
@@ -205,9 +205,15 @@ fn fed_mg(delivery: Delivery, portion: Portion, shoal: Shoal, feed: FeedTable) -
 // How much more of a size is fed in a week than the farmer has.
 pub data Shortage { week: Week, pellet: Pellet, mg: Size }
 
-pub fn shortages_in(delivery: Delivery, earlier: [Delivery], shoal: Shoal, feed: FeedTable) -> List<Shortage> {
+pub fn shortages_in(
+  delivery: Delivery,
+  earlier: [Delivery],
+  shoal: Shoal,
+  feed: FeedTable,
+) -> List<Shortage> {
   delivery.portions.filter_map(portion => {
-    has_mg = leftover_mg(earlier, shoal, feed, portion.pellet) + portion.sacks * portion.sack_kg * mg_per_kg
+    has_mg = leftover_mg(earlier, shoal, feed, portion.pellet)
+      + portion.sacks * portion.sack_kg * mg_per_kg
     mg = fed_mg(delivery, portion, shoal, feed) - has_mg
     if mg > 0 { Shortage { week: delivery.week, pellet: portion.pellet, mg } } else { none }
   })
@@ -215,6 +221,11 @@ pub fn shortages_in(delivery: Delivery, earlier: [Delivery], shoal: Shoal, feed:
 
 pub fn shed_after(past: [Delivery], shoal: Shoal, feed: FeedTable) -> Shed {
   claim result.weeks == past.size
+  claim every delivery in past {
+    every portion in delivery.portions {
+      result.mg_of(portion.pellet) == in_store(past, shoal, feed, portion.pellet)
+    }
+  }
 
   pellets = Set.of(past.flat_map(it => it.portions.map(portion => portion.pellet))).into_list()
   stocks = pellets.map(pellet => Stock { pellet, mg: leftover_mg(past, shoal, feed, pellet) })
@@ -287,12 +298,10 @@ spec fn in_store(deliveries: [Delivery], shoal: Shoal, feed: FeedTable, pellet: 
 }
 
 spec fn fed_in(delivery: Delivery, portion: Portion, shoal: Shoal, feed: FeedTable) -> Int {
+  if shoal.shed is none { return portion.ration_mg }
   age = weeks.monday_of(delivery.week) - shoal.stocked_on.day_number()
-  if shoal.shed is none {
-    portion.ration_mg
-  } else {
-    eaten_in_week(shoal, feed, age, portion.pellet)
-  }
+  if not (Int.min_value() <= age <= Int.max_value() - 6) { return 0 }  // The code would panic.
+  eaten_in_week(shoal, feed, age, portion.pellet)
 }
 
 // Each of these weeks, from the one at `start` on, is what `plan_week` makes of those before it.

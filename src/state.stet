@@ -213,6 +213,15 @@ pub State is saved_state.Stored {
   }
 }
 
+// Its claims spare each caller the proof that a cage reads back as it was saved.
+pub fn State.put_cage(edit self, id: Str, farmer_id: Str, take cage: Cage) {
+  claim identical(self, State { ..old self, cages: @cages })
+    and @cages.differs_only_at(old @cages, id)
+  claim @is_farmer_of(farmer_id, id) and @cage(id) is some(saved) and identical(saved, old cage)
+
+  @cages.put(id, Private(farmer_id, cage))
+}
+
 // This runs at each start. A change can only write so much, so it takes the cages in batches.
 pub fn upgrade_cages() {
   ids = database.state().cages.all().keys()
@@ -222,12 +231,29 @@ pub fn upgrade_cages() {
 }
 
 fn State.upgrade(edit self, ids: [Text], today: Date) {
+  claim identical(self, State { ..old self, cages: @cages })
+  claim @has_only_upgraded(old self, today)
+
   for id in ids {
+    invariant @has_only_upgraded(old self, today)
+
     row = @cages.get(id) else continue
     cage = inside(row)
     if cage.shed is none {
-      @cages.put(id, Private(row.owner, upgrade.with_shed(cage, @feed, today)))
+      @put_cage(id, row.owner, upgrade.with_shed(cage, @feed, today))
     }
+  }
+}
+
+spec fn State.has_only_upgraded(self, before: State, today: Date) -> Bool {
+  every id: Text {
+    identical(before.cages.row(id), @cages.row(id))
+      or (before.cage(id) is some(older)
+        and @cage(id) is some(cage)
+        and older.shed is none
+        and @cages.row(id)?.owner == before.cages.row(id)?.owner
+        and upgrade.with_shed(older, @feed, today) returns _
+        and identical(cage, upgrade.with_shed(older, @feed, today)))
   }
 }
 
@@ -259,7 +285,8 @@ pub spec fn State.is_on_hold(self, id: Str) -> Bool {
 // This cage has been saved in place of the one that had its id, for the same farmer.
 pub spec fn State.has_replaced(self, before: State, id: Str, cage: Cage) -> Bool {
   @cages.differs_only_at(before.cages, id)
-    and @cage(id) == cage
+    and @cage(id) is some(saved)
+    and identical(saved, cage)
     and @cages.row(id)?.owner == before.cages.row(id)?.owner
 }
 

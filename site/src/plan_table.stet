@@ -69,7 +69,9 @@ pub view CarryOverNote(plan: List<Delivery>) {
     // A farmer who reports losses every week has a line for each.
     <details open={@lines.size <= 3}>
       <summary>"Where they differ"</summary>
-      <ul>for line in @lines { <li>{line}</li> }</ul>
+      <ul>
+        for line in @lines { <li>{line}</li> }
+      </ul>
     </details>
   </div>
 }
@@ -82,7 +84,9 @@ fn differences(plan: [Delivery]) -> List<Text> {
       carried = words.leftover(portion.carried_mg)
       if latest.get(portion.pellet.units) is some((week, left)) and left != carried {
         amount = "{carried} of {pellets.size_text(portion.pellet)}"
-        lines.push("{words.week(delivery.week)} carries over {amount}, where {words.week(week)} shows {left} left.")
+        lines.push(
+          "{words.week(delivery.week)} carries over {amount}, where {words.week(week)} shows {left} left."
+        )
       }
 
       latest[portion.pellet.units] = (delivery.week, words.leftover(portion.left_mg()))
