@@ -23,7 +23,7 @@ The brief doesn't settle these. Each says what the app does until the owner deci
 - No cage is loaded twice for one week, and what's marked loaded is what the staff saw on their screen.
 - From Tuesday to Sunday, while the week has sacks and no mark, its order isn't canceled, started afresh or ended before it. The farmer is told that the depot has to mark that boat first.
 - Marking a week and undoing that leaves the cage as it was.
-- A cage has one order at a time.
+- A cage has one order at a time, apart from orders that an older release took under names that now clash.
 - A cage never has fewer than no fish, or more than were ordered for.
 
 ## Other rules

@@ -16,11 +16,16 @@ A new depot has a typical tilapia feed table, so check it before farmers order. 
 
 **Sacks**
 - Every week of a cage's plan that's still to be loaded gets the fewest whole sacks that cover its ration, after leftovers of the same pellet size. Its ration is the latest count times each day's row of the feed table, for the fish's age in days since stocking, apart from days that were saved as already eaten. An empty cage's ration stops at its leftovers. Weeks run from Monday to Sunday, by East Africa Time.
+- Those leftovers start from what was left on the Monday before the latest count or feed table. Each week since that lists the size adds its sacks, and takes off what's fed on each of its days, down to nothing at the least. That a marked or closed week lists every size that's fed in it, and that "Feed today" shows the same day's feed, are only tested.
 - No week is planned with sacks for an empty cage, or with a sack that wouldn't be opened that week.
 
-**What stays as it was.** The store also checks these on every save. They're about changes, so they say nothing of what an older release saved.
+**What stays as it was.** The store also checks these on every save. They're about changes, so they say nothing of what an older release saved. They also leave out the upgrade of such a cage, which is proved to keep its order, count, marks and past weeks. The leftovers and sizes that it works out are only tested.
 - No mutation changes a loaded week, except that staff can mark one more, or undo the latest. So a new count or a new feed table never does.
 - No mutation changes a week that's over, unless an order that has had no sacks is canceled or started afresh. Nor does the passing of time, as long as the server's clock isn't set back.
+- Only staff add or remove a missed mark, unless an order that has had no sacks is canceled or started afresh.
+- While a week stays marked or closed, no mutation changes its figures, or the pellet size of a day that's still to come.
+- From Tuesday to Sunday, no mutation takes this week out of an order while it has sacks and no mark. A new count or table can still change those sacks, even to none.
+- No mutation changes what was left when this week began, unless an order that has had no sacks is canceled or started afresh.
 - No mutation changes what was fed on this week's earlier days, while the order still has this week. Nor does one save today or a later day as eaten.
 - No mutation leaves a week closed before it's over, unless that week or a later one is marked.
 - Only its farmer changes a cage's order or count, and only staff change the feed table or put orders on hold.
@@ -43,13 +48,14 @@ A new depot has a typical tilapia feed table, so check it before farmers order. 
 
 That a cage has one order at a time isn't proved, but is checked on every save that adds an order, renames one or gives it more weeks. Names are compared without their capitals, their invisible characters, or the kind and number of their spaces. Letters that only look alike, such as a Latin and a Cyrillic "o", still make different names.
 
-The rest is only tested, by `stet test --thorough --scripts`. That includes accounts, "Feed today", and everything on the page. The tests compare the sacks and the leftovers with a farmer who feeds day by day, play seasons of any steps through the real server, and try races, stale screens, lost replies and crashes. They also limit the work of a change when one farmer has 10,000 orders.
+The rest is only tested, by `stet test --thorough --scripts`. That includes accounts, the warning that a week will run short, and everything on the page. The tests compare the sacks and the leftovers with a farmer who feeds day by day, play seasons of any steps through the real server, and try races, stale screens, lost replies and crashes. They also limit the work of a change when one farmer has 10,000 orders.
 
 ## Finding your way
 | Where | What |
 |-|-|
 | share/ | The calendar, the feed table, a week's delivery and the totals, which both sides use |
 | src/planner, cage, loading | The sums and the decisions, as plain functions with their claims |
+| src/upgrade | What a start makes of an older release's cages |
 | src/state, access | What's saved and the rules for changing it, and who may see it |
 | src/orders, counts, cages, boats, depot, feed | What the page calls |
 | src/cargo, privacy | Only for proofs: what each boat should carry, and that no farmer learns of another's cage |
