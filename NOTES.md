@@ -3,22 +3,25 @@
 ## Open questions
 The brief doesn't settle these. Each says what the app does until the owner decides.
 
-1. **Should a count still change the sacks of a boat that has gone unmarked?** It does, since that week is open. So staff may be shown fewer sacks than went, and a farmer who reports every fish lost takes them off the list, and can then cancel. The alternative is to fix a week's sacks when its boat goes.
+1. **Should a farmer be warned of running short before their first boat?** They are, for a size that they've counted, since that week has a stocktake. The alternative is to warn only of the order's own weeks.
 
 ## Rules that always hold
 ### Who may see and do what
 - **A visitor** can join as a farmer, or sign in, and sees nothing else.
-- **A farmer** reads the feed table, and orders for, sees and changes their own cages. Farmers can't see each other's cages, or tell that they exist.
-- **Depot staff** see every cage and the weekly totals. Only they change the feed table, and only they make or undo a mark, whether loaded or missed. They can't change a farmer's order or fish count. They can keep cages of their own, as a farmer does.
+- **A farmer** reads the feed table, and orders for, sees and changes their own cages. Only a cage's farmer makes its stocktakes. Farmers can't see each other's cages or stocktakes, or tell that they exist.
+- **Depot staff** see every cage, its stocktakes and the weekly totals. Only they change the feed table, and only they make or undo a mark, whether loaded or missed. They can't change a farmer's order, fish count or stocktakes. They can keep cages of their own, as a farmer does.
 - **An admin** is staff, and also gives out roles.
 
 ### Sacks
 - A week that's still open gets the fewest whole sacks that cover its ration, after what a farmer who follows "Feed today" really has left of that pellet size.
 - What's left is the sacks loaded, less what "Feed today" gave on each earlier day, through loaded, missed and closed weeks alike. Days still to come use the latest count and feed table.
+- A stocktake replaces what was on hand of each size that it counts, up or down. From a size's latest stocktake on, what's on hand is what was found, plus the sacks of later boats, less what "Feed today" gives. Open weeks whose boat goes that day or later are planned from it.
+- No stocktake changes a week that's marked, closed or over, or a boat that has gone. One from Tuesday to Sunday includes whatever that week's boat brought, so no later mark or undo of that week changes it, nor does the week's ending unmarked.
 - Leftovers never go below nothing, so feed that the fish went without isn't sent later.
 - Leftovers of one pellet size never count toward another.
 - No fish count or feed table changes the sacks or the figures of a week that's marked, closed or over.
 - Neither puts back feed that's been eaten. Each applies from the day that it's entered, and the earlier days of that week keep what "Feed today" gave them.
+- A fish count still changes a week whose boat has gone unmarked, even to no sacks.
 - Each day of a marked or closed week keeps its pellet size. An undo frees the sizes again, from that day.
 - No cage is loaded twice for one week, and what's marked loaded is what the staff saw on their screen.
 - From Tuesday to Sunday, while the week has sacks and no mark, its order isn't canceled, started afresh or ended before it. The farmer is told that the depot has to mark that boat first.
@@ -31,7 +34,7 @@ The brief doesn't settle these. Each says what the app does until the owner deci
 - The boat goes every Monday, with the feed for Monday to Sunday, by East Africa Time.
 - A sack weighs the same for every pellet size. It's 25 kg until the depot changes it.
 - An order ends with the boat for the last week of the feed table, unless the farmer chooses another last boat. Older fish stay on the table's last row.
-- Each order starts with no leftovers, even if the cage's last order had some.
+- Each order starts with no leftovers, even if the cage's last order had some. A stocktake can come before the first boat, or before stocking, for feed that the farmer already has, and "Feed today" draws on it from then.
 - The ration is worked out day by day, so a week in which the fish move up a size gets sacks of both sizes.
 - A cage with no fish gets no sacks, even for the days of that week before they died.
 - An order starts with the boat of its stocking week. If that has gone, it starts with the next one, and the fish are fed for their real age. An order placed on a Monday makes that day's boat.
@@ -44,10 +47,14 @@ The brief doesn't settle these. Each says what the app does until the owner deci
 - Staff can undo the latest mark on a cage until that week is over. The week then follows the counts and feed tables since, and so does one that the mark closed, unless that's over by then.
 - A week that's over never changes, unless an order that has had no sacks is canceled or started afresh.
 - The weight in a cage's "Feed today" follows the latest count and feed table, even in a week that's loaded.
-- If a loaded or closed week that isn't over will run short, the farmer's card and the cage's page say which week, and by how much of which size. That counts the whole week, including days that are gone.
-- Where a week's "Carried over" differs from the "Left on Sunday" of the last week with that size, the cage's page says why.
+- If a loaded or closed week that isn't over will run short, the farmer's card and the cage's page say which week, and by how much of which size. So they do for a week with a stocktake of any size, even if it's unmarked or missed. A size is counted from its latest stocktake in the week, or else for the whole week, including days that are gone.
+- Where a week's "Carried over" differs from the "Left on Sunday" of the last week with that size, the cage's page says why: a stocktake, or else a new count or feed table.
+- A running cage's card and page show what should be on hand this morning, before today's feeding, for each size that has any. On a Monday that leaves out the day's boat. From Tuesday it includes this week's sacks, as planned if they're unmarked, and never next week's.
+- A stocktake is of that same moment, and a later one replaces it, even that day. It can count any size that's in the feed table, in the cage's weeks or on hand, from 0 to 100,000 kg in tenths. A blank leaves that size alone.
+- A stocktake is refused whole if it has any other size or weight, has a size twice, or is all blank, if its form was opened on another day, or if the order has finished.
+- The cage's page lists each stocktake, with its date and each size's weight as found, and as expected when it was saved.
 - A loss is taken off the count. A recount replaces the count, and is how a mistaken loss is put right. It can't go above the number ordered for, so once sacks are loaded, a farmer who entered too few has to end the order and place another.
-- Until its first sacks are loaded, an order can be canceled, or given a new stocking date or count, which starts it afresh from the next boat. Either drops its missed marks. A new date resets its last boat. A new count keeps it, and so is refused once that boat has gone.
+- Until its first sacks are loaded, an order can be canceled, or given a new stocking date or count, which starts it afresh from the next boat. Either drops its missed marks and its stocktakes. A new date resets its last boat. A new count keeps it, and so is refused once that boat has gone.
 - While an order runs, its farmer can change the cage's name, its beach and its last boat. That can be up to 60 weeks after stocking, and no earlier than a week that's marked or over. Once its last week is over, an order can't be reopened.
 - Every boat's list, even a past one, shows the cage's present name and beach. Staff can mark sacks loaded though those changed after they looked.
 - Anyone can join and order, with no approval and no limit on how often they call. When staff disable an account, its orders are on hold: sacks that aren't loaded leave the boats and the totals, and those weeks are missed, until it's enabled again.
@@ -55,4 +62,4 @@ The brief doesn't settle these. Each says what the app does until the owner deci
 - In a cage that an older release saved, days with no record count as fed what their week shows. The record begins with the week of its latest count or feed table, if that saved any earlier days, and otherwise on the day of the upgrade. Weeks that were over by the upgrade keep their figures.
 - A new depot starts with a typical tilapia table, which staff should check.
 - The depot's list of cages leaves out orders that finished over a year ago. They're kept for good, and are still on their boats' lists.
-- A farmer can have 200 orders running, and an order takes 2,000 reports of its count.
+- A farmer can have 200 orders running, and an order takes 2,000 reports of its count and 2,000 stocktakes.
