@@ -151,3 +151,17 @@ test "the cage's page says why a week doesn't carry over what the last one left"
       == ["8 March carries over 425.0 kg of 4 mm, where 1 March shows 20.0 kg left."]
   })
 }
+
+test "a card's shortage warning is one sentence at any width" with test_tabs {
+  play(() => {
+    (ann, _, id) = loaded_yesterday(order_for("North", "2027-01-18", fish: 2_800), lost: 1_400)
+    ann.send(Server.counts.recount(id, Seen.of(1_400), 2_800))
+    tab = ann.open_tab("/")
+    for width in [320, 390, 1280] {
+      tab.resize(width, 800)
+      (sentence, size) = (css(".cage .alert > *"), css(".cage .alert .pellet"))
+      expect tab.texts(sentence) == ["The week of 1 March is 2.3 kg of 2 mm short."]
+      expect tab.bounding_box(sentence).overlaps(tab.bounding_box(size))
+    }
+  })
+}

@@ -64,10 +64,13 @@ pub fn next_delivery(cage: CageView) -> Delivery? {
 
 pub view Shortages(cage: CageView) {
   for i, short in cage.shortages key i {
+    // An alert lays out its children in columns, so the sentence has to be just one.
     <p class="alert danger">
-      "The week of {words.week(short.week)} is {words.weight(short.mg)} of "
-      <PelletSize pellet={short.pellet}/>
-      " short."
+      <span>
+        "The week of {words.week(short.week)} is {words.weight(short.mg)} of "
+        <PelletSize pellet={short.pellet}/>
+        " short."
+      </span>
     </p>
   }
 }
