@@ -161,3 +161,17 @@ test "an opened sack never reads as a full one" {
     expect table_row(tab, 1).ends_with("| 21 g | 0.0 kg | 24.9 kg")
   })
 }
+
+test "a cage's weeks show their ration and leftovers without scrolling sideways" {
+  play(() => {
+    ann = joined("ann")
+    id = ann.send(Server.orders.place(order_for("North", "2026-09-17", fish: 1_000_000)))
+    tab = ann.open_tab("/cages/{id}")
+    for width in [320, 390, 700, 740, 768, 844, 1280] {
+      tab.resize(width, 2000)
+      cells = tab.bounding_boxes(css("tbody td"))
+      expect cells.size == 5 * 8
+      expect cells.all(it => it.width > 0.0 and it.x >= 0.0 and it.x + it.width <= F64(width))
+    }
+  })
+}

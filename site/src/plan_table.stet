@@ -17,7 +17,6 @@ WeekRow is fields.Fields
 pub view PlanTable(plan: List<Delivery>, today: Date) {
   live rows = List.filled_by(plan.size, at => WeekRow { at })
 
-  // A phone has room for the first four, and scrolls sideways to the rest.
   live columns = [
     tables.drawn("boat", "Boat"),
     tables.figure("sacks", "Sacks"),
@@ -30,7 +29,7 @@ pub view PlanTable(plan: List<Delivery>, today: Date) {
   ]
   live table = data_table.table(@rows, row => "{row.at}", @columns, tables.one_page)
 
-  <data_table.Table table={@table} label="Week by week" cards={false}>
+  <data_table.Table table={@table} label="Week by week" class="in-pane">
     view cell(row, field) {
       delivery = plan.get(row.at) else return
       match field {
