@@ -41,6 +41,7 @@ fieldset[name=code] { display: contents }
 .pellet-dot > span { aspect-ratio: 1; border-radius: 50%; print-color-adjust: exact }
 .sack-list { display: inline-flex; flex-wrap: wrap; gap: 0 1.5em }
 .sack-list > span { white-space: nowrap }
+section > .on-hand { font-size: 1.25rem; font-weight: 600 }
 .badge.quiet { background: none; box-shadow: none; border-color: transparent; color: var(--muted-foreground) }
 .stats.compact { grid-template-columns: repeat(auto-fit, minmax(clamp(6.3rem, 13vw, 9.5rem), 1fr)); column-gap: clamp(.75rem, 2vw, 2rem) }
 .stats.compact dt + dd { font-size: clamp(1.15rem, 2.4vw, 1.9rem) }

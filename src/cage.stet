@@ -146,6 +146,9 @@ pub fn Cage.weeks_over(self, this_week: Week) -> Size {
   max(0, min(this_week, @last_week + 1) - @first_week)
 }
 
+// How many of its boats went before this day.
+pub fn Cage.boats_gone(self, day: Date) -> Size { @weeks_over(weeks.next_boat(day)) }
+
 // The weeks of the plan that are over, whether or not they've been saved.
 pub fn Cage.past(self, feed: FeedTable, this_week: Week) -> List<Delivery> {
   @with_past_settled(feed, this_week).settled[..@weeks_over(this_week)]

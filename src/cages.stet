@@ -8,11 +8,13 @@ import ../share/weeks
 import ./access { Found }
 import ./account
 import ./cage { Cage, Report }
-import ./planner { Shortage }
+import ./planner { Shortage, Stock }
 import ./roles { Role }
 import ./state { State }
+import ./stocktaking
 
-// `plan` has every week of the order, so it's never empty. `today` is the depot's.
+// `plan` has every week of the order, so it's never empty. `today` is the depot's. While the order
+// runs, `on_hand` has every size that can be counted, even if there should be none of it.
 pub data CageView {
   key id: Text,
   farmer: Text,
@@ -24,6 +26,7 @@ pub data CageView {
   is_over: Bool,
   is_on_hold: Bool,
   todays_meal: Meal?,
+  on_hand: List<Stock>,
   shortages: List<Shortage>,
   may_change: Bool,
 }
@@ -58,17 +61,20 @@ export query mine(user: User, db: State, now: Now) -> List<CageView> {
 }
 
 fn shown(db: State, user: User, found: Found, today: Date) -> CageView {
+  plan = found.cage.plan(db.feed, weeks.week_of(today))
+  is_over = found.cage.is_over(today)
   CageView {
     id: found.id,
     farmer: account.name_of(db, found.farmer_id),
     order: found.cage.order,
     fish: found.cage.fish,
-    plan: found.cage.plan(db.feed, weeks.week_of(today)),
+    plan,
     reports: found.cage.reports,
     today,
-    is_over: found.cage.is_over(today),
+    is_over,
     is_on_hold: db.on_hold.has(found.farmer_id),
     todays_meal: meal_on(today, found.cage, db.feed),
+    on_hand: if is_over { [] } else { stocktaking.expected(found.cage, plan, db.feed, today) },
     shortages: found.cage.shortages(db.feed, weeks.week_of(today)),
     may_change: access.may_change(user, found),
   }

@@ -1,9 +1,9 @@
 import test_tabs { BrowserTab, css }
-import server/scenarios { wait }
+import server/scenarios { TestClient, wait }
 import ./account { joined, signed_in }
 import ./boats { big_cage, load, seen_on }
 import ./main { play }
-import ./orders { order_for }
+import ./orders { grown_order, order_for }
 import ./counts
 
 with scenarios, test_tabs
@@ -85,10 +85,10 @@ test "a farmer's first screen adds up their next boat, and lists only their cage
     // Cage 10 eats 30.8 kg. Cage 2 has three days at 11 kg, and four at 15.
     expect tab.texts(css(".next-boat .sack-list > span")) == ["6 sacks of 3 mm"]
     expect tab.texts(css(".cage h2")) == ["Cage 2", "Cage 3", "Cage 10"]
-    expect tab.texts(css(".cage dd")).chunks(3).map(cells => cells.join(" | ")) == [
-      "5,000 | 11.0 kg of 3 mm | 4 sacks of 3 mm Not loaded yet",
-      "5,000 | Nothing | 1 sack of 1 mm Planned",
-      "2,000 | 4.4 kg of 3 mm | 2 sacks of 3 mm Not loaded yet",
+    expect tab.texts(css(".cage dd")).chunks(4).map(cells => cells.join(" | ")) == [
+      "5,000 | 11.0 kg of 3 mm | Nothing | 4 sacks of 3 mm Not loaded yet",
+      "5,000 | Nothing | Nothing | 1 sack of 1 mm Planned",
+      "2,000 | 4.4 kg of 3 mm | Nothing | 2 sacks of 3 mm Not loaded yet",
     ]
     expect tab.is_visible("Week 12 · Dunga") and tab.is_visible("Boat on 8 Mar")
   })
@@ -173,5 +173,47 @@ test "a cage's weeks show their ration and leftovers without scrolling sideways"
       expect cells.size == 5 * 8
       expect cells.all(it => it.width > 0.0 and it.x >= 0.0 and it.x + it.width <= F64(width))
     }
+  })
+}
+
+// The farmer's card and the cage's page have to say the same.
+pub fn on_hand_shown(farmer: TestClient, id: Str) -> List<Text> {
+  tab = farmer.open_tab("/")
+  on_card = tab.texts(css(".cage:has(a[href='/cages/{id}']) .on-hand > div"))
+  tab.visit("/cages/{id}")
+  expect tab.texts(css(".on-hand > div")) == on_card
+  tab.close()
+  on_card
+}
+
+test "what's on hand has this week's sacks from Tuesday, and never next week's" {
+  play(() => {
+    (ann, sam) = (joined("ann"), signed_in("admin"))
+    id = ann.send(Server.orders.place(grown_order()))
+    load(sam, id, "2027-03-01")
+    expect on_hand_shown(ann, id) == ["Nothing"]
+    wait(24h)
+    load(sam, id, "2027-03-08")
+    expect on_hand_shown(ann, id) == ["560.0 kg of 4 mm"]
+    wait(24h * 6)
+    expect on_hand_shown(ann, id) == ["20.0 kg of 4 mm"]
+
+    // The boat of 15 March counts as planned, until it's marked missed.
+    wait(24h * 8)
+    expect on_hand_shown(ann, id) == ["550.0 kg of 4 mm"]
+    sam.send(Server.boats.mark(seen_on(sam, id, "2027-03-15"), :missed))
+    expect on_hand_shown(ann, id) == ["Nothing"]
+  })
+}
+
+test "a size that the fish have outgrown is still on hand, down to its last grams" {
+  play(() => {
+    (ann, sam) = (joined("ann"), signed_in("admin"))
+
+    // They eat 24.99 kg of 1 mm in their fourth week, and then 5.95 kg of 2 mm a day.
+    id = ann.send(Server.orders.place(order_for("North", "2027-02-08", fish: 5_950)))
+    load(sam, id, "2027-03-01")
+    wait(24h * 8)
+    expect on_hand_shown(ann, id) == ["10 g of 1 mm", "44.0 kg of 2 mm"]
   })
 }

@@ -3,6 +3,7 @@ import ../share/feed_table { DailyRation, Pellet, SackKg }
 import ../share/order { Order }
 import ./cage { Report }
 import ./planner { day }
+import ./stocktaking
 
 type Days = Int where 1 <= it <= 9
 type Few = Int where 1 <= it <= 3
@@ -92,6 +93,12 @@ fn Season.apply(edit self, step: Step) {
   }
 }
 
+fn Season.check_on_hand(self, left_mg: Map<Int, Int>) {
+  stocks = stocktaking.expected(@cage, @plan(), @feed, @today)
+  expect stocks.all(it => it.mg == (left_mg.get(it.pellet.units) else 0))
+  expect left_mg.all((size, mg) => mg == 0 or stocks.any(it => it.pellet.units == size))
+}
+
 // Goes through the whole order a day at a time, as its farmer would.
 fn Season.check(self) {
   var left_mg = Map<Int, Int>(), short_mg = Map<(Week, Int), Int>()
@@ -99,6 +106,7 @@ fn Season.check(self) {
     if @fixed.get(delivery.week) is some(recorded) { expect delivery == recorded }
     meals =
       List.filled_by(7, weekday => @meal(weeks.boat_day(delivery.week).day_number() + weekday))
+    if weeks.boat_day(delivery.week) == @today { @check_on_hand(left_mg) }
     for portion in delivery.portions {
       edit stock = left_mg.get_or_insert(portion.pellet.units, 0)
       if delivery.status is :planned {
@@ -110,7 +118,9 @@ fn Season.check(self) {
       stock += portion.sacks * portion.sack_kg * 1_000_000
     }
 
-    for (size, mg) in meals {
+    for weekday, (size, mg) in meals {
+      is_today = time.days_between(weeks.boat_day(delivery.week), @today) == weekday
+      if is_today and weekday > 0 { @check_on_hand(left_mg) }
       expect delivery.portions.any(it => it.pellet.units == size)
       edit stock = left_mg.get_or_insert(size, 0)
       if mg > stock

@@ -202,6 +202,41 @@ fn fed_mg(delivery: Delivery, portion: Portion, shoal: Shoal, feed: FeedTable) -
   weekly_ration_mg(shoal, feed, age, portion.pellet)
 }
 
+// What the farmer has of one size on the morning that the fish are this age, which is after the
+// last boat in `gone`, and no later than the next. It's negative if the fish have gone without.
+pub fn balance_mg(
+  gone: [Delivery],
+  shoal: Shoal,
+  feed: FeedTable,
+  pellet: Pellet,
+  age: Int,
+) -> Int {
+  if gone.size <= (shoal.shed?.weeks else 0) { return leftover_mg(gone, shoal, feed, pellet) }
+  latest = gone[gone.size - 1]
+  before_mg = leftover_mg(gone[..gone.size - 1], shoal, feed, pellet)
+  portion = latest.portions.first_where(it => it.pellet == pellet) else return before_mg
+  from_age = weeks.age_on_boat_day(shoal.stocked_on, latest.week)
+  before_mg
+    + portion.sacks * portion.sack_kg * mg_per_kg
+    - fed_between_mg(shoal, feed, pellet, from_age, age)
+}
+
+fn fed_between_mg(
+  shoal: Shoal,
+  feed: FeedTable,
+  pellet: Pellet,
+  from_age: Int,
+  until_age: Int,
+) -> Size {
+  var total_mg = 0
+  for age in max(from_age, 0)..until_age {
+    feeding = shoal.feeding(feed, age)
+    if feeding.pellet == pellet { total_mg += feeding.mg }
+  }
+
+  total_mg
+}
+
 // How much more of a size is fed in a week than the farmer has.
 pub data Shortage { week: Week, pellet: Pellet, mg: Size }
 
@@ -227,9 +262,13 @@ pub fn shed_after(past: [Delivery], shoal: Shoal, feed: FeedTable) -> Shed {
     }
   }
 
-  pellets = Set.of(past.flat_map(it => it.portions.map(portion => portion.pellet))).into_list()
+  pellets = Set.of(pellets_in(past)).into_list()
   stocks = pellets.map(pellet => Stock { pellet, mg: leftover_mg(past, shoal, feed, pellet) })
   Shed { weeks: past.size, stocks }
+}
+
+pub fn pellets_in(plan: [Delivery]) -> List<Pellet> {
+  plan.flat_map(it => it.portions.map(portion => portion.pellet))
 }
 
 // ## What the claims mean

@@ -35,6 +35,15 @@ view CageScreen(id: Text) at "/cages/{id}" in Shell {
   }
   <Shortages cage={@cage}/>
   <Figures cage={@cage}/>
+  if not @cage.is_over {
+    <section>
+      <hgroup>
+        <h2>"On hand"</h2>
+        <p>"What should be there this morning, before today's feeding. {boats_counted(@cage)}"</p>
+      </hgroup>
+      <OnHand cage={@cage}/>
+    </section>
+  }
   <section>
     <h2>"Sacks on each boat"</h2>
     <SackChart bars={sack_chart.bars_of(@cage.plan)} next_boat={weeks.next_boat(@cage.today)}/>
@@ -60,6 +69,29 @@ fn subtitle(cage: CageView) -> Text {
 // The first week whose boat hasn't gone.
 pub fn next_delivery(cage: CageView) -> Delivery? {
   cage.plan.first_where(delivery => delivery.week >= weeks.next_boat(cage.today))
+}
+
+fn boats_counted(cage: CageView) -> Text {
+  this_week = weeks.week_of(cage.today)
+  current =
+    cage.plan.first_where(it => it.week == this_week) else return "The first boat is still to come."
+  if weeks.boat_day(this_week) == cage.today { return "It leaves out today's boat." }
+  match deliveries.standing(current, cage.today) {
+    :late => "It includes this week's sacks as planned, and not next week's."
+    :loaded => "It includes this week's sacks, and not next week's."
+    else => "It leaves out next week's sacks."
+  }
+}
+
+pub view OnHand(cage: CageView) {
+  live stocks = cage.on_hand.filter(stock => stock.mg > 0)
+
+  <div class="on-hand">
+    for stock in @stocks key stock.pellet {
+      <div>"{words.stock(stock.mg)} of "<PelletSize pellet={stock.pellet}/></div>
+    }
+    if @stocks.is_empty() { <div>"Nothing"</div> }
+  </div>
 }
 
 pub view Shortages(cage: CageView) {

@@ -6,7 +6,7 @@ import ../../share/totals
 import ../../share/weeks { Week }
 import ../../src/account
 import ../../src/cages { CageView }
-import ./cage_screen { next_delivery, Shortages }
+import ./cage_screen { next_delivery, OnHand, Shortages }
 import ./count_dialog { ReportButton }
 import ./deliveries { Badge, SackList }
 import ./layout { Shell }
@@ -94,6 +94,8 @@ view CageCard(cage: CageView) {
           "Nothing"
         }
       </dd>
+      <dt>"On hand this morning"</dt>
+      <dd><OnHand cage={cage}/></dd>
       if next_delivery(cage) is some(next) {
         <dt>"Boat on {words.short_boat_day(next.week)}"</dt>
         <dd class="next">

@@ -13,6 +13,11 @@ pub fn weight(mg: Int) -> Text {
 // It's rounded down, so that an opened sack never reads as a full one.
 pub fn leftover(mg: Int) -> Text { weight(mg - mg % 100_000) }
 
+// The same, but the last few grams don't read as nothing.
+pub fn stock(mg: Int) -> Text {
+  if mg < 100_000 { weight(mg) } else { leftover(mg) }
+}
+
 // As in "8 Mar".
 pub fn short_boat_day(week: Week) -> Text { locale.date(weeks.boat_day(week), :month_and_day) }
 
