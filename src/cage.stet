@@ -8,7 +8,7 @@ import ../share/delivery { Delivery, Status }
 import ../share/feed_table { FeedTable }
 import ../share/order { Order }
 import ../share/weeks { Week }
-import ./planner { Feeding, FishCount, Shed, Shoal, Shortage, Sizes }
+import ./planner { Feeding, FishCount, Shed, Shoal, Shortage, Sizes, Stocktakes }
 
 pub type ReportKind = loss | recount
 
@@ -21,7 +21,7 @@ pub Report is Json
 
 // `settled` has the first weeks of the order, up to the latest that's been marked or has passed.
 //
-// The last three fields are saved with each new count or feed table. `shed` is what was left when
+// Three fields are saved with each new count, feed table or stocktake. `shed` is what was left when
 // that week began, `eaten` has its earlier days, and `sizes` has the days still to come in weeks
 // that were marked or closed. Only an older release saves a cage with no shed.
 pub data Cage {
@@ -34,6 +34,7 @@ pub data Cage {
   eaten: List<Feeding> = [],
   sizes: Sizes = Sizes {},
   shed: Shed? = none,
+  stocktakes: Stocktakes = Frozen.of([]),
 }
   where fish <= order.fish
     and first_week <= last_week
@@ -55,6 +56,7 @@ pub fn Cage.new(order: Order, feed: FeedTable, today: Date) -> Cage {
       and result.settled.is_empty()
       and result.eaten.is_empty()
       and result.shed == Shed {}
+      and result.stocktakes.value.is_empty()
   }
 
   // It runs from the first boat that it can make, to the one for the feed table's last day.
@@ -85,8 +87,17 @@ pub fn Cage.shoal(self) -> Shoal {
   // The plan's claims use this too. It has the latest count, and not the one that was ordered for.
   claim result.stocked_on == @order.stocked_on and result.fish == @fish and result.eaten == @eaten
   claim result.sizes == @sizes and result.shed == @shed
+  claim result.first_week == @first_week and result.stocktakes == @stocktakes
 
-  Shoal { stocked_on: @order.stocked_on, fish: @fish, eaten: @eaten, sizes: @sizes, shed: @shed }
+  Shoal {
+    stocked_on: @order.stocked_on,
+    fish: @fish,
+    eaten: @eaten,
+    sizes: @sizes,
+    shed: @shed,
+    first_week: @first_week,
+    stocktakes: @stocktakes,
+  }
 }
 
 // The first week that isn't settled.
@@ -188,7 +199,9 @@ pub fn Cage.with_past_settled(self, feed: FeedTable, this_week: Week) -> Cage {
   Cage { ..self, settled }
 }
 
-// What the fish were fed on each day of this week before today, if the order has this week.
+// What the fish were fed on each day of this week before today, if the order has this week. Until
+// its first week is over, that goes back to any earlier stocktake, since no shed has those days
+// yet.
 pub fn Cage.eaten_this_week(self, feed: FeedTable, today: Date) -> List<Feeding> {
   // The store's rules protect the days that this returns, so it mustn't miss one.
   claim @are_days_gone(result, today)
@@ -196,8 +209,13 @@ pub fn Cage.eaten_this_week(self, feed: FeedTable, today: Date) -> List<Feeding>
   claim if @are_days_gone(@eaten, today) { result == @eaten }
 
   this_week = weeks.week_of(today)
-  if @place_of(this_week) is none { return [] }
-  first_age = max(0, weeks.age_on_boat_day(@order.stocked_on, this_week))
+  if this_week > @last_week { return [] }
+  var first_age = weeks.age_on_boat_day(@order.stocked_on, max(this_week, @first_week))
+  if this_week <= @first_week and @stocktakes.value.first() is some(first) {
+    first_age = min(first_age, time.days_between(@order.stocked_on, first.on))
+  }
+
+  first_age = max(0, first_age)
   days = max(0, time.days_between(@order.stocked_on, today) - first_age)
   shoal = @shoal()
   List.filled_by(days, day => shoal.feeding(feed, first_age + day))
@@ -269,12 +287,21 @@ pub fn Cage.reopened(self, kept: Size, feed: FeedTable, today: Date) -> Cage {
   Cage { ..saved, settled: @settled[..kept], sizes: saved.sizes.before(open_age) }
 }
 
-// What the loaded and closed weeks that aren't over will be short of.
+// What the weeks that aren't over will be short of, if they're loaded or closed, or have a stocktake.
 pub fn Cage.shortages(self, feed: FeedTable, this_week: Week) -> List<Shortage> {
+  shoal = @shoal()
+  is_counted = @stocktakes.value.last() is some(latest) and weeks.week_of(latest.on) == this_week
   var found = List<Shortage>()
-  for at, delivery in @settled {
-    if delivery.week < this_week or delivery.status is :missed(_) { continue }
-    found.append(planner.shortages_in(delivery, @settled[..at], @shoal(), feed))
+  if this_week < @first_week {
+    found = planner.shortages_after([], shoal, feed, shoal.pellets_counted())
+  }
+
+  known = if is_counted { @plan(feed, this_week) } else { @settled }
+  for at, delivery in known {
+    is_fixed = delivery.week >= this_week and delivery.status is :loaded(_) | :passed
+    if is_fixed or (is_counted and delivery.week == this_week) {
+      found.append(planner.shortages_after(known[..at + 1], shoal, feed, planner.pellets_in([delivery])))
+    }
   }
 
   found
@@ -360,6 +387,7 @@ pub fn Cage.with_order(self, order: Order, feed: FeedTable, today: Date) -> Cage
       result.settled.is_empty()
         and result.eaten.is_empty()
         and result.shed == Shed {}
+        and result.stocktakes.value.is_empty()
         and result.first_week >= weeks.next_boat(today)
     }
   }
@@ -462,11 +490,19 @@ spec fn Cage.is_running(self, today: Date) -> Bool {
 }
 
 // There's one of these for each day from this Monday, or from stocking if that's later, to
-// yesterday. There are none if the order doesn't have this week.
+// yesterday. There are none if the order doesn't have this week. But until its first week is over,
+// they begin with any stocktake that came before that week.
 pub spec fn Cage.are_days_gone(self, days: [Feeding], today: Date) -> Bool {
   (this_week, stocked) = (weeks.week_of(today), @order.stocked_on.day_number())
-  first_day = max(weeks.monday_of(this_week), stocked)
-  count = if @first_week <= this_week <= @last_week { today.day_number() - first_day } else { 0 }
+  monday = weeks.monday_of(max(this_week, @first_week))
+  counted = if this_week <= @first_week and @stocktakes.value.first() is some(first) {
+    first.on.day_number()
+  } else {
+    monday
+  }
+
+  first_day = max(min(monday, counted), stocked)
+  count = if this_week <= @last_week { today.day_number() - first_day } else { 0 }
   days.size == max(0, count) and every i, it in days { stocked + it.age == first_day + i }
 }
 

@@ -1,6 +1,7 @@
 // A season of whatever a farmer and the depot might do, in any order.
 import ../share/feed_table { DailyRation, Pellet, SackKg }
 import ../share/order { Order }
+import ../share/stocktake { Entry, FoundKg }
 import ./cage { Report }
 import ./planner { day }
 import ./stocktaking
@@ -20,10 +21,12 @@ type Step =
   | load(Which)
   | miss(Which)
   | take_back(Which)
+  | stocktake(size: Few, kg: Percent)
 
 // `fixed` is a clerk's own record of each week that's been marked or is over, as it was then.
 // `tables` has the feed table as it was when each week was marked or closed, and `fed` has each
-// day's pellet size and milligrams, by its number.
+// day's pellet size and milligrams, by its number. `found` has each day's latest stocktakes, by
+// size.
 type Season {
   cage: Cage,
   feed: FeedTable,
@@ -31,6 +34,7 @@ type Season {
   fixed: Map<Week, Delivery> = Map(),
   tables: Map<Week, FeedTable> = Map(),
   fed: Map<Int, (Int, Int)> = Map(),
+  found: Map<Int, Map<Int, Int>> = Map(),
 }
 
 // What the farmer was told to feed on that day, or will be if nothing changes.
@@ -38,7 +42,8 @@ fn Season.meal(self, day_number: Int) -> (Int, Int) {
   if @fed.get(day_number) is some(meal) { return meal }
   age = day_number - @cage.order.stocked_on.day_number()
   table = @tables.get(weeks.week_of(Date.from_day_number(day_number))) else @feed
-  (table.stage_at(age).pellet.units, @cage.fish * @feed.stage_at(age).grams.units * 10)
+  fish = if age < 0 { 0 } else { @cage.fish }
+  (table.stage_at(age).pellet.units, fish * @feed.stage_at(age).grams.units * 10)
 }
 
 fn Season.plan(self) -> List<Delivery> { @cage.plan(@feed, weeks.week_of(@today)) }
@@ -82,13 +87,25 @@ fn Season.apply(edit self, step: Step) {
       outcome: Outcome = if step is :load(_) { :loaded } else { :missed }
       @cage = mark(@cage, @feed, @today, marked_week, outcome, signed)
       @record(week => week == marked_week)
-      for week in @week(:this_weeks)..=marked_week { _ = @tables.get_or_insert(week, @feed) }
+      for week in max(@week(:this_weeks), @cage.first_week)..=marked_week {
+        _ = @tables.get_or_insert(week, @feed)
+      }
     }
     :take_back(which) => {
       @cage = undo(@cage, @feed, @week(which), @today)
       _ = @fixed.swap_remove(@week(which))
       open_week = @cage.open_week()
       @tables.retain((week, _) => week < open_week)
+    }
+    :stocktake(size, kg) => {
+      before = @plan()
+      entry = Entry { pellet: Pellet.units(size * 10), kg: FoundKg.units(kg * 10) }
+      @cage = stocktaking.record(@cage, @feed, @today, signed.at, [entry])
+      @found.get_or_insert(@today.day_number(), Map())[size * 10] = kg * 1_000_000
+      for at, delivery in @plan() {
+        is_open = before[at].status is :planned and weeks.boat_day(delivery.week) >= @today
+        expect is_open or delivery == before[at]
+      }
     }
   }
 }
@@ -99,55 +116,96 @@ fn Season.check_on_hand(self, left_mg: Map<Int, Int>) {
   expect left_mg.all((size, mg) => mg == 0 or stocks.any(it => it.pellet.units == size))
 }
 
+// Whether the farmer should be told if this size runs short in this week.
+fn Season.warns_of(self, week: Week, size: Int) -> Bool {
+  counts = @found.filter((number, _) => weeks.week_of(Date.from_day_number(number)) == week)
+  if week < @week(:this_weeks) { return false }
+  if week < @cage.first_week { return counts.any((_, sizes) => sizes.has(size)) }
+  counts.size > 0 or @cage.settled.any(it => it.week == week and it.status is :loaded(_) | :passed)
+}
+
+// Checks a week's figures against what's there on its Monday, and then adds its sacks.
+fn Season.unload(self, delivery: Delivery, edit left_mg: Map<Int, Int>) {
+  if @fixed.get(delivery.week) is some(recorded) { expect delivery == recorded }
+  meals = List.filled_by(7, weekday => @meal(weeks.boat_day(delivery.week).day_number() + weekday))
+  unstocked_days = max(0, time.days_between(weeks.boat_day(delivery.week), @cage.order.stocked_on))
+  for (size, _) in meals[unstocked_days..] {
+    expect delivery.portions.any(it => it.pellet.units == size)
+  }
+
+  for portion in delivery.portions {
+    edit stock = left_mg.get_or_insert(portion.pellet.units, 0)
+    if delivery.status is :planned {
+      wanted_mg = meals.filter(it => it.0 == portion.pellet.units).sum(it => it.1)
+      expect delivery.fish == @cage.fish and portion.carried_mg == stock
+      expect portion.ration_mg == if @cage.fish > 0 { wanted_mg } else { min(wanted_mg, stock) }
+    }
+
+    stock += portion.sacks * portion.sack_kg * 1_000_000
+  }
+}
+
 // Goes through the whole order a day at a time, as its farmer would.
 fn Season.check(self) {
   var left_mg = Map<Int, Int>(), short_mg = Map<(Week, Int), Int>()
-  for delivery in @plan() {
-    if @fixed.get(delivery.week) is some(recorded) { expect delivery == recorded }
-    meals =
-      List.filled_by(7, weekday => @meal(weeks.boat_day(delivery.week).day_number() + weekday))
-    if weeks.boat_day(delivery.week) == @today { @check_on_hand(left_mg) }
-    for portion in delivery.portions {
-      edit stock = left_mg.get_or_insert(portion.pellet.units, 0)
-      if delivery.status is :planned {
-        wanted_mg = meals.filter(it => it.0 == portion.pellet.units).sum(it => it.1)
-        expect delivery.fish == @cage.fish and portion.carried_mg == stock
-        expect portion.ration_mg == if @cage.fish > 0 { wanted_mg } else { min(wanted_mg, stock) }
-      }
-
-      stock += portion.sacks * portion.sack_kg * 1_000_000
+  plan = @plan()
+  for number in day("2027-03-01").day_number()..weeks.boat_day(@cage.last_week + 1).day_number() {
+    date = Date.from_day_number(number)
+    week = weeks.week_of(date)
+    for size, mg in @found.get(number) else Map<Int, Int>() {
+      left_mg[size] = mg
+      _ = short_mg.swap_remove((week, size))
     }
 
-    for weekday, (size, mg) in meals {
-      is_today = time.days_between(weeks.boat_day(delivery.week), @today) == weekday
-      if is_today and weekday > 0 { @check_on_hand(left_mg) }
-      expect delivery.portions.any(it => it.pellet.units == size)
-      edit stock = left_mg.get_or_insert(size, 0)
-      if mg > stock
-          and delivery.week >= @week(:this_weeks)
-          and delivery.status is :loaded(_) | :passed {
-        short_mg.get_or_insert((delivery.week, size), 0) += mg - stock
-      }
-
-      stock = max(0, stock - mg)
+    if date == @today { @check_on_hand(left_mg) }
+    if date == weeks.boat_day(week) and week >= @cage.first_week {
+      @unload(plan[week - @cage.first_week], edit left_mg)
     }
+
+    (size, mg) = @meal(number)
+    edit stock = left_mg.get_or_insert(size, 0)
+    if mg > stock { short_mg.get_or_insert((week, size), 0) += mg - stock }
+    stock = max(0, stock - mg)
   }
 
+  short_mg.retain((key, _) => @warns_of(key.0, key.1))
   shortages = @cage.shortages(@feed, @week(:this_weeks))
   expect Map.of(shortages, it => ((it.week, it.pellet.units), Int(it.mg))) == short_mg
 }
 
-test "marked and past weeks never change, and each open week starts with what's really left" (
-  steps: List<Step>,
-) {
-  (feed, today) = (feed_table.typical(), day("2027-03-01"))
-  order = Order { name: "North", beach: "", stocked_on: day("2027-02-11"), fish: 4_000 }
+fn play_season(ordered_on: Str, stocked_on: Str, steps: [Step]) {
+  (feed, today) = (feed_table.typical(), day(ordered_on))
+  order = Order { name: "North", beach: "", stocked_on: day(stocked_on), fish: 4_000 }
   var season = Season { cage: Cage(order, feed, today), feed, today }
   for step in steps {
     before = copy season.cage
     season.apply(step) catch _ { expect season.cage == before }
     season.check()
   }
+}
+
+test "marked and past weeks never change, and each open week starts with what's really left" (
+  steps: List<Step>,
+) {
+  play_season("2027-03-01", "2027-02-11", steps)
+}
+
+test "feed that's counted before the first boat, or before stocking, is drawn on from then" (
+  steps: List<Step>,
+  kg: Percent,
+) {
+  stocked_on = each("2027-02-05", "2027-03-04", "2027-03-17")
+  play_season("2027-03-02", stocked_on, [Step.stocktake(1, kg), :wait(1)] + steps)
+}
+
+// Drawn steps seldom come a day apart as these do.
+test "counts and tables on the days around the first boat don't put back what was eaten" {
+  play_season("2027-03-02", "2027-02-05", [
+    :stocktake(1, 30), :wait(1), :stocktake(2, 60), :count(50), :wait(2), :new_rows(1, 3), :wait(1),
+    :load(:next_weeks), :count(90), :wait(2), :stocktake(3, 5), :wait(1), :count(20),
+    :take_back(:this_weeks), :wait(1), :new_rows(2, 1), :stocktake(2, 1), :miss(:this_weeks),
+    :wait(5), :count(100), :stocktake(1, 7), :wait(1), :stocktake(1, 0), :wait(9), :count(70),
+  ])
 }
 
 // Small shoals often have a week that needs no sacks, which marking the next one closes.

@@ -2,6 +2,7 @@
 import time { Date }
 import ../share/delivery { Delivery, mg_per_kg, Portion, Status }
 import ../share/feed_table { FeedTable, Pellet, SackKg }
+import ../share/stocktake { Stocktake }
 import ../share/weeks { Week }
 
 pub type FishCount = Int where 0 <= it <= 1_000_000, "Enter a number of fish, up to 1,000,000."
@@ -31,13 +32,37 @@ fn Shed.mg_of(self, pellet: Pellet) -> Size {
   @stocks.first_where(it => it.pellet == pellet)?.mg else 0
 }
 
-// The fish in a cage. Cage says what the last three fields are.
+// The fish in a cage. Cage says what the fields with defaults are.
 pub data Shoal {
   stocked_on: Date,
   fish: FishCount,
   eaten: List<Feeding> = [],
   sizes: Sizes = Sizes {},
   shed: Shed? = Shed {},
+  first_week: Week = 0,
+  stocktakes: Stocktakes = Frozen.of([]),
+}
+
+// Oldest first. A cage is copied whenever it's read, and its copies share these.
+pub type Stocktakes = Frozen<List<Stocktake>>
+
+// What a stocktake found of one size, with the fish's age that day, and on the next boat's.
+data Count { mg: Size, age: Int, boat_age: Int }
+
+// The latest stocktake of this size that came after just this many of the order's boats. One from
+// before the shed's Monday is left out, since the shed has what remained of it.
+fn Shoal.count_after(self, boats: Size, pellet: Pellet) -> Count? {
+  stocktake = try @stocktakes.value.last_where(it => {
+    max(0, weeks.next_boat(it.on) - @first_week) == boats and it.finding(pellet) is not none
+  })
+
+  shed_weeks = @shed?.weeks else 0
+  if shed_weeks > 0 and weeks.week_of(stocktake.on) < @first_week + shed_weeks { return none }
+  Count {
+    mg: (try stocktake.finding(pellet)).found_mg,
+    age: time.days_between(@stocked_on, stocktake.on),
+    boat_age: weeks.age_on_boat_day(@stocked_on, @first_week + boats),
+  }
 }
 
 // This is what "Feed today" gives.
@@ -156,7 +181,7 @@ fn weekly_ration_mg(shoal: Shoal, feed: FeedTable, age: Int, pellet: Pellet) -> 
 }
 
 // A week that has just been planned already says what it leaves, which saves going through every
-// day since the shed again.
+// day since the shed again, unless there's been a stocktake since its boat.
 fn carried_over_mg(
   earlier: [Delivery],
   shoal: Shoal,
@@ -168,6 +193,7 @@ fn carried_over_mg(
     result == in_store(earlier, shoal, feed, pellet)
   }
 
+  if counted_mg(earlier.size, shoal, feed, pellet) is some(mg) { return mg }
   if follows_on and earlier.size > (shoal.shed?.weeks else 0) {
     portions = earlier[earlier.size - 1].portions
     if portions.first_where(it => it.pellet == pellet) is some(portion) { return portion.left_mg() }
@@ -180,9 +206,16 @@ fn carried_over_mg(
 fn leftover_mg(earlier: [Delivery], shoal: Shoal, feed: FeedTable, pellet: Pellet) -> Size {
   claim result == in_store(earlier, shoal, feed, pellet)
 
-  var left_mg: Int = if shoal.shed is some(shed) { shed.mg_of(pellet) } else { 0 }
-  for at in min(shoal.shed?.weeks else 0, earlier.size)..earlier.size {
+  start = min(shoal.shed?.weeks else 0, earlier.size)
+  in_shed_mg = if shoal.shed is some(shed) { shed.mg_of(pellet) } else { 0 }
+  var left_mg: Int = counted_mg(start, shoal, feed, pellet) else in_shed_mg
+  for at in start..earlier.size {
     invariant left_mg == in_store(earlier[..at], shoal, feed, pellet)
+
+    if counted_mg(at + 1, shoal, feed, pellet) is some(mg) {
+      left_mg = mg
+      continue
+    }
 
     portion = earlier[at].portions.first_where(it => it.pellet == pellet) else continue
     loaded_mg = portion.sacks * portion.sack_kg * mg_per_kg
@@ -190,6 +223,12 @@ fn leftover_mg(earlier: [Delivery], shoal: Shoal, feed: FeedTable, pellet: Pelle
   }
 
   left_mg
+}
+
+// What remains of a stocktake that came after this many boats, by the morning of the next.
+fn counted_mg(boats: Size, shoal: Shoal, feed: FeedTable, pellet: Pellet) -> Size? {
+  count = try shoal.count_after(boats, pellet)
+  max(0, count.mg - fed_between_mg(shoal, feed, pellet, count.age, count.boat_age))
 }
 
 // A marked or closed week goes on showing its ration, though a later count or feed table changes
@@ -211,6 +250,10 @@ pub fn balance_mg(
   pellet: Pellet,
   age: Int,
 ) -> Int {
+  if shoal.count_after(gone.size, pellet) is some(count) {
+    return count.mg - fed_between_mg(shoal, feed, pellet, count.age, age)
+  }
+
   if gone.size <= (shoal.shed?.weeks else 0) { return leftover_mg(gone, shoal, feed, pellet) }
   latest = gone[gone.size - 1]
   before_mg = leftover_mg(gone[..gone.size - 1], shoal, feed, pellet)
@@ -228,6 +271,8 @@ fn fed_between_mg(
   from_age: Int,
   until_age: Int,
 ) -> Size {
+  claim result == eaten_between(shoal, feed, pellet, from_age, until_age)
+
   var total_mg = 0
   for age in max(from_age, 0)..until_age {
     feeding = shoal.feeding(feed, age)
@@ -237,20 +282,23 @@ fn fed_between_mg(
   total_mg
 }
 
-// How much more of a size is fed in a week than the farmer has.
+// How much more of a size is fed in a week than the farmer has, from its latest stocktake that
+// week.
 pub data Shortage { week: Week, pellet: Pellet, mg: Size }
 
-pub fn shortages_in(
-  delivery: Delivery,
-  earlier: [Delivery],
+// What runs short of these sizes in the week that follows the last boat in `gone`, or else in the
+// one before the first boat.
+pub fn shortages_after(
+  gone: [Delivery],
   shoal: Shoal,
   feed: FeedTable,
+  pellets: [Pellet],
 ) -> List<Shortage> {
-  delivery.portions.filter_map(portion => {
-    has_mg = leftover_mg(earlier, shoal, feed, portion.pellet)
-      + portion.sacks * portion.sack_kg * mg_per_kg
-    mg = fed_mg(delivery, portion, shoal, feed) - has_mg
-    if mg > 0 { Shortage { week: delivery.week, pellet: portion.pellet, mg } } else { none }
+  week = shoal.first_week + gone.size - 1
+  end_age = weeks.age_on_boat_day(shoal.stocked_on, week + 1)
+  pellets.filter_map(pellet => {
+    mg = -balance_mg(gone, shoal, feed, pellet, end_age)
+    if mg > 0 { Shortage { week, pellet, mg } } else { none }
   })
 }
 
@@ -262,13 +310,17 @@ pub fn shed_after(past: [Delivery], shoal: Shoal, feed: FeedTable) -> Shed {
     }
   }
 
-  pellets = Set.of(pellets_in(past)).into_list()
+  pellets = Set.of(pellets_in(past) + shoal.pellets_counted()).into_list()
   stocks = pellets.map(pellet => Stock { pellet, mg: leftover_mg(past, shoal, feed, pellet) })
   Shed { weeks: past.size, stocks }
 }
 
 pub fn pellets_in(plan: [Delivery]) -> List<Pellet> {
   plan.flat_map(it => it.portions.map(portion => portion.pellet))
+}
+
+pub fn Shoal.pellets_counted(self) -> List<Pellet> {
+  Set.of(@stocktakes.value.flat_map(it => it.findings.map(finding => finding.pellet))).into_list()
 }
 
 // ## What the claims mean
@@ -321,10 +373,27 @@ spec fn eaten_in_week(shoal: Shoal, feed: FeedTable, age: Int, pellet: Pellet) -
   })
 }
 
-// What a farmer has of one size. They start with their shed, and in each week since, take its sacks
-// and feed what they're told to until it runs out.
+spec fn eaten_between(
+  shoal: Shoal,
+  feed: FeedTable,
+  pellet: Pellet,
+  from_age: Int,
+  until_age: Int,
+) -> Int {
+  range_list(max(from_age, 0), until_age).sum(age => {
+    feeding = shoal.feeding(feed, age)
+    if feeding.pellet == pellet { feeding.mg } else { 0 }
+  })
+}
+
+// What a farmer has of one size. They start with its latest stocktake, or else with their shed.
+// From then on, they take each boat's sacks, and feed what they're told to until it runs out.
 spec fn in_store(deliveries: [Delivery], shoal: Shoal, feed: FeedTable, pellet: Pellet) -> Int {
   claim result >= 0
+
+  if shoal.count_after(deliveries.size, pellet) is some(count) {
+    return max(0, count.mg - eaten_between(shoal, feed, pellet, count.age, count.boat_age))
+  }
 
   if shoal.shed is some(shed) and deliveries.size <= shed.weeks { return shed.mg_of(pellet) }
   latest = deliveries.last() else return 0
