@@ -3,6 +3,7 @@ import server/access_test { Customer }
 import server/scenarios { TestClient, anonymous, wait }
 import server/two_worlds
 import ../share/order { Order }
+import ../share/stocktake { Entry }
 import ./account { joined, signed_in }
 import ./boats { load, seen_on }
 import ./feed { change_table }
@@ -12,6 +13,7 @@ import ./people { invited }
 import ./planner { day }
 import ./depot
 import ./counts
+import ./stocktakes
 
 // This fails if a user can see or change what's another's, or use what's only for staff. It finds
 // each export by itself.
@@ -56,7 +58,8 @@ test "a farmer can't tell that another has a cage" with scenarios {
 
 // Ann and Cy each have a cage that's been through a lot, and Cy's is then put on hold. Bo tries
 // their cages, and then does all that a farmer can with one of the same name.
-test "a farmer can't tell that others' cages have had losses, loads or a hold" with scenarios {
+test "a farmer can't tell that others' cages have had losses, stocktakes, loads or a hold"
+    with scenarios {
   set_time_limit(10m)
 
   // sign_in is left out, since it would be tried with Cy's own password, and so rightly say that
@@ -82,7 +85,8 @@ test "a farmer can't tell that others' cages have had losses, loads or a hold" w
   )
 }
 
-// Gives each farmer a cage that has had a loss, a recount, a load, a missed boat and an undo.
+// Gives each farmer a cage that has had a loss, a recount, a stocktake, a load, a missed boat and
+// an undo.
 fn run_cages(farmers: [TestClient], staff: TestClient) {
   ids = farmers.map(farmer => farmer.send(Server.orders.place(short_order())))
   for at, id in ids {
@@ -93,6 +97,7 @@ fn run_cages(farmers: [TestClient], staff: TestClient) {
   wait(24h * 8)
   for at, id in ids {
     farmers[at].send(Server.counts.recount(id, Seen.of(19_700), 19_000))
+    farmers[at].send(Server.stocktakes.record(id, day("2027-03-09"), some_feed()))
     staff.send(Server.boats.mark(seen_on(staff, id, "2027-03-08"), :missed))
     load(staff, id, "2027-03-15")
     staff.send(Server.boats.undo(seen_on(staff, id, "2027-03-15")))
@@ -102,6 +107,8 @@ fn run_cages(farmers: [TestClient], staff: TestClient) {
 // Its last boat is on 22 March. A longer plan would make the replies too large to compare.
 fn short_order() -> Order { order_for("North", "2026-09-14", fish: 20_000) }
 
+fn some_feed() -> List<Entry> { [Entry { pellet: 4.5, kg: 70.0 }] }
+
 // Each of these has the arguments that would work on a cage like Ann's. Only the replies matter.
 fn try_to_use(farmer: TestClient, id: Str) {
   (order, last_week) = (short_order(), weeks.week_of(day("2027-03-22")))
@@ -109,6 +116,8 @@ fn try_to_use(farmer: TestClient, id: Str) {
     farmer.post_call(Server.orders.preview(order.stocked_on, order.fish)),
     farmer.post_call(Server.counts.recount(id, Seen.of(19_000), 18_000)),
     farmer.post_call(Server.counts.report_loss(id, 19_001)),
+    farmer.post_call(Server.stocktakes.record(id, day("2027-03-09"), some_feed())),
+    farmer.post_call(Server.stocktakes.of_cage(id)),
     farmer.post_call(Server.orders.cancel(id, Seen.of(order))),
     farmer.post_call(Server.orders.set_last_boat(id, Edit.of(last_week, last_week - 1))),
     farmer.post_call(Server.orders.correct(id, Edit.of(order, Order { ..order, beach: "Dunga" }))),
@@ -128,7 +137,8 @@ fn set_up_users(name: Str) -> Customer {
   expect signed_out.post("/_calls/sign_out", "").status() == 204
   ((clerk, _), (leaver, leaver_id)) =
     (invited("clerk-{name}", :staff), invited("left-{name}", :staff))
-  _ = user.send(Server.orders.place(order_for("{name} cage")))
+  id = user.send(Server.orders.place(order_for("{name} cage")))
+  user.send(Server.stocktakes.record(id, user.send(Server.feed.today()), some_feed()))
   _ = leaver.send(Server.orders.place(order_for("left-{name} cage")))
   Customer {
     people: [user],

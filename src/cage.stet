@@ -287,7 +287,8 @@ pub fn Cage.reopened(self, kept: Size, feed: FeedTable, today: Date) -> Cage {
   Cage { ..saved, settled: @settled[..kept], sizes: saved.sizes.before(open_age) }
 }
 
-// What the weeks that aren't over will be short of, if they're loaded or closed, or have a stocktake.
+// What the weeks that aren't over will be short of, if they're loaded or closed, or have a
+// stocktake.
 pub fn Cage.shortages(self, feed: FeedTable, this_week: Week) -> List<Shortage> {
   shoal = @shoal()
   is_counted = @stocktakes.value.last() is some(latest) and weeks.week_of(latest.on) == this_week
@@ -300,7 +301,9 @@ pub fn Cage.shortages(self, feed: FeedTable, this_week: Week) -> List<Shortage> 
   for at, delivery in known {
     is_fixed = delivery.week >= this_week and delivery.status is :loaded(_) | :passed
     if is_fixed or (is_counted and delivery.week == this_week) {
-      found.append(planner.shortages_after(known[..at + 1], shoal, feed, planner.pellets_in([delivery])))
+      found.append(planner.shortages_after(known[..at + 1], shoal, feed, planner.pellets_in([
+        delivery,
+      ])))
     }
   }
 

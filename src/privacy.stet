@@ -4,12 +4,14 @@ import time { Date }
 import server/backend { Now, User }
 import server/private_rows { Private }
 import ../share/order { Order, SomeFish }
+import ../share/stocktake { Entry }
 import ./cage { Cage }
 import ./cages
 import ./counts { FishCount }
 import ./orders
 import ./roles { Role }
 import ./state { State }
+import ./stocktakes
 
 // All that's saved about another farmer's cage. With no `cage`, there's none under that id.
 pub data Secret { id: Text, farmer_id: Text, cage: Cage?, held_since: Moment? }
@@ -22,6 +24,8 @@ pub type Call =
   | preview(stocked_on: Date, fish: SomeFish)
   | report_loss(id: Text, lost: SomeFish)
   | recount(id: Text, seen: Seen<Int>, fish: FishCount)
+  | stocktake(id: Text, opened_on: Date, entries: List<Entry>)
+  | stocktakes_of(id: Text)
   | cancel(id: Text, seen: Seen<Order>)
 
 // Adding, changing or removing another farmer's cage or hold changes no reply and no refusal. `a`
@@ -73,6 +77,14 @@ pub fn others_change_no_reply(
     :recount(id, seen, fish) => is_same(
       outcome(() => counts.recount(user, edit a, now, id, seen, fish)),
       outcome(() => counts.recount(user, edit b, now, id, seen, fish)),
+    )
+    :stocktake(id, day, entries) => is_same(
+      outcome(() => stocktakes.record(user, edit a, now, id, day, entries)),
+      outcome(() => stocktakes.record(user, edit b, now, id, day, entries)),
+    )
+    :stocktakes_of(id) => is_same(
+      outcome(() => stocktakes.of_cage(user, a, id)),
+      outcome(() => stocktakes.of_cage(user, b, id)),
     )
     :cancel(id, seen) => is_same(
       outcome(() => orders.cancel(user, edit a, now, id, seen)),

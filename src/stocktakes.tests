@@ -1,0 +1,356 @@
+// Weights are of 4 mm, and the fish eat 90 kg of it a day, unless a test says otherwise.
+import calls { Edit }
+import tasks
+import server/scenarios { TestClient, kill, start, wait }
+import ../share/feed_table { Pellet }
+import ../share/order { Order }
+import ../share/stocktake { FoundKg }
+import ./account { joined, signed_in }
+import ./boats { line_of, load, seen_on }
+import ./feed { change_table }
+import ./main { play }
+import ./orders { grown_order, order_for, sacks_of }
+import ./planner { day, summary }
+import ./cage
+import ./cages
+import ./counts
+import ./depot
+
+with scenarios
+
+// Ann's cage, and the depot that feeds it.
+type Farm { ann: TestClient, sam: TestClient, id: Text }
+
+fn Farm.new(order: Order = grown_order()) -> Farm {
+  ann = joined("ann")
+  Farm { ann, sam: signed_in("admin"), id: ann.send(Server.orders.place(order)) }
+}
+
+fn Farm.second(self, order: Order) -> Farm {
+  Farm { ..self, id: @ann.send(Server.orders.place(order)) }
+}
+
+fn Farm.load(self, date: Str) { load(@sam, @id, date) }
+
+fn Farm.undo(self, date: Str) { @sam.send(Server.boats.undo(seen_on(@sam, @id, date))) }
+
+fn Farm.enter(self, kg: FoundKg, pellet: Pellet = 4.0) { @enter_all([Entry { pellet, kg }]) }
+
+fn Farm.enter_all(self, entries: List<Entry>) {
+  @ann.send(Server.stocktakes.record(@id, @ann.send(Server.feed.today()), entries))
+}
+
+// Its portions, as "pellet: ration - leftovers -> sacks", in grams.
+fn Farm.week(self, date: Str) -> Text {
+  plan = @ann.send(Server.cages.one(@id)).plan
+  summary(plan[weeks.week_of(day(date)) - plan[0].week]).join(", ")
+}
+
+// In grams, as are the shortages.
+fn Farm.on_hand(self) -> List<Text> {
+  stocks = @ann.send(Server.cages.one(@id)).on_hand
+  stocks.filter(it => it.mg > 0).map(it => "{it.pellet}: {it.mg / 1000}")
+}
+
+fn Farm.shortages(self) -> List<Text> {
+  shortages = @ann.send(Server.cages.one(@id)).shortages
+  shortages.map(it => "{weeks.boat_day(it.week)} {it.pellet}: {it.mg / 1000}")
+}
+
+test "a stocktake replaces what was on hand, down or up, and the next boat follows" {
+  play(() => {
+    farm = Farm()
+    farm.load("2027-03-01")
+    wait(24h * 3)
+    expect farm.on_hand() == ["4.0: 380000"]
+      and farm.week("2027-03-08") == "4.0: 630000 - 20000 -> 25"
+    farm.enter(280.0)
+    expect farm.shortages() == ["2027-03-01 4.0: 80000"]
+    expect farm.week("2027-03-01") == "4.0: 630000 - 0 -> 26"
+    expect farm.week("2027-03-08") == "4.0: 630000 - 0 -> 26"
+
+    farm.enter(500.0)
+    expect farm.shortages().is_empty() and farm.week("2027-03-08") == "4.0: 630000 - 140000 -> 20"
+    expect line_of(farm.sam, farm.id, "2027-03-08").delivery.sacks() == 20
+    expect farm.sam.send(Server.depot.forecast()).boats[1].sacks.map(it => it.sacks) == [20]
+    wait(24h)
+    kill()
+    start([])
+    expect farm.on_hand() == ["4.0: 410000"]
+  })
+}
+
+test "a Monday's stocktake is what that week carries over, while the week is open" {
+  play(() => {
+    farm = Farm()
+    seen = seen_on(farm.sam, farm.id, "2027-03-01")
+    expect farm.week("2027-03-22") == "4.5: 728000 - 0 -> 30"
+    farm.enter_all([Entry { pellet: 4.0, kg: 200.0 }, Entry { pellet: 4.5, kg: 100.0 }])
+    expect farm.week("2027-03-01") == "4.0: 630000 - 200000 -> 18"
+    expect farm.sam.send(Server.boats.mark(seen, :loaded)) fails e
+      and e.message.contains("changed since")
+    expect farm.week("2027-03-22") == "4.5: 728000 - 100000 -> 26"
+
+    loaded = farm.second(grown_order("South"))
+    loaded.load("2027-03-01")
+    loaded.enter(200.0)
+    expect loaded.week("2027-03-01") == "4.0: 630000 - 0 -> 26"
+    expect loaded.week("2027-03-08") == "4.0: 630000 - 220000 -> 17"
+    wait(24h)
+    expect loaded.on_hand() == ["4.0: 760000"]
+    loaded.undo("2027-03-01")
+    expect loaded.week("2027-03-01") == "4.0: 630000 - 200000 -> 18"
+  })
+}
+
+test "a midweek stocktake includes whatever that week's boat brought, however it's marked" {
+  play(() => {
+    farm = Farm()
+    wait(24h * 2)
+    expect farm.on_hand() == ["4.0: 470000"]
+    farm.enter(500.0)
+    expect line_of(farm.sam, farm.id, "2027-03-01").delivery.sacks() == 26
+    next_week = "4.0: 630000 - 50000 -> 24"
+    expect farm.week("2027-03-08") == next_week
+    for outcome in [boats.Outcome.loaded, :missed] {
+      farm.sam.send(Server.boats.mark(seen_on(farm.sam, farm.id, "2027-03-01"), outcome))
+      expect farm.week("2027-03-08") == next_week and farm.on_hand() == ["4.0: 500000"]
+      farm.undo("2027-03-01")
+      expect farm.week("2027-03-08") == next_week
+    }
+
+    wait(24h * 5)
+    expect farm.week("2027-03-08") == next_week
+  })
+}
+
+test "a stocktake goes through two loaded weeks, and the second follows it once it's undone" {
+  play(() => {
+    farm = Farm()
+    farm.load("2027-03-01")
+    wait(24h)
+    farm.load("2027-03-08")
+    wait(24h)
+    expect farm.on_hand() == ["4.0: 470000"]
+    loaded = copy farm.ann.send(Server.cages.one(farm.id)).plan[..2]
+    farm.enter(100.0)
+    expect farm.shortages() == ["2027-03-01 4.0: 350000", "2027-03-08 4.0: 5000"]
+    expect farm.ann.send(Server.cages.one(farm.id)).plan[..2] == loaded
+    expect farm.week("2027-03-15") == "4.0: 630000 - 0 -> 26"
+
+    farm.undo("2027-03-08")
+    expect farm.shortages() == ["2027-03-01 4.0: 350000"]
+    expect sacks_of(farm.ann, farm.id, 3) == [26, 26, 25]
+  })
+}
+
+type LossComes = just_before | just_after | on_friday
+
+test "a loss slows the use of what was found, from the day that it's reported" {
+  play(() => {
+    (farm, loss) = (Farm(), each(LossComes.all))
+    farm.load("2027-03-01")
+    wait(24h * 2)
+    if loss is :just_before { farm.ann.send(Server.counts.report_loss(farm.id, 5_000)) }
+    farm.enter(600.0)
+    if loss is :on_friday { wait(24h * 2) }
+    if loss is not :just_before { farm.ann.send(Server.counts.report_loss(farm.id, 5_000)) }
+    expect farm.week("2027-03-08")
+      == if loss is :on_friday { "4.0: 472500 - 217500 -> 11" } else { "4.0: 472500 - 262500 -> 9" }
+  })
+}
+
+test "a boat that has gone with no sacks gets none, though a stocktake leaves its week short" {
+  play(() => {
+    farm = Farm()
+    farm.load("2027-03-01")
+    wait(24h)
+    farm.ann.send(Server.counts.report_loss(farm.id, 15_000))
+    wait(24h * 8)
+    expect farm.on_hand() == ["4.0: 380000"] and sacks_of(farm.ann, farm.id, 3) == [26, 0, 0]
+    farm.enter(50.0)
+    expect farm.shortages() == ["2027-03-08 4.0: 62500"]
+    expect farm.sam.send(Server.boats.boat(day("2027-03-08"))).lines.is_empty()
+    expect sacks_of(farm.ann, farm.id, 3) == [26, 0, 7]
+    farm.load("2027-03-15")
+    wait(24h * 12)
+    expect farm.on_hand() == ["4.0: 17500"]
+  })
+}
+
+test "feed that's there before the first boat is drawn on, until the order starts afresh" {
+  play(() => {
+    wait(24h * 2)
+    farm = Farm()
+    farm.enter(400.0)
+    expect farm.shortages() == ["2027-03-01 4.0: 50000"]
+    farm.enter(600.0)
+    expect farm.shortages().is_empty() and farm.week("2027-03-08") == "4.0: 630000 - 150000 -> 20"
+
+    moved = Order { ..grown_order(), beach: "Dunga" }
+    _ = farm.ann.send(Server.orders.correct(farm.id, Edit.of(grown_order(), moved)))
+    expect farm.on_hand() == ["4.0: 600000"]
+    _ = farm.ann.send(Server.orders.correct(farm.id, Edit.of(moved, Order {
+      ..moved,
+      fish: 20_500,
+    })))
+
+    expect farm.on_hand().is_empty() and sacks_of(farm.ann, farm.id, 1) == [26]
+    expect farm.ann.send(Server.stocktakes.of_cage(farm.id)).is_empty()
+  })
+}
+
+test "a loss or a new table before the first boat doesn't put back what was eaten" {
+  play(() => {
+    wait(24h * 2)
+    farm = Farm()
+    farm.enter(600.0)
+    wait(24h * 2)
+    farm.ann.send(Server.counts.report_loss(farm.id, 10_000))
+
+    // They've eaten 90 kg on each of two days, and eat 45 on the next three.
+    expect farm.week("2027-03-08") == "4.0: 315000 - 285000 -> 2"
+    wait(24h * 4)
+    change_table(farm.sam, typed => { typed.stages[7].grams = 9.00 })
+    expect farm.week("2027-03-08") == "4.0: 585000 - 285000 -> 12"
+  })
+}
+
+test "feed that's there before stocking waits for the fish" {
+  play(() => {
+    farm = Farm(order_for("North", "2027-03-15", fish: 10_000))
+    farm.enter(30.0, pellet: 1.0)
+    wait(24h * each(0, 9, 14))
+    expect farm.on_hand() == ["1.0: 30000"]
+    expect farm.week("2027-03-15") == "1.0: 21000 - 30000 -> 0"
+    expect farm.week("2027-03-22") == "1.0: 21000 - 9000 -> 1"
+  })
+}
+
+test "a missed week with a stocktake is short of a size that wasn't counted, too" {
+  play(() => {
+    // They eat 90 kg of 4 mm until Wednesday, and then 104 kg of 4.5 mm.
+    farm = Farm(order_for("North", "2026-09-17", fish: 20_000))
+    farm.sam.send(Server.boats.mark(seen_on(farm.sam, farm.id, "2027-03-01"), :missed))
+    wait(24h)
+    expect farm.shortages().is_empty()
+    farm.enter(100.0)
+    expect farm.shortages() == ["2027-03-01 4.0: 80000", "2027-03-01 4.5: 416000"]
+  })
+}
+
+test "a size that has left the table can be counted while any is on hand" {
+  play(() => {
+    farm = Farm()
+    farm.enter(40.0, pellet: 3.0)
+    wait(24h * 8)
+    change_table(farm.sam, typed => typed.stages.retain(stage => stage.pellet != 3.0))
+    expect farm.on_hand().has("3.0: 40000")
+    farm.enter(0.0, pellet: 3.0)
+    expect farm.enter(1.0, pellet: 3.0) fails e and e.message.contains("no 3.0 mm feed")
+  })
+}
+
+// ## What's refused
+
+fn Farm.post_kg(self, kg: Str) -> Int {
+  entries = `[{"pellet": "4.0", "kg": "KG"}]`.replace("KG", kg)
+  body = "\{\"id\": \"{@id}\", \"opened_on\": \"2027-03-01\", \"entries\": {entries}}"
+  @ann.post("/_calls/stocktakes/record", body).status()
+}
+
+test "a weight is from 0 to 100,000 kg, in tenths" {
+  play(() => {
+    farm = Farm()
+    expect ["0", "100000", "0.1"].map(kg => farm.post_kg(kg)) == [200, 200, 200]
+    expect ["-1", "0.05", "100000.1"].map(kg => farm.post_kg(kg)) == [400, 400, 400]
+    expect farm.ann.send(Server.stocktakes.of_cage(farm.id)).map(it => it.findings[0].found_mg)
+      == [0, 100_000_000_000, 100_000]
+  })
+}
+
+test "a stocktake is refused whole if it's blank, or has another size or the same one twice" {
+  play(() => {
+    (farm, fifty) = (Farm(), Entry { pellet: 4.0, kg: 50.0 })
+    (entries, reason): (List<Entry>, Str) = each(
+      ([], "at least one size"),
+      ([Entry { pellet: 4.0, kg: none }, Entry { pellet: 4.5, kg: none }], "at least one size"),
+      ([copy fifty, Entry { pellet: 7.0, kg: 50.0 }], "no 7.0 mm feed"),
+      ([copy fifty, copy fifty], "each size once"),
+    )
+    expect farm.enter_all(entries) fails e and e.message.contains(reason)
+    expect farm.ann.send(Server.stocktakes.of_cage(farm.id)).is_empty()
+      and farm.on_hand().is_empty()
+  })
+}
+
+test "only its farmer makes a cage's stocktake, on the form's own day, while the order runs" {
+  play(() => {
+    (farm, bo) = (Farm(), joined("bo"))
+    entries: List<Entry> = [Entry { pellet: 4.0, kg: 50.0 }]
+    mondays = Server.stocktakes.record(farm.id, day("2027-03-01"), entries)
+    expect farm.sam.send(mondays) fails e and e.kind is :forbidden
+    expect bo.send(Server.stocktakes.record("nothing", day("2027-03-01"), entries)) fails unknown
+      and bo.send(mondays) fails e
+      and e == unknown
+    expect bo.send(Server.stocktakes.of_cage("nothing")) fails unknown
+      and bo.send(Server.stocktakes.of_cage(farm.id)) fails e
+      and e == unknown
+
+    // That's just after midnight on the lake, and still Monday in UTC.
+    wait(12h)
+    expect farm.ann.send(mondays) fails e and e.message.contains("opened on another day")
+    wait(24h * 48)
+    later = Farm { ..farm, ann: signed_in("ann") }
+    expect later.ann.send(Server.feed.today()) == day("2027-04-19")
+    expect later.enter(50.0) fails e and e.message.contains("has finished")
+    expect later.ann.send(Server.stocktakes.of_cage(farm.id)).is_empty()
+  })
+}
+
+test "an order takes 2,000 stocktakes" {
+  (feed, today) = (feed_table.typical(), day("2027-03-01"))
+  entries = [Entry { pellet: 4.0, kg: 50.0 }]
+  var full =
+    stocktaking.record(cage.Cage(grown_order(), feed, today), feed, today, Moment.epoch(), entries)
+  full.stocktakes = Frozen.of(List.filled(1_999, full.stocktakes.value[0]))
+  full = stocktaking.record(full, feed, today, Moment.epoch(), entries)
+  expect stocktaking.record(full, feed, today, Moment.epoch(), entries) fails e
+    and e.message.contains("any more stocktakes")
+}
+
+// ## At the same time
+
+test "when a stocktake and a load race, the week is loaded as the staff saw it or not at all" {
+  play(() => {
+    simulate(only: [], () => {
+      farm = Farm()
+      seen = seen_on(farm.sam, farm.id, "2027-03-01")
+      counting =
+        Server.stocktakes.record(farm.id, day("2027-03-01"), [Entry { pellet: 4.0, kg: 200.0 }])
+      replies = tasks.map_index(2, i => {
+        if i == 0 {
+          farm.sam.post_call(Server.boats.mark(seen, :loaded))
+        } else {
+          farm.ann.post_call(counting)
+        }
+      })
+
+      expect replies[1].status() == 200
+      expect sacks_of(farm.ann, farm.id, 2)
+        == if replies[0].status() == 200 { [26, 17] } else { [18, 25] }
+    })
+  })
+}
+
+test "a stocktake is saved once, even if the server crashes or its disk fails" {
+  play(() => {
+    farm = Farm()
+    counting =
+      Server.stocktakes.record(farm.id, day("2027-03-01"), [Entry { pellet: 4.0, kg: 200.0 }])
+    same_call = farm.ann.with_header("idempotency-key", "first-stocktake")
+    _ = simulate(() => same_call.post_call(counting))
+    same_call.send(counting)
+    expect farm.ann.send(Server.stocktakes.of_cage(farm.id)).size == 1
+  })
+}
