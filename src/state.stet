@@ -10,7 +10,7 @@ import ../share/delivery { Delivery }
 import ../share/feed_table { FeedTable, Pellet }
 import ../share/weeks { Week }
 import ./cage { Cage }
-import ./planner { Feeding, Shed }
+import ./planner { Feeding, Shed, Stocktakes }
 import ./roles { Role }
 import ./upgrade
 
@@ -88,8 +88,19 @@ pub State is saved_state.Stored {
       (none, none) => true
     })
 
-    kept_orders = tx.keeps_rule("only its farmer changes a cage's order or count", only_own_orders)
+    kept_orders =
+      tx.keeps_rule("only its farmer changes a cage's order, count or stocktakes", only_own_orders)
     proved require kept_orders
+
+    stocktakes_stay = cages.all_changes(before.cages, (_, was, now) => {
+      stocktakes(was) == stocktakes(now)
+        or has_one_more_stocktake(was, now, today)
+        or (is_withdrawn(was, now, today) and stocktakes(now).is_empty())
+    })
+
+    kept_stocktakes =
+      tx.keeps_rule("a stocktake is for today, and then stays as it is", stocktakes_stay)
+    proved require kept_stocktakes
 
     // A change to a count, an order or the feed table is never a change to what's been loaded.
     loaded_weeks_stay = cages.all_changes(before.cages, (_, was, now) => {
@@ -199,6 +210,13 @@ pub State is saved_state.Stored {
     kept_gone = tx.keeps_rule("an order keeps a boat that has gone unmarked", gone_boats_stay)
     proved require kept_gone
 
+    counts_spare_gone_boats = cages.all_changes(before.cages, (_, was, now) => {
+      not has_one_more_stocktake(was, now, today)
+        or gone_boats(was, before.feed, today) == gone_boats(now, feed, today)
+    })
+
+    tx.guard_rule("a stocktake changes no boat that has gone", counts_spare_gone_boats)
+
     // A new feed table edits many cages at once, so this only looks at an order that has changed.
     one_order_each = cages.all_changes(before.cages, (id, was, now) => {
       row = now else return true
@@ -295,8 +313,23 @@ fn has_same_order(was: Private<Cage>, now: Private<Cage>) -> Bool {
   a.order == b.order
     and a.fish == b.fish
     and a.reports == b.reports
+    and a.stocktakes == b.stocktakes
     and a.first_week == b.first_week
     and a.last_week == b.last_week
+}
+
+fn stocktakes(stored: Private<Cage>?) -> Stocktakes {
+  if stored is some(row) { inside(row).stocktakes } else { Frozen.of([]) }
+}
+
+fn has_one_more_stocktake(was: Private<Cage>?, now: Private<Cage>?, today: Date) -> Bool {
+  (a, b) = (stocktakes(was), stocktakes(now))
+  b.size == a.size + 1 and b.value[a.size].on == today and b.value[..a.size] == a.value
+}
+
+fn gone_boats(stored: Private<Cage>?, feed: FeedTable, today: Date) -> List<Delivery> {
+  cage = inside(stored else return [])
+  cage.plan(feed, weeks.week_of(today))[..cage.boats_gone(today)]
 }
 
 // Whether one of these is the start of the other.

@@ -6,10 +6,12 @@ import tasks
 import server/backend
 import ../share/delivery { Mark }
 import ../share/order { Order }
+import ../share/stocktake { Entry }
 import ./counts
 import ./loading
 import ./orders
 import ./planner { day }
+import ./stocktaking
 
 fn cage_called(name: Str) -> Cage {
   order = Order { name, beach: "", stocked_on: day("2027-03-01"), fish: 50_000 }
@@ -410,6 +412,53 @@ test "a start gives an older release's cages their sheds, and may change nothing
   if more is some((id, row)) { after.cages.put(id, row) }
   saved_state.run_rules(before, after, edit tx)
   expect (tx.broken_rule is none) == (more is none)
+}
+
+// ## Stocktakes
+
+fn counted_on(date: Str, cage: Cage) -> Cage {
+  entries = [Entry { pellet: 1.0, kg: 40.0 }]
+  stocktaking.record(cage, feed_table.typical(), day(date), day(date).start_of_day(), entries)
+}
+
+test "only its farmer makes a cage's stocktake" {
+  counted = Private("ann", counted_on("2027-03-04", cage_called("North")))
+  (user_id, role) = (each("ann", "bo"), each(0, Role.staff.rank()))
+  broken = broken_rule(user_id, role, thursday(), current => current.cages.put("1", counted))
+  expect (broken else "none")
+    == if user_id == "ann" {
+      "none"
+    } else {
+      "only its farmer changes a cage's order, count or stocktakes"
+    }
+}
+
+test "a stocktake isn't dated another day, edited or removed, unless the order is withdrawn" {
+  counted = counted_on("2027-03-01", cage_called("North"))
+  var edited = counted.stocktakes.value
+  edited[0].findings[0].found_mg = 0
+  fewer = Order { ..counted.order, fish: 10 }
+  afresh = Cage(fewer, feed_table.typical(), day("2027-03-01"))
+  changed = each(
+    counted_on("2027-02-28", counted),
+    counted_on("2027-03-02", counted),
+    Cage { ..counted, stocktakes: Frozen.of(edited) },
+    counted_on("2027-03-01", Cage { ..counted, stocktakes: Frozen.of(edited) }),
+    cage_called("North"),
+    Cage { ..afresh, stocktakes: Frozen.of(edited) },
+  )
+  expect rule_against_change(counted, changed, first_monday())
+    == "a stocktake is for today, and then stays as it is"
+  expect rule_against_change(counted, afresh, first_monday()) is none
+  expect rule_against_change(counted, none, first_monday()) is none
+}
+
+test "a stocktake doesn't come with a change to a boat that has gone" {
+  north = cage_called("North")
+  counted = counted_on("2027-03-04", north)
+  expect rule_against_change(north, counted, thursday()) is none
+  expect rule_against_change(north, Cage { ..counted, fish: 10 }, thursday())
+    == "a stocktake changes no boat that has gone"
 }
 
 // ## A farmer with a long history
