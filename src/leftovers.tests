@@ -21,7 +21,7 @@ fn weeks_of(viewer: TestClient, id: Str, count: Int) -> List<Text> {
 }
 
 // The farmer's card and the cage's page have to say the same.
-fn shortages_shown(farmer: TestClient, id: Str) -> List<Text> {
+pub fn shortages_shown(farmer: TestClient, id: Str) -> List<Text> {
   tab = farmer.open_tab("/")
   on_card = tab.texts(css(".cage .alert"))
   tab.visit("/cages/{id}")

@@ -1,7 +1,8 @@
 // Weights are of 4 mm, and the fish eat 90 kg of it a day, unless a test says otherwise.
 import calls { Edit }
 import tasks
-import server/scenarios { TestClient, kill, start, wait }
+import test_tabs { css }
+import server/scenarios { TestClient, becomes_true, kill, start, wait }
 import ../share/feed_table { Pellet }
 import ../share/order { Order }
 import ../share/stocktake { FoundKg }
@@ -12,7 +13,8 @@ import ./main { play }
 import ./orders { grown_order, order_for, sacks_of }
 import ./planner { day, summary }
 import ./cage
-import ./cages
+import ./cages { on_hand_shown, table_row }
+import ./leftovers { shortages_shown }
 import ./counts
 import ./depot
 
@@ -352,5 +354,121 @@ test "a stocktake is saved once, even if the server crashes or its disk fails" {
     _ = simulate(() => same_call.post_call(counting))
     same_call.send(counting)
     expect farm.ann.send(Server.stocktakes.of_cage(farm.id)).size == 1
+  })
+}
+
+// ## Through the page
+
+const four_mm = "4 mm, in kg"
+
+test "a farmer counts from the card and from the page, and staff see both stocktakes"
+    with test_tabs {
+  play(() => {
+    farm = Farm()
+    farm.load("2027-03-01")
+    wait(24h * 3)
+    tab = farm.ann.open_tab("/")
+    tab.click("Stocktake for North")
+    expect tab.texts(css("dialog .sizes > div")) == [
+      "1 mm, in kg Expected 0.0 kg",
+      "2 mm, in kg Expected 0.0 kg",
+      "3 mm, in kg Expected 0.0 kg",
+      "4 mm, in kg Expected 380.0 kg",
+      "4.5 mm, in kg Expected 0.0 kg",
+    ]
+    tab.type(four_mm, "280")
+    tab.click("Save the stocktake")
+    expect shortages_shown(farm.ann, farm.id) == ["The week of 1 March is 80.0 kg of 4 mm short."]
+    expect on_hand_shown(farm.ann, farm.id) == ["280.0 kg of 4 mm"]
+
+    tab.click("North")
+    tab.click("Stocktake for North")
+    expect tab.value(four_mm) == ""
+    tab.type(four_mm, "500")
+    tab.type("4.5 mm, in kg", "12.5")
+    tab.click("Save the stocktake")
+    expect tab.texts(css(".on-hand > div")) == ["500.0 kg of 4 mm", "12.5 kg of 4.5 mm"]
+    expect table_row(tab, 1) == "1 Mar | 26 | 4 mm | Loaded | 20,000 | 630.0 kg | 0.0 kg | 20.0 kg"
+    expect table_row(tab, 2)
+      == "8 Mar | 20 | 4 mm | Not loaded yet | 20,000 | 630.0 kg | 140.0 kg | 10.0 kg"
+    listed: List<Text> = [
+      "4 mm: 280.0 kg expected, 500.0 kg found 4.5 mm: 0.0 kg expected, 12.5 kg found 4 Mar 2027",
+      "4 mm: 380.0 kg expected, 280.0 kg found 4 Mar 2027",
+    ]
+    expect tab.texts(css(".stocktakes li")) == listed
+    at_depot = farm.sam.open_tab("/cages/{farm.id}")
+    expect at_depot.texts(css(".stocktakes li")) == listed
+    expect not at_depot.is_visible("Stocktake for North")
+  })
+}
+
+test "the form says which boat and feeding to leave out" with test_tabs {
+  play(() => {
+    (stocked_on, days, boats): (Str, Int, List<Text>) = each(
+      ("2026-10-05", 0, ["Leave out today's boat, even if it has already come."]),
+      (
+        "2026-10-05",
+        1,
+        [
+          "Include whatever the boat of Monday 1 March brought.",
+          "Leave out any sacks for the boat of Monday 8 March.",
+        ],
+      ),
+      ("2027-03-08", 2, ["Leave out any sacks for the boat of Monday 8 March."]),
+      ("2027-03-15", 0, ["Leave out any sacks for the boat of Monday 15 March."]),
+    )
+    farm = Farm(order_for("North", stocked_on))
+    wait(24h * days)
+    tab = farm.ann.open_tab("/")
+    tab.click("Stocktake for North")
+    expect tab.texts(css("dialog li"))[0].starts_with("Count before today's feeding.")
+    expect tab.texts(css("dialog li"))[1..] == boats
+  })
+}
+
+test "the form says what's wrong with a weight, and saves none of the others" with test_tabs {
+  play(() => {
+    farm = Farm()
+    tab = farm.ann.open_tab("/")
+    tab.click("Stocktake for North")
+    tab.click("Save the stocktake")
+    expect tab.is_visible("Enter what you found of at least one size.")
+    tab.type("3 mm, in kg", "50")
+    for typed in ["-1", "0.05", "100000.1", "lots"] {
+      tab.type(four_mm, typed)
+      tab.click("Save the stocktake")
+      expect tab.count(css(".field-error")) == 1
+    }
+
+    expect farm.ann.send(Server.stocktakes.of_cage(farm.id)).is_empty()
+    tab.type(four_mm, "100,000")
+    tab.click("Save the stocktake")
+    expect farm.on_hand() == ["3.0: 50000", "4.0: 100000000"]
+  })
+}
+
+test "a form from Monday is refused on Tuesday, even if the screen behind it has moved on"
+    with test_tabs {
+  play(() => {
+    farm = Farm()
+    wait(11h + 55m)
+    tab = farm.ann.open_tab("/")
+    tab.click("Stocktake for North")
+    tab.type(four_mm, "200")
+    wait(10m)
+    if each(false, true) {
+      farm.load("2027-03-01")
+      expect becomes_true(15s, () => tab.screen().contains("560.0 kg"))
+    }
+
+    tab.click("Save the stocktake")
+    expect tab.has_text(css("dialog"), "This form was opened on another day.")
+    expect farm.ann.send(Server.stocktakes.of_cage(farm.id)).is_empty()
+    if each(false, true) { tab.reload() } else { tab.click("Cancel") }
+    tab.click("Stocktake for North")
+    expect tab.value(four_mm) == "" and tab.is_visible("Expected 560.0 kg")
+    tab.type(four_mm, "500")
+    tab.click("Save the stocktake")
+    expect farm.on_hand() == ["4.0: 500000"]
   })
 }

@@ -1,19 +1,23 @@
 // One cage: its fish, its next sacks, and every week of its order.
 import locale
 import ../../share/delivery { Delivery }
+import ../../share/stocktake { Stocktake }
 import ../../share/totals
 import ../../share/weeks
 import ../../src/cages { CageView }
+import ../../src/stocktakes
 import ./count_dialog { ReportButton }
 import ./deliveries { Badge }
 import ./layout { Shell }
 import ./pellets { PelletSize }
 import ./plan_table { CarryOverNote, PlanTable }
 import ./sack_chart { SackChart }
+import ./stocktake_dialog { StocktakeButton }
 import ./words
 
 view CageScreen(id: Text) at "/cages/{id}" in Shell {
   live cage = await Server.cages.one(id)
+  live stocktakes = await Server.stocktakes.of_cage(id)
 
   <title>{@cage.order.name}</title>
   <header>
@@ -24,6 +28,7 @@ view CageScreen(id: Text) at "/cages/{id}" in Shell {
     if @cage.may_change and not @cage.is_over {
       <div class="row">
         <a class="button" href="/cages/{id}/change">"Change the order"</a>
+        <StocktakeButton cage={@cage}/>
         <ReportButton cage={@cage} class="primary"/>
       </div>
     }
@@ -58,6 +63,7 @@ view CageScreen(id: Text) at "/cages/{id}" in Shell {
     <CarryOverNote plan={@cage.plan}/>
     <PlanTable plan={@cage.plan} today={@cage.today}/>
   </section>
+  if not @stocktakes.is_empty() { <Stocktakes stocktakes={@stocktakes}/> }
   if not @cage.reports.is_empty() { <Reports cage={@cage}/> }
 }
 
@@ -141,6 +147,27 @@ view Figures(cage: CageView) {
       <dd>"{@whole_order.sum(total => total.loaded).with_commas()} loaded so far"</dd>
     </div>
   </dl>
+}
+
+view Stocktakes(stocktakes: List<Stocktake>) {
+  <section class="stocktakes">
+    <h2>"Stocktakes"</h2>
+    <ul class="list">
+      for i, stocktake in stocktakes.reversed() key i {
+        <li>
+          <div>
+            for it in stocktake.findings {
+              <div>
+                <PelletSize pellet={it.pellet}/>
+                ": {words.stock(it.expected_mg)} expected, {words.stock(it.found_mg)} found"
+              </div>
+            }
+            <small>{locale.date(stocktake.on)}</small>
+          </div>
+        </li>
+      }
+    </ul>
+  </section>
 }
 
 view Reports(cage: CageView) {

@@ -49,7 +49,7 @@ view DetailsForm(saved: Changeable) {
         if saved.has_begun {
           "Sacks have been loaded, so the date and the first count are fixed. To change today's count, report losses."
         } else {
-          "A new date or count starts the order afresh, without the losses that you've reported. A new date also resets the last boat."
+          "A new date or count starts the order afresh, without the losses and stocktakes that you've entered. A new date also resets the last boat."
         }
       </p>
     </hgroup>

@@ -10,6 +10,7 @@
 .cage h2 a { color: inherit; text-decoration: none }
 .cage dl { display: grid; grid-template-columns: auto 1fr; gap: .5rem 1rem; align-items: baseline; margin: 0 }
 .cage dt { color: var(--muted-foreground) }
+.cage dt small { display: block }
 .cage dd { margin: 0; text-align: end }
 .next, .next :global(.sack-list) { display: grid; gap: .25rem; justify-items: end }
 

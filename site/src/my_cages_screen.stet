@@ -11,6 +11,7 @@ import ./count_dialog { ReportButton }
 import ./deliveries { Badge, SackList }
 import ./layout { Shell }
 import ./pellets { PelletSize }
+import ./stocktake_dialog { StocktakeButton }
 import ./words
 
 view HomeScreen() at "/" in Shell {
@@ -94,7 +95,7 @@ view CageCard(cage: CageView) {
           "Nothing"
         }
       </dd>
-      <dt>"On hand this morning"</dt>
+      <dt>"On hand"<small>"this morning"</small></dt>
       <dd><OnHand cage={cage}/></dd>
       if next_delivery(cage) is some(next) {
         <dt>"Boat on {words.short_boat_day(next.week)}"</dt>
@@ -108,6 +109,7 @@ view CageCard(cage: CageView) {
     <Shortages cage={cage}/>
     <div class="row actions">
       <ReportButton cage={cage}/>
+      <StocktakeButton cage={cage}/>
       <a class="end" href="/cages/{cage.id}" aria-label="All weeks of {cage.order.name}">
         "All weeks"
       </a>
