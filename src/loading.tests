@@ -31,6 +31,7 @@ type Season {
   cage: Cage,
   feed: FeedTable,
   today: Date,
+  steps_taken: Int = 0,
   fixed: Map<Week, Delivery> = Map(),
   tables: Map<Week, FeedTable> = Map(),
   fed: Map<Int, (Int, Int)> = Map(),
@@ -59,7 +60,8 @@ fn Season.record(edit self, is_wanted: fn(Week) -> Bool) {
 }
 
 fn Season.apply(edit self, step: Step) {
-  signed = Mark { by: "Sam", at: @today.start_of_day() }
+  @steps_taken += 1
+  signed = Mark { by: "Sam", at: @today.start_of_day() + 1ms * @steps_taken }
   match step {
     :wait(days) => {
       for number in @today.day_number()..@today.day_number() + days { @fed[number] = @meal(number) }
@@ -196,6 +198,26 @@ test "feed that's counted before the first boat, or before stocking, is drawn on
 ) {
   stocked_on = each("2027-02-05", "2027-03-04", "2027-03-17")
   play_season("2027-03-02", stocked_on, [Step.stocktake(1, kg), :wait(1)] + steps)
+}
+
+test "with no new count or table, a stocktake explains each week that carries over another weight" (
+  steps: List<Step>,
+) {
+  (feed, today) = (feed_table.typical(), day("2027-03-01"))
+  order = Order { name: "North", beach: "", stocked_on: day("2027-02-11"), fish: 4_000 }
+  var season = Season { cage: Cage(order, feed, today), feed, today }
+  for step in steps.filter(it => it is not :count(_) | :new_rows(_, _)) {
+    season.apply(step) catch _ { continue }
+    (plan, stocktakes) = (season.plan(), season.cage.stocktakes.value)
+    for at in 1..plan.size {
+      for portion in plan[at].portions {
+        shown = plan[at - 1].portions.first_where(it => it.pellet == portion.pellet) else continue
+        expect portion.carried_mg == shown.left_mg()
+          or stocktake.reason_to_differ(stocktakes, portion.pellet, plan[at - 1], plan[at])
+            is not none
+      }
+    }
+  }
 }
 
 // Drawn steps seldom come a day apart as these do.

@@ -391,6 +391,9 @@ test "a farmer counts from the card and from the page, and staff see both stockt
     expect table_row(tab, 1) == "1 Mar | 26 | 4 mm | Loaded | 20,000 | 630.0 kg | 0.0 kg | 20.0 kg"
     expect table_row(tab, 2)
       == "8 Mar | 20 | 4 mm | Not loaded yet | 20,000 | 630.0 kg | 140.0 kg | 10.0 kg"
+    expect tab.texts(css(".carry-over li")) == [
+      "8 March carries over 140.0 kg of 4 mm, where 1 March shows 20.0 kg left, because of the stocktake on 4 Mar 2027.",
+    ]
     listed: List<Text> = [
       "4 mm: 280.0 kg expected, 500.0 kg found 4.5 mm: 0.0 kg expected, 12.5 kg found 4 Mar 2027",
       "4 mm: 380.0 kg expected, 280.0 kg found 4 Mar 2027",
@@ -470,5 +473,58 @@ test "a form from Monday is refused on Tuesday, even if the screen behind it has
     tab.type(four_mm, "500")
     tab.click("Save the stocktake")
     expect farm.on_hand() == ["4.0: 500000"]
+  })
+}
+
+// For each week that doesn't carry over what the last one shows as left, the reason that's given.
+fn Farm.reasons(self) -> List<Text> {
+  tab = @ann.open_tab("/cages/{@id}")
+  lines = tab.texts(css(".carry-over li"))
+  counted = lines.count(line => line.contains("stocktake"))
+  expect tab.screen().contains("A stocktake replaced") == (counted > 0)
+  expect tab.screen().contains("A new count or feed table came") == (counted < lines.size)
+  tab.close()
+  lines.map(
+    line => "{line.cut_text(" carries").0}: {line.cut_text("stocktake on ").1 else "count"}"
+  )
+}
+
+test "a Monday's stocktake is the reason for the week that was open when it came" with test_tabs {
+  play(() => {
+    (farm, is_loaded_first) = (Farm(), each(false, true))
+    farm.load("2027-03-01")
+    wait(24h * 7)
+    if is_loaded_first { farm.load("2027-03-08") }
+    farm.enter(200.0)
+    if not is_loaded_first { farm.load("2027-03-08") }
+    expect farm.reasons()
+      == if is_loaded_first { ["15 March: 8 Mar 2027."] } else { ["8 March: 8 Mar 2027."] }
+  })
+}
+
+test "a loss isn't put down to a stocktake that made no difference to that week" with test_tabs {
+  play(() => {
+    farm = Farm()
+    farm.load("2027-03-01")
+    wait(24h)
+    farm.ann.send(Server.counts.report_loss(farm.id, 5_000))
+    farm.enter_all([Entry { pellet: 4.0, kg: 560.0 }, Entry { pellet: 3.0, kg: 9.0 }])
+    expect farm.reasons() == ["8 March: count"]
+    farm.load("2027-03-08")
+    wait(24h)
+    farm.enter(600.0)
+    expect farm.reasons() == ["8 March: count", "15 March: 3 Mar 2027."]
+  })
+}
+
+test "a stocktake that found an unmarked boat's sacks is the reason once that week ends"
+    with test_tabs {
+  play(() => {
+    farm = Farm()
+    wait(24h * 2)
+    farm.enter(470.0)
+    expect farm.reasons().is_empty()
+    wait(24h * 5)
+    expect farm.reasons() == ["8 March: 3 Mar 2027."]
   })
 }

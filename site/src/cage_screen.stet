@@ -60,7 +60,7 @@ view CageScreen(id: Text) at "/cages/{id}" in Shell {
         "Each week gets the fewest whole sacks that cover its ration, after what should remain in opened sacks of the same pellet."
       </p>
     </hgroup>
-    <CarryOverNote plan={@cage.plan}/>
+    <CarryOverNote plan={@cage.plan} stocktakes={@stocktakes}/>
     <PlanTable plan={@cage.plan} today={@cage.today}/>
   </section>
   if not @stocktakes.is_empty() { <Stocktakes stocktakes={@stocktakes}/> }

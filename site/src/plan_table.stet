@@ -1,9 +1,10 @@
 // Every week of a cage's order, with the sum that led to its sacks.
 import fields
+import locale
 import time { Date }
 import extra/data_table
 import ../../share/delivery { Delivery, Portion }
-import ../../share/weeks { Week }
+import ../../share/stocktake { Stocktake }
 import ./deliveries { Badge }
 import ./pellets { PelletSize }
 import ./tables
@@ -56,39 +57,52 @@ view PortionLine(portion: Portion, field: Str) {
 }
 
 // Says why a week doesn't carry over what the one before it shows as left.
-pub view CarryOverNote(plan: List<Delivery>) {
-  live lines = differences(plan)
+pub view CarryOverNote(plan: List<Delivery>, stocktakes: List<Stocktake>) {
+  live lines = differences(plan, stocktakes)
 
   if @lines.is_empty() { return }
   <div class="card stack carry-over">
-    <p>
-      "A new count or feed table came after a week was marked or closed. Such a week keeps its figures, but what's carried over from it follows “Feed today”, so it differs from “Left on Sunday”."
-    </p>
+    if @lines.any(line => not line.is_from_stocktake) {
+      <p>
+        "A new count or feed table came after a week was marked or closed. Such a week keeps its figures, but what's carried over from it follows “Feed today”, so it differs from “Left on Sunday”."
+      </p>
+    }
+    if @lines.any(line => line.is_from_stocktake) {
+      <p>
+        "A stocktake replaced what was on hand. What's carried over after it follows what was found, so it differs from “Left on Sunday”."
+      </p>
+    }
 
     // A farmer who reports losses every week has a line for each.
     <details open={@lines.size <= 3}>
       <summary>"Where they differ"</summary>
       <ul>
-        for line in @lines { <li>{line}</li> }
+        for line in @lines key line.text { <li>{line.text}</li> }
       </ul>
     </details>
   </div>
 }
 
+data Difference { text: Text, is_from_stocktake: Bool }
+
 // A size can skip some weeks, so each is compared with the latest week that had it.
-fn differences(plan: [Delivery]) -> List<Text> {
-  var lines = List<Text>(), latest = Map<Int, (Week, Text)>()
-  for delivery in plan {
+fn differences(plan: [Delivery], stocktakes: [Stocktake]) -> List<Difference> {
+  var lines = List<Difference>(), latest = Map<Int, (Size, Text)>()
+  for at, delivery in plan {
     for portion in delivery.portions {
       carried = words.leftover(portion.carried_mg)
-      if latest.get(portion.pellet.units) is some((week, left)) and left != carried {
+      if latest.get(portion.pellet.units) is some((earlier_at, left)) and left != carried {
+        earlier = plan[earlier_at]
         amount = "{carried} of {pellets.size_text(portion.pellet)}"
-        lines.push(
-          "{words.week(delivery.week)} carries over {amount}, where {words.week(week)} shows {left} left."
-        )
+        counted_on = stocktake.reason_to_differ(stocktakes, portion.pellet, earlier, delivery)
+        reason = counted_on.map(day => ", because of the stocktake on {locale.date(day)}") else ""
+        lines.push(Difference {
+          text: "{words.week(delivery.week)} carries over {amount}, where {words.week(earlier.week)} shows {left} left{reason}.",
+          is_from_stocktake: counted_on is not none,
+        })
       }
 
-      latest[portion.pellet.units] = (delivery.week, words.leftover(portion.left_mg()))
+      latest[portion.pellet.units] = (at, words.leftover(portion.left_mg()))
     }
   }
 
