@@ -4,6 +4,7 @@ import calls { Seen }
 import time { Date }
 import server/scenarios { TestClient, kill, start, wait }
 import ../share/feed_table { DailyRation, SackKg }
+import ../share/stocktake { Entry, FoundKg }
 import ./account { signed_in }
 import ./boats { Outcome }
 import ./cages { CageView }
@@ -13,6 +14,7 @@ import ./orders { end_with, order_for }
 import ./people { invited }
 import ./counts
 import ./depot
+import ./stocktakes
 
 // North and South are Ann's, and Reef is Bo's. North often needs no sacks, South changes size in
 // midweek, and Reef's order ends with the boat of 15 March.
@@ -28,6 +30,7 @@ type Step =
   | wait(Days)
   | lose(Pen, Percent)
   | recount(Pen, Percent)
+  | stocktake(Pen, kg: Percent)
   | mark(Pen, Which, Outcome)
   | undo(Pen, Which)
   | end_with(Pen, Which)
@@ -104,6 +107,16 @@ fn Season.report(self, pen: Pen, percent: Percent, is_loss: Bool) {
   expect @shown(pen).fish == if is_good { fish } else { cage.fish }
 }
 
+// The farmer counts the size that they're feeding.
+fn Season.count_feed(self, pen: Pen, kg: Percent) {
+  if pen is :reef and @is_bo_held { return }
+  cage = @shown(pen)
+  meal = cage.todays_meal else return
+  entry = Entry { pellet: meal.pellet, kg: FoundKg.units(kg * 10) }
+  @farmer(pen).send(Server.stocktakes.record(cage.id, cage.today, [entry]))
+  expect @shown(pen).on_hand.first_where(it => it.pellet == meal.pellet)?.mg == kg * 1_000_000
+}
+
 fn Season.apply(edit self, step: Step) {
   match step {
     :wait(days) => {
@@ -116,6 +129,7 @@ fn Season.apply(edit self, step: Step) {
     }
     :lose(pen, percent) => @report(pen, percent, true)
     :recount(pen, percent) => @report(pen, percent, false)
+    :stocktake(pen, kg) => @count_feed(pen, kg)
     :mark(pen, which, outcome) => @press(pen, which, outcome)
     :undo(pen, which) => @press(pen, which, none)
     :end_with(:reef, _) if @is_bo_held => {}
@@ -222,5 +236,15 @@ test "a busy month keeps them in agreement too" with scenarios {
     :recount(:north, 90), :crash, :undo(:north, :this_weeks), :undo(:north, :next_weeks),
     :end_with(:south, :next_weeks), :lose(:reef, 100), :lose(:reef, 1), :wait(8), :wait(8),
     :new_table(50), :recount(:reef, 50), :end_with(:south, :next_weeks),
+  ])
+}
+
+test "so does a month of stocktakes" with scenarios {
+  play_season([
+    :stocktake(:north, 30), :mark(:south, :this_weeks, :loaded), :stocktake(:south, 90), :wait(2),
+    :stocktake(:reef, 5), :mark(:south, :next_weeks, :loaded), :stocktake(:south, 0), :crash,
+    :undo(:south, :next_weeks), :lose(:north, 40), :wait(7), :new_table(20), :stocktake(:north, 0),
+    :mark(:north, :next_weeks, :loaded), :hold_bo(true), :wait(8), :stocktake(:south, 100),
+    :wait(4),
   ])
 }

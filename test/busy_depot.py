@@ -1,5 +1,6 @@
 #!/usr/bin/env python3
-"""Runs the built server with 1,000 cages of the largest size, and checks the depot's totals."""
+"""Runs the built server with 1,000 cages of the largest size, and checks the depot's totals.
+One cage then has as many stocktakes as it may."""
 import datetime
 import http.cookiejar
 import json
@@ -8,11 +9,13 @@ import re
 import subprocess
 import tempfile
 import time
+import urllib.error
 import urllib.request
 
 URL = os.environ["URL"]
 PASSWORD = "a-password"
 FARMERS, CAGES_EACH, FISH = 5, 200, 1_000_000
+STOCKTAKES = 2_000
 
 
 class Person:
@@ -53,6 +56,16 @@ def timed(staff, export, **arguments):
     return result
 
 
+def count_feed(farmer, cage_id):
+    """Returns the refusal, if there is one. A form that's open at midnight is opened again."""
+    entries = [{"pellet": size, "kg": "100000.0"} for size in ["1.0", "2.0", "3.0", "4.0", "4.5"]]
+    today = farmer.call("feed/today")
+    try:
+        farmer.call("stocktakes/record", id=cage_id, opened_on=today, entries=entries)
+    except urllib.error.HTTPError as refusal:
+        return refusal.read().decode() if farmer.call("feed/today") == today else count_feed(farmer, cage_id)
+
+
 def check(log):
     wait_for(log, "^ready")
 
@@ -63,7 +76,7 @@ def check(log):
         farmer = join(log, number)
         for cage in range(CAGES_EACH):
             order = {"name": f"Cage {cage}", "beach": "Dunga", "stocked_on": monday, "fish": FISH}
-            farmer.call("orders/place", order=order)
+            cage_id = farmer.call("orders/place", order=order)
 
     staff = Person()
     staff.call("account/sign_in", email="admin@example.com", password=PASSWORD)
@@ -80,6 +93,14 @@ def check(log):
     timed(staff, "feed/save", change={"was": table, "now": table | {"sack_kg": 50}})
     first_boat = next(boat for boat in staff.call("depot/forecast")["boats"] if boat["cages"])
     assert [total["sacks"] for total in first_boat["sacks"]] == [42 * cages], first_boat
+
+    # Each finds the most that it may of every size, so that cage needs no sacks at first.
+    for _ in range(STOCKTAKES):
+        assert count_feed(farmer, cage_id) is None
+    assert "any more stocktakes" in count_feed(farmer, cage_id)
+    assert len(timed(staff, "stocktakes/of_cage", id=cage_id)) == STOCKTAKES
+    assert len(timed(farmer, "cages/mine")) == CAGES_EACH
+    assert len(timed(staff, "boats/boat", day=monday)["lines"]) == cages - 1
 
 
 with tempfile.TemporaryDirectory() as folder:
