@@ -49,11 +49,15 @@ pub type Stocktakes = Frozen<List<Stocktake>>
 // What a stocktake found of one size, with the fish's age that day, and on the next boat's.
 data Count { mg: Size, age: Int, boat_age: Int }
 
+fn Shoal.boats_before(self, day: Date) -> Int { max(0, weeks.next_boat(day) - @first_week) }
+
 // The latest stocktake of this size that came after just this many of the order's boats. One from
 // before the shed's Monday is left out, since the shed has what remained of it.
 fn Shoal.count_after(self, boats: Size, pellet: Pellet) -> Count? {
+  // Most of a plan comes after the last stocktake, and needn't look through them all.
+  if @boats_before((try @stocktakes.value.last()).on) < boats { return none }
   stocktake = try @stocktakes.value.last_where(it => {
-    max(0, weeks.next_boat(it.on) - @first_week) == boats and it.finding(pellet) is not none
+    @boats_before(it.on) == boats and it.finding(pellet) is not none
   })
 
   shed_weeks = @shed?.weeks else 0
