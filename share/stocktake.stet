@@ -26,7 +26,7 @@ pub fn Stocktake.finding(self, pellet: Pellet) -> Finding? {
 // The day of the latest stocktake that can make `later` carry over something other than what
 // `earlier` shows as left. They're two weeks with this size, and have no other between them.
 pub fn reason_to_differ(stocktakes: [Stocktake], pellet: Pellet, earlier: Delivery, later: Delivery) -> Date? {
-  reason = stocktakes.last_where(it => {
+  at = try stocktakes.find_last_where(it => {
     if not it.is_planned_into(later) or it.is_planned_into(earlier) { return false }
     finding = it.finding(pellet) else return false
 
@@ -35,7 +35,7 @@ pub fn reason_to_differ(stocktakes: [Stocktake], pellet: Pellet, earlier: Delive
       or (weeks.week_of(it.on) == earlier.week and earlier.needs_sacks() and not it.follows_mark(earlier))
   })
 
-  reason?.on
+  stocktakes[at].on
 }
 
 fn Stocktake.is_planned_into(self, delivery: Delivery) -> Bool {

@@ -25,6 +25,7 @@ pub view StocktakeButton(cage: CageView) {
 
 view StocktakeDialog(cage: CageView, on.close) {
   <dialog.Dialog aria-label="Feed on hand for {cage.order.name}" on.close={on.close()}>
+    // allow(unchecked-edit): the weights start blank, and each stocktake is added to the others.
     <form
       key="{cage.id} {cage.today}"
       on.submit={
