@@ -25,14 +25,21 @@ pub fn Stocktake.finding(self, pellet: Pellet) -> Finding? {
 
 // The day of the latest stocktake that can make `later` carry over something other than what
 // `earlier` shows as left. They're two weeks with this size, and have no other between them.
-pub fn reason_to_differ(stocktakes: [Stocktake], pellet: Pellet, earlier: Delivery, later: Delivery) -> Date? {
+pub fn reason_to_differ(
+  stocktakes: [Stocktake],
+  pellet: Pellet,
+  earlier: Delivery,
+  later: Delivery,
+) -> Date? {
   at = try stocktakes.find_last_where(it => {
     if not it.is_planned_into(later) or it.is_planned_into(earlier) { return false }
     finding = it.finding(pellet) else return false
 
     // Finding what was expected still settles what an unmarked boat brought.
     finding.found_mg != finding.expected_mg
-      or (weeks.week_of(it.on) == earlier.week and earlier.needs_sacks() and not it.follows_mark(earlier))
+      or (weeks.week_of(it.on) == earlier.week
+        and earlier.needs_sacks()
+        and not it.follows_mark(earlier))
   })
 
   stocktakes[at].on

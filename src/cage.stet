@@ -158,7 +158,14 @@ pub fn Cage.weeks_over(self, this_week: Week) -> Size {
 }
 
 // How many of its boats went before this day.
-pub fn Cage.boats_gone(self, day: Date) -> Size { @weeks_over(weeks.next_boat(day)) }
+pub fn Cage.boats_gone(self, day: Date) -> Size {
+  claim result <= @last_week + 1 - @first_week
+  claim every week in @first_week..=@last_week {
+    (weeks.monday_of(week) < day.day_number()) == (week < @first_week + result)
+  }
+
+  @weeks_over(weeks.next_boat(day))
+}
 
 // The weeks of the plan that are over, whether or not they've been saved.
 pub fn Cage.past(self, feed: FeedTable, this_week: Week) -> List<Delivery> {
@@ -294,7 +301,7 @@ pub fn Cage.shortages(self, feed: FeedTable, this_week: Week) -> List<Shortage> 
   is_counted = @stocktakes.value.last() is some(latest) and weeks.week_of(latest.on) == this_week
   var found = List<Shortage>()
   if this_week < @first_week {
-    found = planner.shortages_after([], shoal, feed, shoal.pellets_counted())
+    found = planner.shortages_after([], shoal, feed, shoal.pellets_stocked())
   }
 
   known = if is_counted { @plan(feed, this_week) } else { @settled }
@@ -488,7 +495,7 @@ spec fn last_day_fed(order: Order, feed: FeedTable) -> Int {
 }
 
 // The Sunday after its last boat hasn't gone.
-spec fn Cage.is_running(self, today: Date) -> Bool {
+pub spec fn Cage.is_running(self, today: Date) -> Bool {
   today.day_number() <= weeks.monday_of(@last_week) + 6
 }
 

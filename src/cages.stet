@@ -92,6 +92,8 @@ fn meal_on(day: Date, cage: Cage, feed: FeedTable) -> Meal? {
 spec fn shows_its_cage(sent: CageView, db: State, today: Date) -> Bool {
   cage = db.cage(sent.id) else return false
   sent.plan == cage.plan(db.feed, weeks.week_of(today))
+    and (cage.is_over(today)
+      or sent.on_hand == stocktaking.expected(cage, sent.plan, db.feed, today))
     and sent.order == cage.order
     and sent.fish == cage.fish
     and sent.reports == cage.reports

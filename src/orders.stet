@@ -27,6 +27,7 @@ export mutation place(user: User, edit db: State, edit tx: Tx, now: Now, order: 
       and placed.settled.is_empty()
       and placed.eaten.is_empty()
       and placed.shed == Shed {}
+      and placed.stocktakes.value.is_empty()
       and placed.first_week >= weeks.next_boat(weeks.today(now))
   }
 

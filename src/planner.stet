@@ -2,7 +2,7 @@
 import time { Date }
 import ../share/delivery { Delivery, mg_per_kg, Portion, Status }
 import ../share/feed_table { FeedTable, Pellet, SackKg }
-import ../share/stocktake { Stocktake }
+import ../share/stocktake { Finding, Stocktake }
 import ../share/weeks { Week }
 
 pub type FishCount = Int where 0 <= it <= 1_000_000, "Enter a number of fish, up to 1,000,000."
@@ -54,6 +54,15 @@ fn Shoal.boats_before(self, day: Date) -> Int { max(0, weeks.next_boat(day) - @f
 // The latest stocktake of this size that came after just this many of the order's boats. One from
 // before the shed's Monday is left out, since the shed has what remained of it.
 fn Shoal.count_after(self, boats: Size, pellet: Pellet) -> Count? {
+  claim if result is some(count) {
+    @counted_after(boats, pellet) is some((mg, age))
+      and count.mg == mg
+      and count.age == age
+      and count.boat_age == @boat_age(boats)
+  } else {
+    @counted_after(boats, pellet) is none
+  }
+
   // Most of a plan comes after the last stocktake, and needn't look through them all.
   if @boats_before((try @stocktakes.value.last()).on) < boats { return none }
   stocktake = try @stocktakes.value.last_where(it => {
@@ -254,6 +263,8 @@ pub fn balance_mg(
   pellet: Pellet,
   age: Int,
 ) -> Int {
+  claim result == balance(gone, shoal, feed, pellet, age)
+
   if shoal.count_after(gone.size, pellet) is some(count) {
     return count.mg - fed_between_mg(shoal, feed, pellet, count.age, age)
   }
@@ -279,6 +290,8 @@ fn fed_between_mg(
 
   var total_mg = 0
   for age in max(from_age, 0)..until_age {
+    invariant total_mg == eaten_between(shoal, feed, pellet, from_age, age)
+
     feeding = shoal.feeding(feed, age)
     if feeding.pellet == pellet { total_mg += feeding.mg }
   }
@@ -308,23 +321,34 @@ pub fn shortages_after(
 
 pub fn shed_after(past: [Delivery], shoal: Shoal, feed: FeedTable) -> Shed {
   claim result.weeks == past.size
-  claim every delivery in past {
-    every portion in delivery.portions {
-      result.mg_of(portion.pellet) == in_store(past, shoal, feed, portion.pellet)
-    }
+  claim every pellet: Pellet { result.mg_of(pellet) == in_store(past, shoal, feed, pellet) }
+
+  pellets = Set.of(pellets_in(past) + shoal.pellets_stocked()).into_list()
+  prove every pellet: Pellet {
+    pellets.has(pellet) or in_store(past, shoal, feed, pellet) == 0
+  } by {
+    other_sizes_have_none(past, shoal, feed, pellet)
   }
 
-  pellets = Set.of(pellets_in(past) + shoal.pellets_counted()).into_list()
   stocks = pellets.map(pellet => Stock { pellet, mg: leftover_mg(past, shoal, feed, pellet) })
   Shed { weeks: past.size, stocks }
 }
 
 pub fn pellets_in(plan: [Delivery]) -> List<Pellet> {
+  claim every pellet: Pellet { result.has(pellet) == has_size(plan, pellet) }
+
   plan.flat_map(it => it.portions.map(portion => portion.pellet))
 }
 
-pub fn Shoal.pellets_counted(self) -> List<Pellet> {
-  Set.of(@stocktakes.value.flat_map(it => it.findings.map(finding => finding.pellet))).into_list()
+// The sizes that are in the shed or in any stocktake.
+pub fn Shoal.pellets_stocked(self) -> List<Pellet> {
+  claim every pellet: Pellet {
+    if @has_stocked(pellet) { result.has(pellet) }
+  }
+
+  var pellets = @stocktakes.value.flat_map(it => it.findings.map(finding => finding.pellet))
+  if @shed is some(shed) { pellets.append(shed.stocks.map(it => it.pellet)) }
+  Set.of(pellets).into_list()
 }
 
 // ## What the claims mean
@@ -362,6 +386,27 @@ pub spec fn is_planned_right(
     })
 }
 
+pub spec fn has_size(plan: [Delivery], pellet: Pellet) -> Bool {
+  any delivery in plan {
+    any portion in delivery.portions { portion.pellet == pellet }
+  }
+}
+
+pub spec fn Shoal.has_stocked(self, pellet: Pellet) -> Bool {
+  (@shed is some(shed) and any stock in shed.stocks { stock.pellet == pellet })
+    or any stocktake in @stocktakes.value {
+      any it in stocktake.findings { it.pellet == pellet }
+    }
+}
+
+pub spec fn are_oldest_first(stocktakes: [Stocktake]) -> Bool {
+  every i in 0..stocktakes.size {
+    every j in 0..i {
+      stocktakes[j].on.day_number() <= stocktakes[i].on.day_number()
+    }
+  }
+}
+
 spec fn ends_planned_right(plan: [Delivery], shoal: Shoal, feed: FeedTable) -> Bool {
   plan.last() is some(latest) and is_planned_right(latest, plan[..plan.size - 1], shoal, feed)
 }
@@ -384,19 +429,46 @@ spec fn eaten_between(
   from_age: Int,
   until_age: Int,
 ) -> Int {
-  range_list(max(from_age, 0), until_age).sum(age => {
-    feeding = shoal.feeding(feed, age)
-    if feeding.pellet == pellet { feeding.mg } else { 0 }
+  claim result >= 0
+
+  if until_age <= max(from_age, 0) { return 0 }
+  if until_age > Int.max_value() { return 0 }  // The code can't be asked.
+  feeding = shoal.feeding(feed, until_age - 1)
+  eaten_between(shoal, feed, pellet, from_age, until_age - 1)
+    + if feeding.pellet == pellet { feeding.mg } else { 0 }
+}
+
+// The fish's age on the day of the boat that follows this many.
+spec fn Shoal.boat_age(self, boats: Int) -> Int {
+  weeks.monday_of(@first_week + boats) - @stocked_on.day_number()
+}
+
+// The weight found, and the fish's age then, at the size's latest stocktake in the seven days that
+// end on that boat's Monday. For the first boat, any earlier day will do.
+spec fn Shoal.counted_after(self, boats: Int, pellet: Pellet) -> (Int, Int)? {
+  (all, boat_day) = (@stocktakes.value, weeks.monday_of(@first_week + boats))
+  if boats > 0 and (try all.last()).on.day_number() <= boat_day - 7 { return none }
+  latest = try all.last_where(it => {
+    it.on.day_number() <= boat_day
+      and (boats == 0 or boat_day - 7 < it.on.day_number())
+      and it.finding(pellet) is not none
   })
+
+  day = latest.on.day_number()
+  if @shed is some(shed) and shed.weeks > 0 and day < weeks.monday_of(@first_week + shed.weeks) {
+    return none
+  }
+
+  ((try latest.finding(pellet)).found_mg, day - @stocked_on.day_number())
 }
 
 // What a farmer has of one size. They start with its latest stocktake, or else with their shed.
 // From then on, they take each boat's sacks, and feed what they're told to until it runs out.
-spec fn in_store(deliveries: [Delivery], shoal: Shoal, feed: FeedTable, pellet: Pellet) -> Int {
+pub spec fn in_store(deliveries: [Delivery], shoal: Shoal, feed: FeedTable, pellet: Pellet) -> Int {
   claim result >= 0
 
-  if shoal.count_after(deliveries.size, pellet) is some(count) {
-    return max(0, count.mg - eaten_between(shoal, feed, pellet, count.age, count.boat_age))
+  if shoal.counted_after(deliveries.size, pellet) is some((mg, age)) {
+    return max(0, mg - eaten_between(shoal, feed, pellet, age, shoal.boat_age(deliveries.size)))
   }
 
   if shoal.shed is some(shed) and deliveries.size <= shed.weeks { return shed.mg_of(pellet) }
@@ -407,6 +479,28 @@ spec fn in_store(deliveries: [Delivery], shoal: Shoal, feed: FeedTable, pellet: 
     0,
     before + portion.sacks * portion.sack_kg * 1_000_000 - fed_in(latest, portion, shoal, feed),
   )
+}
+
+// The same, part of the way to the next boat, and before it's kept from going below nothing.
+pub spec fn balance(
+  gone: [Delivery],
+  shoal: Shoal,
+  feed: FeedTable,
+  pellet: Pellet,
+  age: Int,
+) -> Int {
+  if shoal.counted_after(gone.size, pellet) is some((mg, from_age)) {
+    return mg - eaten_between(shoal, feed, pellet, from_age, age)
+  }
+
+  if gone.size <= (shoal.shed?.weeks else 0) { return in_store(gone, shoal, feed, pellet) }
+  latest = gone[gone.size - 1]
+  before = in_store(gone[..gone.size - 1], shoal, feed, pellet)
+  portion = latest.portions.first_where(it => it.pellet == pellet) else return before
+  boat_age = weeks.age_on_boat_day(shoal.stocked_on, latest.week)
+  before
+    + portion.sacks * portion.sack_kg * 1_000_000
+    - eaten_between(shoal, feed, pellet, boat_age, age)
 }
 
 spec fn fed_in(delivery: Delivery, portion: Portion, shoal: Shoal, feed: FeedTable) -> Int {
@@ -453,4 +547,158 @@ pub proof fn plans_agree(
   claim a[..end] == b[..end]
 
   if end > start { plans_agree(a, b, start, end - 1, shoal, feed) }
+}
+
+pub proof fn other_sizes_have_none(
+  plan: [Delivery],
+  shoal: Shoal,
+  feed: FeedTable,
+  pellet: Pellet,
+) {
+  claim has_size(plan, pellet)
+    or shoal.has_stocked(pellet)
+    or in_store(plan, shoal, feed, pellet) == 0
+
+  if plan.size > 0 {
+    other_sizes_have_none(plan[..plan.size - 1], shoal, feed, pellet)
+  }
+}
+
+// The claims above leave it to `counted_after` to find the stocktake. This says that it's the
+// size's latest, which replaces all that came before it, and that each boat from that day on adds
+// to it.
+pub proof fn latest_stocktake_holds(
+  gone: [Delivery],
+  shoal: Shoal,
+  feed: FeedTable,
+  pellet: Pellet,
+  at: Size,
+  finding: Finding,
+) {
+  spec all = shoal.stocktakes.value
+
+  require at < all.size and all[at].finding(pellet) == finding
+  require every i in at + 1..all.size { all[i].finding(pellet) is none }
+  require are_oldest_first(all)
+
+  spec (day, stocked) = (all[at].on.day_number(), shoal.stocked_on.day_number())
+  spec boat_day = weeks.monday_of(shoal.first_week + gone.size)
+
+  require day <= boat_day and (gone.is_empty() or boat_day - 7 < day)
+  require shoal.shed is some(shed)
+    and (shed.weeks == 0 or weeks.monday_of(shoal.first_week + shed.weeks) <= day)
+
+  claim every age: Int {
+    balance(gone, shoal, feed, pellet, age)
+      == finding.found_mg - eaten_between(shoal, feed, pellet, day - stocked, age)
+  }
+
+  claim in_store(gone, shoal, feed, pellet)
+    == max(0, balance(gone, shoal, feed, pellet, boat_day - stocked))
+  claim every boats: Size {
+    boats <= gone.size or shoal.counted_after(boats, pellet) is none
+  }
+}
+
+// A week is the same for two shoals that begin it with the same feed, and are fed alike.
+pub proof fn weeks_agree(
+  one: Delivery,
+  other: Delivery,
+  earlier: [Delivery],
+  a: Shoal,
+  b: Shoal,
+  feed: FeedTable,
+) {
+  spec age = weeks.monday_of(one.week) - a.stocked_on.day_number()
+
+  require is_planned_right(one, earlier, a, feed) and is_planned_right(other, earlier, b, feed)
+  require one.week == other.week and one.status == other.status
+  require a.fish == b.fish and a.stocked_on == b.stocked_on
+  require every day in max(age, 0)..age + 7 { a.feeding(feed, day) == b.feeding(feed, day) }
+  require every pellet: Pellet {
+    in_store(earlier, a, feed, pellet) == in_store(earlier, b, feed, pellet)
+  }
+
+  claim every portion in one.portions { portion.ration_mg == 0 or other.portions.has(portion) }
+
+  prove every pellet: Pellet {
+    eaten_in_week(a, feed, age, pellet) == eaten_in_week(b, feed, age, pellet)
+  }
+
+  prove every portion in one.portions {
+    portion.ration_mg == 0 or any it in other.portions { it.pellet == portion.pellet }
+  }
+
+  prove every portion in one.portions {
+    every it in other.portions { it.pellet != portion.pellet or it == portion }
+  }
+}
+
+// `b` has one more stocktake than `a`, from after this week's boat, and has saved Monday's shed.
+pub proof fn midweek_spares_monday(
+  past: [Delivery],
+  a: Shoal,
+  b: Shoal,
+  feed: FeedTable,
+  pellet: Pellet,
+  today: Date,
+) {
+  spec (earlier, all) = (a.stocktakes.value, b.stocktakes.value)
+
+  require past.size <= Size.max_items()
+    and a.first_week == b.first_week
+    and a.stocked_on == b.stocked_on
+  require all.size == earlier.size + 1
+    and all[..earlier.size] == earlier
+    and all[earlier.size].on == today
+  require 1 <= today.day_number() - weeks.monday_of(a.first_week + past.size) <= 6
+  require a.shed is some(was)
+    and b.shed is some(shed)
+    and shed.weeks == past.size
+    and was.weeks <= past.size
+    and (if was.weeks == past.size {
+      shed == was
+    } else {
+      shed.mg_of(pellet) == in_store(past, a, feed, pellet)
+    })
+
+  spec age = weeks.monday_of(a.first_week) - a.stocked_on.day_number()
+
+  require are_oldest_first(earlier)
+  require not past.is_empty()
+    or every day in max(0, all[0].on.day_number() - a.stocked_on.day_number())..age {
+      a.feeding(feed, day) == b.feeding(feed, day)
+    }
+
+  claim in_store(past, a, feed, pellet) == in_store(past, b, feed, pellet)
+
+  if b.counted_after(past.size, pellet) is some((mg, from_age)) {
+    prove a.counted_after(past.size, pellet) == (mg, from_age)
+    prove from_age
+      >= if past.is_empty() {
+        all[0].on.day_number() - a.stocked_on.day_number()
+      } else {
+        a.boat_age(past.size)
+      }
+
+    eaten_alike(a, b, feed, pellet, from_age, a.boat_age(past.size))
+  } else if a.shed?.weeks == past.size {
+    prove a.counted_after(past.size, pellet) is none
+  }
+}
+
+proof fn eaten_alike(
+  a: Shoal,
+  b: Shoal,
+  feed: FeedTable,
+  pellet: Pellet,
+  from_age: Int,
+  until_age: Int,
+) {
+  require until_age <= Int.max_value()
+  require every age in max(from_age, 0)..until_age { a.feeding(feed, age) == b.feeding(feed, age) }
+  claim eaten_between(a, feed, pellet, from_age, until_age)
+    == eaten_between(b, feed, pellet, from_age, until_age)
+
+  if until_age > max(from_age, 0) { eaten_alike(a, b, feed, pellet, from_age, until_age - 1) }
 }

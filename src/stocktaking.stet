@@ -6,26 +6,75 @@ import ../share/feed_table { FeedTable, Pellet }
 import ../share/stocktake { Entry, Finding, Stocktake }
 import ../share/weeks
 import ./cage { Cage }
-import ./planner { Stock }
+import ./planner { Shoal, Stock }
 
 const max_stocktakes = 2_000
 
 // What should be there this morning, before today's boat and feeding, smallest size first. It has
 // every size that's in the feed table, in the cage's plan or on hand.
 pub fn expected(cage: Cage, plan: [Delivery], feed: FeedTable, today: Date) -> List<Stock> {
+  claim every stock in result { stock.mg == on_hand(cage, plan, feed, today, stock.pellet) }
+  claim every stock in result { stock.mg > 0 or is_in_use(stock.pellet, plan, feed) }
+  claim every pellet: Pellet {
+    if is_in_use(pellet, plan, feed) or on_hand(cage, plan, feed, today, pellet) > 0 {
+      any stock in result { stock.pellet == pellet }
+    }
+  }
+
   shoal = cage.shoal()
   gone = plan.first_items(cage.boats_gone(today))
   age = time.days_between(cage.order.stocked_on, today)
   in_use = feed.stages.map(it => it.pellet) + planner.pellets_in(plan)
-  pellets = Set.of(in_use + shoal.pellets_counted()).into_list().sorted_by(it => it.units)
+  pellets = Set.of(in_use + shoal.pellets_stocked()).into_list().sorted_by(it => it.units)
+  prove every pellet: Pellet { in_use.has(pellet) == is_in_use(pellet, plan, feed) }
+  prove every pellet: Pellet {
+    pellets.has(pellet) or on_hand(cage, plan, feed, today, pellet) == 0
+  } by {
+    planner.other_sizes_have_none(gone, shoal, feed, pellet)
+    planner.other_sizes_have_none(gone[..max(0, gone.size - 1)], shoal, feed, pellet)
+  }
+
   stocks = pellets.map(pellet => {
     Stock { pellet, mg: max(0, planner.balance_mg(gone, shoal, feed, pellet, age)) }
   })
 
-  stocks.filter(it => it.mg > 0 or in_use.has(it.pellet))
+  offered = stocks.filter(it => it.mg > 0 or in_use.has(it.pellet))
+  prove every i in 0..pellets.size {
+    stocks[i].pellet == pellets[i]
+      and stocks[i].mg == on_hand(cage, plan, feed, today, pellets[i])
+      and (offered.has(stocks[i]) or (stocks[i].mg == 0 and not in_use.has(pellets[i])))
+  }
+
+  prove every pellet in pellets {
+    (any stock in offered { stock.pellet == pellet })
+      or (on_hand(cage, plan, feed, today, pellet) == 0 and not in_use.has(pellet))
+  }
+
+  offered
 }
 
 pub fn record(cage: Cage, feed: FeedTable, today: Date, at: Moment, entries: [Entry]) -> Cage {
+  claim succeeds == may_record(cage, feed, today, entries)
+  claim if succeeds {
+    spec saved = cage.with_eaten_saved(feed, today)
+    cage.with_eaten_saved(feed, today) returns _
+      and identical(result, Cage { ..saved, stocktakes: result.stocktakes })
+  }
+
+  claim if succeeds {
+    result.shed_on_monday(feed, weeks.week_of(today))
+      == cage.shed_on_monday(feed, weeks.week_of(today))
+  }
+
+  claim if succeeds {
+    spec (earlier, all) = (cage.stocktakes.value, result.stocktakes.value)
+    spec stocks = expected(cage, cage.plan(feed, weeks.week_of(today)), feed, today)
+    all.size == earlier.size + 1
+      and all[..earlier.size] == earlier
+      and all[earlier.size].on == today
+      and are_as_entered(all[earlier.size].findings, entries, stocks)
+  }
+
   cage.check_running(today)
   if cage.stocktakes.value.size >= max_stocktakes {
     fail calls.invalid("This order can't take any more stocktakes. End it, and place a new one.")
@@ -40,8 +89,14 @@ pub fn record(cage: Cage, feed: FeedTable, today: Date, at: Moment, entries: [En
 }
 
 fn findings_from(entries: [Entry], stocks: [Stock]) -> List<Finding> {
+  claim succeeds == may_enter(entries, stocks)
+  claim if succeeds { are_as_entered(result, entries, stocks) }
+
   var findings = List<Finding>()
-  for entry in entries {
+  for done, entry in entries {
+    invariant are_offered_once(entries[..done], stocks)
+    invariant are_as_entered(findings, entries[..done], stocks)
+
     kg = entry.kg else continue
     stock = stocks.first_where(it => it.pellet == entry.pellet)
       else fail calls.invalid("This cage has no {entry.pellet} mm feed to count.")
@@ -59,4 +114,134 @@ fn findings_from(entries: [Entry], stocks: [Stock]) -> List<Finding> {
   }
 
   findings
+}
+
+// ## What the claims mean
+
+spec fn on_hand(cage: Cage, plan: [Delivery], feed: FeedTable, today: Date, pellet: Pellet) -> Int {
+  gone = plan.first_items(cage.boats_gone(today))
+  age = time.days_between(cage.order.stocked_on, today)
+  max(0, planner.balance(gone, cage.shoal(), feed, pellet, age))
+}
+
+spec fn is_in_use(pellet: Pellet, plan: [Delivery], feed: FeedTable) -> Bool {
+  planner.has_size(plan, pellet) or any stage in feed.stages { stage.pellet == pellet }
+}
+
+pub spec fn may_record(cage: Cage, feed: FeedTable, today: Date, entries: [Entry]) -> Bool {
+  cage.is_running(today)
+    and cage.stocktakes.value.size < 2_000
+    and may_enter(entries, expected(cage, cage.plan(feed, weeks.week_of(today)), feed, today))
+}
+
+spec fn may_enter(entries: [Entry], stocks: [Stock]) -> Bool {
+  are_offered_once(entries, stocks) and any entry in entries { entry.kg is not none }
+}
+
+spec fn are_offered_once(entries: [Entry], stocks: [Stock]) -> Bool {
+  every i, entry in entries {
+    entry.kg is none
+      or ((any stock in stocks { stock.pellet == entry.pellet })
+        and every j in 0..i { entries[j].kg is none or entries[j].pellet != entry.pellet })
+  }
+}
+
+// Each weight that was entered is there, with what was expected, and no size that was left blank
+// is.
+spec fn are_as_entered(findings: [Finding], entries: [Entry], stocks: [Stock]) -> Bool {
+  (every entry in entries {
+    entry.kg is none or any it in findings { it.pellet == entry.pellet }
+  })
+    and every it in findings {
+      (any entry in entries {
+        entry.pellet == it.pellet and entry.kg is some(kg) and it.found_mg == kg.units * 100_000
+      }) and any stock in stocks { stock.pellet == it.pellet and stock.mg == it.expected_mg }
+    }
+}
+
+// ## Lemmas
+
+// A stocktake leaves the weeks that are marked, closed or over as they were. In a week whose boat
+// has gone unmarked, each size that's fed keeps its sacks and figures.
+pub proof fn spares_all_but_boats_to_come(
+  cage: Cage,
+  feed: FeedTable,
+  today: Date,
+  at: Moment,
+  entries: [Entry],
+  counted: Cage,
+) {
+  spec this_week = weeks.week_of(today)
+
+  require record(cage, feed, today, at, entries) returns made and identical(counted, made)
+  require cage.plan(feed, this_week) returns _ and counted.plan(feed, this_week) returns _
+  require has_kept_time(cage, today)
+
+  spec (before, after) = (cage.plan(feed, this_week), counted.plan(feed, this_week))
+
+  claim every i, was in before { was.status is :planned or after[i] == was }
+  claim every i, was in before {
+    if weeks.monday_of(was.week) < today.day_number() {
+      (every it in was.portions { it.ration_mg == 0 or after[i].portions.has(it) })
+        and every it in after[i].portions { it.ration_mg == 0 or was.portions.has(it) }
+    }
+  }
+
+  spec now = cage.weeks_over(this_week)
+  if cage.settled.size > now
+      or cage.first_week > this_week
+      or weeks.monday_of(this_week) == today.day_number() {
+    return
+  }
+
+  spec (past, a, b) = (before[..now], cage.shoal(), counted.shoal())
+  spec stocked = cage.order.stocked_on.day_number()
+  spec age = weeks.monday_of(this_week) - stocked
+  prove after[..now] == past
+  prove every day in max(today.day_number() - b.eaten.size - stocked, 0)..age + 7 {
+    a.feeding(feed, day) == b.feeding(feed, day)
+  } by {
+    fed_the_same(cage, a, b, feed, today, day)
+  }
+
+  prove every pellet: Pellet {
+    planner.in_store(past, a, feed, pellet) == planner.in_store(past, b, feed, pellet)
+  } by {
+    planner.midweek_spares_monday(past, a, b, feed, pellet, today)
+  }
+
+  planner.weeks_agree(before[now], after[now], past, a, b, feed)
+  planner.weeks_agree(after[now], before[now], past, b, a, feed)
+}
+
+// Saving the days that are gone doesn't change what's fed on any day of an open week.
+proof fn fed_the_same(cage: Cage, a: Shoal, b: Shoal, feed: FeedTable, today: Date, age: Int) {
+  spec (this_week, stocked) = (weeks.week_of(today), cage.order.stocked_on.day_number())
+
+  require 0 <= age <= Int.max_value() and today.day_number() - b.eaten.size <= stocked + age
+  require cage.open_week() <= this_week and has_kept_time(cage, today)
+  require a == cage.shoal() and b.fish == a.fish and b.sizes.pellets.is_empty()
+  require cage.first_week <= this_week <= cage.last_week and cage.are_days_gone(b.eaten, today)
+  require every it in b.eaten { it == a.feeding(feed, it.age) }
+
+  claim a.feeding(feed, age) == b.feeding(feed, age)
+
+  if stocked + age < today.day_number() {
+    prove b.eaten[b.eaten.size - (today.day_number() - stocked - age)].age == age
+    prove b.eaten.has(b.feeding(feed, age))
+  } else {
+    prove every it in a.eaten { it.age != age }
+    prove every it in b.eaten { it.age != age }
+    prove a.sizes.at(age) is none and b.sizes.at(age) is none
+  }
+}
+
+// That's so unless the server's clock has been set back.
+spec fn has_kept_time(cage: Cage, today: Date) -> Bool {
+  (every it in cage.eaten {
+    cage.order.stocked_on.day_number() + it.age < today.day_number()
+  })
+    and planner.are_oldest_first(cage.stocktakes.value)
+    and cage.shed is some(shed)
+    and shed.weeks <= cage.weeks_over(weeks.week_of(today))
 }
