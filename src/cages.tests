@@ -201,6 +201,7 @@ test "what's on hand has this week's sacks from Tuesday, and never next week's" 
     // The boat of 15 March counts as planned, until it's marked missed.
     wait(24h * 8)
     expect on_hand_shown(ann, id) == ["550.0 kg of 4 mm"]
+    expect ann.open_tab("/cages/{id}").screen().contains("this week's sacks, as planned or as")
     sam.send(Server.boats.mark(seen_on(sam, id, "2027-03-15"), :missed))
     expect on_hand_shown(ann, id) == ["Nothing"]
   })
