@@ -48,7 +48,7 @@ The brief doesn't settle these. Each says what the app does until the owner deci
 - A week that's over never changes, unless an order that has had no sacks is canceled or started afresh.
 - The weight in a cage's "Feed today" follows the latest count and feed table, even in a week that's loaded.
 - If a loaded or closed week that isn't over will run short, the farmer's card and the cage's page say which week, and by how much of which size. So they do for a week with a stocktake of any size, even if it's unmarked or missed. A size is counted from its latest stocktake in the week, or else for the whole week, including days that are gone.
-- Where a week's "Carried over" differs from the "Left on Sunday" of the last week with that size, the cage's page says why: a stocktake, or else a new count or feed table.
+- Where a week's "Carried over" differs from the "Left on Sunday" of the last week with that size, the cage's page says why. It names the latest stocktake that made a difference between them, or else puts it down to a new count or feed table.
 - A running cage's card and page show what should be on hand this morning, before today's feeding, for each size that has any. On a Monday that leaves out the day's boat. From Tuesday it includes this week's sacks, as planned if they're unmarked, and never next week's.
 - A stocktake is of that same moment, and a later one replaces it, even that day. It can count any size that's in the feed table, in the cage's weeks or on hand, from 0 to 100,000 kg in tenths. A blank leaves that size alone.
 - A stocktake is refused whole if it has any other size or weight, has a size twice, or is all blank, if its form was opened on another day, or if the order has finished.

@@ -1,6 +1,6 @@
 # Feed That Follows the Fish
 
-A web app for a feed depot on Lake Victoria. A tilapia farmer orders once for a cage, and then reports losses. The app works out the sacks for each Monday's boat, changing the pellet size as the fish grow and carrying over what should remain in opened sacks. Depot staff keep the feed table, see weekly totals by pellet size, and mark each cage's sacks loaded.
+A web app for a feed depot on Lake Victoria. A tilapia farmer orders once for a cage, and then reports losses, and makes a stocktake when the feed on hand isn't what the app expects. The app works out the sacks for each Monday's boat, changing the pellet size as the fish grow and carrying over what should remain in opened sacks. Depot staff keep the feed table, see weekly totals by pellet size, and mark each cage's sacks loaded.
 
 SPEC.md is the brief. NOTES.md has the rules, and the questions that the brief leaves open.
 
@@ -16,8 +16,14 @@ A new depot has a typical tilapia feed table, so check it before farmers order. 
 
 **Sacks**
 - Every week of a cage's plan that's still to be loaded gets the fewest whole sacks that cover its ration, after leftovers of the same pellet size. Its ration is the latest count times each day's row of the feed table, for the fish's age in days since stocking, apart from days that were saved as already eaten. An empty cage's ration stops at its leftovers. Weeks run from Monday to Sunday, by East Africa Time.
-- Those leftovers start from what was left on the Monday before the latest count or feed table. Each week since that lists the size adds its sacks, and takes off what's fed on each of its days, down to nothing at the least. That a marked or closed week lists every size that's fed in it, and that "Feed today" shows the same day's feed, are only tested.
+- Those leftovers start from what was left on the Monday before the latest count, feed table or stocktake. Each week since that lists the size adds its sacks, and takes off what's fed on each of its days, down to nothing at the least. A stocktake since then replaces that, as below. That a marked or closed week lists every size that's fed in it, and that "Feed today" shows the same day's feed, are only tested.
 - No week is planned with sacks for an empty cage, or with a sack that wouldn't be opened that week.
+
+**Stocktakes.** The last two take it that the server's clock isn't set back.
+- A stocktake is taken just when it's from the farmer of a running order that has had under 2,000, its form is from today, and it has at least one weight, each for a different size that's offered. It's saved with today's date, those weights and what was expected of them. That the page sends the day on which the form was opened is only tested.
+- The sizes that the server offers for a running cage are just those in the feed table, in the cage's weeks or on hand. What's on hand is worked out as the leftovers are, up to this morning, from the boats that went before today.
+- From a size's latest stocktake to the next boat, what's on hand is what was found, less what's fed from that day on, and never below nothing. That boat's week carries over what remains, if it's open, and later boats add their sacks to it.
+- A stocktake changes no week that's marked, closed or over. If this week's boat has gone unmarked, each size that's fed keeps its sacks and figures. The store also checks, on every stocktake, that no boat that has gone changes at all.
 
 **What stays as it was.** The store also checks these on every save. They're about changes, so they say nothing of what an older release saved. They also leave out the upgrade of such a cage, which is proved to keep its order, count, marks and past weeks. The leftovers and sizes that it works out are only tested.
 - No mutation changes a loaded week, except that staff can mark one more, or undo the latest. So a new count or a new feed table never does.
@@ -25,10 +31,11 @@ A new depot has a typical tilapia feed table, so check it before farmers order. 
 - Only staff add or remove a missed mark, unless an order that has had no sacks is canceled or started afresh.
 - While a week stays marked or closed, no mutation changes its figures, or the pellet size of a day that's still to come.
 - From Tuesday to Sunday, no mutation takes this week out of an order while it has sacks and no mark. A new count or table can still change those sacks, even to none.
-- No mutation changes what was left when this week began, unless an order that has had no sacks is canceled or started afresh.
-- No mutation changes what was fed on this week's earlier days, while the order still has this week. Nor does one save today or a later day as eaten.
+- No mutation changes what was left when this week began, unless an order that has had no sacks is canceled or started afresh. A stocktake replaces it only from its own day.
+- No mutation changes what was fed on this week's earlier days, while the order still has this week, or on the days since a stocktake before its first boat, until its first week is over. Nor does one save today or a later day as eaten.
 - No mutation leaves a week closed before it's over, unless that week or a later one is marked.
-- Only its farmer changes a cage's order or count, and only staff change the feed table or put orders on hold.
+- A stocktake is only added with today's date, and is never changed or removed, unless an order that has had no sacks is canceled or started afresh.
+- Only its farmer changes a cage's order, count or stocktakes, and only staff change the feed table or put orders on hold.
 
 **Marks and counts**
 - A week is marked just when it's the cage's first with sacks still to load, it's the right day for that boat, the order isn't on hold, and the sacks are those that the staff saw. What's saved as loaded is those sacks, and no week is marked twice.
@@ -43,25 +50,25 @@ A new depot has a typical tilapia feed table, so check it before farmers order. 
 - The counts of cages on those screens, the names and buttons on a line, the depot's list of cages, and that disabling an account is what puts it on hold, are only tested.
 
 **Privacy**
-- A cage is shown just to its farmer and to staff, and a farmer's list has all their own cages and no others. The compiler checks that the only other ways into a saved cage are one that takes a member of staff, and the store's rules.
-- Another farmer's cage or hold makes no difference to the reply or the refusal when a farmer opens a cage, previews an order, reports a loss, recounts or cancels. For placing or changing an order, the order of their list, and every other call, that's only tested. The tests compare what a farmer is sent with and without other cages, both new ones and ones that have had losses, loads and a hold. Nothing checks how long a reply takes.
+- A cage and its stocktakes are shown just to its farmer and to staff, and a farmer's list has all their own cages and no others. The compiler checks that the only other ways into a saved cage are one that takes a member of staff, and the store's rules.
+- Another farmer's cage or hold makes no difference to the reply or the refusal when a farmer opens a cage, previews an order, reports a loss, recounts, makes or lists stocktakes, or cancels. For placing or changing an order, the order of their list, and every other call, that's only tested. The tests compare what a farmer is sent with and without other cages, both new ones and ones that have had losses, stocktakes, loads and a hold. Nothing checks how long a reply takes.
 
 That a cage has one order at a time isn't proved, but is checked on every save that adds an order, renames one or gives it more weeks. Names are compared without their capitals, their invisible characters, or the kind and number of their spaces. Letters that only look alike, such as a Latin and a Cyrillic "o", still make different names.
 
-The rest is only tested, by `stet test --thorough --scripts`. That includes accounts, the warning that a week will run short, and everything on the page. The tests compare the sacks and the leftovers with a farmer who feeds day by day, play seasons of any steps through the real server, and try races, stale screens, lost replies and crashes. They also limit the work of a change when one farmer has 10,000 orders.
+The rest is only tested, by `stet test --thorough --scripts`. That includes accounts, the warning that a week will run short, the reason that's given where "Carried over" differs, and everything on the page. The tests compare the sacks, the leftovers, what's on hand and the shortages with a farmer who feeds day by day, play seasons of any steps through the real server, and try races, stale screens, lost replies and crashes. They also limit the work of a change when one farmer has 10,000 orders.
 
 ## Finding your way
 | Where | What |
 |-|-|
-| share/ | The calendar, the feed table, a week's delivery and the totals, which both sides use |
-| src/planner, cage, loading | The sums and the decisions, as plain functions with their claims |
+| share/ | The calendar, the feed table, a week's delivery, a stocktake and the totals, which both sides use |
+| src/planner, cage, loading, stocktaking | The sums and the decisions, as plain functions with their claims |
 | src/upgrade | What a start makes of an older release's cages |
 | src/state, access | What's saved and the rules for changing it, and who may see it |
-| src/orders, counts, cages, boats, depot, feed | What the page calls |
+| src/orders, counts, stocktakes, cages, boats, depot, feed | What the page calls |
 | src/cargo, privacy | Only for proofs: what each boat should carry, and that no farmer learns of another's cage |
 | site/src/ | The screens, starting from app.stet |
 
-The page uses Stet's look, data tables, dialogs, tabs, toasts, avatars and icons. The chart is drawn by hand, since there's no part for one. The feed table is edited in an ordinary form and not in data_table's grid, because its rows are added, removed and saved together.
+The page uses Stet's look, data tables, dialogs, tabs, toasts, avatars and icons. The chart is drawn by hand, since there's no part for one. Losses and stocktakes are the look's lists, since they're only read in order. The feed table is edited in an ordinary form and not in data_table's grid, because its rows are added, removed and saved together.
 
 ## Putting it online
 Stet's pages are experimental.
