@@ -83,7 +83,8 @@ fn boats_counted(cage: CageView) -> Text {
     cage.plan.first_where(it => it.week == this_week) else return "The first boat is still to come."
   if weeks.boat_day(this_week) == cage.today { return "It leaves out today's boat." }
   match deliveries.standing(current, cage.today) {
-    :late => "It includes this week's sacks, as planned or as a stocktake found them, and not next week's."
+    :late =>
+      "It includes this week's sacks, as planned or as a stocktake found them, and not next week's."
     :loaded => "It includes this week's sacks, and not next week's."
     else => "It leaves out next week's sacks."
   }
