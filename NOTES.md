@@ -3,7 +3,7 @@
 ## Open questions
 The brief doesn't settle these. Each says what the app does until the owner decides.
 
-1. **Should a farmer be warned of running short before their first boat?** They are, for a size that they've counted, since that week has a stocktake. The alternative is to warn only of the order's own weeks.
+1. **Should a farmer be offered the beaches of other farmers' orders?** They aren't. The ticket asks for the beaches of the whole depot, but those would tell anyone who joins that other cages exist, and where, which a rule below forbids. So a farmer is offered only the beaches of their own orders, and staff the whole depot's. A new farmer can therefore still respell a beach. The alternatives are to make an exception to that rule, or to have staff keep a list of beaches that everyone is offered.
 
 ## Rules that always hold
 ### Who may see and do what
@@ -29,6 +29,10 @@ The brief doesn't settle these. Each says what the app does until the owner deci
 - A cage has one order at a time, apart from orders that an older release took under names that now clash.
 - A cage never has fewer than no fish, or more than were ordered for.
 
+### Beaches
+- Each sack on a boat is counted under just one beach, so for every pellet size the beaches add up to the boat's totals, loaded sacks included.
+- How a beach is spelled changes no cage's sacks, weeks or marks.
+
 ## Other rules
 - A fish's age is counted from the stocking date, so the table assumes that every cage is stocked with fingerlings of one size.
 - The boat goes every Monday, with the feed for Monday to Sunday, by East Africa Time.
@@ -48,6 +52,7 @@ The brief doesn't settle these. Each says what the app does until the owner deci
 - A week that's over never changes, unless an order that has had no sacks is canceled or started afresh.
 - The weight in a cage's "Feed today" follows the latest count and feed table, even in a week that's loaded.
 - If a loaded or closed week that isn't over will run short, the farmer's card and the cage's page say which week, and by how much of which size. So they do for a week with a stocktake of any size, even if it's unmarked or missed. A size is counted from its latest stocktake in the week, or else for the whole week, including days that are gone.
+- A farmer is warned of running short before their first boat too, for a size that they've counted.
 - Where a week's "Carried over" differs from the "Left on Sunday" of the last week with that size, the cage's page says why. It names the latest stocktake that made a difference between them, or else puts it down to a new count or feed table.
 - A running cage's card and page show what should be on hand this morning, before today's feeding, for each size that has any. On a Monday that leaves out the day's boat. From Tuesday it includes this week's sacks, as planned if they're unmarked, and never next week's.
 - A stocktake is of that same moment, and a later one replaces it, even that day. It can count any size that's in the feed table, in the cage's weeks or on hand, from 0 to 100,000 kg in tenths. A blank leaves that size alone.
@@ -57,6 +62,11 @@ The brief doesn't settle these. Each says what the app does until the owner deci
 - Until its first sacks are loaded, an order can be canceled, or given a new stocking date or count, which starts it afresh from the next boat. Either drops its missed marks and its stocktakes. A new date resets its last boat. A new count keeps it, and so is refused once that boat has gone.
 - While an order runs, its farmer can change the cage's name, its beach and its last boat. That can be up to 60 weeks after stocking, and no earlier than a week that's marked or over. Once its last week is over, an order can't be reopened.
 - Every boat's list, even a past one, shows the cage's present name and beach. Staff can mark sacks loaded though those changed after they looked.
+- Beaches are the same if they match as cage names do. A boat's list and the depot's list of cages show, sort and filter each beach under the spelling that most cages on that whole list give it. A tie goes to the first by character codes. An order, its card and its page keep what the farmer typed.
+- A boat's screen and its printout show each beach's sacks by pellet size, and how many are loaded, whatever the search or filter. A beach is spelled as on that boat's list, and is left out if it has no sacks.
+- Those beaches are in alphabetical order, whatever the capitals or accents, with "Pier 2" before "Pier 10". Cages whose beach is blank or invisible come last, as "No beach", and their beach is blank on the lists.
+- The forms for placing and changing an order suggest the beaches of the unfinished orders that the person may see, including any that are on hold or not yet stocked. Each is offered once, in that same order, under its commonest spelling among those orders, and a blank never is. Typing narrows them, and any other beach can be typed, or none.
+- Where a cage's weeks are shown as cards, as on a phone, each figure of a week with several pellet sizes names its size.
 - Anyone can join and order, with no approval and no limit on how often they call. When staff disable an account, its orders are on hold: sacks that aren't loaded leave the boats and the totals, and those weeks are missed, until it's enabled again.
 - A longer or shorter feed table doesn't move the last boat of an order that's already placed.
 - In a cage that an older release saved, days with no record count as fed what their week shows. The record begins with the week of its latest count or feed table, if that saved any earlier days, and otherwise on the day of the upgrade. Weeks that were over by the upgrade keep their figures.
