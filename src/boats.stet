@@ -8,9 +8,11 @@ import ../share/totals { Total }
 import ../share/weeks { Week }
 import ./access { Found }
 import ./account
+import ./beaches
 import ./cage { Cage }
 import ./cargo
 import ./loading
+import ./names
 import ./state { State }
 
 pub type Outcome = loading.Outcome
@@ -18,13 +20,15 @@ pub type Outcome = loading.Outcome
 // One cage's sacks for one boat. Staff send it back to mark it, and are stopped if it has changed.
 pub data Consignment { cage_id: Text, week: Week, status: Status, sacks: List<Total> }
 
-// A line `is_held_up` if it can't be marked until the cage's previous boat has been.
+// A line `is_held_up` if it can't be marked until the cage's previous boat has been. `beach` is
+// spelled as most of the boat's lines spell it, and `beach_key` is the same for any spelling.
 pub data Line {
   consignment: Consignment,
   delivery: Delivery,
   farmer: Text,
   cage: Text,
   beach: Text,
+  beach_key: Text,
   may_load: Bool,
   may_miss: Bool,
   may_undo: Bool,
@@ -85,7 +89,14 @@ export query boat(staff: Staff, db: State, now: Now, day: Date?) -> Boat {
     }
   }
 
+  result.lines = with_beaches_respelled(result.lines)
   result
+}
+
+fn with_beaches_respelled(take lines: List<Line>) -> List<Line> {
+  for at, beach in beaches.respelled(lines.map(it => it.beach)) { lines[at].beach = beach }
+
+  lines
 }
 
 fn line(db: State, found: Found, plan: [Delivery], at: Size, today: Date) -> Line {
@@ -97,6 +108,7 @@ fn line(db: State, found: Found, plan: [Delivery], at: Size, today: Date) -> Lin
     farmer: account.name_of(db, found.farmer_id),
     cage: found.cage.order.name,
     beach: found.cage.order.beach,
+    beach_key: names.as_read(found.cage.order.beach),
     may_load: loading.mark_refusal(plan, at, :loaded, today) is none,
     may_miss: loading.mark_refusal(plan, at, :missed, today) is none,
     may_undo: loading.undo_refusal(found.cage, plan[at].week, today) is none,

@@ -3,11 +3,11 @@
 import calls
 import json { Json }
 import time { Date }
-import unicode
 import ../share/delivery { Delivery, Status }
 import ../share/feed_table { FeedTable }
 import ../share/order { Order }
 import ../share/weeks { Week }
+import ./names
 import ./planner { Feeding, FishCount, Shed, Shoal, Shortage, Sizes, Stocktakes }
 
 pub type ReportKind = loss | recount
@@ -462,24 +462,13 @@ pub fn Cage.with_last_week(self, last_week: Week, feed: FeedTable, today: Date) 
 pub fn Cage.clashes_with(self, other: Cage) -> Bool {
   @first_week <= other.last_week
     and other.first_week <= @last_week
-    and name_as_read(@order.name) == name_as_read(other.order.name)
+    and names.as_read(@order.name) == names.as_read(other.order.name)
 }
 
 // Whether this has the same name as it had, and no more weeks. It then makes no new clash, so
 // orders that were saved with one can still be run and ended.
 pub fn Cage.stays_within(self, was: Cage) -> Bool {
   @order.name == was.order.name and was.first_week <= @first_week and @last_week <= was.last_week
-}
-
-// Leaves out capitals, invisible characters, and the kind and number of the spaces between words.
-fn name_as_read(name: Str) -> Text {
-  visible = unicode.split_where(name, is_invisible).join("")
-  unicode.name_key(unicode.words(visible).join(" "))
-}
-
-fn is_invisible(c: Char) -> Bool {
-  unicode.is_default_ignorable(c)
-    or (unicode.category(c) is :control | :format and not c.is_space())
 }
 
 // ## What the claims mean

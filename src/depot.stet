@@ -7,7 +7,9 @@ import ../share/totals { Total }
 import ../share/weeks { Week }
 import ./access { Found }
 import ./account
+import ./beaches
 import ./cargo
+import ./names
 import ./state { State }
 
 pub data WeekTotal { key week: Week, cages: Int, sacks: List<Total> }
@@ -82,11 +84,13 @@ fn add_sacks(edit by_week: List<List<Delivery>>, db: State, found: Found, this_w
 
 pub type Progress = not_stocked | growing | on_hold | finished
 
+// `beach` is spelled as most of the list spells it, and `beach_key` is the same for any spelling.
 pub data ListedCage {
   id: Text,
   name: Text,
   farmer: Text,
   beach: Text,
+  beach_key: Text,
   stocked_on: Date,
   fish: Int,
   last_boat: Date,
@@ -98,10 +102,12 @@ pub ListedCage is fields.Fields
 // Leaves out the orders that finished over a year ago.
 export query all_cages(staff: Staff, db: State, now: Now) -> List<ListedCage> {
   today = weeks.today(now)
-  access.cages_fed_from(db, staff, weeks.week_of(today) - 52).map(found => listed(db, found, today))
+  cages = access.cages_fed_from(db, staff, weeks.week_of(today) - 52)
+  spellings = beaches.respelled(cages.map(found => found.cage.order.beach))
+  List.filled_by(cages.size, at => listed(db, cages[at], spellings[at], today))
 }
 
-fn listed(db: State, found: Found, today: Date) -> ListedCage {
+fn listed(db: State, found: Found, beach: Str, today: Date) -> ListedCage {
   cage = found.cage
   progress: Progress = if cage.is_over(today) {
     :finished
@@ -117,7 +123,8 @@ fn listed(db: State, found: Found, today: Date) -> ListedCage {
     id: found.id,
     name: cage.order.name,
     farmer: account.name_of(db, found.farmer_id),
-    beach: cage.order.beach,
+    beach,
+    beach_key: names.as_read(cage.order.beach),
     stocked_on: cage.order.stocked_on,
     fish: cage.fish,
     last_boat: weeks.boat_day(cage.last_week),

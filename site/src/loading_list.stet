@@ -11,7 +11,7 @@ import ./deliveries { Badge, SackList }
 import ./tables
 
 // What the table sorts, searches and filters by.
-data LineRow { id: Text, cage: Text, farmer: Text, beach: Text, status: Text }
+data LineRow { id: Text, cage: Text, farmer: Text, beach: Text, beach_key: Text, status: Text }
 
 LineRow is fields.Fields
 
@@ -21,6 +21,7 @@ fn LineRow.new(line: Line, today: Date) -> LineRow {
     cage: line.cage,
     farmer: line.farmer,
     beach: line.beach,
+    beach_key: line.beach_key,
     status: deliveries.standing(line.delivery, today).label,
   }
 }
@@ -40,7 +41,7 @@ pub view LoadingList(boat: Boat) {
   live columns = [
     data_table.column("cage", "Cage"),
     data_table.column("farmer", "Farmer"),
-    data_table.column("beach", "Beach", filter: true),
+    tables.beach_column(boat.lines.map(line => (line.beach_key, line.beach))),
     tables.drawn("sacks", "Sacks"),
     data_table.column("status", "Status", filter: true, searchable: false),
     data_table.actions_column("Mark", width: 272),
@@ -50,7 +51,7 @@ pub view LoadingList(boat: Boat) {
     row => row.id,
     @columns,
     @query,
-    default_sort: "beach",
+    default_sort: "beach_key",
     on.query: @query = value,
   )
 
@@ -65,6 +66,7 @@ pub view LoadingList(boat: Boat) {
       line = @lines.get(row.id) else return
       match field {
         "cage" => <a href="/cages/{row.id}">{row.cage}</a>
+        "beach_key" => "{row.beach}"
         "sacks" => <SackList sacks={line.consignment.sacks}/>
         "status" => <LineStatus line={line} today={boat.today}/>
         "actions" => <MarkButtons line={line} key={(row.id, boat.week)}/>

@@ -1,5 +1,6 @@
 // What the screens' data tables share.
-import extra/data_table { Column, Query }
+import locale
+import extra/data_table { Column, FilterOption, Query }
 
 // No order and no feed table has this many rows, so a table with this query shows them all.
 pub const one_page = Query { page_size: 100 }
@@ -9,3 +10,12 @@ pub fn drawn(field: Str, label: Str) -> Column { data_table.column(field, label,
 
 // The same, aligned for numbers.
 pub fn figure(field: Str, label: Str) -> Column { Column { ..drawn(field, label), numeric: true } }
+
+// For rows that have a `beach_key`, and whose cells draw their `beach`. It's given those two for
+// each row. The filter goes by the key, so that a beach stays chosen when its spelling changes.
+pub fn beach_column(beaches: [(Text, Text)]) -> Column {
+  var options = Map.of(beaches, it => it).map((value, label) => FilterOption { value, label })
+  options.retain(it => not it.value.is_empty())
+  locale.sort_by(edit options, it => it.label)
+  data_table.column("beach_key", "Beach", options: options, also_shows: ["beach"])
+}
