@@ -1,4 +1,5 @@
 // Farmers type their beach freely, so one beach can have several spellings.
+import extra/text_order
 import ./names
 
 // Takes the beach of each cage on a list as it was typed, and gives what the list shows for it.
@@ -22,4 +23,11 @@ fn commonest(spellings: [Text]) -> Text {
   }
 
   best
+}
+
+// Alphabetical, whatever the capitals, with the blank one last.
+pub fn in_order(beaches: [Text]) -> List<Text> {
+  var sorted = beaches.sorted()  // This settles names that only differ in their accents.
+  text_order.sort_by(edit sorted, it => names.as_read(it))
+  sorted.sorted_by(it => it.is_empty())
 }

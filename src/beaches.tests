@@ -3,15 +3,20 @@ import test_tabs { BrowserTab, css }
 import server/scenarios { TestClient, becomes_true }
 import ../share/order { Order }
 import ./account { joined, signed_in }
+import ./boats { load, seen_on }
 import ./main { play }
 import ./orders { order_for }
 import ./people { invited }
-import ./cages
+import ./cages { figures }
+import ./counts
 
 expect respelled([]).is_empty()
 expect respelled(["dunga", "Ogal", "Dunga", "dunga"]) == ["dunga", "Ogal", "dunga", "dunga"]
 expect respelled(["dunga", "Dunga"]) == ["Dunga", "Dunga"]
 expect respelled(["\u{200b}", "\u{200b}", "", " \u{ad}"]) == ["", "", "", ""]
+
+expect in_order(["", "Pier 10", "Usenge", "\u{200b}ogal", "\u{c9}ko", "Eko", "Pier  2", "asat"])
+  == ["asat", "Eko", "\u{c9}ko", "\u{200b}ogal", "Pier  2", "Pier 10", "Usenge", ""]
 
 // Each spelling is given its beach by hand, so that the model doesn't share the code's matching.
 table Typed  | text: Str           | beach: Str {
@@ -121,5 +126,117 @@ test "a beach stays chosen in the filter when its spelling changes" with scenari
     tab.click("Dunga")
     move_to(depot.ann, depot.ids[0], "dunga")
     expect becomes_true(15s, () => listed(tab) == ["A: dunga", "B: dunga", "C: dunga"])
+  })
+}
+
+// ## Sacks by beach
+
+fn by_beach(tab: BrowserTab) -> List<Text> {
+  tab.texts(css(".by-beach tbody td")).chunks(2).map(cells => cells.join(": "))
+}
+
+const on_first_boat: List<Text> = [
+  "Dunga: 50 sacks of 4 mm, 0 loaded 17 sacks of 4.5 mm, 0 loaded",
+  "Ogal: 1 sack of 1 mm, 0 loaded",
+  "No beach: 13 sacks of 4 mm, 0 loaded",
+]
+
+test "a boat shows each beach's sacks, whatever the search or filter" with scenarios, test_tabs {
+  play(() => {
+    tab = FiveCages().staff.open_tab("/boats")
+    expect by_beach(tab) == on_first_boat and figures(tab)[0] == "81 sacks"
+    tab.click("Filter by Beach")
+    tab.click("Dunga")
+    expect listed(tab).size == 3 and by_beach(tab) == on_first_boat
+    tab.type("Search", "bo")
+    expect becomes_true(2s, () => listed(tab) == ["C: Dunga"])
+    expect by_beach(tab) == on_first_boat
+    tab.set_printing(true)
+    expect by_beach(tab) == on_first_boat and tab.is_visible("Sacks by beach")
+  })
+}
+
+test "a beach's sacks follow marks and losses, and one with none is left out"
+    with scenarios, test_tabs {
+  play(() => {
+    depot = FiveCages()
+    load(depot.staff, depot.ids[0], "2027-03-01")
+    depot.staff.send(Server.boats.mark(seen_on(depot.staff, depot.ids[3], "2027-03-01"), :missed))
+    depot.ann.send(Server.counts.report_loss(depot.ids[1], 5_000))
+    expect by_beach(depot.staff.open_tab("/boats")) == [
+      "Dunga: 44 sacks of 4 mm, 26 loaded 17 sacks of 4.5 mm, 0 loaded",
+      "No beach: 13 sacks of 4 mm, 0 loaded",
+    ]
+  })
+}
+
+test "a hold takes cages out of a beach, and a new spelling changes no sacks or marks"
+    with scenarios, test_tabs {
+  play(() => {
+    depot = FiveCages()
+    depot.staff.send(Server.people.set_disabled(depot.bo_id, true))
+    expect by_beach(depot.staff.open_tab("/boats")) == ["Dunga: 39 sacks of 4 mm, 0 loaded"]
+    load(depot.staff, depot.ids[0], "2027-03-01")
+    plans = depot.ann.send(Server.cages.mine()).map(it => it.plan)
+    move_to(depot.ann, depot.ids[0], "DUNGA")
+    expect by_beach(depot.staff.open_tab("/boats")) == ["DUNGA: 39 sacks of 4 mm, 26 loaded"]
+    expect depot.ann.send(Server.cages.mine()).map(it => it.plan) == plans
+  })
+}
+
+test "spaces don't make a new beach, but another word does" with scenarios, test_tabs {
+  play(() => {
+    ann = joined("ann")
+    for at, beach in ["Mbita Point", "Mbita Point", "mbita  point", "mbita"] {
+      _ = place(ann, like_b("Cage {at}", beach))
+    }
+
+    expect by_beach(signed_in("admin").open_tab("/boats"))
+      == ["mbita: 13 sacks of 4 mm, 0 loaded", "Mbita Point: 39 sacks of 4 mm, 0 loaded"]
+  })
+}
+
+test "blank and invisible beaches come last, apart from one that's typed as No beach"
+    with scenarios, test_tabs {
+  play(() => {
+    ann = joined("ann")
+    for at, beach in ["\u{200b}", "", "Usenge", "No beach"] {
+      _ = place(ann, like_b("Cage {at}", beach))
+    }
+
+    expect by_beach(signed_in("admin").open_tab("/boats")) == [
+      "No beach: 13 sacks of 4 mm, 0 loaded",
+      "Usenge: 13 sacks of 4 mm, 0 loaded",
+      "No beach: 26 sacks of 4 mm, 0 loaded",
+    ]
+  })
+}
+
+test "a boat shows all of its beaches, however many" with scenarios, test_tabs {
+  play(() => {
+    ann = joined("ann")
+    for number in 1..=120 { _ = place(ann, like_b("Cage {number}", "Pier {number}")) }
+    expect by_beach(signed_in("admin").open_tab("/boats"))
+      == List.filled_by(120, at => "Pier {at + 1}: 13 sacks of 4 mm, 0 loaded")
+  })
+}
+
+test "the sacks by beach fit the screen and the paper, and loading a cage moves no line"
+    with scenarios, test_tabs {
+  play(() => {
+    depot = FiveCages()
+    move_to(depot.bo, depot.ids[3], "W".repeat(40))
+    tab = depot.staff.open_tab("/boats")
+    width = each(320, 390, 720, 1280)
+    tab.resize(width, 1200)
+    for is_printing in [true, false] {
+      tab.set_printing(is_printing)
+      boxes = tab.bounding_boxes(css(".beach-name > *, .beach-sacks > *"))
+      expect boxes.size == 7 and boxes.all(it => it.x >= 0.0 and it.x + it.width <= F64(width))
+    }
+
+    height = tab.bounding_box(css(".by-beach")).height
+    tab.click("Mark loaded: ann's A")
+    expect tab.bounding_box(css(".by-beach")).height == height
   })
 }

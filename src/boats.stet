@@ -35,12 +35,16 @@ pub data Line {
   is_held_up: Bool,
 }
 
+// `beach` is spelled as on the boat's lines, and is empty for the cages that have none.
+pub data BeachTotal { beach: Text, sacks: List<Total> }
+
 // `lines` leaves out the cages whose leftovers are enough, and `with_enough` counts them.
 // `late_before` counts the cages that are still unmarked on the boat before this one.
 pub data Boat {
   week: Week,
   today: Date,
   lines: List<Line> = [],
+  by_beach: List<BeachTotal> = [],
   with_enough: Int = 0,
   late_before: Int = 0,
 }
@@ -90,6 +94,7 @@ export query boat(staff: Staff, db: State, now: Now, day: Date?) -> Boat {
   }
 
   result.lines = with_beaches_respelled(result.lines)
+  result.by_beach = by_beach(result.lines)
   result
 }
 
@@ -97,6 +102,17 @@ fn with_beaches_respelled(take lines: List<Line>) -> List<Line> {
   for at, beach in beaches.respelled(lines.map(it => it.beach)) { lines[at].beach = beach }
 
   lines
+}
+
+// A beach that has no sacks is left out.
+fn by_beach(lines: [Line]) -> List<BeachTotal> {
+  groups = lines.group_by(it => it.beach)
+  all = beaches.in_order(groups.keys()).map(beach => BeachTotal {
+    beach,
+    sacks: totals.by_pellet(groups[beach].map(it => it.delivery)),
+  })
+
+  all.filter(it => not it.sacks.is_empty())
 }
 
 fn line(db: State, found: Found, plan: [Delivery], at: Size, today: Date) -> Line {

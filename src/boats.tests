@@ -192,10 +192,11 @@ test "staff see a boat's totals by size, which follow what they mark" with test_
     expect tab.texts(css("tbody a")) == ["North", "Reef", "South"]
 
     tab.click("Mark loaded: bo's Reef")
-    expect table_row(tab, 2)
+    expect table_row(tab, 2, within: ".loading-list")
       == "Reef | bo | Dunga | 1 sack of 2 mm 2 sacks of 3 mm | Loaded sam | Undo"
     tab.click("Mark missed: ann's North")
-    expect table_row(tab, 1) == "North | ann | Dunga |  | Missed sam | Undo"
+    expect table_row(tab, 1, within: ".loading-list")
+      == "North | ann | Dunga |  | Missed sam | Undo"
     expect figures(tab) == ["7 sacks", "4 to load", "1 sack", "All loaded", "6 sacks", "4 to load"]
     expect tab.is_visible("Goes today · 1 of 3 cages loaded")
 
@@ -215,10 +216,11 @@ test "a later boat can be read but not marked, and leaves out a cage that has en
   play(() => {
     _ = order_three_cages()
     tab = signed_in("admin").open_tab("/boats?day=2027-03-18")
-    expect tab.is_visible("Boat of Monday 15 March") and tab.count(css("tbody tr")) == 4
+    expect tab.is_visible("Boat of Monday 15 March")
+      and tab.count(css(".loading-list tbody tr")) == 4
     expect tab.count(css("tbody button")) == 0
     tab.click("Later boat")
-    expect tab.count(css("tbody tr")) == 3
+    expect tab.count(css(".loading-list tbody tr")) == 3
       and tab.is_visible("Not listed: 1 cage with enough left over.")
     tab.visit("/boats?day=2027-02-01")
     expect tab.is_visible("No cage needs sacks from this boat.")

@@ -8,9 +8,9 @@ import ./counts
 
 with scenarios, test_tabs
 
-// A row of the screen's table, counting from 1.
-pub fn table_row(tab: BrowserTab, number: Int) -> Text {
-  tab.texts(css("tbody tr:nth-child({number}) td")).join(" | ")
+// A row of the screen's table, counting from 1. If it has several, `within` selects one.
+pub fn table_row(tab: BrowserTab, number: Int, within: Str = "main") -> Text {
+  tab.texts(css("{within} tbody tr:nth-child({number}) td")).join(" | ")
 }
 
 pub fn figures(tab: BrowserTab) -> List<Text> { tab.texts(css(".stats dd")) }

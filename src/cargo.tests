@@ -1,5 +1,5 @@
 // A season at a depot with two farmers, through the real server. After every step, the loading
-// lists and the totals are compared with sums over what the farmers are shown.
+// lists, the totals and the beaches are compared with sums over what the farmers are shown.
 import calls { Seen }
 import time { Date }
 import server/scenarios { TestClient, kill, start, wait }
@@ -54,9 +54,9 @@ type Season {
 fn Season.new() -> Season {
   ((ann, _), (bo, bo_id)) = (invited("ann"), invited("bo"))
   ids: List<Text> = [
-    ann.send(Server.orders.place(order_for("North"))),
+    ann.send(Server.orders.place(order_for("North", beach: "Dunga"))),
     ann.send(Server.orders.place(order_for("South", "2027-02-11", fish: 20_000))),
-    bo.send(Server.orders.place(order_for("Reef", "2026-09-03"))),
+    bo.send(Server.orders.place(order_for("Reef", "2026-09-03", beach: "dunga"))),
   ]
 
   Season { staff: signed_in("admin"), ann, bo, bo_id, ids }
@@ -184,6 +184,7 @@ fn Season.check(edit self) {
 
   for ahead, boat in @staff.send(Server.depot.forecast()).boats {
     var listed = List<Text>(), by_size = Map<Int, (Int, Int, Int)>(), with_sacks = 0
+    var by_beach = Map<(Text, Int), (Int, Int)>()
     for cage in cages {
       delivery = cage.plan.first_where(it => it.week == boat.week) else continue
       if cage.farmer == "bo" and @is_bo_held and delivery.status is :planned { continue }
@@ -194,18 +195,28 @@ fn Season.check(edit self) {
         total.0 += portion.sacks
         if delivery.status is :loaded(_) { total.1 += portion.sacks }
         total.2 += portion.sacks * portion.sack_kg
+
+        beach = cage.order.beach.lower_ascii()
+        edit landed = by_beach.get_or_insert((beach, portion.pellet.units), (0, 0))
+        landed.0 += portion.sacks
+        if delivery.status is :loaded(_) { landed.1 += portion.sacks }
       }
     }
 
     expect boat.cages == with_sacks
     expect Map.of(boat.sacks, it => (it.pellet.units, (it.sacks, it.loaded, it.kg))) == by_size
     if ahead > 2 { continue }
-    lines = @staff.send(Server.boats.boat(weeks.boat_day(boat.week))).lines
-    on_list = lines.flat_map(line => {
+    sent = @staff.send(Server.boats.boat(weeks.boat_day(boat.week)))
+    on_list = sent.lines.flat_map(line => {
       line.consignment.sacks.map(it => "{line.consignment.cage_id} {it.pellet}: {it.sacks}")
     })
 
     expect on_list.sorted() == listed.sorted()
+    at_beaches = sent.by_beach.flat_map(it => it.sacks.map(total => {
+      ((it.beach.lower_ascii(), total.pellet.units), (total.sacks, total.loaded))
+    }))
+
+    expect at_beaches.size == by_beach.size and Map.of(at_beaches, it => it) == by_beach
   }
 }
 

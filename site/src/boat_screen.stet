@@ -4,6 +4,7 @@ import time { Date }
 import ../../share/totals { Total }
 import ../../share/weeks
 import ../../src/boats { Boat }
+import ./beach_table { BeachTable }
 import ./layout { Shell }
 import ./loading_list { LoadingList }
 import ./pellets { PelletSize }
@@ -29,7 +30,10 @@ view BoatScreen(day: Date? = none) at "/boats" in Shell {
       </p>
     </div>
   }
-  if not @sacks.is_empty() { <Totals sacks={@sacks}/> }
+  if not @sacks.is_empty() {
+    <Totals sacks={@sacks}/>
+    <section class="stack"><h2>"Sacks by beach"</h2><BeachTable beaches={@boat.by_beach}/></section>
+  }
   <section class="stack"><h2>"Loading list"</h2><LoadingList boat={@boat}/></section>
   if @boat.with_enough > 0 {
     <p class="muted">
