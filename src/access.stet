@@ -49,6 +49,15 @@ pub fn own_cages(db: State, user: User) -> List<Found> {
   db.cages.all_with_key(it => it.owner, user.id).keys().map(id => cage_to_read(db, user, id))
 }
 
+// The cages that the user may see, if their last boat is in this week or later.
+pub fn visible_cages_fed_from(db: State, user: User, week: Week) -> List<Found> {
+  if user.role >= Role.staff.rank() {
+    ids_fed_from(db, week).map(id => cage_to_read(db, user, id))
+  } else {
+    own_cages(db, user).filter(found => found.cage.last_week >= week)
+  }
+}
+
 // ## For the depot
 
 // The server only supplies a Staff for someone of that rank.

@@ -56,6 +56,21 @@ test "a farmer can't tell that another has a cage" with scenarios {
   })
 }
 
+test "a farmer can't tell which beaches others use, or how they spell them" with scenarios {
+  set_time_limit(5m)
+  two_worlds.run(play, worlds => {
+    (ann, bo) = (joined("ann"), joined("bo"))
+    _ = bo.send(Server.orders.place(order_for("Reef", "2026-09-14", beach: "dunga")))
+    _ = worlds.secretly_either(
+      owner: ann,
+      outsiders: [copy bo, anonymous()],
+      () => ann.post_call(Server.orders.place(order_for("North", beach: "Dunga"))),
+      () => ann.post_call(Server.orders.place(order_for("North", beach: "Usenge"))),
+    )
+    _ = bo.send(Server.orders.suggested_beaches())
+  })
+}
+
 // Ann and Cy each have a cage that's been through a lot, and Cy's is then put on hold. Bo tries
 // their cages, and then does all that a farmer can with one of the same name.
 test "a farmer can't tell that others' cages have had losses, stocktakes, loads or a hold"

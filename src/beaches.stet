@@ -5,12 +5,23 @@ import ./names
 // Takes the beach of each cage on a list as it was typed, and gives what the list shows for it.
 // That's empty for a beach that's blank or invisible.
 pub fn respelled(typed: [Text]) -> List<Text> {
+  chosen = spellings_of(typed)
+  typed.map(it => chosen[names.as_read(it)])
+}
+
+// Each of these beaches once, in order, apart from the blank one.
+pub fn to_offer(typed: [Text]) -> List<Text> {
+  in_order(spellings_of(typed).values().filter(it => not it.is_empty()))
+}
+
+// The spelling to show for each beach, by how it's read.
+fn spellings_of(typed: [Text]) -> Map<Text, Text> {
   var chosen = Map<Text, Text>()
   for key, spellings in typed.group_by(it => names.as_read(it)) {
     chosen[key] = if key.is_empty() { "" } else { commonest(spellings) }
   }
 
-  typed.map(it => chosen[names.as_read(it)])
+  chosen
 }
 
 // A tie goes to the first by character codes.
@@ -27,7 +38,13 @@ fn commonest(spellings: [Text]) -> Text {
 
 // Alphabetical, whatever the capitals, with the blank one last.
 pub fn in_order(beaches: [Text]) -> List<Text> {
-  var sorted = beaches.sorted()  // This settles names that only differ in their accents.
-  text_order.sort_by(edit sorted, it => names.as_read(it))
-  sorted.sorted_by(it => it.is_empty())
+  var ranked = beaches.map(it => (rank(it), it))
+  ranked.sort()
+  ranked.map(it => it.1)
+}
+
+// The last part settles names that only differ in their accents.
+fn rank(beach: Str) -> (Bool, Text, Text) {
+  name = names.as_read(beach)
+  (name.is_empty(), text_order.sort_key(name), name)
 }

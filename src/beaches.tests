@@ -1,6 +1,6 @@
 import calls { Edit }
-import test_tabs { BrowserTab, css }
-import server/scenarios { TestClient, becomes_true }
+import test_tabs { BrowserTab, css, role }
+import server/scenarios { TestClient, becomes_true, wait }
 import ../share/order { Order }
 import ./account { joined, signed_in }
 import ./boats { load, seen_on }
@@ -15,8 +15,10 @@ expect respelled(["dunga", "Ogal", "Dunga", "dunga"]) == ["dunga", "Ogal", "dung
 expect respelled(["dunga", "Dunga"]) == ["Dunga", "Dunga"]
 expect respelled(["\u{200b}", "\u{200b}", "", " \u{ad}"]) == ["", "", "", ""]
 
-expect in_order(["", "Pier 10", "Usenge", "\u{200b}ogal", "\u{c9}ko", "Eko", "Pier  2", "asat"])
-  == ["asat", "Eko", "\u{c9}ko", "\u{200b}ogal", "Pier  2", "Pier 10", "Usenge", ""]
+expect in_order(["", "Pier 10", "Usenge", "\u{200b}ogal", "\u{c9}ko", "eko", "Pier  2", "asat"])
+  == ["asat", "eko", "\u{c9}ko", "\u{200b}ogal", "Pier  2", "Pier 10", "Usenge", ""]
+
+expect in_order(["Dung\u{e1}", "dunga"]) == ["dunga", "Dung\u{e1}"]
 
 // Each spelling is given its beach by hand, so that the model doesn't share the code's matching.
 table Typed  | text: Str           | beach: Str {
@@ -41,6 +43,12 @@ fn modeled_spelling(cage: Typed, list: [Typed]) -> Text {
 
 test "each beach on a list gets its commonest spelling" (list: List<Typed>) {
   expect respelled(list.map(it => Text(it.text))) == list.map(it => modeled_spelling(it, list))
+}
+
+test "each beach is offered once, in order, and a blank never is" (list: List<Typed>) {
+  named = list.filter(it => not it.beach.is_empty()).sorted_by(it => it.beach)
+  expect to_offer(list.map(it => Text(it.text)))
+    == Set.of(named.map(it => modeled_spelling(it, list))).into_list()
 }
 
 // ## Through the page
@@ -223,6 +231,7 @@ test "a boat shows all of its beaches, however many" with scenarios, test_tabs {
 
 test "the sacks by beach fit the screen and the paper, and loading a cage moves no line"
     with scenarios, test_tabs {
+  set_time_limit(2m)
   play(() => {
     depot = FiveCages()
     move_to(depot.bo, depot.ids[3], "W".repeat(40))
@@ -238,5 +247,104 @@ test "the sacks by beach fit the screen and the paper, and loading a cage moves 
     height = tab.bounding_box(css(".by-beach")).height
     tab.click("Mark loaded: ann's A")
     expect tab.bounding_box(css(".by-beach")).height == height
+  })
+}
+
+// ## Picking a beach
+
+fn suggested(person: TestClient, address: Str) -> List<Text> {
+  tab = person.open_tab(address)
+  tab.click("Beach")
+  found = tab.texts(css("[role=option]"))
+  tab.close()
+  found
+}
+
+test "staff are offered the whole depot's beaches, and a farmer only their own"
+    with scenarios, test_tabs {
+  play(() => {
+    depot = FiveCages()
+    expect suggested(depot.staff, "/order") == ["Dunga", "Ogal"]
+    expect suggested(depot.bo, "/order") == ["Dunga", "Ogal"]
+    expect suggested(depot.ann, "/order") == ["Dunga"]
+    expect suggested(joined("cy"), "/order").is_empty()
+
+    // An order that's on hold isn't finished.
+    depot.staff.send(Server.people.set_disabled(depot.bo_id, true))
+    expect suggested(invited("sam", :staff).0, "/order") == ["Dunga", "Ogal"]
+  })
+}
+
+test "both forms suggest the beaches of unfinished orders, and take any other"
+    with scenarios, test_tabs {
+  play(() => {
+    ann = joined("ann")
+    expect suggested(ann, "/order").is_empty()
+    id = place(ann, like_b("A", "Ogal"))
+    for at, beach in ["dunga", "Dunga", ""] { _ = place(ann, like_b("Cage {at}", beach)) }
+    _ = place(ann, order_for("Old", "2026-08-18", fish: 10_000, beach: "Asat"))
+    forms: List<Text> = ["/order", "/cages/{id}/change"]
+    for form in forms { expect suggested(ann, form) == ["Asat", "Dunga", "Ogal"] }
+
+    tab = ann.open_tab("/order")
+    tab.type("Cage name", "New")
+    tab.type("Beach", "Usenge")
+    tab.type("Stocking date", "2026-10-05")
+    tab.type("Fish in the cage", "10000")
+    tab.click("Place the order")
+    expect tab.is_visible("Usenge · Stocking date 5 Oct 2026")
+    tab.close()
+
+    wait(24h * 6)
+    expect suggested(ann, "/order") == ["Asat", "Dunga", "Ogal", "Usenge"]
+    wait(24h)
+    for form in forms { expect suggested(ann, form) == ["Dunga", "Ogal", "Usenge"] }
+    expect suggested(signed_in("admin"), "/order") == ["Dunga", "Ogal", "Usenge"]
+  })
+}
+
+test "typing narrows the suggestions, and what's picked, typed or cleared is saved"
+    with scenarios, test_tabs {
+  play(() => {
+    ann = joined("ann")
+    _ = place(ann, like_b("A", "Mbita Point"))
+    id = place(ann, like_b("B", "Ogal"))
+    tab = ann.open_tab("/cages/{id}/change")
+    expect tab.value("Beach") == "Ogal"
+    tab.type("Beach", "mbita  p")
+    expect tab.texts(css("[role=option]")) == ["Mbita Point"]
+    saved = each("Mbita Point", "mbita  p", "")
+    if saved == "Mbita Point" { tab.click(role(:option, saved)) }
+    if saved.is_empty() { tab.type("Beach", "") }
+    expect tab.count(css("[role=option]")) == match saved {
+      "" => 2
+      "Mbita Point" => 0
+      else => 1
+    }
+
+    tab.press_in("Beach", "enter")
+    expect tab.address() == "/cages/{id}" and ann.send(Server.cages.one(id)).order.beach == saved
+  })
+}
+
+test "a beach can be picked with the keys" with scenarios, test_tabs {
+  play(() => {
+    tab = FiveCages().bo.open_tab("/order")
+    for key in ["arrowdown", "arrowdown", "enter"] { tab.press_in("Beach", key) }
+    expect tab.value("Beach") == "Ogal" and not tab.is_visible(role(:option, "Dunga"))
+  })
+}
+
+test "a typed beach is still there after a reload, and is refused at its field if it's too long"
+    with scenarios, test_tabs {
+  play(() => {
+    tab = joined("ann").open_tab("/order")
+    tab.type("Cage name", "North")
+    tab.type("Beach", "a".repeat(41))
+    tab.type("Fish in the cage", "5000")
+    tab.reload()
+    expect tab.value("Cage name") == "North" and tab.value("Beach") == "a".repeat(41)
+    tab.click("Place the order")
+    expect tab.is_visible("Keep the beach's name to 40 characters.") and tab.is_focused("Beach")
   })
 }

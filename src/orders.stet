@@ -8,6 +8,7 @@ import ../share/delivery { Delivery }
 import ../share/order { Order, SomeFish }
 import ../share/weeks { Week }
 import ./access
+import ./beaches
 import ./cage { Cage }
 import ./planner { Shed }
 import ./state { State }
@@ -54,6 +55,12 @@ export query preview(
 }
 
 pub type Preview = plan(List<Delivery>) | refused(Text)
+
+// A farmer is only offered their own beaches, since any other would tell them of another's cage.
+export query suggested_beaches(user: User, db: State, now: Now) -> List<Text> {
+  unfinished = access.visible_cages_fed_from(db, user, weeks.week_of(weeks.today(now)))
+  beaches.to_offer(unfinished.map(found => found.cage.order.beach))
+}
 
 // An order, and what its farmer may still do to it. It `has_begun` once any sacks are loaded, and
 // `awaits_mark` while this week's boat has gone unmarked.
@@ -137,7 +144,7 @@ export mutation cancel(user: User, edit db: State, now: Now, id: Text, seen: See
   db.cages.remove(id)
 }
 
-// The depot filters by beach, so a stray space mustn't make a new one.
+// A stray space mustn't make a new spelling of a beach.
 fn trimmed(order: Order) -> Order {
   if unicode.trim(order.name).is_blank() { fail calls.invalid("Name the cage.", field: "name") }
   Order { ..order, name: unicode.trim(order.name), beach: unicode.trim(order.beach) }

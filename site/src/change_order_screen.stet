@@ -53,7 +53,7 @@ view DetailsForm(saved: Changeable) {
         }
       </p>
     </hgroup>
-    <OrderFields order={edit @draft} has_begun={saved.has_begun}/>
+    <OrderFields order={edit @draft} has_begun={saved.has_begun} saved_beach={saved.order.beach}/>
     <FormButtons accept="Save the details" on.cancel={show_cage(saved.id)}/>
   </form>
 }

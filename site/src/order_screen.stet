@@ -2,9 +2,11 @@
 import editing { Draft }
 import icons { Icon }
 import router
+import text_search
 import time { Date }
+import widgets/combobox
 import ../../share/delivery { Delivery }
-import ../../share/order { Order, SomeFish }
+import ../../share/order { Beach, Order, SomeFish }
 import ../../share/totals
 import ../../share/weeks
 import ../../src/feed
@@ -52,13 +54,9 @@ view OrderScreen() at "/order" in Shell {
   </div>
 }
 
-pub view OrderFields(edit order: Draft<Order>, has_begun: Bool = false) {
+pub view OrderFields(edit order: Draft<Order>, has_begun: Bool = false, saved_beach: Str = "") {
   <Field label="Cage name" value={edit @order.name} required autocomplete="off"/>
-  <Field
-    label="Beach"
-    hint="Where the boat lands your sacks. It's optional."
-    value={edit @order.beach}
-  />
+  <BeachField beach={edit @order.beach} saved={saved_beach}/>
   <Field
     label="Stocking date"
     type="date"
@@ -74,6 +72,38 @@ pub view OrderFields(edit order: Draft<Order>, has_begun: Bool = false) {
     disabled={has_begun}
     required
   />
+}
+
+// A plain `Combobox` can't be tied to the draft, so a reload wouldn't put back what's been typed.
+view BeachField(edit beach: Draft<Beach>, saved: Str) {
+  live suggested = Server.orders.suggested_beaches()
+
+  // Only a new beach narrows the suggestions, or the saved one would hide all the others.
+  live sought: Text = if @beach.text() == saved { "" } else { @beach.text() }
+  live matches = (@suggested else []).filter(it => {
+    @sought.words().list().all(word => text_search.contains(it, word))
+  })
+
+  live list = combobox.choices(@matches, on.pick: editing.enter(edit @beach, value))
+
+  <Field
+    label="Beach"
+    hint="Where the boat lands your sacks. It's optional."
+    value={edit @beach}
+    role="combobox"
+    autocomplete="off"
+    aria-autocomplete="list"
+    aria-expanded={@list.is_showing}
+    aria-controls={@list.id}
+    aria-activedescendant={@list.active_id}
+    on.input={@list.start_over()}
+    on.click={@list.open()}
+    on.keydown={_ = @list.press(event)}
+    on.blur={@list.close()}
+  />
+  <combobox.Listbox list={@list}>
+    view row(it) { {it} }
+  </combobox.Listbox>
 }
 
 view Preview(stocked_on: Date, fish: SomeFish, today: Date) {
