@@ -172,6 +172,36 @@ test "a cage's weeks show their ration and leftovers without scrolling sideways"
       cells = tab.bounding_boxes(css("tbody td"))
       expect cells.size == 5 * 8
       expect cells.all(it => it.width > 0.0 and it.x >= 0.0 and it.x + it.width <= F64(width))
+      expect not tab.overflows_horizontally(css(".in-pane"))
+    }
+  })
+}
+
+test "on a card, each figure of a week with two sizes names its size" {
+  set_time_limit(2m)
+  play(() => {
+    ann = joined("ann")
+    id = ann.send(Server.orders.place(order_for("C", "2026-09-17", fish: 20_000)))
+    tab = ann.open_tab("/cages/{id}")
+    tab.resize(390, 2000)
+    expect table_row(tab, 1)
+      == [
+        "1 Mar", "11 of 4 mm 17 of 4.5 mm", "4 mm 4.5 mm", "Not loaded yet", "20,000",
+        "270.0 kg of 4 mm 416.0 kg of 4.5 mm", "0.0 kg of 4 mm 0.0 kg of 4.5 mm",
+        "5.0 kg of 4 mm 9.0 kg of 4.5 mm",
+      ].join(" | ")
+
+    expect table_row(tab, 2)
+      == "8 Mar | 29 | 4.5 mm | Planned | 20,000 | 728.0 kg | 9.0 kg | 6.0 kg"
+    expect not tab.overflows_horizontally(css("html"))
+
+    // The style sheet has to agree with the table about when its rows are cards.
+    for (width, is_printing) in [(320, false), (848, false), (849, false), (720, true)] {
+      tab.resize(width, 2000)
+      tab.set_printing(is_printing)
+      cells = tab.bounding_boxes(css("tbody tr:first-child td"))
+      is_card = cells[7].y > cells[1].y + cells[1].height
+      expect table_row(tab, 1).contains("270.0 kg of 4 mm") == is_card
     }
   })
 }

@@ -37,14 +37,21 @@ pub view PlanTable(plan: List<Delivery>, today: Date) {
         "boat" => "{words.short_boat_day(delivery.week)}"
         "fish" => "{delivery.fish.with_commas()}"
         "status" => <Badge standing={deliveries.standing(delivery, today)}/>
-        else => for portion in delivery.portions { <PortionLine portion={portion} field={field}/> }
+        else => for portion in delivery.portions {
+          <PortionLine
+            portion={portion}
+            field={field}
+            is_one_of_several={delivery.portions.size > 1}
+          />
+        }
       }
     }
   </data_table.Table>
 }
 
-// A week in which the fish change size has two of these in each cell.
-view PortionLine(portion: Portion, field: Str) {
+// A week in which the fish change size has two of these in each cell. On a card they don't line up
+// with their sizes, so each names its own.
+view PortionLine(portion: Portion, field: Str, is_one_of_several: Bool) {
   <div>
     match field {
       "pellet" => <PelletSize pellet={portion.pellet}/>
@@ -52,6 +59,9 @@ view PortionLine(portion: Portion, field: Str) {
       "carried" => "{words.leftover(portion.carried_mg)}"
       "sacks" => <b>{portion.sacks.with_commas()}</b>
       else => "{words.leftover(portion.left_mg())}"
+    }
+    if is_one_of_several and field != "pellet" {
+      <span class="size-on-card">" of "<PelletSize pellet={portion.pellet}/></span>
     }
   </div>
 }
