@@ -1,5 +1,6 @@
 #!/usr/bin/env python3
 """Runs the built server with 1,000 cages of the largest size, and checks the depot's totals.
+They're at 500 beaches of the longest name, each spelled two ways.
 One cage then has as many stocktakes as it may."""
 import datetime
 import http.cookiejar
@@ -49,6 +50,10 @@ def join(log, number):
     return farmer
 
 
+def beach(number):
+    return f"Ufuo wa M\u00e9ri {number}".ljust(40, "x")
+
+
 def timed(staff, export, **arguments):
     start = time.monotonic()
     result = staff.call(export, **arguments)
@@ -75,18 +80,26 @@ def check(log):
     for number in range(1, FARMERS + 1):
         farmer = join(log, number)
         for cage in range(CAGES_EACH):
-            order = {"name": f"Cage {cage}", "beach": "Dunga", "stocked_on": monday, "fish": FISH}
+            place, is_second = divmod((number - 1) * CAGES_EACH + cage, 2)
+            typed = beach(place) if is_second else beach(place).lower()
+            order = {"name": f"Cage {cage}", "beach": typed, "stocked_on": monday, "fish": FISH}
             cage_id = farmer.call("orders/place", order=order)
 
     staff = Person()
     staff.call("account/sign_in", email="admin@example.com", password=PASSWORD)
     cages = FARMERS * CAGES_EACH
-    assert len(timed(staff, "boats/boat", day=monday)["lines"]) == cages
-    assert len(timed(staff, "depot/all_cages")) == cages
+    beaches = [beach(place) for place in range(cages // 2)]
+    boat, listed = timed(staff, "boats/boat", day=monday), timed(staff, "depot/all_cages")
+    assert len(boat["lines"]) == cages and len(listed) == cages
+    assert {it["beach"] for it in boat["lines"]} == {it["beach"] for it in listed} == set(beaches)
+    assert [it["beach"] for it in boat["by_beach"]] == beaches
+    assert timed(staff, "orders/suggested_beaches") == beaches
+    assert timed(farmer, "orders/suggested_beaches") == beaches[-CAGES_EACH // 2 :]
 
     # In its first week, a cage eats 7 days of 0.3 g for each fish, which is 84 sacks.
     first_boat = next(boat for boat in timed(staff, "depot/forecast")["boats"] if boat["cages"])
     assert [total["sacks"] for total in first_boat["sacks"]] == [84 * cages], first_boat
+    assert all([total["sacks"] for total in it["sacks"]] == [84 * 2] for it in boat["by_beach"])
 
     # A new feed table makes the store's rules look at every cage. Sacks of 50 kg halve the count.
     table = staff.call("feed/to_edit")
