@@ -51,6 +51,12 @@ pub fn own_cages(db: State, user: User) -> List<Found> {
 
 // The cages that the user may see, if their last boat is in this week or later.
 pub fn visible_cages_fed_from(db: State, user: User, week: Week) -> List<Found> {
+  claim succeeds and every found in result {
+    is_saved(db, found)
+      and found.cage.last_week >= week
+      and (found.farmer_id == user.id or user.role >= Role.staff.rank())
+  }
+
   if user.role >= Role.staff.rank() {
     ids_fed_from(db, week).map(id => cage_to_read(db, user, id))
   } else {

@@ -62,6 +62,21 @@ export query boat(staff: Staff, db: State, now: Now, day: Date?) -> Boat {
     is_loading_list(result.lines, db, weeks.week_of(result.today), result.week)
   }
 
+  claim if succeeds {
+    every it in result.lines { has_own_beach(it, db) }
+  }
+
+  claim if succeeds { has_one_spelling_each(result.lines) }
+  claim if succeeds { are_beach_totals(result.by_beach, result.lines) }
+
+  // No sack is left out of the beaches, or counted under two.
+  claim if succeeds {
+    every figure: cargo.Figure {
+      result.by_beach.sum(it => cargo.figure_in(it.sacks, figure))
+        == cargo.total_due(db, weeks.week_of(result.today), result.week, figure)
+    }
+  }
+
   today = weeks.today(now)
   week = day.map(weeks.week_of) else weeks.next_boat(today)
   if not (2000 <= (day else today).year < 3000) { fail calls.not_found("There's no such boat.") }
@@ -71,6 +86,7 @@ export query boat(staff: Staff, db: State, now: Now, day: Date?) -> Boat {
   for done, found in cages {
     invariant result.week == week and result.today == today
     invariant every it in result.lines { is_due(it, db, weeks.week_of(today), week) }
+    invariant every it in result.lines { has_own_beach(it, db) }
     invariant result.lines.all_distinct(it => it.consignment.cage_id)
     invariant every it in result.lines {
       any i in 0..done { cages[i].id == it.consignment.cage_id }
@@ -95,28 +111,71 @@ export query boat(staff: Staff, db: State, now: Now, day: Date?) -> Boat {
 
   result.lines = with_beaches_respelled(result.lines)
   result.by_beach = by_beach(result.lines)
+  proof lines_add_up(result.lines, db, weeks.week_of(today), week)
   result
 }
 
-fn with_beaches_respelled(take lines: List<Line>) -> List<Line> {
-  for at, beach in beaches.respelled(lines.map(it => it.beach)) { lines[at].beach = beach }
+fn with_beaches_respelled(lines: [Line]) -> List<Line> {
+  proved require every it in lines { is_spelled_as_key(it) }
 
-  lines
+  spec typed = lines.map(it => it.beach)
+  claim has_one_spelling_each(result) and every it in result { is_spelled_as_key(it) }
+  claim result.size == lines.size and every i, it in result {
+    identical(it, Line { ..lines[i], beach: it.beach })
+      and beaches.is_spelling_of(names.as_read(lines[i].beach), it.beach, typed)
+  }
+
+  spellings = beaches.respelled(lines.map(it => it.beach))
+  List.filled_by(lines.size, at => Line { ..lines[at], beach: spellings[at] })
 }
 
 // A beach that has no sacks is left out.
 fn by_beach(lines: [Line]) -> List<BeachTotal> {
+  claim are_beach_totals(result, lines)
+  claim every figure: cargo.Figure {
+    result.sum(it => cargo.figure_in(it.sacks, figure))
+      == lines.sum(it => cargo.figure_of(it.delivery, figure))
+  }
+
   groups = lines.group_by(it => it.beach)
-  all = beaches.in_order(groups.keys()).map(beach => BeachTotal {
-    beach,
-    sacks: totals.by_pellet(groups[beach].map(it => it.delivery)),
-  })
+  in_order = beaches.in_order(groups.keys())
+  all = in_order.map(beach => total_at(beach, groups[beach]))
+  prove every total in all { is_total_of(total, lines) }
+  prove every figure: cargo.Figure {
+    all.sum(it => cargo.figure_in(it.sacks, figure))
+      == lines.sum(it => cargo.figure_of(it.delivery, figure))
+  } by {
+    sum_by_groups(lines, it => it.beach, groups, it => cargo.figure_of(it.delivery, figure))
+    permutation_sum(
+      in_order,
+      groups.keys(),
+      beach => groups[beach].sum(it => cargo.figure_of(it.delivery, figure)),
+    )
+  }
 
   all.filter(it => not it.sacks.is_empty())
 }
 
+fn total_at(beach: Str, lines: [Line]) -> BeachTotal {
+  claim result.beach == beach
+  claim every figure: cargo.Figure {
+    cargo.figure_in(result.sacks, figure) == lines.sum(it => cargo.figure_of(it.delivery, figure))
+  }
+
+  deliveries = lines.map(it => it.delivery)
+  sacks = totals.by_pellet(deliveries)
+  prove every figure: cargo.Figure {
+    cargo.figure_in(sacks, figure) == deliveries.sum(it => cargo.figure_of(it, figure))
+  } by {
+    cargo.totals_have_the_figure(deliveries, figure)
+  }
+
+  BeachTotal { beach, sacks }
+}
+
 fn line(db: State, found: Found, plan: [Delivery], at: Size, today: Date) -> Line {
   claim result.delivery == plan[at] and result.consignment == consignment(found.id, plan[at])
+  claim result.beach == found.cage.order.beach and is_spelled_as_key(result)
 
   Line {
     consignment: consignment(found.id, plan[at]),
@@ -225,6 +284,34 @@ spec fn is_due(it: Line, db: State, this_week: Week, week: Week) -> Bool {
     and it.consignment.sacks == totals.by_pellet([it.delivery])
 }
 
+spec fn has_own_beach(it: Line, db: State) -> Bool {
+  db.cage(it.consignment.cage_id) is some(cage)
+    and it.beach_key == names.as_read(cage.order.beach)
+    and is_spelled_as_key(it)
+}
+
+spec fn is_spelled_as_key(it: Line) -> Bool { it.beach_key == names.as_read(it.beach) }
+
+// No beach is split in two, and no two are shown as one.
+spec fn has_one_spelling_each(lines: [Line]) -> Bool {
+  every a in lines {
+    every b in lines { (a.beach == b.beach) == (a.beach_key == b.beach_key) }
+  }
+}
+
+// Each beach is there once, with the sacks of the lines that show it.
+spec fn are_beach_totals(all: [BeachTotal], lines: [Line]) -> Bool {
+  all.all_distinct(it => it.beach)
+    and every total in all { not total.sacks.is_empty() and is_total_of(total, lines) }
+}
+
+spec fn is_total_of(total: BeachTotal, lines: [Line]) -> Bool {
+  landed = lines.filter(it => it.beach == total.beach)
+  every figure: cargo.Figure {
+    cargo.figure_in(total.sacks, figure) == landed.sum(it => cargo.figure_of(it.delivery, figure))
+  }
+}
+
 // The page adds up a boat's lines like this, and so gets what `depot.forecast` gives for that week.
 pub proof fn list_adds_up(lines: [Line], db: State, this_week: Week, week: Week) {
   require is_loading_list(lines, db, this_week, week)
@@ -235,6 +322,17 @@ pub proof fn list_adds_up(lines: [Line], db: State, this_week: Week, week: Week)
 
   claim cargo.are_totals_due(totals.by_pellet(deliveries), db, this_week, week)
 
+  lines_add_up(lines, db, this_week, week)
+  cargo.whole_cargo_gives_totals(deliveries, db, this_week, week)
+}
+
+proof fn lines_add_up(lines: [Line], db: State, this_week: Week, week: Week) {
+  require is_loading_list(lines, db, this_week, week)
+
+  spec deliveries = lines.map(it => it.delivery)
+
+  claim cargo.is_whole_cargo(deliveries, db, this_week, week)
+
   spec ids = lines.map(it => it.consignment.cage_id)
   prove every figure: cargo.Figure {
     deliveries.sum(it => cargo.figure_of(it, figure))
@@ -242,8 +340,6 @@ pub proof fn list_adds_up(lines: [Line], db: State, this_week: Week, week: Week)
   } by {
     cargo.others_add_nothing(ids, db, this_week, week, figure)
   }
-
-  cargo.whole_cargo_gives_totals(deliveries, db, this_week, week)
 }
 
 spec fn is_as_seen(cage: Cage, feed: FeedTable, today: Date, seen: Consignment) -> Bool {

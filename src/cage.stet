@@ -5,7 +5,7 @@ import json { Json }
 import time { Date }
 import ../share/delivery { Delivery, Status }
 import ../share/feed_table { FeedTable }
-import ../share/order { Order }
+import ../share/order { Beach, Order }
 import ../share/weeks { Week }
 import ./names
 import ./planner { Feeding, FishCount, Shed, Shoal, Shortage, Sizes, Stocktakes }
@@ -540,4 +540,16 @@ pub proof fn settling_keeps_the_plan(cage: Cage, feed: FeedTable, this_week: Wee
   require cage.plan(feed, this_week) returns _
   require cage.with_past_settled(feed, this_week).plan(feed, this_week) returns _
   claim cage.with_past_settled(feed, this_week).plan(feed, this_week) == cage.plan(feed, this_week)
+}
+
+// However an order's beach is changed, the cage has the same weeks, sacks and marks.
+pub proof fn beach_keeps_the_plan(cage: Cage, beach: Beach, feed: FeedTable, today: Date) {
+  spec order = Order { ..cage.order, beach }
+  spec week = weeks.week_of(today)
+
+  require cage.with_order(order, feed, today) returns _
+  require cage.plan(feed, week) returns _
+  require cage.with_order(order, feed, today).plan(feed, week) returns _
+
+  claim cage.with_order(order, feed, today).plan(feed, week) == cage.plan(feed, week)
 }

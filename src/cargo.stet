@@ -31,6 +31,18 @@ pub spec fn figure_of(delivery: Delivery, figure: Figure) -> Int {
   }
 }
 
+pub spec fn figure_in(sacks: [Total], figure: Figure) -> Int {
+  sacks.sum(total => figure_on(total, figure))
+}
+
+spec fn figure_on(total: Total, figure: Figure) -> Int {
+  match figure {
+    :sacks(pellet) => if total.pellet == pellet { total.sacks } else { 0 }
+    :loaded(pellet) => if total.pellet == pellet { total.loaded } else { 0 }
+    :kg(pellet) => if total.pellet == pellet { total.kg } else { 0 }
+  }
+}
+
 pub spec fn share_of(db: State, id: Str, this_week: Week, week: Int, figure: Figure) -> Int {
   if due(db, id, this_week, week) is some(delivery) { figure_of(delivery, figure) } else { 0 }
 }
@@ -74,6 +86,23 @@ pub proof fn whole_cargo_gives_totals(
   require is_whole_cargo(deliveries, db, this_week, week)
   require totals.by_pellet(deliveries) returns _
   claim are_totals_due(totals.by_pellet(deliveries), db, this_week, week)
+}
+
+pub proof fn totals_have_the_figure(deliveries: [Delivery], figure: Figure) {
+  require totals.by_pellet(deliveries) returns _
+  claim figure_in(totals.by_pellet(deliveries), figure)
+    == deliveries.sum(it => figure_of(it, figure))
+
+  spec sacks = totals.by_pellet(deliveries)
+  spec pellet = match figure {
+    :sacks(size) | :loaded(size) | :kg(size) => size
+  }
+
+  if sacks.find_where(it => it.pellet == pellet) is some(at) {
+    sum_without(sacks, at, it => figure_on(it, figure))
+  } else {
+    prove every it in deliveries { figure_of(it, figure) == 0 }
+  }
 }
 
 // A sum over some of the cages is the sum over all of them, if the others add nothing.

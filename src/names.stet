@@ -3,6 +3,9 @@ import unicode
 
 // Leaves out capitals, invisible characters, and the kind and number of the spaces between words.
 pub fn as_read(name: Str) -> Text {
+  claim if name.is_empty() { result.is_empty() }
+
+  if name.is_empty() { return "" }
   visible = unicode.split_where(name, is_invisible).join("")
   unicode.name_key(unicode.words(visible).join(" "))
 }

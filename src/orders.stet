@@ -11,6 +11,7 @@ import ./access
 import ./beaches
 import ./cage { Cage }
 import ./planner { Shed }
+import ./roles { Role }
 import ./state { State }
 
 const max_running_orders = 200
@@ -58,6 +59,15 @@ pub type Preview = plan(List<Delivery>) | refused(Text)
 
 // A farmer is only offered their own beaches, since any other would tell them of another's cage.
 export query suggested_beaches(user: User, db: State, now: Now) -> List<Text> {
+  claim succeeds and every beach in result {
+    any id: Text {
+      db.cage(id) is some(cage)
+        and cage.order.beach == beach
+        and cage.is_running(weeks.today(now))
+        and (db.is_farmer_of(user.id, id) or user.role >= Role.staff.rank())
+    }
+  }
+
   unfinished = access.visible_cages_fed_from(db, user, weeks.week_of(weeks.today(now)))
   beaches.to_offer(unfinished.map(found => found.cage.order.beach))
 }
