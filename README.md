@@ -1,6 +1,6 @@
 # Feed That Follows the Fish
 
-A web app for a feed depot on Lake Victoria. A tilapia farmer orders once for a cage, and then reports losses, and makes a stocktake when the feed on hand isn't what the app expects. The app works out the sacks for each Monday's boat, changing the pellet size as the fish grow and carrying over what should remain in opened sacks. Depot staff keep the feed table, see weekly totals by pellet size, and mark each cage's sacks loaded.
+A web app for a feed depot on Lake Victoria. A tilapia farmer orders once for a cage, and then reports losses, and makes a stocktake when the feed on hand isn't what the app expects. The app works out the sacks for each Monday's boat, changing the pellet size as the fish grow and carrying over what should remain in opened sacks. Depot staff keep the feed table, see weekly totals by pellet size and each boat's sacks by beach, and mark each cage's sacks loaded.
 
 SPEC.md is the brief. NOTES.md has the rules, and the questions that the brief leaves open.
 
@@ -49,9 +49,17 @@ A new depot has a typical tilapia feed table, so check it before farmers order. 
 - For each pellet size, a week's total of sacks, loaded sacks and kilograms is the sum over every cage's plan, and adding up that boat's list gives the same.
 - The counts of cages on those screens, the names and buttons on a line, the depot's list of cages, and that disabling an account is what puts it on hold, are only tested.
 
+**Beaches**
+- A boat lists each beach once, with the sacks of the lines that show that beach. For each pellet size, the beaches' sacks, loaded sacks and kilograms add up to the boat's totals.
+- Each line of a boat's list shows its cage's own beach, and two lines show the same spelling just when their beaches match. Which names match is only tested.
+- The function that respells a list gives each beach its commonest spelling, with a tie going to the first by character codes. That the two lists and the suggestions give it the right cages is only tested.
+- Changing an order's beach leaves every week of its plan as it was, with its sacks and marks.
+- The order of the beaches, and that every beach that should be suggested is there just once, are only tested.
+
 **Privacy**
 - A cage and its stocktakes are shown just to its farmer and to staff, and a farmer's list has all their own cages and no others. The compiler checks that the only other ways into a saved cage are one that takes a member of staff, and the store's rules.
-- Another farmer's cage or hold makes no difference to the reply or the refusal when a farmer opens a cage, previews an order, reports a loss, recounts, makes or lists stocktakes, or cancels. For placing or changing an order, the order of their list, and every other call, that's only tested. The tests compare what a farmer is sent with and without other cages, both new ones and ones that have had losses, stocktakes, loads and a hold. Nothing checks how long a reply takes.
+- Each beach that's suggested is that of an unfinished order, and for a farmer, one of their own.
+- Another farmer's cage or hold makes no difference to the reply or the refusal when a farmer opens a cage, previews an order, reports a loss, recounts, makes or lists stocktakes, or cancels. For placing or changing an order, the order of their list, the suggested beaches, and every other call, that's only tested. The tests compare what a farmer is sent with and without other cages, both new ones and ones that have had losses, stocktakes, loads and a hold. Nothing checks how long a reply takes.
 
 That a cage has one order at a time isn't proved, but is checked on every save that adds an order, renames one or gives it more weeks. Names are compared without their capitals, their invisible characters, or the kind and number of their spaces. Letters that only look alike, such as a Latin and a Cyrillic "o", still make different names.
 
@@ -62,13 +70,14 @@ The rest is only tested, by `stet test --thorough --scripts`. That includes acco
 |-|-|
 | share/ | The calendar, the feed table, a week's delivery, a stocktake and the totals, which both sides use |
 | src/planner, cage, loading, stocktaking | The sums and the decisions, as plain functions with their claims |
+| src/names, beaches | When two names match, and how beaches are spelled and ordered |
 | src/upgrade | What a start makes of an older release's cages |
 | src/state, access | What's saved and the rules for changing it, and who may see it |
 | src/orders, counts, stocktakes, cages, boats, depot, feed | What the page calls |
 | src/cargo, privacy | Only for proofs: what each boat should carry, and that no farmer learns of another's cage |
 | site/src/ | The screens, starting from app.stet |
 
-The page uses Stet's look, data tables, dialogs, tabs, toasts, avatars and icons. The chart is drawn by hand, since there's no part for one. Losses and stocktakes are the look's lists, since they're only read in order. The feed table is edited in an ordinary form and not in data_table's grid, because its rows are added, removed and saved together.
+The page uses Stet's look, data tables, dialogs, tabs, toasts, avatars and icons. The beach field is an ordinary one with the combobox's list under it, since with the whole combobox a reload didn't put back what had been typed. The chart is drawn by hand, since there's no part for one. Losses and stocktakes are the look's lists, since they're only read in order. The feed table is edited in an ordinary form and not in data_table's grid, because its rows are added, removed and saved together.
 
 ## Putting it online
 Stet's pages are experimental.
