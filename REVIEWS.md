@@ -36,3 +36,42 @@ The notes allow each of these, or don't say. I saw each one, and any could hurt 
 7. **Should "Feed today" be finer for a small cage?** 480 new fish need 144 g, and the card says "0.1 kg". Leftovers are worked out from the 144 g.
 8. **Should a reload keep an order form?** After a beach is picked from the suggestions, a reload empties the name, the beach and the count, and quotes them in a notice.
 9. **Should a new farmer need approval?** Six new accounts put 1,200 cages of a million fish on the next boat. Its loading list then shows and prints only 1,000 lines at a time.
+
+## 9 January 2027, a second look, at 62dd0d7
+Three more bugs, none of them in the sums. The code hasn't changed, so the two above still stand.
+
+### What I tried
+Nearly all of this used the built server, restarted with its clock moved on, and Chromium for the page.
+- 5,000 cages through eight seasons, with every boat marked and a loss each week. The boats, the totals and the depot's lists stayed quick. Saving the feed table is bug 1.
+- 30 upgrades, from three earlier releases, each with about 135 orders and six months of random use. No order, count, mark or past week changed, and no later call got a 500.
+- Two staff editing the feed table, a stale recount, a loss sent while offline or with its replies lost, double taps on a filtered list, a session that ends under a dialog, and a shared browser.
+- Browsers in other time zones and languages, decimal commas, searches for odd beaches, and a printout of 200 cages.
+- Invitations that meet roles and disabled accounts, and the furthest dates and weeks.
+- A kill during saves, a second server on the same data, data behind a link, and a journal cut short. No save was lost, and the server refused the cut journal and said why.
+
+"North" is as above, in a new depot, on Monday 1 March 2027.
+
+### Bugs
+1. **A big depot that leaves its feed table alone for long enough can no longer change it.**
+   - Input: 25 farmers each order for 200 cages of 10,000 fish, stocked on 1 March 2027, and order again every 28 weeks. Staff load every boat, and each cage has seven losses reported a week. On 23 March 2028, with 10,000 orders saved, staff make their first change to the table: sacks of 50 kg.
+   - Right answer: the table is saved. Every farmer is within NOTES.md's limits, and it sets none on the depot.
+   - What it did: it refused with a 413, "this needs more than a request's memory limit of 268435456 bytes: nothing was saved, so ask for less at once". Staff can't ask for less, and it failed on every later date that I tried. The same change had worked on a copy seven weeks earlier.
+   - With one loss a week, it worked at 20,000 orders and failed at 25,000. At 40,000 I tried changing one ration on the page, which showed staff those words. A depot like that which changed its table every season was still fine at 30,000.
+2. **A wrong count can't be corrected once the fish are older than the feed table, though the order has boats to come.**
+   - Input: a farmer orders for North, and types 2,000 fish for 20,000. Staff then remove the table's last two rows, so that it ends at week 20. Nothing has been loaded, and the last boat is still 12 April. The farmer corrects the count in "Change the order".
+   - Right answer: it's saved, and today's boat gets the sacks for 20,000. NOTES.md allows a new count until the first sacks are loaded or the last boat has gone, and keeps older fish on the table's last row.
+   - What it did: it said "Those fish will have outgrown the feed table by the next boat. Check the date." The date is right, and wasn't changed. The cage stays on a tenth of its feed, since neither a recount nor a new order is allowed to put it right.
+   - It's the same with the typical table. Order for fish stocked on 18 August 2026, move the last boat to 29 March, have 1 March marked missed, and correct the count on Tuesday.
+3. **A mark can lock a count that was never saved into the order's form.** This one is small.
+   - Input: in "Change the order", North's farmer types 25,000 fish and the beach Ogal. Staff mark North loaded before the farmer saves.
+   - Right answer: the fixed count reads 20,000, and the beach can be saved, as NOTES.md allows while an order runs.
+   - What it did: the form said that the first count is fixed, and showed 25000 in the locked field. Every save was refused until the page was reloaded.
+
+### For the owner to decide
+I saw each of these too. They're numbered on from the nine above.
+
+10. **Should a farmer be told that their order is about to end?** 20,000 fish were stocked on 18 August 2026, and their last boat, 1 March, is loaded. On Tuesday the first screen says "Your sacks for Monday 8 March: No sacks needed", as if the leftovers would do, and says nothing of the order ending. On 8 March it's finished and can't be extended, and a new order with the true date is refused. So a late harvest gets no feed.
+11. **Should saving one form in "Change the order" drop what's in the other?** North's farmer picks 10 May as the last boat, renames the cage, and presses "Save the details". The page moves on with no question, and the last boat is still 12 April. "Save the last boat" drops a new beach in the same way.
+12. **Should a boat say what its sacks weigh?** North is loaded with 26 sacks, and staff then change sacks from 25 to 50 kg, so another cage like it gets 13. Dunga reads "39 sacks of 4 mm", and nothing on the list says which weight a cage gets.
+13. **Should staff be able to tell two farmers of one name apart?** Two accounts called John Otieno each order for "Cage 1" at Dunga. Their lines on the boat are the same, and nothing links a cage to an address on People. Anyone can join under another's name, and staff would have to guess which to disable.
+14. **Should there be a way back from a wrong clock?** README.md's proofs assume that it isn't set back. North is loaded, the server starts with its clock at 23 March, and the farmer reports a loss. Once the clock is put right, to 2 March, the boats of 8 and 15 March are already "Missed", and staff can neither load nor undo them.
