@@ -1,0 +1,133 @@
+// A boat that has gone stays as it went, whether or not it's marked.
+import calls { Seen }
+import test_tabs { css }
+import server/scenarios { TestClient, kill, start, wait }
+import ../share/order { Order }
+import ./account { joined, signed_in }
+import ./boats { line_of, load, seen_on }
+import ./cages { on_hand_shown, table_row }
+import ./feed { change_table }
+import ./leftovers { shortages_shown }
+import ./main { play }
+import ./orders { grown_order, order_for, sacks_of }
+import ./planner { day }
+import ./counts
+import ./depot
+
+with scenarios, test_tabs
+
+fn north() -> Order { Order { ..grown_order(), beach: "Dunga" } }
+
+// Returns Ann, the depot and her cage's id.
+fn ordered(order: Order) -> (TestClient, TestClient, Text) {
+  ann = joined("ann")
+  id = ann.send(Server.orders.place(order))
+  (ann, signed_in("admin"), id)
+}
+
+test "Tuesday's loss leaves an unmarked boat as it went, and the next counts on those sacks" {
+  play(() => {
+    (ann, sam, id) = ordered(north())
+    wait(24h)
+    ann.send(Server.counts.report_loss(id, 10_000))
+    if each(false, true) {
+      kill()
+      start([])
+    }
+
+    expect line_of(sam, id, "2027-03-01").delivery.sacks() == 26
+    boat = sam.send(Server.boats.boat(day("2027-03-01")))
+    expect boat.by_beach.map(it => "{it.beach}: {it.sacks[0].sacks}") == ["Dunga: 26"]
+    expect sam.send(Server.depot.forecast()).boats[..2].map(it => it.sacks[0].sacks) == [26, 1]
+    expect on_hand_shown(ann, id) == ["560.0 kg of 4 mm"]
+    tab = ann.open_tab("/")
+    expect tab.texts(css(".cage dd"))[1] == "45.0 kg of 4 mm"
+    tab.click("North")
+    expect table_row(tab, 1) == "1 Mar | 26 | 4 mm | Late | 20,000 | 630.0 kg | 0.0 kg | 20.0 kg"
+    expect table_row(tab, 2)
+      == "8 Mar | 1 | 4 mm | Not loaded yet | 10,000 | 315.0 kg | 290.0 kg | 0.0 kg"
+
+    sam.send(Server.boats.mark(seen_on(sam, id, "2027-03-01"), :missed))
+    expect sacks_of(ann, id, 2) == [0, 13]
+    sam.send(Server.boats.undo(seen_on(sam, id, "2027-03-01")))
+    expect sacks_of(ann, id, 2) == [26, 1]
+    load(sam, id, "2027-03-01")
+    expect line_of(sam, id, "2027-03-01").consignment.sacks.map(it => it.loaded) == [26]
+  })
+}
+
+test "a loss changes Monday's boat until midnight on the lake" {
+  play(() => {
+    (ann, _, id) = ordered(north())
+    (delay, sacks) = each((11h + 58m, 13), (12h, 26))
+    wait(delay)
+    ann.send(Server.counts.report_loss(id, 10_000))
+    expect sacks_of(ann, id, 1) == [sacks]
+  })
+}
+
+test "a boat that has gone keeps its sacks' weight, and an emptied cage can't cancel it" {
+  play(() => {
+    (ann, sam, id) = ordered(north())
+    wait(24h)
+    change_table(sam, typed => { typed.sack_kg = 50 })
+    expect sacks_of(ann, id, 2) == [26, 13]
+    expect line_of(sam, id, "2027-03-01").consignment.sacks.map(it => it.kg) == [650]
+    ann.send(Server.counts.report_loss(id, 20_000))
+    expect sacks_of(ann, id, 2) == [26, 0]
+    expect ann.send(Server.orders.cancel(id, Seen.of(north()))) fails e
+      and e.message.contains("the depot has to mark that boat first")
+    sam.send(Server.boats.mark(seen_on(sam, id, "2027-03-01"), :missed))
+    ann.send(Server.orders.cancel(id, Seen.of(north())))
+  })
+}
+
+test "a new table puts no sack on a boat that went with none" {
+  play(() => {
+    (ann, sam, id) = ordered(order_for("North"))
+    load(sam, id, "2027-03-01")
+    wait(24h * 8)
+    change_table(sam, typed => { typed.stages[0].grams = 0.50 })
+    expect sacks_of(ann, id, 3) == [1, 0, 1]
+    expect sam.send(Server.boats.boat(day("2027-03-08"))).lines.is_empty()
+    expect on_hand_shown(ann, id) == ["13.0 kg of 1 mm"]
+    expect shortages_shown(ann, id) == ["The week of 8 March is 2.0 kg of 1 mm short."]
+    load(sam, id, "2027-03-15")
+  })
+}
+
+test "a recount puts no sack on a boat that went while the cage was empty" {
+  play(() => {
+    (ann, _, id) = ordered(north())
+    ann.send(Server.counts.report_loss(id, 20_000))
+    wait(24h * 2)
+    ann.send(Server.counts.recount(id, Seen.of(0), 18_000))
+    expect sacks_of(ann, id, 2) == [0, 23]
+    expect on_hand_shown(ann, id) == ["Nothing"]
+    expect shortages_shown(ann, id) == ["The week of 1 March is 405.0 kg of 4 mm short."]
+  })
+}
+
+test "once a boat has gone, an undo gives back the sacks that it had when it was marked" {
+  play(() => {
+    (ann, sam, id) = ordered(north())
+    sam.send(Server.boats.mark(seen_on(sam, id, "2027-03-01"), each(:loaded, :missed)))
+    ann.send(Server.counts.report_loss(id, 10_000))
+    wait(24h)
+    sam.send(Server.boats.undo(seen_on(sam, id, "2027-03-01")))
+    expect sacks_of(ann, id, 2) == [26, 0]
+  })
+}
+
+test "a week that ends unmarked gets no sacks, and reads as missed though the cage was emptied" {
+  play(() => {
+    (ann, _, id) = ordered(north())
+    (lost, next_sacks) = each((10_000, 13), (20_000, 0))
+    wait(24h)
+    ann.send(Server.counts.report_loss(id, lost))
+    wait(24h * 6)
+    expect sacks_of(ann, id, 2) == [0, next_sacks]
+    expect table_row(ann.open_tab("/cages/{id}"), 1)
+      == "1 Mar | 0 | 4 mm | Missed | 20,000 | 630.0 kg | 0.0 kg | 0.0 kg"
+  })
+}
