@@ -40,6 +40,10 @@ pub fn Portion.has_fewest_sacks(self) -> Bool {
   spare_mg >= 0 and (@sacks == 0 or spare_mg < @sack_kg * mg_per_kg)
 }
 
+pub fn sacks_for(needed_mg: Int, sack_kg: SackKg) -> Size {
+  if needed_mg <= 0 { 0 } else { needed_mg.ceil_div(sack_kg * mg_per_kg) }
+}
+
 // What should remain on Sunday night.
 pub fn Portion.left_mg(self) -> Int {
   max(0, @carried_mg + @sacks * @sack_kg * mg_per_kg - @ration_mg)
@@ -55,4 +59,14 @@ pub fn Delivery.needs_sacks(self) -> Bool {
 // Whether its boat has gone, and nobody has said if the sacks were on it.
 pub fn Delivery.is_late(self, today: Date) -> Bool {
   @status is :planned and @needs_sacks() and @week < weeks.next_boat(today)
+}
+
+// The week with no mark. If it was missed, it gets back the sacks that its figures call for.
+pub fn Delivery.unmarked(self) -> Delivery {
+  if @status.gets_sacks() { return Delivery { ..self, status: :planned } }
+  portions = @portions.map(it => {
+    Portion { ..it, sacks: sacks_for(it.ration_mg - it.carried_mg, it.sack_kg) }
+  })
+
+  Delivery { ..self, portions, status: :planned }
 }

@@ -172,6 +172,22 @@ pub fn Cage.past(self, feed: FeedTable, this_week: Week) -> List<Delivery> {
   @with_past_settled(feed, this_week).settled[..@weeks_over(this_week)]
 }
 
+// This week as its boat went, whatever its mark. It's none on a Monday, or outside the order.
+pub fn Cage.as_it_went(self, feed: FeedTable, today: Date) -> Delivery? {
+  // The store's rules protect the week that this returns, so it has to be the one that's shown.
+  spec week = weeks.week_of(today)
+  claim (result is not none)
+    == (@first_week <= week <= @last_week and weeks.monday_of(week) < today.day_number())
+  claim if result is some(went) and @plan(feed, week) returns plan {
+    went == plan[week - @first_week].unmarked()
+  }
+
+  this_week = weeks.week_of(today)
+  at = try @place_of(this_week)
+  if at >= @boats_gone(today) { return none }
+  @plan(feed, this_week)[at].unmarked()
+}
+
 pub fn Cage.is_over(self, today: Date) -> Bool { @last_week < weeks.week_of(today) }
 
 pub fn Cage.check_running(self, today: Date) {

@@ -24,15 +24,16 @@ type Step =
   | stocktake(size: Few, kg: Percent)
 
 // `fixed` is a clerk's own record of each week that's been marked or is over, as it was then.
-// `tables` has the feed table as it was when each week was marked or closed, and `fed` has each
-// day's pellet size and milligrams, by its number. `found` has each day's latest stocktakes, by
-// size.
+// `packed` has each week as it stood when it was marked or its Monday ended, whichever came first,
+// and `tables` has the feed table of that time. `fed` has each day's pellet size and milligrams, by
+// its number. `found` has each day's latest stocktakes, by size.
 type Season {
   cage: Cage,
   feed: FeedTable,
   today: Date,
   steps_taken: Int = 0,
   fixed: Map<Week, Delivery> = Map(),
+  packed: Map<Week, Delivery> = Map(),
   tables: Map<Week, FeedTable> = Map(),
   fed: Map<Int, (Int, Int)> = Map(),
   found: Map<Int, Map<Int, Int>> = Map(),
@@ -59,13 +60,25 @@ fn Season.record(edit self, is_wanted: fn(Week) -> Bool) {
   }
 }
 
+fn Season.has_gone(self, week: Week) -> Bool { weeks.boat_day(week) < @today }
+
+fn Season.pack(edit self, plan: [Delivery], week: Week) {
+  delivery = plan.first_where(it => it.week == week) else return
+  _ = @packed.get_or_insert(week, delivery)
+  _ = @tables.get_or_insert(week, @feed)
+}
+
 fn Season.apply(edit self, step: Step) {
   @steps_taken += 1
   signed = Mark { by: "Sam", at: @today.start_of_day() + 1ms * @steps_taken }
   match step {
     :wait(days) => {
-      for number in @today.day_number()..@today.day_number() + days { @fed[number] = @meal(number) }
-      @today = @today.plus_days(days) else panic("a season is short")
+      for _ in 0..days {
+        @fed[@today.day_number()] = @meal(@today.day_number())
+        if @today == @today.monday() { @pack(@plan(), @week(:this_weeks)) }
+        @today = @today.plus_days(1) else panic("a season is short")
+      }
+
       this_week = weeks.week_of(@today)
       @record(week => week < this_week)
     }
@@ -87,17 +100,18 @@ fn Season.apply(edit self, step: Step) {
     :load(which) | :miss(which) => {
       marked_week = @week(which)
       outcome: Outcome = if step is :load(_) { :loaded } else { :missed }
+      before = @plan()
       @cage = mark(@cage, @feed, @today, marked_week, outcome, signed)
       @record(week => week == marked_week)
-      for week in max(@week(:this_weeks), @cage.first_week)..=marked_week {
-        _ = @tables.get_or_insert(week, @feed)
-      }
+      @pack(before, marked_week)
     }
     :take_back(which) => {
       @cage = undo(@cage, @feed, @week(which), @today)
       _ = @fixed.swap_remove(@week(which))
-      open_week = @cage.open_week()
-      @tables.retain((week, _) => week < open_week)
+      if not @has_gone(@week(which)) {
+        _ = @packed.swap_remove(@week(which))
+        _ = @tables.swap_remove(@week(which))
+      }
     }
     :stocktake(size, kg) => {
       before = @plan()
@@ -123,12 +137,20 @@ fn Season.warns_of(self, week: Week, size: Int) -> Bool {
   counts = @found.filter((number, _) => weeks.week_of(Date.from_day_number(number)) == week)
   if week < @week(:this_weeks) { return false }
   if week < @cage.first_week { return counts.any((_, sizes) => sizes.has(size)) }
-  counts.size > 0 or @cage.settled.any(it => it.week == week and it.status is :loaded(_) | :passed)
+  is_missed = @cage.missed().any(it => it.week == week)
+  counts.size > 0 or (@packed.has(week) and not is_missed)
 }
 
 // Checks a week's figures against what's there on its Monday, and then adds its sacks.
 fn Season.unload(self, delivery: Delivery, edit left_mg: Map<Int, Int>) {
   if @fixed.get(delivery.week) is some(recorded) { expect delivery == recorded }
+  if @packed.get(delivery.week) is some(packed) {
+    has_sacks = delivery.status is :planned | :loaded(_)
+    expect delivery.fish == packed.fish
+    expect delivery.portions
+      == packed.portions.map(it => Portion { ..it, sacks: if has_sacks { it.sacks } else { 0 } })
+  }
+
   meals = List.filled_by(7, weekday => @meal(weeks.boat_day(delivery.week).day_number() + weekday))
   unstocked_days = max(0, time.days_between(weeks.boat_day(delivery.week), @cage.order.stocked_on))
   for (size, _) in meals[unstocked_days..] {
@@ -137,7 +159,7 @@ fn Season.unload(self, delivery: Delivery, edit left_mg: Map<Int, Int>) {
 
   for portion in delivery.portions {
     edit stock = left_mg.get_or_insert(portion.pellet.units, 0)
-    if delivery.status is :planned {
+    if delivery.status is :planned and not @has_gone(delivery.week) {
       wanted_mg = meals.filter(it => it.0 == portion.pellet.units).sum(it => it.1)
       expect delivery.fish == @cage.fish and portion.carried_mg == stock
       expect portion.ration_mg == if @cage.fish > 0 { wanted_mg } else { min(wanted_mg, stock) }
@@ -186,7 +208,7 @@ fn play_season(ordered_on: Str, stocked_on: Str, steps: [Step]) {
   }
 }
 
-test "marked and past weeks never change, and each open week starts with what's really left" (
+test "marked, gone and past weeks never change, and each other starts with what's really left" (
   steps: List<Step>,
 ) {
   play_season("2027-03-01", "2027-02-11", steps)

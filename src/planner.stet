@@ -1,6 +1,6 @@
 // Works out one week's sacks from the fish, the feed table and the weeks before it.
 import time { Date }
-import ../share/delivery { Delivery, mg_per_kg, Portion, Status }
+import ../share/delivery { Delivery, mg_per_kg, Portion, sacks_for, Status }
 import ../share/feed_table { FeedTable, Pellet, SackKg }
 import ../share/stocktake { Finding, Stocktake }
 import ../share/weeks { Week }
@@ -156,10 +156,6 @@ pub fn extended(
   }
 
   plan
-}
-
-fn sacks_for(needed_mg: Int, sack_kg: SackKg) -> Size {
-  if needed_mg <= 0 { 0 } else { needed_mg.ceil_div(sack_kg * mg_per_kg) }
 }
 
 // `age` is the fish's age on the Monday, in days.

@@ -217,6 +217,17 @@ pub State is saved_state.Stored {
 
     tx.guard_rule("a stocktake changes no boat that has gone", counts_spare_gone_boats)
 
+    sacks_stay = cages.all_changes(before.cages, (_, was, now) => {
+      went_alike(as_it_went(was, before.feed, today), as_it_went(now, feed, today))
+    })
+
+    kept_sacks = tx.keeps_rule("a boat that has gone keeps its sacks and figures", sacks_stay)
+    proved require kept_sacks
+
+    table_spares_boat = feed == before.feed or after.has_the_same_boat_by(before.feed, today)
+    kept_boat = tx.keeps_rule("a new feed table changes no boat that has gone", table_spares_boat)
+    proved require kept_boat
+
     // A new feed table edits many cages at once, so this only looks at an order that has changed.
     one_order_each = cages.all_changes(before.cages, (id, was, now) => {
       row = now else return true
@@ -330,6 +341,28 @@ fn has_one_more_stocktake(was: Private<Cage>?, now: Private<Cage>?, today: Date)
 fn gone_boats(stored: Private<Cage>?, feed: FeedTable, today: Date) -> List<Delivery> {
   cage = inside(stored else return [])
   cage.plan(feed, weeks.week_of(today))[..cage.boats_gone(today)]
+}
+
+fn as_it_went(stored: Private<Cage>?, feed: FeedTable, today: Date) -> Delivery? {
+  inside(try stored).as_it_went(feed, today)
+}
+
+// Other rules say when an order may lose this week.
+fn went_alike(was: Delivery?, now: Delivery?) -> Bool {
+  went = now else return true
+  was is some(before) and before.fish == went.fish and before.portions == went.portions
+}
+
+// Whether this week's boat took the same for every cage by the other table as by this State's.
+fn State.has_the_same_boat_by(self, other: FeedTable, today: Date) -> Bool {
+  claim if @has_saved_days_gone(today) { result }
+
+  for row in @cages.all().values() {
+    cage = inside(row)
+    if cage.as_it_went(other, today) != cage.as_it_went(@feed, today) { return false }
+  }
+
+  true
 }
 
 // Whether one of these is the start of the other.

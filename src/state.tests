@@ -389,6 +389,27 @@ test "a loaded week's days keep their sizes, whether the cage changes or the tab
     == "a marked or closed day keeps its pellet size"
 }
 
+test "a new count or feed table has to come with the boat that has gone saved" {
+  (north, saved) = (cage_called("North"), fed_until("2027-03-04", cage_called("North")))
+  expect rule_against("1", Cage { ..north, eaten: saved.eaten, fish: 10 }, now: thursday())
+    == "a boat that has gone keeps its sacks and figures"
+
+  is_saved = each(false, true)
+  broken = broken_rule("sam", Role.staff.rank(), thursday(), current => {
+    if is_saved { current.cages.put("1", Private("ann", saved)) }
+    current.feed.sack_kg = 50
+  })
+
+  expect (broken else "none")
+    == if is_saved { "none" } else { "a new feed table changes no boat that has gone" }
+}
+
+test "no order is put on a boat that has gone" {
+  order = Order { ..cage_called("South").order, stocked_on: day("2027-03-04") }
+  expect rule_against("2", Cage(order, feed_table.typical(), day("2027-03-01")), now: thursday())
+    == "a boat that has gone keeps its sacks and figures"
+}
+
 test "a start gives an older release's cages their sheds, and may change nothing else" {
   var before = State {}
   before.cages.insert("1", Private("ann", cage_called("North")))
