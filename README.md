@@ -14,39 +14,41 @@ A new depot has a typical tilapia feed table, so check it before farmers order. 
 ## What's proved, and what's only tested
 `stet prove --thorough` proves the rules in these lists, apart from the parts that they call only tested. The proofs are about the server, and not the page. They don't rule out a panic, and they trust Stet's store.
 
-A week is *marked* once staff say that its sacks were loaded or missed. A week that needs no sacks is *closed* when the next boat is marked. It's *open* if it isn't marked, closed or over. An order is *withdrawn* if it's canceled, or started afresh with a new date or count, before any sacks are marked loaded.
+A week is *marked* once staff say that its sacks were loaded or missed. A week that needs no sacks is *closed* when the next boat is marked. Its boat has *gone* from Tuesday. It's *open* if it isn't marked, closed or over. An order is *withdrawn* if it's canceled, or started afresh with a new date or count, before any sacks are marked loaded.
 
 **Sacks**
-- Each open week gets the fewest whole sacks that cover its ration, after leftovers of the same pellet size.
+- Each open week whose boat hasn't gone gets the fewest whole sacks that cover its ration, after leftovers of the same pellet size, as long as the server's clock isn't set back.
 - A day's ration is the latest fish count times the feed table's grams for the fish's age. Days that had gone before a new count or table keep the ration that they had. Weeks run from Monday to Sunday, by East Africa Time.
-- Leftovers are the sacks of earlier weeks, less each day's ration, and never go below nothing. A stocktake replaces them, as below. Two things are only tested: that a marked or closed week lists every size that's fed in it, and that "Feed today" shows that same daily ration.
-- Until its week is over, an unmarked boat is taken to bring its planned sacks. That's so even if a new count or table changed them after it went, so the leftovers can include sacks that never came.
-- No week is planned with sacks for an empty cage, or with a sack that wouldn't be opened that week.
+- Leftovers are the sacks of earlier weeks, less each day's ration, and never go below nothing. A stocktake replaces them, as below. Two things are only tested: that a week that's marked or has gone lists every size that's fed in it, and that "Feed today" shows that same daily ration.
+- Until its week is over, an unmarked boat is taken to bring the sacks that it went with.
+- No open week whose boat hasn't gone has sacks for an empty cage, or a sack that wouldn't be opened that week.
 
-**Stocktakes.** The last two assume that the server's clock isn't set back.
+**Stocktakes.** The third assumes that the server's clock isn't set back.
 - A stocktake is accepted just when it's from the farmer of a running order that has had under 2,000, its form is from today, and it has at least one weight, each for a different size that's offered. It's saved with today's date, those weights and what was expected of them.
 - The sizes that are offered are just those in the feed table, in the cage's weeks or on hand. What's on hand is worked out as the leftovers are, up to this morning, from the boats that went before today.
 - After a size's latest stocktake, what's on hand is what was found, plus the sacks of later boats, less each day's ration, and never below nothing. Open weeks whose boat goes that day or later are planned from it.
-- A stocktake changes no week that's marked, closed or over. If this week's boat has gone unmarked, each size that's fed keeps its sacks and figures. The store also checks, on every stocktake, that no boat that has gone changes at all.
+- A stocktake changes no week that's marked, closed or over, or whose boat has gone.
 
 **What stays as it was.** The store also checks these on every save. A withdrawn order is an exception: it loses its past weeks, missed marks, leftovers and stocktakes.
 - A loaded week never changes, except that staff can undo a cage's latest mark. So a new count or feed table never changes one.
 - A week that's over never changes, as long as the server's clock isn't set back.
 - Only staff make or undo a mark.
 - While a week stays marked or closed, it keeps its figures, and the pellet size of each day that's still to come.
-- From Tuesday to Sunday, this week can't be taken out of an order while it has sacks and no mark. But a new count or table can change those sacks, even to none, and then it can.
+- Once this week's boat has gone, nothing that's saved changes its sacks, their weight, its figures or its days' pellet sizes. A missed mark takes the sacks off, and undoing that gives the same ones back.
+- A boat is only saved as gone once it has.
+- From Tuesday to Sunday, this week can't be taken out of an order while it has sacks and no mark.
 - What was left when this week began never changes. A stocktake replaces it only from its own day.
 - What was fed earlier this week never changes, while the order still has this week. In an order's first week or before it, that goes back to its first stocktake. Today and later days are never saved as already eaten.
 - A week that isn't over stays closed only while a later one is marked.
 - A stocktake is only added with today's date, and is never changed or removed.
 - Only its farmer changes a cage's order, count or stocktakes, and only staff change the feed table or put orders on hold.
 
-Those rules don't cover what an older release saved, or its upgrade. The upgrade is proved to keep each cage's order, count, marks and past weeks, but the leftovers and sizes that it works out are only tested.
+Those rules don't cover what an older release saved, or its upgrade. The upgrade is proved to keep each cage's order, count, marks, past weeks and the boat that has gone, but the leftovers and sizes that it works out are only tested.
 
 **Marks, counts and orders**
 - A week can be marked just when it's the cage's first with sacks still to load, it's the right day for that boat, the order isn't on hold, and the sacks are those that the staff saw. What's saved as loaded is those sacks, and no week is marked twice.
 - A mark can be undone just when it's the cage's latest, its week isn't over, and it's the one that the staff saw.
-- Marking a week and undoing it the same day, with nothing in between, leaves the cage as it was. The exception is a cage in which an older release left this week closed.
+- Marking a week and undoing it the same day, with nothing in between, leaves the cage as it was, except that its past weeks and any boat that has gone are saved as they stood. That its later weeks then read the same is only tested. It leaves out a cage in which an older release left this week closed, and a clock that's been set back.
 - A loss or a recount is accepted just when it's from the farmer of a running order that has had under 2,000 reports, and leaves from no fish to the number ordered for. A recount is also refused if the count has changed since the farmer saw it. The count then changes as reported, and no other cage changes.
 - A new order is saved with the stocking date and count that the farmer entered.
 - The functions that check a new order, a correction and a new last boat accept just the dates and counts that NOTES.md allows. A correction moves the last boat only if it has a new stocking date. The other checks on an order, such as its name, a stale form and the limit of 200, are only tested.

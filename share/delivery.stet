@@ -21,10 +21,20 @@ pub data Mark { by: Text, at: Moment }
 // A week has `passed` if nobody marked it in time, which is usual when it needs no sacks.
 pub type Status = planned | loaded(Mark) | missed(Mark) | passed
 
-pub data Delivery { key week: Week, fish: Size, portions: List<Portion>, status: Status }
+// If a mark from before its boat went is undone afterward, `fixed_at` keeps that mark's time, since
+// the figures still date from then.
+pub data Delivery {
+  key week: Week,
+  fish: Size,
+  portions: List<Portion>,
+  status: Status,
+  fixed_at: Moment? = none,
+}
   where every portion in portions {
     if status.gets_sacks() { portion.has_fewest_sacks() } else { portion.sacks == 0 }
   }
+
+pub type Unmarked = Delivery where it.status is :planned
 
 // Whoever may see a cage may see all of these.
 pub Portion is Json
@@ -61,12 +71,27 @@ pub fn Delivery.is_late(self, today: Date) -> Bool {
   @status is :planned and @needs_sacks() and @week < weeks.next_boat(today)
 }
 
-// The week with no mark. If it was missed, it gets back the sacks that its figures call for.
-pub fn Delivery.unmarked(self) -> Delivery {
-  if @status.gets_sacks() { return Delivery { ..self, status: :planned } }
+// A week whose boat has gone, with no mark. If it was missed, it gets back the sacks that its
+// figures call for.
+pub fn Delivery.unmarked(self) -> Unmarked {
+  var fixed_at = @fixed_at
+  if @status is :loaded(mark) | :missed(mark) and weeks.next_boat(weeks.today(mark.at)) <= @week {
+    fixed_at = mark.at
+  }
+
+  if @status.gets_sacks() { return Delivery { ..self, status: :planned, fixed_at } }
   portions = @portions.map(it => {
     Portion { ..it, sacks: sacks_for(it.ration_mg - it.carried_mg, it.sack_kg) }
   })
 
-  Delivery { ..self, portions, status: :planned }
+  Delivery { ..self, portions, status: :planned, fixed_at }
+}
+
+// A planned week keeps its figures when it's marked or ends, but its sacks only if they're loaded.
+pub fn Delivery.with_status(self, status: Status) -> Delivery {
+  require @status is :planned
+  claim result.unmarked().portions == @portions
+
+  if status.gets_sacks() { return Delivery { ..self, status } }
+  Delivery { ..self, portions: @portions.map(it => Portion { ..it, sacks: 0 }), status }
 }

@@ -46,6 +46,7 @@ pub fn reason_to_differ(
 }
 
 fn Stocktake.is_planned_into(self, delivery: Delivery) -> Bool {
+  if delivery.fixed_at is some(fixed_at) and fixed_at < @at { return false }
   weeks.next_boat(@on) <= delivery.week and not @follows_mark(delivery)
 }
 

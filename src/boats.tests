@@ -104,10 +104,10 @@ test "undoing a mark reopens the week before it, which was closed for its leftov
     sam.send(Server.boats.undo(seen_on(sam, id, "2027-03-15")))
     after_undo = ann.send(Server.cages.one(id))
 
-    // 14.5 kg are left from the first week, and 10,000 fish eat 21 and then 42 kg.
+    // The second boat has gone with no sacks, so nothing is left for the third week's 42 kg.
     ann.send(Server.counts.recount(id, Seen.of(5_000), 10_000))
-    expect sacks_of(ann, id, 3) == [1, 1, 1]
-    expect ann.send(Server.cages.one(id)).plan[..3].map(it => it.fish) == [5_000, 10_000, 10_000]
+    expect sacks_of(ann, id, 3) == [1, 0, 2]
+    expect ann.send(Server.cages.one(id)).plan[..3].map(it => it.fish) == [5_000, 5_000, 10_000]
     expect after_undo == unmarked
   })
 }

@@ -1,9 +1,10 @@
-// A cage's order, and its weeks. Only the weeks that are settled are saved. The rest are worked out
-// from those whenever they're needed, so they always follow the latest count and feed table.
+// A cage's order, and its weeks. Only the weeks that are settled or have gone are saved. The rest
+// are worked out from those whenever they're needed, so they follow the latest count and feed
+// table.
 import calls
 import json { Json }
 import time { Date }
-import ../share/delivery { Delivery, Status }
+import ../share/delivery { Delivery, Status, Unmarked }
 import ../share/feed_table { FeedTable }
 import ../share/order { Beach, Order }
 import ../share/weeks { Week }
@@ -21,9 +22,10 @@ pub Report is Json
 
 // `settled` has the first weeks of the order, up to the latest that's been marked or has passed.
 //
-// Three fields are saved with each new count, feed table or stocktake. `shed` is what was left when
-// that week began, `eaten` has its earlier days, and `sizes` has the days still to come in weeks
-// that were marked or closed. Only an older release saves a cage with no shed.
+// Four fields are saved with each new count, feed table or stocktake. `shed` is what was left when
+// that week began, `eaten` has its earlier days, and from Tuesday `gone` is the week as its boat
+// went. `sizes` has the days still to come in weeks that were marked or had gone. An undo saves
+// `gone` too. Only an older release saves a cage with no shed.
 pub data Cage {
   order: Order,
   fish: FishCount,
@@ -35,6 +37,7 @@ pub data Cage {
   sizes: Sizes = Sizes {},
   shed: Shed? = none,
   stocktakes: Stocktakes = Frozen.of([]),
+  gone: Unmarked? = none,
 }
   where fish <= order.fish
     and first_week <= last_week
@@ -44,7 +47,10 @@ pub data Cage {
     })
     and (sizes.pellets.is_empty()
       or order.stocked_on.day_number() + sizes.from_age + sizes.pellets.size
-        <= (first_week + settled.size) * 7 - 3)
+        <= (first_week + settled.size) * 7 - 3
+      or (gone is some(boat)
+        and order.stocked_on.day_number() + sizes.from_age + sizes.pellets.size
+          <= (boat.week + 1) * 7 - 3))
 
 const max_days_ahead = 26 * 7
 const max_reports = 2_000
@@ -57,6 +63,7 @@ pub fn Cage.new(order: Order, feed: FeedTable, today: Date) -> Cage {
       and result.eaten.is_empty()
       and result.shed == Shed {}
       and result.stocktakes.value.is_empty()
+      and result.gone is none
   }
 
   // It runs from the first boat that it can make, to the one for the feed table's last day.
@@ -130,7 +137,7 @@ pub fn Cage.plan(self, feed: FeedTable, this_week: Week) -> List<Delivery> {
       and if i < @settled.size {
         delivery == @settled[i]
       } else {
-        planner.is_planned_right(delivery, result[..i], @shoal(), feed)
+        planner.is_right(delivery, result[..i], @shoal(), feed, @gone)
           and delivery.status == if delivery.week < this_week { :passed } else { :planned }
       }
   }
@@ -143,8 +150,15 @@ pub fn Cage.plan(self, feed: FeedTable, this_week: Week) -> List<Delivery> {
 
   cage = @with_past_settled(feed, this_week)
   open_week = cage.open_week()
-  plan =
-    planner.extended(cage.settled, @shoal(), feed, open_week, @last_week + 1 - open_week, :planned)
+  plan = planner.extended(
+    cage.settled,
+    @shoal(),
+    feed,
+    @gone,
+    open_week,
+    @last_week + 1 - open_week,
+    :planned,
+  )
   prove every i in 0..cage.settled.size {
     plan[i] == cage.settled[i] and plan[..i] == cage.settled[..i]
   }
@@ -173,7 +187,7 @@ pub fn Cage.past(self, feed: FeedTable, this_week: Week) -> List<Delivery> {
 }
 
 // This week as its boat went, whatever its mark. It's none on a Monday, or outside the order.
-pub fn Cage.as_it_went(self, feed: FeedTable, today: Date) -> Delivery? {
+pub fn Cage.as_it_went(self, feed: FeedTable, today: Date) -> Unmarked? {
   // The store's rules protect the week that this returns, so it has to be the one that's shown.
   spec week = weeks.week_of(today)
   claim (result is not none)
@@ -182,10 +196,24 @@ pub fn Cage.as_it_went(self, feed: FeedTable, today: Date) -> Delivery? {
     went == plan[week - @first_week].unmarked()
   }
 
+  claim if @has_boat_saved(today) { result == @gone }
+
+  // So neither the cage's name nor its last boat makes any difference to it.
+  claim if result is some(went) and week >= @open_week() {
+    went == planner.keep_or_plan(@past(feed, week), @shoal(), feed, @gone, week, :planned)
+  }
+
   this_week = weeks.week_of(today)
   at = try @place_of(this_week)
   if at >= @boats_gone(today) { return none }
-  @plan(feed, this_week)[at].unmarked()
+  if at < @settled.size { return @settled[at].unmarked() }
+  planner.keep_or_plan(@past(feed, this_week), @shoal(), feed, @gone, this_week, :planned)
+}
+
+// No boat that's still to go is saved as gone.
+pub fn Cage.has_only_gone_by(self, today: Date) -> Bool {
+  boat = @gone else return true
+  boat.week < weeks.next_boat(today)
 }
 
 pub fn Cage.is_over(self, today: Date) -> Bool { @last_week < weeks.week_of(today) }
@@ -204,7 +232,7 @@ pub fn Cage.with_past_settled(self, feed: FeedTable, this_week: Week) -> Cage {
   claim result.loaded() == @loaded() and result.missed() == @missed()
   claim every i in @settled.size..result.settled.size {
     result.settled[i].status is :passed
-      and planner.is_planned_right(result.settled[i], result.settled[..i], @shoal(), feed)
+      and planner.is_right(result.settled[i], result.settled[..i], @shoal(), feed, @gone)
   }
 
   // So neither the cage's name nor a last boat that's still to come makes any difference to them.
@@ -212,13 +240,14 @@ pub fn Cage.with_past_settled(self, feed: FeedTable, this_week: Week) -> Cage {
     @settled,
     @shoal(),
     feed,
+    @gone,
     @open_week(),
     max(0, @weeks_over(this_week) - @settled.size),
     :passed,
   )
 
   count = max(0, @weeks_over(this_week) - @settled.size)
-  settled = planner.extended(@settled, @shoal(), feed, @open_week(), count, :passed)
+  settled = planner.extended(@settled, @shoal(), feed, @gone, @open_week(), count, :passed)
   Cage { ..self, settled }
 }
 
@@ -252,7 +281,7 @@ pub fn Cage.shed_on_monday(self, feed: FeedTable, this_week: Week) -> Shed {
   planner.shed_after(@past(feed, this_week), @shoal(), feed)
 }
 
-// The pellet size of each day, from today on, of the weeks that are marked or closed.
+// The pellet size of each day, from today on, of the weeks that are marked or have gone.
 pub fn Cage.sizes_to_come(self, feed: FeedTable, today: Date) -> Sizes {
   // The store's rules protect the days that this returns, so it mustn't miss one.
   claim @are_days_to_come(result, today)
@@ -264,7 +293,8 @@ pub fn Cage.sizes_to_come(self, feed: FeedTable, today: Date) -> Sizes {
   stocked_on = @order.stocked_on
   from_age =
     max(time.days_between(stocked_on, today), weeks.age_on_boat_day(stocked_on, @first_week))
-  days = weeks.age_on_boat_day(stocked_on, @open_week()) - from_age
+  free_week = @first_week + max(@settled.size, @boats_gone(today))
+  days = weeks.age_on_boat_day(stocked_on, free_week) - from_age
   if days <= 0 { return Sizes {} }
   shoal = @shoal()
   Sizes {
@@ -274,7 +304,7 @@ pub fn Cage.sizes_to_come(self, feed: FeedTable, today: Date) -> Sizes {
 }
 
 // This comes before a new count or feed table, which would otherwise put back feed that's been
-// eaten, or call for a size that the farmer wasn't sent.
+// eaten, change a boat that has gone, or call for a size that the farmer wasn't sent.
 pub fn Cage.with_eaten_saved(self, feed: FeedTable, today: Date) -> Cage {
   claim identical(result, Cage {
     ..self,
@@ -282,8 +312,10 @@ pub fn Cage.with_eaten_saved(self, feed: FeedTable, today: Date) -> Cage {
     eaten: result.eaten,
     sizes: result.sizes,
     shed: result.shed,
+    gone: result.gone,
   })
 
+  claim result.gone == @as_it_went(feed, today)
   claim result.shed == @shed_on_monday(feed, weeks.week_of(today))
   claim result.sizes == @sizes_to_come(feed, today) and result.has_stock_saved(today)
   claim result.settled == @with_past_settled(feed, weeks.week_of(today)).settled
@@ -299,19 +331,29 @@ pub fn Cage.with_eaten_saved(self, feed: FeedTable, today: Date) -> Cage {
     eaten: @eaten_this_week(feed, today),
     sizes: @sizes_to_come(feed, today),
     shed: cage.shed_on_monday(feed, weeks.week_of(today)),
+    gone: @as_it_went(feed, today),
   }
 }
 
-// Opens all but the first `kept` weeks again. Their sizes follow the feed table from today.
+// Takes the marks off all but the first `kept` weeks. A boat that has gone stays as it went, and
+// the sizes of later weeks follow the feed table again.
 pub fn Cage.reopened(self, kept: Size, feed: FeedTable, today: Date) -> Cage {
-  open_age = weeks.age_on_boat_day(@order.stocked_on, @first_week + kept)
-  if @sizes.end_before(open_age) { return Cage { ..self, settled: @settled[..kept] } }
+  gone = @as_it_went(feed, today)
+  free_week = if gone is some(boat) {
+    max(@first_week + kept, boat.week + 1)
+  } else {
+    @first_week + kept
+  }
+
+  free_age = weeks.age_on_boat_day(@order.stocked_on, free_week)
+  if @sizes.end_before(free_age) { return Cage { ..self, settled: @settled[..kept], gone } }
   saved = @with_eaten_saved(feed, today)
-  Cage { ..saved, settled: @settled[..kept], sizes: saved.sizes.before(open_age) }
+  Cage { ..saved, settled: @settled[..kept], sizes: saved.sizes.before(free_age) }
 }
 
-// What the weeks that aren't over will be short of, if they're loaded or closed, or have a
-// stocktake.
+// What the weeks that aren't over will be short of, if they're loaded or closed, have gone
+// unmarked, or have a stocktake. Until a boat is saved as gone, nothing has changed what its week
+// needs.
 pub fn Cage.shortages(self, feed: FeedTable, this_week: Week) -> List<Shortage> {
   shoal = @shoal()
   is_counted = @stocktakes.value.last() is some(latest) and weeks.week_of(latest.on) == this_week
@@ -320,10 +362,12 @@ pub fn Cage.shortages(self, feed: FeedTable, this_week: Week) -> List<Shortage> 
     found = planner.shortages_after([], shoal, feed, shoal.pellets_stocked())
   }
 
-  known = if is_counted { @plan(feed, this_week) } else { @settled }
+  has_gone_unmarked = @gone?.week == this_week and @open_week() <= this_week
+  may_run_short = is_counted or has_gone_unmarked
+  known = if may_run_short { @plan(feed, this_week) } else { @settled }
   for at, delivery in known {
     is_fixed = delivery.week >= this_week and delivery.status is :loaded(_) | :passed
-    if is_fixed or (is_counted and delivery.week == this_week) {
+    if is_fixed or (may_run_short and delivery.week == this_week) {
       found.append(planner.shortages_after(known[..at + 1], shoal, feed, planner.pellets_in([
         delivery,
       ])))
@@ -414,6 +458,7 @@ pub fn Cage.with_order(self, order: Order, feed: FeedTable, today: Date) -> Cage
         and result.eaten.is_empty()
         and result.shed == Shed {}
         and result.stocktakes.value.is_empty()
+        and result.gone is none
         and result.first_week >= weeks.next_boat(today)
     }
   }
@@ -522,16 +567,24 @@ pub spec fn Cage.are_days_gone(self, days: [Feeding], today: Date) -> Bool {
 }
 
 // There's one of these for each day from today, or from the first boat if that's later, to the last
-// Sunday that's settled.
+// Sunday of a week that's settled or whose boat has gone.
 spec fn Cage.are_days_to_come(self, sizes: Sizes, today: Date) -> Bool {
   first_day = max(today.day_number(), weeks.monday_of(@first_week))
-  count = weeks.monday_of(@first_week + @settled.size) - first_day
+  count = weeks.monday_of(@first_week + max(@settled.size, @boats_gone(today))) - first_day
   if count <= 0 { return sizes == Sizes {} }
   sizes.pellets.size == count and @order.stocked_on.day_number() + sizes.from_age == first_day
 }
 
 pub spec fn Cage.has_stock_saved(self, today: Date) -> Bool {
-  @shed?.weeks == @weeks_over(weeks.week_of(today)) and @are_days_to_come(@sizes, today)
+  @shed?.weeks == @weeks_over(weeks.week_of(today))
+    and @are_days_to_come(@sizes, today)
+    and @has_boat_saved(today)
+}
+
+spec fn Cage.has_boat_saved(self, today: Date) -> Bool {
+  week = weeks.week_of(today)
+  if not (@first_week <= week < @first_week + @boats_gone(today)) { return @gone is none }
+  @gone?.week == week and (week >= @open_week() or @gone == @settled[week - @first_week].unmarked())
 }
 
 pub spec fn Cage.takes_reports(self, today: Date) -> Bool {
@@ -548,7 +601,7 @@ pub proof fn time_keeps_the_past(cage: Cage, feed: FeedTable, this_week: Week, l
 
   spec then = cage.with_past_settled(feed, this_week).settled
   spec later = cage.with_past_settled(feed, later_week).settled
-  planner.plans_agree(then, later, cage.settled.size, then.size, cage.shoal(), feed)
+  planner.plans_agree(then, later, cage.settled.size, then.size, cage.shoal(), feed, cage.gone)
 }
 
 // Saving the weeks that are over changes nothing that anyone sees.

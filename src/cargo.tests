@@ -41,6 +41,7 @@ type Step =
 type Steps = List<Step> where it.size <= 12
 
 // `fixed` is a clerk's own record of each cage's weeks that are marked or over, as they were then.
+// `gone` has each week whose boat has gone, as it was first seen with no mark or a loaded one.
 type Season {
   staff: TestClient,
   ann: TestClient,
@@ -49,6 +50,7 @@ type Season {
   is_bo_held: Bool = false,
   ids: List<Text>,
   fixed: Map<(Text, Week), Delivery> = Map(),
+  gone: Map<(Text, Week), Delivery> = Map(),
 }
 
 fn Season.new() -> Season {
@@ -165,10 +167,16 @@ fn Season.check_weeks(edit self, cage: CageView) {
   }
 
   for at, delivery in cage.plan {
+    has_gone = weeks.boat_day(delivery.week) < cage.today
+    if has_gone and delivery.status is :planned | :loaded(_) {
+      went = copy @gone.get_or_insert((cage.id, delivery.week), delivery)
+      expect delivery.fish == went.fish and delivery.portions == went.portions
+    }
+
     if delivery.week < this_week or delivery.status is :loaded(_) | :missed(_) {
       @fixed[(cage.id, delivery.week)] = delivery
     } else if not cage.plan[at..].any(it => it.status is :loaded(_) | :missed(_)) {
-      expect delivery.status is :planned and delivery.fish == cage.fish
+      expect delivery.status is :planned and (has_gone or delivery.fish == cage.fish)
     }
   }
 }

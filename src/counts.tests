@@ -57,7 +57,7 @@ test "a loss on Sunday doesn't put back the feed that was eaten since Monday" {
   })
 }
 
-test "a cage that's emptied in midweek gets no sacks, and its leftovers stay eaten" {
+test "a cage that's emptied in midweek gets no more sacks, and its leftovers stay eaten" {
   play(() => {
     (ann, sam) = (joined("ann"), signed_in("admin"))
     id = big_cage(ann)
@@ -65,9 +65,9 @@ test "a cage that's emptied in midweek gets no sacks, and its leftovers stay eat
     wait(24h * 10)
     ann.send(Server.counts.report_loss(id, 20_000))
 
-    // They had 8 kg, and wanted 18 from Monday to Wednesday.
-    expect sacks_of(ann, id, 3) == [2, 0, 0]
-    expect ann.send(Server.cages.one(id)).plan[2].portions[0].carried_mg == 0
+    // They had 8 kg and Monday's 50, and ate 18 from Monday to Wednesday.
+    expect sacks_of(ann, id, 3) == [2, 2, 0]
+    expect ann.send(Server.cages.one(id)).plan[2].portions[0].carried_mg == 40_000_000
 
     // If that was a slip, putting it right the same day leaves the plan as it was.
     ann.send(Server.counts.recount(id, Seen.of(0), 20_000))
@@ -176,7 +176,7 @@ type Change =
 type Changes = List<(Days, Change)> where it.size <= 10
 
 // `shed` is the milligrams of each pellet size. It's overdrawn until the week's sacks are marked.
-// `tables` has the feed table as it was when each week was marked or closed.
+// `tables` has the feed table as it was when each week was marked, or else its Monday ended.
 type Farm {
   farmer: TestClient,
   staff: TestClient,
@@ -215,7 +215,7 @@ fn Farm.apply(edit self, change: Change) {
 
   feed = @farmer.send(Server.feed.current())
   for delivery in @farmer.send(Server.cages.one(@id)).plan {
-    if delivery.status is :planned {
+    if delivery.status is :planned and weeks.boat_day(delivery.week) >= cage.today {
       _ = @tables.swap_remove(delivery.week)
     } else if not @tables.has(delivery.week) {
       @tables[delivery.week] = feed
@@ -238,6 +238,10 @@ fn Farm.end_day(edit self) {
   cage = @farmer.send(Server.cages.one(@id))
   @feed_fish(cage)
   at = weeks.week_of(cage.today) - cage.plan[0].week
+  if cage.today == cage.today.monday() {
+    _ = @tables.get_or_insert(cage.plan[at].week, @farmer.send(Server.feed.current()))
+  }
+
   is_sunday = time.days_between(weeks.boat_day(cage.plan[at].week), cage.today) == 6
   if is_sunday {
     is_open = cage.plan[at].status is :planned
@@ -246,9 +250,11 @@ fn Farm.end_day(edit self) {
       @shed.get_or_insert(portion.pellet.units, 0) += portion.sacks * portion.sack_kg * 1_000_000
     }
 
-    for _, edit left_mg in @shed {
-      // In an open week, only a cage that has been emptied gets no sacks for its last days.
-      expect left_mg >= 0 or cage.fish == 0 or not is_open
+    for size, edit left_mg in @shed {
+      // Unless the boat was missed, the farmer has been warned of just what they ran short of.
+      warnings =
+        cage.shortages.filter(it => it.week == cage.plan[at].week and it.pellet.units == size)
+      expect cage.plan[at].status is :missed(_) or warnings.sum(it => it.mg) == max(0, -left_mg)
       left_mg = max(0, left_mg)
     }
 

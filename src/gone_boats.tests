@@ -114,7 +114,10 @@ test "once a boat has gone, an undo gives back the sacks that it had when it was
     sam.send(Server.boats.mark(seen_on(sam, id, "2027-03-01"), each(:loaded, :missed)))
     ann.send(Server.counts.report_loss(id, 10_000))
     wait(24h)
-    sam.send(Server.boats.undo(seen_on(sam, id, "2027-03-01")))
+    tab = sam.open_tab("/boats?day=2027-03-01")
+    tab.click("Undo: ann's North")
+    expect tab.has_text(css("dialog"), "the sacks that it had when it was marked")
+    tab.click("Yes, undo it")
     expect sacks_of(ann, id, 2) == [26, 0]
   })
 }

@@ -125,11 +125,22 @@ test "a new table changes the weight that a loaded week feeds, and not its size"
       == ["15 March carries over 114.0 kg of 4 mm, where 1 March shows 18.0 kg left."]
     tab.close()
 
-    // An undo on Thursday frees the sizes from that day.
+    // The boat has gone, so an undo on Thursday changes none of that.
     wait(24h * 2)
     sam.send(Server.boats.undo(seen_on(sam, id, "2027-03-01")))
-    expect ann.send(Server.cages.one(id)).todays_meal == Meal { pellet: 3.0, mg: 60_000_000 }
-    expect weeks_of(ann, id, 1) == ["4.0: 196000 - 0 -> 8", "3.0: 240000 - 0 -> 10"]
+    expect ann.send(Server.cages.one(id)).todays_meal == Meal { pellet: 4.0, mg: 60_000_000 }
+    expect weeks_of(ann, id, 1) == ["4.0: 532000 - 0 -> 22"]
+  })
+}
+
+test "an undo frees a week's sizes if its boat hasn't gone" {
+  play(() => {
+    (ann, sam, id) = loaded_yesterday(order_for("North", "2026-11-09", fish: 20_000))
+    load(sam, id, "2027-03-08")
+    change_table(sam, typed => { typed.stages[5].until_week = 18 })
+    wait(24h * each(0, 6))
+    sam.send(Server.boats.undo(seen_on(sam, id, "2027-03-08")))
+    expect weeks_of(ann, id, 2) == ["4.0: 532000 - 0 -> 22", "3.0: 420000 - 0 -> 17"]
   })
 }
 

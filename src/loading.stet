@@ -1,7 +1,7 @@
 // Marking a cage's week loaded or missed, and undoing that.
 import calls
 import time { Date }
-import ../share/delivery { Delivery, Mark, Portion }
+import ../share/delivery { Delivery, Mark }
 import ../share/feed_table { FeedTable }
 import ../share/weeks { Week }
 import ./cage { Cage }
@@ -60,6 +60,15 @@ pub fn mark(
       == if outcome is :loaded { :loaded(mark) } else { :missed(mark) }
   }
 
+  // No mark loses what went on this week's boat.
+  claim if succeeds
+      and cage.as_it_went(feed, today) returns was
+      and result.as_it_went(feed, today) returns went {
+    went?.fish == was?.fish
+      and went?.portions == was?.portions
+      and (weeks.today(mark.at) != today or went == was)
+  }
+
   // What's recorded as loaded is the week as it was planned.
   claim if succeeds {
     spec planned = cage.plan(feed, weeks.week_of(today))[week - cage.first_week]
@@ -88,14 +97,12 @@ pub fn mark(
   prove closed.filter(it => it.status is :loaded(_)) == []
   prove settled.filter(it => it.status is :loaded(_)) == cage.loaded()
 
-  settled.push(marked(plan[at], outcome, mark))
-  Cage { ..cage, settled }
-}
+  settled.push(plan[at].with_status(if outcome is :loaded { :loaded(mark) } else { :missed(mark) }))
+  spec now = cage.weeks_over(weeks.week_of(today))
+  prove now <= at and settled[now].fish == plan[now].fish
+  prove settled[now].unmarked().portions == plan[now].unmarked().portions
 
-fn marked(planned: Delivery, outcome: Outcome, mark: Mark) -> Delivery {
-  if outcome is :loaded { return Delivery { ..planned, status: :loaded(mark) } }
-  portions = planned.portions.map(portion => Portion { ..portion, sacks: 0 })
-  Delivery { ..planned, portions, status: :missed(mark) }
+  Cage { ..cage, settled }
 }
 
 // Returns why this week's mark can't be undone today, or none if it can.
@@ -124,6 +131,7 @@ pub fn undo(cage: Cage, feed: FeedTable, week: Week, today: Date) -> Cage {
       eaten: result.eaten,
       sizes: result.sizes,
       shed: result.shed,
+      gone: cage.as_it_went(feed, today),
     })
       and cage.reopened(kept, feed, today) returns _
       and identical(result, cage.reopened(kept, feed, today))
@@ -161,7 +169,7 @@ fn is_closed_early(delivery: Delivery, today: Date) -> Bool {
 }
 
 // A mark can be undone at once, and every week is then as it was, and as open to a new count. All
-// that's left of it is that the weeks that are over have been saved.
+// that's left of it is that the weeks that are over, and a boat that has gone, have been saved.
 pub proof fn undo_reverses_mark(
   cage: Cage,
   feed: FeedTable,
@@ -171,12 +179,16 @@ pub proof fn undo_reverses_mark(
   signed: Mark,
 ) {
   require cage.is_open_where_unmarked(weeks.week_of(today))
+  require weeks.today(signed.at) == today and cage.has_only_gone_by(today)
   require mark(cage, feed, today, week, outcome, signed) returns _
-  require cage.plan(feed, weeks.week_of(today)) returns _
+  require cage.plan(feed, weeks.week_of(today)) returns _ and cage.as_it_went(feed, today) returns _
   claim if mark(cage, feed, today, week, outcome, signed) returns after_mark {
     may_undo(after_mark, week, today)
       and if undo(after_mark, feed, week, today) returns after_undo {
-        after_undo == cage.with_past_settled(feed, weeks.week_of(today))
+        after_undo == Cage {
+          ..cage.with_past_settled(feed, weeks.week_of(today)),
+          gone: cage.as_it_went(feed, today),
+        }
       }
   }
 }

@@ -1,4 +1,5 @@
 // A season of whatever a farmer and the depot might do, in any order.
+import ../share/delivery { Portion }
 import ../share/feed_table { DailyRation, Pellet, SackKg }
 import ../share/order { Order }
 import ../share/stocktake { Entry, FoundKg }

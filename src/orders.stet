@@ -30,6 +30,7 @@ export mutation place(user: User, edit db: State, edit tx: Tx, now: Now, order: 
       and placed.eaten.is_empty()
       and placed.shed == Shed {}
       and placed.stocktakes.value.is_empty()
+      and placed.gone is none
       and placed.first_week >= weeks.next_boat(weeks.today(now))
   }
 

@@ -1,6 +1,6 @@
 // Works out one week's sacks from the fish, the feed table and the weeks before it.
 import time { Date }
-import ../share/delivery { Delivery, mg_per_kg, Portion, sacks_for, Status }
+import ../share/delivery { Delivery, mg_per_kg, Portion, sacks_for, Status, Unmarked }
 import ../share/feed_table { FeedTable, Pellet, SackKg }
 import ../share/stocktake { Finding, Stocktake }
 import ../share/weeks { Week }
@@ -132,11 +132,35 @@ pub fn plan_week(
   Delivery { week, fish: shoal.fish, portions, status }
 }
 
+// The same, but a boat that's been saved as `gone` isn't planned again. Its figures may be older
+// than the count or the table, so the week after it can't follow on from them.
+pub fn keep_or_plan(
+  earlier: [Delivery],
+  shoal: Shoal,
+  feed: FeedTable,
+  gone: Unmarked?,
+  week: Week,
+  status: Status,
+  follows_on: Bool = false,
+) -> Delivery {
+  claim result.week == week and result.status == status
+  claim if not follows_on
+      or (earlier.last() is some(latest)
+        and is_right(latest, earlier[..earlier.size - 1], shoal, feed, gone)) {
+    is_right(result, earlier, shoal, feed, gone)
+  }
+
+  if gone is some(boat) and boat.week == week { return boat.with_status(status) }
+  follows_gone = gone?.week == earlier.last()?.week
+  plan_week(earlier, shoal, feed, week, status, follows_on: follows_on and not follows_gone)
+}
+
 // Adds `count` weeks to a plan, of which the first is `first_week`.
 pub fn extended(
   earlier: [Delivery],
   shoal: Shoal,
   feed: FeedTable,
+  gone: Unmarked?,
   first_week: Week,
   count: Size,
   status: Status,
@@ -145,14 +169,14 @@ pub fn extended(
   claim every at in earlier.size..result.size {
     result[at].week == first_week + at - earlier.size
       and result[at].status == status
-      and is_planned_right(result[at], result[..at], shoal, feed)
+      and is_right(result[at], result[..at], shoal, feed, gone)
   }
 
-  claim is_worked_out(result, earlier.size, shoal, feed)
+  claim is_worked_out(result, earlier.size, shoal, feed, gone)
 
   var plan: List<Delivery> = earlier
   for week in first_week..first_week + count {
-    plan.push(plan_week(plan, shoal, feed, week, status, follows_on: week > first_week))
+    plan.push(keep_or_plan(plan, shoal, feed, gone, week, status, follows_on: week > first_week))
   }
 
   plan
@@ -240,7 +264,7 @@ fn counted_mg(boats: Size, shoal: Shoal, feed: FeedTable, pellet: Pellet) -> Siz
   max(0, count.mg - fed_between_mg(shoal, feed, pellet, count.age, count.boat_age))
 }
 
-// A marked or closed week goes on showing its ration, though a later count or feed table changes
+// A week that's marked or has gone keeps its ration, though a later count or feed table changes
 // what's fed. With no shed there's no record of that, so it counts as fed what it shows.
 fn fed_mg(delivery: Delivery, portion: Portion, shoal: Shoal, feed: FeedTable) -> Size {
   claim result == fed_in(delivery, portion, shoal, feed)
@@ -382,6 +406,21 @@ pub spec fn is_planned_right(
     })
 }
 
+// A boat that's been saved as gone stays as it went, and any other week is planned right.
+pub spec fn is_right(
+  delivery: Delivery,
+  earlier: [Delivery],
+  shoal: Shoal,
+  feed: FeedTable,
+  gone: Unmarked?,
+) -> Bool {
+  if gone is some(boat) and boat.week == delivery.week {
+    delivery == boat.with_status(delivery.status)
+  } else {
+    is_planned_right(delivery, earlier, shoal, feed)
+  }
+}
+
 pub spec fn has_size(plan: [Delivery], pellet: Pellet) -> Bool {
   any delivery in plan {
     any portion in delivery.portions { portion.pellet == pellet }
@@ -506,25 +545,19 @@ spec fn fed_in(delivery: Delivery, portion: Portion, shoal: Shoal, feed: FeedTab
   eaten_in_week(shoal, feed, age, portion.pellet)
 }
 
-// Each of these weeks, from the one at `start` on, is what `plan_week` makes of those before it.
-pub spec fn is_worked_out(plan: [Delivery], start: Int, shoal: Shoal, feed: FeedTable) -> Bool {
+// Each of these weeks, from the one at `start` on, is what `keep_or_plan` makes of those before it.
+pub spec fn is_worked_out(
+  plan: [Delivery],
+  start: Int,
+  shoal: Shoal,
+  feed: FeedTable,
+  gone: Unmarked?,
+) -> Bool {
   every at in max(start, 0)..plan.size {
-    plan_week(
-      plan[..at],
-      shoal,
-      feed,
-      plan[at].week,
-      plan[at].status,
-      follows_on: at > start,
-    ) returns _
-      and plan[at] == plan_week(
-        plan[..at],
-        shoal,
-        feed,
-        plan[at].week,
-        plan[at].status,
-        follows_on: at > start,
-      )
+    (week, status) = (plan[at].week, plan[at].status)
+    keep_or_plan(plan[..at], shoal, feed, gone, week, status, follows_on: at > start) returns _
+      and plan[at]
+        == keep_or_plan(plan[..at], shoal, feed, gone, week, status, follows_on: at > start)
   }
 }
 
@@ -536,13 +569,14 @@ pub proof fn plans_agree(
   end: Int,
   shoal: Shoal,
   feed: FeedTable,
+  gone: Unmarked?,
 ) {
   require 0 <= start <= end <= min(a.size, b.size) and a[..start] == b[..start]
-  require is_worked_out(a, start, shoal, feed) and is_worked_out(b, start, shoal, feed)
+  require is_worked_out(a, start, shoal, feed, gone) and is_worked_out(b, start, shoal, feed, gone)
   require every at in start..end { a[at].week == b[at].week and a[at].status == b[at].status }
   claim a[..end] == b[..end]
 
-  if end > start { plans_agree(a, b, start, end - 1, shoal, feed) }
+  if end > start { plans_agree(a, b, start, end - 1, shoal, feed, gone) }
 }
 
 pub proof fn other_sizes_have_none(
@@ -594,107 +628,4 @@ pub proof fn latest_stocktake_holds(
   claim every boats: Size {
     boats <= gone.size or shoal.counted_after(boats, pellet) is none
   }
-}
-
-// A week is the same for two shoals that begin it with the same feed, and are fed alike.
-pub proof fn weeks_agree(
-  one: Delivery,
-  other: Delivery,
-  earlier: [Delivery],
-  a: Shoal,
-  b: Shoal,
-  feed: FeedTable,
-) {
-  spec age = weeks.monday_of(one.week) - a.stocked_on.day_number()
-
-  require is_planned_right(one, earlier, a, feed) and is_planned_right(other, earlier, b, feed)
-  require one.week == other.week and one.status == other.status
-  require a.fish == b.fish and a.stocked_on == b.stocked_on
-  require every day in max(age, 0)..age + 7 { a.feeding(feed, day) == b.feeding(feed, day) }
-  require every pellet: Pellet {
-    in_store(earlier, a, feed, pellet) == in_store(earlier, b, feed, pellet)
-  }
-
-  claim every portion in one.portions { portion.ration_mg == 0 or other.portions.has(portion) }
-
-  prove every pellet: Pellet {
-    eaten_in_week(a, feed, age, pellet) == eaten_in_week(b, feed, age, pellet)
-  }
-
-  prove every portion in one.portions {
-    portion.ration_mg == 0 or any it in other.portions { it.pellet == portion.pellet }
-  }
-
-  prove every portion in one.portions {
-    every it in other.portions { it.pellet != portion.pellet or it == portion }
-  }
-}
-
-// `b` has one more stocktake than `a`, from after this week's boat, and has saved Monday's shed.
-pub proof fn midweek_spares_monday(
-  past: [Delivery],
-  a: Shoal,
-  b: Shoal,
-  feed: FeedTable,
-  pellet: Pellet,
-  today: Date,
-) {
-  spec (earlier, all) = (a.stocktakes.value, b.stocktakes.value)
-
-  require past.size <= Size.max_items()
-    and a.first_week == b.first_week
-    and a.stocked_on == b.stocked_on
-  require all.size == earlier.size + 1
-    and all[..earlier.size] == earlier
-    and all[earlier.size].on == today
-  require 1 <= today.day_number() - weeks.monday_of(a.first_week + past.size) <= 6
-  require a.shed is some(was)
-    and b.shed is some(shed)
-    and shed.weeks == past.size
-    and was.weeks <= past.size
-    and (if was.weeks == past.size {
-      shed == was
-    } else {
-      shed.mg_of(pellet) == in_store(past, a, feed, pellet)
-    })
-
-  spec age = weeks.monday_of(a.first_week) - a.stocked_on.day_number()
-
-  require are_oldest_first(earlier)
-  require not past.is_empty()
-    or every day in max(0, all[0].on.day_number() - a.stocked_on.day_number())..age {
-      a.feeding(feed, day) == b.feeding(feed, day)
-    }
-
-  claim in_store(past, a, feed, pellet) == in_store(past, b, feed, pellet)
-
-  if b.counted_after(past.size, pellet) is some((mg, from_age)) {
-    prove a.counted_after(past.size, pellet) == (mg, from_age)
-    prove from_age
-      >= if past.is_empty() {
-        all[0].on.day_number() - a.stocked_on.day_number()
-      } else {
-        a.boat_age(past.size)
-      }
-
-    eaten_alike(a, b, feed, pellet, from_age, a.boat_age(past.size))
-  } else if a.shed?.weeks == past.size {
-    prove a.counted_after(past.size, pellet) is none
-  }
-}
-
-proof fn eaten_alike(
-  a: Shoal,
-  b: Shoal,
-  feed: FeedTable,
-  pellet: Pellet,
-  from_age: Int,
-  until_age: Int,
-) {
-  require until_age <= Int.max_value()
-  require every age in max(from_age, 0)..until_age { a.feeding(feed, age) == b.feeding(feed, age) }
-  claim eaten_between(a, feed, pellet, from_age, until_age)
-    == eaten_between(b, feed, pellet, from_age, until_age)
-
-  if until_age > max(from_age, 0) { eaten_alike(a, b, feed, pellet, from_age, until_age - 1) }
 }

@@ -193,7 +193,7 @@ pub State is saved_state.Stored {
       begin_alike(sizes_to_come(was, before.feed, today), sizes_to_come(now, feed, today))
     })
 
-    kept_sizes = tx.keeps_rule("a marked or closed day keeps its pellet size", sizes_stay)
+    kept_sizes = tx.keeps_rule("a marked or gone week keeps its pellet sizes", sizes_stay)
     proved require kept_sizes
 
     table_spares_stock = feed == before.feed or after.has_the_same_stock_by(before.feed, today)
@@ -227,6 +227,14 @@ pub State is saved_state.Stored {
     table_spares_boat = feed == before.feed or after.has_the_same_boat_by(before.feed, today)
     kept_boat = tx.keeps_rule("a new feed table changes no boat that has gone", table_spares_boat)
     proved require kept_boat
+
+    // Otherwise a new count would pass that boat by.
+    boats_stay_open = cages.all_changes(before.cages, (_, was, now) => {
+      has_only_gone_by(now, today) or not has_only_gone_by(was, today)
+    })
+
+    kept_to_go = tx.keeps_rule("a boat is only saved as gone once it has", boats_stay_open)
+    proved require kept_to_go
 
     // A new feed table edits many cages at once, so this only looks at an order that has changed.
     one_order_each = cages.all_changes(before.cages, (id, was, now) => {
@@ -345,6 +353,10 @@ fn gone_boats(stored: Private<Cage>?, feed: FeedTable, today: Date) -> List<Deli
 
 fn as_it_went(stored: Private<Cage>?, feed: FeedTable, today: Date) -> Delivery? {
   inside(try stored).as_it_went(feed, today)
+}
+
+fn has_only_gone_by(stored: Private<Cage>?, today: Date) -> Bool {
+  inside(stored else return true).has_only_gone_by(today)
 }
 
 // Other rules say when an order may lose this week.

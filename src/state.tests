@@ -274,10 +274,10 @@ test "a new count has to come with Monday's leftovers saved, as they were" {
 }
 
 test "a week is over from midnight on the lake" {
-  fewer = Cage { ..fed_until("2027-03-07", cage_called("North")), fish: 10 }
+  (north, loaded) = (cage_called("North"), loaded_once(cage_called("North")))
   midnight = day("2027-03-07").start_of_day() + 21h
-  expect rule_against("1", fewer, now: midnight - 1ms) is none
-  expect rule_against("1", fewer, now: midnight) == past_rule
+  expect rule_against_change(north, loaded, midnight - 1ms, role: :staff) is none
+  expect rule_against_change(north, loaded, midnight, role: :staff) == past_rule
 }
 
 test "a week that's over isn't cut off, added, loaded or unloaded" {
@@ -386,7 +386,7 @@ test "a loaded week's days keep their sizes, whether the cage changes or the tab
     == if is_saved { "none" } else { "a new feed table changes no leftovers or marked sizes" }
   east.sizes.pellets[6] = 2.0
   expect rule_against("loaded", east, now: thursday())
-    == "a marked or closed day keeps its pellet size"
+    == "a marked or gone week keeps its pellet sizes"
 }
 
 test "a new count or feed table has to come with the boat that has gone saved" {
@@ -402,6 +402,13 @@ test "a new count or feed table has to come with the boat that has gone saved" {
 
   expect (broken else "none")
     == if is_saved { "none" } else { "a new feed table changes no boat that has gone" }
+}
+
+test "a boat is only saved as gone from Tuesday" {
+  north = cage_called("North")
+  saved = Cage { ..north, gone: fed_until("2027-03-04", north).gone }
+  expect rule_against("1", saved, now: first_monday()) == "a boat is only saved as gone once it has"
+  expect rule_against("1", saved, now: first_monday() + 24h) is none
 }
 
 test "no order is put on a boat that has gone" {
@@ -478,8 +485,11 @@ test "a stocktake doesn't come with a change to a boat that has gone" {
   north = cage_called("North")
   counted = counted_on("2027-03-04", north)
   expect rule_against_change(north, counted, thursday()) is none
-  expect rule_against_change(north, Cage { ..counted, fish: 10 }, thursday())
-    == "a stocktake changes no boat that has gone"
+  expect rule_against_change(
+    north,
+    Cage { ..counted, fish: 10, sizes: north.sizes, gone: none },
+    thursday(),
+  ) == "a stocktake changes no boat that has gone"
 }
 
 // ## A farmer with a long history

@@ -98,10 +98,15 @@ test "a Monday's stocktake is what that week carries over, while the week is ope
     loaded.enter(200.0)
     expect loaded.week("2027-03-01") == "4.0: 630000 - 0 -> 26"
     expect loaded.week("2027-03-08") == "4.0: 630000 - 220000 -> 17"
-    wait(24h)
-    expect loaded.on_hand() == ["4.0: 760000"]
+    has_gone = each(false, true)
+    if has_gone {
+      wait(24h)
+      expect loaded.on_hand() == ["4.0: 760000"]
+    }
+
     loaded.undo("2027-03-01")
-    expect loaded.week("2027-03-01") == "4.0: 630000 - 200000 -> 18"
+    expect loaded.week("2027-03-01")
+      == if has_gone { "4.0: 630000 - 0 -> 26" } else { "4.0: 630000 - 200000 -> 18" }
   })
 }
 
@@ -214,7 +219,10 @@ test "a loss or a new table before the first boat doesn't put back what was eate
     expect farm.week("2027-03-08") == "4.0: 315000 - 285000 -> 2"
     wait(24h * 4)
     change_table(farm.sam, typed => { typed.stages[7].grams = 9.00 })
-    expect farm.week("2027-03-08") == "4.0: 585000 - 285000 -> 12"
+
+    // That week now takes 585 kg, and its boat has gone with 50.
+    expect farm.week("2027-03-08") == "4.0: 315000 - 285000 -> 2"
+    expect farm.on_hand() == ["4.0: 290000"] and farm.shortages() == ["2027-03-08 4.0: 250000"]
   })
 }
 
@@ -499,6 +507,21 @@ test "a Monday's stocktake is the reason for the week that was open when it came
     if not is_loaded_first { farm.load("2027-03-08") }
     expect farm.reasons()
       == if is_loaded_first { ["15 March: 8 Mar 2027."] } else { ["8 March: 8 Mar 2027."] }
+  })
+}
+
+test "a stocktake is still the reason once the mark that came before it is undone" with test_tabs {
+  play(() => {
+    farm = Farm()
+    farm.load("2027-03-01")
+    farm.enter(200.0)
+    wait(24h)
+    for _ in 0..2 {
+      farm.undo("2027-03-01")
+      expect farm.reasons() == ["8 March: 1 Mar 2027."]
+      farm.load("2027-03-01")
+      expect farm.reasons() == ["8 March: 1 Mar 2027."]
+    }
   })
 }
 

@@ -6,7 +6,7 @@ import ../share/feed_table { FeedTable, Pellet }
 import ../share/stocktake { Entry, Finding, Stocktake }
 import ../share/weeks
 import ./cage { Cage }
-import ./planner { Shoal, Stock }
+import ./planner { Stock }
 
 const max_stocktakes = 2_000
 
@@ -161,8 +161,7 @@ spec fn are_as_entered(findings: [Finding], entries: [Entry], stocks: [Stock]) -
 
 // ## Lemmas
 
-// A stocktake leaves the weeks that are marked, closed or over as they were. In a week whose boat
-// has gone unmarked, each size that's fed keeps its sacks and figures.
+// A stocktake leaves a week as it was if it's marked, closed or over, or its boat has gone.
 pub proof fn spares_all_but_boats_to_come(
   cage: Cage,
   feed: FeedTable,
@@ -175,73 +174,11 @@ pub proof fn spares_all_but_boats_to_come(
 
   require record(cage, feed, today, at, entries) returns made and identical(counted, made)
   require cage.plan(feed, this_week) returns _ and counted.plan(feed, this_week) returns _
-  require has_kept_time(cage, today)
 
   spec (before, after) = (cage.plan(feed, this_week), counted.plan(feed, this_week))
 
   claim every i, was in before { was.status is :planned or after[i] == was }
   claim every i, was in before {
-    if weeks.monday_of(was.week) < today.day_number() {
-      (every it in was.portions { it.ration_mg == 0 or after[i].portions.has(it) })
-        and every it in after[i].portions { it.ration_mg == 0 or was.portions.has(it) }
-    }
+    weeks.monday_of(was.week) >= today.day_number() or after[i] == was
   }
-
-  spec now = cage.weeks_over(this_week)
-  if cage.settled.size > now
-      or cage.first_week > this_week
-      or weeks.monday_of(this_week) == today.day_number() {
-    return
-  }
-
-  spec (past, a, b) = (before[..now], cage.shoal(), counted.shoal())
-  spec stocked = cage.order.stocked_on.day_number()
-  spec age = weeks.monday_of(this_week) - stocked
-  prove after[..now] == past
-  prove every day in max(today.day_number() - b.eaten.size - stocked, 0)..age + 7 {
-    a.feeding(feed, day) == b.feeding(feed, day)
-  } by {
-    fed_the_same(cage, a, b, feed, today, day)
-  }
-
-  prove every pellet: Pellet {
-    planner.in_store(past, a, feed, pellet) == planner.in_store(past, b, feed, pellet)
-  } by {
-    planner.midweek_spares_monday(past, a, b, feed, pellet, today)
-  }
-
-  planner.weeks_agree(before[now], after[now], past, a, b, feed)
-  planner.weeks_agree(after[now], before[now], past, b, a, feed)
-}
-
-// Saving the days that are gone doesn't change what's fed on any day of an open week.
-proof fn fed_the_same(cage: Cage, a: Shoal, b: Shoal, feed: FeedTable, today: Date, age: Int) {
-  spec (this_week, stocked) = (weeks.week_of(today), cage.order.stocked_on.day_number())
-
-  require 0 <= age <= Int.max_value() and today.day_number() - b.eaten.size <= stocked + age
-  require cage.open_week() <= this_week and has_kept_time(cage, today)
-  require a == cage.shoal() and b.fish == a.fish and b.sizes.pellets.is_empty()
-  require cage.first_week <= this_week <= cage.last_week and cage.are_days_gone(b.eaten, today)
-  require every it in b.eaten { it == a.feeding(feed, it.age) }
-
-  claim a.feeding(feed, age) == b.feeding(feed, age)
-
-  if stocked + age < today.day_number() {
-    prove b.eaten[b.eaten.size - (today.day_number() - stocked - age)].age == age
-    prove b.eaten.has(b.feeding(feed, age))
-  } else {
-    prove every it in a.eaten { it.age != age }
-    prove every it in b.eaten { it.age != age }
-    prove a.sizes.at(age) is none and b.sizes.at(age) is none
-  }
-}
-
-// That's so unless the server's clock has been set back.
-spec fn has_kept_time(cage: Cage, today: Date) -> Bool {
-  (every it in cage.eaten {
-    cage.order.stocked_on.day_number() + it.age < today.day_number()
-  })
-    and planner.are_oldest_first(cage.stocktakes.value)
-    and cage.shed is some(shed)
-    and shed.weeks <= cage.weeks_over(weeks.week_of(today))
 }

@@ -8,7 +8,7 @@ import ./cage { Cage }
 import ./planner { Feeding, Shoal, Sizes }
 
 pub fn with_shed(older: Cage, feed: FeedTable, today: Date) -> Cage {
-  // The order, the count, the marks and the weeks that are over all stay as they were shown.
+  // The order, the count, the marks and the boats that have gone all stay as they were shown.
   claim result.settled == older.with_past_settled(feed, weeks.week_of(today)).settled
   claim identical(result, Cage {
     ..older,
@@ -16,6 +16,7 @@ pub fn with_shed(older: Cage, feed: FeedTable, today: Date) -> Cage {
     eaten: result.eaten,
     sizes: result.sizes,
     shed: result.shed,
+    gone: older.as_it_went(feed, today),
   })
 
   claim result.shed is not none
@@ -34,7 +35,8 @@ pub fn with_shed(older: Cage, feed: FeedTable, today: Date) -> Cage {
     cage.eaten
   }
 
-  Cage { ..cage, eaten, sizes, shed }.with_eaten_saved(feed, today)
+  gone = older.as_it_went(feed, today)
+  Cage { ..cage, eaten, sizes, shed, gone }.with_eaten_saved(feed, today)
 }
 
 // Shares each of a week's rations among its days, in the feed table's proportions.

@@ -17,7 +17,7 @@ fn recounted(cage: Cage, date: Str, fish: Int) -> Cage {
   as_older(cage).with_report(report, feed_table.typical())
 }
 
-fn as_older(cage: Cage) -> Cage { Cage { ..cage, sizes: Sizes {}, shed: none } }
+fn as_older(cage: Cage) -> Cage { Cage { ..cage, sizes: Sizes {}, shed: none, gone: none } }
 
 fn upgraded_weeks(
   cage: Cage,
@@ -39,10 +39,12 @@ test "a cage that has had no new count or table reads as it did, whenever it's u
   expect with_shed(as_older(cage), feed, today).plan(feed, this_week) == cage.plan(feed, this_week)
 }
 
-test "a loss that's on record is carried over, but changes no week that's over" {
+test "a loss that's on record is carried over, but changes no boat that has gone" {
   cage = recounted(loaded_cage("2026-10-05"), "2027-03-02", 5_000)
-  expect upgraded_weeks(cage, each("2027-03-02", "2027-03-05", "2027-03-14"), 3)
+  expect upgraded_weeks(cage, each("2027-03-02", "2027-03-05", "2027-03-08"), 3)
     == ["4.0: 630000 - 0 -> 26", "4.0: 157500 - 425000 -> 0", "4.0: 157500 - 267500 -> 0"]
+  expect upgraded_weeks(cage, "2027-03-14", 3)
+    == ["4.0: 630000 - 0 -> 26", "4.0: 157500 - 20000 -> 6", "4.0: 157500 - 417500 -> 0"]
   expect upgraded_weeks(cage, "2027-03-15", 3)
     == ["4.0: 630000 - 0 -> 26", "4.0: 157500 - 20000 -> 0", "4.0: 157500 - 267500 -> 0"]
 }
@@ -76,4 +78,15 @@ test "a week that was loaded before a new table gets its own sizes back" {
   // These were to move up on the Thursday.
   two_sizes = with_shed(as_older(loaded_cage("2026-11-12")), feed, day("2027-03-02"))
   expect two_sizes.sizes.pellets == [3.0, 3.0, 4.0, 4.0, 4.0, 4.0]
+}
+
+test "a boat that an older release changed after it had gone opens as it stood, and then stays" {
+  (feed, monday) = (feed_table.typical(), day("2027-03-01"))
+  order = Order { name: "North", beach: "", stocked_on: day("2026-10-05"), fish: 20_000 }
+  fed = Cage(order, feed, monday).with_eaten_saved(feed, day("2027-03-02"))
+  older = Cage { ..fed, fish: 10_000, sizes: Sizes {}, gone: none }
+  loss = Report { on: day("2027-03-03"), kind: :loss, was: 10_000, fish: 0 }
+  for cage in [older.with_report(loss, feed), older] {
+    expect summary(cage.plan(feed, cage.first_week)[0]) == ["4.0: 360000 - 0 -> 15"]
+  }
 }

@@ -27,7 +27,10 @@ view CountDialog(cage: CageView, on.close) {
   live decision = calls.deciding_on(cage.fish)
 
   fn finish() {
-    toasts.show("Saved. The weeks that aren't loaded yet now follow the new count.", kind: :success)
+    toasts.show(
+      "Saved. The boats that are still to be loaded now follow the new count.",
+      kind: :success,
+    )
     on.close()
   }
 
@@ -35,7 +38,7 @@ view CountDialog(cage: CageView, on.close) {
     <div class="stack">
       <hgroup>
         <h2>"{cage.order.name} has {cage.fish.with_commas()} fish"</h2>
-        <p>"A new count changes only the weeks that aren't loaded yet."</p>
+        <p>"A new count doesn't change a boat that's loaded or has gone."</p>
       </hgroup>
       <tabs.Tabs
         id="way"

@@ -16,7 +16,7 @@ view FeedEditor() at "/feed/edit" in Shell {
     <hgroup>
       <h1>"Change the feed table"</h1>
       <p>
-        "Every cage will follow the new table from today. Weeks that are already marked keep their sacks and pellet sizes."
+        "Every cage will follow the new table from today. Boats that are marked or have gone keep their sacks and pellet sizes."
       </p>
     </hgroup>
   </header>

@@ -6,6 +6,7 @@ import locale
 import time { Date }
 import extra/data_table
 import widgets/dialog
+import ../../share/weeks
 import ../../src/boats { Boat, Line }
 import ./deliveries { Badge, SackList }
 import ./tables
@@ -69,7 +70,7 @@ pub view LoadingList(boat: Boat) {
         "beach_key" => "{row.beach}"
         "sacks" => <SackList sacks={line.consignment.sacks}/>
         "status" => <LineStatus line={line} today={boat.today}/>
-        "actions" => <MarkButtons line={line} key={(row.id, boat.week)}/>
+        "actions" => <MarkButtons line={line} today={boat.today} key={(row.id, boat.week)}/>
         else => "{@table.cell_text(row, field)}"
       }
     }
@@ -84,7 +85,7 @@ view LineStatus(line: Line, today: Date) {
   }
 }
 
-view MarkButtons(line: Line) {
+view MarkButtons(line: Line, today: Date) {
   live decision = calls.deciding_on(line.consignment)
   live name = "{line.farmer}'s {line.cage}"
 
@@ -92,7 +93,12 @@ view MarkButtons(line: Line) {
   action undo() {
     skip if running
 
-    detail = "The week will be open again, and worked out from the latest fish count."
+    detail = if line.delivery.week < weeks.next_boat(today) {
+      "That boat has gone, so it will have the sacks that it had when it was marked."
+    } else {
+      "The week will be open again, and worked out from the latest fish count."
+    }
+
     if await dialog.confirm("Undo the mark on {@name}?", detail: detail, accept: "Yes, undo it") {
       await Server.boats.undo(@decision.seen)
     }

@@ -74,7 +74,7 @@ pub view CarryOverNote(plan: List<Delivery>, stocktakes: List<Stocktake>) {
   <div class="card stack carry-over">
     if @lines.any(line => not line.is_from_stocktake) {
       <p>
-        "A new count or feed table came after a week was marked or closed. Such a week keeps its figures, but what's carried over from it follows “Feed today”, so it differs from “Left on Sunday”."
+        "A new count or feed table came after a week was marked or its boat had gone. Such a week keeps its figures, but what's carried over from it follows “Feed today”, so it differs from “Left on Sunday”."
       </p>
     }
     if @lines.any(line => line.is_from_stocktake) {
