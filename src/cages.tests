@@ -248,3 +248,57 @@ test "a size that the fish have outgrown is still on hand, down to its last gram
     expect on_hand_shown(ann, id) == ["10 g of 1 mm", "44.0 kg of 2 mm"]
   })
 }
+
+// ## An order that's running out
+
+// The farmer's card and the cage's page have to say the same.
+fn ending_shown(farmer: TestClient, id: Str) -> List<Text> {
+  tab = farmer.open_tab("/")
+  on_card = tab.texts(css(".cage:has(a[href='/cages/{id}']) .ending"))
+  tab.visit("/cages/{id}")
+  expect tab.texts(css(".ending")) == on_card
+  tab.close()
+  on_card
+}
+
+fn ending_notice(monday: Str, sunday: Str) -> Text {
+  "This order's last boat is Monday {monday}. A later one must be chosen by Sunday {sunday}."
+}
+
+const later_boat = "Choose a later boat"
+
+test "a farmer is told that an order is ending, in time to choose a later boat" {
+  play(() => {
+    (ann, sam) = (joined("ann"), signed_in("admin"))
+    id = ann.send(Server.orders.place(order_for("Old", "2026-08-18", fish: 20_000)))
+    load(sam, id, "2027-03-01")
+    notice = ending_notice("1 March", "7 March")
+    wait(24h * each(1, 0))
+    expect ending_shown(ann, id) == ["{notice} {later_boat}"]
+    expect sam.open_tab("/cages/{id}").texts(css(".ending")) == [notice]
+  })
+}
+
+test "the next boat's summary says that an order is ending, until it has a later boat" {
+  play(() => {
+    ann = joined("ann")
+    id = ann.send(Server.orders.place(order_for("Old", "2026-08-18", fish: 20_000)))
+    load(signed_in("admin"), id, "2027-03-01")
+    wait(24h)
+    tab = ann.open_tab("/")
+    expect tab.texts(css(".next-boat"))
+      == ["Your sacks for Monday 8 March Old's order is ending, so this boat has nothing for it."]
+    tab.click("{later_boat} for Old")
+    tab.type("Last boat", "29 March 2027")
+    tab.click("Save the last boat")
+    tab.click("My cages")
+    expect tab.texts(css(".next-boat")) == ["Your sacks for Monday 8 March 29 sacks of 4.5 mm"]
+    tab.close()
+    expect ending_shown(ann, id).is_empty()
+
+    wait(24h * 20)
+    expect ending_shown(ann, id).is_empty()
+    wait(24h)
+    expect ending_shown(ann, id) == ["{ending_notice("29 March", "4 April")} {later_boat}"]
+  })
+}
