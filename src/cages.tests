@@ -3,7 +3,7 @@ import server/scenarios { TestClient, wait }
 import ./account { joined, signed_in }
 import ./boats { big_cage, load, seen_on }
 import ./main { play }
-import ./orders { grown_order, order_for }
+import ./orders { end_with, grown_order, order_for }
 import ./counts
 
 with scenarios, test_tabs
@@ -300,5 +300,43 @@ test "the next boat's summary says that an order is ending, until it has a later
     expect ending_shown(ann, id).is_empty()
     wait(24h)
     expect ending_shown(ann, id) == ["{ending_notice("29 March", "4 April")} {later_boat}"]
+  })
+}
+
+type MoreBoats = Int where 0 <= it <= 3
+type DayOfMarch = Int where 1 <= it <= 21
+
+// Their last boats are in March, and an emptied cage needs no sacks.
+test "on any day, just the orders that are running out say so, and none reads as needing nothing" (
+  first: (MoreBoats, Bool),
+  second: (MoreBoats, Bool),
+  today: DayOfMarch,
+) {
+  set_time_limit(5m)
+  play(() => {
+    ann = joined("ann")
+    var ids = List<Text>()
+    for number, (more_boats, is_emptied) in [first, second] {
+      ids.push(ann.send(Server.orders.place(grown_order("Cage {number}"))))
+      end_with(ann, ids[number], "2027-03-{(1 + 7 * more_boats).zero_pad(2)}")
+      if is_emptied { ann.send(Server.counts.report_loss(ids[number], 20_000)) }
+    }
+
+    wait(24h * (today - 1))
+    tab = ann.open_tab("/")
+    summary = tab.texts(css(".next-boat")).join("")
+    var needs_nothing = not summary.is_empty()
+    for number, (more_boats, is_emptied) in [first, second] {
+      (monday, sunday) = (1 + 7 * more_boats, 7 + 7 * more_boats)
+      notice = "{ending_notice("{monday} March", "{sunday} March")} {later_boat}"
+      expect tab.texts(css(".cage:has(a[href='/cages/{ids[number]}']) .ending")).join("")
+        == if monday - 6 <= today <= sunday { notice } else { "" }
+      expect summary.contains("Cage {number}'s order is ending") == (monday < today <= sunday)
+      if today <= sunday and (monday < today or not is_emptied) { needs_nothing = false }
+    }
+
+    expect summary.contains("No sacks needed") == needs_nothing
+    expect summary.contains("sacks of")
+      == [first, second].any(it => today <= 1 + 7 * it.0 and not it.1)
   })
 }
