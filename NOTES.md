@@ -63,6 +63,8 @@ The brief doesn't settle these. Each says what the app does until the owner deci
 - A loss is taken off the count. A recount replaces the count, and is how a mistaken loss is put right. It can't go above the number ordered for, so once sacks are loaded, a farmer who entered too few has to end the order and place another.
 - Until its first sacks are loaded, an order can be canceled, or given a new stocking date or count, which starts it afresh from the next boat. Either drops its missed marks and its stocktakes. A new date resets its last boat. A new count keeps it, and so is refused once that boat has gone.
 - While an order runs, its farmer can change the cage's name, its beach and its last boat. That can be up to 60 weeks after stocking, and no earlier than a week that's marked or over. Once its last week is over, an order can't be reopened.
+- From the Tuesday before its last boat until the order finishes, a cage's card and page name that boat, and the Sunday by which a later one must be chosen. Its farmer gets a link to do so. If it's already the latest boat allowed, they're told that instead.
+- If a running order ends before the next boat, the summary of that boat on "My cages" names the cage as ending, beside any other cages' sacks, and doesn't say "No sacks needed".
 - Every boat's list, even a past one, shows the cage's present name and beach. Staff can mark sacks loaded though those changed after they looked.
 - Beaches are the same if they match as cage names do. A boat's list and the depot's list of cages show, sort and filter each beach under the spelling that most cages on that whole list give it. A tie goes to the first by character codes. An order, its card and its page keep what the farmer typed.
 - A boat's screen and its printout show each beach's sacks by pellet size, and how many are loaded, whatever the search or filter. A beach is spelled as on that boat's list, and is left out if it has no sacks.

@@ -24,6 +24,7 @@ pub data CageView {
   reports: List<Report>,
   today: Date,
   is_over: Bool,
+  can_run_longer: Bool,
   is_on_hold: Bool,
   todays_meal: Meal?,
   on_hand: List<Stock>,
@@ -72,6 +73,7 @@ fn shown(db: State, user: User, found: Found, today: Date) -> CageView {
     reports: found.cage.reports,
     today,
     is_over,
+    can_run_longer: found.cage.last_week < found.cage.latest_end(),
     is_on_hold: db.on_hold.has(found.farmer_id),
     todays_meal: meal_on(today, found.cage, db.feed),
     on_hand: if is_over { [] } else { stocktaking.expected(found.cage, plan, db.feed, today) },

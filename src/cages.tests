@@ -303,6 +303,18 @@ test "the next boat's summary says that an order is ending, until it has a later
   })
 }
 
+test "an order that has had its 60 weeks doesn't offer a later boat" {
+  play(() => {
+    ann = joined("ann")
+    id = ann.send(Server.orders.place(order_for("Old", "2026-08-18")))
+    end_with(ann, id, "2027-10-11")
+    wait(24h * 7 * 32)
+    expect ending_shown(signed_in("ann"), id) == [
+      "This order's last boat is Monday 11 October. It finishes on Sunday 17 October, and no order can run longer.",
+    ]
+  })
+}
+
 type MoreBoats = Int where 0 <= it <= 3
 type DayOfMarch = Int where 1 <= it <= 21
 

@@ -3,7 +3,7 @@ import locale
 import ../../share/delivery { Delivery }
 import ../../share/stocktake { Stocktake }
 import ../../share/totals
-import ../../share/weeks
+import ../../share/weeks { Week }
 import ../../src/cages { CageView }
 import ../../src/stocktakes
 import ./count_dialog { ReportButton }
@@ -39,6 +39,7 @@ view CageScreen(id: Text) at "/cages/{id}" in Shell {
     </p>
   }
   <Shortages cage={@cage}/>
+  <Ending cage={@cage}/>
   <Figures cage={@cage}/>
   if not @cage.is_over {
     <section>
@@ -77,6 +78,8 @@ pub fn next_delivery(cage: CageView) -> Delivery? {
   cage.plan.first_where(delivery => delivery.week >= weeks.next_boat(cage.today))
 }
 
+fn last_week(cage: CageView) -> Week { cage.plan[cage.plan.size - 1].week }
+
 fn boats_counted(cage: CageView) -> Text {
   this_week = weeks.week_of(cage.today)
   current =
@@ -114,6 +117,28 @@ pub view Shortages(cage: CageView) {
   }
 }
 
+// It's shown from the Tuesday before the last boat, since a finished order can't be extended.
+pub view Ending(cage: CageView) {
+  last = last_week(cage)
+  if cage.is_over or weeks.next_boat(cage.today) < last { return }
+
+  <p class="alert warning ending">
+    <span>
+      "This order's last boat is {words.boat_day(last)}. "
+      if cage.can_run_longer {
+        "A later one must be chosen by {words.sunday(last)}. "
+        if cage.may_change {
+          <a href="/cages/{cage.id}/change" aria-label="Choose a later boat for {cage.order.name}">
+            "Choose a later boat"
+          </a>
+        }
+      } else {
+        "It finishes on {words.sunday(last)}, and no order can run longer."
+      }
+    </span>
+  </p>
+}
+
 view Figures(cage: CageView) {
   live whole_order = totals.by_pellet(cage.plan)
 
@@ -140,7 +165,7 @@ view Figures(cage: CageView) {
     <div>
       <dt>"Age"</dt>
       <dd>{words.age(cage.order.stocked_on, cage.today)}</dd>
-      <dd>"Last boat {locale.date(weeks.boat_day(cage.plan[cage.plan.size - 1].week))}"</dd>
+      <dd>"Last boat {locale.date(weeks.boat_day(last_week(cage)))}"</dd>
     </div>
     <div>
       <dt>"Whole order"</dt>

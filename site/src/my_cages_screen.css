@@ -1,7 +1,7 @@
 .next-boat { display: flex; gap: 1.25rem; align-items: center; padding: 1.25rem 1.5rem; border-radius: var(--radius); background: color-mix(in srgb, var(--primary) 10%, var(--background)) }
 .next-boat > :global(svg) { width: 2.5rem; height: 2.5rem; flex: none; color: var(--primary-text) }
 .next-boat strong, .next-boat :global(.sack-list) { font-size: clamp(1.15rem, 2.5vw, 1.4rem) }
-.next-boat p { margin: 0 0 .25rem }
+.next-boat p { margin: 0 0 .25rem; overflow-wrap: anywhere }
 
 .cages { display: grid; grid-template-columns: repeat(auto-fill, minmax(min(21rem, 100%), 1fr)); gap: 1rem; padding: 0; list-style: none }
 .cage { display: flex; flex-direction: column; margin: 0 }

@@ -6,7 +6,7 @@ import ../../share/totals
 import ../../share/weeks { Week }
 import ../../src/account
 import ../../src/cages { CageView }
-import ./cage_screen { next_delivery, OnHand, Shortages }
+import ./cage_screen { Ending, next_delivery, OnHand, Shortages }
 import ./count_dialog { ReportButton }
 import ./deliveries { Badge, SackList }
 import ./layout { Shell }
@@ -60,6 +60,7 @@ fn by_name(take list: List<CageView>) -> List<CageView> {
 view NextBoat(running: List<CageView>, week: Week) {
   live due = running.flat_map(cage => cage.plan.filter(it => it.week == week))
   live sacks = totals.by_pellet(@due)
+  live ending = running.filter(cage => next_delivery(cage) is none)
 
   <div class="next-boat">
     <Icon name={icons.ship}/>
@@ -69,8 +70,11 @@ view NextBoat(running: List<CageView>, week: Week) {
         <SackList sacks={@sacks}/>
       } else if @due.any(delivery => delivery.needs_sacks()) {
         <strong>"They missed the boat"</strong>
-      } else {
+      } else if @ending.is_empty() {
         <strong>"No sacks needed"</strong>
+      }
+      for cage in @ending {
+        <p><b>"{cage.order.name}'s order is ending"</b>", so this boat has nothing for it."</p>
       }
     </div>
   </div>
@@ -107,6 +111,7 @@ view CageCard(cage: CageView) {
     </dl>
     <Shortfall cage={cage}/>
     <Shortages cage={cage}/>
+    <Ending cage={cage}/>
     <div class="row actions">
       <ReportButton cage={cage}/>
       <StocktakeButton cage={cage}/>

@@ -22,13 +22,17 @@ pub fn stock(mg: Int) -> Text {
 pub fn short_boat_day(week: Week) -> Text { locale.date(weeks.boat_day(week), :month_and_day) }
 
 // As in "8 March".
-pub fn week(number: Week) -> Text {
-  day = weeks.boat_day(number)
-  "{day.day} {locale.date(day, :month)}"
-}
+pub fn week(number: Week) -> Text { day_and_month(weeks.boat_day(number)) }
+
+fn day_and_month(day: Date) -> Text { "{day.day} {locale.date(day, :month)}" }
 
 // As in "Monday 8 March".
 pub fn boat_day(number: Week) -> Text { "Monday {week(number)}" }
+
+// As in "Sunday 14 March".
+pub fn sunday(number: Week) -> Text {
+  "Sunday {day_and_month(Date.from_day_number(weeks.boat_day(number).day_number() + 6))}"
+}
 
 // The week is counted as the feed table counts it.
 pub fn age(stocked_on: Date, today: Date) -> Text {
