@@ -7,6 +7,7 @@ import ../share/weeks
 import ./account { joined }
 import ./main { play }
 import ./orders { grown_order }
+import ./planner { day }
 import ./cages
 
 with scenarios, test_tabs
@@ -69,5 +70,118 @@ test "a reload puts back what was typed in either form, and a beach that was pic
     tab.reload()
     expect ["Cage name", "Beach", "Fish in the cage"].map(it => tab.value(it))
       == ["South", beach, "5000"]
+  })
+}
+
+// ## Any steps, in any order
+
+// The first of each is what North was ordered with, so a step can also take a change back.
+table Choice | cage: Str | beach: Str | fish: Int | boat: Str       | boat_day: Str {
+  first      | "North"   | "Dunga"    | 20_000    | "12 April 2027" | "2027-04-12"
+  second     | "North 1" | "Du"       | 5_000     | "10 May 2027"   | "2027-05-10"
+  third      | "South"   | ""         | 300       | "8 March 2027"  | "2027-03-08"
+}
+
+type Part = details | last_boat
+
+type Step =
+  | name(Choice)
+  | beach(Choice)
+  | pick_beach
+  | fish(Choice)
+  | last_boat(Choice)
+  | save(Part)
+  | cancel(Part)
+  | keep_order
+  | reload
+
+type Steps = List<Step> where it.size <= 10
+
+// `details` are the name, the beach and the count.
+data Entries { details: List<Text>, last_boat: Choice = :first }
+
+const detail_fields = ["Cage name", "Beach", "Fish in the cage"]
+
+// Makes the step, if it's one that both forms have.
+fn Entries.enter(edit self, tab: BrowserTab, step: Step) {
+  (at, text): (Int, Text) = match step {
+    :name(choice) => (0, choice.cage)
+    :beach(choice) => (1, choice.beach)
+    :pick_beach => (1, "Og")
+    :fish(choice) => (2, "{choice.fish}")
+    :reload => return tab.reload()
+    else => return
+  }
+
+  tab.type(detail_fields[at], text)
+  if step is :pick_beach { tab.click(role(:option, "Ogal")) }
+  @details[at] = if step is :pick_beach { "Ogal" } else { text }
+}
+
+fn order_at_ogal(farmer: TestClient) {
+  _ = farmer.send(Server.orders.place(Order { ..grown_order("Reef"), beach: "Ogal" }))
+}
+
+test "a new order's form always has what was last entered" (steps: Steps) {
+  set_time_limit(5m)
+  play(() => {
+    ann = joined("ann")
+    order_at_ogal(ann)
+    tab = ann.open_tab("/order")
+    var entered = Entries { details: ["", "", ""] }
+    for step in steps + [Step.reload] {
+      entered.enter(tab, step)
+      expect detail_fields.map(it => tab.value(it)) == entered.details
+    }
+  })
+}
+
+test "a change to an order is on its page, shown as unsaved, until it's saved or canceled" (
+  steps: Steps,
+) {
+  set_time_limit(5m)
+  play(() => {
+    (ann, id) = with_north()
+    order_at_ogal(ann)
+    tab = ann.open_tab("/cages/{id}/change")
+    var saved = Entries { details: ["North", "Dunga", "20000"] }
+    var entered = copy saved
+    for step in steps + [Step.reload] {
+      match step {
+        :last_boat(choice) => {
+          tab.type("Last boat", choice.boat)
+          entered.last_boat = choice
+        }
+        :save(:details) => {
+          tab.click("Save the details")
+          saved.details = entered.details
+        }
+        :save(:last_boat) => {
+          tab.click("Save the last boat")
+          saved.last_boat = entered.last_boat
+        }
+        :cancel(part) => {
+          tab.click(
+            css(
+              "form:has({if part is :details { "input" } else { "select" }}) button",
+              text: "Cancel",
+            )
+          )
+          entered = copy saved
+        }
+        :keep_order => for label in ["Cancel the order", "Keep it"] { tab.click(label) }
+        else => entered.enter(tab, step)
+      }
+
+      has_left = step is :save(_) | :cancel(_) and entered == saved
+      expect tab.address() == if has_left { "/cages/{id}" } else { "/cages/{id}/change" }
+      if has_left { tab.click("Change the order") }
+      expect as_saved(ann, id)
+        == "{saved.details[0]}, {saved.details[1]}, {saved.last_boat.boat_day}"
+      expect detail_fields.map(it => tab.value(it)) == entered.details
+      expect tab.value("Last boat") == "{weeks.week_of(day(entered.last_boat.boat_day))}"
+      expect unsaved(tab).has(details_unsaved) == (entered.details != saved.details)
+      expect unsaved(tab).has(last_boat_unsaved) == (entered.last_boat != saved.last_boat)
+    }
   })
 }
