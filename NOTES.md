@@ -70,7 +70,8 @@ The brief doesn't settle these. Each says what the app does until the owner deci
 - A boat's screen and its printout show each beach's sacks by pellet size, and how many are loaded, whatever the search or filter. A beach is spelled as on that boat's list, and is left out if it has no sacks.
 - Those beaches are in alphabetical order, whatever the capitals or accents, with "Pier 2" before "Pier 10". Cages whose beach is blank or invisible come last, as "No beach", and their beach is blank on the lists.
 - The forms for placing and changing an order suggest the beaches of the unfinished orders that the person may see, including any that are on hold or not yet stocked. Each is offered once, in that same order, under its commonest spelling among those orders, and a blank never is. Typing narrows them, and any other beach can be typed, or none.
-- If one of those forms is reloaded after a beach was picked, or with the cursor in that field, what was typed may be quoted in a notice and not put back.
+- Those forms put back what was typed or picked, after a reload or a later visit. It stays on the device for that account, even through a sign-out, until it's saved, canceled or discarded. A new order that was begun on an earlier day comes back when the farmer presses "Continue here".
+- In "Change the order", a part with an unsaved change says so, and saving the other part then stays on the page and keeps that change. Either Cancel drops both. If a new date has reset the last boat meanwhile, the farmer is asked which to keep.
 - Where a cage's weeks are shown as cards, as on a phone, each figure of a week with several pellet sizes names its size.
 - Anyone can join and order, with no approval and no limit on how often they call. When staff disable an account, its orders are on hold: sacks that aren't loaded leave the boats and the totals, and those weeks are missed, until it's enabled again.
 - A longer or shorter feed table doesn't move the last boat of an order that's already placed.

@@ -87,7 +87,7 @@ The rest is only tested, by `stet test --thorough --scripts`. That includes acco
 | src/cargo, privacy | Only for proofs: what each boat should carry, and that no farmer learns of another's cage |
 | site/src/ | The screens, starting from app.stet |
 
-The page uses Stet's look, data tables, dialogs, tabs, toasts, avatars and icons. The beach field is an ordinary one with the combobox's list under it, since with the whole combobox a reload didn't put back what had been typed. The chart is drawn by hand, since there's no part for one. Losses and stocktakes are the look's lists, since they're only read in order. The feed table is edited in an ordinary form and not in data_table's grid, because its rows are added, removed and saved together.
+The page uses Stet's look, data tables, dialogs, tabs, toasts, avatars and icons. The order forms use its drafts. The beach field is an ordinary one with the combobox's list under it, since the whole combobox can't be tied to a draft. The chart is drawn by hand, since there's no part for one. Losses and stocktakes are the look's lists, since they're only read in order. The feed table is edited in an ordinary form and not in data_table's grid, because its rows are added, removed and saved together.
 
 ## Putting it online
 Stet's pages are experimental.

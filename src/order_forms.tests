@@ -1,7 +1,7 @@
 // The forms for placing and changing an order keep what's been entered, until it's saved or
 // canceled.
 import test_tabs { BrowserTab, css, role }
-import server/scenarios { TestClient }
+import server/scenarios { TestClient, wait }
 import ../share/order { Order }
 import ../share/weeks
 import ./account { joined }
@@ -38,6 +38,7 @@ test "saving the details keeps a last boat that's been picked, and says that it 
     tab.click("Save the details")
     expect as_saved(ann, id) == "North 1, Dunga, 2027-04-12"
     expect tab.address() == "/cages/{id}/change" and unsaved(tab) == [last_boat_unsaved]
+    expect tab.is_visible("The details are saved, but the last boat isn't yet.")
     tab.click("Save the last boat")
     expect tab.address() == "/cages/{id}" and tab.is_visible("Last boat 10 May 2027")
   })
@@ -52,6 +53,7 @@ test "saving the last boat keeps a beach that's been typed, and says that it isn
     tab.click("Save the last boat")
     expect as_saved(ann, id) == "North, Dunga, 2027-05-10"
     expect tab.address() == "/cages/{id}/change" and unsaved(tab) == [details_unsaved]
+    expect tab.is_visible("The last boat is saved, but the details aren't yet.")
     expect tab.value("Beach") == "Ogal"
     tab.click("Save the details")
     expect tab.address() == "/cages/{id}" and as_saved(ann, id) == "North, Ogal, 2027-05-10"
@@ -70,6 +72,35 @@ test "a reload puts back what was typed in either form, and a beach that was pic
     tab.reload()
     expect ["Cage name", "Beach", "Fish in the cage"].map(it => tab.value(it))
       == ["South", beach, "5000"]
+  })
+}
+
+test "a last boat that's been picked can still be saved after a new date has reset it" {
+  play(() => {
+    (ann, id) = with_north()
+    tab = ann.open_tab("/cages/{id}/change")
+    tab.type("Last boat", "10 May 2027")
+    tab.type("Stocking date", "2026-10-19")
+    for label in ["Save the details", "Save the last boat", "Keep mine", "Save the last boat"] {
+      tab.click(label)
+    }
+
+    expect tab.address() == "/cages/{id}" and as_saved(ann, id) == "North, Dunga, 2027-05-10"
+  })
+}
+
+test "a new order that was begun yesterday is offered back, and one that's placed isn't" {
+  play(() => {
+    tab = joined("ann").open_tab("/order")
+    tab.type("Cage name", "South")
+    tab.type("Fish in the cage", "5000")
+    wait(13h)
+    tab.reload()
+    tab.click("Continue here")
+    tab.click("Place the order")
+    expect tab.is_visible("South") and tab.is_visible("Stocking date 1 Mar 2027")
+    tab.visit("/order")
+    expect not tab.screen().contains("South")
   })
 }
 

@@ -120,6 +120,7 @@ pub view Shortages(cage: CageView) {
 // It's shown from the Tuesday before the last boat, since a finished order can't be extended.
 pub view Ending(cage: CageView) {
   last = last_week(cage)
+
   if cage.is_over or weeks.next_boat(cage.today) < last { return }
 
   <p class="alert warning ending">

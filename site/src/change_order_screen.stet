@@ -1,6 +1,8 @@
 // Where a farmer corrects an order, chooses its last boat, or cancels it.
 import calls
+import drafts
 import editing { Draft }
+import form_state
 import locale
 import router
 import widgets/dialog
@@ -31,16 +33,24 @@ view ChangeOrderScreen(id: Text) at "/cages/{id}/change" in Shell {
 
 fn show_cage(id: Str) { router.push("/cages/{id}") }
 
+// Canceling leaves the page, so it drops what's been entered in both parts.
+fn drop_changes(id: Str) {
+  for draft in drafts.all.filter(it => it.path == "/cages/{id}/change") { drafts.discard(draft) }
+}
+
 view DetailsForm(saved: Changeable) {
   var draft = Draft.of(saved.order)
+  var was_saved = false
 
   <form
+    id="details"
     class="card"
     edits={edit @draft}
     key={saved.id}
     on.submit={
       await Server.orders.correct(saved.id, form)
-      show_cage(saved.id)
+      @was_saved = true
+      if not form_state.is_dirty("last-boat") { show_cage(saved.id) }
     }
   >
     <hgroup>
@@ -54,20 +64,37 @@ view DetailsForm(saved: Changeable) {
       </p>
     </hgroup>
     <OrderFields order={edit @draft} has_begun={saved.has_begun} saved_beach={saved.order.beach}/>
-    <FormButtons accept="Save the details" on.cancel={show_cage(saved.id)}/>
+    <drafts.Autosave name="details"/>
+    if form_state.is_dirty("details") {
+      <p class="unsaved warning">"These details aren't saved yet."</p>
+    } else if @was_saved and form_state.is_dirty("last-boat") {
+      <p class="alert warning" role="status">
+        "The details are saved, but the last boat isn't yet."
+      </p>
+    }
+    <FormButtons
+      accept="Save the details"
+      on.cancel={
+        drop_changes(saved.id)
+        show_cage(saved.id)
+      }
+    />
   </form>
 }
 
 view LastBoatForm(saved: Changeable) {
   var draft = Draft.of(saved.last_week)
+  var was_saved = false
 
   <form
+    id="last-boat"
     class="card"
     edits={edit @draft}
     key={saved.id}
     on.submit={
       await Server.orders.set_last_boat(saved.id, form)
-      show_cage(saved.id)
+      @was_saved = true
+      if not form_state.is_dirty("details") { show_cage(saved.id) }
     }
   >
     <hgroup>
@@ -82,7 +109,21 @@ view LastBoatForm(saved: Changeable) {
         }
       </select>
     </label>
-    <FormButtons accept="Save the last boat" on.cancel={show_cage(saved.id)}/>
+    <drafts.Autosave name="last boat"/>
+    if form_state.is_dirty("last-boat") {
+      <p class="unsaved warning">"This last boat isn't saved yet."</p>
+    } else if @was_saved and form_state.is_dirty("details") {
+      <p class="alert warning" role="status">
+        "The last boat is saved, but the details aren't yet."
+      </p>
+    }
+    <FormButtons
+      accept="Save the last boat"
+      on.cancel={
+        drop_changes(saved.id)
+        show_cage(saved.id)
+      }
+    />
   </form>
 }
 
@@ -112,6 +153,7 @@ view Canceling(saved: Changeable) {
             is_destructive: true,
           ) {
             await Server.orders.cancel(saved.id, @decision.seen)
+            drop_changes(saved.id)
             toasts.show("The order is canceled.")
             router.replace("/")
           }

@@ -1,5 +1,6 @@
 // What goes around the screens.
 import avatar { Avatar }
+import drafts
 import icons { Icon }
 import router
 import widgets/dialog
@@ -53,7 +54,10 @@ pub view Shell(children: view()) in Layout {
         <span class="wide-only">{@name}</span>
       </a>
     </header>
-    <main class="flow">children()</main>
+    <main class="flow">
+      children()
+      <drafts.UnsavedDrafts/>
+    </main>
   </div>
   <dialog.ConfirmDialog/>
   <toasts.ToastList/>

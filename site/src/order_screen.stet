@@ -1,4 +1,5 @@
 // The form for a new order, beside what it would come to.
+import drafts
 import editing { Draft }
 import icons { Icon }
 import router
@@ -39,6 +40,7 @@ view OrderScreen() at "/order" in Shell {
       }
     >
       <OrderFields order={edit @draft}/>
+      <drafts.Autosave name="order"/>
       <button class="primary">"Place the order"</button>
     </form>
     <div class="preview stack">
@@ -74,7 +76,7 @@ pub view OrderFields(edit order: Draft<Order>, has_begun: Bool = false, saved_be
   />
 }
 
-// A plain `Combobox` can't be tied to the draft, so a reload wouldn't put back what's been typed.
+// A plain `Combobox` can't be tied to the draft.
 view BeachField(edit beach: Draft<Beach>, saved: Str) {
   live suggested = Server.orders.suggested_beaches()
 
