@@ -4,8 +4,9 @@ import test_tabs { css }
 import server/scenarios { TestClient, anonymous, kill, start, wait }
 import ./account { joined, signed_in }
 import ./boats { big_cage, line_of, load, seen_on }
+import ./feed { change_table }
 import ./main { play }
-import ./planner { day }
+import ./planner { day, summary }
 import ./cages
 import ./counts
 
@@ -195,6 +196,35 @@ test "once the last boat has gone, the first count isn't corrected, and a new da
     sam.send(Server.boats.mark(seen_on(sam, id, "2027-03-01"), :missed))
     correct_to(ann, id, order_for("North", "2027-03-08"))
     expect ann.send(Server.cages.one(id)).plan.size == 28
+  })
+}
+
+test "a first count is corrected after the table is cut short, but no date gets past it" {
+  play(() => {
+    ann = joined("ann")
+    id = ann.send(Server.orders.place(Order { ..grown_order(), fish: 2_000 }))
+    change_table(signed_in("admin"), typed => typed.stages.truncate(7))
+    correct_to(ann, id, grown_order())
+    plan = ann.send(Server.cages.one(id)).plan
+    expect summary(plan[0]) == ["4.0: 532000 - 0 -> 22"]
+    expect weeks.boat_day(plan[plan.size - 1].week) == day("2027-04-12")
+
+    expect ann.send(Server.orders.place(grown_order("South"))) fails e
+      and e.message.contains("outgrown")
+    expect correct_to(ann, id, order_for("North", "2026-10-06")) fails e
+      and e.message.contains("outgrown")
+  })
+}
+
+test "a first count is corrected for a late harvest" {
+  play(() => {
+    (ann, sam) = (joined("ann"), signed_in("admin"))
+    id = ann.send(Server.orders.place(order_for("Old", "2026-08-18", fish: 2_000)))
+    end_with(ann, id, "2027-03-29")
+    wait(24h)
+    sam.send(Server.boats.mark(seen_on(sam, id, "2027-03-01"), :missed))
+    correct_to(ann, id, order_for("Old", "2026-08-18", fish: 20_000))
+    expect summary(line_of(sam, id, "2027-03-08").delivery) == ["4.5: 728000 - 0 -> 30"]
   })
 }
 
