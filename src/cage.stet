@@ -444,9 +444,14 @@ pub fn Cage.with_order(self, order: Order, feed: FeedTable, today: Date) -> Cage
   spec is_renamed = order.stocked_on == @order.stocked_on and order.fish == @order.fish
   spec has_boat_left =
     max(today.day_number(), order.stocked_on.day_number() - 6) <= weeks.monday_of(@last_week)
+
+  // Only a new date is held to the feed table. A new count just needs a boat to go on.
   spec may_start_afresh = (every it in @settled { it.status is not :loaded(_) })
-    and may_order(order, feed, today)
-    and (order.stocked_on != @order.stocked_on or has_boat_left)
+    and (if order.stocked_on == @order.stocked_on {
+      has_boat_left
+    } else {
+      may_order(order, feed, today)
+    })
     and not @awaits_mark(feed, today)
   claim succeeds == (@is_running(today) and (is_renamed or may_start_afresh))
   claim if succeeds { result.order == order and result.loaded() == @loaded() }
@@ -464,7 +469,12 @@ pub fn Cage.with_order(self, order: Order, feed: FeedTable, today: Date) -> Cage
   }
 
   // A correction does what the farmer asked, and no more. Only a new date moves the last boat.
-  claim if succeeds and not is_renamed { result.fish == order.fish }
+  claim if succeeds and not is_renamed {
+    result.fish == order.fish
+      and weeks.monday_of(result.first_week)
+        < max(order.stocked_on.day_number() - 6, today.day_number()) + 7
+  }
+
   claim if succeeds and order.stocked_on == @order.stocked_on { result.last_week == @last_week }
 
   @check_running(today)
