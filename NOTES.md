@@ -61,7 +61,7 @@ The brief doesn't settle these. Each says what the app does until the owner deci
 - A stocktake is refused whole if it has any other size or weight, has a size twice, or is all blank, if its form was opened on another day, or if the order has finished.
 - The cage's page lists each stocktake, with its date and each size's weight as found, and as expected when it was saved.
 - A loss is taken off the count. A recount replaces the count, and is how a mistaken loss is put right. It can't go above the number ordered for, so once sacks are loaded, a farmer who entered too few has to end the order and place another.
-- Until its first sacks are loaded, an order can be canceled, or given a new stocking date or count, which starts it afresh from the next boat. Either drops its missed marks and its stocktakes. A new date resets its last boat. A new count keeps it, and so is refused once that boat has gone.
+- Until its first sacks are loaded, an order can be canceled, or given a new stocking date or count, which starts it afresh from the next boat. Either drops its missed marks and its stocktakes. A new date resets its last boat. A new count keeps it, and so is refused once that boat has gone, but never for the fish's age. A new date is checked as a new order's is.
 - While an order runs, its farmer can change the cage's name, its beach and its last boat. That can be up to 60 weeks after stocking, and no earlier than a week that's marked or over. Once its last week is over, an order can't be reopened.
 - From the Tuesday before its last boat until the order finishes, a cage's card and page name that boat, and the Sunday by which a later one must be chosen. Its farmer gets a link to do so. If it's already the latest boat allowed, they're told that instead.
 - If a running order ends before the next boat, the summary of that boat on "My cages" names the cage as ending, beside any other cages' sacks, and doesn't say "No sacks needed".

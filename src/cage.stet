@@ -78,15 +78,17 @@ pub fn Cage.new(order: Order, feed: FeedTable, today: Date) -> Cage {
     fail calls.invalid("Order when stocking is less than six months away.", field: "stocked_on")
   }
 
-  first_week = max(weeks.week_of(order.stocked_on), weeks.next_boat(today))
   last_week = weeks.week_of_age(order.stocked_on, feed.weeks() * 7 - 1)
-  if last_week < first_week {
-    fail calls.invalid(
-      "Those fish will have outgrown the feed table by the next boat. Check the date.",
-      field: "stocked_on",
-    )
-  }
+  running_until(last_week, order, today) else fail calls.invalid(
+    "Those fish will have outgrown the feed table by the next boat. Check the date.",
+    field: "stocked_on",
+  )
+}
 
+// An order from the first boat that it can make, or none if that comes after its last.
+fn running_until(last_week: Week, order: Order, today: Date) -> Cage? {
+  first_week = max(weeks.week_of(order.stocked_on), weeks.next_boat(today))
+  if last_week < first_week { return none }
   Cage { order, fish: order.fish, first_week, last_week, shed: Shed {} }
 }
 
@@ -459,12 +461,9 @@ pub fn Cage.with_order(self, order: Order, feed: FeedTable, today: Date) -> Cage
     if is_renamed {
       identical(result, Cage { ..self, order })
     } else {
-      result.settled.is_empty()
-        and result.eaten.is_empty()
-        and result.shed == Shed {}
-        and result.stocktakes.value.is_empty()
-        and result.gone is none
-        and result.first_week >= weeks.next_boat(today)
+      spec (first_week, last_week) = (result.first_week, result.last_week)
+      identical(result, Cage { order, fish: order.fish, first_week, last_week, shed: Shed {} })
+        and first_week >= weeks.next_boat(today)
     }
   }
 
@@ -486,14 +485,15 @@ pub fn Cage.with_order(self, order: Order, feed: FeedTable, today: Date) -> Cage
     fail calls.invalid("Sacks have been loaded, so the date and the first count can't be changed.")
   }
 
-  afresh = Cage(order, feed, today)
-  last_week = if order.stocked_on == @order.stocked_on { @last_week } else { afresh.last_week }
-  if last_week < afresh.first_week {
-    fail calls.invalid("This order's last boat has gone. Choose a later one first.")
+  afresh = if order.stocked_on == @order.stocked_on {
+    running_until(@last_week, order, today)
+      else fail calls.invalid("This order's last boat has gone. Choose a later one first.")
+  } else {
+    Cage(order, feed, today)
   }
 
   @check_no_mark_awaited(feed, today)
-  Cage { ..afresh, last_week }
+  afresh
 }
 
 // The last boat can't come before a week that's settled or over.

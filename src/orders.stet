@@ -111,7 +111,8 @@ export mutation correct(
   claim if succeeds {
     (old db).is_farmer_of(user.id, id)
       and (old db).cage(id) is some(was)
-      and db.has_replaced(old db, id, was.with_order(result, old db.feed, weeks.today(now)))
+      and was.with_order(result, old db.feed, weeks.today(now)) returns corrected
+      and db.has_replaced(old db, id, corrected)
   }
 
   saved = access.cage_to_change(db, user, id)
