@@ -4,6 +4,7 @@ import ./account { joined, signed_in }
 import ./boats { big_cage, load, seen_on }
 import ./main { play }
 import ./orders { end_with, grown_order, order_for }
+import ./people { invited }
 import ./counts
 
 with scenarios, test_tabs
@@ -350,5 +351,29 @@ test "on any day, just the orders that are running out say so, and none reads as
     expect summary.contains("No sacks needed") == needs_nothing
     expect summary.contains("sacks of")
       == [first, second].any(it => today <= 1 + 7 * it.0 and not it.1)
+  })
+}
+
+// ## Staff who keep cages
+
+test "a farmer who is made staff opens on the boat, and still has her own cages" {
+  set_time_limit(2m)
+  play(() => {
+    (ann, ann_id) = invited("ann")
+    _ = ann.send(Server.orders.place(grown_order()))
+    _ = joined("bo").send(Server.orders.place(grown_order("Reef")))
+    signed_in("admin").send(Server.people.set_role(ann_id, :staff))
+    (tab, width) = (ann.open_tab("/"), each(320, 1280))
+    tab.resize(width, 800)
+    expect tab.is_visible("Boat of Monday 1 March")
+    links = tab.bounding_boxes(css("nav a"))
+    expect links.size == 6 and links.all(it => it.x >= 0.0 and it.x + it.width <= F64(width))
+    tab.click("My cages")
+    expect tab.texts(css(".cage h2")) == ["North"]
+    expect tab.texts(css(".cage dd"))[1] == "90.0 kg of 4 mm"
+    tab.click("Report losses in North")
+    tab.type("Fish lost since your last report", "10000")
+    tab.click("Take them off")
+    expect tab.texts(css(".cage dd"))[1] == "45.0 kg of 4 mm"
   })
 }
