@@ -377,3 +377,32 @@ test "a farmer who is made staff opens on the boat, and still has her own cages"
     expect tab.texts(css(".cage dd"))[1] == "45.0 kg of 4 mm"
   })
 }
+
+type Owned = nothing | finished | running
+
+test "whatever someone's role, their own cages read just as they did to them as a farmer" {
+  set_time_limit(3m)
+  play(() => {
+    (role, owned) = (each(Role.all), each(Owned.all))
+    (ann, ann_id) = invited("ann")
+    _ = joined("bo").send(Server.orders.place(grown_order("Reef")))
+    if owned is not :nothing {
+      _ = ann.send(Server.orders.place(order_for("Old", "2026-08-18")))
+    }
+
+    if owned is :running { _ = ann.send(Server.orders.place(grown_order())) }
+    wait(24h * 8)
+    as_farmer = ann.open_tab("/").texts(css("main"))
+
+    signed_in("admin").send(Server.people.set_role(ann_id, role))
+    tab = ann.open_tab("/")
+    expect tab.address() == if role is :farmer { "/" } else { "/boats" }
+    link = css("nav a", text: "My cages")
+    expect tab.is_visible(link) == (role is :farmer or owned is not :nothing)
+    if tab.is_visible(link) {
+      tab.click(link)
+      expect tab.texts(css("main")) == as_farmer
+      expect tab.texts(css("nav [aria-current]")) == ["My cages"]
+    }
+  })
+}
