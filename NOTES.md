@@ -73,6 +73,7 @@ The brief doesn't settle these. Each says what the app does until the owner deci
 - Those forms put back what was typed or picked, after a reload or a later visit. It stays on the device for that account, even through a sign-out, until it's saved, canceled or discarded. A new order that was begun on an earlier day comes back when the farmer presses "Continue here".
 - In "Change the order", a part with an unsaved change says so, and saving the other part then stays on the page and keeps that change. Either Cancel drops both. If a new date has reset the last boat meanwhile, the farmer is asked which to keep.
 - Where a cage's weeks are shown as cards, as on a phone, each figure of a week with several pellet sizes names its size.
+- Staff who have orders, even finished ones, get "My cages" as a farmer has it, with only their own. Their first screen is still the boat.
 - Anyone can join and order, with no approval and no limit on how often they call. When staff disable an account, its orders are on hold: sacks that aren't loaded leave the boats and the totals, and those weeks are missed, until it's enabled again.
 - A longer or shorter feed table doesn't move the last boat of an order that's already placed.
 - In a cage that an older release saved, days with no record count as fed what their week shows. The record begins with the week of its latest count or feed table, if that saved any earlier days, and otherwise on the day of the upgrade. Weeks whose boats had gone by the upgrade keep their figures.

@@ -49,6 +49,12 @@ pub fn own_cages(db: State, user: User) -> List<Found> {
   db.cages.all_with_key(it => it.owner, user.id).keys().map(id => cage_to_read(db, user, id))
 }
 
+pub fn has_cages(db: State, user: User) -> Bool {
+  claim result == any id: Text { db.is_farmer_of(user.id, id) }
+
+  not db.cages.all_with_key(it => it.owner, user.id).keys().is_empty()
+}
+
 // The cages that the user may see, if their last boat is in this week or later.
 pub fn visible_cages_fed_from(db: State, user: User, week: Week) -> List<Found> {
   claim succeeds and every found in result {

@@ -61,6 +61,9 @@ export query mine(user: User, db: State, now: Now) -> List<CageView> {
   access.own_cages(db, user).map(found => shown(db, user, found, weeks.today(now)))
 }
 
+// Finished orders count too.
+export query has_any(user: User, db: State) -> Bool { access.has_cages(db, user) }
+
 fn shown(db: State, user: User, found: Found, today: Date) -> CageView {
   plan = found.cage.plan(db.feed, weeks.week_of(today))
   is_over = found.cage.is_over(today)

@@ -6,6 +6,7 @@ import router
 import widgets/dialog
 import widgets/toasts
 import ../../src/account
+import ../../src/cages
 import ./sign_in { SignInAgain }
 
 // Goes around every screen.
@@ -27,6 +28,7 @@ pub view Narrow(children: view()) in Layout { <main class="flow narrow">children
 pub view Shell(children: view()) in Layout {
   live name = await Server.account.my_name()
   live is_staff = await Server.account.is_staff()
+  live has_cages = await Server.cages.has_any()
 
   // Farmers see their sacks being loaded, and the depot sees losses, with no reload.
   task live { await Server.follow_changes() }
@@ -41,6 +43,11 @@ pub view Shell(children: view()) in Layout {
             <Icon name={icons.chart_column_stacked}/>"Weekly totals"
           </a>
           <a href="/cages" aria-current={current("cages")}><Icon name={icons.fish}/>"Cages"</a>
+          if @has_cages {
+            <a href="/my-cages" aria-current={current("my-cages")}>
+              <Icon name={icons.fish_symbol}/>"My cages"
+            </a>
+          }
         } else {
           <a href="/" aria-current={current("")}><Icon name={icons.fish}/>"My cages"</a>
         }

@@ -28,6 +28,13 @@ view HomeScreen() at "/" in Shell {
   if not @is_staff { <MyCages mine={@mine}/> }
 }
 
+// This is for staff who keep cages of their own.
+view MyCagesScreen() at "/my-cages" in Shell {
+  live mine = await Server.cages.mine()
+
+  <MyCages mine={@mine}/>
+}
+
 view MyCages(mine: List<CageView>) {
   live running = by_name(mine.filter(cage => not cage.is_over))
   live finished = mine.filter(cage => cage.is_over).reversed()
