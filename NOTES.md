@@ -3,8 +3,7 @@
 ## Open questions
 The brief doesn't settle these. Each says what the app does until the owner decides.
 
-1. **Should a farmer be offered the beaches of other farmers' orders?** They aren't. The ticket asks for the beaches of the whole depot, but those would tell anyone who joins that other cages exist, and where, which a rule below forbids. So a farmer is offered only the beaches of their own orders, and staff the whole depot's. A new farmer can therefore still respell a beach. The alternatives are to make an exception to that rule, or to have staff keep a list of beaches that everyone is offered.
-2. **Which figures should a week show once it has ended unmarked?** Those that it had when Monday ended, with no sacks, just as if staff had marked it missed. So it reads "Missed" just when its boat had sacks for it, whatever counts or tables came later that week. The alternative is to work its ration out again from those, which would change no sacks or leftovers.
+1. **Which figures should a week show once it has ended unmarked?** Those that it had when Monday ended, with no sacks, just as if staff had marked it missed. So it reads "Missed" just when its boat had sacks for it, whatever counts or tables came later that week. The alternative is to work its ration out again from those, which would change no sacks or leftovers.
 
 ## Rules that always hold
 ### Who may see and do what
@@ -33,6 +32,7 @@ The brief doesn't settle these. Each says what the app does until the owner deci
 
 ### Beaches
 - Each sack on a boat is counted under just one beach, so for every pellet size the beaches add up to the boat's totals, loaded sacks included.
+- A farmer is offered only the beaches of their own orders, since any other would tell them of another's cage. Staff are offered the whole depot's.
 - How a beach is spelled changes no cage's sacks, weeks or marks.
 
 ## Other rules
