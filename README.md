@@ -21,7 +21,7 @@ A week is *marked* once staff say that its sacks were loaded or missed. A week t
 - A day's ration is the latest fish count times the feed table's grams for the fish's age. Days that had gone before a new count or table keep the ration that they had. Weeks run from Monday to Sunday, by East Africa Time.
 - Leftovers are the sacks of earlier weeks, less each day's ration, and never go below nothing. A stocktake replaces them, as below. Two things are only tested: that a week that's marked or has gone lists every size that's fed in it, and that "Feed today" shows that same daily ration.
 - Until its week is over, an unmarked boat is taken to bring the sacks that it went with.
-- No open week whose boat hasn't gone has sacks for an empty cage, or a sack that wouldn't be opened that week.
+- On the same condition about the clock, no open week whose boat hasn't gone has sacks for an empty cage, or a sack that wouldn't be opened that week.
 
 **Stocktakes.** The third assumes that the server's clock isn't set back.
 - A stocktake is accepted just when it's from the farmer of a running order that has had under 2,000, its form is from today, and it has at least one weight, each for a different size that's offered. It's saved with today's date, those weights and what was expected of them.
@@ -73,7 +73,7 @@ Those rules don't cover what an older release saved, or its upgrade. The upgrade
 
 That a cage has one order at a time isn't proved, but is checked on every save that adds an order, renames one or gives it more weeks.
 
-The rest is only tested, by `stet test --thorough --scripts`. That includes accounts, the warning that a week will run short, the reason that's given where "Carried over" differs, and everything that the page shows or sends. The tests compare the sacks, the leftovers, what's on hand and the shortages with a farmer who feeds day by day, play seasons of any steps through the real server, and try races, stale screens, lost replies and crashes. They also limit the work of a change when one farmer has 10,000 orders.
+The rest is only tested, by `stet test --thorough --scripts`. That includes accounts, the warnings that a week will run short or that an order is ending, that a week which ends unmarked keeps the figures that its boat went with, the reason that's given where "Carried over" differs, and everything that the page shows or sends. The tests compare the sacks, the leftovers, what's on hand and the shortages with a farmer who feeds day by day, play seasons of any steps through the real server, fill in the order forms by any steps, and try races, stale screens, lost replies and crashes. They also limit the work of a change when one farmer has 10,000 orders.
 
 ## Finding your way
 | Where | What |
