@@ -2,7 +2,7 @@
 
 A web app for a feed depot on Lake Victoria. A tilapia farmer orders once for a cage, and then reports losses, and makes a stocktake when the feed on hand isn't what the app expects. The app works out the sacks for each Monday's boat, changing the pellet size as the fish grow and carrying over what should remain in opened sacks. Depot staff keep the feed table, see weekly totals by pellet size and each boat's sacks by beach, and mark each cage's sacks loaded.
 
-SPEC.md is the brief. NOTES.md has the rules, and the questions that the brief leaves open.
+SPEC.md is the brief. NOTES.md has the rules.
 
 ## Starting it
     ADMIN_EMAIL=you@example.com ADMIN_PASSWORD=a-long-password stet run --watch
