@@ -378,6 +378,20 @@ test "a farmer who is made staff opens on the boat, and still has her own cages"
   })
 }
 
+test "whoever opens the staff's My cages sees only their own" {
+  play(() => {
+    bo = joined("bo")
+    _ = joined("ann").send(Server.orders.place(grown_order()))
+    _ = bo.send(Server.orders.place(grown_order("Reef")))
+    tab = bo.open_tab("/my-cages")
+    expect tab.texts(css(".cage h2")) == ["Reef"] and not tab.received_text().contains("North")
+
+    admins_tab = signed_in("admin").open_tab("/my-cages")
+    expect admins_tab.has_text(css(".empty"), "You have no orders running.")
+    expect admins_tab.count(css(".cage")) == 0
+  })
+}
+
 type Owned = nothing | finished | running
 
 test "whatever someone's role, their own cages read just as they did to them as a farmer" {

@@ -1,10 +1,12 @@
 import test_tabs { css }
 import server/scenarios { wait }
+import ../share/order { Order }
 import ./account { joined, signed_in }
 import ./boats { big_cage, load, seen_on }
 import ./cages { figures, table_row }
+import ./feed { change_table }
 import ./main { play }
-import ./orders { order_for }
+import ./orders { grown_order, order_for, sacks_of }
 import ./people { invited }
 import ./counts
 
@@ -33,6 +35,26 @@ test "the weekly totals add up every farmer's sacks, by size" {
       == ["2 sacks", "7 sacks", "43 sacks", "22 sacks"]
     tab.click("8 Mar")
     expect tab.is_visible("Boat of Monday 8 March") and figures(tab)[0] == "3 sacks"
+  })
+}
+
+test "a boat and the totals add up sacks of two weights" {
+  play(() => {
+    (ann, sam) = (joined("ann"), signed_in("admin"))
+    ids = ["North", "South"].map(name => {
+      ann.send(Server.orders.place(Order { ..grown_order(name), beach: "Dunga" }))
+    })
+
+    load(sam, ids[0], "2027-03-01")
+    change_table(sam, typed => { typed.sack_kg = 50 })
+    tab = sam.open_tab("/boats")
+    expect tab.texts(css(".loading-list .sack-list")) == ["26 sacks of 4 mm", "13 sacks of 4 mm"]
+    expect tab.is_visible("1,300 kg in all")
+    expect table_row(tab, 1, within: ".by-beach") == "Dunga | 39 sacks of 4 mm, 26 loaded"
+    tab.click("Weekly totals")
+    expect table_row(tab, 1) == "1 Mar | 39 | – | 39 | 1,300 kg | 2"
+    expect sam.send(Server.depot.forecast()).boats[0].sacks.map(it => it.loaded) == [26]
+    expect ids.map(id => sacks_of(ann, id, 2)[1]) == [13, 13]
   })
 }
 

@@ -10,7 +10,8 @@ import ./feed { change_table }
 import ./leftovers { shortages_shown }
 import ./main { play }
 import ./orders { grown_order, order_for, sacks_of }
-import ./planner { day }
+import ./people { invited }
+import ./planner { day, summary }
 import ./counts
 import ./depot
 
@@ -132,5 +133,41 @@ test "a week that ends unmarked gets no sacks, and reads as missed though the ca
     expect sacks_of(ann, id, 2) == [0, next_sacks]
     expect table_row(ann.open_tab("/cages/{id}"), 1)
       == "1 Mar | 0 | 4 mm | Missed | 20,000 | 630.0 kg | 0.0 kg | 0.0 kg"
+  })
+}
+
+test "a hold that ends in midweek puts the sacks back on the boat that has gone, until it's marked" {
+  play(() => {
+    ((ann, ann_id), sam) = (invited("ann"), signed_in("admin"))
+    id = ann.send(Server.orders.place(north()))
+    sam.send(Server.people.set_disabled(ann_id, true))
+    wait(24h * 2)
+    expect sam.send(Server.boats.boat(day("2027-03-01"))).lines.is_empty()
+
+    sam.send(Server.people.set_disabled(ann_id, false))
+    (ann_again, tab) = (signed_in("ann"), sam.open_tab("/boats?day=2027-03-01"))
+    expect table_row(tab, 1, within: ".loading-list")
+      == "North | ann | Dunga | 26 sacks of 4 mm | Late | Mark missed Mark loaded"
+    expect on_hand_shown(ann_again, id) == ["470.0 kg of 4 mm"]
+    expect sacks_of(ann_again, id, 2) == [26, 25]
+
+    tab.click("Mark missed: ann's North")
+    expect on_hand_shown(ann_again, id) == ["Nothing"] and sacks_of(ann_again, id, 2) == [0, 26]
+  })
+}
+
+test "a new size in the table leaves both sizes of an unmarked boat that has gone" {
+  play(() => {
+    (ann, sam, id) = ordered(order_for("Reef", "2026-09-17", fish: 20_000))
+    as_it_went: List<Text> = ["4.0: 270000 - 0 -> 11", "4.5: 416000 - 0 -> 17"]
+    expect summary(line_of(sam, id, "2027-03-01").delivery) == as_it_went
+    wait(24h)
+    change_table(sam, typed => { typed.stages[8].pellet = 6.0 })
+    wait(24h * 2)
+    expect summary(line_of(sam, id, "2027-03-01").delivery) == as_it_went
+    expect ann.open_tab("/").texts(css(".cage dd"))[1] == "104.0 kg of 4.5 mm"
+    expect on_hand_shown(ann, id) == ["5.0 kg of 4 mm", "425.0 kg of 4.5 mm"]
+    expect ann.send(Server.cages.one(id)).shortages.is_empty()
+    expect summary(line_of(sam, id, "2027-03-08").delivery) == ["6.0: 728000 - 0 -> 30"]
   })
 }

@@ -1,10 +1,11 @@
 // The forms for placing and changing an order keep what's been entered, until it's saved or
 // canceled.
-import test_tabs { BrowserTab, css, role }
+import test_tabs { BrowserTab, css, open_tab, role }
 import server/scenarios { TestClient, wait }
 import ../share/order { Order }
 import ../share/weeks
-import ./account { joined }
+import ./account { joined, sign_in_by_form, signed_in }
+import ./boats { load }
 import ./main { play }
 import ./orders { grown_order }
 import ./planner { day }
@@ -101,6 +102,56 @@ test "a new order that was begun yesterday is offered back, and one that's place
     expect tab.is_visible("South") and tab.is_visible("Stocking date 1 Mar 2027")
     tab.visit("/order")
     expect not tab.screen().contains("South")
+  })
+}
+
+test "a new order that's left at a sign-out is kept from the next person, and comes back" {
+  play(() => {
+    _ = (joined("ann"), joined("bo"))
+    tab = open_tab("/order")
+    sign_in_by_form(tab, "ann", "a-password")
+    typed: List<Text> = ["Secret", "Hidden", "5000"]
+    for at, field in detail_fields { tab.type(field, typed[at]) }
+
+    change_user(tab, "bo")
+    expect tab.is_visible("My cages") and not typed.any(it => tab.screen().contains(it))
+    tab.click("Order feed for a cage")
+    expect detail_fields.map(it => tab.value(it)) == ["", "", ""]
+    expect not typed.any(it => tab.screen().contains(it))
+
+    change_user(tab, "ann")
+    tab.click("Order feed for a cage")
+    expect detail_fields.map(it => tab.value(it)) == typed
+  })
+}
+
+fn change_user(tab: BrowserTab, name: Str) {
+  tab.click("Your account")
+  tab.click("Sign out")
+  sign_in_by_form(tab, name, "a-password")
+}
+
+test "a mark during an edit of the first count refuses it, and a reload lets the beach be saved" {
+  play(() => {
+    (ann, id) = with_north()
+    tab = ann.open_tab("/cages/{id}/change")
+    tab.type("Fish in the cage", "25000")
+    tab.type("Beach", "Ogal")
+    load(signed_in("admin"), id, "2027-03-01")
+    tab.click("Save the details")
+    expect tab.is_visible(
+      "Sacks have been loaded, so the date and the first count can't be changed."
+    )
+
+    tab.reload()
+    expect tab.value("Fish in the cage") == "20000" and tab.is_disabled("Fish in the cage")
+    expect tab.has_text(
+      css("form#details"),
+      "couldn't be put back: Fish in the cage 25000 Beach Ogal",
+    )
+    tab.type("Beach", "Ogal")
+    tab.click("Save the details")
+    expect tab.address() == "/cages/{id}" and as_saved(ann, id) == "North, Ogal, 2027-04-12"
   })
 }
 

@@ -282,6 +282,26 @@ test "an order can end before a boat that had no sacks for it" {
   })
 }
 
+test "an order that ends with last week's boat has finished, and its next starts with no leftovers"
+    with test_tabs {
+  play(() => {
+    (ann, north) = (joined("ann"), Order { ..grown_order(), beach: "Dunga" })
+    id = ann.send(Server.orders.place(north))
+    load(signed_in("admin"), id, "2027-03-01")
+    wait(24h * 7)
+    end_with(ann, id, "2027-03-01")
+    tab = ann.open_tab("/")
+    expect tab.count(css(".cage")) == 0
+    expect tab.texts(css(".finished li")) == ["North Stocked 5 Oct 2026 26 sacks"]
+    expect end_with(ann, id, "2027-03-08") fails e
+      and e.message == "This order has finished, so it can't be changed."
+
+    first = copy ann.send(Server.cages.one(ann.send(Server.orders.place(north)))).plan[0]
+    expect weeks.boat_day(first.week) == day("2027-03-08")
+    expect summary(first) == ["4.0: 630000 - 0 -> 26"]
+  })
+}
+
 test "staff can't load an order that was canceled or cut short after they saw it" {
   play(() => {
     (ann, sam) = (joined("ann"), signed_in("admin"))
