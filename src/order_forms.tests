@@ -145,10 +145,7 @@ test "a mark during an edit of the first count refuses it, and a reload lets the
 
     tab.reload()
     expect tab.value("Fish in the cage") == "20000" and tab.is_disabled("Fish in the cage")
-    expect tab.has_text(
-      css("form#details"),
-      "couldn't be put back: Fish in the cage 25000 Beach Ogal",
-    )
+    expect tab.screen().contains("couldn't be put back:\nFish in the cage\n25000\nBeach\nOgal\n")
     tab.type("Beach", "Ogal")
     tab.click("Save the details")
     expect tab.address() == "/cages/{id}" and as_saved(ann, id) == "North, Ogal, 2027-04-12"
