@@ -17,18 +17,19 @@ import ./people
 import ./privacy
 import ./routes
 import ./state { database }
+import ./upgrade
 
 // Only these can look inside a saved cage. This doesn't cover a copy of one.
 claim never uses private_rows.read_as except [
   access.read_for,
   access.read_for_depot,
   state.State.rules,
-  state.upgrade_cages,
+  upgrade.run,
 ]
 
 fn main() {
   // No request sees a cage as an older release saved it.
-  claim before http.serve { state.upgrade_cages returned _ }
+  claim before http.serve { upgrade.run returned _ }
 
   system.private_file_modes()  // so that this machine's other users can't read what it saves
   host = settings.host("HOST") else "127.0.0.1"
@@ -38,7 +39,7 @@ fn main() {
   with saved_state.Store = database.open(state.store_options) {
     // After a deploy, a returning visitor then downloads only what has changed in the scripts.
     earlier_pages.remember(edit page, database.upload_folder().path)
-    state.upgrade_cages()
+    upgrade.run()
     people.add_first_admin()
 
     // Up to four cores serve requests. They share what's provided above, and each has its own

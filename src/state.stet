@@ -3,7 +3,6 @@
 import time { Date }
 import server/members
 import server/private_rows { Private }
-import server/rules
 import server/saved_state
 import server/store
 import ../share/delivery { Delivery }
@@ -63,7 +62,10 @@ pub State is saved_state.Stored {
   // nothing is saved.
   fn rules(before: State, after: State, edit tx: saved_state.Tx) {
     State { names, feed, on_hold, cages } = after
-    is_staff = tx.role >= Role.staff.rank()
+    (is_staff, today) = (tx.role >= Role.staff.rank(), weeks.today(tx.now))
+
+    // A start's upgrade is made for nobody, and has a rule of its own.
+    if upgrade.is_all_that_changed(before, after, today) { return }
 
     only_own_name = names.all_changes(before.names, (member_id, _, _) => member_id == tx.user_id)
     tx.guard_rule("only staff can set someone else's name", only_own_name or is_staff)
@@ -74,12 +76,6 @@ pub State is saved_state.Stored {
     same_holds = on_hold.all_changes(before.on_hold, (_, _, _) => false)
     kept_holds = tx.keeps_rule("only staff put a farmer's orders on hold", same_holds or is_staff)
     proved require kept_holds
-
-    // A start's upgrade is made for nobody. It may save just what `upgrade.with_shed` gives.
-    today = weeks.today(tx.now)
-    is_upgrade = feed == before.feed
-      and cages.all_changes(before.cages, (_, was, now) => is_upgraded(was, now, feed, today))
-    if is_upgrade { return }
 
     only_own_orders = cages.all_changes(before.cages, (_, was, now) => match (was, now) {
       (some(old_row), some(new_row)) => new_row.owner == old_row.owner
@@ -259,52 +255,9 @@ pub fn State.put_cage(edit self, id: Str, farmer_id: Str, take cage: Cage) {
   @cages.put(id, Private(farmer_id, cage))
 }
 
-// This runs at each start. A change can only write so much, so it takes the cages in batches.
-pub fn upgrade_cages() {
-  ids = database.state().cages.all().keys()
-  for batch in ids.chunks(200) {
-    database.change(rules.no_caller(), (db, tx) => db.upgrade(batch, weeks.today(tx.now)))
-  }
-}
-
-fn State.upgrade(edit self, ids: [Text], today: Date) {
-  claim identical(self, State { ..old self, cages: @cages })
-  claim @has_only_upgraded(old self, today)
-
-  for id in ids {
-    invariant @has_only_upgraded(old self, today)
-
-    row = @cages.get(id) else continue
-    cage = inside(row)
-    if cage.shed is none {
-      @put_cage(id, row.owner, upgrade.with_shed(cage, @feed, today))
-    }
-  }
-}
-
-spec fn State.has_only_upgraded(self, before: State, today: Date) -> Bool {
-  every id: Text {
-    identical(before.cages.row(id), @cages.row(id))
-      or (before.cage(id) is some(older)
-        and @cage(id) is some(cage)
-        and older.shed is none
-        and @cages.row(id)?.owner == before.cages.row(id)?.owner
-        and upgrade.with_shed(older, @feed, today) returns _
-        and identical(cage, upgrade.with_shed(older, @feed, today)))
-  }
-}
-
-fn is_upgraded(was: Private<Cage>?, now: Private<Cage>?, feed: FeedTable, today: Date) -> Bool {
-  (some(old_row), some(new_row)) = (was, now) else return false
-  older = inside(old_row)
-  older.shed is none
-    and new_row.owner == old_row.owner
-    and inside(new_row) == upgrade.with_shed(older, feed, today)
-}
-
 // This is only for the rules and the upgrade. The claim in main.stet keeps any route from calling
 // it.
-fn inside(stored: Private<Cage>) -> Cage {
+pub fn inside(stored: Private<Cage>) -> Cage {
   stored.read(private_rows.read_as(stored.owner)) else panic("its owner can read it")
 }
 

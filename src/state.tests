@@ -427,7 +427,7 @@ test "a start gives an older release's cages their sheds, and may change nothing
   }))
 
   var after = copy before, tx = saved_state.fake_tx("", thursday())
-  after.upgrade(["1", "2"], day("2027-03-04"))
+  upgrade.upgrade_cages(edit after, ["1", "2"], day("2027-03-04"))
   upgraded = inside(after.cages.get("2") else panic("it's there"))
   expect upgraded.shed == Shed {} and after.cages.get("1").map(inside) == cage_called("North")
 

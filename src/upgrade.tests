@@ -25,7 +25,7 @@ fn upgraded_weeks(
   count: Int,
   feed: FeedTable = feed_table.typical(),
 ) -> List<Text> {
-  plan = with_shed(as_older(cage), feed, day(date)).plan(feed, weeks.week_of(day(date)))
+  plan = upgraded(as_older(cage), feed, day(date)).plan(feed, weeks.week_of(day(date)))
   plan[..count].flat_map(summary)
 }
 
@@ -36,7 +36,7 @@ test "a cage that has had no new count or table reads as it did, whenever it's u
   )
   today = day("2027-03-01").plus_days(each(0..16)) else panic("that's in March")
   this_week = weeks.week_of(today)
-  expect with_shed(as_older(cage), feed, today).plan(feed, this_week) == cage.plan(feed, this_week)
+  expect upgraded(as_older(cage), feed, today).plan(feed, this_week) == cage.plan(feed, this_week)
 }
 
 test "a loss that's on record is carried over, but changes no boat that has gone" {
@@ -64,7 +64,7 @@ test "days with no record count as fed what their week shows" {
 test "a week that an older release loaded is known to be short" {
   (cage, feed) =
     (recounted(loaded_cage("2027-01-18", fish: 1_400), "2027-03-02", 2_800), feed_table.typical())
-  expect with_shed(as_older(cage), feed, day("2027-03-03")).shortages(feed, cage.first_week)
+  expect upgraded(as_older(cage), feed, day("2027-03-03")).shortages(feed, cage.first_week)
     == [Shortage { week: cage.first_week, pellet: 2.0, mg: 2_300_000 }]
 }
 
@@ -76,7 +76,7 @@ test "a week that was loaded before a new table gets its own sizes back" {
     == ["4.0: 532000 - 0 -> 22", "3.0: 420000 - 0 -> 17", "4.0: 532000 - 114000 -> 17"]
 
   // These were to move up on the Thursday.
-  two_sizes = with_shed(as_older(loaded_cage("2026-11-12")), feed, day("2027-03-02"))
+  two_sizes = upgraded(as_older(loaded_cage("2026-11-12")), feed, day("2027-03-02"))
   expect two_sizes.sizes.pellets == [3.0, 3.0, 4.0, 4.0, 4.0, 4.0]
 }
 
