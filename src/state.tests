@@ -10,7 +10,7 @@ import ../share/stocktake { Entry }
 import ./counts
 import ./loading
 import ./orders
-import ./planner { day }
+import ./planner { Shed, day }
 import ./stocktaking
 
 fn cage_called(name: Str) -> Cage {
