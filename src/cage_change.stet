@@ -1,5 +1,5 @@
-// What one save may do to one cage. `State.rules` asks each of these of every cage that changed,
-// and they're in the same order there.
+// What one save may do to one cage. state_rules.stet asks each of these of every cage that changed,
+// in this order.
 import time { Date }
 import ../share/delivery { Delivery }
 import ../share/feed_table { FeedTable }
@@ -119,12 +119,15 @@ pub fn CageChange.keeps_eaten_days(self) -> Bool {
 
 // Otherwise a new count would pass that day by.
 pub fn CageChange.saves_no_day_early(self) -> Bool {
-  @keeps_true(cage => cage.eaten.all(it => it.age < time.days_between(cage.order.stocked_on, @today)))
+  @keeps_true(
+    cage => cage.eaten.all(it => it.age < time.days_between(cage.order.stocked_on, @today))
+  )
 }
 
 pub fn CageChange.keeps_mondays_shed(self) -> Bool {
   week = @this_week()
-  (@was?.shed_on_monday(@old_feed, week) else Shed {}) == (@now?.shed_on_monday(@feed, week) else Shed {})
+  (@was?.shed_on_monday(@old_feed, week) else Shed {})
+      == (@now?.shed_on_monday(@feed, week) else Shed {})
     or @is_withdrawal()
 }
 
@@ -136,7 +139,10 @@ pub fn CageChange.saves_no_shed_early(self) -> Bool {
 pub fn CageChange.keeps_sizes_to_come(self) -> Bool {
   was = @was else return true
   now = @now else return true
-  begin_alike(was.sizes_to_come(@old_feed, @today).pellets, now.sizes_to_come(@feed, @today).pellets)
+  begin_alike(
+    was.sizes_to_come(@old_feed, @today).pellets,
+    now.sizes_to_come(@feed, @today).pellets,
+  )
 }
 
 // ## A boat that has gone
