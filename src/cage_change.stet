@@ -1,7 +1,7 @@
 // What one save may do to one cage. state_rules.stet asks each of these of every cage that changed,
 // in this order.
 import time { Date }
-import ../share/delivery { Delivery }
+import ../share/delivery { Status }
 import ../share/feed_table { FeedTable }
 import ../share/stocktake { Stocktake }
 import ../share/weeks { Week }
@@ -153,15 +153,6 @@ pub fn CageChange.drops_no_unmarked_boat(self) -> Bool {
     or not was.awaits_mark(@old_feed, @today)
 }
 
-pub fn CageChange.is_no_stocktake_or_keeps_boats(self) -> Bool {
-  not @is_stocktake() or gone_boats(@was, @old_feed, @today) == gone_boats(@now, @feed, @today)
-}
-
-fn gone_boats(saved: read Cage?, feed: FeedTable, today: Date) -> List<Delivery> {
-  cage = saved else return []
-  cage.plan(feed, weeks.week_of(today))[..cage.boats_gone(today)]
-}
-
 // Other rules say when an order may lose this week.
 pub fn CageChange.keeps_boat_as_it_went(self) -> Bool {
   went = (@now else return true).as_it_went(@feed, @today) else return true
@@ -172,4 +163,15 @@ pub fn CageChange.keeps_boat_as_it_went(self) -> Bool {
 // Otherwise a new count would pass that boat by.
 pub fn CageChange.saves_no_boat_early(self) -> Bool {
   @keeps_true(cage => cage.has_only_gone_by(@today))
+}
+
+// The other rules keep those boats' sacks and figures. But they'd let a farmer withdraw an order in
+// the same save as a stocktake, or mark a boat missed if they're staff.
+pub fn CageChange.stocktake_keeps_marks(self) -> Bool {
+  not @is_stocktake() or marks_on_gone_boats(@was, @old_feed, @today) == marks_on_gone_boats(@now, @feed, @today)
+}
+
+fn marks_on_gone_boats(saved: read Cage?, feed: FeedTable, today: Date) -> List<(Status, Moment?)> {
+  cage = saved else return []
+  cage.plan(feed, weeks.week_of(today))[..cage.boats_gone(today)].map(it => (it.status, it.fixed_at))
 }

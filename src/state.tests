@@ -489,7 +489,26 @@ test "a stocktake doesn't come with a change to a boat that has gone" {
     north,
     Cage { ..counted, fish: 10, sizes: north.sizes, gone: none },
     thursday(),
-  ) == "a stocktake changes no boat that has gone"
+  ) == "a boat that has gone keeps its sacks and figures"
+}
+
+test "a stocktake doesn't come with a mark on a boat that has gone, or with dropping one" {
+  rule = "a stocktake drops no boat that has gone, and changes no mark on one"
+  north = cage_called("North")
+  missed = missed_once(north)
+  fewer = Order { ..north.order, fish: 10 }
+  (was, now) = each(
+    (copy north, loaded_once(north)),
+    (copy north, copy missed),
+    (copy missed, Cage(fewer, feed_table.typical(), day("2027-03-04"))),
+  )
+  expect rule_against_change(was, now, thursday(), role: :staff) is none
+  expect rule_against_change(was, counted_on("2027-03-04", now), thursday(), role: :staff)
+    == if now.has_begun() {
+      "loaded weeks change only when staff mark one or undo it"
+    } else {
+      rule
+    }
 }
 
 // ## A farmer with a long history

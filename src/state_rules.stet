@@ -147,11 +147,6 @@ pub inline fn Save.check_gone_boats(self, edit tx: Tx) {
   )
   proved require kept_unmarked_boat
 
-  tx.guard_rule(
-    "a stocktake changes no boat that has gone",
-    @each_cage(it => it.is_no_stocktake_or_keeps_boats()),
-  )
-
   kept_boat_as_it_went = tx.keeps_rule(
     "a boat that has gone keeps its sacks and figures",
     @each_cage(it => it.keeps_boat_as_it_went()),
@@ -163,6 +158,8 @@ pub inline fn Save.check_gone_boats(self, edit tx: Tx) {
     @each_cage(it => it.saves_no_boat_early()),
   )
   proved require kept_boats_open
+
+  tx.guard_rule("a stocktake drops no boat that has gone, and changes no mark on one", @each_cage(it => it.stocktake_keeps_marks()))
 }
 
 // A week that isn't saved follows the feed table, even in a cage that this save didn't edit.
