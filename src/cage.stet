@@ -11,6 +11,8 @@ import ../share/weeks { Week }
 import ./names
 import ./planner { Feeding, FishCount, Shed, Shoal, Shortage, Sizes, Stocktakes }
 
+part snapshot
+
 pub type ReportKind = loss | recount
 
 // A change of the count, from `was` to `fish`.
@@ -22,10 +24,9 @@ pub Report is Json
 
 // `settled` has the first weeks of the order, up to the latest that's been marked or has passed.
 //
-// Four fields are saved with each new count, feed table or stocktake. `shed` is what was left when
-// that week began, `eaten` has its earlier days, and from Tuesday `gone` is the week as its boat
-// went. `sizes` has the days still to come in weeks that were marked or had gone. An undo saves
-// `gone` too. Only an older release saves a cage with no shed.
+// `eaten`, `sizes`, `shed` and `gone` are its latest `Snapshot`. They're fields of their own because
+// that's how every release has saved them. An undo can save `gone` alone, and only an older release
+// saves a cage with no shed.
 pub data Cage {
   order: Order,
   fish: FishCount,
@@ -188,36 +189,6 @@ pub fn Cage.past(self, feed: FeedTable, this_week: Week) -> List<Delivery> {
   @with_past_settled(feed, this_week).settled[..@weeks_over(this_week)]
 }
 
-// This week as its boat went, whatever its mark. It's none on a Monday, or outside the order.
-pub fn Cage.as_it_went(self, feed: FeedTable, today: Date) -> Unmarked? {
-  // The store's rules protect the week that this returns, so it has to be the one that's shown.
-  spec week = weeks.week_of(today)
-  claim (result is not none)
-    == (@first_week <= week <= @last_week and weeks.monday_of(week) < today.day_number())
-  claim if result is some(went) and @plan(feed, week) returns plan {
-    went == plan[week - @first_week].unmarked()
-  }
-
-  claim if @has_boat_saved(today) { result == @gone }
-
-  // So neither the cage's name nor its last boat makes any difference to it.
-  claim if result is some(went) and week >= @open_week() {
-    went == planner.keep_or_plan(@past(feed, week), @shoal(), feed, @gone, week, :planned)
-  }
-
-  this_week = weeks.week_of(today)
-  at = try @place_of(this_week)
-  if at >= @boats_gone(today) { return none }
-  if at < @settled.size { return @settled[at].unmarked() }
-  planner.keep_or_plan(@past(feed, this_week), @shoal(), feed, @gone, this_week, :planned)
-}
-
-// No boat that's still to go is saved as gone.
-pub fn Cage.has_only_gone_by(self, today: Date) -> Bool {
-  boat = @gone else return true
-  boat.week < weeks.next_boat(today)
-}
-
 pub fn Cage.is_over(self, today: Date) -> Bool { @last_week < weeks.week_of(today) }
 
 pub fn Cage.check_running(self, today: Date) {
@@ -253,90 +224,6 @@ pub fn Cage.with_past_settled(self, feed: FeedTable, this_week: Week) -> Cage {
   Cage { ..self, settled }
 }
 
-// What the fish were fed on each day of this week before today, if the order has this week. Until
-// its first week is over, that goes back to any earlier stocktake, since no shed has those days
-// yet.
-pub fn Cage.eaten_this_week(self, feed: FeedTable, today: Date) -> List<Feeding> {
-  // The store's rules protect the days that this returns, so it mustn't miss one.
-  claim @are_days_gone(result, today)
-  claim every it in result { it == @shoal().feeding(feed, it.age) }
-  claim if @are_days_gone(@eaten, today) { result == @eaten }
-
-  this_week = weeks.week_of(today)
-  if this_week > @last_week { return [] }
-  var first_age = weeks.age_on_boat_day(@order.stocked_on, max(this_week, @first_week))
-  if this_week <= @first_week and @stocktakes.value.first() is some(first) {
-    first_age = min(first_age, time.days_between(@order.stocked_on, first.on))
-  }
-
-  first_age = max(0, first_age)
-  days = max(0, time.days_between(@order.stocked_on, today) - first_age)
-  shoal = @shoal()
-  List.filled_by(days, day => shoal.feeding(feed, first_age + day))
-}
-
-// What the farmer had left when this week began.
-pub fn Cage.shed_on_monday(self, feed: FeedTable, this_week: Week) -> Shed {
-  claim result.weeks == @weeks_over(this_week)
-
-  if @shed is some(shed) and shed.weeks == @weeks_over(this_week) { return shed }
-  planner.shed_after(@past(feed, this_week), @shoal(), feed)
-}
-
-// The pellet size of each day, from today on, of the weeks that are marked or have gone.
-pub fn Cage.sizes_to_come(self, feed: FeedTable, today: Date) -> Sizes {
-  // The store's rules protect the days that this returns, so it mustn't miss one.
-  claim @are_days_to_come(result, today)
-  claim if @are_days_gone(@eaten, today) and @are_days_to_come(@sizes, today) { result == @sizes }
-  claim every i, pellet in result.pellets {
-    pellet == @shoal().feeding(feed, result.from_age + i).pellet
-  }
-
-  stocked_on = @order.stocked_on
-  from_age =
-    max(time.days_between(stocked_on, today), weeks.age_on_boat_day(stocked_on, @first_week))
-  free_week = @first_week + max(@settled.size, @boats_gone(today))
-  days = weeks.age_on_boat_day(stocked_on, free_week) - from_age
-  if days <= 0 { return Sizes {} }
-  shoal = @shoal()
-  Sizes {
-    from_age,
-    pellets: List.filled_by(days, day => shoal.feeding(feed, from_age + day).pellet),
-  }
-}
-
-// This comes before a new count or feed table, which would otherwise put back feed that's been
-// eaten, change a boat that has gone, or call for a size that the farmer wasn't sent.
-pub fn Cage.with_eaten_saved(self, feed: FeedTable, today: Date) -> Cage {
-  claim identical(result, Cage {
-    ..self,
-    settled: result.settled,
-    eaten: result.eaten,
-    sizes: result.sizes,
-    shed: result.shed,
-    gone: result.gone,
-  })
-
-  claim result.gone == @as_it_went(feed, today)
-  claim result.shed == @shed_on_monday(feed, weeks.week_of(today))
-  claim result.sizes == @sizes_to_come(feed, today) and result.has_stock_saved(today)
-  claim result.settled == @with_past_settled(feed, weeks.week_of(today)).settled
-  claim result.eaten == @eaten_this_week(feed, today) and result.are_days_gone(result.eaten, today)
-
-  // No table can now change the weeks that are over.
-  claim result.loaded() == @loaded() and result.missed() == @missed()
-  claim result.settled.size >= result.weeks_over(weeks.week_of(today))
-
-  cage = @with_past_settled(feed, weeks.week_of(today))
-  Cage {
-    ..cage,
-    eaten: @eaten_this_week(feed, today),
-    sizes: @sizes_to_come(feed, today),
-    shed: cage.shed_on_monday(feed, weeks.week_of(today)),
-    gone: @as_it_went(feed, today),
-  }
-}
-
 // Takes the marks off all but the first `kept` weeks. A boat that has gone stays as it went, and
 // the sizes of later weeks follow the feed table again.
 pub fn Cage.reopened(self, kept: Size, feed: FeedTable, today: Date) -> Cage {
@@ -349,7 +236,7 @@ pub fn Cage.reopened(self, kept: Size, feed: FeedTable, today: Date) -> Cage {
 
   free_age = weeks.age_on_boat_day(@order.stocked_on, free_week)
   if @sizes.end_before(free_age) { return Cage { ..self, settled: @settled[..kept], gone } }
-  saved = @with_eaten_saved(feed, today)
+  saved = @with_snapshot(feed, today)
   Cage { ..saved, settled: @settled[..kept], sizes: saved.sizes.before(free_age) }
 }
 
@@ -391,8 +278,8 @@ pub fn Cage.with_report(self, report: Report, feed: FeedTable) -> Cage {
   claim succeeds == @takes_reports(report.on)
 
   claim if succeeds {
-    spec saved = @with_eaten_saved(feed, report.on)
-    @with_eaten_saved(feed, report.on) returns _
+    spec saved = @with_snapshot(feed, report.on)
+    @with_snapshot(feed, report.on) returns _
       and identical(result, Cage { ..saved, fish: report.fish, reports: result.reports })
       and result.reports == @reports + [report]
   }
@@ -411,7 +298,7 @@ pub fn Cage.with_report(self, report: Report, feed: FeedTable) -> Cage {
     fail calls.invalid("This order can't take any more reports. End it, and place a new one.")
   }
 
-  var cage = @with_eaten_saved(feed, report.on)
+  var cage = @with_snapshot(feed, report.on)
   cage.fish = report.fish
   cage.reports.push(report)
   cage
@@ -557,44 +444,6 @@ spec fn last_day_fed(order: Order, feed: FeedTable) -> Int {
 // The Sunday after its last boat hasn't gone.
 pub spec fn Cage.is_running(self, today: Date) -> Bool {
   today.day_number() <= weeks.monday_of(@last_week) + 6
-}
-
-// There's one of these for each day from this Monday, or from stocking if that's later, to
-// yesterday. There are none if the order doesn't have this week. But until its first week is over,
-// they begin with any stocktake that came before that week.
-pub spec fn Cage.are_days_gone(self, days: [Feeding], today: Date) -> Bool {
-  (this_week, stocked) = (weeks.week_of(today), @order.stocked_on.day_number())
-  monday = weeks.monday_of(max(this_week, @first_week))
-  counted = if this_week <= @first_week and @stocktakes.value.first() is some(first) {
-    first.on.day_number()
-  } else {
-    monday
-  }
-
-  first_day = max(min(monday, counted), stocked)
-  count = if this_week <= @last_week { today.day_number() - first_day } else { 0 }
-  days.size == max(0, count) and every i, it in days { stocked + it.age == first_day + i }
-}
-
-// There's one of these for each day from today, or from the first boat if that's later, to the last
-// Sunday of a week that's settled or whose boat has gone.
-spec fn Cage.are_days_to_come(self, sizes: Sizes, today: Date) -> Bool {
-  first_day = max(today.day_number(), weeks.monday_of(@first_week))
-  count = weeks.monday_of(@first_week + max(@settled.size, @boats_gone(today))) - first_day
-  if count <= 0 { return sizes == Sizes {} }
-  sizes.pellets.size == count and @order.stocked_on.day_number() + sizes.from_age == first_day
-}
-
-pub spec fn Cage.has_stock_saved(self, today: Date) -> Bool {
-  @shed?.weeks == @weeks_over(weeks.week_of(today))
-    and @are_days_to_come(@sizes, today)
-    and @has_boat_saved(today)
-}
-
-spec fn Cage.has_boat_saved(self, today: Date) -> Bool {
-  week = weeks.week_of(today)
-  if not (@first_week <= week < @first_week + @boats_gone(today)) { return @gone is none }
-  @gone?.week == week and (week >= @open_week() or @gone == @settled[week - @first_week].unmarked())
 }
 
 pub spec fn Cage.takes_reports(self, today: Date) -> Bool {

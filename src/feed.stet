@@ -25,13 +25,13 @@ export query to_edit(_staff: Staff, db: State) -> TableForm { TableForm(db.feed)
 export mutation save(staff: Staff, edit db: State, now: Now, change: Edit<TableForm>) -> TableForm {
   feed = checked(change.over(TableForm(db.feed)))
 
-  save_what_was_eaten(edit db, staff, weeks.today(now))
+  take_snapshots(edit db, staff, weeks.today(now))
   db.feed = feed
   TableForm(db.feed)
 }
 
-// The days that are gone were fed by the old table, so they're saved before it's replaced.
-fn save_what_was_eaten(edit db: State, staff: Staff, today: Date) {
+// Each cage has been fed and sent by the old table, so that's saved before the table is replaced.
+fn take_snapshots(edit db: State, staff: Staff, today: Date) {
   claim identical(db, State { ..old db, cages: db.cages })
   claim every id: Text {
     state.has_same_order_and_loads((old db).cages.row(id), db.cages.row(id))
@@ -39,13 +39,13 @@ fn save_what_was_eaten(edit db: State, staff: Staff, today: Date) {
 
   claim every id: Text {
     if (old db).cage(id) is some(was) {
-      was.with_eaten_saved(db.feed, today) returns _
+      was.with_snapshot(db.feed, today) returns _
         and db.cage(id) is some(cage)
-        and identical(cage, was.with_eaten_saved(db.feed, today))
+        and identical(cage, was.with_snapshot(db.feed, today))
     }
   }
 
-  claim db.has_saved_days_gone(today)
+  claim db.has_snapshots(today)
 
   ids = db.cages.all().keys()
   for done, id in ids {
@@ -57,15 +57,15 @@ fn save_what_was_eaten(edit db: State, staff: Staff, today: Date) {
       (old db).cage(ids[i]) is some(was)
         and db.cage(ids[i]) is some(cage)
         and if i < done {
-          was.with_eaten_saved(db.feed, today) returns _
-            and identical(cage, was.with_eaten_saved(db.feed, today))
+          was.with_snapshot(db.feed, today) returns _
+            and identical(cage, was.with_snapshot(db.feed, today))
         } else {
           identical(cage, was)
         }
     }
 
     found = access.cage_for_depot(db, staff, id)
-    cage = found.cage.with_eaten_saved(db.feed, today)
+    cage = found.cage.with_snapshot(db.feed, today)
     if cage != found.cage { db.put_cage(id, found.farmer_id, cage) }
   }
 }

@@ -88,11 +88,11 @@ fn Season.apply(edit self, step: Step) {
       @cage = @cage.with_report(Report { on: @today, kind: :recount, was: @cage.fish, fish }, @feed)
     }
     :resize_sacks(sack_kg) => {
-      @cage = @cage.with_eaten_saved(@feed, @today)
+      @cage = @cage.with_snapshot(@feed, @today)
       @feed.sack_kg = sack_kg
     }
     :new_rows(shift, grams) => {
-      @cage = @cage.with_eaten_saved(@feed, @today)
+      @cage = @cage.with_snapshot(@feed, @today)
       for edit stage in @feed.stages {
         stage.pellet = Pellet.units(10 + (stage.id + shift) % 3 * 10)
         stage.grams = DailyRation.units(grams * 25 + stage.id)

@@ -110,11 +110,9 @@ pub spec fn State.has_replaced(self, before: State, id: Str, cage: Cage) -> Bool
     and @cages.row(id)?.owner == before.cages.row(id)?.owner
 }
 
-pub spec fn State.has_saved_days_gone(self, today: Date) -> Bool {
+pub spec fn State.has_snapshots(self, today: Date) -> Bool {
   every id: Text {
-    if @cage(id) is some(cage) {
-      cage.are_days_gone(cage.eaten, today) and cage.has_stock_saved(today)
-    }
+    if @cage(id) is some(cage) { cage.has_snapshot(today) }
   }
 }
 

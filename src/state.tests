@@ -331,9 +331,7 @@ test "only a mark closes a week that isn't over" {
 
 fn thursday() -> Moment { day("2027-03-04").start_of_day() }
 
-fn fed_until(date: Str, cage: Cage) -> Cage {
-  cage.with_eaten_saved(feed_table.typical(), day(date))
-}
+fn fed_until(date: Str, cage: Cage) -> Cage { cage.with_snapshot(feed_table.typical(), day(date)) }
 
 test "an order keeps a boat that has gone unmarked, from Tuesday to Sunday" {
   (north, days) = (cage_called("North"), each(7..=13))
@@ -359,6 +357,35 @@ test "a new count has to come with this week's earlier days saved, and no later 
   }
 }
 
+const snapshot_rule = "a new feed table changes no cage's snapshot of this week"
+
+type Left = nothing | shed | eaten | sizes | gone
+
+test "a new feed table has to come with each part of the snapshot saved" {
+  (east, left_out) = (loaded_once(cage_called("East")), each(Left.all))
+  var cage = fed_until("2027-03-11", east)
+  match left_out {
+    :nothing => {}
+    :shed => cage.shed = east.shed
+    :eaten => cage.eaten = []
+    :sizes => cage.sizes = east.sizes
+    :gone => (cage.sizes, cage.gone) = (east.sizes, none)
+  }
+
+  var before = State {}
+  before.cages.insert("1", Private("ann", cage))
+  var after = copy before, tx = saved_state.fake_tx("sam", thursday() + 24h * 7, Role.staff.rank())
+  match left_out {
+    :shed | :eaten => after.feed.stages[0].grams = 0.10
+    :sizes | :nothing => after.feed.stages[0].pellet = 2.0
+    :gone => after.feed.sack_kg = 50
+  }
+
+  saved_state.run_rules(before, after, edit tx)
+  expect (tx.broken_rule?.text() else "none")
+    == if left_out is :nothing { "none" } else { snapshot_rule }
+}
+
 test "a new feed table has to come with every cage's earlier days saved" {
   saved: List<Text> = each([], ["1"], ["loaded"], ["1", "loaded"])
   broken = broken_rule("sam", Role.staff.rank(), thursday(), current => {
@@ -370,8 +397,7 @@ test "a new feed table has to come with every cage's earlier days saved" {
     current.feed.stages[0].grams = 0.10
   })
 
-  expect (broken else "none")
-    == if saved.size < 2 { "a new feed table changes no day that's gone" } else { "none" }
+  expect (broken else "none") == if saved.size < 2 { snapshot_rule } else { "none" }
 }
 
 test "a loaded week's days keep their sizes, whether the cage changes or the table does" {
@@ -382,8 +408,7 @@ test "a loaded week's days keep their sizes, whether the cage changes or the tab
     current.feed.stages[0].pellet = 2.0
   })
 
-  expect (broken else "none")
-    == if is_saved { "none" } else { "a new feed table changes no leftovers or marked sizes" }
+  expect (broken else "none") == if is_saved { "none" } else { snapshot_rule }
   east.sizes.pellets[6] = 2.0
   expect rule_against("loaded", east, now: thursday())
     == "a marked or gone week keeps its pellet sizes"
@@ -400,8 +425,7 @@ test "a new count or feed table has to come with the boat that has gone saved" {
     current.feed.sack_kg = 50
   })
 
-  expect (broken else "none")
-    == if is_saved { "none" } else { "a new feed table changes no boat that has gone" }
+  expect (broken else "none") == if is_saved { "none" } else { snapshot_rule }
 }
 
 test "a boat is only saved as gone from Tuesday" {
@@ -531,7 +555,7 @@ test "a new feed table is checked within the server's time limit, after a year o
   var after = copy before
   for id in before.cages.all().keys() {
     cage = inside(before.cages.get(id) else panic("it's there"))
-    after.cages.put(id, Private("ann", cage.with_eaten_saved(before.feed, today)))
+    after.cages.put(id, Private("ann", cage.with_snapshot(before.feed, today)))
   }
 
   after.feed.sack_kg = 20
@@ -564,7 +588,7 @@ fn make_change(edit db: State, edit tx: saved_state.Tx, change: Change) {
     :report_loss => counts.report_loss(ann, edit db, now, "9999", 1)
     :settle_all | :recount_all => for id in db.cages.all().keys() {
       saved = inside(db.cages.get(id) else panic("it's there"))
-      var cage = saved.with_eaten_saved(db.feed, today)
+      var cage = saved.with_snapshot(db.feed, today)
       if change is :recount_all { cage.fish -= 1 }
       db.cages.put(id, Private("ann", cage))
     }

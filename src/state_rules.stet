@@ -162,72 +162,30 @@ pub inline fn Save.check_gone_boats(self, edit tx: Tx) {
   tx.guard_rule("a stocktake drops no boat that has gone, and changes no mark on one", @each_cage(it => it.stocktake_keeps_marks()))
 }
 
-// A week that isn't saved follows the feed table, even in a cage that this save didn't edit.
+// Whatever isn't saved follows the feed table, even in a cage that this save didn't edit.
 pub inline fn Save.check_new_table(self, edit tx: Tx) {
-  this_week = weeks.week_of(@today)
-  table_spares_past = @after.feed == @before.feed or @after.cages.all().values().all(row => {
-    inside(row).past(@before.feed, this_week) == inside(row).past(@after.feed, this_week)
+  (old_feed, feed, this_week) = (@before.feed, @after.feed, weeks.week_of(@today))
+  table_spares_past = feed == old_feed or @after.cages.all().values().all(row => {
+    inside(row).past(old_feed, this_week) == inside(row).past(feed, this_week)
   })
 
-  table_kept_past = tx.keeps_rule("a new feed table changes no week that's over", table_spares_past)
-  proved require table_kept_past
+  kept_past = tx.keeps_rule("a new feed table changes no week that's over", table_spares_past)
+  proved require kept_past
 
-  table_kept_eaten = tx.keeps_rule(
-    "a new feed table changes no day that's gone",
-    @after.feed == @before.feed or has_eaten_the_same_by(@after, @before.feed, @today),
+  kept_snapshots = tx.keeps_rule(
+    "a new feed table changes no cage's snapshot of this week",
+    feed == old_feed or has_same_snapshots_by(@after, old_feed, @today),
   )
-  proved require table_kept_eaten
-
-  table_kept_stock = tx.keeps_rule(
-    "a new feed table changes no leftovers or marked sizes",
-    @after.feed == @before.feed or has_the_same_stock_by(@after, @before.feed, @today),
-  )
-  proved require table_kept_stock
-
-  table_kept_boat = tx.keeps_rule(
-    "a new feed table changes no boat that has gone",
-    @after.feed == @before.feed or has_the_same_boat_by(@after, @before.feed, @today),
-  )
-  proved require table_kept_boat
+  proved require kept_snapshots
 }
 
-// Whether every cage has eaten the same this week by the other table as by this State's.
-fn has_eaten_the_same_by(db: State, other: FeedTable, today: Date) -> Bool {
-  claim if db.has_saved_days_gone(today) { result }
+// Whether each cage's snapshot is the same by the other table as by this State's.
+fn has_same_snapshots_by(db: State, other: FeedTable, today: Date) -> Bool {
+  claim if db.has_snapshots(today) { result }
 
   for row in db.cages.all().values() {
     cage = inside(row)
-    if cage.eaten_this_week(other, today) != cage.eaten_this_week(db.feed, today) { return false }
-  }
-
-  true
-}
-
-// Whether every cage began this week with the same leftovers, and has the same sizes to come, by
-// the other table as by this State's.
-fn has_the_same_stock_by(db: State, other: FeedTable, today: Date) -> Bool {
-  claim if db.has_saved_days_gone(today) { result }
-
-  this_week = weeks.week_of(today)
-  for row in db.cages.all().values() {
-    cage = inside(row)
-    if cage.shed_on_monday(other, this_week) != cage.shed_on_monday(db.feed, this_week) {
-      return false
-    }
-
-    if cage.sizes_to_come(other, today) != cage.sizes_to_come(db.feed, today) { return false }
-  }
-
-  true
-}
-
-// Whether this week's boat took the same for every cage by the other table as by this State's.
-fn has_the_same_boat_by(db: State, other: FeedTable, today: Date) -> Bool {
-  claim if db.has_saved_days_gone(today) { result }
-
-  for row in db.cages.all().values() {
-    cage = inside(row)
-    if cage.as_it_went(other, today) != cage.as_it_went(db.feed, today) { return false }
+    if cage.snapshot(other, today) != cage.snapshot(db.feed, today) { return false }
   }
 
   true

@@ -56,8 +56,8 @@ pub fn expected(cage: Cage, plan: [Delivery], feed: FeedTable, today: Date) -> L
 pub fn record(cage: Cage, feed: FeedTable, today: Date, at: Moment, entries: [Entry]) -> Cage {
   claim succeeds == may_record(cage, feed, today, entries)
   claim if succeeds {
-    spec saved = cage.with_eaten_saved(feed, today)
-    cage.with_eaten_saved(feed, today) returns _
+    spec saved = cage.with_snapshot(feed, today)
+    cage.with_snapshot(feed, today) returns _
       and identical(result, Cage { ..saved, stocktakes: result.stocktakes })
   }
 
@@ -83,7 +83,7 @@ pub fn record(cage: Cage, feed: FeedTable, today: Date, at: Moment, entries: [En
   stocks = expected(cage, cage.plan(feed, weeks.week_of(today)), feed, today)
   stocktake = Stocktake { on: today, at, findings: findings_from(entries, stocks) }
   Cage {
-    ..cage.with_eaten_saved(feed, today),
+    ..cage.with_snapshot(feed, today),
     stocktakes: Frozen.of(cage.stocktakes.value + [stocktake]),
   }
 }

@@ -81,7 +81,7 @@ fn upgraded(older: Cage, feed: FeedTable, today: Date) -> Cage {
   }
 
   gone = older.as_it_went(feed, today)
-  Cage { ..cage, eaten, sizes, shed, gone }.with_eaten_saved(feed, today)
+  Cage { ..cage, eaten, sizes, shed, gone }.with_snapshot(feed, today)
 }
 
 // Shares each of a week's rations among its days, in the feed table's proportions.

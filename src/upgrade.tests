@@ -70,7 +70,7 @@ test "a week that an older release loaded is known to be short" {
 
 test "a week that was loaded before a new table gets its own sizes back" {
   var feed = feed_table.typical()
-  one_size = loaded_cage("2026-11-09").with_eaten_saved(feed, day("2027-03-02"))
+  one_size = loaded_cage("2026-11-09").with_snapshot(feed, day("2027-03-02"))
   feed.stages[5].until_week = 18
   expect upgraded_weeks(one_size, "2027-03-02", 3, feed: feed)
     == ["4.0: 532000 - 0 -> 22", "3.0: 420000 - 0 -> 17", "4.0: 532000 - 114000 -> 17"]
@@ -83,7 +83,7 @@ test "a week that was loaded before a new table gets its own sizes back" {
 test "a boat that an older release changed after it had gone opens as it stood, and then stays" {
   (feed, monday) = (feed_table.typical(), day("2027-03-01"))
   order = Order { name: "North", beach: "", stocked_on: day("2026-10-05"), fish: 20_000 }
-  fed = Cage(order, feed, monday).with_eaten_saved(feed, day("2027-03-02"))
+  fed = Cage(order, feed, monday).with_snapshot(feed, day("2027-03-02"))
   older = Cage { ..fed, fish: 10_000, sizes: Sizes {}, gone: none }
   loss = Report { on: day("2027-03-03"), kind: :loss, was: 10_000, fish: 0 }
   for cage in [older.with_report(loss, feed), older] {
