@@ -24,9 +24,9 @@ pub Report is Json
 
 // `settled` has the first weeks of the order, up to the latest that's been marked or has passed.
 //
-// `eaten`, `sizes`, `shed` and `gone` are its latest `Snapshot`. They're fields of their own because
-// that's how every release has saved them. An undo can save `gone` alone, and only an older release
-// saves a cage with no shed.
+// `eaten`, `sizes`, `shed` and `gone` are its latest `Snapshot`. They're fields of their own
+// because that's how every release has saved them. An undo can save `gone` alone, and only an older
+// release saves a cage with no shed.
 pub data Cage {
   order: Order,
   fish: FishCount,
@@ -46,12 +46,12 @@ pub data Cage {
     and (every i, delivery in settled {
       delivery.week == first_week + i and delivery.status is not :planned
     })
+    // The saved sizes end by the Monday after the latest week that's settled or has gone. The sum
+    // is written out since `weeks.boat_day` can overflow, and this has to hold of any saved value.
     and (sizes.pellets.is_empty()
       or order.stocked_on.day_number() + sizes.from_age + sizes.pellets.size
-        <= (first_week + settled.size) * 7 - 3
-      or (gone is some(boat)
-        and order.stocked_on.day_number() + sizes.from_age + sizes.pellets.size
-          <= (boat.week + 1) * 7 - 3))
+        <= weeks.first_monday
+          + 7 * max(first_week + settled.size, (gone?.week else first_week - 1) + 1))
 
 const max_days_ahead = 26 * 7
 const max_reports = 2_000

@@ -168,10 +168,12 @@ pub fn CageChange.saves_no_boat_early(self) -> Bool {
 // The other rules keep those boats' sacks and figures. But they'd let a farmer withdraw an order in
 // the same save as a stocktake, or mark a boat missed if they're staff.
 pub fn CageChange.stocktake_keeps_marks(self) -> Bool {
-  not @is_stocktake() or marks_on_gone_boats(@was, @old_feed, @today) == marks_on_gone_boats(@now, @feed, @today)
+  not @is_stocktake()
+    or marks_on_gone_boats(@was, @old_feed, @today) == marks_on_gone_boats(@now, @feed, @today)
 }
 
 fn marks_on_gone_boats(saved: read Cage?, feed: FeedTable, today: Date) -> List<(Status, Moment?)> {
   cage = saved else return []
-  cage.plan(feed, weeks.week_of(today))[..cage.boats_gone(today)].map(it => (it.status, it.fixed_at))
+  cage.plan(feed, weeks.week_of(today))[..cage.boats_gone(today)]
+    .map(it => (it.status, it.fixed_at))
 }

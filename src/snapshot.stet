@@ -1,6 +1,6 @@
 // What a cage saves before a change. Its weeks are worked out from the latest count and feed table,
-// so a new one would otherwise put back feed that's been eaten, change a boat that has gone, or call
-// for a size that the farmer wasn't sent.
+// so a new one would otherwise put back feed that's been eaten, change a boat that has gone, or
+// call for a size that the farmer wasn't sent.
 part of cage
 
 // The part of this week that no change may reach. Each field is what the function below says.

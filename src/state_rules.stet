@@ -159,7 +159,10 @@ pub inline fn Save.check_gone_boats(self, edit tx: Tx) {
   )
   proved require kept_boats_open
 
-  tx.guard_rule("a stocktake drops no boat that has gone, and changes no mark on one", @each_cage(it => it.stocktake_keeps_marks()))
+  tx.guard_rule(
+    "a stocktake drops no boat that has gone, and changes no mark on one",
+    @each_cage(it => it.stocktake_keeps_marks()),
+  )
 }
 
 // Whatever isn't saved follows the feed table, even in a cage that this save didn't edit.
