@@ -9,7 +9,7 @@ import ../share/feed_table { FeedTable }
 import ../share/order { Beach, Order }
 import ../share/weeks { Week }
 import ./names
-import ./planner { Feeding, FishCount, Shed, Shoal, Shortage, Sizes, Stocktakes }
+import ./planner { Feeding, FishCount, Shed, Shoal, Sizes, Stocktakes }
 
 part snapshot
 
@@ -238,32 +238,6 @@ pub fn Cage.reopened(self, kept: Size, feed: FeedTable, today: Date) -> Cage {
   if @sizes.end_before(free_age) { return Cage { ..self, settled: @settled[..kept], gone } }
   saved = @with_snapshot(feed, today)
   Cage { ..saved, settled: @settled[..kept], sizes: saved.sizes.before(free_age) }
-}
-
-// What the weeks that aren't over will be short of, if they're loaded or closed, have gone
-// unmarked, or have a stocktake. Until a boat is saved as gone, nothing has changed what its week
-// needs.
-pub fn Cage.shortages(self, feed: FeedTable, this_week: Week) -> List<Shortage> {
-  shoal = @shoal()
-  is_counted = @stocktakes.value.last() is some(latest) and weeks.week_of(latest.on) == this_week
-  var found = List<Shortage>()
-  if this_week < @first_week {
-    found = planner.shortages_after([], shoal, feed, shoal.pellets_stocked())
-  }
-
-  has_gone_unmarked = @gone?.week == this_week and @open_week() <= this_week
-  may_run_short = is_counted or has_gone_unmarked
-  known = if may_run_short { @plan(feed, this_week) } else { @settled }
-  for at, delivery in known {
-    is_fixed = delivery.week >= this_week and delivery.status is :loaded(_) | :passed
-    if is_fixed or (may_run_short and delivery.week == this_week) {
-      found.append(planner.shortages_after(known[..at + 1], shoal, feed, planner.pellets_in([
-        delivery,
-      ])))
-    }
-  }
-
-  found
 }
 
 // The latest week that's settled is marked or over, so none is closed without a reason.

@@ -8,8 +8,9 @@ import ../share/weeks
 import ./access { Found }
 import ./account
 import ./cage { Cage, Report }
-import ./planner { Shortage, Stock }
+import ./planner { Stock }
 import ./roles { Role }
+import ./shortages { Shortage }
 import ./state { State }
 import ./stocktaking
 
@@ -80,7 +81,7 @@ fn shown(db: State, user: User, found: Found, today: Date) -> CageView {
     is_on_hold: db.on_hold.has(found.farmer_id),
     todays_meal: meal_on(today, found.cage, db.feed),
     on_hand: if is_over { [] } else { stocktaking.expected(found.cage, plan, db.feed, today) },
-    shortages: found.cage.shortages(db.feed, weeks.week_of(today)),
+    shortages: shortages.to_warn_of(found.cage, plan, db.feed, weeks.week_of(today)),
     may_change: access.may_change(user, found),
   }
 }

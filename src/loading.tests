@@ -5,6 +5,7 @@ import ../share/order { Order }
 import ../share/stocktake { Entry, FoundKg }
 import ./cage { Report }
 import ./planner { day }
+import ./shortages
 import ./stocktaking
 
 type Days = Int where 1 <= it <= 9
@@ -194,8 +195,8 @@ fn Season.check(self) {
   }
 
   short_mg.retain((key, _) => @warns_of(key.0, key.1))
-  shortages = @cage.shortages(@feed, @week(:this_weeks))
-  expect Map.of(shortages, it => ((it.week, it.pellet.units), Int(it.mg))) == short_mg
+  warnings = shortages.to_warn_of(@cage, plan, @feed, @week(:this_weeks))
+  expect Map.of(warnings, it => ((it.week, it.pellet.units), Int(it.mg))) == short_mg
 }
 
 fn play_season(ordered_on: Str, stocked_on: Str, steps: [Step]) {

@@ -319,26 +319,6 @@ fn fed_between_mg(
   total_mg
 }
 
-// How much more of a size is fed in a week than the farmer has, from its latest stocktake that
-// week.
-pub data Shortage { week: Week, pellet: Pellet, mg: Size }
-
-// What runs short of these sizes in the week that follows the last boat in `gone`, or else in the
-// one before the first boat.
-pub fn shortages_after(
-  gone: [Delivery],
-  shoal: Shoal,
-  feed: FeedTable,
-  pellets: [Pellet],
-) -> List<Shortage> {
-  week = shoal.first_week + gone.size - 1
-  end_age = weeks.age_on_boat_day(shoal.stocked_on, week + 1)
-  pellets.filter_map(pellet => {
-    mg = -balance_mg(gone, shoal, feed, pellet, end_age)
-    if mg > 0 { Shortage { week, pellet, mg } } else { none }
-  })
-}
-
 pub fn shed_after(past: [Delivery], shoal: Shoal, feed: FeedTable) -> Shed {
   claim result.weeks == past.size
   claim every pellet: Pellet { result.mg_of(pellet) == in_store(past, shoal, feed, pellet) }

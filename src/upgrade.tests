@@ -2,7 +2,8 @@ import ../share/delivery { Mark }
 import ../share/order { Order }
 import ./cage { Report }
 import ./loading
-import ./planner { Shortage, day, summary }
+import ./planner { day, summary }
+import ./shortages { Shortage }
 
 // An order for 20,000 fish, placed and loaded on 1 March.
 fn loaded_cage(stocked_on: Str, fish: Int = 20_000) -> Cage {
@@ -64,7 +65,8 @@ test "days with no record count as fed what their week shows" {
 test "a week that an older release loaded is known to be short" {
   (cage, feed) =
     (recounted(loaded_cage("2027-01-18", fish: 1_400), "2027-03-02", 2_800), feed_table.typical())
-  expect upgraded(as_older(cage), feed, day("2027-03-03")).shortages(feed, cage.first_week)
+  opened = upgraded(as_older(cage), feed, day("2027-03-03"))
+  expect shortages.to_warn_of(opened, opened.plan(feed, cage.first_week), feed, cage.first_week)
     == [Shortage { week: cage.first_week, pellet: 2.0, mg: 2_300_000 }]
 }
 
