@@ -8,8 +8,10 @@ import ../share/delivery { Delivery, Status, Unmarked }
 import ../share/feed_table { FeedTable }
 import ../share/order { Beach, Order }
 import ../share/weeks { Week }
+import ./leftovers { Ledger, Shed, Stocktakes }
 import ./names
-import ./planner { Feeding, FishCount, Shed, Shoal, Sizes, Stocktakes }
+import ./planner
+import ./shoal { Feeding, FishCount, Shoal, Sizes }
 
 part snapshot
 
@@ -95,18 +97,23 @@ fn running_until(last_week: Week, order: Order, today: Date) -> Cage? {
 
 pub fn Cage.shoal(self) -> Shoal {
   // The plan's claims use this too. It has the latest count, and not the one that was ordered for.
-  claim result.stocked_on == @order.stocked_on and result.fish == @fish and result.eaten == @eaten
-  claim result.sizes == @sizes and result.shed == @shed
-  claim result.first_week == @first_week and result.stocktakes == @stocktakes
+  claim result.stocked_on == @order.stocked_on and result.fish == @fish
+  claim result.eaten == @eaten and result.sizes == @sizes
 
-  Shoal {
-    stocked_on: @order.stocked_on,
-    fish: @fish,
-    eaten: @eaten,
-    sizes: @sizes,
-    shed: @shed,
+  Shoal { stocked_on: @order.stocked_on, fish: @fish, eaten: @eaten, sizes: @sizes }
+}
+
+pub fn Cage.ledger(self) -> Ledger {
+  claim identical(result.shoal, @shoal())
+  claim result.first_week == @first_week and result.stocktakes == @stocktakes
+  claim result.shed == (@shed else Shed {}) and result.is_fed_as_shown == (@shed is none)
+
+  Ledger {
+    shoal: @shoal(),
     first_week: @first_week,
+    shed: @shed else Shed {},
     stocktakes: @stocktakes,
+    is_fed_as_shown: @shed is none,
   }
 }
 
@@ -140,7 +147,7 @@ pub fn Cage.plan(self, feed: FeedTable, this_week: Week) -> List<Delivery> {
       and if i < @settled.size {
         delivery == @settled[i]
       } else {
-        planner.is_right(delivery, result[..i], @shoal(), feed, @gone)
+        planner.is_right(delivery, result[..i], @ledger(), feed, @gone)
           and delivery.status == if delivery.week < this_week { :passed } else { :planned }
       }
   }
@@ -155,7 +162,7 @@ pub fn Cage.plan(self, feed: FeedTable, this_week: Week) -> List<Delivery> {
   open_week = cage.open_week()
   plan = planner.extended(
     cage.settled,
-    @shoal(),
+    @ledger(),
     feed,
     @gone,
     open_week,
@@ -205,13 +212,13 @@ pub fn Cage.with_past_settled(self, feed: FeedTable, this_week: Week) -> Cage {
   claim result.loaded() == @loaded() and result.missed() == @missed()
   claim every i in @settled.size..result.settled.size {
     result.settled[i].status is :passed
-      and planner.is_right(result.settled[i], result.settled[..i], @shoal(), feed, @gone)
+      and planner.is_right(result.settled[i], result.settled[..i], @ledger(), feed, @gone)
   }
 
   // So neither the cage's name nor a last boat that's still to come makes any difference to them.
   claim result.settled == planner.extended(
     @settled,
-    @shoal(),
+    @ledger(),
     feed,
     @gone,
     @open_week(),
@@ -220,7 +227,7 @@ pub fn Cage.with_past_settled(self, feed: FeedTable, this_week: Week) -> Cage {
   )
 
   count = max(0, @weeks_over(this_week) - @settled.size)
-  settled = planner.extended(@settled, @shoal(), feed, @gone, @open_week(), count, :passed)
+  settled = planner.extended(@settled, @ledger(), feed, @gone, @open_week(), count, :passed)
   Cage { ..self, settled }
 }
 
@@ -434,7 +441,7 @@ pub proof fn time_keeps_the_past(cage: Cage, feed: FeedTable, this_week: Week, l
 
   spec then = cage.with_past_settled(feed, this_week).settled
   spec later = cage.with_past_settled(feed, later_week).settled
-  planner.plans_agree(then, later, cage.settled.size, then.size, cage.shoal(), feed, cage.gone)
+  planner.plans_agree(then, later, cage.settled.size, then.size, cage.ledger(), feed, cage.gone)
 }
 
 // Saving the weeks that are over changes nothing that anyone sees.

@@ -6,7 +6,7 @@ import ../share/feed_table { FeedTable }
 import ../share/stocktake { Stocktake }
 import ../share/weeks { Week }
 import ./cage { Cage }
-import ./planner { Shed }
+import ./leftovers { Shed }
 
 // `was` is none for a new order, and `now` is none for one that's canceled. Each is read by the
 // feed table of its own time.

@@ -8,7 +8,7 @@ import ../share/weeks
 import ./access { Found }
 import ./account
 import ./cage { Cage, Report }
-import ./planner { Stock }
+import ./leftovers { Stock }
 import ./roles { Role }
 import ./shortages { Shortage }
 import ./state { State }

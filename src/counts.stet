@@ -6,10 +6,10 @@ import ../share/order { SomeFish }
 import ../share/weeks
 import ./access
 import ./cage { Cage, Report }
-import ./planner
+import ./shoal
 import ./state { State }
 
-pub type FishCount = planner.FishCount
+pub type FishCount = shoal.FishCount
 
 // A loss is taken off whatever the count is by then, so two that cross are both counted.
 export mutation report_loss(user: User, edit db: State, now: Now, id: Text, lost: SomeFish) {

@@ -10,7 +10,7 @@ import ../share/weeks { Week }
 import ./access
 import ./beaches
 import ./cage { Cage }
-import ./planner { Shed }
+import ./leftovers { Shed }
 import ./roles { Role }
 import ./state { State }
 

@@ -3,7 +3,7 @@ import ../share/delivery { Delivery, Status }
 import ../share/feed_table { FeedTable, Pellet }
 import ../share/weeks { Week }
 import ./cage { Cage }
-import ./planner { Shoal }
+import ./leftovers { Ledger }
 
 // How much more of a size is fed in a week than the farmer has, from its latest stocktake that
 // week.
@@ -16,12 +16,12 @@ pub fn to_warn_of(
   feed: FeedTable,
   this_week: Week,
 ) -> List<Shortage> {
-  shoal = cage.shoal()
+  ledger = cage.ledger()
   var found = List<Shortage>()
 
   // Before the first boat, the fish are fed from whatever a stocktake has found.
   if this_week < cage.first_week {
-    found = short_after([], shoal, feed, shoal.pellets_stocked())
+    found = short_after([], ledger, feed, ledger.pellets_stocked())
   }
 
   counted_week = cage.stocktakes.value.last().map(it => weeks.week_of(it.on))
@@ -30,7 +30,7 @@ pub fn to_warn_of(
     is_counted = delivery.week == this_week and counted_week == this_week
     is_saved_as_gone = delivery.week == this_week and cage.gone?.week == this_week
     if is_warned_of(delivery.status, is_counted, is_saved_as_gone) {
-      found.append(short_after(plan[..at + 1], shoal, feed, planner.pellets_in([delivery])))
+      found.append(short_after(plan[..at + 1], ledger, feed, leftovers.pellets_in([delivery])))
     }
   }
 
@@ -50,14 +50,14 @@ table is_warned_of(status: Status, is_counted: Bool, is_saved_as_gone: Bool) -> 
 // one before the first boat.
 fn short_after(
   delivered: [Delivery],
-  shoal: Shoal,
+  ledger: Ledger,
   feed: FeedTable,
   pellets: [Pellet],
 ) -> List<Shortage> {
-  week = shoal.first_week + delivered.size - 1
-  end_age = weeks.age_on_boat_day(shoal.stocked_on, week + 1)
+  week = ledger.first_week + delivered.size - 1
+  end_age = weeks.age_on_boat_day(ledger.shoal.stocked_on, week + 1)
   pellets.filter_map(pellet => {
-    mg = -planner.balance_mg(delivered, shoal, feed, pellet, end_age)
+    mg = -leftovers.balance_mg(delivered, ledger, feed, pellet, end_age)
     if mg > 0 { Shortage { week, pellet, mg } } else { none }
   })
 }

@@ -48,7 +48,7 @@ pub fn Cage.shed_on_monday(self, feed: FeedTable, this_week: Week) -> Shed {
   claim result.weeks == @weeks_over(this_week)
 
   if @shed is some(shed) and shed.weeks == @weeks_over(this_week) { return shed }
-  planner.shed_after(@past(feed, this_week), @shoal(), feed)
+  leftovers.shed_after(@past(feed, this_week), @ledger(), feed)
 }
 
 // What the fish were fed on each day of this week before today, if the order has this week. Until
@@ -109,14 +109,14 @@ pub fn Cage.as_it_went(self, feed: FeedTable, today: Date) -> Unmarked? {
 
   // So neither the cage's name nor its last boat makes any difference to it.
   claim if result is some(went) and week >= @open_week() {
-    went == planner.keep_or_plan(@past(feed, week), @shoal(), feed, @gone, week, :planned)
+    went == planner.keep_or_plan(@past(feed, week), @ledger(), feed, @gone, week, :planned)
   }
 
   this_week = weeks.week_of(today)
   at = try @place_of(this_week)
   if at >= @boats_gone(today) { return none }
   if at < @settled.size { return @settled[at].unmarked() }
-  planner.keep_or_plan(@past(feed, this_week), @shoal(), feed, @gone, this_week, :planned)
+  planner.keep_or_plan(@past(feed, this_week), @ledger(), feed, @gone, this_week, :planned)
 }
 
 // No boat that's still to go is saved as gone.

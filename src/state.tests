@@ -8,9 +8,10 @@ import ../share/delivery { Mark }
 import ../share/order { Order }
 import ../share/stocktake { Entry }
 import ./counts
+import ./leftovers { Shed, Stock }
 import ./loading
 import ./orders
-import ./planner { Shed, day }
+import ./planner { day }
 import ./stocktaking
 
 fn cage_called(name: Str) -> Cage {
@@ -267,7 +268,7 @@ test "a new count has to come with Monday's leftovers saved, as they were" {
     (loaded_once(cage_called("East")), "what was left when this week began never changes")
   expect rule_against("loaded", Cage { ..settled(east), fish: 10 }) == shed_rule
   saved = fed_until("2027-03-15", east)
-  shed = Shed { weeks: 2, stocks: [planner.Stock { pellet: 1.0, mg: 1 }] }
+  shed = Shed { weeks: 2, stocks: [Stock { pellet: 1.0, mg: 1 }] }
   expect rule_against("loaded", Cage { ..saved, shed }) == shed_rule
   expect rule_against("loaded", Cage { ..saved, shed: none })
     == "a cage has a shed, from a Monday that has come"

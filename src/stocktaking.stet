@@ -6,7 +6,7 @@ import ../share/feed_table { FeedTable, Pellet }
 import ../share/stocktake { Entry, Finding, Stocktake }
 import ../share/weeks
 import ./cage { Cage }
-import ./planner { Stock }
+import ./leftovers { Stock }
 
 const max_stocktakes = 2_000
 
@@ -21,21 +21,21 @@ pub fn expected(cage: Cage, plan: [Delivery], feed: FeedTable, today: Date) -> L
     }
   }
 
-  shoal = cage.shoal()
-  gone = plan.first_items(cage.boats_gone(today))
+  ledger = cage.ledger()
+  delivered = plan.first_items(cage.boats_gone(today))
   age = time.days_between(cage.order.stocked_on, today)
-  in_use = feed.stages.map(it => it.pellet) + planner.pellets_in(plan)
-  pellets = Set.of(in_use + shoal.pellets_stocked()).into_list().sorted_by(it => it.units)
+  in_use = feed.stages.map(it => it.pellet) + leftovers.pellets_in(plan)
+  pellets = Set.of(in_use + ledger.pellets_stocked()).into_list().sorted_by(it => it.units)
   prove every pellet: Pellet { in_use.has(pellet) == is_in_use(pellet, plan, feed) }
   prove every pellet: Pellet {
     pellets.has(pellet) or on_hand(cage, plan, feed, today, pellet) == 0
   } by {
-    planner.other_sizes_have_none(gone, shoal, feed, pellet)
-    planner.other_sizes_have_none(gone[..max(0, gone.size - 1)], shoal, feed, pellet)
+    leftovers.other_sizes_have_none(delivered, ledger, feed, pellet)
+    leftovers.other_sizes_have_none(delivered[..max(0, delivered.size - 1)], ledger, feed, pellet)
   }
 
   stocks = pellets.map(pellet => {
-    Stock { pellet, mg: max(0, planner.balance_mg(gone, shoal, feed, pellet, age)) }
+    Stock { pellet, mg: max(0, leftovers.balance_mg(delivered, ledger, feed, pellet, age)) }
   })
 
   offered = stocks.filter(it => it.mg > 0 or in_use.has(it.pellet))
@@ -119,13 +119,13 @@ fn findings_from(entries: [Entry], stocks: [Stock]) -> List<Finding> {
 // ## What the claims mean
 
 spec fn on_hand(cage: Cage, plan: [Delivery], feed: FeedTable, today: Date, pellet: Pellet) -> Int {
-  gone = plan.first_items(cage.boats_gone(today))
+  delivered = plan.first_items(cage.boats_gone(today))
   age = time.days_between(cage.order.stocked_on, today)
-  max(0, planner.balance(gone, cage.shoal(), feed, pellet, age))
+  max(0, leftovers.balance(delivered, cage.ledger(), feed, pellet, age))
 }
 
 spec fn is_in_use(pellet: Pellet, plan: [Delivery], feed: FeedTable) -> Bool {
-  planner.has_size(plan, pellet) or any stage in feed.stages { stage.pellet == pellet }
+  leftovers.has_size(plan, pellet) or any stage in feed.stages { stage.pellet == pellet }
 }
 
 pub spec fn may_record(cage: Cage, feed: FeedTable, today: Date, entries: [Entry]) -> Bool {

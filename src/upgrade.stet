@@ -8,7 +8,7 @@ import ../share/delivery { Delivery }
 import ../share/feed_table { FeedTable, Pellet }
 import ../share/weeks
 import ./cage { Cage }
-import ./planner { Feeding, Shoal, Sizes }
+import ./shoal { Feeding, Shoal, Sizes }
 import ./state { State, database }
 
 // A change can only write so much, so this takes the cages in batches.
