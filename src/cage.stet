@@ -10,7 +10,7 @@ import ../share/order { Beach, Order }
 import ../share/weeks { Week }
 import ./leftovers { Ledger, Shed, Stocktakes }
 import ./names
-import ./planner
+import ./planner { Basis }
 import ./shoal { Feeding, FishCount, Shoal, Sizes }
 
 part snapshot
@@ -117,6 +117,8 @@ pub fn Cage.ledger(self) -> Ledger {
   }
 }
 
+fn Cage.basis(self) -> Basis { Basis { ledger: @ledger(), gone: @gone } }
+
 // The first week that isn't settled.
 pub fn Cage.open_week(self) -> Week { @first_week + @settled.size }
 
@@ -147,7 +149,7 @@ pub fn Cage.plan(self, feed: FeedTable, this_week: Week) -> List<Delivery> {
       and if i < @settled.size {
         delivery == @settled[i]
       } else {
-        planner.is_right(delivery, result[..i], @ledger(), feed, @gone)
+        planner.is_kept_or_worked_out(delivery, result[..i], @basis(), feed)
           and delivery.status == if delivery.week < this_week { :passed } else { :planned }
       }
   }
@@ -160,15 +162,8 @@ pub fn Cage.plan(self, feed: FeedTable, this_week: Week) -> List<Delivery> {
 
   cage = @with_past_settled(feed, this_week)
   open_week = cage.open_week()
-  plan = planner.extended(
-    cage.settled,
-    @ledger(),
-    feed,
-    @gone,
-    open_week,
-    @last_week + 1 - open_week,
-    :planned,
-  )
+  plan =
+    planner.extended(cage.settled, @basis(), feed, open_week, @last_week + 1 - open_week, :planned)
   prove every i in 0..cage.settled.size {
     plan[i] == cage.settled[i] and plan[..i] == cage.settled[..i]
   }
@@ -212,22 +207,21 @@ pub fn Cage.with_past_settled(self, feed: FeedTable, this_week: Week) -> Cage {
   claim result.loaded() == @loaded() and result.missed() == @missed()
   claim every i in @settled.size..result.settled.size {
     result.settled[i].status is :passed
-      and planner.is_right(result.settled[i], result.settled[..i], @ledger(), feed, @gone)
+      and planner.is_kept_or_worked_out(result.settled[i], result.settled[..i], @basis(), feed)
   }
 
   // So neither the cage's name nor a last boat that's still to come makes any difference to them.
   claim result.settled == planner.extended(
     @settled,
-    @ledger(),
+    @basis(),
     feed,
-    @gone,
     @open_week(),
     max(0, @weeks_over(this_week) - @settled.size),
     :passed,
   )
 
   count = max(0, @weeks_over(this_week) - @settled.size)
-  settled = planner.extended(@settled, @ledger(), feed, @gone, @open_week(), count, :passed)
+  settled = planner.extended(@settled, @basis(), feed, @open_week(), count, :passed)
   Cage { ..self, settled }
 }
 
@@ -441,7 +435,7 @@ pub proof fn time_keeps_the_past(cage: Cage, feed: FeedTable, this_week: Week, l
 
   spec then = cage.with_past_settled(feed, this_week).settled
   spec later = cage.with_past_settled(feed, later_week).settled
-  planner.plans_agree(then, later, cage.settled.size, then.size, cage.ledger(), feed, cage.gone)
+  planner.plans_agree(then, later, cage.settled.size, then.size, cage.basis(), feed)
 }
 
 // Saving the weeks that are over changes nothing that anyone sees.

@@ -1,6 +1,5 @@
 import time { Date }
 import ../share/feed_table { DailyRation, SackKg, Stage }
-import ./shoal { Shoal }
 
 pub fn day(text: Str) -> Date { Date.parse(text) else panic("not a date") }
 
@@ -9,7 +8,15 @@ fn plan_weeks(shoal: Shoal, feed: FeedTable, count: Int, skipped: [Int] = []) ->
   var plan = List<Delivery>()
   for i in 0..count {
     status: Status = if skipped.has(i) { :passed } else { :planned }
-    plan.push(plan_week(plan, Ledger { shoal }, feed, weeks.week_of(shoal.stocked_on) + i, status))
+    plan.push(
+      plan_week(
+        plan,
+        Basis { ledger: Ledger { shoal } },
+        feed,
+        weeks.week_of(shoal.stocked_on) + i,
+        status,
+      )
+    )
   }
 
   plan

@@ -109,14 +109,14 @@ pub fn Cage.as_it_went(self, feed: FeedTable, today: Date) -> Unmarked? {
 
   // So neither the cage's name nor its last boat makes any difference to it.
   claim if result is some(went) and week >= @open_week() {
-    went == planner.keep_or_plan(@past(feed, week), @ledger(), feed, @gone, week, :planned)
+    went == planner.plan_week(@past(feed, week), @basis(), feed, week, :planned)
   }
 
   this_week = weeks.week_of(today)
   at = try @place_of(this_week)
   if at >= @boats_gone(today) { return none }
   if at < @settled.size { return @settled[at].unmarked() }
-  planner.keep_or_plan(@past(feed, this_week), @ledger(), feed, @gone, this_week, :planned)
+  planner.plan_week(@past(feed, this_week), @basis(), feed, this_week, :planned)
 }
 
 // No boat that's still to go is saved as gone.
