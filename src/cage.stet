@@ -268,6 +268,13 @@ pub fn Cage.with_report(self, report: Report, feed: FeedTable) -> Cage {
       and result.open_week() == max(@open_week(), weeks.week_of(report.on))
   }
 
+  // Nor does it change what's been eaten or sent.
+  claim if succeeds { result.has_snapshot(report.on) }
+  claim if succeeds {
+    spec week = weeks.week_of(report.on)
+    result.shed_on_monday(feed, week) == @shed_on_monday(feed, week)
+  }
+
   @check_running(report.on)
   if @reports.size >= max_reports {
     fail calls.invalid("This order can't take any more reports. End it, and place a new one.")

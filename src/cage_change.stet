@@ -1,4 +1,4 @@
-// What one save may do to one cage. state_rules.stet asks each of these of every cage that changed,
+// What one save may do to one cage. cage_rules.stet asks each of these of every cage that changed,
 // in this order.
 import time { Date }
 import ../share/delivery { Status }

@@ -145,6 +145,13 @@ pub fn undo(cage: Cage, feed: FeedTable, week: Week, today: Date) -> Cage {
     }
   }
 
+  // This week still began with the same leftovers.
+  claim if succeeds
+      and cage.shed_on_monday(feed, weeks.week_of(today)) returns was
+      and result.shed_on_monday(feed, weeks.week_of(today)) returns now {
+    now == was
+  }
+
   // No other week is unloaded.
   claim if succeeds {
     spec undone = cage.settled[week - cage.first_week]

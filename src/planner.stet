@@ -136,6 +136,8 @@ pub spec fn is_kept_or_worked_out(
   basis: Basis,
   feed: FeedTable,
 ) -> Bool {
+  opaque
+
   if basis.gone is some(boat) and boat.week == delivery.week {
     delivery == boat.with_status(delivery.status)
   } else {

@@ -35,8 +35,8 @@ pub fn Cage.with_snapshot(self, feed: FeedTable, today: Date) -> Cage {
   claim result.has_snapshot(today)
 
   // No table can now change the weeks that are over.
-  claim result.loaded() == @loaded() and result.missed() == @missed()
   claim result.settled.size >= result.weeks_over(weeks.week_of(today))
+  claim result.loaded() == @loaded() and result.missed() == @missed()
 
   cage = @with_past_settled(feed, weeks.week_of(today))
   Snapshot { shed, eaten, sizes, gone } = cage.snapshot(feed, today)
@@ -112,6 +112,10 @@ pub fn Cage.as_it_went(self, feed: FeedTable, today: Date) -> Unmarked? {
     went == planner.plan_week(@past(feed, week), @basis(), feed, week, :planned)
   }
 
+  claim if result is some(went) and week < @open_week() {
+    went == @settled[week - @first_week].unmarked()
+  }
+
   this_week = weeks.week_of(today)
   at = try @place_of(this_week)
   if at >= @boats_gone(today) { return none }
@@ -127,9 +131,11 @@ pub fn Cage.has_only_gone_by(self, today: Date) -> Bool {
 
 // ## What the claims mean
 
-// All of today's snapshot is saved, so it no longer depends on the count or the feed table.
+// The weeks that are over and all of today's snapshot are saved, so they no longer depend on the
+// count or the feed table.
 pub spec fn Cage.has_snapshot(self, today: Date) -> Bool {
-  @shed?.weeks == @weeks_over(weeks.week_of(today))
+  @settled.size >= @weeks_over(weeks.week_of(today))
+    and @shed?.weeks == @weeks_over(weeks.week_of(today))
     and @are_days_gone(@eaten, today)
     and @are_days_to_come(@sizes, today)
     and @has_boat_saved(today)

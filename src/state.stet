@@ -10,7 +10,7 @@ import ../share/weeks { Week }
 import ./cage { Cage }
 import ./cage_change
 import ./roles { Role }
-import ./state_rules { Save }
+import ./cage_rules { Save }
 import ./upgrade
 
 // A form shows the message that follows each `where`.
@@ -59,15 +59,27 @@ pub State is saved_state.Stored {
   staff_role = Role.staff.rank()  // The lowest rank for an export that takes `Staff`.
 
   // This runs after every change, whichever mutation, job or sign-up made it. If a rule is broken,
-  // nothing is saved. The rules themselves are in state_rules.stet.
+  // nothing is saved. A `keeps_rule` is also proved of every route, and a `guard_rule` is only
+  // checked. The rules on cages are in cage_rules.stet.
   fn rules(before: State, after: State, edit tx: saved_state.Tx) {
-    today = weeks.today(tx.now)
+    State { names, feed, on_hold, cages: _ } = after
+    (is_staff, today) = (tx.role >= Role.staff.rank(), weeks.today(tx.now))
 
     // A start's upgrade is made for nobody, and has a rule of its own.
     if upgrade.is_all_that_changed(before, after, today) { return }
 
+    only_own_name = names.all_changes(before.names, (member_id, _, _) => member_id == tx.user_id)
+    tx.guard_rule("only staff can set someone else's name", only_own_name or is_staff)
+
+    kept_feed = tx.keeps_rule("only staff change the feed table", feed == before.feed or is_staff)
+    proved require kept_feed
+
+    same_holds = on_hold.all_changes(before.on_hold, (_, _, _) => false)
+    kept_holds = tx.keeps_rule("only staff put a farmer's orders on hold", same_holds or is_staff)
+    proved require kept_holds
+
     save = Save { before, after, today }
-    save.check_who_changes_what(edit tx)
+    save.check_who_changes_cages(edit tx)
     save.check_orders(edit tx)
     save.check_settled_weeks(edit tx)
     save.check_leftovers(edit tx)

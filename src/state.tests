@@ -255,6 +255,7 @@ fn rule_against(id: Str, cage: Cage, now: Moment = third_monday()) -> Text? {
 }
 
 const past_rule = "a week that's over never changes"
+const table_rule = "a new feed table changes no week that's over, and no snapshot of this one"
 
 test "a new count has to come with the weeks that are over saved" {
   (id, cage) = each(("1", cage_called("North")), ("loaded", loaded_once(cage_called("East"))))
@@ -317,8 +318,7 @@ test "a new feed table has to come with every cage's past saved" {
     current.feed.sack_kg = 20
   })
 
-  expect (broken else "none")
-    == if saved.size < 2 { "a new feed table changes no week that's over" } else { "none" }
+  expect (broken else "none") == if saved.size < 2 { table_rule } else { "none" }
 }
 
 test "only a mark closes a week that isn't over" {
@@ -358,8 +358,6 @@ test "a new count has to come with this week's earlier days saved, and no later 
   }
 }
 
-const snapshot_rule = "a new feed table changes no cage's snapshot of this week"
-
 type Left = nothing | shed | eaten | sizes | gone
 
 test "a new feed table has to come with each part of the snapshot saved" {
@@ -384,7 +382,7 @@ test "a new feed table has to come with each part of the snapshot saved" {
 
   saved_state.run_rules(before, after, edit tx)
   expect (tx.broken_rule?.text() else "none")
-    == if left_out is :nothing { "none" } else { snapshot_rule }
+    == if left_out is :nothing { "none" } else { table_rule }
 }
 
 test "a new feed table has to come with every cage's earlier days saved" {
@@ -398,7 +396,7 @@ test "a new feed table has to come with every cage's earlier days saved" {
     current.feed.stages[0].grams = 0.10
   })
 
-  expect (broken else "none") == if saved.size < 2 { snapshot_rule } else { "none" }
+  expect (broken else "none") == if saved.size < 2 { table_rule } else { "none" }
 }
 
 test "a loaded week's days keep their sizes, whether the cage changes or the table does" {
@@ -409,7 +407,7 @@ test "a loaded week's days keep their sizes, whether the cage changes or the tab
     current.feed.stages[0].pellet = 2.0
   })
 
-  expect (broken else "none") == if is_saved { "none" } else { snapshot_rule }
+  expect (broken else "none") == if is_saved { "none" } else { table_rule }
   east.sizes.pellets[6] = 2.0
   expect rule_against("loaded", east, now: thursday())
     == "a marked or gone week keeps its pellet sizes"
@@ -426,7 +424,7 @@ test "a new count or feed table has to come with the boat that has gone saved" {
     current.feed.sack_kg = 50
   })
 
-  expect (broken else "none") == if is_saved { "none" } else { snapshot_rule }
+  expect (broken else "none") == if is_saved { "none" } else { table_rule }
 }
 
 test "a boat is only saved as gone from Tuesday" {

@@ -1,6 +1,5 @@
-// The rules that every change to the State has to pass, in the groups that `State.rules` runs. A
-// `keeps_rule` is checked on each save and also proved of every route, and a `guard_rule` is only
-// checked. The groups are inline so that those proofs reach the routes.
+// The rules that every save of a cage has to pass, in the groups that `State.rules` runs. They're
+// inline so that their proofs reach the routes.
 import time { Date }
 import server/private_rows { Private }
 import server/saved_state { Tx }
@@ -26,23 +25,15 @@ inline fn Save.each_cage(self, rule: fn(CageChange) -> Bool) -> Bool {
 
 fn cage_in(stored: Private<Cage>?) -> read Cage? { inside(try stored) }
 
-pub inline fn Save.check_who_changes_what(self, edit tx: Tx) {
-  State { names, feed, on_hold, cages } = @after
+pub inline fn Save.check_who_changes_cages(self, edit tx: Tx) {
   is_staff = tx.role >= Role.staff.rank()
-
-  only_own_name = names.all_changes(@before.names, (member_id, _, _) => member_id == tx.user_id)
-  tx.guard_rule("only staff can set someone else's name", only_own_name or is_staff)
-
-  kept_feed = tx.keeps_rule("only staff change the feed table", feed == @before.feed or is_staff)
-  proved require kept_feed
-
-  same_holds = on_hold.all_changes(@before.on_hold, (_, _, _) => false)
-  kept_holds = tx.keeps_rule("only staff put a farmer's orders on hold", same_holds or is_staff)
-  proved require kept_holds
 
   kept_orders = tx.keeps_rule(
     "only its farmer changes a cage's order, count or stocktakes",
-    cages.all_changes(@before.cages, (_, was, now) => may_edit(tx.user_id, is_staff, was, now)),
+    @after.cages.all_changes(
+      @before.cages,
+      (_, was, now) => may_edit(tx.user_id, is_staff, was, now),
+    ),
   )
   proved require kept_orders
 
@@ -167,27 +158,21 @@ pub inline fn Save.check_gone_boats(self, edit tx: Tx) {
 
 // Whatever isn't saved follows the feed table, even in a cage that this save didn't edit.
 pub inline fn Save.check_new_table(self, edit tx: Tx) {
-  (old_feed, feed, this_week) = (@before.feed, @after.feed, weeks.week_of(@today))
-  table_spares_past = feed == old_feed or @after.cages.all().values().all(row => {
-    inside(row).past(old_feed, this_week) == inside(row).past(feed, this_week)
-  })
-
-  kept_past = tx.keeps_rule("a new feed table changes no week that's over", table_spares_past)
-  proved require kept_past
-
   kept_snapshots = tx.keeps_rule(
-    "a new feed table changes no cage's snapshot of this week",
-    feed == old_feed or has_same_snapshots_by(@after, old_feed, @today),
+    "a new feed table changes no week that's over, and no snapshot of this one",
+    @after.feed == @before.feed or reads_the_same_by(@after, @before.feed, @today),
   )
   proved require kept_snapshots
 }
 
-// Whether each cage's snapshot is the same by the other table as by this State's.
-fn has_same_snapshots_by(db: State, other: FeedTable, today: Date) -> Bool {
+// Whether each cage has the same past and snapshot by the other table as by this State's.
+fn reads_the_same_by(db: State, other: FeedTable, today: Date) -> Bool {
   claim if db.has_snapshots(today) { result }
 
+  this_week = weeks.week_of(today)
   for row in db.cages.all().values() {
     cage = inside(row)
+    if cage.past(other, this_week) != cage.past(db.feed, this_week) { return false }
     if cage.snapshot(other, today) != cage.snapshot(db.feed, today) { return false }
   }
 
