@@ -4,16 +4,18 @@ import server/scenarios { TestClient, anonymous, wait }
 import server/two_worlds
 import ../share/order { Order }
 import ../share/stocktake { Entry }
-import ./account { joined, signed_in }
-import ./boats { load, seen_on }
-import ./feed { change_table }
-import ./main { play }
-import ./orders { order_for }
-import ./people { invited }
-import ./planner { day }
-import ./depot
+import ./account
+import ./boats
 import ./counts
+import ./depot
+import ./feed
+import ./main { play }
+import ./orders
+import ./people
 import ./stocktakes
+import ./testing/farm { change_table, load, seen_on }
+import ./testing/samples { day, order_for }
+import ./testing/users { invited, joined, signed_in }
 
 // This fails if a user can see or change what's another's, or use what's only for staff. It finds
 // each export by itself.

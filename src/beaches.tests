@@ -2,13 +2,16 @@ import calls { Edit }
 import test_tabs { BrowserTab, css, role }
 import server/scenarios { TestClient, becomes_true, wait }
 import ../share/order { Order }
-import ./account { joined, signed_in }
-import ./boats { load, seen_on }
-import ./main { play }
-import ./orders { order_for }
-import ./people { invited }
-import ./cages { figures }
+import ./boats
+import ./cages
 import ./counts
+import ./main { play }
+import ./orders
+import ./people
+import ./testing/farm { load, place, seen_on }
+import ./testing/samples { order_for }
+import ./testing/screens { figures }
+import ./testing/users { invited, joined, signed_in }
 
 expect respelled([]).is_empty()
 expect respelled(["dunga", "Ogal", "Dunga", "dunga"]) == ["dunga", "Ogal", "dunga", "dunga"]
@@ -57,8 +60,6 @@ test "each beach is offered once, in order, and a blank never is" (list: List<Ty
 fn like_b(name: Str, beach: Str) -> Order {
   order_for(name, "2026-10-05", fish: 10_000, beach: beach)
 }
-
-fn place(farmer: TestClient, order: Order) -> Text { farmer.send(Server.orders.place(order)) }
 
 fn move_to(farmer: TestClient, id: Str, beach: Str) {
   order = farmer.send(Server.cages.one(id)).order

@@ -1,34 +1,16 @@
 import tasks
 import test_tabs { css }
 import server/scenarios { TestClient, becomes_true, kill, start, wait }
-import ./account { joined, signed_in }
-import ./cages { figures, table_row }
-import ./main { play }
-import ./orders { order_for, sacks_of }
-import ./people { invited }
-import ./planner { day }
+import ./cages
 import ./counts
+import ./main { play }
+import ./orders
+import ./testing/farm { big_cage, line_of, load, sacks_of, seen_on }
+import ./testing/samples { order_for }
+import ./testing/screens { figures, table_row }
+import ./testing/users { invited, joined, signed_in }
 
 with scenarios
-
-pub fn line_of(staff: TestClient, id: Str, date: Str) -> Line {
-  lines = staff.send(Server.boats.boat(day(date))).lines
-  copy (lines.first_where(it => it.consignment.cage_id == id) else panic("not on that boat"))
-}
-
-// What the depot's screen shows for a cage on one boat.
-pub fn seen_on(staff: TestClient, id: Str, date: Str) -> Seen<Consignment> {
-  Seen.of(line_of(staff, id, date).consignment)
-}
-
-pub fn load(staff: TestClient, id: Str, date: Str) {
-  staff.send(Server.boats.mark(seen_on(staff, id, date), :loaded))
-}
-
-// Its first weeks eat 42, 42, 84 and 84 kg, and so get 2, 2, 3 and 4 sacks.
-pub fn big_cage(farmer: TestClient) -> Text {
-  farmer.send(Server.orders.place(order_for("North", fish: 20_000)))
-}
 
 test "of two staff who load a cage at once, the second is told who did" {
   play(() => {

@@ -1,9 +1,4 @@
-import ./planner { day }
-
-fn cage_called(name: Str) -> Cage {
-  order = Order { name, beach: "", stocked_on: day("2027-03-01"), fish: 5_000 }
-  Cage(order, feed_table.typical(), order.stocked_on)
-}
+import ./testing/samples { cage_called }
 
 table Space   | text: Str {
   plain       | " "

@@ -1,20 +1,16 @@
 import test_tabs { BrowserTab, css }
 import server/scenarios { TestClient, wait }
-import ./account { joined, signed_in }
-import ./boats { big_cage, load, seen_on }
-import ./main { play }
-import ./orders { end_with, grown_order, order_for }
-import ./people { invited }
+import ./boats
 import ./counts
+import ./main { play }
+import ./orders
+import ./people
+import ./testing/farm { big_cage, end_with, load, seen_on }
+import ./testing/samples { grown_order, order_for }
+import ./testing/screens { ending_shown, figures, on_hand_shown, table_row }
+import ./testing/users { invited, joined, signed_in }
 
 with scenarios, test_tabs
-
-// A row of the screen's table, counting from 1. If it has several, `within` selects one.
-pub fn table_row(tab: BrowserTab, number: Int, within: Str = "main") -> Text {
-  tab.texts(css("{within} tbody tr:nth-child({number}) td")).join(" | ")
-}
-
-pub fn figures(tab: BrowserTab) -> List<Text> { tab.texts(css(".stats dd")) }
 
 test "a cage's screen shows each week's sum, and draws its sacks" {
   play(() => {
@@ -207,16 +203,6 @@ test "on a card, each figure of a week with two sizes names its size" {
   })
 }
 
-// The farmer's card and the cage's page have to say the same.
-pub fn on_hand_shown(farmer: TestClient, id: Str) -> List<Text> {
-  tab = farmer.open_tab("/")
-  on_card = tab.texts(css(".cage:has(a[href='/cages/{id}']) .on-hand > div"))
-  tab.visit("/cages/{id}")
-  expect tab.texts(css(".on-hand > div")) == on_card
-  tab.close()
-  on_card
-}
-
 test "what's on hand has this week's sacks from Tuesday, and never next week's" {
   play(() => {
     (ann, sam) = (joined("ann"), signed_in("admin"))
@@ -251,16 +237,6 @@ test "a size that the fish have outgrown is still on hand, down to its last gram
 }
 
 // ## An order that's running out
-
-// The farmer's card and the cage's page have to say the same.
-fn ending_shown(farmer: TestClient, id: Str) -> List<Text> {
-  tab = farmer.open_tab("/")
-  on_card = tab.texts(css(".cage:has(a[href='/cages/{id}']) .ending"))
-  tab.visit("/cages/{id}")
-  expect tab.texts(css(".ending")) == on_card
-  tab.close()
-  on_card
-}
 
 fn ending_notice(monday: Str, sunday: Str) -> Text {
   "This order's last boat is Monday {monday}. A later one must be chosen by Sunday {sunday}."

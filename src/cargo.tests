@@ -5,16 +5,17 @@ import time { Date }
 import server/scenarios { TestClient, kill, start, wait }
 import ../share/feed_table { DailyRation, SackKg }
 import ../share/stocktake { Entry, FoundKg }
-import ./account { signed_in }
 import ./boats { Outcome }
 import ./cages { CageView }
-import ./feed { change_table }
-import ./main { play }
-import ./orders { end_with, order_for }
-import ./people { invited }
 import ./counts
 import ./depot
+import ./main { play }
+import ./orders
+import ./people
 import ./stocktakes
+import ./testing/farm { change_table, end_with }
+import ./testing/samples { order_for }
+import ./testing/users { invited, signed_in }
 
 // North and South are Ann's, and Reef is Bo's. North often needs no sacks, South changes size in
 // midweek, and Reef's order ends with the boat of 15 March.

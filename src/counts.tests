@@ -3,12 +3,15 @@ import test_tabs { css }
 import server/scenarios { TestClient, becomes_true, wait }
 import ../share/feed_table { DailyRation, FeedTable, Pellet }
 import ../share/weeks { Week }
-import ./account { joined, signed_in }
-import ./boats { Outcome, big_cage, load, seen_on }
-import ./cages { CageView, figures, table_row }
-import ./feed { change_table }
+import ./boats { Outcome }
+import ./cages { CageView }
+import ./feed
 import ./main { play }
-import ./orders { order_for, sacks_of }
+import ./orders
+import ./testing/farm { big_cage, change_table, load, sacks_of, seen_on }
+import ./testing/samples { order_for }
+import ./testing/screens { figures, table_row }
+import ./testing/users { joined, signed_in }
 
 with scenarios
 

@@ -1,14 +1,15 @@
 import test_tabs { css }
 import server/scenarios { wait }
 import ../share/order { Order }
-import ./account { joined, signed_in }
-import ./boats { big_cage, load, seen_on }
-import ./cages { figures, table_row }
-import ./feed { change_table }
-import ./main { play }
-import ./orders { grown_order, order_for, sacks_of }
-import ./people { invited }
+import ./boats
 import ./counts
+import ./main { play }
+import ./orders
+import ./people
+import ./testing/farm { big_cage, change_table, load, sacks_of, seen_on }
+import ./testing/samples { grown_order, order_for }
+import ./testing/screens { figures, table_row }
+import ./testing/users { invited, joined, signed_in }
 
 with scenarios, test_tabs
 

@@ -1,10 +1,13 @@
 import test_tabs { css, open_tab }
 import server/scenarios { TestClient, wait }
-import ./account { join_by_form, joined, signed_in }
-import ./boats { big_cage, load, seen_on }
-import ./cages { table_row }
+import ./boats
+import ./cages
 import ./main { play }
-import ./orders { order_for, sacks_of }
+import ./orders
+import ./testing/farm { big_cage, change_table, load, sacks_of, seen_on }
+import ./testing/samples { order_for }
+import ./testing/screens { table_row }
+import ./testing/users { join_by_form, joined, signed_in }
 
 test "a farmer joins, and reads the table that a new depot starts with" with scenarios, test_tabs {
   play(() => {
@@ -17,13 +20,6 @@ test "a farmer joins, and reads the table that a new depot starts with" with sce
     expect cells[..4] == ["Weeks 1–2", "1 mm", "0.30 g", "2.1 kg"]
     expect cells[32..] == ["Weeks 25–28", "4.5 mm", "5.20 g", "36.4 kg"]
   })
-}
-
-pub fn change_table(staff: TestClient, change: fn(edit TableForm)) {
-  saved = staff.send(Server.feed.to_edit())
-  var typed = copy saved
-  change(edit typed)
-  _ = staff.send(Server.feed.save(Edit.of(saved, typed)))
 }
 
 test "a new table changes neither a loaded week nor one that's over" with scenarios {

@@ -3,17 +3,17 @@ import calls { Seen }
 import test_tabs { css }
 import server/scenarios { TestClient, kill, start, wait }
 import ../share/order { Order }
-import ./account { joined, signed_in }
-import ./boats { line_of, load, seen_on }
-import ./cages { on_hand_shown, table_row }
-import ./feed { change_table }
-import ./leftovers { shortages_shown }
-import ./main { play }
-import ./orders { grown_order, order_for, sacks_of }
-import ./people { invited }
-import ./planner { day, summary }
+import ./boats
+import ./cages
 import ./counts
 import ./depot
+import ./main { play }
+import ./orders
+import ./people
+import ./testing/farm { change_table, line_of, load, sacks_of, seen_on }
+import ./testing/samples { day, grown_order, order_for, summary }
+import ./testing/screens { on_hand_shown, shortages_shown, table_row }
+import ./testing/users { invited, joined, signed_in }
 
 with scenarios, test_tabs
 

@@ -3,31 +3,22 @@ import calls { Seen }
 import test_tabs { css }
 import server/scenarios { TestClient, kill, start, wait }
 import ../share/order { Order }
-import ./account { joined, signed_in }
-import ./boats { line_of, load, seen_on }
-import ./cages { Meal, table_row }
-import ./feed { change_table }
-import ./main { play }
-import ./orders { grown_order, order_for }
-import ./planner { day, summary }
+import ./boats
+import ./cages { Meal }
 import ./counts
 import ./depot
+import ./main { play }
+import ./orders
+import ./testing/farm { change_table, line_of, load, seen_on }
+import ./testing/samples { day, grown_order, order_for, summary }
+import ./testing/screens { shortages_shown, table_row }
+import ./testing/users { joined, signed_in }
 
 with scenarios
 
 // Each portion of the cage's first weeks, as "pellet: ration - leftovers -> sacks", in grams.
 fn weeks_of(viewer: TestClient, id: Str, count: Int) -> List<Text> {
   viewer.send(Server.cages.one(id)).plan[..count].flat_map(summary)
-}
-
-// The farmer's card and the cage's page have to say the same.
-pub fn shortages_shown(farmer: TestClient, id: Str) -> List<Text> {
-  tab = farmer.open_tab("/")
-  on_card = tab.texts(css(".cage .alert"))
-  tab.visit("/cages/{id}")
-  expect tab.texts(css(".alert.danger")) == on_card
-  tab.close()
-  on_card
 }
 
 // Ann orders and reports any loss, the boat of 1 March is loaded, and it's then Tuesday.

@@ -4,9 +4,9 @@ import ../share/feed_table { DailyRation, Pellet, SackKg }
 import ../share/order { Order }
 import ../share/stocktake { Entry, FoundKg }
 import ./cage { Report }
-import ./planner { day }
 import ./shortages
 import ./stocktaking
+import ./testing/samples { day }
 
 type Days = Int where 1 <= it <= 9
 type Few = Int where 1 <= it <= 3

@@ -4,12 +4,12 @@ import test_tabs { BrowserTab, css, open_tab, role }
 import server/scenarios { TestClient, wait }
 import ../share/order { Order }
 import ../share/weeks
-import ./account { joined, sign_in_by_form, signed_in }
-import ./boats { load }
-import ./main { play }
-import ./orders { grown_order }
-import ./planner { day }
 import ./cages
+import ./main { play }
+import ./orders
+import ./testing/farm { load }
+import ./testing/samples { day, grown_order }
+import ./testing/users { joined, sign_in_by_form, signed_in }
 
 with scenarios, test_tabs
 

@@ -1,33 +1,17 @@
-// A scene starts on Monday, 1 March 2027, at noon on the lake.
 import tasks
 import test_tabs { css }
 import server/scenarios { TestClient, anonymous, kill, start, wait }
-import ./account { joined, signed_in }
-import ./boats { big_cage, line_of, load, seen_on }
-import ./feed { change_table }
-import ./main { play }
-import ./planner { day, summary }
+import ./boats
 import ./cages
 import ./counts
+import ./main { play }
+import ./testing/farm {
+  big_cage, change_table, correct_to, end_with, line_of, load, sacks_of, seen_on,
+}
+import ./testing/samples { day, grown_order, order_for, summary }
+import ./testing/users { joined, signed_in }
 
 with scenarios
-
-pub fn order_for(
-  name: Str,
-  stocked_on: Str = "2027-03-01",
-  fish: Int = 5_000,
-  beach: Str = "",
-) -> Order {
-  Order { name, beach, stocked_on: day(stocked_on), fish }
-}
-
-// They eat 90 kg of 4 mm a day until 21 March, so the boat of 1 March has 26 sacks for them.
-pub fn grown_order(name: Str = "North") -> Order { order_for(name, "2026-10-05", fish: 20_000) }
-
-// The sacks in each of a cage's first weeks.
-pub fn sacks_of(viewer: TestClient, id: Str, count: Int) -> List<Int> {
-  viewer.send(Server.cages.one(id)).plan[..count].map(delivery => delivery.sacks())
-}
 
 fn first_and_last_boat(farmer: TestClient, order: Order) -> Text {
   plan = farmer.send(Server.cages.one(farmer.send(Server.orders.place(order)))).plan
@@ -114,18 +98,6 @@ test "a cage lasts through a restart, and only its farmer and the depot can see 
     expect bo.send(Server.cages.one(id)) fails e and e.kind is :not_found
     expect anonymous().send(Server.cages.one(id)) fails e and e.kind is :signed_out
   })
-}
-
-fn correct_to(farmer: TestClient, id: Str, order: Order) {
-  _ = farmer.send(
-    Server.orders.correct(id, Edit.of(farmer.send(Server.cages.one(id)).order, order))
-  )
-}
-
-pub fn end_with(farmer: TestClient, id: Str, date: Str) {
-  plan = farmer.send(Server.cages.one(id)).plan
-  change = Edit.of(plan[plan.size - 1].week, weeks.week_of(day(date)))
-  _ = farmer.send(Server.orders.set_last_boat(id, change))
 }
 
 test "once sacks are loaded, an order can be renamed or ended, but not redone or canceled" {

@@ -1,7 +1,5 @@
-import time { Date }
 import ../share/feed_table { DailyRation, SackKg, Stage }
-
-pub fn day(text: Str) -> Date { Date.parse(text) else panic("not a date") }
+import ./testing/samples { day, summary }
 
 // Plans `count` weeks in a row from the week of stocking. Those in `skipped` get no sacks.
 fn plan_weeks(shoal: Shoal, feed: FeedTable, count: Int, skipped: [Int] = []) -> List<Delivery> {
@@ -20,13 +18,6 @@ fn plan_weeks(shoal: Shoal, feed: FeedTable, count: Int, skipped: [Int] = []) ->
   }
 
   plan
-}
-
-// Each portion, as "pellet: ration - leftovers -> sacks", in grams.
-pub fn summary(delivery: Delivery) -> List<Text> {
-  delivery.portions.map(it => {
-    "{it.pellet}: {it.ration_mg / 1000} - {it.carried_mg / 1000} -> {it.sacks}"
-  })
 }
 
 test "leftovers carry over, but not to the next pellet size" {

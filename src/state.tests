@@ -11,13 +11,8 @@ import ./counts
 import ./leftovers { Shed, Stock }
 import ./loading
 import ./orders
-import ./planner { day }
 import ./stocktaking
-
-fn cage_called(name: Str) -> Cage {
-  order = Order { name, beach: "", stocked_on: day("2027-03-01"), fish: 50_000 }
-  Cage(order, feed_table.typical(), order.stocked_on) catch _ { panic("that's a good order") }
-}
+import ./testing/samples { cage_called, day }
 
 fn loaded_once(cage: Cage) -> Cage {
   mark = Mark { by: "Sam", at: Moment.epoch() }

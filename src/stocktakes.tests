@@ -6,17 +6,18 @@ import server/scenarios { TestClient, becomes_true, kill, start, wait }
 import ../share/feed_table { Pellet }
 import ../share/order { Order }
 import ../share/stocktake { FoundKg }
-import ./account { joined, signed_in }
-import ./boats { line_of, load, seen_on }
-import ./feed { change_table }
-import ./main { play }
-import ./orders { grown_order, order_for, sacks_of }
-import ./planner { day, summary }
+import ./boats
 import ./cage
-import ./cages { on_hand_shown, table_row }
-import ./leftovers { shortages_shown }
+import ./cages
 import ./counts
 import ./depot
+import ./feed
+import ./main { play }
+import ./orders
+import ./testing/farm { change_table, line_of, load, sacks_of, seen_on }
+import ./testing/samples { day, grown_order, order_for, summary }
+import ./testing/screens { on_hand_shown, shortages_shown, table_row }
+import ./testing/users { joined, signed_in }
 
 with scenarios
 

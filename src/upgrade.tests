@@ -2,8 +2,8 @@ import ../share/delivery { Mark }
 import ../share/order { Order }
 import ./cage { Report }
 import ./loading
-import ./planner { day, summary }
 import ./shortages { Shortage }
+import ./testing/samples { day, summary }
 
 // An order for 20,000 fish, placed and loaded on 1 March.
 fn loaded_cage(stocked_on: Str, fish: Int = 20_000) -> Cage {
