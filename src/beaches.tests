@@ -8,7 +8,7 @@ import ./counts
 import ./main { play }
 import ./orders
 import ./people
-import ./testing/farm { load, place, seen_on }
+import ./testing/farm { load, seen_on }
 import ./testing/samples { order_for }
 import ./testing/screens { figures }
 import ./testing/users { invited, joined, signed_in }
@@ -60,6 +60,8 @@ test "each beach is offered once, in order, and a blank never is" (list: List<Ty
 fn like_b(name: Str, beach: Str) -> Order {
   order_for(name, "2026-10-05", fish: 10_000, beach: beach)
 }
+
+fn place(farmer: TestClient, order: Order) -> Text { farmer.send(Server.orders.place(order)) }
 
 fn move_to(farmer: TestClient, id: Str, beach: Str) {
   order = farmer.send(Server.cages.one(id)).order

@@ -5,8 +5,8 @@ import ./cages
 import ./counts
 import ./main { play }
 import ./orders
-import ./testing/farm { big_cage, line_of, load, sacks_of, seen_on }
-import ./testing/samples { order_for }
+import ./testing/farm { Farm, line_of, load, sacks_of, seen_on }
+import ./testing/samples { nursery, order_for }
 import ./testing/screens { figures, table_row }
 import ./testing/users { invited, joined, signed_in }
 
@@ -14,7 +14,7 @@ with scenarios
 
 test "of two staff who load a cage at once, the second is told who did" {
   play(() => {
-    id = big_cage(joined("ann"))
+    id = joined("ann").send(Server.orders.place(nursery()))
     clerks = [invited("sam", :staff).0, invited("sue", :staff).0]
     seen = seen_on(clerks[0], id, "2027-03-01")
     replies = tasks.map_index(2, i => clerks[i].post_call(Server.boats.mark(seen, :loaded)))
@@ -25,8 +25,7 @@ test "of two staff who load a cage at once, the second is told who did" {
 
 test "a farmer can't see the boat, or mark or unmark even their own sacks" {
   play(() => {
-    (ann, sam) = (joined("ann"), signed_in("admin"))
-    id = big_cage(ann)
+    Farm { ann, sam, id } = Farm(nursery())
     expect ann.send(Server.boats.boat(none)) fails e and e.kind is :forbidden
     expect ann.send(Server.boats.mark(seen_on(sam, id, "2027-03-01"), :loaded)) fails e
       and e.kind is :forbidden
@@ -38,7 +37,7 @@ test "a farmer can't see the boat, or mark or unmark even their own sacks" {
 
 test "weeks are loaded in order, no earlier than the next boat, and not once they're over" {
   play(() => {
-    (id, sam) = (big_cage(joined("ann")), signed_in("admin"))
+    Farm { sam, id, .. } = Farm(nursery())
     expect load(sam, id, "2027-03-08") fails e and e.message.contains("too early")
     wait(24h)
     expect load(sam, id, "2027-03-08") fails e
@@ -56,7 +55,7 @@ test "weeks are loaded in order, no earlier than the next boat, and not once the
 
 test "a missed boat leaves no leftovers, and the next can then be loaded" {
   play(() => {
-    (id, sam) = (big_cage(joined("ann")), signed_in("admin"))
+    Farm { sam, id, .. } = Farm(nursery())
     wait(24h)
     sam.send(Server.boats.mark(seen_on(sam, id, "2027-03-01"), :missed))
     expect sacks_of(sam, id, 4) == [0, 2, 4, 3]
@@ -66,7 +65,7 @@ test "a missed boat leaves no leftovers, and the next can then be loaded" {
 
 test "a week that needs no sacks doesn't hold up the next" {
   play(() => {
-    (id, sam) = (joined("ann").send(Server.orders.place(order_for("North"))), signed_in("admin"))
+    Farm { sam, id, .. } = Farm(order_for("North"))
     load(sam, id, "2027-03-01")
     wait(24h * 8)
     load(sam, id, "2027-03-15")
@@ -76,8 +75,7 @@ test "a week that needs no sacks doesn't hold up the next" {
 
 test "undoing a mark reopens the week before it, which was closed for its leftovers" {
   play(() => {
-    (ann, sam) = (joined("ann"), signed_in("admin"))
-    id = ann.send(Server.orders.place(order_for("North", fish: 10_000)))
+    Farm { ann, sam, id } = Farm(order_for("North", fish: 10_000))
     ann.send(Server.counts.report_loss(id, 5_000))
     load(sam, id, "2027-03-01")
     wait(24h * 8)
@@ -96,8 +94,7 @@ test "undoing a mark reopens the week before it, which was closed for its leftov
 
 test "undoing a mark doesn't reopen the week before it once that's over" {
   play(() => {
-    (ann, sam) = (joined("ann"), signed_in("admin"))
-    id = ann.send(Server.orders.place(order_for("North", fish: 10_000)))
+    Farm { ann, sam, id } = Farm(order_for("North", fish: 10_000))
     ann.send(Server.counts.report_loss(id, 5_000))
     load(sam, id, "2027-03-01")
     wait(24h * 8)
@@ -112,7 +109,7 @@ test "undoing a mark doesn't reopen the week before it once that's over" {
 
 test "only the latest mark can be undone, until its week is over" {
   play(() => {
-    (id, sam) = (big_cage(joined("ann")), signed_in("admin"))
+    Farm { sam, id, .. } = Farm(nursery())
     load(sam, id, "2027-03-01")
     wait(24h)
     load(sam, id, "2027-03-08")
@@ -127,7 +124,7 @@ test "only the latest mark can be undone, until its week is over" {
 
 test "a screen that's behind can't undo a mark that was made since" {
   play(() => {
-    (id, sam) = (big_cage(joined("ann")), signed_in("admin"))
+    Farm { sam, id, .. } = Farm(nursery())
     load(sam, id, "2027-03-01")
     behind = seen_on(sam, id, "2027-03-01")
     sam.send(Server.boats.undo(behind))
@@ -138,7 +135,7 @@ test "a screen that's behind can't undo a mark that was made since" {
 
 test "a mark that's sent again after a restart is kept, and isn't refused" {
   play(() => {
-    (id, sam) = (big_cage(joined("ann")), signed_in("admin"))
+    Farm { sam, id, .. } = Farm(nursery())
     marking = Server.boats.mark(seen_on(sam, id, "2027-03-01"), :loaded)
     same_call = sam.with_header("idempotency-key", "k1")
     same_call.send(marking)
@@ -213,16 +210,16 @@ test "a later boat can be read but not marked, and leaves out a cage that has en
 
 test "staff are pointed to a boat that went with a cage unmarked" with test_tabs {
   play(() => {
-    _ = big_cage(joined("ann"))
+    _ = joined("ann").send(Server.orders.place(nursery()))
     wait(24h)
     tab = signed_in("admin").open_tab("/")
     expect tab.is_visible("Boat of Monday 8 March")
       and tab.is_visible("Mark its previous boat first")
     expect tab.has_text(css(".alert"), "still has 1 cage to mark")
     tab.click("Open that boat")
-    tab.click("Mark loaded: ann's North")
+    tab.click("Mark loaded: ann's Nursery")
     tab.click("Next to go")
-    tab.click("Mark loaded: ann's North")
+    tab.click("Mark loaded: ann's Nursery")
     expect tab.is_visible("The next boat · 1 of 1 cage loaded") and tab.count(css(".alert")) == 0
   })
 }

@@ -5,8 +5,8 @@ import ./counts
 import ./main { play }
 import ./orders
 import ./people
-import ./testing/farm { big_cage, end_with, load, seen_on }
-import ./testing/samples { grown_order, order_for }
+import ./testing/farm { Farm, end_with, load, seen_on }
+import ./testing/samples { like_north, north, nursery, order_for }
 import ./testing/screens { ending_shown, figures, on_hand_shown, table_row }
 import ./testing/users { invited, joined, signed_in }
 
@@ -14,8 +14,7 @@ with scenarios, test_tabs
 
 test "a cage's screen shows each week's sum, and draws its sacks" {
   play(() => {
-    ann = joined("ann")
-    id = ann.send(Server.orders.place(order_for("North", "2027-03-04")))
+    Farm { ann, id, .. } = Farm(order_for("North", "2027-03-04"))
     tab = ann.open_tab("/cages/{id}")
     expect tab.count(css("tbody tr")) == 29
     expect table_row(tab, 1)
@@ -43,8 +42,7 @@ test "a cage's screen shows each week's sum, and draws its sacks" {
 
 test "a week that isn't loaded is late, and then missed" {
   play(() => {
-    ann = joined("ann")
-    id = ann.send(Server.orders.place(order_for("North")))
+    Farm { ann, id, .. } = Farm(order_for("North"))
     wait(24h * 6)
     tab = ann.open_tab("/cages/{id}")
     expect table_row(tab, 1) == "1 Mar | 1 | 1 mm | Late | 5,000 | 10.5 kg | 0.0 kg | 14.5 kg"
@@ -94,7 +92,12 @@ test "a farmer's first screen adds up their next boat, and lists only their cage
 test "a farmer whose sacks missed today's boat isn't told that none were needed" {
   play(() => {
     (ann, sam) = (joined("ann"), signed_in("admin"))
-    sam.send(Server.boats.mark(seen_on(sam, big_cage(ann), "2027-03-01"), :missed))
+    sam.send(
+      Server.boats.mark(
+        seen_on(sam, ann.send(Server.orders.place(nursery())), "2027-03-01"),
+        :missed,
+      )
+    )
     expect ann.open_tab("/").texts(css(".next-boat strong")) == ["They missed the boat"]
   })
 }
@@ -161,8 +164,7 @@ test "an opened sack never reads as a full one" {
 
 test "a cage's weeks show their ration and leftovers without scrolling sideways" {
   play(() => {
-    ann = joined("ann")
-    id = ann.send(Server.orders.place(order_for("North", "2026-09-17", fish: 1_000_000)))
+    Farm { ann, id, .. } = Farm(order_for("North", "2026-09-17", fish: 1_000_000))
     tab = ann.open_tab("/cages/{id}")
     for width in [320, 390, 700, 740, 768, 844, 1280] {
       tab.resize(width, 2000)
@@ -177,8 +179,7 @@ test "a cage's weeks show their ration and leftovers without scrolling sideways"
 test "on a card, each figure of a week with two sizes names its size" {
   set_time_limit(2m)
   play(() => {
-    ann = joined("ann")
-    id = ann.send(Server.orders.place(order_for("C", "2026-09-17", fish: 20_000)))
+    Farm { ann, id, .. } = Farm(order_for("C", "2026-09-17", fish: 20_000))
     tab = ann.open_tab("/cages/{id}")
     tab.resize(390, 2000)
     expect table_row(tab, 1)
@@ -205,8 +206,7 @@ test "on a card, each figure of a week with two sizes names its size" {
 
 test "what's on hand has this week's sacks from Tuesday, and never next week's" {
   play(() => {
-    (ann, sam) = (joined("ann"), signed_in("admin"))
-    id = ann.send(Server.orders.place(grown_order()))
+    Farm { ann, sam, id } = Farm(north())
     load(sam, id, "2027-03-01")
     expect on_hand_shown(ann, id) == ["Nothing"]
     wait(24h)
@@ -246,8 +246,7 @@ const later_boat = "Choose a later boat"
 
 test "a farmer is told that an order is ending, in time to choose a later boat" {
   play(() => {
-    (ann, sam) = (joined("ann"), signed_in("admin"))
-    id = ann.send(Server.orders.place(order_for("Old", "2026-08-18", fish: 20_000)))
+    Farm { ann, sam, id } = Farm(order_for("Old", "2026-08-18", fish: 20_000))
     load(sam, id, "2027-03-01")
     notice = ending_notice("1 March", "7 March")
     wait(24h * each(1, 0))
@@ -258,9 +257,8 @@ test "a farmer is told that an order is ending, in time to choose a later boat" 
 
 test "the next boat's summary says that an order is ending, until it has a later boat" {
   play(() => {
-    ann = joined("ann")
-    id = ann.send(Server.orders.place(order_for("Old", "2026-08-18", fish: 20_000)))
-    load(signed_in("admin"), id, "2027-03-01")
+    Farm { ann, sam, id } = Farm(order_for("Old", "2026-08-18", fish: 20_000))
+    load(sam, id, "2027-03-01")
     wait(24h)
     tab = ann.open_tab("/")
     expect tab.texts(css(".next-boat"))
@@ -282,8 +280,7 @@ test "the next boat's summary says that an order is ending, until it has a later
 
 test "an order that has had its 60 weeks doesn't offer a later boat" {
   play(() => {
-    ann = joined("ann")
-    id = ann.send(Server.orders.place(order_for("Old", "2026-08-18")))
+    Farm { ann, id, .. } = Farm(order_for("Old", "2026-08-18"))
     end_with(ann, id, "2027-10-11")
     wait(24h * 7 * 32)
     expect ending_shown(signed_in("ann"), id) == [
@@ -306,7 +303,7 @@ test "on any day, just the orders that are running out say so, and none reads as
     ann = joined("ann")
     var ids = List<Text>()
     for number, (more_boats, is_emptied) in [first, second] {
-      ids.push(ann.send(Server.orders.place(grown_order("Cage {number}"))))
+      ids.push(ann.send(Server.orders.place(like_north("Cage {number}"))))
       end_with(ann, ids[number], "2027-03-{(1 + 7 * more_boats).zero_pad(2)}")
       if is_emptied { ann.send(Server.counts.report_loss(ids[number], 20_000)) }
     }
@@ -336,8 +333,8 @@ test "a farmer who is made staff opens on the boat, and still has her own cages"
   set_time_limit(2m)
   play(() => {
     (ann, ann_id) = invited("ann")
-    _ = ann.send(Server.orders.place(grown_order()))
-    _ = joined("bo").send(Server.orders.place(grown_order("Reef")))
+    _ = ann.send(Server.orders.place(north()))
+    _ = joined("bo").send(Server.orders.place(like_north("Reef")))
     signed_in("admin").send(Server.people.set_role(ann_id, :staff))
     (tab, width) = (ann.open_tab("/"), each(320, 1280))
     tab.resize(width, 800)
@@ -357,8 +354,8 @@ test "a farmer who is made staff opens on the boat, and still has her own cages"
 test "whoever opens the staff's My cages sees only their own" {
   play(() => {
     bo = joined("bo")
-    _ = joined("ann").send(Server.orders.place(grown_order()))
-    _ = bo.send(Server.orders.place(grown_order("Reef")))
+    _ = joined("ann").send(Server.orders.place(north()))
+    _ = bo.send(Server.orders.place(like_north("Reef")))
     tab = bo.open_tab("/my-cages")
     expect tab.texts(css(".cage h2")) == ["Reef"] and not tab.received_text().contains("North")
 
@@ -375,12 +372,12 @@ test "whatever someone's role, their own cages read just as they did to them as 
   play(() => {
     (role, owned) = (each(Role.all), each(Owned.all))
     (ann, ann_id) = invited("ann")
-    _ = joined("bo").send(Server.orders.place(grown_order("Reef")))
+    _ = joined("bo").send(Server.orders.place(like_north("Reef")))
     if owned is not :nothing {
       _ = ann.send(Server.orders.place(order_for("Old", "2026-08-18")))
     }
 
-    if owned is :running { _ = ann.send(Server.orders.place(grown_order())) }
+    if owned is :running { _ = ann.send(Server.orders.place(north())) }
     wait(24h * 8)
     as_farmer = ann.open_tab("/").texts(css("main"))
 

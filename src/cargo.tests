@@ -43,7 +43,7 @@ type Steps = List<Step> where it.size <= 12
 
 // `fixed` is a clerk's own record of each cage's weeks that are marked or over, as they were then.
 // `gone` has each week whose boat has gone, as it was first seen with no mark or a loaded one.
-type Season {
+type Depot {
   staff: TestClient,
   ann: TestClient,
   bo: TestClient,
@@ -54,7 +54,7 @@ type Season {
   gone: Map<(Text, Week), Delivery> = Map(),
 }
 
-fn Season.new() -> Season {
+fn Depot.new() -> Depot {
   ((ann, _), (bo, bo_id)) = (invited("ann"), invited("bo"))
   ids: List<Text> = [
     ann.send(Server.orders.place(order_for("North", beach: "Dunga"))),
@@ -62,15 +62,15 @@ fn Season.new() -> Season {
     bo.send(Server.orders.place(order_for("Reef", "2026-09-03", beach: "dunga"))),
   ]
 
-  Season { staff: signed_in("admin"), ann, bo, bo_id, ids }
+  Depot { staff: signed_in("admin"), ann, bo, bo_id, ids }
 }
 
-fn Season.farmer(self, pen: Pen) -> TestClient {
+fn Depot.farmer(self, pen: Pen) -> TestClient {
   if pen is :reef { @bo } else { @ann }
 }
 
 // Bo can't sign in while he's on hold, so the staff look for him.
-fn Season.shown(self, pen: Pen) -> CageView {
+fn Depot.shown(self, pen: Pen) -> CageView {
   viewer = if pen is :reef and @is_bo_held { @staff } else { @farmer(pen) }
   viewer.send(Server.cages.one(@ids[Int(pen)]))
 }
@@ -80,7 +80,7 @@ fn boat_of(cage: CageView, which: Which) -> Date {
 }
 
 // The staff press a button that they aren't offered too, which has to be refused.
-fn Season.press(edit self, pen: Pen, which: Which, outcome: Outcome?) {
+fn Depot.press(edit self, pen: Pen, which: Which, outcome: Outcome?) {
   cage = @shown(pen)
   lines = @staff.send(Server.boats.boat(boat_of(cage, which))).lines
   line = lines.first_where(it => it.consignment.cage_id == cage.id) else return
@@ -95,7 +95,7 @@ fn Season.press(edit self, pen: Pen, which: Which, outcome: Outcome?) {
   if is_offered and outcome is none { _ = @fixed.swap_remove((cage.id, line.delivery.week)) }
 }
 
-fn Season.report(self, pen: Pen, percent: Percent, is_loss: Bool) {
+fn Depot.report(self, pen: Pen, percent: Percent, is_loss: Bool) {
   if pen is :reef and @is_bo_held { return }
   (cage, farmer) = (@shown(pen), @farmer(pen))
   (lost, counted) = (max(1, cage.fish * percent / 100), cage.order.fish * percent / 100)
@@ -111,7 +111,7 @@ fn Season.report(self, pen: Pen, percent: Percent, is_loss: Bool) {
 }
 
 // The farmer counts the size that they're feeding.
-fn Season.count_feed(self, pen: Pen, kg: Percent) {
+fn Depot.count_feed(self, pen: Pen, kg: Percent) {
   if pen is :reef and @is_bo_held { return }
   cage = @shown(pen)
   meal = cage.todays_meal else return
@@ -120,7 +120,7 @@ fn Season.count_feed(self, pen: Pen, kg: Percent) {
   expect @shown(pen).on_hand.first_where(it => it.pellet == meal.pellet)?.mg == kg * 1_000_000
 }
 
-fn Season.apply(edit self, step: Step) {
+fn Depot.apply(edit self, step: Step) {
   match step {
     :wait(days) => {
       wait(24h * days)
@@ -159,7 +159,7 @@ fn Season.apply(edit self, step: Step) {
   }
 }
 
-fn Season.check_weeks(edit self, cage: CageView) {
+fn Depot.check_weeks(edit self, cage: CageView) {
   this_week = weeks.week_of(cage.today)
   for key, recorded in @fixed {
     if key.0 == cage.id {
@@ -187,7 +187,7 @@ fn sacks_on_list(id: Str, delivery: Delivery) -> List<Text> {
   delivery.portions.filter(it => it.sacks > 0).map(it => "{id} {it.pellet}: {it.sacks}")
 }
 
-fn Season.check(edit self) {
+fn Depot.check(edit self) {
   cages = Pen.all.map(pen => @shown(pen))
   for cage in cages { @check_weeks(cage) }
 
@@ -229,13 +229,13 @@ fn Season.check(edit self) {
   }
 }
 
-fn play_season(steps: [Step]) {
+fn play_steps(steps: [Step]) {
   play(() => {
-    var season = Season()
-    season.check()
+    var at_depot = Depot()
+    at_depot.check()
     for step in steps {
-      season.apply(step)
-      season.check()
+      at_depot.apply(step)
+      at_depot.check()
     }
   })
 }
@@ -243,12 +243,12 @@ fn play_season(steps: [Step]) {
 test "in any season, the lists, totals and farmers' weeks agree, and the past stays" (steps: Steps)
     with scenarios {
   set_time_limit(3m)
-  play_season(steps)
+  play_steps(steps)
 }
 
 // Drawn steps seldom build on each other as these do.
 test "a busy month keeps them in agreement too" with scenarios {
-  play_season([
+  play_steps([
     :mark(:north, :this_weeks, :loaded), :mark(:reef, :this_weeks, :loaded), :hold_bo(true),
     :wait(1), :mark(:south, :next_weeks, :loaded), :mark(:south, :this_weeks, :missed),
     :mark(:south, :next_weeks, :loaded), :lose(:south, 30), :wait(7), :new_table(20),
@@ -260,7 +260,7 @@ test "a busy month keeps them in agreement too" with scenarios {
 }
 
 test "so does a month of stocktakes" with scenarios {
-  play_season([
+  play_steps([
     :stocktake(:north, 30), :mark(:south, :this_weeks, :loaded), :stocktake(:south, 90), :wait(2),
     :stocktake(:reef, 5), :mark(:south, :next_weeks, :loaded), :stocktake(:south, 0), :crash,
     :undo(:south, :next_weeks), :lose(:north, 40), :wait(7), :new_table(20), :stocktake(:north, 0),

@@ -7,9 +7,8 @@ import ./boats { Outcome }
 import ./cages { CageView }
 import ./feed
 import ./main { play }
-import ./orders
-import ./testing/farm { big_cage, change_table, load, sacks_of, seen_on }
-import ./testing/samples { order_for }
+import ./testing/farm { Farm, change_table, load, sacks_of, seen_on }
+import ./testing/samples { nursery, order_for }
 import ./testing/screens { figures, table_row }
 import ./testing/users { joined, signed_in }
 
@@ -17,8 +16,7 @@ with scenarios
 
 test "a new count changes the weeks that aren't loaded, and no others" {
   play(() => {
-    (ann, sam) = (joined("ann"), signed_in("admin"))
-    id = big_cage(ann)
+    Farm { ann, sam, id } = Farm(nursery())
     load(sam, id, "2027-03-01")
     loaded = copy ann.send(Server.cages.one(id)).plan[0]
     ann.send(Server.counts.report_loss(id, 10_000))
@@ -35,9 +33,8 @@ test "a new count changes the weeks that aren't loaded, and no others" {
 
 test "a loss doesn't put back feed that was eaten in a week with no sacks" {
   play(() => {
-    ann = joined("ann")
-    id = ann.send(Server.orders.place(order_for("North")))
-    load(signed_in("admin"), id, "2027-03-01")
+    Farm { ann, sam, id } = Farm(order_for("North"))
+    load(sam, id, "2027-03-01")
     wait(24h * 14)
     ann.send(Server.counts.report_loss(id, 4_000))
 
@@ -48,9 +45,8 @@ test "a loss doesn't put back feed that was eaten in a week with no sacks" {
 
 test "a loss on Sunday doesn't put back the feed that was eaten since Monday" {
   play(() => {
-    ann = joined("ann")
-    id = ann.send(Server.orders.place(order_for("North")))
-    load(signed_in("admin"), id, "2027-03-01")
+    Farm { ann, sam, id } = Farm(order_for("North"))
+    load(sam, id, "2027-03-01")
     wait(24h * 13)
     ann.send(Server.counts.report_loss(id, 3_000))
 
@@ -62,8 +58,7 @@ test "a loss on Sunday doesn't put back the feed that was eaten since Monday" {
 
 test "a cage that's emptied in midweek gets no more sacks, and its leftovers stay eaten" {
   play(() => {
-    (ann, sam) = (joined("ann"), signed_in("admin"))
-    id = big_cage(ann)
+    Farm { ann, sam, id } = Farm(nursery())
     load(sam, id, "2027-03-01")
     wait(24h * 10)
     ann.send(Server.counts.report_loss(id, 20_000))
@@ -80,8 +75,7 @@ test "a cage that's emptied in midweek gets no more sacks, and its leftovers sta
 
 test "staff who saw the sacks before a loss are stopped, unless the sacks are the same" {
   play(() => {
-    (ann, sam) = (joined("ann"), signed_in("admin"))
-    id = big_cage(ann)
+    Farm { ann, sam, id } = Farm(nursery())
     two_sacks = seen_on(sam, id, "2027-03-01")
     ann.send(Server.counts.report_loss(id, 10_000))
     expect sam.send(Server.boats.mark(two_sacks, :loaded)) fails e
@@ -95,8 +89,7 @@ test "staff who saw the sacks before a loss are stopped, unless the sacks are th
 test "when a loss and a load race, the week is loaded as the staff saw it or not at all" {
   play(() => {
     simulate(only: [], () => {
-      (ann, sam) = (joined("ann"), signed_in("admin"))
-      id = big_cage(ann)
+      Farm { ann, sam, id } = Farm(nursery())
       seen = seen_on(sam, id, "2027-03-01")
       replies = tasks.map_index(2, i => {
         if i == 0 {
@@ -115,8 +108,7 @@ test "when a loss and a load race, the week is loaded as the staff saw it or not
 
 test "losses that arrive at once are all counted, until the fish run out" {
   play(() => {
-    ann = joined("ann")
-    id = big_cage(ann)
+    Farm { ann, id, .. } = Farm(nursery())
     replies = tasks.map_index(4, _ => ann.post_call(Server.counts.report_loss(id, 6_000)))
     expect replies.count(reply => reply.contains("The cage has only 2,000 fish.")) == 1
     ann.send(Server.counts.report_loss(id, 2_000))
@@ -126,8 +118,7 @@ test "losses that arrive at once are all counted, until the fish run out" {
 
 test "a loss is counted once, even if the server crashes or its disk fails" {
   play(() => {
-    ann = joined("ann")
-    id = big_cage(ann)
+    Farm { ann, id, .. } = Farm(nursery())
     same_call = ann.with_header("idempotency-key", "first-loss")
     _ = simulate(() => same_call.post_call(Server.counts.report_loss(id, 300)))
     same_call.send(Server.counts.report_loss(id, 300))
@@ -137,8 +128,7 @@ test "a loss is counted once, even if the server crashes or its disk fails" {
 
 test "a recount can't wipe out a loss that it didn't see, or go over the order" {
   play(() => {
-    ann = joined("ann")
-    id = big_cage(ann)
+    Farm { ann, id, .. } = Farm(nursery())
     ann.send(Server.counts.report_loss(id, 500))
     expect ann.send(Server.counts.recount(id, Seen.of(20_000), 19_900)) fails e
       and e.message.contains("count has changed")
@@ -150,8 +140,7 @@ test "a recount can't wipe out a loss that it didn't see, or go over the order" 
 
 test "only its farmer reports on a cage, and only until its order is over" {
   play(() => {
-    ann = joined("ann")
-    id = ann.send(Server.orders.place(order_for("Old", "2026-08-18")))
+    Farm { ann, id, .. } = Farm(order_for("Old", "2026-08-18"))
     report = each(Server.counts.report_loss(id, 1), Server.counts.recount(id, Seen.of(5_000), 1))
     expect joined("bo").send(report) fails e and e.kind is :not_found
     expect signed_in("admin").send(report) fails e and e.kind is :forbidden
@@ -180,7 +169,7 @@ type Changes = List<(Days, Change)> where it.size <= 10
 
 // `shed` is the milligrams of each pellet size. It's overdrawn until the week's sacks are marked.
 // `tables` has the feed table as it was when each week was marked, or else its Monday ended.
-type Farm {
+type ShedModel {
   farmer: TestClient,
   staff: TestClient,
   id: Text,
@@ -188,7 +177,7 @@ type Farm {
   tables: Map<Week, FeedTable> = Map(),
 }
 
-fn Farm.apply(edit self, change: Change) {
+fn ShedModel.apply(edit self, change: Change) {
   cage = @farmer.send(Server.cages.one(@id))
   match change {
     :lose(percent) => if cage.fish > 0 {
@@ -227,7 +216,7 @@ fn Farm.apply(edit self, change: Change) {
 }
 
 // The farmer feeds what "Feed today" says.
-fn Farm.feed_fish(edit self, cage: CageView) {
+fn ShedModel.feed_fish(edit self, cage: CageView) {
   meal = cage.todays_meal else panic("the order is running")
   age = time.days_between(cage.order.stocked_on, cage.today)
   feed = @farmer.send(Server.feed.current())
@@ -237,7 +226,7 @@ fn Farm.feed_fish(edit self, cage: CageView) {
 }
 
 // On Sunday night, the staff load this week's sacks if they haven't marked them yet.
-fn Farm.end_day(edit self) {
+fn ShedModel.end_day(edit self) {
   cage = @farmer.send(Server.cages.one(@id))
   @feed_fish(cage)
   at = weeks.week_of(cage.today) - cage.plan[0].week
@@ -280,15 +269,14 @@ test "whatever changes on whatever day, what's carried over is what's in the she
 ) {
   set_time_limit(3m)
   play(() => {
-    farmer = joined("ann")
-    id = farmer.send(Server.orders.place(order_for("North")))
-    var farm = Farm { farmer, staff: signed_in("admin"), id }
+    Farm { ann, sam, id } = Farm(order_for("North"))
+    var model = ShedModel { farmer: ann, staff: sam, id }
     for (days, change) in changes {
-      for _ in 0..days { farm.end_day() }
-      farm.apply(change)
+      for _ in 0..days { model.end_day() }
+      model.apply(change)
     }
 
-    for _ in 0..14 { farm.end_day() }
+    for _ in 0..14 { model.end_day() }
   })
 }
 
@@ -296,11 +284,10 @@ test "whatever changes on whatever day, what's carried over is what's in the she
 
 test "a farmer reports too many losses, puts that right, and sees the plan follow" with test_tabs {
   play(() => {
-    (ann, sam) = (joined("ann"), signed_in("admin"))
-    id = big_cage(ann)
+    Farm { ann, sam, id } = Farm(nursery())
     load(sam, id, "2027-03-01")
     (tab, depot) = (ann.open_tab("/"), sam.open_tab("/boats?day=2027-03-15"))
-    tab.click("Report losses in North")
+    tab.click("Report losses in Nursery")
     tab.type("Fish lost since your last report", "50000")
     tab.click("Take them off")
     expect tab.is_visible("The cage has only 20,000 fish.")
@@ -309,12 +296,12 @@ test "a farmer reports too many losses, puts that right, and sees the plan follo
     expect tab.texts(css(".cage dd"))[..2] == ["5,000", "1.5 kg of 1 mm"]
 
     // The saved number mustn't come back into the field, where it could be sent again.
-    tab.click("Report losses in North")
+    tab.click("Report losses in Nursery")
     expect tab.value("Fish lost since your last report") == ""
     tab.click("Cancel")
 
-    tab.click("All weeks of North")
-    tab.click("Report losses in North")
+    tab.click("All weeks of Nursery")
+    tab.click("Report losses in Nursery")
     tab.click("Recount")
     tab.type("Fish in the cage now", "10000")
     tab.click("Save the count")
@@ -326,7 +313,7 @@ test "a farmer reports too many losses, puts that right, and sees the plan follo
     expect tab.texts(css(".reports li"))
       == ["Recounted, from 5,000 1 Mar 2027 10,000 fish", "Lost 15,000 1 Mar 2027 5,000 fish"]
     expect becomes_true(15s, () => figures(depot).first() == "2 sacks")
-    depot.click("North")
+    depot.click("Nursery")
     expect not depot.is_visible("Report losses")
   })
 }

@@ -1,13 +1,12 @@
 import test_tabs { css }
 import server/scenarios { wait }
-import ../share/order { Order }
 import ./boats
 import ./counts
 import ./main { play }
 import ./orders
 import ./people
-import ./testing/farm { big_cage, change_table, load, sacks_of, seen_on }
-import ./testing/samples { grown_order, order_for }
+import ./testing/farm { change_table, load, sacks_of, seen_on }
+import ./testing/samples { like_north, nursery, order_for }
 import ./testing/screens { figures, table_row }
 import ./testing/users { invited, joined, signed_in }
 
@@ -42,9 +41,7 @@ test "the weekly totals add up every farmer's sacks, by size" {
 test "a boat and the totals add up sacks of two weights" {
   play(() => {
     (ann, sam) = (joined("ann"), signed_in("admin"))
-    ids = ["North", "South"].map(name => {
-      ann.send(Server.orders.place(Order { ..grown_order(name), beach: "Dunga" }))
-    })
+    ids = ["North", "South"].map(name => { ann.send(Server.orders.place(like_north(name))) })
 
     load(sam, ids[0], "2027-03-01")
     change_table(sam, typed => { typed.sack_kg = 50 })
@@ -88,7 +85,7 @@ test "the depot's screens say so when they're empty, and are closed to farmers" 
 test "a disabled farmer's sacks leave the boats, apart from those already loaded" {
   play(() => {
     ((ann, ann_id), sam) = (invited("ann"), signed_in("admin"))
-    id = big_cage(ann)
+    id = ann.send(Server.orders.place(nursery()))
     load(sam, id, "2027-03-01")
     wait(24h)
     marking = Server.boats.mark(seen_on(sam, id, "2027-03-08"), :loaded)
@@ -101,7 +98,7 @@ test "a disabled farmer's sacks leave the boats, apart from those already loaded
     expect tab.texts(css(".bars .count"))[..3] == ["2", "0", "0"]
     tab.click("Cages")
     expect table_row(tab, 1).ends_with("On hold")
-    tab.click("North")
+    tab.click("Nursery")
     expect tab.has_text(css(".alert"), "disabled")
 
     sam.send(Server.people.set_disabled(ann_id, false))

@@ -4,8 +4,8 @@ import ./boats
 import ./cages
 import ./main { play }
 import ./orders
-import ./testing/farm { big_cage, change_table, load, sacks_of, seen_on }
-import ./testing/samples { order_for }
+import ./testing/farm { Farm, change_table, load, sacks_of, seen_on }
+import ./testing/samples { nursery, order_for }
 import ./testing/screens { table_row }
 import ./testing/users { join_by_form, joined, signed_in }
 
@@ -24,8 +24,7 @@ test "a farmer joins, and reads the table that a new depot starts with" with sce
 
 test "a new table changes neither a loaded week nor one that's over" with scenarios {
   play(() => {
-    (ann, sam) = (joined("ann"), signed_in("admin"))
-    id = ann.send(Server.orders.place(order_for("North")))
+    Farm { ann, sam, id } = Farm(order_for("North"))
     finished = ann.send(Server.orders.place(order_for("Old", "2026-08-18")))
     load(sam, id, "2027-03-01")
     wait(24h * 14)
@@ -44,8 +43,7 @@ test "a new table changes neither a loaded week nor one that's over" with scenar
 
 test "a new table on Sunday doesn't put back the feed that was eaten since Monday" with scenarios {
   play(() => {
-    (ann, sam) = (joined("ann"), signed_in("admin"))
-    id = ann.send(Server.orders.place(order_for("North")))
+    Farm { ann, sam, id } = Farm(order_for("North"))
     load(sam, id, "2027-03-01")
     wait(24h * 13)
     change_table(sam, typed => {
@@ -60,7 +58,7 @@ test "a new table on Sunday doesn't put back the feed that was eaten since Monda
 
 test "staff can't mark sacks of a weight that they didn't see" with scenarios {
   play(() => {
-    (id, sam) = (big_cage(joined("ann")), signed_in("admin"))
+    Farm { sam, id, .. } = Farm(nursery())
     seen = seen_on(sam, id, "2027-03-01")
     change_table(sam, typed => { typed.sack_kg = 30 })
     expect sacks_of(sam, id, 1) == [2]

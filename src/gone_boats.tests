@@ -2,7 +2,6 @@
 import calls { Seen }
 import test_tabs { css }
 import server/scenarios { TestClient, kill, start, wait }
-import ../share/order { Order }
 import ./boats
 import ./cages
 import ./counts
@@ -10,25 +9,16 @@ import ./depot
 import ./main { play }
 import ./orders
 import ./people
-import ./testing/farm { change_table, line_of, load, sacks_of, seen_on }
-import ./testing/samples { day, grown_order, order_for, summary }
+import ./testing/farm { Farm, change_table, line_of, load, sacks_of, seen_on }
+import ./testing/samples { day, north, order_for, summary }
 import ./testing/screens { on_hand_shown, shortages_shown, table_row }
-import ./testing/users { invited, joined, signed_in }
+import ./testing/users { invited, signed_in }
 
 with scenarios, test_tabs
 
-fn north() -> Order { Order { ..grown_order(), beach: "Dunga" } }
-
-// Returns Ann, the depot and her cage's id.
-fn ordered(order: Order) -> (TestClient, TestClient, Text) {
-  ann = joined("ann")
-  id = ann.send(Server.orders.place(order))
-  (ann, signed_in("admin"), id)
-}
-
 test "Tuesday's loss leaves an unmarked boat as it went, and the next counts on those sacks" {
   play(() => {
-    (ann, sam, id) = ordered(north())
+    Farm { ann, sam, id } = Farm(north())
     wait(24h)
     ann.send(Server.counts.report_loss(id, 10_000))
     if each(false, true) {
@@ -59,7 +49,7 @@ test "Tuesday's loss leaves an unmarked boat as it went, and the next counts on 
 
 test "a loss changes Monday's boat until midnight on the lake" {
   play(() => {
-    (ann, _, id) = ordered(north())
+    Farm { ann, id, .. } = Farm(north())
     (delay, sacks) = each((11h + 58m, 13), (12h, 26))
     wait(delay)
     ann.send(Server.counts.report_loss(id, 10_000))
@@ -69,7 +59,7 @@ test "a loss changes Monday's boat until midnight on the lake" {
 
 test "a boat that has gone keeps its sacks' weight, and an emptied cage can't cancel it" {
   play(() => {
-    (ann, sam, id) = ordered(north())
+    Farm { ann, sam, id } = Farm(north())
     wait(24h)
     change_table(sam, typed => { typed.sack_kg = 50 })
     expect sacks_of(ann, id, 2) == [26, 13]
@@ -85,7 +75,7 @@ test "a boat that has gone keeps its sacks' weight, and an emptied cage can't ca
 
 test "a new table puts no sack on a boat that went with none" {
   play(() => {
-    (ann, sam, id) = ordered(order_for("North"))
+    Farm { ann, sam, id } = Farm(order_for("North"))
     load(sam, id, "2027-03-01")
     wait(24h * 8)
     change_table(sam, typed => { typed.stages[0].grams = 0.50 })
@@ -99,7 +89,7 @@ test "a new table puts no sack on a boat that went with none" {
 
 test "a recount puts no sack on a boat that went while the cage was empty" {
   play(() => {
-    (ann, _, id) = ordered(north())
+    Farm { ann, id, .. } = Farm(north())
     ann.send(Server.counts.report_loss(id, 20_000))
     wait(24h * 2)
     ann.send(Server.counts.recount(id, Seen.of(0), 18_000))
@@ -111,7 +101,7 @@ test "a recount puts no sack on a boat that went while the cage was empty" {
 
 test "once a boat has gone, an undo gives back the sacks that it had when it was marked" {
   play(() => {
-    (ann, sam, id) = ordered(north())
+    Farm { ann, sam, id } = Farm(north())
     sam.send(Server.boats.mark(seen_on(sam, id, "2027-03-01"), each(:loaded, :missed)))
     ann.send(Server.counts.report_loss(id, 10_000))
     wait(24h)
@@ -125,7 +115,7 @@ test "once a boat has gone, an undo gives back the sacks that it had when it was
 
 test "a week that ends unmarked gets no sacks, and reads as missed though the cage was emptied" {
   play(() => {
-    (ann, _, id) = ordered(north())
+    Farm { ann, id, .. } = Farm(north())
     (lost, next_sacks) = each((10_000, 13), (20_000, 0))
     wait(24h)
     ann.send(Server.counts.report_loss(id, lost))
@@ -158,7 +148,7 @@ test "a hold that ends in midweek puts the sacks back on the boat that has gone,
 
 test "a new size in the table leaves both sizes of an unmarked boat that has gone" {
   play(() => {
-    (ann, sam, id) = ordered(order_for("Reef", "2026-09-17", fish: 20_000))
+    Farm { ann, sam, id } = Farm(order_for("Reef", "2026-09-17", fish: 20_000))
     as_it_went: List<Text> = ["4.0: 270000 - 0 -> 11", "4.5: 416000 - 0 -> 17"]
     expect summary(line_of(sam, id, "2027-03-01").delivery) == as_it_went
     wait(24h)

@@ -2,17 +2,14 @@
 import calls { Seen }
 import test_tabs { css }
 import server/scenarios { TestClient, kill, start, wait }
-import ../share/order { Order }
 import ./boats
 import ./cages { Meal }
 import ./counts
 import ./depot
 import ./main { play }
-import ./orders
-import ./testing/farm { change_table, line_of, load, seen_on }
-import ./testing/samples { day, grown_order, order_for, summary }
+import ./testing/farm { Farm, change_table, line_of, load, seen_on }
+import ./testing/samples { day, north, order_for, summary }
 import ./testing/screens { shortages_shown, table_row }
-import ./testing/users { joined, signed_in }
 
 with scenarios
 
@@ -21,19 +18,11 @@ fn weeks_of(viewer: TestClient, id: Str, count: Int) -> List<Text> {
   viewer.send(Server.cages.one(id)).plan[..count].flat_map(summary)
 }
 
-// Ann orders and reports any loss, the boat of 1 March is loaded, and it's then Tuesday.
-fn loaded_yesterday(order: Order, lost: Int = 0) -> (TestClient, TestClient, Text) {
-  (ann, sam) = (joined("ann"), signed_in("admin"))
-  id = ann.send(Server.orders.place(order))
-  if lost > 0 { ann.send(Server.counts.report_loss(id, lost)) }
-  load(sam, id, "2027-03-01")
-  wait(24h)
-  (ann, sam, id)
-}
-
 test "feed that lost fish didn't eat is carried over, and the loaded week stays as it was" {
   play(() => {
-    (ann, sam, id) = loaded_yesterday(grown_order())
+    Farm { ann, sam, id } = Farm(north())
+    load(sam, id, "2027-03-01")
+    wait(24h)
     ann.send(Server.counts.report_loss(id, 15_000))
     expected: List<Text> = [
       "4.0: 630000 - 0 -> 26",
@@ -59,7 +48,10 @@ test "feed that lost fish didn't eat is carried over, and the loaded week stays 
 
 test "the next boat doesn't count on feed that recounted fish have eaten" with test_tabs {
   play(() => {
-    (ann, _, id) = loaded_yesterday(order_for("North", "2027-01-18", fish: 2_800), lost: 1_400)
+    Farm { ann, sam, id } = Farm(order_for("North", "2027-01-18", fish: 2_800))
+    ann.send(Server.counts.report_loss(id, 1_400))
+    load(sam, id, "2027-03-01")
+    wait(24h)
     ann.send(Server.counts.recount(id, Seen.of(1_400), 2_800))
     expect weeks_of(ann, id, 2) == ["2.0: 14700 - 0 -> 1", "2.0: 29400 - 0 -> 2"]
     expect shortages_shown(ann, id) == ["The week of 1 March is 2.3 kg of 2 mm short."]
@@ -68,7 +60,10 @@ test "the next boat doesn't count on feed that recounted fish have eaten" with t
 
 test "a recount goes through a closed week and a loaded one" with test_tabs {
   play(() => {
-    (ann, sam, id) = loaded_yesterday(order_for("North", fish: 10_000), lost: 5_000)
+    Farm { ann, sam, id } = Farm(order_for("North", fish: 10_000))
+    ann.send(Server.counts.report_loss(id, 5_000))
+    load(sam, id, "2027-03-01")
+    wait(24h)
     wait(24h * 7)
     load(sam, id, "2027-03-15")
     ann.send(Server.counts.recount(id, Seen.of(5_000), 10_000))
@@ -91,7 +86,9 @@ test "a recount goes through a closed week and a loaded one" with test_tabs {
 
 test "a loss goes through two loaded weeks, and the second follows it once it's undone" {
   play(() => {
-    (ann, sam, id) = loaded_yesterday(grown_order())
+    Farm { ann, sam, id } = Farm(north())
+    load(sam, id, "2027-03-01")
+    wait(24h)
     load(sam, id, "2027-03-08")
     ann.send(Server.counts.report_loss(id, 5_000))
     expect weeks_of(ann, id, 3)[1..] == ["4.0: 630000 - 20000 -> 25", "4.0: 472500 - 307500 -> 7"]
@@ -102,7 +99,9 @@ test "a loss goes through two loaded weeks, and the second follows it once it's 
 
 test "a new table changes the weight that a loaded week feeds, and not its size" with test_tabs {
   play(() => {
-    (ann, sam, id) = loaded_yesterday(order_for("North", "2026-11-09", fish: 20_000))
+    Farm { ann, sam, id } = Farm(order_for("North", "2026-11-09", fish: 20_000))
+    load(sam, id, "2027-03-01")
+    wait(24h)
     change_table(sam, typed => { typed.stages[5].until_week = 18 })
     expect ann.send(Server.cages.one(id)).todays_meal == Meal { pellet: 4.0, mg: 60_000_000 }
     expect ann.send(Server.cages.one(id)).shortages.is_empty()
@@ -126,7 +125,9 @@ test "a new table changes the weight that a loaded week feeds, and not its size"
 
 test "an undo frees a week's sizes if its boat hasn't gone" {
   play(() => {
-    (ann, sam, id) = loaded_yesterday(order_for("North", "2026-11-09", fish: 20_000))
+    Farm { ann, sam, id } = Farm(order_for("North", "2026-11-09", fish: 20_000))
+    load(sam, id, "2027-03-01")
+    wait(24h)
     load(sam, id, "2027-03-08")
     change_table(sam, typed => { typed.stages[5].until_week = 18 })
     wait(24h * each(0, 6))
@@ -137,7 +138,9 @@ test "an undo frees a week's sizes if its boat hasn't gone" {
 
 test "the cage's page says why a week doesn't carry over what the last one left" with test_tabs {
   play(() => {
-    (ann, _, id) = loaded_yesterday(grown_order())
+    Farm { ann, sam, id } = Farm(north())
+    load(sam, id, "2027-03-01")
+    wait(24h)
     tab = ann.open_tab("/cages/{id}")
     expect tab.count(css(".carry-over")) == 0
     ann.send(Server.counts.report_loss(id, 15_000))
@@ -156,7 +159,10 @@ test "the cage's page says why a week doesn't carry over what the last one left"
 
 test "a card's shortage warning is one sentence at any width" with test_tabs {
   play(() => {
-    (ann, _, id) = loaded_yesterday(order_for("North", "2027-01-18", fish: 2_800), lost: 1_400)
+    Farm { ann, sam, id } = Farm(order_for("North", "2027-01-18", fish: 2_800))
+    ann.send(Server.counts.report_loss(id, 1_400))
+    load(sam, id, "2027-03-01")
+    wait(24h)
     ann.send(Server.counts.recount(id, Seen.of(1_400), 2_800))
     tab = ann.open_tab("/")
     for width in [320, 390, 1280] {

@@ -7,18 +7,11 @@ import ../share/weeks
 import ./cages
 import ./main { play }
 import ./orders
-import ./testing/farm { load }
-import ./testing/samples { day, grown_order }
+import ./testing/farm { Farm, load }
+import ./testing/samples { day, like_north, north }
 import ./testing/users { joined, sign_in_by_form, signed_in }
 
 with scenarios, test_tabs
-
-// Returns Ann, and the id of her cage at Dunga. Its last boat is on 12 April.
-fn with_north() -> (TestClient, Text) {
-  ann = joined("ann")
-  id = ann.send(Server.orders.place(Order { ..grown_order(), beach: "Dunga" }))
-  (ann, id)
-}
 
 fn as_saved(farmer: TestClient, id: Str) -> Text {
   cage = farmer.send(Server.cages.one(id))
@@ -32,7 +25,7 @@ const last_boat_unsaved = "This last boat isn't saved yet."
 
 test "saving the details keeps a last boat that's been picked, and says that it isn't saved" {
   play(() => {
-    (ann, id) = with_north()
+    Farm { ann, id, .. } = Farm(north())
     tab = ann.open_tab("/cages/{id}/change")
     tab.type("Last boat", "10 May 2027")
     tab.type("Cage name", "North 1")
@@ -47,7 +40,7 @@ test "saving the details keeps a last boat that's been picked, and says that it 
 
 test "saving the last boat keeps a beach that's been typed, and says that it isn't saved" {
   play(() => {
-    (ann, id) = with_north()
+    Farm { ann, id, .. } = Farm(north())
     tab = ann.open_tab("/cages/{id}/change")
     tab.type("Beach", "Ogal")
     tab.type("Last boat", "10 May 2027")
@@ -63,7 +56,7 @@ test "saving the last boat keeps a beach that's been typed, and says that it isn
 
 test "a reload puts back what was typed in either form, and a beach that was picked" {
   play(() => {
-    (ann, id) = with_north()
+    Farm { ann, id, .. } = Farm(north())
     (address, beach) = (each("/order", "/cages/{id}/change"), each("Dunga", "Du"))
     tab = ann.open_tab(address)
     tab.type("Cage name", "South")
@@ -78,7 +71,7 @@ test "a reload puts back what was typed in either form, and a beach that was pic
 
 test "a last boat that's been picked can still be saved after a new date has reset it" {
   play(() => {
-    (ann, id) = with_north()
+    Farm { ann, id, .. } = Farm(north())
     tab = ann.open_tab("/cages/{id}/change")
     tab.type("Last boat", "10 May 2027")
     tab.type("Stocking date", "2026-10-19")
@@ -133,7 +126,7 @@ fn change_user(tab: BrowserTab, name: Str) {
 
 test "a mark during an edit of the first count refuses it, and a reload lets the beach be saved" {
   play(() => {
-    (ann, id) = with_north()
+    Farm { ann, id, .. } = Farm(north())
     tab = ann.open_tab("/cages/{id}/change")
     tab.type("Fish in the cage", "25000")
     tab.type("Beach", "Ogal")
@@ -198,7 +191,7 @@ fn Entries.enter(edit self, tab: BrowserTab, step: Step) {
 }
 
 fn order_at_ogal(farmer: TestClient) {
-  _ = farmer.send(Server.orders.place(Order { ..grown_order("Reef"), beach: "Ogal" }))
+  _ = farmer.send(Server.orders.place(Order { ..like_north("Reef"), beach: "Ogal" }))
 }
 
 test "a new order's form always has what was last entered" (steps: Steps) {
@@ -220,7 +213,7 @@ test "a change to an order is on its page, shown as unsaved, until it's saved or
 ) {
   set_time_limit(5m)
   play(() => {
-    (ann, id) = with_north()
+    Farm { ann, id, .. } = Farm(north())
     order_at_ogal(ann)
     tab = ann.open_tab("/cages/{id}/change")
     var saved = Entries { details: ["North", "Dunga", "20000"] }

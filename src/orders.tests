@@ -5,10 +5,8 @@ import ./boats
 import ./cages
 import ./counts
 import ./main { play }
-import ./testing/farm {
-  big_cage, change_table, correct_to, end_with, line_of, load, sacks_of, seen_on,
-}
-import ./testing/samples { day, grown_order, order_for, summary }
+import ./testing/farm { Farm, change_table, correct_to, end_with, line_of, load, sacks_of, seen_on }
+import ./testing/samples { day, like_north, north, nursery, order_for, summary }
 import ./testing/users { joined, signed_in }
 
 with scenarios
@@ -32,8 +30,7 @@ test "an order runs from the first boat that it can make to the end of the feed 
 
 test "fish that were stocked long ago are fed for their age, with no leftovers" {
   play(() => {
-    ann = joined("ann")
-    id = ann.send(Server.orders.place(order_for("North", "2027-01-04")))
+    Farm { ann, id, .. } = Farm(order_for("North", "2027-01-04"))
 
     // In weeks 9 to 12 they eat 77 kg a week.
     expect sacks_of(ann, id, 4) == [4, 3, 3, 3]
@@ -102,18 +99,17 @@ test "a cage lasts through a restart, and only its farmer and the depot can see 
 
 test "once sacks are loaded, an order can be renamed or ended, but not redone or canceled" {
   play(() => {
-    (ann, sam) = (joined("ann"), signed_in("admin"))
-    id = big_cage(ann)
+    Farm { ann, sam, id } = Farm(nursery())
     load(sam, id, "2027-03-01")
     wait(24h)
     load(sam, id, "2027-03-08")
-    as_placed = order_for("North", fish: 20_000)
+    as_placed = nursery()
     expect ann.send(Server.orders.cancel(id, Seen.of(as_placed))) fails e
       and e.message.contains("choose its last boat")
     expect correct_to(
       ann,
       id,
-      each(order_for("North"), order_for("North", "2027-03-02", fish: 20_000)),
+      each(order_for("Nursery"), order_for("Nursery", "2027-03-02", fish: 20_000)),
     ) fails e and e.message.contains("can't be changed")
     expect end_with(ann, id, "2027-03-01") fails e and e.message.contains("2027-03-08")
     correct_to(ann, id, Order { ..as_placed, name: "Reef" })
@@ -124,8 +120,7 @@ test "once sacks are loaded, an order can be renamed or ended, but not redone or
 
 test "a late harvest stays on the table's last row, and can't run into the next order" {
   play(() => {
-    ann = joined("ann")
-    id = ann.send(Server.orders.place(order_for("North", "2026-08-18")))
+    Farm { ann, id, .. } = Farm(order_for("North", "2026-08-18"))
     next = ann.send(Server.orders.place(order_for("North", "2027-03-22")))
     expect end_with(ann, id, "2027-03-22") fails e and e.message.contains("already have an order")
     expect correct_to(ann, next, order_for("North")) fails e
@@ -142,46 +137,43 @@ test "a late harvest stays on the table's last row, and can't run into the next 
 
 test "correcting the first count keeps the last boat that the farmer chose" {
   play(() => {
-    ann = joined("ann")
-    id = big_cage(ann)
+    Farm { ann, id, .. } = Farm(nursery())
     end_with(ann, id, "2027-04-05")
-    correct_to(ann, id, order_for("North", fish: 19_000))
+    correct_to(ann, id, order_for("Nursery", fish: 19_000))
     expect ann.send(Server.cages.one(id)).plan.size == 6
 
     // So it doesn't run into the cage's next order.
-    _ = ann.send(Server.orders.place(order_for("North", "2027-04-19")))
-    correct_to(ann, id, order_for("North", fish: 18_000))
+    _ = ann.send(Server.orders.place(order_for("Nursery", "2027-04-19")))
+    correct_to(ann, id, order_for("Nursery", fish: 18_000))
   })
 }
 
 test "once the last boat has gone, the first count isn't corrected, and a new date resets it" {
   play(() => {
-    ann = joined("ann")
-    id = big_cage(ann)
+    Farm { ann, id, .. } = Farm(nursery())
     end_with(ann, id, "2027-03-01")
     wait(24h)
-    expect correct_to(ann, id, order_for("North")) fails e
+    expect correct_to(ann, id, order_for("Nursery")) fails e
       and e.message.contains("last boat has gone")
-    expect correct_to(ann, id, order_for("North", "2027-03-08")) fails e
+    expect correct_to(ann, id, order_for("Nursery", "2027-03-08")) fails e
       and e.message.contains(mark_it_first)
     sam = signed_in("admin")
     sam.send(Server.boats.mark(seen_on(sam, id, "2027-03-01"), :missed))
-    correct_to(ann, id, order_for("North", "2027-03-08"))
+    correct_to(ann, id, order_for("Nursery", "2027-03-08"))
     expect ann.send(Server.cages.one(id)).plan.size == 28
   })
 }
 
 test "a first count is corrected after the table is cut short, but no date gets past it" {
   play(() => {
-    ann = joined("ann")
-    id = ann.send(Server.orders.place(Order { ..grown_order(), fish: 2_000 }))
+    Farm { ann, id, .. } = Farm(Order { ..north(), fish: 2_000 })
     change_table(signed_in("admin"), typed => typed.stages.truncate(7))
-    correct_to(ann, id, grown_order())
+    correct_to(ann, id, north())
     plan = ann.send(Server.cages.one(id)).plan
     expect summary(plan[0]) == ["4.0: 532000 - 0 -> 22"]
     expect weeks.boat_day(plan[plan.size - 1].week) == day("2027-04-12")
 
-    expect ann.send(Server.orders.place(grown_order("South"))) fails e
+    expect ann.send(Server.orders.place(like_north("South"))) fails e
       and e.message.contains("outgrown")
     expect correct_to(ann, id, order_for("North", "2026-10-06")) fails e
       and e.message.contains("outgrown")
@@ -190,8 +182,7 @@ test "a first count is corrected after the table is cut short, but no date gets 
 
 test "a first count is corrected for a late harvest" {
   play(() => {
-    (ann, sam) = (joined("ann"), signed_in("admin"))
-    id = ann.send(Server.orders.place(order_for("Old", "2026-08-18", fish: 2_000)))
+    Farm { ann, sam, id } = Farm(order_for("Old", "2026-08-18", fish: 2_000))
     end_with(ann, id, "2027-03-29")
     wait(24h)
     sam.send(Server.boats.mark(seen_on(sam, id, "2027-03-01"), :missed))
@@ -204,14 +195,14 @@ const mark_it_first = "the depot has to mark that boat first"
 
 test "an order isn't canceled or started afresh until the boat that has gone is marked" {
   play(() => {
-    (ann, sam, order) = (joined("ann"), signed_in("admin"), grown_order())
-    id = ann.send(Server.orders.place(order))
+    order = north()
+    Farm { ann, sam, id } = Farm(order)
     wait(24h)
     expect ann.send(Server.orders.cancel(id, Seen.of(order))) fails e
       and e.message.contains(mark_it_first)
     expect correct_to(ann, id, Order { ..order, fish: 20_500 }) fails e
       and e.message.contains(mark_it_first)
-    correct_to(ann, id, Order { ..order, beach: "Dunga" })
+    correct_to(ann, id, Order { ..order, beach: "Ogal" })
     expect line_of(sam, id, "2027-03-01").delivery.sacks() == 26
 
     sam.send(Server.boats.mark(seen_on(sam, id, "2027-03-01"), :missed))
@@ -221,9 +212,8 @@ test "an order isn't canceled or started afresh until the boat that has gone is 
 
 test "an order doesn't end before a boat that has gone unmarked" {
   play(() => {
-    ann = joined("ann")
-    id = ann.send(Server.orders.place(grown_order()))
-    load(signed_in("admin"), id, "2027-03-01")
+    Farm { ann, sam, id } = Farm(north())
+    load(sam, id, "2027-03-01")
     wait(24h * 8)
     expect end_with(ann, id, "2027-03-01") fails e and e.message.contains(mark_it_first)
     end_with(ann, id, "2027-03-08")
@@ -232,23 +222,21 @@ test "an order doesn't end before a boat that has gone unmarked" {
 
 test "a boat that has gone holds up no other change, and none once its week is over" {
   play(() => {
-    ann = joined("ann")
-    id = ann.send(Server.orders.place(grown_order()))
+    Farm { ann, id, .. } = Farm(north())
     wait(24h * 6)
-    correct_to(ann, id, grown_order("Reef"))
+    correct_to(ann, id, like_north("Reef"))
     end_with(ann, id, "2027-05-03")
     ann.send(Server.counts.report_loss(id, 100))
     ann.send(Server.counts.recount(id, Seen.of(19_900), 19_950))
     wait(24h)
-    ann.send(Server.orders.cancel(id, Seen.of(grown_order("Reef"))))
+    ann.send(Server.orders.cancel(id, Seen.of(like_north("Reef"))))
   })
 }
 
 test "an order can end before a boat that had no sacks for it" {
   play(() => {
-    ann = joined("ann")
-    id = ann.send(Server.orders.place(order_for("North")))
-    load(signed_in("admin"), id, "2027-03-01")
+    Farm { ann, sam, id } = Farm(order_for("North"))
+    load(sam, id, "2027-03-01")
     wait(24h * 8)
     end_with(ann, id, "2027-03-01")
   })
@@ -257,9 +245,8 @@ test "an order can end before a boat that had no sacks for it" {
 test "an order that ends with last week's boat has finished, and its next starts with no leftovers"
     with test_tabs {
   play(() => {
-    (ann, north) = (joined("ann"), Order { ..grown_order(), beach: "Dunga" })
-    id = ann.send(Server.orders.place(north))
-    load(signed_in("admin"), id, "2027-03-01")
+    Farm { ann, sam, id } = Farm(north())
+    load(sam, id, "2027-03-01")
     wait(24h * 7)
     end_with(ann, id, "2027-03-01")
     tab = ann.open_tab("/")
@@ -268,7 +255,7 @@ test "an order that ends with last week's boat has finished, and its next starts
     expect end_with(ann, id, "2027-03-08") fails e
       and e.message == "This order has finished, so it can't be changed."
 
-    first = copy ann.send(Server.cages.one(ann.send(Server.orders.place(north)))).plan[0]
+    first = copy ann.send(Server.cages.one(ann.send(Server.orders.place(north())))).plan[0]
     expect weeks.boat_day(first.week) == day("2027-03-08")
     expect summary(first) == ["4.0: 630000 - 0 -> 26"]
   })
@@ -276,13 +263,12 @@ test "an order that ends with last week's boat has finished, and its next starts
 
 test "staff can't load an order that was canceled or cut short after they saw it" {
   play(() => {
-    (ann, sam) = (joined("ann"), signed_in("admin"))
-    id = big_cage(ann)
+    Farm { ann, sam, id } = Farm(nursery())
     wait(24h * 7)
     marking = Server.boats.mark(seen_on(sam, id, "2027-03-08"), :loaded)
     end_with(ann, id, "2027-03-01")
     expect sam.send(marking) fails e and e.message.contains("no longer has that boat")
-    ann.send(Server.orders.cancel(id, Seen.of(order_for("North", fish: 20_000))))
+    ann.send(Server.orders.cancel(id, Seen.of(nursery())))
     expect sam.send(marking) fails e and e.message.contains("may have been canceled")
   })
 }
@@ -373,7 +359,7 @@ test "an order is placed once, whatever the network does" with test_tabs {
 test "a farmer corrects an order, moves its last boat, and cancels it" with test_tabs {
   play(() => {
     ann = joined("ann")
-    tab = ann.open_tab("/cages/{big_cage(ann)}")
+    tab = ann.open_tab("/cages/{ann.send(Server.orders.place(nursery()))}")
     tab.click("Change the order")
     tab.type("Fish in the cage", "5000")
     tab.click("Save the details")
@@ -393,9 +379,8 @@ test "a farmer corrects an order, moves its last boat, and cancels it" with test
 
 test "the page offers no new date, count or canceling once sacks are loaded" with test_tabs {
   play(() => {
-    ann = joined("ann")
-    id = big_cage(ann)
-    load(signed_in("admin"), id, "2027-03-01")
+    Farm { ann, sam, id } = Farm(nursery())
+    load(sam, id, "2027-03-01")
     tab = ann.open_tab("/cages/{id}/change")
     expect tab.is_disabled("Stocking date") and not tab.is_visible("Cancel the order")
     tab.type("Beach", " Dunga ")
@@ -406,8 +391,7 @@ test "the page offers no new date, count or canceling once sacks are loaded" wit
 
 test "the page says that a boat that has gone has to be marked first" with test_tabs {
   play(() => {
-    ann = joined("ann")
-    id = big_cage(ann)
+    Farm { ann, id, .. } = Farm(nursery())
     wait(24h)
     tab = ann.open_tab("/cages/{id}/change")
     expect tab.has_text(css(".alert"), "stays on your order until the depot marks it")

@@ -14,21 +14,14 @@ import ./depot
 import ./feed
 import ./main { play }
 import ./orders
-import ./testing/farm { change_table, line_of, load, sacks_of, seen_on }
-import ./testing/samples { day, grown_order, order_for, summary }
+import ./testing/farm { Farm, change_table, line_of, load, sacks_of, seen_on }
+import ./testing/samples { day, like_north, north, order_for, summary }
 import ./testing/screens { on_hand_shown, shortages_shown, table_row }
 import ./testing/users { joined, signed_in }
 
 with scenarios
 
-// Ann's cage, and the depot that feeds it.
-type Farm { ann: TestClient, sam: TestClient, id: Text }
-
-fn Farm.new(order: Order = grown_order()) -> Farm {
-  ann = joined("ann")
-  Farm { ann, sam: signed_in("admin"), id: ann.send(Server.orders.place(order)) }
-}
-
+// Another of Ann's cages.
 fn Farm.second(self, order: Order) -> Farm {
   Farm { ..self, id: @ann.send(Server.orders.place(order)) }
 }
@@ -62,7 +55,7 @@ fn Farm.shortages(self) -> List<Text> {
 
 test "a stocktake replaces what was on hand, down or up, and the next boat follows" {
   play(() => {
-    farm = Farm()
+    farm = Farm(north())
     farm.load("2027-03-01")
     wait(24h * 3)
     expect farm.on_hand() == ["4.0: 380000"]
@@ -85,7 +78,7 @@ test "a stocktake replaces what was on hand, down or up, and the next boat follo
 
 test "a Monday's stocktake is what that week carries over, while the week is open" {
   play(() => {
-    farm = Farm()
+    farm = Farm(north())
     seen = seen_on(farm.sam, farm.id, "2027-03-01")
     expect farm.week("2027-03-22") == "4.5: 728000 - 0 -> 30"
     farm.enter_all([Entry { pellet: 4.0, kg: 200.0 }, Entry { pellet: 4.5, kg: 100.0 }])
@@ -94,7 +87,7 @@ test "a Monday's stocktake is what that week carries over, while the week is ope
       and e.message.contains("changed since")
     expect farm.week("2027-03-22") == "4.5: 728000 - 100000 -> 26"
 
-    loaded = farm.second(grown_order("South"))
+    loaded = farm.second(like_north("South"))
     loaded.load("2027-03-01")
     loaded.enter(200.0)
     expect loaded.week("2027-03-01") == "4.0: 630000 - 0 -> 26"
@@ -113,7 +106,7 @@ test "a Monday's stocktake is what that week carries over, while the week is ope
 
 test "a midweek stocktake includes whatever that week's boat brought, however it's marked" {
   play(() => {
-    farm = Farm()
+    farm = Farm(north())
     wait(24h * 2)
     expect farm.on_hand() == ["4.0: 470000"]
     farm.enter(500.0)
@@ -134,7 +127,7 @@ test "a midweek stocktake includes whatever that week's boat brought, however it
 
 test "a stocktake goes through two loaded weeks, and the second follows it once it's undone" {
   play(() => {
-    farm = Farm()
+    farm = Farm(north())
     farm.load("2027-03-01")
     wait(24h)
     farm.load("2027-03-08")
@@ -156,7 +149,7 @@ type LossComes = just_before | just_after | on_friday
 
 test "a loss slows the use of what was found, from the day that it's reported" {
   play(() => {
-    (farm, loss) = (Farm(), each(LossComes.all))
+    (farm, loss) = (Farm(north()), each(LossComes.all))
     farm.load("2027-03-01")
     wait(24h * 2)
     if loss is :just_before { farm.ann.send(Server.counts.report_loss(farm.id, 5_000)) }
@@ -170,7 +163,7 @@ test "a loss slows the use of what was found, from the day that it's reported" {
 
 test "a boat that has gone with no sacks gets none, though a stocktake leaves its week short" {
   play(() => {
-    farm = Farm()
+    farm = Farm(north())
     farm.load("2027-03-01")
     wait(24h)
     farm.ann.send(Server.counts.report_loss(farm.id, 15_000))
@@ -189,14 +182,14 @@ test "a boat that has gone with no sacks gets none, though a stocktake leaves it
 test "feed that's there before the first boat is drawn on, until the order starts afresh" {
   play(() => {
     wait(24h * 2)
-    farm = Farm()
+    farm = Farm(north())
     farm.enter(400.0)
     expect farm.shortages() == ["2027-03-01 4.0: 50000"]
     farm.enter(600.0)
     expect farm.shortages().is_empty() and farm.week("2027-03-08") == "4.0: 630000 - 150000 -> 20"
 
-    moved = Order { ..grown_order(), beach: "Dunga" }
-    _ = farm.ann.send(Server.orders.correct(farm.id, Edit.of(grown_order(), moved)))
+    moved = Order { ..north(), beach: "Ogal" }
+    _ = farm.ann.send(Server.orders.correct(farm.id, Edit.of(north(), moved)))
     expect farm.on_hand() == ["4.0: 600000"]
     _ = farm.ann.send(Server.orders.correct(farm.id, Edit.of(moved, Order {
       ..moved,
@@ -211,7 +204,7 @@ test "feed that's there before the first boat is drawn on, until the order start
 test "a loss or a new table before the first boat doesn't put back what was eaten" {
   play(() => {
     wait(24h * 2)
-    farm = Farm()
+    farm = Farm(north())
     farm.enter(600.0)
     wait(24h * 2)
     farm.ann.send(Server.counts.report_loss(farm.id, 10_000))
@@ -252,7 +245,7 @@ test "a missed week with a stocktake is short of a size that wasn't counted, too
 
 test "a size that has left the table can be counted while any is on hand" {
   play(() => {
-    farm = Farm()
+    farm = Farm(north())
     farm.enter(40.0, pellet: 3.0)
     wait(24h * 8)
     change_table(farm.sam, typed => typed.stages.retain(stage => stage.pellet != 3.0))
@@ -272,7 +265,7 @@ fn Farm.post_kg(self, kg: Str) -> Int {
 
 test "a weight is from 0 to 100,000 kg, in tenths" {
   play(() => {
-    farm = Farm()
+    farm = Farm(north())
     expect ["0", "100000", "0.1"].map(kg => farm.post_kg(kg)) == [200, 200, 200]
     expect ["-1", "0.05", "100000.1"].map(kg => farm.post_kg(kg)) == [400, 400, 400]
     expect farm.ann.send(Server.stocktakes.of_cage(farm.id)).map(it => it.findings[0].found_mg)
@@ -282,7 +275,7 @@ test "a weight is from 0 to 100,000 kg, in tenths" {
 
 test "a stocktake is refused whole if it's blank, or has another size or the same one twice" {
   play(() => {
-    (farm, fifty) = (Farm(), Entry { pellet: 4.0, kg: 50.0 })
+    (farm, fifty) = (Farm(north()), Entry { pellet: 4.0, kg: 50.0 })
     (entries, reason): (List<Entry>, Str) = each(
       ([], "at least one size"),
       ([Entry { pellet: 4.0, kg: none }, Entry { pellet: 4.5, kg: none }], "at least one size"),
@@ -297,7 +290,7 @@ test "a stocktake is refused whole if it's blank, or has another size or the sam
 
 test "only its farmer makes a cage's stocktake, on the form's own day, while the order runs" {
   play(() => {
-    (farm, bo) = (Farm(), joined("bo"))
+    (farm, bo) = (Farm(north()), joined("bo"))
     entries: List<Entry> = [Entry { pellet: 4.0, kg: 50.0 }]
     mondays = Server.stocktakes.record(farm.id, day("2027-03-01"), entries)
     expect farm.sam.send(mondays) fails e and e.kind is :forbidden
@@ -323,7 +316,7 @@ test "an order takes 2,000 stocktakes" {
   (feed, today) = (feed_table.typical(), day("2027-03-01"))
   entries = [Entry { pellet: 4.0, kg: 50.0 }]
   var full =
-    stocktaking.record(cage.Cage(grown_order(), feed, today), feed, today, Moment.epoch(), entries)
+    stocktaking.record(cage.Cage(north(), feed, today), feed, today, Moment.epoch(), entries)
   full.stocktakes = Frozen.of(List.filled(1_999, full.stocktakes.value[0]))
   full = stocktaking.record(full, feed, today, Moment.epoch(), entries)
   expect stocktaking.record(full, feed, today, Moment.epoch(), entries) fails e
@@ -335,7 +328,7 @@ test "an order takes 2,000 stocktakes" {
 test "when a stocktake and a load race, the week is loaded as the staff saw it or not at all" {
   play(() => {
     simulate(only: [], () => {
-      farm = Farm()
+      farm = Farm(north())
       seen = seen_on(farm.sam, farm.id, "2027-03-01")
       counting =
         Server.stocktakes.record(farm.id, day("2027-03-01"), [Entry { pellet: 4.0, kg: 200.0 }])
@@ -356,7 +349,7 @@ test "when a stocktake and a load race, the week is loaded as the staff saw it o
 
 test "a stocktake is saved once, even if the server crashes or its disk fails" {
   play(() => {
-    farm = Farm()
+    farm = Farm(north())
     counting =
       Server.stocktakes.record(farm.id, day("2027-03-01"), [Entry { pellet: 4.0, kg: 200.0 }])
     same_call = farm.ann.with_header("idempotency-key", "first-stocktake")
@@ -373,7 +366,7 @@ const four_mm = "4 mm, in kg"
 test "a farmer counts from the card and from the page, and staff see both stocktakes"
     with test_tabs {
   play(() => {
-    farm = Farm()
+    farm = Farm(north())
     farm.load("2027-03-01")
     wait(24h * 3)
     tab = farm.ann.open_tab("/")
@@ -440,7 +433,7 @@ test "the form says which boat and feeding to leave out" with test_tabs {
 
 test "the form says what's wrong with a weight, and saves none of the others" with test_tabs {
   play(() => {
-    farm = Farm()
+    farm = Farm(north())
     tab = farm.ann.open_tab("/")
     tab.click("Stocktake for North")
     tab.click("Save the stocktake")
@@ -462,7 +455,7 @@ test "the form says what's wrong with a weight, and saves none of the others" wi
 test "a form from Monday is refused on Tuesday, even if the screen behind it has moved on"
     with test_tabs {
   play(() => {
-    farm = Farm()
+    farm = Farm(north())
     wait(11h + 55m)
     tab = farm.ann.open_tab("/")
     tab.click("Stocktake for North")
@@ -500,7 +493,7 @@ fn Farm.reasons(self) -> List<Text> {
 
 test "a Monday's stocktake is the reason for the week that was open when it came" with test_tabs {
   play(() => {
-    (farm, is_loaded_first) = (Farm(), each(false, true))
+    (farm, is_loaded_first) = (Farm(north()), each(false, true))
     farm.load("2027-03-01")
     wait(24h * 7)
     if is_loaded_first { farm.load("2027-03-08") }
@@ -513,7 +506,7 @@ test "a Monday's stocktake is the reason for the week that was open when it came
 
 test "a stocktake is still the reason once the mark that came before it is undone" with test_tabs {
   play(() => {
-    farm = Farm()
+    farm = Farm(north())
     farm.load("2027-03-01")
     farm.enter(200.0)
     wait(24h)
@@ -528,7 +521,7 @@ test "a stocktake is still the reason once the mark that came before it is undon
 
 test "a loss isn't put down to a stocktake that made no difference to that week" with test_tabs {
   play(() => {
-    farm = Farm()
+    farm = Farm(north())
     farm.load("2027-03-01")
     wait(24h)
     farm.ann.send(Server.counts.report_loss(farm.id, 5_000))
@@ -544,7 +537,7 @@ test "a loss isn't put down to a stocktake that made no difference to that week"
 test "a stocktake that found an unmarked boat's sacks is the reason once that week ends"
     with test_tabs {
   play(() => {
-    farm = Farm()
+    farm = Farm(north())
     wait(24h * 2)
     farm.enter(470.0)
     expect farm.reasons().is_empty()

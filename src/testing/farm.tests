@@ -7,16 +7,18 @@ import ../boats { Consignment, Line }
 import ../cages
 import ../feed { TableForm }
 import ../orders
-import ./samples { day, order_for }
+import ./samples { day }
+import ./users { joined, signed_in }
+
+// Ann and the id of her cage. Sam is the depot's admin.
+pub data Farm { ann: TestClient, sam: TestClient, id: Text }
+
+pub fn Farm.new(order: Order) -> Farm {
+  ann = joined("ann")
+  Farm { ann, sam: signed_in("admin"), id: ann.send(Server.orders.place(order)) }
+}
 
 // ## The farmer
-
-pub fn place(farmer: TestClient, order: Order) -> Text { farmer.send(Server.orders.place(order)) }
-
-// Its first weeks eat 42, 42, 84 and 84 kg, and so get 2, 2, 3 and 4 sacks.
-pub fn big_cage(farmer: TestClient) -> Text {
-  farmer.send(Server.orders.place(order_for("North", fish: 20_000)))
-}
 
 pub fn correct_to(farmer: TestClient, id: Str, order: Order) {
   _ = farmer.send(

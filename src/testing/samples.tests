@@ -16,8 +16,17 @@ pub fn order_for(
   Order { name, beach, stocked_on: day(stocked_on), fish }
 }
 
-// They eat 90 kg of 4 mm a day until 21 March, so the boat of 1 March has 26 sacks for them.
-pub fn grown_order(name: Str = "North") -> Order { order_for(name, "2026-10-05", fish: 20_000) }
+// 20,000 grown fish. They eat 90 kg of 4 mm a day until 21 March, so the boat of 1 March has 26
+// sacks for them. The last boat is on 12 April.
+pub fn north() -> Order {
+  order_for("North", "2026-10-05", fish: 20_000, beach: "Dunga")
+}
+
+pub fn like_north(name: Str) -> Order { Order { ..north(), name } }
+
+// 20,000 new fingerlings. Their first weeks eat 42, 42, 84 and 84 kg of 1 mm, and so get 2, 2, 3
+// and 4 sacks.
+pub fn nursery() -> Order { order_for("Nursery", fish: 20_000) }
 
 // It's ordered for on the day that it's stocked, and every week of it needs sacks.
 pub fn cage_called(name: Str) -> Cage {
