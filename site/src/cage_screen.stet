@@ -3,9 +3,10 @@ import locale
 import ../../share/delivery { Delivery }
 import ../../share/stocktake { Stocktake }
 import ../../share/totals
-import ../../share/weeks { Week }
+import ../../share/weeks
 import ../../src/cages { CageView }
 import ../../src/stocktakes
+import ./cage_parts { Ending, last_week, next_delivery, OnHand, ShortageWarnings }
 import ./count_dialog { ReportButton }
 import ./deliveries { Badge }
 import ./layout { Shell }
@@ -38,14 +39,14 @@ view CageScreen(id: Text) at "/cages/{id}" in Shell {
       "This farmer's account is disabled, so no more of these sacks will be loaded."
     </p>
   }
-  <Shortages cage={@cage}/>
+  <ShortageWarnings cage={@cage}/>
   <Ending cage={@cage}/>
   <Figures cage={@cage}/>
   if not @cage.is_over {
     <section>
       <hgroup>
         <h2>"On hand"</h2>
-        <p>"What should be there this morning, before today's feeding. {boats_counted(@cage)}"</p>
+        <p>"What should be there this morning, before today's feeding. {on_hand_caption(@cage)}"</p>
       </hgroup>
       <OnHand cage={@cage}/>
     </section>
@@ -73,14 +74,8 @@ fn subtitle(cage: CageView) -> Text {
   words.dotted([farmer, cage.order.beach, "Stocking date {locale.date(cage.order.stocked_on)}"])
 }
 
-// The first week whose boat hasn't gone.
-pub fn next_delivery(cage: CageView) -> Delivery? {
-  cage.plan.first_where(delivery => delivery.week >= weeks.next_boat(cage.today))
-}
-
-fn last_week(cage: CageView) -> Week { cage.plan[cage.plan.size - 1].week }
-
-fn boats_counted(cage: CageView) -> Text {
+// Says which boats' sacks the figures include.
+fn on_hand_caption(cage: CageView) -> Text {
   this_week = weeks.week_of(cage.today)
   current =
     cage.plan.first_where(it => it.week == this_week) else return "The first boat is still to come."
@@ -91,53 +86,6 @@ fn boats_counted(cage: CageView) -> Text {
     :loaded => "It includes this week's sacks, and not next week's."
     else => "It leaves out next week's sacks."
   }
-}
-
-pub view OnHand(cage: CageView) {
-  live stocks = cage.on_hand.filter(stock => stock.mg > 0)
-
-  <div class="on-hand">
-    for stock in @stocks key stock.pellet {
-      <div>"{words.stock(stock.mg)} of "<PelletSize pellet={stock.pellet}/></div>
-    }
-    if @stocks.is_empty() { <div>"Nothing"</div> }
-  </div>
-}
-
-pub view Shortages(cage: CageView) {
-  for i, short in cage.shortages key i {
-    // An alert lays out its children in columns, so the sentence has to be just one.
-    <p class="alert danger">
-      <span>
-        "The week of {words.week(short.week)} is {words.weight(short.mg)} of "
-        <PelletSize pellet={short.pellet}/>
-        " short."
-      </span>
-    </p>
-  }
-}
-
-// It's shown from the Tuesday before the last boat, since a finished order can't be extended.
-pub view Ending(cage: CageView) {
-  last = last_week(cage)
-
-  if cage.is_over or weeks.next_boat(cage.today) < last { return }
-
-  <p class="alert warning ending">
-    <span>
-      "This order's last boat is {words.boat_day(last)}. "
-      if cage.can_run_longer {
-        "A later one must be chosen by {words.sunday(last)}. "
-        if cage.may_change {
-          <a href="/cages/{cage.id}/change" aria-label="Choose a later boat for {cage.order.name}">
-            "Choose a later boat"
-          </a>
-        }
-      } else {
-        "It finishes on {words.sunday(last)}, and no order can run longer."
-      }
-    </span>
-  </p>
 }
 
 view Figures(cage: CageView) {

@@ -10,7 +10,7 @@ import widgets/toasts
 import ../../share/weeks
 import ../../src/orders { Changeable }
 import ./layout { FormButtons, Shell }
-import ./order_screen { OrderFields }
+import ./order_fields { OrderFields }
 
 view ChangeOrderScreen(id: Text) at "/cages/{id}/change" in Shell {
   live saved = await Server.orders.to_change(id)

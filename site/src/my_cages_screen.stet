@@ -6,7 +6,7 @@ import ../../share/totals
 import ../../share/weeks { Week }
 import ../../src/account
 import ../../src/cages { CageView }
-import ./cage_screen { Ending, next_delivery, OnHand, Shortages }
+import ./cage_parts { Ending, next_delivery, OnHand, ShortageWarnings }
 import ./count_dialog { ReportButton }
 import ./deliveries { Badge, SackList }
 import ./layout { Shell }
@@ -116,8 +116,8 @@ view CageCard(cage: CageView) {
         </dd>
       }
     </dl>
-    <Shortfall cage={cage}/>
-    <Shortages cage={cage}/>
+    <NotLoadedNotice cage={cage}/>
+    <ShortageWarnings cage={cage}/>
     <Ending cage={cage}/>
     <div class="row actions">
       <ReportButton cage={cage}/>
@@ -130,7 +130,7 @@ view CageCard(cage: CageView) {
 }
 
 // The rest of the card is about the next boat, so this says if this week's sacks didn't go.
-view Shortfall(cage: CageView) {
+view NotLoadedNotice(cage: CageView) {
   current = cage.plan.first_where(it => it.week == weeks.week_of(cage.today)) else return
 
   match deliveries.standing(current, cage.today) {

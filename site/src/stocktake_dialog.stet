@@ -40,7 +40,7 @@ view StocktakeDialog(cage: CageView, on.close) {
       </hgroup>
       <ul class="instructions">
         <li>"Count before today's feeding. If you've already fed, add that back."</li>
-        for line in boats_to_count(cage) { <li>{line}</li> }
+        for line in counting_instructions(cage) { <li>{line}</li> }
       </ul>
       <div class="sizes">
         for stock in cage.on_hand key stock.pellet {
@@ -60,7 +60,8 @@ view StocktakeDialog(cage: CageView, on.close) {
   </dialog.Dialog>
 }
 
-fn boats_to_count(cage: CageView) -> List<Text> {
+// Tells the farmer which boats' sacks to count, and which to leave out.
+fn counting_instructions(cage: CageView) -> List<Text> {
   (next, first) = (weeks.next_boat(cage.today), cage.plan[0].week)
   var lines = List<Text>()
   if first < next and weeks.boat_day(next) != cage.today {
