@@ -31,6 +31,33 @@ view ChangeOrderScreen(id: Text) at "/cages/{id}/change" in Shell {
   </div>
 }
 
+// The screen has two forms, which are saved apart.
+table Part  | form_id: Literal | accept: Str {
+  details   | "details"        | "Save the details"
+  last_boat | "last-boat"      | "Save the last boat"
+}
+
+table Part.unsaved(self) -> Str {
+  :details   => "These details aren't saved yet."
+  :last_boat => "This last boat isn't saved yet."
+}
+
+table Part.saved_alone(self) -> Str {
+  :details   => "The details are saved, but the last boat isn't yet."
+  :last_boat => "The last boat is saved, but the details aren't yet."
+}
+
+fn Part.other(self) -> Part {
+  if self is :details { :last_boat } else { :details }
+}
+
+fn Part.is_unsaved(self) -> Bool { form_state.is_dirty(@form_id) }
+
+// Saving one part stays on the page if the other has a change.
+fn leave_if_all_saved(just_saved: Part, id: Str) {
+  if not just_saved.other().is_unsaved() { show_cage(id) }
+}
+
 fn show_cage(id: Str) { router.push("/cages/{id}") }
 
 // Canceling leaves the page, so it drops what's been entered in both parts.
@@ -43,14 +70,14 @@ view DetailsForm(saved: Changeable) {
   var was_saved = false
 
   <form
-    id="details"
+    id={Part.details.form_id}
     class="card"
     edits={edit @draft}
     key={saved.id}
     on.submit={
       await Server.orders.correct(saved.id, form)
       @was_saved = true
-      if not form_state.is_dirty("last-boat") { show_cage(saved.id) }
+      leave_if_all_saved(:details, saved.id)
     }
   >
     <hgroup>
@@ -65,20 +92,7 @@ view DetailsForm(saved: Changeable) {
     </hgroup>
     <OrderFields order={edit @draft} has_begun={saved.has_begun} saved_beach={saved.order.beach}/>
     <drafts.Autosave name="details"/>
-    if form_state.is_dirty("details") {
-      <p class="unsaved warning">"These details aren't saved yet."</p>
-    } else if @was_saved and form_state.is_dirty("last-boat") {
-      <p class="alert warning" role="status">
-        "The details are saved, but the last boat isn't yet."
-      </p>
-    }
-    <FormButtons
-      accept="Save the details"
-      on.cancel={
-        drop_changes(saved.id)
-        show_cage(saved.id)
-      }
-    />
+    <PartEnd part={:details} cage_id={saved.id} was_saved={@was_saved}/>
   </form>
 }
 
@@ -87,14 +101,14 @@ view LastBoatForm(saved: Changeable) {
   var was_saved = false
 
   <form
-    id="last-boat"
+    id={Part.last_boat.form_id}
     class="card"
     edits={edit @draft}
     key={saved.id}
     on.submit={
       await Server.orders.set_last_boat(saved.id, form)
       @was_saved = true
-      if not form_state.is_dirty("details") { show_cage(saved.id) }
+      leave_if_all_saved(:last_boat, saved.id)
     }
   >
     <hgroup>
@@ -110,21 +124,24 @@ view LastBoatForm(saved: Changeable) {
       </select>
     </label>
     <drafts.Autosave name="last boat"/>
-    if form_state.is_dirty("last-boat") {
-      <p class="unsaved warning">"This last boat isn't saved yet."</p>
-    } else if @was_saved and form_state.is_dirty("details") {
-      <p class="alert warning" role="status">
-        "The last boat is saved, but the details aren't yet."
-      </p>
-    }
-    <FormButtons
-      accept="Save the last boat"
-      on.cancel={
-        drop_changes(saved.id)
-        show_cage(saved.id)
-      }
-    />
+    <PartEnd part={:last_boat} cage_id={saved.id} was_saved={@was_saved}/>
   </form>
+}
+
+// How each form ends: what's still to be saved, and its buttons.
+view PartEnd(part: Part, cage_id: Str, was_saved: Bool) {
+  if part.is_unsaved() {
+    <p class="unsaved warning">{part.unsaved()}</p>
+  } else if was_saved and part.other().is_unsaved() {
+    <p class="alert warning" role="status">{part.saved_alone()}</p>
+  }
+  <FormButtons
+    accept={part.accept}
+    on.cancel={
+      drop_changes(cage_id)
+      show_cage(cage_id)
+    }
+  />
 }
 
 view Canceling(saved: Changeable) {
