@@ -1,7 +1,7 @@
 // What a boat unloads at each beach.
 import fields
 import extra/data_table
-import ../../src/boats { BeachTotal }
+import ../../src/beach_totals { BeachTotal }
 import ./pellets { PelletSize }
 import ./words
 

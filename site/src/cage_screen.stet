@@ -1,6 +1,5 @@
 // One cage: its fish, its next sacks, and every week of its order.
 import locale
-import ../../share/delivery { Delivery }
 import ../../share/stocktake { Stocktake }
 import ../../share/totals
 import ../../share/weeks

@@ -7,7 +7,8 @@ import time { Date }
 import extra/data_table
 import widgets/dialog
 import ../../share/weeks
-import ../../src/boats { Boat, Line }
+import ../../src/boat_lines { Line }
+import ../../src/boats { Boat }
 import ./deliveries { Badge, SackList }
 import ./tables
 

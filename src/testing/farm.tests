@@ -3,7 +3,8 @@ import calls { Edit, Seen }
 import server/scenarios { TestClient }
 import ../../share/order { Order }
 import ../../share/weeks
-import ../boats { Consignment, Line }
+import ../boat_lines { Consignment, Line }
+import ../boats
 import ../cages
 import ../feed { TableForm }
 import ../orders
