@@ -15,7 +15,7 @@ pub fn by_beach(lines: [Line]) -> List<BeachTotal> {
       == lines.sum(it => cargo.figure_of(it.delivery, figure))
   }
 
-  groups = lines.group_by(it => it.beach)
+  groups = lines.group_by(it => it.beach.value.spelling)
   in_order = beaches.in_order(groups.keys())
   all = in_order.map(beach => total_at(beach, groups[beach]))
   prove every total in all { is_total_of(total, lines) }
@@ -23,7 +23,12 @@ pub fn by_beach(lines: [Line]) -> List<BeachTotal> {
     all.sum(it => cargo.figure_in(it.sacks, figure))
       == lines.sum(it => cargo.figure_of(it.delivery, figure))
   } by {
-    sum_by_groups(lines, it => it.beach, groups, it => cargo.figure_of(it.delivery, figure))
+    sum_by_groups(
+      lines,
+      it => it.beach.value.spelling,
+      groups,
+      it => cargo.figure_of(it.delivery, figure),
+    )
     permutation_sum(
       in_order,
       groups.keys(),
@@ -60,7 +65,7 @@ pub spec fn are_beach_totals(all: [BeachTotal], lines: [Line]) -> Bool {
 }
 
 spec fn is_total_of(total: BeachTotal, lines: [Line]) -> Bool {
-  landed = lines.filter(it => it.beach == total.beach)
+  landed = lines.filter(it => it.beach.value.spelling == total.beach)
   every figure: cargo.Figure {
     cargo.figure_in(total.sacks, figure) == landed.sum(it => cargo.figure_of(it.delivery, figure))
   }

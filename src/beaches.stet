@@ -1,20 +1,40 @@
 // Farmers type their beach freely, so one beach can have several spellings.
+import fields
+import json { Json }
 import extra/text_order
 import ./names
 
+// A beach as one of the depot's lists shows it. `spelling` is the commonest on that list, and is
+// empty for a beach that's blank or invisible. `key` is the same for any spelling.
+pub data ListedBeach { spelling: Text, key: Text }
+
+// A row holds one as a `Flat`, so that replies and tables have these as the row's own fields.
+pub ListedBeach is Json {
+  spelling as "beach"
+  key as "beach_key"
+}
+
+pub ListedBeach is fields.Fields {
+  spelling as "beach"
+  key as "beach_key"
+}
+
 // Takes the beach of each cage on a list as it was typed, and gives what the list shows for it.
-// That's empty for a beach that's blank or invisible.
-pub fn respelled(typed: [Text]) -> List<Text> {
+pub fn as_listed(typed: [Text]) -> List<ListedBeach> {
   claim result.size == typed.size
-  claim every i, shown in result { is_spelling_of(names.as_read(typed[i]), shown, typed) }
-  claim every i in 0..typed.size {
-    every j in 0..typed.size {
-      (result[i] == result[j]) == (names.as_read(typed[i]) == names.as_read(typed[j]))
-    }
+  claim every i, it in result {
+    it.key == names.as_read(typed[i]) and is_spelling_of(it.key, it.spelling, typed)
+  }
+
+  claim every a in result {
+    every b in result { (a.spelling == b.spelling) == (a.key == b.key) }
   }
 
   chosen = spellings_of(typed)
-  typed.map(it => chosen[names.as_read(it)])
+  typed.map(it => {
+    key = names.as_read(it)
+    ListedBeach { spelling: chosen[key], key }
+  })
 }
 
 // Each of these beaches once, in order, apart from the blank one.

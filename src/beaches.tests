@@ -13,6 +13,8 @@ import ./testing/samples { order_for }
 import ./testing/screens { figures }
 import ./testing/users { invited, joined, signed_in }
 
+fn respelled(typed: [Text]) -> List<Text> { as_listed(typed).map(it => it.spelling) }
+
 expect respelled([]).is_empty()
 expect respelled(["dunga", "Ogal", "Dunga", "dunga"]) == ["dunga", "Ogal", "dunga", "dunga"]
 expect respelled(["dunga", "Dunga"]) == ["Dunga", "Dunga"]

@@ -9,7 +9,7 @@ import ../share/weeks { Week }
 import ./access { Found }
 import ./account
 import ./beach_totals { BeachTotal }
-import ./boat_lines { Consignment, Line }
+import ./boat_lines { Consignment, Line, Listing }
 import ./cage { Cage }
 import ./cargo
 import ./loading
@@ -17,8 +17,7 @@ import ./state { State }
 
 part marking
 
-// `lines` leaves out the cages whose leftovers are enough, and `with_enough` counts them.
-// `late_before` counts the cages that are still unmarked on the boat before this one.
+// The boat's `Listing`, with its sacks by beach.
 pub data Boat {
   week: Week,
   today: Date,
@@ -41,11 +40,7 @@ export query boat(staff: Staff, db: State, now: Now, day: Date?) -> Boat {
     boat_lines.is_loading_list(result.lines, db, weeks.week_of(result.today), result.week)
   }
 
-  claim if succeeds {
-    every it in result.lines { boat_lines.has_own_beach(it, db) }
-  }
-
-  claim if succeeds { boat_lines.has_one_spelling_each(result.lines) }
+  claim if succeeds { boat_lines.has_right_beaches(result.lines, db) }
   claim if succeeds { beach_totals.are_beach_totals(result.by_beach, result.lines) }
 
   // No sack is left out of the beaches, or counted under two.
@@ -60,36 +55,8 @@ export query boat(staff: Staff, db: State, now: Now, day: Date?) -> Boat {
   week = day.map(weeks.week_of) else weeks.next_boat(today)
   if not (2000 <= (day else today).year < 3000) { fail calls.not_found("There's no such boat.") }
 
-  var result = Boat { week, today }
-  cages = access.cages_fed_from(db, staff, week - 1)
-  for done, found in cages {
-    invariant result.week == week and result.today == today
-    invariant every it in result.lines { boat_lines.is_due(it, db, weeks.week_of(today), week) }
-    invariant every it in result.lines { boat_lines.has_own_beach(it, db) }
-    invariant result.lines.all_distinct(it => it.consignment.cage_id)
-    invariant every it in result.lines {
-      any i in 0..done { cages[i].id == it.consignment.cage_id }
-    }
-
-    invariant every i in 0..done {
-      boat_lines.is_listed_if_due(result.lines, db, cages[i].id, weeks.week_of(today), week)
-    }
-
-    if found.cage.first_week > week { continue }
-    plan = found.cage.plan(db.feed, weeks.week_of(today))
-    is_late = plan.any(it => it.week == week - 1 and it.is_late(today))
-    if is_late and not db.on_hold.has(found.farmer_id) { result.late_before += 1 }
-    at = found.cage.place_of(week) else continue
-    if access.is_held_back(db, found, plan[at]) { continue }
-    if plan[at].needs_sacks() {
-      result.lines.push(boat_lines.line(db, found, plan, at, today))
-    } else {
-      result.with_enough += 1
-    }
-  }
-
-  result.lines = boat_lines.with_beaches_respelled(result.lines)
-  result.by_beach = beach_totals.by_beach(result.lines)
-  proof boat_lines.lines_add_up(result.lines, db, weeks.week_of(today), week)
-  result
+  Listing { lines, with_enough, late_before } = take boat_lines.list(db, staff, today, week)
+  proof boat_lines.lines_add_up(lines, db, weeks.week_of(today), week)
+  by_beach = beach_totals.by_beach(lines)
+  Boat { week, today, lines, by_beach, with_enough, late_before }
 }

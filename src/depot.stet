@@ -1,5 +1,6 @@
 // What the depot sees across all the farmers' cages.
 import fields
+import format { Flat }
 import time { Date }
 import server/backend { Now, Staff }
 import ../share/delivery { Delivery }
@@ -7,9 +8,8 @@ import ../share/totals { Total }
 import ../share/weeks { Week }
 import ./access { Found }
 import ./account
-import ./beaches
+import ./beaches { ListedBeach }
 import ./cargo
-import ./names
 import ./state { State }
 
 pub data WeekTotal { key week: Week, cages: Int, sacks: List<Total> }
@@ -84,13 +84,11 @@ fn add_sacks(edit by_week: List<List<Delivery>>, db: State, found: Found, this_w
 
 pub type Progress = not_stocked | growing | on_hold | finished
 
-// `beach` is spelled as most of the list spells it, and `beach_key` is the same for any spelling.
 pub data ListedCage {
   id: Text,
   name: Text,
   farmer: Text,
-  beach: Text,
-  beach_key: Text,
+  beach: Flat<ListedBeach>,
   stocked_on: Date,
   fish: Int,
   last_boat: Date,
@@ -103,11 +101,11 @@ pub ListedCage is fields.Fields
 export query all_cages(staff: Staff, db: State, now: Now) -> List<ListedCage> {
   today = weeks.today(now)
   cages = access.cages_fed_from(db, staff, weeks.week_of(today) - 52)
-  spellings = beaches.respelled(cages.map(found => found.cage.order.beach))
-  List.filled_by(cages.size, at => listed(db, cages[at], spellings[at], today))
+  as_listed = beaches.as_listed(cages.map(found => found.cage.order.beach))
+  List.filled_by(cages.size, at => listed(db, cages[at], as_listed[at], today))
 }
 
-fn listed(db: State, found: Found, beach: Str, today: Date) -> ListedCage {
+fn listed(db: State, found: Found, beach: ListedBeach, today: Date) -> ListedCage {
   cage = found.cage
   progress: Progress = if cage.is_over(today) {
     :finished
@@ -123,8 +121,7 @@ fn listed(db: State, found: Found, beach: Str, today: Date) -> ListedCage {
     id: found.id,
     name: cage.order.name,
     farmer: account.name_of(db, found.farmer_id),
-    beach,
-    beach_key: names.as_read(cage.order.beach),
+    beach: Flat(beach),
     stocked_on: cage.order.stocked_on,
     fish: cage.fish,
     last_boat: weeks.boat_day(cage.last_week),

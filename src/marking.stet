@@ -62,7 +62,7 @@ export mutation undo(staff: Staff, edit db: State, now: Now, seen: Seen<Consignm
 fn check_as_seen(db: State, found: Found, seen: Seen<Consignment>, today: Date) {
   at = found.cage.place_of(seen.value.week) else panic("the week has just been found")
   seen.check_unchanged(
-    boat_lines.consignment(found.id, found.cage.plan(db.feed, weeks.week_of(today))[at]),
+    Consignment(found.id, found.cage.plan(db.feed, weeks.week_of(today))[at]),
     message: "That cage's sacks have changed since you saw them. Check them, and try again.",
   )
 }

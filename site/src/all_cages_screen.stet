@@ -11,7 +11,7 @@ view AllCagesScreen() at "/cages" in Shell {
   live columns = [
     data_table.column("name", "Cage"),
     data_table.column("farmer", "Farmer"),
-    tables.beach_column(@everything.map(cage => (cage.beach_key, cage.beach))),
+    tables.beach_column(@everything.map(cage => cage.beach.value)),
     data_table.column("stocked_on", "Stocking date"),
     data_table.column("last_boat", "Last boat"),
     data_table.column("fish", "Fish"),
@@ -38,7 +38,7 @@ view AllCagesScreen() at "/cages" in Shell {
     view cell(cage, field) {
       match field {
         "name" => <a class="row-link" href="/cages/{cage.id}">{cage.name}</a>
-        "beach_key" => "{cage.beach}"
+        "beach_key" => "{cage.beach.value.spelling}"
         "stocked_on" => "{locale.date(cage.stocked_on)}"
         "last_boat" => "{locale.date(cage.last_boat)}"
         "fish" => "{cage.fish.with_commas()}"

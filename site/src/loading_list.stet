@@ -1,19 +1,21 @@
 // The cages on one boat, with the buttons that mark them.
 import calls
 import fields
+import format { Flat }
 import icons { Icon }
 import locale
 import time { Date }
 import extra/data_table
 import widgets/dialog
 import ../../share/weeks
+import ../../src/beaches { ListedBeach }
 import ../../src/boat_lines { Line }
 import ../../src/boats { Boat }
 import ./deliveries { Badge, SackList }
 import ./tables
 
 // What the table sorts, searches and filters by.
-data LineRow { id: Text, cage: Text, farmer: Text, beach: Text, beach_key: Text, status: Text }
+data LineRow { id: Text, cage: Text, farmer: Text, beach: Flat<ListedBeach>, status: Text }
 
 LineRow is fields.Fields
 
@@ -23,7 +25,6 @@ fn LineRow.new(line: Line, today: Date) -> LineRow {
     cage: line.cage,
     farmer: line.farmer,
     beach: line.beach,
-    beach_key: line.beach_key,
     status: deliveries.standing(line.delivery, today).label,
   }
 }
@@ -43,7 +44,7 @@ pub view LoadingList(boat: Boat) {
   live columns = [
     data_table.column("cage", "Cage"),
     data_table.column("farmer", "Farmer"),
-    tables.beach_column(boat.lines.map(line => (line.beach_key, line.beach))),
+    tables.beach_column(boat.lines.map(line => line.beach.value)),
     tables.drawn("sacks", "Sacks"),
     data_table.column("status", "Status", filter: true, searchable: false),
     data_table.actions_column("Mark", width: 272),
@@ -68,7 +69,7 @@ pub view LoadingList(boat: Boat) {
       line = @lines.get(row.id) else return
       match field {
         "cage" => <a href="/cages/{row.id}">{row.cage}</a>
-        "beach_key" => "{row.beach}"
+        "beach_key" => "{row.beach.value.spelling}"
         "sacks" => <SackList sacks={line.consignment.sacks}/>
         "status" => <LineStatus line={line} today={boat.today}/>
         "actions" => <MarkButtons line={line} today={boat.today} key={(row.id, boat.week)}/>
