@@ -1,90 +1,65 @@
 # Feed That Follows the Fish
 
-A web app for a feed depot on Lake Victoria. A tilapia farmer orders once for a cage, and then reports losses, and makes a stocktake when the feed on hand isn't what the app expects. The app works out the sacks for each Monday's boat, changing the pellet size as the fish grow and carrying over what should remain in opened sacks. Depot staff keep the feed table, see weekly totals by pellet size and each boat's sacks by beach, and mark each cage's sacks loaded.
+This is a web app for a feed depot on Lake Victoria and the tilapia farmers that it supplies. A farmer orders once for a cage, and then reports losses as they happen. The app works out the sacks for each Monday's boat. It changes the pellet size as the fish grow, and carries over what should remain in opened sacks. If the feed on hand isn't what the app expects, the farmer enters a stocktake.
 
-SPEC.md is the brief. NOTES.md has the rules.
+The depot's staff keep the feed table, see the weekly totals by pellet size and each boat's sacks by beach, and mark each cage's sacks loaded.
 
 ## Starting it
+You need Stet, and Node 22.15 or later. Run this in the project's folder:
+
     ADMIN_EMAIL=you@example.com ADMIN_PASSWORD=a-long-password stet run --watch
 
-Open http://127.0.0.1:8081, and sign in with those to be the depot. To be a farmer, create an account in another browser, with the code that `stet run` prints in place of mailing it. It needs Node 22.15 or later, and starts with no settings too, though nobody is staff then.
+Open http://127.0.0.1:8081, and sign in with that address and password to be the depot. The app also starts with no settings, but then nobody is staff.
 
-A new depot has a typical tilapia feed table, so check it before farmers order. Admins give out roles on the People screen, and can demote or disable each other. Anyone can join as a farmer, unless share/joining.stet says otherwise.
+A new depot has a typical tilapia feed table and sacks of 25 kg, so check those under **Feed table** before real farmers order. Anyone can join as a farmer, with no approval, unless share/joining.stet says otherwise. Admins give out roles under **People**, and can demote or disable each other.
+
+## A first order
+This example gives the same figures on any date, in a new depot.
+
+1. **Join as a farmer.** Open the same address in another browser, or a private window, and press **Create an account**. `stet run` prints the code in place of mailing it.
+2. **Order.** Press **Order feed for a cage**. Name the cage `Nursery`, give `Dunga` as its beach, and enter `20000` fish. The stocking date starts as today's date on the lake. Keep it if that's a Monday, and otherwise change it to the coming Monday. Press **Place the order**.
+3. **Read its sacks.** The cage's page lists 28 weeks under **Week by week**. The first four get 2, 2, 3 and 4 sacks of 1 mm pellets. The third week needs 84 kg, but gets only three sacks, because 16 kg should be left by then.
+4. **Load them.** In the depot's browser, open **Boats**. The next boat has 2 sacks of 1 mm for Nursery, at Dunga. Press **Mark loaded**.
+5. **Report a loss.** Back on the farmer's page, press **Report losses**, enter `10000`, and press **Take them off**. The loaded week keeps its 2 sacks, and the next three now get 0, 2 and 2. Half as many fish leave 29 kg of the first boat's feed, which is enough for the second week.
+
+## Known limits
+- A very big depot can fail to save its feed table, because that one save goes through every order and can run out of memory. It was seen with 10,000 orders, after a year of daily losses and no change to the table.
+- A very long name with no spaces, for a cage, a beach or a farmer, pushes every cage's sacks off the printed loading list.
+- The printed list doesn't say when a search or a filter has left cages out.
+- If staff mark a cage loaded while its farmer is editing the first count, the farmer has to reload the page before any other detail can be saved.
+- A boat that has gone can list sacks that it never carried. That happens when a disabled account is enabled again in midweek, or an order is placed late on a Monday. Staff then have to mark that boat missed.
+- A line on the loading list doesn't say what its sacks weigh, so after a change of weight one boat can mix two.
+- Two farmers with the same name look alike on the depot's lists.
+- If the server's clock runs ahead and something is saved, the weeks that it closed stay closed after the clock is put right.
 
 ## What's proved, and what's only tested
-`stet prove --thorough` proves the rules in these lists, apart from the parts that they call only tested. The proofs are about the server, and not the page. They don't rule out a panic, and they trust Stet's store.
+`stet prove --thorough` proves the rules below for every input. The proofs are about the server, and not the page. They trust Stet's store, assume that the server's clock isn't set back, and don't rule out a call that ends in a panic. NOTES.md says what it means for a week to be open, marked or over.
 
-A week is *marked* once staff say that its sacks were loaded or missed. A week that needs no sacks is *closed* when the next boat is marked. Its boat has *gone* from Tuesday. It's *open* if it isn't marked, closed or over. An order is *withdrawn* if it's canceled, or started afresh with a new date or count, before any sacks are marked loaded.
+- **Sacks.** Each open week whose boat hasn't gone gets the fewest whole sacks that cover its ration, after the leftovers of the same pellet size. Leftovers are the earlier sacks, or what the latest stocktake found, less each day's ration, and never go below nothing. That "Feed today" shows that same ration, and that a week which is marked or has gone lists every size that's fed in it, are only tested.
+- **What stays as it was.** No new count, feed table or stocktake changes a week that's marked or over, the sacks of a boat that has gone, or what's already been eaten. The store also checks this on every save. What the upgrade makes of an older release's leftovers and pellet sizes is only tested.
+- **Marks.** Only staff mark a boat or undo that. A week is marked at most once, and with the sacks that the staff saw.
+- **Counts and stocktakes.** Only a cage's farmer changes its order, its count or its stocktakes. A loss, a recount or a stocktake that's accepted is saved as it was entered, and changes no other cage.
+- **Lists and totals.** A boat's list has every cage with sacks on that boat just once, with the sacks that its farmer is shown, unless a hold keeps them back. The boat's beaches and the weekly totals add up to the same sacks. Which names count as the same beach, and that disabling an account puts it on hold, are only tested.
+- **Privacy.** A cage and its stocktakes are shown only to its farmer and to staff, and a farmer is offered only their own beaches. Another farmer's cage makes no difference to the reply when a farmer opens a cage, reports a count, makes a stocktake or cancels. For the other calls, such as placing an order, that's only tested. Nothing checks how long a reply takes.
 
-**Sacks**
-- Each open week whose boat hasn't gone gets the fewest whole sacks that cover its ration, after leftovers of the same pellet size, as long as the server's clock isn't set back.
-- A day's ration is the latest fish count times the feed table's grams for the fish's age. Days that had gone before a new count or table keep the ration that they had. Weeks run from Monday to Sunday, by East Africa Time.
-- Leftovers are the sacks of earlier weeks, less each day's ration, and never go below nothing. A stocktake replaces them, as below. Two things are only tested: that a week that's marked or has gone lists every size that's fed in it, and that "Feed today" shows that same daily ration.
-- Until its week is over, an unmarked boat is taken to bring the sacks that it went with.
-- On the same condition about the clock, no open week whose boat hasn't gone has sacks for an empty cage, or a sack that wouldn't be opened that week.
+That a cage has one order at a time isn't proved, but is checked on every save that could break it.
 
-**Stocktakes.** The third assumes that the server's clock isn't set back.
-- A stocktake is accepted just when it's from the farmer of a running order that has had under 2,000, its form is from today, and it has at least one weight, each for a different size that's offered. It's saved with today's date, those weights and what was expected of them.
-- The sizes that are offered are just those in the feed table, in the cage's weeks or on hand. What's on hand is worked out as the leftovers are, up to this morning, from the boats that went before today.
-- After a size's latest stocktake, what's on hand is what was found, plus the sacks of later boats, less each day's ration, and never below nothing. Open weeks whose boat goes that day or later are planned from it.
-- A stocktake changes no week that's marked, closed or over, or whose boat has gone.
-
-**What stays as it was.** The store also checks these on every save. A withdrawn order is an exception: it loses its past weeks, missed marks, leftovers and stocktakes.
-- A loaded week never changes, except that staff can undo a cage's latest mark. So a new count or feed table never changes one.
-- A week that's over never changes, as long as the server's clock isn't set back.
-- Only staff make or undo a mark.
-- While a week stays marked or closed, it keeps its figures, and the pellet size of each day that's still to come.
-- Once this week's boat has gone, nothing that's saved changes its sacks, their weight, its figures or its days' pellet sizes. A missed mark takes the sacks off, and undoing that gives the same ones back.
-- A boat is only saved as gone once it has.
-- From Tuesday to Sunday, this week can't be taken out of an order while it has sacks and no mark.
-- What was left when this week began never changes. A stocktake replaces it only from its own day.
-- What was fed earlier this week never changes, while the order still has this week. In an order's first week or before it, that goes back to its first stocktake. Today and later days are never saved as already eaten.
-- A week that isn't over stays closed only while a later one is marked.
-- A stocktake is only added with today's date, and is never changed or removed.
-- Only its farmer changes a cage's order, count or stocktakes, and only staff change the feed table or put orders on hold.
-
-Those rules don't cover what an older release saved, or its upgrade. The upgrade is proved to keep each cage's order, count, marks, past weeks and the boat that has gone, but the leftovers and sizes that it works out are only tested.
-
-**Marks, counts and orders**
-- A week can be marked just when it's the cage's first with sacks still to load, it's the right day for that boat, the order isn't on hold, and the sacks are those that the staff saw. What's saved as loaded is those sacks, and no week is marked twice.
-- A mark can be undone just when it's the cage's latest, its week isn't over, and it's the one that the staff saw.
-- Marking a week and undoing it the same day, with nothing in between, leaves the cage as it was, except that its past weeks and any boat that has gone are saved as they stood. That its later weeks then read the same is only tested. It leaves out a cage in which an older release left this week closed, and a clock that's been set back.
-- A loss or a recount is accepted just when it's from the farmer of a running order that has had under 2,000 reports, and leaves from no fish to the number ordered for. A recount is also refused if the count has changed since the farmer saw it. The count then changes as reported, and no other cage changes.
-- A new order is saved with the stocking date and count that the farmer entered.
-- The functions that check a new order, a correction and a new last boat accept just the dates and counts that NOTES.md allows. A correction moves the last boat only if it has a new stocking date. The other checks on an order, such as its name, a stale form and the limit of 200, are only tested.
-- It's only tested that a correction, a new last boat or a new feed table is saved as it was entered, and that a cancellation goes through.
-
-**Lists and totals**
-- A boat's list has every cage with sacks on that boat just once, with the same sacks as its farmer is shown. A hold leaves out the sacks that aren't loaded.
-- For each pellet size, a week's totals of sacks, loaded sacks and kilograms are the sum of every cage's, apart from those that a hold leaves out. Adding up that boat's list gives the same.
-- The counts of cages on those screens, the names and buttons on a line, the depot's list of cages, and that disabling an account is what puts it on hold, are only tested.
-
-**Beaches.** Which names match is only tested, for beaches and for cages. Names that only look alike are different, as with a straight and a curly apostrophe, or a Latin and a Cyrillic "o".
-- A boat lists each beach that has sacks once, with the sacks of that beach's lines. For each pellet size, the beaches' sacks, loaded sacks and kilograms add up to the boat's totals.
-- Each line of a boat's list shows its cage's present beach, and two lines have the same spelling just when their beaches match.
-- The function that chooses a beach's spelling takes the commonest, with a tie going to the first by character codes. That the two lists and the suggestions count the right cages for that is only tested.
-- Changing an order's beach changes none of its weeks, sacks or marks.
-- The order of the beaches, and that every beach that should be suggested is there just once, are only tested.
-
-**Privacy**
-- A cage and its stocktakes are shown just to its farmer and to staff, and a farmer's list has all their own cages and no others. The compiler checks that the only other code that opens a saved cage is for staff, for the store's rules or for the upgrade.
-- Each beach that's suggested is that of an unfinished order, and for a farmer, one of their own.
-- Another farmer's cage or hold makes no difference to the answer that a farmer gets when they open a cage, preview an order, report a loss, recount, make or list stocktakes, or cancel. For every other call, including placing or changing an order, that's only tested, by comparing what a farmer is sent with and without other cages. Nothing checks how long a reply takes.
-
-That a cage has one order at a time isn't proved, but is checked on every save that adds an order, renames one or gives it more weeks.
-
-The rest is only tested, by `stet test --thorough --scripts`. That includes accounts, the warnings that a week will run short or that an order is ending, that a week which ends unmarked keeps the figures that its boat went with, the reason that's given where "Carried over" differs, and everything that the page shows or sends. The tests compare the sacks, the leftovers, what's on hand and the shortages with a farmer who feeds day by day, play seasons of any steps through the real server, fill in the order forms by any steps, and try races, stale screens, lost replies and crashes. They also limit the work of a change when one farmer has 10,000 orders.
+Take the rest as only tested, by `stet test --thorough --scripts`. That includes accounts, the warnings, the example above and everything else that the page shows. The tests compare the sacks with a farmer who feeds day by day, play whole seasons through the real server, and try races, stale screens, lost replies and crashes.
 
 ## Finding your way
+SPEC.md is the owner's brief, NOTES.md has the rules, and AGENTS.md says what to know before you change the code.
+
 | Where | What |
 |-|-|
 | share/ | The calendar, the feed table, a week's delivery, a stocktake and the totals, which both sides use |
-| src/planner, cage, loading, stocktaking | The sums and the decisions, as plain functions with their claims |
-| src/names, beaches | When two names match, and how beaches are spelled and ordered |
+| src/shoal, leftovers, planner, shortages | What the fish are fed, what's left, each week's sacks, and which weeks run short |
+| src/cage, snapshot, loading, stocktaking | An order, what it saves before a change, and the decisions on its marks and stocktakes |
+| src/boat_lines, beach_totals, beaches, names | A boat's list and its beaches, and when two names match |
+| src/state, cage_rules, cage_change, access | What's saved, the rules for changing it, and who may see it |
 | src/upgrade | What a start makes of an older release's cages |
-| src/state, access | What's saved and the rules for changing it, and who may see it |
-| src/orders, counts, stocktakes, cages, boats, depot, feed | What the page calls |
+| src/orders, counts, stocktakes, cages, boats, marking, depot, feed | What the page calls |
 | src/cargo, privacy | Only for proofs: what each boat should carry, and that no farmer learns of another's cage |
+| src/testing/ | The helpers that the tests share |
 | site/src/ | The screens, starting from app.stet |
 
 The page uses Stet's look, data tables, dialogs, tabs, toasts, avatars and icons. The order forms use its drafts. The beach field is an ordinary one with the combobox's list under it, since the whole combobox can't be tied to a draft. The chart is drawn by hand, since there's no part for one. Losses and stocktakes are the look's lists, since they're only read in order. The feed table is edited in an ordinary form and not in data_table's grid, because its rows are added, removed and saved together.
