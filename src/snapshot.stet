@@ -3,7 +3,9 @@
 // call for a size that the farmer wasn't sent.
 part of cage
 
-// The part of this week that no change may reach. Each field is what the function below says.
+// The part of this week that no change may reach: what was left when it began, its earlier days,
+// the pellet sizes that are already sent for days to come, and from Tuesday the week as its boat
+// went.
 pub data Snapshot { shed: Shed, eaten: List<Feeding>, sizes: Sizes, gone: Unmarked? }
 
 pub fn Cage.snapshot(self, feed: FeedTable, today: Date) -> Snapshot {

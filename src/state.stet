@@ -78,6 +78,8 @@ pub State is saved_state.Stored {
     kept_holds = tx.keeps_rule("only staff put a farmer's orders on hold", same_holds or is_staff)
     proved require kept_holds
 
+    // The prover only carries these groups' rules to the routes because there's a `keeps_rule`
+    // above.
     save = Save { before, after, today }
     save.check_who_changes_cages(edit tx)
     save.check_orders(edit tx)
